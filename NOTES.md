@@ -1,0 +1,40 @@
+# Notes
+
+## Open questions
+- **May a season ever get shorter?** The brief only says that an extension never shortens one. A typing mistake has to be mendable, so an editor can *reprint* a season with any dates. That's a separate act, and the entry's history shows it.
+- **Should a season shrink when the sighting that extended it is corrected or withdrawn?** It doesn't. The history says that the sighting has changed, and an editor can reprint the season.
+- **Who counts as a member?** Anyone who confirms an email address. A club that wants invitations only can say so in share/joining.stet.
+- **Should an editor be able to remove a sighting that's abusive?** They can't, since members correct only their own. They can mark it as a stray if it's out of season, and disable the account.
+
+## Rules that always hold
+Who may see and do what:
+- A **visitor** reads the guide: each entry, its season and its history, and the dates on which it was seen. They never learn who saw something, where, or what they noted.
+- A **member** also logs sightings, and reads the club's. They can correct or withdraw only their own.
+- An **editor** also writes entries, accepts extensions, marks strays, and invites or disables members. They can't correct or withdraw anyone else's sighting.
+- An **admin** is an editor who also gives out roles.
+- If a member marks a sighting as sensitive, only they and the editors see its place and its note.
+
+Seasons:
+- A season can run across New Year.
+- A proposed extension covers the sighting, keeps every day of the season, and adds the fewest days that do so.
+- Accepting an extension never shortens the current season, however old the screen.
+- Accepting an extension never adds a day that the editor wasn't shown.
+- Marking a stray leaves the season alone.
+- Only an editor changes an entry or its season, or decides on a sighting.
+- Every change to a season is in the entry's history, which is never rewritten.
+
+Sightings:
+- Nobody logs a sighting in someone else's name, or for a day that hasn't come.
+- A decision is about one species on one date. If the member corrects either, the decision is dropped, and one that an editor sends from an old screen is refused.
+- A sighting always belongs to an entry, so an entry that has sightings can't be removed.
+
+## Other rules
+- A season includes its first and last days, and is the same every year. It's from one day to the whole year long.
+- 29 February is a day like any other, which ordinary years skip. An extension is the smallest in both kinds of year. The number of days that it's said to add is counted in the sighting's year.
+- If starting earlier and ending later would add just as many days, the season starts earlier.
+- If the season has changed under an editor's screen, their extension is worked out again from the current season. It's refused if that needs days that they weren't shown, and changes nothing if the sighting is already covered.
+- A stray that the season later grows to cover counts as in season. An editor can also put a stray back for review.
+- Reprinting replaces both the printed dates and the season. Sightings that it leaves outside go back for review, unless they're strays.
+- An editor may decide on their own sighting, since a small club may have only one editor.
+- Weeks run from Monday to Sunday, and "today" is the date on the reader's device. The server takes any date from 1900 on that has begun somewhere on Earth.
+- No two entries have the same name, whatever its capitals.
