@@ -1,5 +1,5 @@
 // The part of the year in which a species can be seen.
-import ./month_day { MonthDay, leap_day }
+import ./month_day { MonthDay, calendar_size, leap_day }
 
 // Both days are in the season. If `last` comes before `first`, it runs across New Year.
 pub data Season { first: MonthDay, last: MonthDay }
@@ -16,4 +16,48 @@ pub fn Season.covers(self, day: MonthDay) -> Bool {
 pub fn Season.day_count(self, is_leap_year: Bool) -> Int {
   days = @first.steps_to(@last) + 1
   if @covers(leap_day) and not is_leap_year { days - 1 } else { days }
+}
+
+pub fn Season.is_all_year(self) -> Bool { @day_count(is_leap_year: true) == calendar_size }
+
+// Whether every day of `other` is in this season too.
+pub fn Season.includes(self, other: Season) -> Bool {
+  claim if result {
+    every day: MonthDay {
+      if other.covers(day) { @covers(day) }
+    }
+  }
+
+  @is_all_year()
+    or @first.steps_to(other.first) + other.first.steps_to(other.last) <= @first.steps_to(@last)
+}
+
+// The smallest extension of this season that covers `day`.
+pub fn Season.extended_to(self, day: MonthDay) -> Season {
+  claim result.covers(day) and result.includes(self)
+  claim if @covers(day) { result == self }
+
+  // Nobody who went looking on a day of the old season is told that it's now out of season.
+  claim every kept: MonthDay {
+    if @covers(kept) { result.covers(kept) }
+  }
+
+  // No season that would do as well is shorter, in either kind of year.
+  claim every other: Season {
+    if other.covers(day) and other.includes(self) {
+      every is_leap_year: Bool {
+        result.day_count(is_leap_year) <= other.day_count(is_leap_year)
+      }
+    }
+  }
+
+  if @covers(day) { return self }
+  earlier = Season { first: day, last: @last }
+  later = Season { first: @first, last: day }
+  if later.size() < earlier.size() { later } else { earlier }
+}
+
+// Of two seasons that are as long in a leap year, one that has 29 February is shorter in the rest.
+fn Season.size(self) -> (Int, Int) {
+  (@day_count(is_leap_year: true), @day_count(is_leap_year: false))
 }
