@@ -1,5 +1,6 @@
 // What the server saves, and the rules that it follows. Rows are held in memory, and each change is
 // synced to a log on disk before the reply is sent.
+import time
 import unicode
 import server/members
 import server/saved_state
@@ -12,7 +13,9 @@ import ./roles { Role }
 pub type UserName = Text
   where not it.is_blank() and it.char_count() <= 100, "Enter a name of up to 100 characters."
 
-pub data Entry { details: Details, season: Season }
+// `printed` is what an editor last typed, and `season` is that with the extensions since.
+// `revision` counts the changes to the season.
+pub data Entry { details: Details, printed: Season, season: Season, revision: Int = 0 }
 
 pub data EntryIndexes { name: store.Index<Text> }
 
@@ -22,13 +25,52 @@ pub EntryIndexes is store.Indexes<Text, Entry> {
   }
 }
 
+pub type Cause = reprint | extension(Evidence)
+
+// The sighting that an extension was accepted for, as it was then.
+pub data Evidence { sighting_id: Text, date: time.Date }
+
+pub data SeasonChange {
+  before: Season,
+  after: Season,
+  cause: Cause,
+  editor_id: Text,
+  made_at: Moment,
+}
+
 pub type State {
   // By user id. Show these to others, and not email addresses.
   pub names: store.Table<Text, UserName> = store.Table(),
   pub entries: store.Table<Text, Entry, store.InMemory, EntryIndexes> = store.Table(),  // by id
+
+  // By the entry's id, and the revision that the change gave it.
+  pub history: store.Table<(Text, Int), SeasonChange> = store.Table(),
 }
 
 pub State is store.Tables
+
+// Saves an entry's new season, and its line in the history.
+pub fn State.change_season(
+  edit self,
+  tx: saved_state.Tx,
+  id: Str,
+  entry: Entry,
+  season: Season,
+  cause: Cause,
+) {
+  revision = entry.revision + 1
+  printed = if cause is :reprint { season } else { entry.printed }
+  @entries.put(id, Entry { ..entry, printed, season, revision })
+  change = SeasonChange {
+    before: entry.season,
+    after: season,
+    cause,
+    editor_id: tx.user_id,
+    made_at: tx.now,
+  }
+
+  @history.insert((id, revision), change)
+}
 
 pub const database = saved_state.Database<State>.new()
 
@@ -51,7 +93,7 @@ pub State is saved_state.Stored {
   // This runs after every change, whichever mutation, job or sign-up made it. If a rule is broken,
   // nothing is saved. Each `proved require` has `stet prove` show that no mutation breaks its rule.
   fn rules(before: State, after: State, edit tx: saved_state.Tx) {
-    State { names, entries } = after
+    State { names, entries, history } = after
     is_editor = tx.role >= Role.editor.rank()
 
     only_own_name = names.all_changes(before.names, (member_id, _, _) => member_id == tx.user_id)
@@ -60,5 +102,28 @@ pub State is saved_state.Stored {
     only_editors_write = entries.all_changes(before.entries, (_, _, _) => is_editor)
     kept_entries = tx.keeps_rule("only an editor changes an entry", only_editors_write)
     proved require kept_entries
+
+    is_recorded = entries.all_changes(before.entries, (id, old_entry, new_entry) => {
+      (some(was), some(now)) = (old_entry, new_entry) else return true
+      was.season == now.season or recorded_cause(before, after, id, was, now) is not none
+    })
+
+    kept_recorded = tx.keeps_rule("every change to a season is in its history", is_recorded)
+    proved require kept_recorded
+
+    history_is_fixed = history.all_old_rows(before.history, _ => false)
+    kept_history = tx.keeps_rule("the history is never rewritten", history_is_fixed)
+    proved require kept_history
+  }
+}
+
+// The reason in the line that this change added to the history, if that has the right seasons.
+fn recorded_cause(before: State, after: State, id: Str, was: Entry, now: Entry) -> Cause? {
+  change = try after.history.get((id, now.revision))
+  is_new = not before.history.has((id, now.revision))
+  if is_new and change.before == was.season and change.after == now.season {
+    change.cause
+  } else {
+    none
   }
 }

@@ -1,0 +1,57 @@
+// What editors do to the guide's entries. The words and the season are saved separately, so that
+// mending a description can't undo an extension.
+import calls { Edit, Seen }
+import unicode
+import server/backend { Staff, Tx }
+import ../share/season { Season }
+import ../share/species { Details }
+import ./access
+import ./state { Entry, State }
+
+export mutation add(
+  _: Staff,
+  edit db: State,
+  edit tx: Tx,
+  details: Details,
+  season: Season,
+) -> Text {
+  id = tx.new_id()
+  check_name_is_free(db, id, details.name)
+  db.entries.insert(id, Entry { details, printed: season, season })
+  id
+}
+
+export mutation describe(_: Staff, edit db: State, id: Text, change: Edit<Details>) -> Details {
+  entry = access.entry(db, id)
+  details = change.over(entry.details)
+  check_name_is_free(db, id, details.name)
+  db.entries.put(id, Entry { ..entry, details })
+  details
+}
+
+// This is the only way that a season gets shorter.
+export mutation reprint(
+  _: Staff,
+  edit db: State,
+  edit tx: Tx,
+  id: Text,
+  change: Edit<Season>,
+) -> Season {
+  entry = access.entry(db, id)
+  season = change.over(entry.season)
+  if season != entry.season { db.change_season(tx, id, entry, season, :reprint) }
+  season
+}
+
+export mutation remove(_: Staff, edit db: State, id: Text, seen: Seen<Details>) {
+  entry = db.entries.get(id) else return
+  seen.check_unchanged(entry.details)
+  db.entries.remove(id)
+}
+
+fn check_name_is_free(db: State, id: Str, name: Str) {
+  (other_id, other) = db.entries.find(it => it.name, unicode.name_key(name)) else return
+  if other_id != id {
+    fail calls.invalid("The guide already has an entry for {other.details.name}.", field: "name")
+  }
+}

@@ -1,0 +1,78 @@
+import server/scenarios { TestClient, anonymous }
+import ../share/season { between }
+import ./account { joined }
+import ./guide
+import ./main { play }
+import ./people { invited }
+
+with scenarios
+
+pub fn editor(name: Str) -> TestClient { invited(name, :editor).0 }
+
+fn named(name: Str) -> Details { Details { name, description: "Look by the river." } }
+
+// Returns the new entry's id.
+pub fn add_species(author: TestClient, name: Str, first: Str, last: Str) -> Text {
+  author.send(Server.entries.add(named(name), between(first, last)))
+}
+
+pub fn season_of(id: Str) -> Season { anonymous().send(Server.guide.one(id)).season }
+
+test "an editor adds, renames and removes entries, which a visitor reads in order" {
+  play(() => {
+    eve = editor("eve")
+    (swift, wren) =
+      (add_species(eve, "Swift", "05-01", "08-15"), add_species(eve, "Wren", "01-01", "12-31"))
+    _ = add_species(eve, "bluebell", "04-10", "05-20")
+    _ = eve.send(Server.entries.describe(wren, Edit.of(named("Wren"), named("Jenny wren"))))
+    eve.send(Server.entries.remove(swift, Seen.of(named("Swift"))))
+    names = anonymous().send(Server.guide.list()).map(it => it.details.name)
+    expect names == ["bluebell", "Jenny wren"]
+  })
+}
+
+test "no two entries have the same name" {
+  play(() => {
+    eve = editor("eve")
+    (_, wren) =
+      (add_species(eve, "Swift", "05-01", "08-15"), add_species(eve, "Wren", "01-01", "12-31"))
+    refusal = "The guide already has an entry for Swift."
+    expect add_species(eve, " SWIFT", "05-01", "08-15") fails e and e.message == refusal
+    renaming = Server.entries.describe(wren, Edit.of(named("Wren"), named("swift")))
+    expect eve.send(renaming) fails e and e.message == refusal
+  })
+}
+
+test "a change from an old screen doesn't undo another editor's" {
+  play(() => {
+    (eve, flo) = (editor("eve"), editor("flo"))
+    swift = add_species(eve, "Swift", "05-01", "08-15")
+    as_it_was = season_of(swift)
+    _ = eve.send(Server.entries.reprint(swift, Edit.of(as_it_was, between("04-20", "08-15"))))
+    _ = eve.send(Server.entries.describe(swift, Edit.of(named("Swift"), named("Common swift"))))
+
+    reprinting = Server.entries.reprint(swift, Edit.of(as_it_was, between("05-01", "08-20")))
+    expect flo.send(reprinting) fails e and e.code == "changed_elsewhere"
+    renaming = Server.entries.describe(swift, Edit.of(named("Swift"), named("Devil bird")))
+    expect flo.send(renaming) fails e and e.code == "changed_elsewhere"
+    expect flo.send(Server.entries.remove(swift, Seen.of(named("Swift")))) fails e
+      and e.code == "changed_elsewhere"
+    expect season_of(swift) == between("04-20", "08-15")
+  })
+}
+
+test "members and visitors can't change the guide" {
+  play(() => {
+    swift = add_species(editor("eve"), "Swift", "05-01", "08-15")
+    shorter = Edit.of(season_of(swift), between("06-01", "06-02"))
+    for (caller, status) in [(joined("ann"), 403), (anonymous(), 401)] {
+      replies = [
+        caller.post_call(Server.entries.add(named("Dragon"), between("01-01", "01-02"))),
+        caller.post_call(Server.entries.describe(swift, Edit.of(named("Swift"), named("Dragon")))),
+        caller.post_call(Server.entries.reprint(swift, shorter)),
+        caller.post_call(Server.entries.remove(swift, Seen.of(named("Swift")))),
+      ]
+      expect replies.all(reply => reply.status() == status)
+    }
+  })
+}
