@@ -1,9 +1,44 @@
 // Who may see and do what. Queries and mutations get their rows from these functions, and don't
 // test the user themselves. An export that takes `Staff` is only for editors.
 import calls
-import ./state { Entry, State }
+import server/backend { User }
+import server/private_rows
+import ./roles { Role }
+import ./state { Entry, FieldNotes, Sighting, State }
 
 // Anyone may read an entry.
 pub fn entry(db: State, id: Str) -> Entry {
   db.entries.get(id) else fail calls.not_found("That species isn't in the guide.")
+}
+
+// A sighting's species and date are public.
+pub fn sighting(db: State, id: Str) -> Sighting {
+  db.sightings.get(id) else fail calls.not_found("That sighting has been withdrawn.")
+}
+
+pub fn may_correct(viewer: User?, saved: Sighting) -> Bool {
+  viewer is some(user) and user.id == saved.member_id
+}
+
+pub fn own_sighting(db: State, user: User, id: Str) -> Sighting {
+  claim succeeds == (db.sightings.row(id) is some(saved) and saved.member_id == user.id)
+
+  saved = sighting(db, id)
+  if not may_correct(user, saved) {
+    fail calls.forbidden("Only the member who logged a sighting can change it.")
+  }
+
+  saved
+}
+
+// This is the only way to read a sighting's place and note. It takes a user, so visitors have none.
+pub fn field_notes(db: State, user: User, id: Str) -> FieldNotes? {
+  claim if result is some(shown) and shown.is_sensitive {
+    db.field_notes.row(id)?.owner == user.id or user.role >= Role.editor.rank()
+  }
+
+  stored = try db.field_notes.get(id)
+  notes = try stored.read(private_rows.read_as(stored.owner))
+  is_trusted = stored.owner == user.id or user.role >= Role.editor.rank()
+  if is_trusted or not notes.is_sensitive { notes } else { none }
 }

@@ -2,18 +2,20 @@ import server/access_test { Customer }
 import server/scenarios { anonymous }
 import server/two_worlds
 import ./account { joined, signed_in }
+import ./entries { add_species }
 import ./main { play }
 import ./people { invited }
+import ./sightings { correct_to, report_on, see, take_back }
 
-// This fails if a user can see or change what's another's, or use what's only for staff. It finds
-// each export by itself, so keep it when you replace the example. If the app is meant to share
-// something, list that here.
+// This fails if a member can see or change what's another's, or use what's only for editors. It
+// finds each export by itself. What's meant to be shared is listed here.
 test "each route keeps users apart" with scenarios {
   set_time_limit(5m)
   access_test.run(play, set_up_users, [
     :shared("/_calls/account/join"),
     :shared("/_calls/reset/*"),
     :shared("/_calls/guide/*"),
+    :shared_input("/_calls/sightings/log /_calls/sightings/correct", "species_id"),
   ])
 }
 
@@ -46,6 +48,9 @@ fn set_up_users(name: Str) -> Customer {
   expect signed_out.post("/_calls/sign_out", "").status() == 204
   ((clerk, _), (leaver, leaver_id)) =
     (invited("clerk-{name}", :editor), invited("left-{name}", :editor))
+  species_id = add_species(clerk, "Swift of {name}", "05-01", "08-15")
+  correct_to(user, see(user, species_id, "2026-06-01"), report_on(species_id, "2026-06-02"))
+  take_back(user, see(user, species_id, "2026-06-03"))
   Customer {
     people: [user],
     staff: [copy admin, copy clerk],  // They may see every user's data.

@@ -46,6 +46,10 @@ export mutation reprint(
 export mutation remove(_: Staff, edit db: State, id: Text, seen: Seen<Details>) {
   entry = db.entries.get(id) else return
   seen.check_unchanged(entry.details)
+  if db.sighting_count(id) > 0 {
+    fail calls.invalid("Members have logged sightings of it, so its entry has to stay.")
+  }
+
   db.entries.remove(id)
 }
 

@@ -3,9 +3,11 @@
 import time
 import unicode
 import server/members
+import server/private_rows { Private }
 import server/saved_state
 import server/store
 import ../share/season { Season }
+import ../share/sighting { Note, Place, SightingDate, Verdict, has_begun }
 import ../share/species { Details }
 import ./roles { Role }
 
@@ -38,6 +40,29 @@ pub data SeasonChange {
   made_at: Moment,
 }
 
+pub data Sighting {
+  member_id: Text,
+  species_id: Text,
+  date: SightingDate,
+  verdict: Verdict = :undecided,
+}
+
+pub fn Sighting.has_same_facts(self, other: Sighting) -> Bool {
+  @member_id == other.member_id and @species_id == other.species_id and @date == other.date
+}
+
+pub data SightingIndexes { species: store.Index<Text>, member: store.Index<Text> }
+
+pub SightingIndexes is store.Indexes<Text, Sighting> {
+  fn add_keys(edit self, _id: Text, row: Sighting) {
+    @species.add(row.species_id)
+    @member.add(row.member_id)
+  }
+}
+
+// Sensitive notes, such as where an orchid grows, are only for their author and the editors.
+pub data FieldNotes { place: Place, note: Note, is_sensitive: Bool }
+
 pub type State {
   // By user id. Show these to others, and not email addresses.
   pub names: store.Table<Text, UserName> = store.Table(),
@@ -45,9 +70,17 @@ pub type State {
 
   // By the entry's id, and the revision that the change gave it.
   pub history: store.Table<(Text, Int), SeasonChange> = store.Table(),
+
+  // Both are by the sighting's id.
+  pub sightings: store.Table<Text, Sighting, store.InMemory, SightingIndexes> = store.Table(),
+  pub field_notes: store.Table<Text, Private<FieldNotes>> = store.Table(),
 }
 
 pub State is store.Tables
+
+pub fn State.sighting_count(self, species_id: Str) -> Int {
+  @sightings.count_by(it => it.species, species_id)
+}
 
 // Saves an entry's new season, and its line in the history.
 pub fn State.change_season(
@@ -93,7 +126,7 @@ pub State is saved_state.Stored {
   // This runs after every change, whichever mutation, job or sign-up made it. If a rule is broken,
   // nothing is saved. Each `proved require` has `stet prove` show that no mutation breaks its rule.
   fn rules(before: State, after: State, edit tx: saved_state.Tx) {
-    State { names, entries, history } = after
+    State { names, entries, history, sightings, field_notes } = after
     is_editor = tx.role >= Role.editor.rank()
 
     only_own_name = names.all_changes(before.names, (member_id, _, _) => member_id == tx.user_id)
@@ -114,6 +147,44 @@ pub State is saved_state.Stored {
     history_is_fixed = history.all_old_rows(before.history, _ => false)
     kept_history = tx.keeps_rule("the history is never rewritten", history_is_fixed)
     proved require kept_history
+
+    only_own_sightings = sightings.all_changes(before.sightings, (_, old_row, new_row) => {
+      if (old_row, new_row) is (some(was), some(now)) and was.has_same_facts(now) { return true }
+      (old_row is none or old_row?.member_id == tx.user_id)
+        and (new_row is none or new_row?.member_id == tx.user_id)
+    })
+
+    kept_sightings =
+      tx.keeps_rule("a member logs and corrects only their own sightings", only_own_sightings)
+    proved require kept_sightings
+
+    only_own_notes = field_notes.all_changes(before.field_notes, (id, _, notes) => {
+      author_id = sightings.get(id)?.member_id else before.sightings.get(id)?.member_id
+      author_id == tx.user_id and (notes is none or notes?.owner == tx.user_id)
+    })
+
+    kept_notes = tx.keeps_rule("a member writes only their own notes", only_own_notes)
+    proved require kept_notes
+
+    none_ahead =
+      sightings.all_new_values(before.sightings, row => row.date, date => has_begun(date, tx.now))
+    kept_dates = tx.keeps_rule("nothing is seen on a day that hasn't come", none_ahead)
+    proved require kept_dates
+  }
+
+  fn invariants(before: State, after: State, edit checks: saved_state.Checks) {
+    State { entries, sightings, .. } = after
+    has_entry = sightings.all_new_values(
+      before.sightings,
+      row => row.species_id,
+      id => entries.has(id),
+    )
+      and entries.all_changes(
+        before.entries,
+        (id, _, _) => entries.has(id) or after.sighting_count(id) == 0,
+      )
+    kept_has_entry = checks.keeps_rule("a sighting always has an entry", has_entry)
+    proved require kept_has_entry
   }
 }
 

@@ -1,13 +1,23 @@
 // These tests break each rule on purpose. The mutations never do, so nothing else would notice if a
 // rule were weakened or removed.
-import ../share/season { between }
+import ../share/season { between, date }
 
-// Ann and Bo are members, and Eve is an editor. The guide has an entry for the swift.
+// Ann and Bo are members, and Eve is an editor. Ann has seen a swift before its season.
 fn sample_state() -> State {
   var sample = State {}
   sample.entries.insert("swift", entry_named("Swift"))
   change_swift(edit sample, summer(), :reprint)
+  sample.sightings.insert("early", swift_seen_by("ann"))
+  sample.field_notes.insert("early", notes_by("ann", "Mill Pond"))
   sample
+}
+
+fn swift_seen_by(member_id: Str, day: Str = "2026-04-20") -> Sighting {
+  Sighting { member_id, species_id: "swift", date: date(day) }
+}
+
+fn notes_by(member_id: Str, place: Str) -> Private<FieldNotes> {
+  Private(member_id, FieldNotes { place, note: "", is_sensitive: false })
 }
 
 fn change_swift(edit db: State, season: Season, cause: Cause) {
@@ -25,7 +35,8 @@ fn summer() -> Season { between("05-01", "08-15") }
 fn broken_rule(user_id: Str, make_edit: fn(edit State)) -> Text? {
   before = sample_state()
   role = if user_id == "eve" { Role.editor } else { Role.member }
-  var after = copy before, tx = saved_state.fake_tx(user_id, Moment.epoch(), role.rank())
+  now = date("2027-03-01").start_of_day()
+  var after = copy before, tx = saved_state.fake_tx(user_id, now, role.rank())
   make_edit(edit after)
   saved_state.run_rules(before, after, edit tx)
   tx.broken_rule.map(rule => "{rule.text()}")
@@ -56,4 +67,35 @@ test "every change to a season is in its history" {
 test "the history is never rewritten" {
   expect broken_rule("eve", db => db.history.remove(("swift", 1)))
     == "the history is never rewritten"
+}
+
+test "a member logs and corrects only their own sightings" {
+  (rule, other) = ("a member logs and corrects only their own sightings", each("bo", "eve"))
+  corrected = swift_seen_by("ann", "2026-04-21")
+  expect broken_rule("ann", db => db.sightings.put("early", corrected)) is none
+  expect broken_rule(other, db => db.sightings.put(each("early", "new"), corrected)) == rule
+  expect broken_rule(other, db => db.sightings.put("early", swift_seen_by(other))) == rule
+  expect broken_rule(other, db => db.sightings.remove("early")) == rule
+}
+
+test "a member writes only their own notes" {
+  rule = "a member writes only their own notes"
+  expect broken_rule("ann", db => db.field_notes.put("early", notes_by("ann", "Weir"))) is none
+  expect broken_rule("ann", db => db.field_notes.put("early", notes_by("bo", "Weir"))) == rule
+  expect broken_rule("eve", db => db.field_notes.put("early", notes_by(each("ann", "eve"), "Weir")))
+    == rule
+  expect broken_rule("bo", db => db.field_notes.remove("early")) == rule
+}
+
+test "nothing is seen on a day that hasn't come" {
+  expect broken_rule("bo", db => db.sightings.put("new", swift_seen_by("bo", "2027-03-01"))) is none
+  expect broken_rule("bo", db => db.sightings.put("new", swift_seen_by("bo", "2027-03-02")))
+    == "nothing is seen on a day that hasn't come"
+}
+
+test "a sighting always has an entry" {
+  rule = "a sighting always has an entry"
+  expect broken_rule("eve", db => db.entries.remove("swift")) == rule
+  dragon = Sighting { ..swift_seen_by("bo"), species_id: "dragon" }
+  expect broken_rule("bo", db => db.sightings.put("new", dragon)) == rule
 }

@@ -1,0 +1,114 @@
+import server/scenarios { TestClient, anonymous, kill, start, wait }
+import ../share/season { date }
+import ./account { joined, signed_in }
+import ./entries { add_species, editor }
+import ./guide
+import ./main { play }
+
+with scenarios
+
+pub fn report_on(
+  species_id: Str,
+  day: Str,
+  place: Str = "Mill Pond",
+  is_sensitive: Bool = false,
+) -> Report {
+  Report { species_id: Text(species_id), date: date(day), place, note: "", is_sensitive }
+}
+
+// Returns the sighting's id.
+pub fn see(member: TestClient, species_id: Str, day: Str) -> Text {
+  member.send(Server.sightings.log(report_on(species_id, day)))
+}
+
+pub fn correct_to(member: TestClient, id: Str, report: Report) {
+  saved = member.send(Server.sightings.own_report(id))
+  _ = member.send(Server.sightings.correct(id, Edit.of(saved, report)))
+}
+
+pub fn take_back(member: TestClient, id: Str) {
+  member.send(Server.sightings.withdraw(id, Seen.of(member.send(Server.sightings.own_report(id)))))
+}
+
+test "a member logs, corrects and withdraws a sighting" {
+  play(() => {
+    (ann, swift) = (joined("ann"), add_species(editor("eve"), "Swift", "05-01", "08-15"))
+    id = see(ann, swift, "2026-06-01")
+    corrected = report_on(swift, "2026-06-02", place: "Church tower")
+    correct_to(ann, id, corrected)
+    expect ann.send(Server.sightings.own_report(id)) == corrected
+    take_back(ann, id)
+    expect ann.send(Server.sightings.own_report(id)) fails e
+      and e.message == "That sighting has been withdrawn."
+  })
+}
+
+test "nobody else can correct or withdraw it, not even an editor or an admin" {
+  play(() => {
+    (ann, eve) = (joined("ann"), editor("eve"))
+    swift = add_species(eve, "Swift", "05-01", "08-15")
+    (id, report) = (see(ann, swift, "2026-06-01"), report_on(swift, "2026-06-01"))
+    correcting = Server.sightings.correct(id, Edit.of(report, report_on(swift, "2026-01-01")))
+    refusal = "Only the member who logged a sighting can change it."
+    for other in [joined("bo"), eve, signed_in("admin")] {
+      expect other.send(correcting) fails e and e.message == refusal
+      expect other.send(Server.sightings.withdraw(id, Seen.of(report))) fails e
+        and e.message == refusal
+    }
+
+    expect anonymous().send(correcting) fails e and e.kind is :signed_out
+    expect see(anonymous(), swift, "2026-06-01") fails e and e.kind is :signed_out
+    expect ann.send(Server.sightings.own_report(id)) == report
+  })
+}
+
+test "a member's old screen can't undo or withdraw their newer correction" {
+  play(() => {
+    (ann, swift) = (joined("ann"), add_species(editor("eve"), "Swift", "05-01", "08-15"))
+    (id, as_it_was) = (see(ann, swift, "2026-06-01"), report_on(swift, "2026-06-01"))
+    correct_to(ann, id, report_on(swift, "2026-06-02"))
+    change = Edit.of(as_it_was, report_on(swift, "2026-06-01", place: "Church tower"))
+    expect ann.send(Server.sightings.correct(id, change)) fails e and e.code == "changed_elsewhere"
+    expect ann.send(Server.sightings.withdraw(id, Seen.of(as_it_was))) fails e
+      and e.code == "changed_elsewhere"
+  })
+}
+
+// A scene starts at 09:00 UTC on 1 March 2027, and 2 March first begins an hour later.
+test "a date is refused until it has begun somewhere" {
+  play(() => {
+    (ann, swift) = (joined("ann"), add_species(editor("eve"), "Swift", "05-01", "08-15"))
+    id = see(ann, swift, "2027-03-01")
+    refusal = "That day hasn't come yet."
+    expect see(ann, swift, "2027-03-02") fails e and e.message == refusal
+    expect correct_to(ann, id, report_on(swift, "9999-12-31")) fails e and e.message == refusal
+    wait(1h)
+    _ = see(ann, swift, "2027-03-02")
+  })
+}
+
+test "a sighting always has an entry" {
+  play(() => {
+    (ann, eve) = (joined("ann"), editor("eve"))
+    swift = add_species(eve, "Swift", "05-01", "08-15")
+    id = see(ann, swift, "2026-06-01")
+    removing = Server.entries.remove(swift, Seen.of(eve.send(Server.guide.one(swift)).details))
+    expect eve.send(removing) fails e
+      and e.message == "Members have logged sightings of it, so its entry has to stay."
+    take_back(ann, id)
+    eve.send(removing)
+    expect see(ann, swift, "2026-06-01") fails e and e.message == "That species isn't in the guide."
+  })
+}
+
+test "a sighting is saved once, even if it's sent again after the server is killed" {
+  play(() => {
+    (ann, swift) = (joined("ann"), add_species(editor("eve"), "Swift", "05-01", "08-15"))
+    same_call = ann.with_header("idempotency-key", "first-swift")
+    id = see(same_call, swift, "2026-06-01")
+    kill()
+    start([])
+    expect see(same_call, swift, "2026-06-01") == id
+    expect ann.send(Server.sightings.own_report(id)) == report_on(swift, "2026-06-01")
+  })
+}
