@@ -47,3 +47,18 @@ pub fn MonthDay.steps_to(self, other: MonthDay) -> Int {
   steps = other.position() - @position()
   if steps < 0 { steps + calendar_size } else { steps }
 }
+
+pub fn MonthDay.next(self) -> MonthDay {
+  claim @steps_to(result) == 1
+
+  if @day < most_days_in(@month) { return MonthDay { month: @month, day: @day + 1 } }
+  MonthDay { month: @month % 12 + 1, day: 1 }
+}
+
+pub fn MonthDay.previous(self) -> MonthDay {
+  claim result.steps_to(self) == 1
+
+  if @day > 1 { return MonthDay { month: @month, day: @day - 1 } }
+  month = if @month == 1 { 12 } else { @month - 1 }
+  MonthDay { month, day: most_days_in(month) }
+}

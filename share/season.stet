@@ -61,3 +61,37 @@ pub fn Season.extended_to(self, day: MonthDay) -> Season {
 fn Season.size(self) -> (Int, Int) {
   (@day_count(is_leap_year: true), @day_count(is_leap_year: false))
 }
+
+// The run of days that `extended_to` adds, or none if `day` is already covered.
+pub fn Season.days_to_add(self, day: MonthDay) -> Season? {
+  claim (result is none) == @covers(day)
+  claim if result is some(added) {
+    every other: MonthDay {
+      added.covers(other) == (@extended_to(day).covers(other) and not @covers(other))
+    }
+  }
+
+  if @covers(day) { return none }
+  if @extended_to(day).first == day {
+    Season { first: day, last: @first.previous() }
+  } else {
+    Season { first: @last.next(), last: day }
+  }
+}
+
+// Extends the current season for an editor whose screen had the season as `shown`. It's none if
+// that would add days that their screen didn't propose.
+pub fn Season.accepting(self, day: MonthDay, shown: Season) -> Season? {
+  claim if shown == self { result is not none }
+  claim if result is some(accepted) {
+    accepted == @extended_to(day) and every other: MonthDay {
+      if accepted.covers(other) and not @covers(other) {
+        shown.extended_to(day).covers(other) and not shown.covers(other)
+      }
+    }
+  }
+
+  needed = @days_to_add(day) else return self
+  agreed = try shown.days_to_add(day)
+  if agreed.includes(needed) { @extended_to(day) } else { none }
+}

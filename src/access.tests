@@ -2,9 +2,10 @@ import server/access_test { Customer }
 import server/scenarios { anonymous }
 import server/two_worlds
 import ./account { joined, signed_in }
-import ./entries { add_species }
+import ./entries { add_species, season_of }
 import ./main { play }
 import ./people { invited }
+import ./review { sighted }
 import ./sightings { correct_to, report_on, see, take_back }
 
 // This fails if a member can see or change what's another's, or use what's only for editors. It
@@ -51,10 +52,14 @@ fn set_up_users(name: Str) -> Customer {
   species_id = add_species(clerk, "Swift of {name}", "05-01", "08-15")
   correct_to(user, see(user, species_id, "2026-06-01"), report_on(species_id, "2026-06-02"))
   take_back(user, see(user, species_id, "2026-06-03"))
+  _ = clerk.send(
+    Server.review.accept(sighted(user, species_id, "2026-04-20"), season_of(species_id))
+  )
+  clerk.send(Server.review.mark_stray(sighted(user, species_id, "2026-12-01")))
   Customer {
     people: [user],
     staff: [copy admin, copy clerk],  // They may see every user's data.
-    staff_only: ["/_calls/entries/*", "/_calls/people/*"],
+    staff_only: ["/_calls/review/*", "/_calls/entries/*", "/_calls/people/*"],
     refused: [(signed_out, "/_calls/account/my_name"), (clerk, only_for_admins)],
     leavers: [(leaver, admin.new_call(Server.people.set_disabled(leaver_id, true)))],
   }

@@ -7,6 +7,7 @@ import ./entries
 import ./guide
 import ./people
 import ./reset
+import ./review
 import ./sightings
 import ./state { database }
 
@@ -24,6 +25,7 @@ pub fn add(edit router: backend.Router) {
   guide.add_routes(edit router)
   people.add_routes(edit router)
   reset.add_routes(edit router)
+  review.add_routes(edit router)
   sightings.add_routes(edit router)
   backend.add_sign_out(edit router, database)
   router.background(() => account_mail.send_codes(database))

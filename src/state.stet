@@ -6,6 +6,7 @@ import server/members
 import server/private_rows { Private }
 import server/saved_state
 import server/store
+import ../share/month_day { MonthDay }
 import ../share/season { Season }
 import ../share/sighting { Note, Place, SightingDate, Verdict, has_begun }
 import ../share/species { Details }
@@ -144,6 +145,25 @@ pub State is saved_state.Stored {
     kept_recorded = tx.keeps_rule("every change to a season is in its history", is_recorded)
     proved require kept_recorded
 
+    never_shrinks = entries.all_changes(before.entries, (id, old_entry, new_entry) => {
+      (some(was), some(now)) = (old_entry, new_entry) else return true
+      now.season.includes(was.season)
+        or recorded_cause(before, after, id, was, now) is some(:reprint)
+    })
+
+    kept_days = tx.keeps_rule("only a reprint takes a day from a season", never_shrinks)
+    proved require kept_days
+
+    adds_fewest = history.all_changes(before.history, (_, _, new_change) => {
+      change = new_change else return true
+      :extension(evidence) = change.cause else return true
+      change.after == change.before.extended_to(MonthDay(evidence.date))
+    })
+
+    kept_fewest =
+      tx.keeps_rule("an extension is the smallest that covers its sighting", adds_fewest)
+    proved require kept_fewest
+
     history_is_fixed = history.all_old_rows(before.history, _ => false)
     kept_history = tx.keeps_rule("the history is never rewritten", history_is_fixed)
     proved require kept_history
@@ -157,6 +177,19 @@ pub State is saved_state.Stored {
     kept_sightings =
       tx.keeps_rule("a member logs and corrects only their own sightings", only_own_sightings)
     proved require kept_sightings
+
+    only_editors_decide = sightings.all_changes(before.sightings, (_, old_row, new_row) => {
+      now = new_row else return true
+      if old_row is some(was) and was.has_same_facts(now) {
+        was.verdict == now.verdict or is_editor
+      } else {
+        now.verdict is :undecided
+      }
+    })
+
+    kept_verdicts =
+      tx.keeps_rule("a verdict is an editor's, on the sighting as it is", only_editors_decide)
+    proved require kept_verdicts
 
     only_own_notes = field_notes.all_changes(before.field_notes, (id, _, notes) => {
       author_id = sightings.get(id)?.member_id else before.sightings.get(id)?.member_id

@@ -64,6 +64,25 @@ test "every change to a season is in its history" {
     == "every change to a season is in its history"
 }
 
+fn seen_on(day: Str) -> Cause {
+  :extension(Evidence { sighting_id: "early", date: date(day) })
+}
+
+test "only a reprint takes a day from a season" {
+  moved = between("04-20", "08-14")
+  expect broken_rule("eve", db => change_swift(edit db, moved, :reprint)) is none
+  expect broken_rule("eve", db => change_swift(edit db, moved, seen_on("2026-04-20")))
+    == "only a reprint takes a day from a season"
+}
+
+test "an extension is the smallest that covers its sighting" {
+  cause = seen_on("2026-04-20")
+  expect broken_rule("eve", db => change_swift(edit db, between("04-20", "08-15"), cause)) is none
+  wrong = each(between("04-19", "08-15"), between("04-21", "08-15"), between("05-01", "04-20"))
+  expect broken_rule("eve", db => change_swift(edit db, wrong, cause))
+    == "an extension is the smallest that covers its sighting"
+}
+
 test "the history is never rewritten" {
   expect broken_rule("eve", db => db.history.remove(("swift", 1)))
     == "the history is never rewritten"
@@ -76,6 +95,15 @@ test "a member logs and corrects only their own sightings" {
   expect broken_rule(other, db => db.sightings.put(each("early", "new"), corrected)) == rule
   expect broken_rule(other, db => db.sightings.put("early", swift_seen_by(other))) == rule
   expect broken_rule(other, db => db.sightings.remove("early")) == rule
+}
+
+test "a verdict is an editor's, on the sighting as it is" {
+  rule = "a verdict is an editor's, on the sighting as it is"
+  decided = Sighting { ..swift_seen_by("ann"), verdict: each(:stray, :accepted) }
+  expect broken_rule("eve", db => db.sightings.put("early", decided)) is none
+  expect broken_rule("ann", db => db.sightings.put(each("early", "new"), decided)) == rule
+  moved = Sighting { ..decided, date: date("2026-01-01") }
+  expect broken_rule("ann", db => db.sightings.put("early", moved)) == rule
 }
 
 test "a member writes only their own notes" {

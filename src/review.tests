@@ -1,0 +1,145 @@
+import tasks
+import server/scenarios { TestClient, anonymous }
+import ../share/season { between, date }
+import ./account { joined }
+import ./entries { add_species, editor, season_of }
+import ./main { play }
+import ./sightings { correct_to, report_on, see, take_back }
+
+with scenarios
+
+// Ann is a member, and Eve is an editor who has written an entry for the swift.
+pub data Club { ann: TestClient, eve: TestClient, swift: Text }
+
+pub fn new_club() -> Club {
+  eve = editor("eve")
+  Club { ann: joined("ann"), swift: add_species(eve, "Swift", "05-01", "08-15"), eve }
+}
+
+fn as_printed() -> Season { between("05-01", "08-15") }
+
+// Logs a sighting, and returns it as an editor's screen would have it.
+pub fn sighted(member: TestClient, species_id: Str, day: Str) -> Seen<Facts> {
+  Seen.of(Facts { sighting_id: see(member, species_id, day), species_id, date: date(day) })
+}
+
+test "extensions from one old screen all count, and none shortens the season" {
+  play(() => {
+    Club { ann, eve, swift } = new_club()
+    steps = [
+      (sighted(ann, swift, "2026-04-25"), between("04-25", "08-15")),
+      (sighted(ann, swift, "2026-09-02"), between("04-25", "09-02")),
+      (sighted(ann, swift, "2026-04-10"), between("04-10", "09-02")),
+      (sighted(ann, swift, "2026-04-20"), between("04-10", "09-02")),
+    ]
+    for (seen, expected) in steps {
+      expect eve.send(Server.review.accept(seen, as_printed())) == expected
+      expect season_of(swift) == expected
+    }
+  })
+}
+
+test "an old screen's extension is refused once the other end is nearer" {
+  play(() => {
+    Club { ann, eve, swift } = new_club()
+    january = sighted(ann, swift, "2027-01-10")
+    grown = eve.send(Server.review.accept(sighted(ann, swift, "2026-12-01"), as_printed()))
+    expect eve.send(Server.review.accept(january, as_printed())) fails e
+      and e.message.contains("needs a different extension")
+    expect eve.send(Server.review.accept(january, grown)) == between("05-01", "01-10")
+  })
+}
+
+test "an old screen's extension doesn't bring back days that a reprint took away" {
+  play(() => {
+    Club { ann, eve, swift } = new_club()
+    early = sighted(ann, swift, "2026-04-29")
+    _ = eve.send(
+      Server.entries.reprint(swift, calls.Edit.of(as_printed(), between("05-02", "08-15")))
+    )
+    expect eve.send(Server.review.accept(early, as_printed())) fails e
+      and e.message.contains("needs a different extension")
+  })
+}
+
+test "a stray leaves the season alone, and can't be accepted until it's reopened" {
+  play(() => {
+    Club { ann, eve, swift } = new_club()
+    late = sighted(ann, swift, "2026-11-20")
+    eve.send(Server.review.mark_stray(late))
+    expect eve.send(Server.review.accept(late, as_printed())) fails e
+      and e.message.contains("marked as a stray")
+    expect season_of(swift) == as_printed()
+
+    eve.send(Server.review.reopen(late.value.sighting_id))
+    expect eve.send(Server.review.accept(late, as_printed())) == between("05-01", "11-20")
+    expect eve.send(Server.review.mark_stray(late)) fails e and e.message.contains("now covers")
+  })
+}
+
+test "a sighting that's been corrected or withdrawn can't be decided from an old screen" {
+  play(() => {
+    Club { ann, eve, swift } = new_club()
+    seen = sighted(ann, swift, "2026-04-29")
+    correct_to(ann, seen.value.sighting_id, report_on(swift, "2026-01-29"))
+    expect eve.send(Server.review.accept(seen, as_printed())) fails e
+      and e.message.contains("has been corrected")
+    expect eve.send(Server.review.mark_stray(seen)) fails e
+      and e.message.contains("has been corrected")
+    take_back(ann, seen.value.sighting_id)
+    expect eve.send(Server.review.accept(seen, as_printed())) fails e
+      and e.message.contains("has been withdrawn")
+    expect season_of(swift) == as_printed()
+  })
+}
+
+test "members and visitors can't decide" {
+  play(() => {
+    Club { ann, swift, .. } = new_club()
+    seen = sighted(ann, swift, "2026-04-29")
+    for (caller, status) in [(ann, 403), (anonymous(), 401)] {
+      expect caller.post_call(Server.review.accept(seen, as_printed())).status() == status
+      expect caller.post_call(Server.review.mark_stray(seen)).status() == status
+      expect caller.post_call(Server.review.reopen(seen.value.sighting_id)).status() == status
+    }
+  })
+}
+
+test "editors who accept at the same moment all get their way" {
+  play(() => {
+    Club { ann, eve, swift } = new_club()
+    editors = [eve, editor("flo")]
+    seen =
+      ["2026-04-20", "2026-09-01", "2026-04-05", "2026-08-20"].map(day => sighted(ann, swift, day))
+    simulate(only: [], () => {
+      replies = tasks.map_index(
+        seen.size,
+        i => editors[i % 2].post_call(Server.review.accept(seen[i], as_printed())),
+      )
+      expect replies.all(reply => reply.status() == 200)
+    })
+
+    expect season_of(swift) == between("04-05", "09-01")
+  })
+}
+
+test "of an extension and a stray that are sent together, just one is saved" {
+  play(() => {
+    Club { ann, eve, swift } = new_club()
+    (flo, seen) = (editor("flo"), sighted(ann, swift, "2026-04-20"))
+    simulate(only: [], () => {
+      saved = tasks.map_index(2, i => {
+        reply = if i == 0 {
+          eve.post_call(Server.review.accept(seen, as_printed()))
+        } else {
+          flo.post_call(Server.review.mark_stray(seen))
+        }
+
+        reply.status() == 200
+      })
+
+      expect saved[0] != saved[1]
+      expect season_of(swift) == if saved[0] { between("04-20", "08-15") } else { as_printed() }
+    })
+  })
+}
