@@ -10,10 +10,21 @@ pub type UserName = state.UserName
 
 pub fn name_of(db: State, user_id: Str) -> Text { db.names.get(user_id) else "" }
 
-export query my_name(user: User, db: State) -> Text { name_of(db, user.id) }
+pub data Viewer { name: Text, is_editor: Bool, is_admin: Bool }
 
-export query is_editor(user: User) -> Bool { user.role >= Role.editor.rank() }
-export query is_admin(user: User) -> Bool { user.role >= Role.admin.rank() }
+fn Viewer.new(db: State, user: User) -> Viewer {
+  Viewer {
+    name: name_of(db, user.id),
+    is_editor: user.role >= Role.editor.rank(),
+    is_admin: user.role >= Role.admin.rank(),
+  }
+}
+
+// This is none for a visitor.
+export query viewer(user: User?, db: State) -> Viewer? by anyone { Viewer(db, try user) }
+
+// This refuses a visitor, so a screen that awaits it asks them to sign in.
+export query member(user: User, db: State) -> Viewer { Viewer(db, user) }
 
 // The page calls this twice: the first call mails a code, and the second brings it. Without that, a
 // stranger could take someone's address, and be given their records by staff who go by it. The

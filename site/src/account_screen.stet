@@ -1,17 +1,13 @@
 // A user's own account.
 import ../../src/account
-import ./layout { Field, Layout }
+import ./layout { Field, FormLayout }
 
-view AccountScreen() at "/account" in Layout {
-  live is_editor = await Server.account.is_editor()
+view AccountScreen() at "/account" in FormLayout {
+  live member = await Server.account.member()
   var is_changed = false
 
   <title>"Your account"</title>
-  <nav class="row">
-    <a href="/">"Back"</a>
-    if @is_editor { <a href="/people">"People"</a> }
-  </nav>
-  <h1>"Your account"</h1>
+  <hgroup><h1>"Your account"</h1><p>"You're signed in as {@member.name}."</p></hgroup>
   <form
     class="card"
     on.submit={

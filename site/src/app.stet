@@ -19,7 +19,9 @@ view ErrorPage(error: CallError) at else in Layout {
   if error.kind is :signed_out and not Server.session_ended {
     <SignInForm/>
   } else {
-    <h1>{error.message}</h1>
-    <a href="/">"Go to the list"</a>
+    <div class="empty">
+      <h1>{error.message}</h1>
+      <a href="/">"See what's about this week"</a>
+    </div>
   }
 }

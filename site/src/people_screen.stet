@@ -6,10 +6,10 @@ import ./layout { Field, Layout }
 
 view PeopleScreen() at "/people" in Layout {
   live everyone = await Server.people.list()
-  live is_admin = await Server.account.is_admin()
+  live member = await Server.account.member()
+  live is_admin = @member.is_admin
 
   <title>"People"</title>
-  <nav><a href="/account">"Back"</a></nav>
   <h1>"People"</h1>
   <ul class="list">
     for person in @everyone { <PersonRow person={person} is_admin={@is_admin}/> }

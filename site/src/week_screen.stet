@@ -1,16 +1,11 @@
 // The first screen.
-import ../../src/account
 import ../../src/guide
 import ./layout { Layout }
 
 view WeekScreen() at "/" in Layout {
-  live name = await Server.account.my_name()
   live listings = await Server.guide.list()
 
-  <header>
-    <h1>{@name}</h1>
-    <button on.click={Server.sign_out("/")}>"Sign out"</button>
-  </header>
+  <h1>"What to look for"</h1>
   <ul class="list">
     for listing in @listings { <li>{listing.details.name}</li> }
   </ul>
