@@ -1,11 +1,11 @@
 // What editors do to the guide's entries. The words and the season are saved separately, so that
 // mending a description can't undo an extension.
 import calls { Edit, Seen }
-import unicode
 import server/backend { Staff, Tx }
 import ../share/season { Season }
 import ../share/species { Details }
 import ./access
+import ./starter_guide
 import ./state { Entry, State }
 
 export mutation add(
@@ -19,6 +19,13 @@ export mutation add(
   check_name_is_free(db, id, details.name)
   db.entries.insert(id, Entry { details, printed: season, season })
   id
+}
+
+// This skips any species that the guide already has.
+export mutation add_starter_guide(_: Staff, edit db: State, edit tx: Tx) {
+  for entry in starter_guide.entries {
+    if db.entry_named(entry.details.name) is none { db.entries.insert(tx.new_id(), entry) }
+  }
 }
 
 export mutation describe(_: Staff, edit db: State, id: Text, change: Edit<Details>) -> Details {
@@ -54,7 +61,7 @@ export mutation remove(_: Staff, edit db: State, id: Text, seen: Seen<Details>) 
 }
 
 fn check_name_is_free(db: State, id: Str, name: Str) {
-  (other_id, other) = db.entries.find(it => it.name, unicode.name_key(name)) else return
+  (other_id, other) = db.entry_named(name) else return
   if other_id != id {
     fail calls.invalid("The guide already has an entry for {other.details.name}.", field: "name")
   }

@@ -67,6 +67,7 @@ test "members and visitors can't change the guide" {
     shorter = Edit.of(season_of(swift), between("06-01", "06-02"))
     for (caller, status) in [(joined("ann"), 403), (anonymous(), 401)] {
       replies = [
+        caller.post_call(Server.entries.add_starter_guide()),
         caller.post_call(Server.entries.add(named("Dragon"), between("01-01", "01-02"))),
         caller.post_call(Server.entries.describe(swift, Edit.of(named("Swift"), named("Dragon")))),
         caller.post_call(Server.entries.reprint(swift, shorter)),
@@ -74,5 +75,15 @@ test "members and visitors can't change the guide" {
       ]
       expect replies.all(reply => reply.status() == status)
     }
+  })
+}
+
+test "the starter guide neither repeats nor replaces an entry" {
+  play(() => {
+    eve = editor("eve")
+    swift = add_species(eve, "Swift", "04-01", "09-01")
+    for _ in 0..2 { eve.send(Server.entries.add_starter_guide()) }
+    expect anonymous().send(Server.guide.list()).size == 25
+    expect season_of(swift) == between("04-01", "09-01")
   })
 }

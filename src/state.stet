@@ -79,6 +79,10 @@ pub type State {
 
 pub State is store.Tables
 
+pub fn State.entry_named(self, name: Str) -> (Text, Entry)? {
+  @entries.find(it => it.name, unicode.name_key(name))
+}
+
 pub fn State.sighting_count(self, species_id: Str) -> Int {
   @sightings.count_by(it => it.species, species_id)
 }
