@@ -1,12 +1,12 @@
 // What an editor writes about a species. A form shows the message that follows each `where`.
 
-pub table Kind | label: Str      | plural: Str {
-  flower       | "Flower"        | "Flowers"
-  tree         | "Tree or shrub" | "Trees and shrubs"
-  bird         | "Bird"          | "Birds"
-  insect       | "Insect"        | "Insects"
-  fungus       | "Fungus"        | "Fungi"
-  animal       | "Other animal"  | "Other animals"
+pub table Kind | label: Str {
+  flower       | "Flower"
+  tree         | "Tree or shrub"
+  bird         | "Bird"
+  insect       | "Insect"
+  fungus       | "Fungus"
+  animal       | "Other animal"
 }
 
 pub type Name = Text

@@ -1,21 +1,31 @@
 // The field guide, which anyone may read.
+import time
 import server/backend { User }
 import ../share/season { Season }
 import ../share/species { Details }
 import ./access
 import ./state { Entry, State }
 
-pub data Listing { key id: Text, details: Details, printed: Season, season: Season }
+pub data Listing {
+  key id: Text,
+  details: Details,
+  printed: Season,
+  season: Season,
+  sighting_count: Int,
+  last_seen: time.Date?,
+}
 
-fn Listing.new(id: Str, entry: Entry) -> Listing {
-  Listing { id, details: entry.details, printed: entry.printed, season: entry.season }
+fn Listing.new(db: State, id: Str, entry: Entry) -> Listing {
+  Entry { details, printed, season, .. } = entry
+  dates = db.sightings_of(id).map(it => it.date)
+  Listing { id, details, printed, season, sighting_count: dates.size, last_seen: dates.max() }
 }
 
 // Gives every species, in the order of their names.
 export query list(_user: User?, db: State) -> List<Listing> by anyone {
-  db.entries.all_by(it => it.name).map(row => Listing(row.key(), row.value()))
+  db.entries.all_by(it => it.name).map(row => Listing(db, row.key(), row.value()))
 }
 
 export query one(_user: User?, db: State, id: Text) -> Listing by anyone {
-  Listing(id, access.entry(db, id))
+  Listing(db, id, access.entry(db, id))
 }

@@ -23,6 +23,9 @@ pub view Layout(children: view()) {
       <a class="brand" href="/"><Icon name={icons.sprout}/>"Living Nature Calendar"</a>
       <nav>
         <a href="/" aria-current={current_if("")}><Icon name={icons.sun}/>"This week"</a>
+        <a href="/guide" aria-current={current_if("guide")}>
+          <Icon name={icons.book_open}/>"Field guide"
+        </a>
       </nav>
       <div class="row">
         if @viewer is some(viewer) {
