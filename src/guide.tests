@@ -45,3 +45,36 @@ test "an empty guide offers the starter guide, but only to an editor" {
     expect tab.is_visible("25 species, and when to find them")
   })
 }
+
+// A scene starts on Monday 1 March 2027.
+test "a visitor sees what to look for this week, and in the next" {
+  play(() => {
+    editor("eve").send(Server.entries.add_starter_guide())
+    tab = open_tab("/")
+    expect tab.texts(css(".dates")) == ["Mar 1 – Mar 7, 2027"]
+    expect tab.texts(css(".phase-beginning h3")) == ["Brimstone", "Primrose"]
+    expect tab.texts(css(".phase-ending h3")) == ["Snowdrop", "Waxwing"]
+    expect tab.texts(css(".phase-under_way h3"))
+      == ["Common frog", "Hazel", "Lesser celandine", "Redwing", "Scarlet elf cup"]
+    expect tab.texts(css(".phase-coming h3"))
+      == ["Blackthorn", "Chiffchaff", "Hedgehog", "Wood anemone"]
+    expect tab.texts(css(".phase-all_year h3")) == ["Kingfisher"]
+    expect tab.texts(css(".figure")) == ["10"] and tab.count(css(".ring")) == 10
+
+    tab.click("Week after")
+    expect tab.texts(css(".phase-beginning h3")) == ["Blackthorn", "Chiffchaff"]
+    tab.click("Back to this week")
+    tab.click("Week before")
+    expect tab.texts(css(".dates")) == ["Feb 22 – Feb 28, 2027"]
+    tab.visit("/?week_of=9999-12-31")
+    expect tab.texts(css(".dates")) == ["Mar 1 – Mar 7, 2027"]
+  })
+}
+
+test "a card has the latest date that was seen, whichever was logged last" {
+  play(() => {
+    Club { ann, swift, .. } = new_club()
+    for day in ["2026-06-01", "2026-07-04", "2025-08-01"] { _ = see(ann, swift, day) }
+    expect open_tab("/?week_of=2027-06-01").is_visible("Last seen Jul 4, 2026")
+  })
+}

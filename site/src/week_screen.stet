@@ -1,12 +1,94 @@
-// The first screen.
-import ../../src/guide
+// What to look for this week, or in any other.
+import icons { Icon }
+import time
+import ../../share/month_day { MonthDay }
+import ../../src/account
+import ../../src/guide { Listing }
+import ./guide_screen { EmptyGuide }
 import ./layout { Layout }
+import ./species_card { SpeciesCard }
+import ./today
+import ./week { Phase, Week }
+import ./wording { season_text }
+import ./year_wheel { Arc, YearWheel }
 
-view WeekScreen() at "/" in Layout {
+view WeekScreen(week_of: time.Date? = none) at "/" in Layout {
   live listings = await Server.guide.list()
+  live viewer = await Server.account.viewer()
 
-  <h1>"What to look for"</h1>
-  <ul class="list">
-    for listing in @listings { <li>{listing.details.name}</li> }
-  </ul>
+  shown = Week.containing(week_of else today.date) else Week.containing(today.date) else return
+
+  <Overview shown={shown} listings={@listings}/>
+  if @listings.is_empty() { <EmptyGuide is_editor={@viewer?.is_editor else false}/> }
+  <div class="groups">
+    for phase in Phase.all {
+      found = @listings.filter(listing => shown.phase_of(listing.season) == phase)
+      if not found.is_empty() {
+        <Group phase={phase} listings={found} midweek={MonthDay(shown.day(3))}/>
+      }
+    }
+  </div>
+}
+
+view Group(phase: Phase, listings: List<Listing>, midweek: MonthDay) {
+  <section class="phase-{phase.name}" style.flex="{listings.size} 1 {listings.size * 17}rem">
+    <hgroup><h2>{phase.title}</h2><p>{phase.hint}</p></hgroup>
+    <div class="cards">
+      for listing in listings { <SpeciesCard listing={listing} marked={midweek}/> }
+    </div>
+  </section>
+}
+
+view Overview(shown: Week, listings: List<Listing>) {
+  live is_this_week = Week.containing(today.date) == shown
+  live in_season =
+    listings.filter(it => shown.phase_of(it.season) is some(phase) and phase != :coming)
+
+  <div class="overview">
+    <div class="stack">
+      <p class="dates">{shown.text()}</p>
+      <h1>
+        if @is_this_week { "What to look for this week" } else { "What to look for that week" }
+      </h1>
+      <p class="lead">
+        "Our guide is corrected by what members really see. When something turns up early or lingers late, its season can grow to match."
+      </p>
+      <nav class="row" aria-label="Weeks">
+        <a class="button" href="/?week_of={shown.day(-7)}">
+          <Icon name={icons.chevron_left}/>"Week before"
+        </a>
+        <a class="button" href="/?week_of={shown.day(7)}">
+          "Week after"<Icon name={icons.chevron_right}/>
+        </a>
+        if not @is_this_week { <a class="button ghost" href="/">"Back to this week"</a> }
+      </nav>
+    </div>
+    <WeekWheel shown={shown} in_season={@in_season}/>
+  </div>
+}
+
+// Each species that's in season is a ring, with the longest seasons innermost.
+view WeekWheel(shown: Week, in_season: List<Listing>) {
+  live rings = in_season.sorted_by(it => it.season.day_count(is_leap_year: true))
+  live spacing = 90.0 / F64(max(in_season.size, 7))
+
+  <YearWheel
+    label="{in_season.size} species in season"
+    marked={shown.days()}
+    figure="{in_season.size}"
+    caption="in season"
+  >
+    for i, listing in @rings {
+      <g
+        class="ring kind-{listing.details.kind.name}"
+        data-tip="{listing.details.name}, {season_text(listing.season)}"
+      >
+        <Arc
+          days={listing.season}
+          radius={144.0 - (F64(i) + 0.5) * @spacing}
+          width={@spacing * 0.72}
+        />
+      </g>
+    }
+  </YearWheel>
 }

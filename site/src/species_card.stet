@@ -1,0 +1,26 @@
+import locale
+import ../../share/month_day { MonthDay }
+import ../../src/guide { Listing }
+import ./kind_icon { KindIcon }
+import ./wording { season_text }
+import ./year_bar { MonthScale, YearBar }
+
+pub view SpeciesCard(listing: Listing, marked: MonthDay) {
+  details = listing.details
+
+  <div class="card species-card kind-{details.kind.name}">
+    <div class="species-name">
+      <KindIcon kind={details.kind}/>
+      <div>
+        <h3><a href="/guide/{listing.id}">{details.name}</a></h3><i>{details.latin_name}</i>
+      </div>
+    </div>
+    <p class="summary">{details.description}</p>
+    <div class="when">
+      if listing.last_seen is some(date) { <p class="muted">"Last seen {locale.date(date)}"</p> }
+      <p><strong>{season_text(listing.season)}</strong></p>
+      <YearBar base={listing.printed} season={listing.season} marked={marked}/>
+      <MonthScale/>
+    </div>
+  </div>
+}
