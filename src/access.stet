@@ -6,6 +6,11 @@ import server/private_rows
 import ./roles { Role }
 import ./state { Entry, FieldNotes, Sighting, State }
 
+// Visitors aren't told anyone's name.
+pub fn name_for(db: State, viewer: User?, member_id: Str) -> Text? {
+  if viewer is none { none } else { db.names.get(member_id) }
+}
+
 // Anyone may read an entry.
 pub fn entry(db: State, id: Str) -> Entry {
   db.entries.get(id) else fail calls.not_found("That species isn't in the guide.")

@@ -6,6 +6,7 @@ import ./account_mail
 import ./entries
 import ./guide
 import ./people
+import ./records
 import ./reset
 import ./review
 import ./sightings
@@ -24,6 +25,7 @@ pub fn add(edit router: backend.Router) {
   entries.add_routes(edit router)
   guide.add_routes(edit router)
   people.add_routes(edit router)
+  records.add_routes(edit router)
   reset.add_routes(edit router)
   review.add_routes(edit router)
   sightings.add_routes(edit router)

@@ -4,11 +4,12 @@ import calls { CallError }
 import site
 import ./layout { Layout }
 import ./account_screen
-import ./week_screen
 import ./guide_screen
 import ./people_screen
 import ./reset_screens
 import ./sign_in { SignInForm }
+import ./species_screen
+import ./week_screen
 
 // The page's settings, which an ordinary app leaves as they are.
 const config = site.Config {}

@@ -14,3 +14,11 @@ pub fn season_text(season: Season) -> Text {
   if season.first == season.last { return day_text(season.first) }
   "{day_text(season.first)} – {day_text(season.last)}"
 }
+
+pub fn days_text(count: Int) -> Text { count.with_noun("day", "days") }
+
+pub fn outlook_text(season: Season, date: time.Date) -> Text {
+  var wait = 0
+  while date.plus_days(wait) is some(later) and not season.covers(MonthDay(later)) { wait += 1 }
+  if wait == 0 { "In season" } else { "Due in {days_text(wait)}" }
+}

@@ -1,0 +1,76 @@
+// A species' entry, with the sightings and the changes that have shaped its season.
+import locale
+import ../../src/guide { Listing }
+import ../../src/records { HistoryLine }
+import ./kind_icon { KindIcon }
+import ./layout { Layout }
+import ./species_wheel { SpeciesWheel }
+import ./today
+import ./wording { outlook_text, season_text }
+
+view SpeciesScreen(id: Text) at "/guide/{id}" in Layout {
+  live listing = await Server.guide.one(id)
+  live found = await Server.records.of_species(id)
+
+  <title>{@listing.details.name}</title>
+  <div class="entry kind-{@listing.details.kind.name}">
+    <div class="stack">
+      <Summary listing={@listing}/>
+    </div>
+    <SpeciesWheel listing={@listing} marks={@found.marks}/>
+  </div>
+  <section>
+    <h2>"How its season has changed"</h2>
+    if @found.history.is_empty() {
+      <p class="muted">"It's still just as it was printed."</p>
+    } else {
+      <ul class="list history">
+        for line in @found.history { <HistoryRow line={line}/> }
+      </ul>
+    }
+  </section>
+}
+
+view Summary(listing: Listing) {
+  Listing { details, printed, season, .. } = listing
+
+  <div class="species-name">
+    <KindIcon kind={details.kind}/>
+    <div><h1>{details.name}</h1><i>{details.latin_name}</i></div>
+  </div>
+  <p class="description">{details.description}</p>
+  <dl class="facts">
+    <div><dt>"Season"</dt><dd>{season_text(season)}</dd></div>
+    if printed != season {
+      <div><dt>"As printed"</dt><dd>{season_text(printed)}</dd></div>
+    }
+    <div><dt>"Today"</dt><dd>{outlook_text(season, today.date)}</dd></div>
+    <div>
+      <dt>"Last seen"</dt><dd>{listing.last_seen.map(date => locale.date(date)) else "Not yet"}</dd>
+    </div>
+  </dl>
+}
+
+view HistoryRow(line: HistoryLine) {
+  verb = if line.reason is :reprinted { "Reprinted as" } else { "Extended to" }
+
+  <li>
+    <div>
+      <strong>"{verb} {season_text(line.after)}"</strong>
+      <small>
+        "It was {season_text(line.before)}"
+        match line.reason {
+          :reprinted => "."
+          :seen(date) => ", until a sighting on {locale.date(date)}."
+          :retracted(
+            date
+          ) => ", until a sighting on {locale.date(date)} that has since been corrected or withdrawn."
+        }
+      </small>
+    </div>
+    <span class="muted">
+      {locale.moment_date(line.made_at)}
+      if line.editor is some(name) { ", by {name}" }
+    </span>
+  </li>
+}

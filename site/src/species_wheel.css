@@ -1,0 +1,8 @@
+figure { display: grid; gap: 0.3rem; margin: 0 }
+.legend { justify-content: center }
+.grown, .extended { --kind: var(--added) }
+.stray { --kind: var(--muted-foreground) }
+.dot { fill: var(--kind); stroke: var(--card) }
+.dot.waiting { fill: var(--card); stroke: var(--kind); stroke-width: 1.5 }
+.dots li::before { width: 0.6rem; height: 0.6rem; border: 1.5px solid var(--kind); border-radius: 50% }
+.dots .waiting::before { background: none }

@@ -1,0 +1,41 @@
+// A species' season as a ring, with a dot for each day on which it has been seen.
+import ../../share/month_day { MonthDay }
+import ../../share/season { Season }
+import ../../src/guide { Listing }
+import ../../src/records { Mark }
+import ./today
+import ./wording { day_text, season_text }
+import ./year_wheel { Arc, YearWheel, degrees }
+
+pub view SpeciesWheel(listing: Listing, marks: List<Mark>) {
+  day = MonthDay(today.date)
+
+  <figure>
+    <YearWheel
+      label="Sightings around the year. The season is {season_text(listing.season)}."
+      marked={Season { first: day, last: day }}
+      figure={listing.sighting_count.with_commas()}
+      caption={if listing.sighting_count == 1 { "sighting" } else { "sightings" }}
+    >
+      <g class="grown"><Arc days={listing.season} radius={92.0} width={44.0}/></g>
+      <g class="printed"><Arc days={listing.printed} radius={92.0} width={44.0}/></g>
+      for i, mark in marks key i { <Dot mark={mark}/> }
+    </YearWheel>
+    <ul class="legend">
+      <li>"As printed"</li><li class="added">"Added by sightings"</li><li class="today">"Today"</li>
+    </ul>
+    <ul class="legend dots">
+      <li>"Seen"</li><li class="waiting">"Waiting for review"</li><li class="stray">"Stray"</li>
+    </ul>
+  </figure>
+}
+
+view Dot(mark: Mark) {
+  <circle
+    class="dot {mark.status.name}"
+    cy="-132"
+    r={min(4 + mark.count, 9)}
+    transform="rotate({degrees(F64(mark.day.position()) + 0.5)})"
+    data-tip="{day_text(mark.day)}: {mark.count.with_noun("sighting", "sightings")}. {mark.status.label}."
+  />
+}

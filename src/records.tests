@@ -1,0 +1,76 @@
+import calls { Edit }
+import test_tabs { BrowserTab, css, open_tab }
+import server/scenarios { becomes_true }
+import ../share/season { between }
+import ./entries { add_species, editor, season_of }
+import ./main { play }
+import ./review { Club, new_club, sighted }
+import ./sightings { correct_to, report_on, see, take_back }
+
+with scenarios, test_tabs
+
+fn is_turned_by(tab: BrowserTab, selector: Str, degrees: Str) -> Bool {
+  tab.attribute(css(selector), "transform") is some(turn) and turn.starts_with("rotate({degrees}")
+}
+
+test "an entry shows its season, its sightings and its history" {
+  play(() => {
+    Club { ann, eve, swift } = new_club()
+    for day in ["2025-06-01", "2026-06-01", "2026-09-09"] { _ = see(ann, swift, day) }
+    _ = eve.send(Server.review.accept(sighted(ann, swift, "2026-04-21"), season_of(swift)))
+    eve.send(Server.review.mark_stray(sighted(ann, swift, "2025-12-01")))
+
+    tab = open_tab("/guide")
+    tab.click("Swift")
+    expect tab.texts(css(".facts dd"))
+      == ["Apr 21 – Aug 15", "May 1 – Aug 15", "Due in 51 days", "Sep 9, 2026"]
+    expect tab.texts(css(".history strong")) == ["Extended to Apr 21 – Aug 15"]
+    expect tab.is_visible("It was May 1 – Aug 15, until a sighting on Apr 21, 2026.")
+    expect tab.texts(css(".history .muted")) == ["Mar 1, 2027"]
+    expect ann.open_tab("/guide/{swift}").texts(css(".history .muted")) == ["Mar 1, 2027, by eve"]
+
+    expect tab.texts(css(".figure")) == ["5"] and tab.count(css(".dot")) == 4
+    expect tab.attribute(css(".dot.in_season"), "data-tip") == "Jun 1: 2 sightings. In season."
+    expect tab.attribute(css(".dot.waiting"), "data-tip")
+      == "Sep 9: 1 sighting. Waiting for review."
+    expect is_turned_by(tab, ".dot.stray", "330") and is_turned_by(tab, ".dot.extended", "109.6")
+
+    // An arc that isn't turned starts a quarter of the way round.
+    expect tab.attribute(css(".grown .arc"), "stroke-dasharray") == "117 366"
+    expect tab.attribute(css(".printed .arc"), "stroke-dasharray") == "107 366"
+    expect is_turned_by(tab, ".grown .arc", "19.1") and is_turned_by(tab, ".printed .arc", "29.0")
+  })
+}
+
+test "a season stays if its sighting is corrected or withdrawn, and the history says so" {
+  play(() => {
+    Club { ann, eve, swift } = new_club()
+    (seen, wren) = (sighted(ann, swift, "2026-04-21"), add_species(eve, "Wren", "01-01", "12-31"))
+    grown = eve.send(Server.review.accept(seen, season_of(swift)))
+    id = seen.value.sighting_id
+    match each(0..3) {
+      0 => take_back(ann, id)
+      1 => correct_to(ann, id, report_on(swift, "2026-05-21"))
+      else => correct_to(ann, id, report_on(wren, "2026-04-21"))
+    }
+
+    tab = open_tab("/guide/{swift}")
+    expect season_of(swift) == grown
+    expect tab.has_text(css(".history"), "Apr 21, 2026 that has since been corrected or withdrawn.")
+
+    _ = eve.send(Server.entries.reprint(swift, Edit.of(grown, between("05-02", "08-15"))))
+    expect becomes_true(5s, () => tab.count(css(".history li")) == 2)
+    expect tab.texts(css(".history strong"))[0] == "Reprinted as May 2 – Aug 15"
+    expect tab.texts(css(".facts dt")) == ["Season", "Today", "Last seen"]
+  })
+}
+
+test "a new entry has nothing to report, and a missing one says so" {
+  play(() => {
+    tab = open_tab("/guide/{add_species(editor("eve"), "Redwing", "10-05", "03-01")}")
+    expect tab.texts(css(".facts dd")) == ["Oct 5 – Mar 1", "In season", "Not yet"]
+    expect tab.is_visible("It's still just as it was printed.")
+    tab.visit("/guide/dodo")
+    expect tab.is_visible("That species isn't in the guide.")
+  })
+}
