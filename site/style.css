@@ -21,6 +21,8 @@ h1, h2, h3, p { overflow-wrap: anywhere }
 .brand { font-size: 1.1rem; color: var(--primary-text) }
 .viewer-name { max-width: 10rem; overflow: hidden; text-overflow: ellipsis }
 .form-screen { width: 100%; max-width: 38rem; margin-inline: auto; --gap: 1.25rem }
+.field-pair { display: grid; grid-template-columns: repeat(auto-fit, minmax(13rem, 1fr)); gap: 1rem }
+.month-and-day { display: grid; grid-template-columns: 3fr 2fr; gap: 0.5rem }
 
 /* Each kind of species has a color, which its icon and its drawings use. */
 .kind-flower { --kind: light-dark(#b5487d, #e58ab4) }

@@ -8,13 +8,10 @@ import ./access
 import ./starter_guide
 import ./state { Entry, State }
 
-export mutation add(
-  _: Staff,
-  edit db: State,
-  edit tx: Tx,
-  details: Details,
-  season: Season,
-) -> Text {
+pub data NewEntry { details: Details, season: Season }
+
+export mutation add(_: Staff, edit db: State, edit tx: Tx, entry: NewEntry) -> Text {
+  NewEntry { details, season } = entry
   id = tx.new_id()
   check_name_is_free(db, id, details.name)
   db.entries.insert(id, Entry { details, printed: season, season })

@@ -1,9 +1,11 @@
-import server/scenarios { TestClient, anonymous }
+import test_tabs { css }
+import server/scenarios { TestClient, anonymous, wait }
 import ../share/season { between }
 import ./account { joined }
 import ./guide
 import ./main { play }
 import ./people { invited }
+import ./review { Club, new_club, sighted }
 
 with scenarios
 
@@ -13,7 +15,7 @@ fn named(name: Str) -> Details { Details { name, description: "Look by the river
 
 // Returns the new entry's id.
 pub fn add_species(author: TestClient, name: Str, first: Str, last: Str) -> Text {
-  author.send(Server.entries.add(named(name), between(first, last)))
+  author.send(Server.entries.add(NewEntry { details: named(name), season: between(first, last) }))
 }
 
 pub fn season_of(id: Str) -> Season { anonymous().send(Server.guide.one(id)).season }
@@ -64,11 +66,12 @@ test "a change from an old screen doesn't undo another editor's" {
 test "members and visitors can't change the guide" {
   play(() => {
     swift = add_species(editor("eve"), "Swift", "05-01", "08-15")
+    dragon = NewEntry { details: named("Dragon"), season: between("01-01", "01-02") }
     shorter = Edit.of(season_of(swift), between("06-01", "06-02"))
     for (caller, status) in [(joined("ann"), 403), (anonymous(), 401)] {
       replies = [
         caller.post_call(Server.entries.add_starter_guide()),
-        caller.post_call(Server.entries.add(named("Dragon"), between("01-01", "01-02"))),
+        caller.post_call(Server.entries.add(dragon)),
         caller.post_call(Server.entries.describe(swift, Edit.of(named("Swift"), named("Dragon")))),
         caller.post_call(Server.entries.reprint(swift, shorter)),
         caller.post_call(Server.entries.remove(swift, Seen.of(named("Swift")))),
@@ -85,5 +88,68 @@ test "the starter guide neither repeats nor replaces an entry" {
     for _ in 0..2 { eve.send(Server.entries.add_starter_guide()) }
     expect anonymous().send(Server.guide.list()).size == 25
     expect season_of(swift) == between("04-01", "09-01")
+  })
+}
+
+// ## Through the page
+
+test "an editor adds a winter visitor, is told of each mistake, and removes it" with test_tabs {
+  play(() => {
+    tab = new_club().eve.open_tab("/guide")
+    tab.click("Add a species")
+    tab.type("Name", "Swift")
+    tab.type("Kind", "Bird")
+    tab.type("Description", "A winter thrush.")
+    tab.type("First month", "October")
+    tab.type("First day", "5")
+    tab.type("Last month", "February")
+    tab.type("Last day", "30")
+    tab.click("Add to the guide")
+    expect tab.has_text(css("form"), "That month doesn't have so many days.")
+
+    tab.type("Last day", "29")
+    expect tab.is_visible("Oct 5 – Feb 29, across New Year")
+    tab.click("Add to the guide")
+    expect tab.has_text(css("form"), "The guide already has an entry for Swift.")
+    tab.type("Name", "Fieldfare")
+    tab.click("Add to the guide")
+    expect tab.texts(css("h1")) == ["Fieldfare"] and tab.is_visible("Oct 5 – Feb 29")
+
+    tab.click("Edit entry")
+    tab.click("Remove this entry")
+    tab.click("Remove")
+    expect tab.texts(css(".row-link")) == ["Swift"]
+  })
+}
+
+test "forms that were open while an extension was accepted don't undo it" with test_tabs {
+  play(() => {
+    Club { ann, eve, swift } = new_club()
+    tab = editor("flo").open_tab("/guide/{swift}/edit")
+    tab.type("Description", "It screams.")
+    tab.type("Last day", "10")
+    _ = eve.send(Server.review.accept(sighted(ann, swift, "2026-04-21"), season_of(swift)))
+    wait(2s)
+    tab.click("Save")
+    expect tab.is_visible("The entry has been saved.") and not tab.is_visible("Remove this entry")
+    expect season_of(swift) == between("04-21", "08-15")
+
+    // The first press only points out the other editor's change.
+    tab.click("Reprint")
+    expect season_of(swift) == between("04-21", "08-15")
+    tab.click("Reprint")
+    expect season_of(swift) == between("04-21", "08-10")
+  })
+}
+
+test "a member isn't offered the editors' forms" with test_tabs {
+  play(() => {
+    Club { ann, swift, .. } = new_club()
+    tab = ann.open_tab("/guide")
+    expect not tab.is_visible("Add a species")
+    tab.click("Swift")
+    expect not tab.is_visible("Edit entry")
+    tab.visit("/guide/{swift}/edit")
+    expect tab.is_visible("Only editors can change the guide.")
   })
 }

@@ -47,6 +47,9 @@ view GuideScreen() at "/guide" in Layout {
       <h1>"Field guide"</h1>
       <p>"{@listings.size} species, and when to find them"</p>
     </hgroup>
+    if @is_editor {
+      <a class="button" href="/new-entry"><Icon name={icons.plus}/>"Add a species"</a>
+    }
   </header>
   if @listings.is_empty() {
     <EmptyGuide is_editor={@is_editor}/>

@@ -1,5 +1,7 @@
 // A species' entry, with the sightings and the changes that have shaped its season.
+import icons { Icon }
 import locale
+import ../../src/account
 import ../../src/guide { Listing }
 import ../../src/records { HistoryLine }
 import ./kind_icon { KindIcon }
@@ -11,11 +13,19 @@ import ./wording { outlook_text, season_text }
 view SpeciesScreen(id: Text) at "/guide/{id}" in Layout {
   live listing = await Server.guide.one(id)
   live found = await Server.records.of_species(id)
+  live viewer = await Server.account.viewer()
 
   <title>{@listing.details.name}</title>
   <div class="entry kind-{@listing.details.kind.name}">
     <div class="stack">
       <Summary listing={@listing}/>
+      <div class="row">
+        if @viewer?.is_editor == true {
+          <a class="button ghost" href="/guide/{id}/edit">
+            <Icon name={icons.pencil}/>"Edit entry"
+          </a>
+        }
+      </div>
     </div>
     <SpeciesWheel listing={@listing} marks={@found.marks}/>
   </div>
