@@ -21,9 +21,7 @@ pub fn sighting(db: State, id: Str) -> Sighting {
   db.sightings.get(id) else fail calls.not_found("That sighting has been withdrawn.")
 }
 
-pub fn may_correct(viewer: User?, saved: Sighting) -> Bool {
-  viewer is some(user) and user.id == saved.member_id
-}
+pub fn may_correct(user: User, saved: Sighting) -> Bool { user.id == saved.member_id }
 
 pub fn own_sighting(db: State, user: User, id: Str) -> Sighting {
   claim succeeds == (db.sightings.row(id) is some(saved) and saved.member_id == user.id)

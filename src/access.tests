@@ -1,11 +1,14 @@
+import calls { Edit, Seen }
 import server/access_test { Customer }
-import server/scenarios { anonymous }
+import server/scenarios { Reply, TestClient, anonymous }
 import server/two_worlds
+import ../share/season { between, date }
+import ../share/sighting { Report }
 import ./account { joined, signed_in }
 import ./entries { add_species, season_of }
 import ./main { play }
 import ./people { invited }
-import ./review { sighted }
+import ./review { Club, Facts, new_club, sighted }
 import ./sightings { correct_to, report_on, see, take_back }
 
 // This fails if a member can see or change what's another's, or use what's only for editors. It
@@ -15,14 +18,13 @@ test "each route keeps users apart" with scenarios {
   access_test.run(play, set_up_users, [
     :shared("/_calls/account/join"),
     :shared("/_calls/reset/*"),
-    :shared("/_calls/guide/* /_calls/records/*"),
+    :shared("/_calls/guide/* /_calls/records/* /_calls/logbook/*"),
     :shared_input("/_calls/sightings/log /_calls/sightings/correct", "species_id"),
   ])
 }
 
 // The test above lets a `:shared` route send anything. This one plays a scene twice, changing only
-// a secret, and fails if any route then sends an outsider something different. Copy it for each
-// thing that your app hides, such as a private title or a bid.
+// a secret, and fails if any route then sends an outsider something different.
 test "only an editor can tell what a member's email address is" with scenarios {
   set_time_limit(5m)
   two_worlds.run(play, worlds => {
@@ -33,7 +35,53 @@ test "only an editor can tell what a member's email address is" with scenarios {
       () => admin.post_call(Server.people.invite("Ann", "ann@example.com", :member)),
       () => admin.post_call(Server.people.invite("Ann", "amy@example.com", :member)),
     )
+    for outsider in [bo, anonymous()] {
+      try_to_decide(outsider, "no-such-sighting", "no-such-species")
+    }
   })
+}
+
+test "other members can't tell where a sensitive sighting was" with scenarios {
+  set_time_limit(5m)
+  two_worlds.run(play, worlds => {
+    Club { ann, swift, .. } = new_club()
+    (bo, id) = (joined("bo"), see(ann, swift, "2026-04-20"))
+    _ = worlds.secretly_either(
+      owner: ann,
+      outsiders: [bo, anonymous()],
+      () => set_place(ann, id, "Belfry", is_sensitive: true),
+      () => set_place(ann, id, "Windmill", is_sensitive: true),
+    )
+    for outsider in [bo, anonymous()] { try_to_decide(outsider, id, swift) }
+  })
+}
+
+test "visitors can't tell where any sighting was" with scenarios {
+  set_time_limit(5m)
+  two_worlds.run(play, worlds => {
+    Club { ann, swift, .. } = new_club()
+    id = see(ann, swift, "2026-04-20")
+    _ = worlds.secretly_either(
+      owner: ann,
+      outsiders: [anonymous()],
+      () => set_place(ann, id, "Belfry", is_sensitive: false),
+      () => set_place(ann, id, "Windmill", is_sensitive: false),
+    )
+    try_to_decide(anonymous(), id, swift)
+  })
+}
+
+fn set_place(member: TestClient, id: Str, place: Str, is_sensitive: Bool) -> Reply {
+  saved = member.send(Server.sightings.own_report(id))
+  moved = Report { ..saved, place, note: "It nests in the {place}.", is_sensitive }
+  member.post_call(Server.sightings.correct(id, Edit.of(saved, moved)))
+}
+
+// `two_worlds` can't make up these calls by itself.
+fn try_to_decide(outsider: TestClient, sighting_id: Str, species_id: Str) {
+  seen = Seen.of(Facts { sighting_id, species_id, date: date("2026-04-20") })
+  _ = outsider.post_call(Server.review.accept(seen, between("05-01", "08-15")))
+  _ = outsider.post_call(Server.review.mark_stray(seen))
 }
 
 // List what a lower role may use after `except`, so that a route that's added later is refused too.

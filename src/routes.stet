@@ -5,6 +5,7 @@ import ./account
 import ./account_mail
 import ./entries
 import ./guide
+import ./logbook
 import ./people
 import ./records
 import ./reset
@@ -24,6 +25,7 @@ pub fn add(edit router: backend.Router) {
   account.add_routes(edit router)
   entries.add_routes(edit router)
   guide.add_routes(edit router)
+  logbook.add_routes(edit router)
   people.add_routes(edit router)
   records.add_routes(edit router)
   reset.add_routes(edit router)

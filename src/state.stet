@@ -83,6 +83,10 @@ pub fn State.entry_named(self, name: Str) -> (Text, Entry)? {
   @entries.find(it => it.name, unicode.name_key(name))
 }
 
+pub fn State.entry_of(self, saved: Sighting) -> Entry {
+  @entries.get(saved.species_id) else panic("a sighting always has an entry")
+}
+
 pub fn State.sightings_of(self, species_id: Str) -> List<Sighting> {
   @sightings.all_with_key(it => it.species, species_id).values()
 }

@@ -8,6 +8,7 @@ import ./entry_screens
 import ./guide_screen
 import ./people_screen
 import ./reset_screens
+import ./sightings_screen
 import ./sign_in { SignInForm }
 import ./species_screen
 import ./week_screen

@@ -26,6 +26,11 @@ pub view Layout(children: view()) {
         <a href="/guide" aria-current={current_if("guide")}>
           <Icon name={icons.book_open}/>"Field guide"
         </a>
+        if @viewer is not none {
+          <a href="/sightings" aria-current={current_if("sightings")}>
+            <Icon name={icons.binoculars}/>"Sightings"
+          </a>
+        }
       </nav>
       <div class="row">
         if @viewer is some(viewer) {

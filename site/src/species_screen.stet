@@ -6,6 +6,7 @@ import ../../src/guide { Listing }
 import ../../src/records { HistoryLine }
 import ./kind_icon { KindIcon }
 import ./layout { Layout }
+import ./sightings_table { SightingsTable }
 import ./species_wheel { SpeciesWheel }
 import ./today
 import ./wording { outlook_text, season_text }
@@ -37,6 +38,14 @@ view SpeciesScreen(id: Text) at "/guide/{id}" in Layout {
       <ul class="list history">
         for line in @found.history { <HistoryRow line={line}/> }
       </ul>
+    }
+  </section>
+  <section>
+    <h2>"Members' sightings"</h2>
+    if @viewer is none {
+      <p class="muted"><a href="/sign-in">"Sign in"</a>" to see who has found it, and where."</p>
+    } else {
+      <SightingsTable scope={:species(id)} empty="Nobody has logged it yet."/>
     }
   </section>
 }
