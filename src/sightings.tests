@@ -1,9 +1,11 @@
+import test_tabs { css, open_tab }
 import server/scenarios { TestClient, anonymous, kill, start, wait }
 import ../share/season { date }
-import ./account { joined, signed_in }
+import ./account { joined, sign_in_by_form, signed_in }
 import ./entries { add_species, editor }
 import ./guide
 import ./main { play }
+import ./review { Club, new_club }
 
 with scenarios
 
@@ -110,5 +112,70 @@ test "a sighting is saved once, even if it's sent again after the server is kill
     start([])
     expect see(same_call, swift, "2026-06-01") == id
     expect ann.send(Server.sightings.own_report(id)) == report_on(swift, "2026-06-01")
+  })
+}
+
+// ## Through the page
+
+test "a member logs a sighting, is told what it means, corrects it and withdraws it"
+    with test_tabs {
+  play(() => {
+    tab = new_club().ann.open_tab("/")
+    tab.click("Log a sighting")
+    expect tab.value("Date") == "2027-03-01"
+    tab.type("Species", "swi")
+    tab.press("enter")
+    tab.type("Date", "2026-08-20")
+    expect tab.has_text(css(".forecast"), "the season will end 5 days later.")
+    tab.type("Place (optional)", "Belfry")
+    tab.click("This place is sensitive")
+    tab.click("Log it")
+    expect tab.texts(css("td .badge")) == ["Waiting for review"] and tab.is_visible("Sensitive")
+
+    tab.click("Correct Swift, Aug 20, 2026")
+    expect tab.value("Species") == "Swift" and tab.value("Place (optional)") == "Belfry"
+    tab.type("Date", "2026-08-02")
+    expect tab.is_visible("That's within its season (May 1 – Aug 15).")
+    tab.click("Save")
+    expect tab.texts(css("td .badge")) == ["In season"]
+
+    tab.click("Correct Swift, Aug 2, 2026")
+    tab.click("Withdraw this sighting")
+    tab.click("Withdraw it")
+    expect tab.has_text(css("main"), "You haven't logged a sighting yet.")
+  })
+}
+
+test "a mistake is explained, and what was typed stays" with test_tabs {
+  play(() => {
+    Club { ann, swift, .. } = new_club()
+    tab = ann.open_tab("/log?species_id={swift}")
+    tab.type("Place (optional)", "Belfry")
+    tab.type("Date", "1026-06-01")
+    tab.click("Log it")
+    expect tab.is_visible("Enter a date from 1900 on.")
+    tab.type("Date", "2027-03-02")
+    tab.click("Log it")
+    expect tab.count(css(".field-error")) == 1 and tab.value("Place (optional)") == "Belfry"
+  })
+}
+
+test "a visitor who has seen something signs in, and finds the form filled in" with test_tabs {
+  play(() => {
+    tab = open_tab("/guide/{new_club().swift}")
+    tab.click("I've seen this")
+    sign_in_by_form(tab, "ann", "a-password")
+    expect tab.value("Species") == "Swift"
+  })
+}
+
+test "a sighting is logged once, whatever the network does" with test_tabs {
+  play(() => {
+    Club { ann, swift, .. } = new_club()
+    tab = ann.open_tab("/log?species_id={swift}")
+    tab.set_network(each(:lost_request(1), :lost_reply(1), :repeat(5s)))
+    tab.click("Log it")
+    wait(45s)
+    expect tab.texts(css("td.date-cell")) == ["Mar 1, 2027"]
   })
 }

@@ -7,6 +7,7 @@ import ./account_screen
 import ./entry_screens
 import ./guide_screen
 import ./people_screen
+import ./report_screens
 import ./reset_screens
 import ./sightings_screen
 import ./sign_in { SignInForm }

@@ -105,6 +105,6 @@ view RemoveButton(listing: Listing) {
   }
 
   <div class="row">
-    <button class="danger" on.click={await remove()}>"Remove this entry"</button>
+    <button class="ghost danger" on.click={await remove()}>"Remove this entry"</button>
   </div>
 }

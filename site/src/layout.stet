@@ -34,6 +34,10 @@ pub view Layout(children: view()) {
       </nav>
       <div class="row">
         if @viewer is some(viewer) {
+          <a class="button wide-only" href="/log"><Icon name={icons.plus}/>"Log a sighting"</a>
+          <a class="button icon narrow-only" href="/log" aria-label="New sighting">
+            <Icon name={icons.plus}/>
+          </a>
           <AccountMenu viewer={viewer}/>
         } else {
           <a class="button" href="/sign-in">"Sign in or join"</a>

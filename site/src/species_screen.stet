@@ -21,6 +21,9 @@ view SpeciesScreen(id: Text) at "/guide/{id}" in Layout {
     <div class="stack">
       <Summary listing={@listing}/>
       <div class="row">
+        <a class="button primary" href="/log?species_id={id}">
+          <Icon name={icons.binoculars}/>"I've seen this"
+        </a>
         if @viewer?.is_editor == true {
           <a class="button ghost" href="/guide/{id}/edit">
             <Icon name={icons.pencil}/>"Edit entry"

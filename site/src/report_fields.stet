@@ -1,0 +1,90 @@
+// The fields that logging a sighting and correcting one have in common.
+import editing { Draft }
+import text_search
+import time
+import widgets/combobox
+import ../../share/month_day { MonthDay }
+import ../../share/sighting { Report }
+import ../../src/guide { Listing }
+import ./extension { Extension }
+import ./layout { Field }
+import ./today
+import ./wording { season_text }
+import ./year_bar { MonthScale, YearBar }
+
+fn as_option(listing: Listing) -> combobox.Option {
+  combobox.Option { value: listing.id, label: listing.details.name }
+}
+
+pub view ReportFields(edit report: Draft<Report>, listings: List<Listing>) {
+  var typed = ""
+  live chosen = listings.first_where(it => it.id == @report.species_id.value())
+  live matches =
+    listings.filter(it => text_search.contains("{it.details.name} {it.details.latin_name}", @typed))
+
+  <div class="field-pair">
+    <div>
+      <label>
+        "Species"
+        <combobox.SelectField
+          value={edit @report.species_id}
+          options={@matches.map(as_option)}
+          saved={@chosen.map(as_option)}
+          mode={:auto_highlight}
+          no_options="That isn't in the guide. An editor can add it."
+          on.search={@typed = value}
+          placeholder="Start typing a name"
+          required
+        />
+      </label>
+    </div>
+    <Field label="Date" type="date" max={today.date} value={edit @report.date} required/>
+  </div>
+  if @chosen is some(listing) and @report.date.value() is some(date) {
+    <Forecast listing={listing} date={date}/>
+  }
+  <Field label="Place (optional)" value={edit @report.place}/>
+  <div>
+    <label>
+      "Note (optional)"
+      <textarea
+        rows="3"
+        value={edit @report.note}
+        placeholder="How many, and what they were doing"
+      ></textarea>
+    </label>
+  </div>
+  <div>
+    <label>
+      <input type="checkbox" checked={edit @report.is_sensitive}/>"This place is sensitive"
+    </label>
+    <small class="muted">
+      if @report.is_sensitive.value() == true {
+        "Only you and the editors will see the place and the note."
+      } else {
+        "Other members will see the place and the note, but visitors won't."
+      }
+    </small>
+  </div>
+}
+
+// Tells the member what their sighting would mean, which also catches a mistyped date.
+view Forecast(listing: Listing, date: time.Date) {
+  needed = Extension.needed(listing.season, date)
+
+  <div class="forecast kind-{listing.details.kind.name}">
+    <p role="status">
+      if needed is some(change) {
+        "That's outside its season ({season_text(listing.season)}). If an editor agrees, the season will {change.effect()}."
+      } else {
+        "That's within its season ({season_text(listing.season)})."
+      }
+    </p>
+    <YearBar
+      base={listing.season}
+      season={needed?.proposed else listing.season}
+      marked={MonthDay(date)}
+    />
+    <MonthScale/>
+  </div>
+}
