@@ -6,6 +6,8 @@ import server/private_rows
 import ./roles { Role }
 import ./state { Entry, FieldNotes, Sighting, State }
 
+pub fn is_editor(user: User) -> Bool { user.role >= Role.editor.rank() }
+
 // Visitors aren't told anyone's name.
 pub fn name_for(db: State, viewer: User?, member_id: Str) -> Text? {
   if viewer is none { none } else { db.names.get(member_id) }
@@ -42,6 +44,6 @@ pub fn field_notes(db: State, user: User, id: Str) -> FieldNotes? {
 
   stored = try db.field_notes.get(id)
   notes = try stored.read(private_rows.read_as(stored.owner))
-  is_trusted = stored.owner == user.id or user.role >= Role.editor.rank()
+  is_trusted = stored.owner == user.id or is_editor(user)
   if is_trusted or not notes.is_sensitive { notes } else { none }
 }

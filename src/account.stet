@@ -2,6 +2,7 @@
 import calls
 import server/backend { Password, Session, User }
 import ../share/joining { anyone_may_join }
+import ./access
 import ./account_mail
 import ./roles { Role }
 import ./state { database, State }
@@ -15,7 +16,7 @@ pub data Viewer { name: Text, is_editor: Bool, is_admin: Bool }
 fn Viewer.new(db: State, user: User) -> Viewer {
   Viewer {
     name: name_of(db, user.id),
-    is_editor: user.role >= Role.editor.rank(),
+    is_editor: access.is_editor(user),
     is_admin: user.role >= Role.admin.rank(),
   }
 }

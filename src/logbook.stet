@@ -25,6 +25,7 @@ pub data Line {
   note: Text,
   is_sensitive: Bool,
   may_correct: Bool,
+  may_review: Bool,
 }
 
 pub Line is fields.Fields
@@ -44,6 +45,7 @@ pub fn Line.new(db: State, user: User, id: Str, saved: Sighting) -> Line {
     note: notes?.note else "",
     is_sensitive: notes?.is_sensitive else true,
     may_correct: access.may_correct(user, saved),
+    may_review: access.is_editor(user),
   }
 }
 

@@ -7,6 +7,7 @@ import ./entries
 import ./guide
 import ./logbook
 import ./people
+import ./queue
 import ./records
 import ./reset
 import ./review
@@ -27,6 +28,7 @@ pub fn add(edit router: backend.Router) {
   guide.add_routes(edit router)
   logbook.add_routes(edit router)
   people.add_routes(edit router)
+  queue.add_routes(edit router)
   records.add_routes(edit router)
   reset.add_routes(edit router)
   review.add_routes(edit router)

@@ -9,6 +9,7 @@ import ./guide_screen
 import ./people_screen
 import ./report_screens
 import ./reset_screens
+import ./review_screen
 import ./sightings_screen
 import ./sign_in { SignInForm }
 import ./species_screen

@@ -7,6 +7,7 @@ import widgets/menus
 import widgets/toasts
 import widgets/tooltips
 import ../../src/account { Viewer }
+import ../../src/queue
 import ./sign_in { SignInAgain }
 
 pub view Layout(children: view()) {
@@ -31,6 +32,7 @@ pub view Layout(children: view()) {
             <Icon name={icons.binoculars}/>"Sightings"
           </a>
         }
+        if @viewer?.is_editor == true { <ReviewLink/> }
       </nav>
       <div class="row">
         if @viewer is some(viewer) {
@@ -59,6 +61,18 @@ pub view FormLayout(children: view()) in Layout { <div class="stack form-screen"
 
 fn current_if(section: Str) -> Literal? {
   if (router.segments().first() else "") == section { "page" } else { none }
+}
+
+view ReviewLink() {
+  live waiting = Server.queue.count()
+
+  <a href="/review" aria-current={current_if("review")}>
+    <Icon name={icons.calendar_check}/>
+    <span>
+      "Review "
+      if @waiting is some(count) and count > 0 { <span class="badge warning">{count}</span> }
+    </span>
+  </a>
 }
 
 view AccountMenu(viewer: Viewer) {

@@ -4,6 +4,7 @@ import locale
 import extra/data_table { DataTable, Query }
 import ../../share/sighting { Status }
 import ../../src/logbook { Line, Scope }
+import ../../src/review
 
 fn columns_for(scope: Scope) -> List<data_table.Column> {
   statuses = Status.all.map(it => data_table.FilterOption { value: it.name, label: it.label })
@@ -76,6 +77,15 @@ pub view PlaceAndNote(line: Line) {
 view Actions(line: Line) {
   subject = "{line.species}, {locale.date(line.date)}"
 
+  if line.may_review and line.status is :stray {
+    <button
+      class="small"
+      aria-label="Reopen {subject}"
+      on.click={await Server.review.reopen(line.id)}
+    >
+      "Reopen"
+    </button>
+  }
   if line.may_correct {
     <a class="button small" href="/sightings/{line.id}" aria-label="Correct {subject}">"Correct"</a>
   }

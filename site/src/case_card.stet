@@ -1,0 +1,77 @@
+// One sighting that's out of season, with the extension that would cover it.
+import calls
+import icons { Icon }
+import locale
+import widgets/dialog
+import widgets/toasts
+import ../../share/month_day { MonthDay }
+import ../../src/queue { Case }
+import ../../src/review
+import ./extension { Extension }
+import ./kind_icon { KindIcon }
+import ./sightings_table { PlaceAndNote }
+import ./wording { days_text, season_text }
+import ./year_bar { MonthScale, YearBar }
+
+// A sighting that needs more than this is likely to be a stray, so the editor is asked first.
+const usual_days = 30
+
+pub view CaseCard(case: Case) {
+  Case { line, season, .. } = case
+  change = Extension.needed(season, line.date) else return
+
+  <div class="card case kind-{line.kind.name}">
+    <div class="stack">
+      <div class="species-name">
+        <KindIcon kind={line.kind}/>
+        <div>
+          <h2><a href="/guide/{line.species_id}">{line.species}</a></h2>
+          <p class="seen">"{locale.date(line.date)}, by {line.member}"</p>
+        </div>
+      </div>
+      <PlaceAndNote line={line}/>
+    </div>
+    <div>
+      <p class="effect">"The season would {change.effect()}"</p>
+      <p class="seasons">
+        <span class="muted">{season_text(season)}</span>
+        <Icon name={icons.arrow_right} aria-label="becomes"/>
+        <span>{season_text(change.proposed)}</span>
+      </p>
+      <YearBar base={season} season={change.proposed} marked={MonthDay(line.date)}/>
+      <MonthScale/>
+    </div>
+    <Decision case={case} days_added={change.days_added}/>
+  </div>
+}
+
+view Decision(case: Case, days_added: Int) {
+  live decision = calls.deciding_on(case.facts)
+  live subject = "{case.line.species}, {locale.date(case.line.date)}"
+
+  fn accept() {
+    (species, shown) = (copy case.line.species, case.season)
+    if days_added > usual_days {
+      question = "Add {days_text(days_added)} to the season?"
+      detail = "That's a long way outside it, so this sighting may be a stray."
+      if not await dialog.confirm(question, detail, accept: "Extend the season") { return }
+    }
+
+    saved = await Server.review.accept(@decision.seen, shown)
+    toasts.show("{species}: the season is now {season_text(saved)}.", kind: :success)
+  }
+
+  fn mark_stray() {
+    await Server.review.mark_stray(@decision.seen)
+    toasts.show("Marked as a stray. The season hasn't changed.")
+  }
+
+  <div class="buttons">
+    <button class="primary" aria-label="Accept extension for {@subject}" on.click={await accept()}>
+      "Accept extension"
+    </button>
+    <button aria-label="Mark as stray: {@subject}" on.click={await mark_stray()}>
+      "Mark as stray"
+    </button>
+  </div>
+}

@@ -1,0 +1,61 @@
+// Where editors decide on the sightings that fall outside their seasons.
+import icons { Icon }
+import widgets/tabs
+import ../../src/queue { Queue }
+import ./case_card { CaseCard }
+import ./layout { Layout }
+import ./sightings_table { SightingsTable }
+
+table Pile | label: Str {
+  waiting  | "Waiting"
+  strays   | "Strays"
+}
+
+view ReviewScreen(edit pile: Pile = :waiting) at "/review" in Layout {
+  live waiting = await Server.queue.next_cases()
+
+  <title>"Review"</title>
+  <header>
+    <hgroup>
+      <h1>"Seen out of season"</h1>
+      <p>
+        "Accept an extension to cover the sighting, or mark it as a stray and leave the season alone."
+      </p>
+    </hgroup>
+  </header>
+  <div>
+    <tabs.Tabs
+      id="pile"
+      aria-label="Sightings to review"
+      items={Pile.all}
+      selected={@pile}
+      on.select={@pile = value}
+    >
+      view label(choice) { {choice.label} }
+    </tabs.Tabs>
+    <tabs.Panel id="pile">
+      match @pile {
+        :waiting => <Cases waiting={@waiting}/>
+        :strays => <SightingsTable scope={:strays} empty="There are no strays."/>
+      }
+    </tabs.Panel>
+  </div>
+}
+
+view Cases(waiting: Queue) {
+  <div class="stack">
+    if waiting.total == 0 {
+      <div class="empty">
+        <Icon name={icons.calendar_check}/>
+        <h2>"Nothing is waiting"</h2>
+        <p>"When a member sees something out of season, you'll find it here."</p>
+      </div>
+    }
+    for case in waiting.cases key case.line.id { <CaseCard case={case}/> }
+    if waiting.total > waiting.cases.size {
+      <p class="muted">
+        "{waiting.total - waiting.cases.size} more will appear as you decide on these."
+      </p>
+    }
+  </div>
+}

@@ -1,0 +1,117 @@
+import test_tabs { css }
+import server/scenarios { anonymous, kill, start, wait }
+import ../share/season { between, date }
+import ./entries { add_species, season_of }
+import ./guide { bar }
+import ./main { play }
+import ./records
+import ./review { Club, new_club, sighted }
+import ./sightings { correct_to, report_on, see }
+
+with scenarios, test_tabs
+
+test "an editor sees each proposal, and the rest follow when one is accepted" {
+  play(() => {
+    Club { ann, eve, swift } = new_club()
+    for day in ["2026-04-21", "2026-06-01", "2026-04-25", "2026-04-18"] { _ = see(ann, swift, day) }
+    _ = see(ann, add_species(eve, "Snowdrop", "01-20", "03-05"), "2026-12-29")
+    tab = eve.open_tab("/review")
+    expect tab.texts(css("nav .badge")) == ["4"]
+    expect tab.texts(css(".effect"))
+      == [10, 6, 13, 22].map(it => "The season would start {it} days earlier")
+    expect tab.texts(css(".case:last-child .seasons span")) == ["Jan 20 – Mar 5", "Dec 29 – Mar 5"]
+    expect bar(tab, ".case:first-child .base rect") == "121+107"
+    expect bar(tab, ".case:first-child .added rect") == "111+117"
+
+    tab.click("Accept extension for Swift, Apr 21, 2026")
+    expect tab.is_visible("Swift: the season is now Apr 21 – Aug 15.")
+    expect tab.texts(css(".seen")) == ["Apr 18, 2026, by ann", "Dec 29, 2026, by ann"]
+    expect tab.is_visible("The season would start 3 days earlier")
+      and tab.texts(css("nav .badge")) == ["2"]
+  })
+}
+
+test "an editor marks a stray, reopens it, and confirms a long extension" {
+  play(() => {
+    Club { ann, eve, swift } = new_club()
+    for day in ["2026-06-01", "2026-09-15"] { _ = see(ann, swift, day) }
+    tab = eve.open_tab("/review")
+    tab.click("Mark as stray: Swift, Sep 15, 2026")
+    expect tab.is_visible("Nothing is waiting") and season_of(swift) == between("05-01", "08-15")
+    expect not ann.open_tab("/sightings").is_visible("Reopen Swift, Sep 15, 2026")
+
+    tab.click("Strays")
+    expect tab.texts(css("td.date-cell")) == ["Sep 15, 2026"]
+    tab.click("Reopen Swift, Sep 15, 2026")
+    tab.click("Waiting")
+    tab.click("Accept extension for Swift, Sep 15, 2026")
+    expect tab.is_visible("Add 31 days to the season?")
+    tab.click("Cancel")
+    expect season_of(swift) == between("05-01", "08-15")
+    tab.click("Accept extension for Swift, Sep 15, 2026")
+    tab.click("Extend the season")
+    expect season_of(swift) == between("05-01", "09-15")
+  })
+}
+
+test "an acceptance that arrives late keeps what another editor has added" {
+  play(() => {
+    Club { ann, eve, swift } = new_club()
+    (_, late) = (see(ann, swift, "2026-04-21"), sighted(ann, swift, "2026-08-30"))
+    tab = eve.open_tab("/review")
+    tab.set_network(:late_request(2s))
+    tab.click("Accept extension for Swift, Apr 21, 2026")
+    expect eve.send(Server.review.accept(late, season_of(swift))) == between("05-01", "08-30")
+    wait(3s)
+    expect tab.is_visible("Swift: the season is now Apr 21 – Aug 30.")
+  })
+}
+
+test "an editor is stopped once if the date changes in front of them" {
+  play(() => {
+    Club { ann, eve, swift } = new_club()
+    id = see(ann, swift, "2026-04-29")
+    tab = eve.open_tab("/review")
+    correct_to(ann, id, report_on(swift, "2026-04-09"))
+    wait(3s)
+    tab.click("Accept extension for Swift, Apr 9, 2026")
+    expect tab.has_text(css("body"), "has changed since")
+      and season_of(swift) == between("05-01", "08-15")
+    tab.click("Accept extension for Swift, Apr 9, 2026")
+    expect season_of(swift) == between("04-09", "08-15")
+  })
+}
+
+test "an extension whose reply is lost is saved once, and outlasts a restart" {
+  play(() => {
+    Club { ann, eve, swift } = new_club()
+    _ = see(ann, swift, "2026-04-21")
+    tab = eve.open_tab("/review")
+    tab.set_network(:lost_reply(1))
+    tab.click("Accept extension for Swift, Apr 21, 2026")
+    kill()
+    start([])
+    wait(45s)
+    expect tab.is_visible("Nothing is waiting") and season_of(swift) == between("04-21", "08-15")
+    expect ann.send(Server.records.of_species(swift)).history.size == 1
+  })
+}
+
+test "a long queue says how many more there are" {
+  play(() => {
+    Club { ann, eve, swift } = new_club()
+    for day in date("2026-01-01").through(date("2026-02-01")) { _ = see(ann, swift, "{day}") }
+    tab = eve.open_tab("/review")
+    expect tab.count(css(".case")) == 30
+      and tab.is_visible("2 more will appear as you decide on these.")
+  })
+}
+
+test "only editors see the queue" {
+  play(() => {
+    tab = new_club().ann.open_tab("/review")
+    expect tab.texts(css("header nav a")) == ["This week", "Field guide", "Sightings"]
+    expect tab.texts(css("h1")) == ["You don't have permission to do that."]
+    expect anonymous().send(Server.queue.count()) fails e and e.kind is :signed_out
+  })
+}
