@@ -18,11 +18,19 @@ h1 { font-size: clamp(1.75rem, 4vw, 2.4rem); line-height: 1.15 }
 h2 { font-size: 1.4rem }
 h3 { font-size: 1.15rem }
 h1, h2, h3, p { overflow-wrap: anywhere }
-.brand { font-size: 1.1rem; color: var(--primary-text) }
+.brand { font-size: 1.1rem; line-height: 1; color: var(--primary-text) }
+.flow > section, .columns > section { border-top: 1px solid var(--border) }
+[role=tabpanel] { padding-top: 1.25rem }
+nav .badge { background: var(--added); color: #2b1d00; font-weight: 600 }
 .viewer-name { max-width: 10rem; overflow: hidden; text-overflow: ellipsis }
 .form-screen { width: 100%; max-width: 38rem; margin-inline: auto; --gap: 1.25rem }
 .field-pair { display: grid; grid-template-columns: repeat(auto-fit, minmax(13rem, 1fr)); gap: 1rem }
+.field-pair input { width: 100% }
 .month-and-day { display: grid; grid-template-columns: 3fr 2fr; gap: 0.5rem }
+
+@media (width < 68rem) {
+  .if-room { display: none }
+}
 
 /* Each kind of species has a color, which its icon and its drawings use. */
 .kind-flower { --kind: light-dark(#b5487d, #e58ab4) }
@@ -45,10 +53,14 @@ h1, h2, h3, p { overflow-wrap: anywhere }
 .kind-icon svg { width: 55%; height: 55% }
 
 .species-name { display: flex; align-items: center; gap: 0.75rem; min-width: 0 }
+.species-name :is(h1, h2, h3, i, p) { margin: 0 }
 .species-name i { display: block; color: var(--muted-foreground); font-family: var(--font-heading); font-weight: normal }
 .species-name a { color: inherit; text-decoration: none }
 .species-name a:hover { text-decoration: underline }
-.year-cell { width: 40%; min-width: 14rem }
+
+@media (width >= 48rem) {
+  .year-cell { width: 40% }
+}
 
 .legend { display: flex; flex-wrap: wrap; gap: 0.25rem 1rem; margin: 0; padding: 0; color: var(--muted-foreground); font-size: 0.8rem }
 .legend li { display: flex; align-items: center; gap: 0.4rem; margin: 0 }

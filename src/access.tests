@@ -5,7 +5,7 @@ import server/two_worlds
 import ../share/season { between, date }
 import ../share/sighting { Report }
 import ./account { joined, signed_in }
-import ./entries { add_species, season_of }
+import ./entries { add_species }
 import ./main { play }
 import ./people { invited }
 import ./review { Club, Facts, new_club, sighted }
@@ -101,7 +101,7 @@ fn set_up_users(name: Str) -> Customer {
   correct_to(user, see(user, species_id, "2026-06-01"), report_on(species_id, "2026-06-02"))
   take_back(user, see(user, species_id, "2026-06-03"))
   _ = clerk.send(
-    Server.review.accept(sighted(user, species_id, "2026-04-20"), season_of(species_id))
+    Server.review.accept(sighted(user, species_id, "2026-04-20"), between("05-01", "08-15"))
   )
   clerk.send(Server.review.mark_stray(sighted(user, species_id, "2026-12-01")))
   Customer {

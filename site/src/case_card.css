@@ -1,8 +1,8 @@
 .case { display: grid; grid-template-columns: 2fr 3fr auto; align-items: center; gap: 1rem 2rem }
 .stack { --gap: 0.5rem }
 h2 { font-size: 1.2rem }
-.effect { font-weight: 600 }
-.seasons { display: flex; flex-wrap: wrap; align-items: center; gap: 0 0.4rem; margin-bottom: 0.4rem }
+.effect { margin: 0; font-weight: 600 }
+.seasons { display: flex; flex-wrap: wrap; align-items: center; gap: 0 0.4rem; margin: 0 0 0.5rem }
 .buttons { display: grid; gap: 0.5rem }
 
 @media (width < 56rem) {

@@ -25,12 +25,12 @@ fn guide_columns() -> List<data_table.Column> {
       "listing.details.latin_name",
     ]),
     data_table.column("listing.details.kind", "Kind", options: kinds, cell_class: "wide-only"),
-    data_table.column("start", "Season", cell_class: "season-cell", searchable: false),
+    data_table.column("start", "Season", cell_class: "season-cell card-top", searchable: false),
     data_table.column("year", "Through the year", cell_class: "year-cell", has_data: false),
     data_table.column(
       "listing.sighting_count",
       "Sightings",
-      cell_class: "count-cell",
+      cell_class: "count-cell wide-only",
       searchable: false,
     ),
   ]

@@ -36,9 +36,8 @@ pub view Layout(children: view()) {
       </nav>
       <div class="row">
         if @viewer is some(viewer) {
-          <a class="button wide-only" href="/log"><Icon name={icons.plus}/>"Log a sighting"</a>
-          <a class="button icon narrow-only" href="/log" aria-label="New sighting">
-            <Icon name={icons.plus}/>
+          <a class="button" href="/log" aria-label="Log a sighting">
+            <Icon name={icons.plus}/><span class="if-room">"Log a sighting"</span>
           </a>
           <AccountMenu viewer={viewer}/>
         } else {
@@ -70,7 +69,7 @@ view ReviewLink() {
     <Icon name={icons.calendar_check}/>
     <span>
       "Review "
-      if @waiting is some(count) and count > 0 { <span class="badge warning">{count}</span> }
+      if @waiting is some(count) and count > 0 { <span class="badge">{count}</span> }
     </span>
   </a>
 }
@@ -79,7 +78,7 @@ view AccountMenu(viewer: Viewer) {
   <menus.Menu aria-label="Your menu" class="ghost">
     view label() {
       <Avatar name={viewer.name}/>
-      <span class="wide-only viewer-name">{viewer.name}</span>
+      <span class="if-room viewer-name">{viewer.name}</span>
     }
     <menus.MenuLink href="/account">"Your account"</menus.MenuLink>
     if viewer.is_editor { <menus.MenuLink href="/people">"People"</menus.MenuLink> }

@@ -20,7 +20,7 @@ fn columns_for(scope: Scope) -> List<data_table.Column> {
       cell_class: "member-cell",
     ),
     data_table.column("status", "Status", sortable: false, options: statuses),
-    data_table.actions_column("Actions", width: 170),
+    data_table.actions_column("Actions", width: 200),
   ]
 }
 
@@ -87,6 +87,8 @@ view Actions(line: Line) {
     </button>
   }
   if line.may_correct {
-    <a class="button small" href="/sightings/{line.id}" aria-label="Correct {subject}">"Correct"</a>
+    <a class="button small" href="/sightings/{line.id}" aria-label="Correct {subject}">
+      <Icon name={icons.pencil}/>"Correct"
+    </a>
   }
 }

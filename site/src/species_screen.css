@@ -6,7 +6,10 @@
 .facts > div { display: block }
 dt { color: var(--muted-foreground); font-size: 0.85rem }
 dd { margin: 0; font: bold 1.15rem var(--font-heading) }
+.history small { white-space: normal }
 
 @media (width < 48rem) {
   .entry { grid-template-columns: 1fr }
+  .facts { display: grid; grid-template-columns: 1fr 1fr }
+  .history li { display: block }
 }

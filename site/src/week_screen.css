@@ -14,8 +14,9 @@ h1 { font-size: clamp(2rem, 4.5vw, 3.1rem) }
 .button:not(.ghost) { background: var(--card) }
 
 /* Each group asks for the room that its cards need, so that small ones share a row. */
-.groups { display: flex; flex-wrap: wrap; gap: 2.25rem 1rem }
+.groups { display: flex; flex-wrap: wrap; gap: 2.25rem 1rem; margin-top: 2.25rem }
 .groups section { display: grid; grid-template-rows: auto 1fr; gap: 0.75rem; min-width: 0 }
+.groups section > * { margin: 0 }
 .cards { display: grid; grid-template-columns: repeat(auto-fill, minmax(min(16rem, 100%), 1fr)); gap: 1rem }
 
 @media (width < 48rem) {
