@@ -9,6 +9,7 @@
   --background: light-dark(#faf7ef, #161813);
   --card: light-dark(#fffefb, #1f221b);
   --meadow: light-dark(#e9efdc, #212a1c);
+  --pollen: light-dark(#f8ecce, #2c2615);
   --track: light-dark(#ebe6d8, #31352b);
   --added: light-dark(#e09a10, #f2b93f);
 }

@@ -18,7 +18,7 @@ test "each route keeps users apart" with scenarios {
   access_test.run(play, set_up_users, [
     :shared("/_calls/account/join"),
     :shared("/_calls/reset/*"),
-    :shared("/_calls/guide/* /_calls/records/* /_calls/logbook/*"),
+    :shared("/_calls/guide/* /_calls/records/* /_calls/logbook/* /_calls/news/*"),
     :shared_input("/_calls/sightings/log /_calls/sightings/correct", "species_id"),
   ])
 }

@@ -75,6 +75,7 @@ test "a card has the latest date that was seen, whichever was logged last" {
   play(() => {
     Club { ann, swift, .. } = new_club()
     for day in ["2026-06-01", "2026-07-04", "2025-08-01"] { _ = see(ann, swift, day) }
+    expect open_tab("/").has_text(css(".empty"), "Nothing in the guide is due just now.")
     expect open_tab("/?week_of=2027-06-01").is_visible("Last seen Jul 4, 2026")
   })
 }

@@ -6,6 +6,7 @@ import ./account_mail
 import ./entries
 import ./guide
 import ./logbook
+import ./news
 import ./people
 import ./queue
 import ./records
@@ -27,6 +28,7 @@ pub fn add(edit router: backend.Router) {
   entries.add_routes(edit router)
   guide.add_routes(edit router)
   logbook.add_routes(edit router)
+  news.add_routes(edit router)
   people.add_routes(edit router)
   queue.add_routes(edit router)
   records.add_routes(edit router)

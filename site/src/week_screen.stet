@@ -4,8 +4,10 @@ import time
 import ../../share/month_day { MonthDay }
 import ../../src/account
 import ../../src/guide { Listing }
+import ../../src/news
 import ./guide_screen { EmptyGuide }
 import ./layout { Layout }
+import ./news_strip { NewsStrip }
 import ./species_card { SpeciesCard }
 import ./today
 import ./week { Phase, Week }
@@ -14,12 +16,19 @@ import ./year_wheel { Arc, YearWheel }
 
 view WeekScreen(week_of: time.Date? = none) at "/" in Layout {
   live listings = await Server.guide.list()
+  live latest = await Server.news.latest()
   live viewer = await Server.account.viewer()
 
   shown = Week.containing(week_of else today.date) else Week.containing(today.date) else return
 
   <Overview shown={shown} listings={@listings}/>
-  if @listings.is_empty() { <EmptyGuide is_editor={@viewer?.is_editor else false}/> }
+  if @listings.is_empty() {
+    <EmptyGuide is_editor={@viewer?.is_editor else false}/>
+  } else if @listings.all(it => shown.phase_of(it.season) is none) {
+    <p class="empty">
+      "Nothing in the guide is due just now. If you see something anyway, please log it."
+    </p>
+  }
   <div class="groups">
     for phase in Phase.all {
       found = @listings.filter(listing => shown.phase_of(listing.season) == phase)
@@ -28,6 +37,7 @@ view WeekScreen(week_of: time.Date? = none) at "/" in Layout {
       }
     }
   </div>
+  <NewsStrip latest={@latest}/>
 }
 
 view Group(phase: Phase, listings: List<Listing>, midweek: MonthDay) {

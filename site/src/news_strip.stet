@@ -1,0 +1,23 @@
+import ../../src/news { Growth }
+import ./kind_icon { KindIcon }
+import ./wording { season_text }
+
+pub view NewsStrip(latest: List<Growth>) {
+  if latest.is_empty() { return }
+
+  <aside class="news">
+    <h2>"Lately corrected by our members"</h2>
+    <ul>
+      for growth in latest {
+        <li class="species-name">
+          <KindIcon kind={growth.kind}/>
+          <div>
+            <a href="/guide/{growth.species_id}">{growth.name}</a>
+            <p>"Now {season_text(growth.after)}"</p>
+            <p class="muted">"Was {season_text(growth.before)}"</p>
+          </div>
+        </li>
+      }
+    </ul>
+  </aside>
+}

@@ -1,0 +1,31 @@
+import calls { Edit }
+import test_tabs { css, open_tab }
+import server/scenarios { becomes_true, wait }
+import ../share/season { between }
+import ./entries { add_species, editor, season_of }
+import ./main { play }
+import ./review { sighted }
+
+test "the first screen has the four latest extensions that still stand" with scenarios, test_tabs {
+  play(() => {
+    eve = editor("eve")
+    ids = ["Avocet", "Bittern", "Curlew", "Dunlin", "Eider"].map(
+      name => add_species(eve, name, "05-01", "08-15")
+    )
+    for i in [1, 4, 0, 3, 2] {
+      _ = eve.send(Server.review.accept(sighted(eve, ids[i], "2026-04-21"), season_of(ids[i])))
+      wait(1s)
+    }
+
+    tab = open_tab("/")
+    expect tab.texts(css(".news a")) == ["Curlew", "Dunlin", "Avocet", "Eider"]
+    expect tab.texts(css(".news li:first-child p")) == ["Now Apr 21 – Aug 15", "Was May 1 – Aug 15"]
+    _ = eve.send(
+      Server.entries.reprint(ids[2], Edit.of(season_of(ids[2]), between("05-01", "08-15")))
+    )
+    expect becomes_true(
+      5s,
+      () => tab.texts(css(".news a")) == ["Dunlin", "Avocet", "Eider", "Bittern"],
+    )
+  })
+}
