@@ -1,5 +1,5 @@
-import test_tabs { BrowserTab, css, open_tab }
-import server/scenarios
+import test_tabs { BrowserTab, css, open_blank_tab, open_tab }
+import server/scenarios { wait }
 import ./account { joined }
 import ./entries { add_species, editor, season_of }
 import ./main { play }
@@ -77,5 +77,16 @@ test "a card has the latest date that was seen, whichever was logged last" {
     for day in ["2026-06-01", "2026-07-04", "2025-08-01"] { _ = see(ann, swift, day) }
     expect open_tab("/").has_text(css(".empty"), "Nothing in the guide is due just now.")
     expect open_tab("/?week_of=2027-06-01").is_visible("Last seen Jul 4, 2026")
+  })
+}
+
+test "the week is the reader's, and turns over at their midnight" {
+  play(() => {
+    tab = open_blank_tab()
+    tab.set_time_zone("Pacific/Honolulu")
+    tab.visit("/")
+    expect tab.texts(css(".dates")) == ["Feb 22 – Feb 28, 2027"]
+    wait(62m)
+    expect tab.texts(css(".dates")) == ["Mar 1 – Mar 7, 2027"]
   })
 }

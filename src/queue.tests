@@ -115,3 +115,29 @@ test "only editors see the queue" {
     expect anonymous().send(Server.queue.count()) fails e and e.kind is :signed_out
   })
 }
+
+test "a confirmation doesn't accept an extension other than the one that it asked about" {
+  play(() => {
+    Club { ann, eve, swift } = new_club()
+    _ = see(ann, swift, "2027-01-10")
+    tab = eve.open_tab("/review")
+    tab.click("Accept extension for Swift, Jan 10, 2027")
+    grown = eve.send(Server.review.accept(sighted(ann, swift, "2026-12-01"), season_of(swift)))
+    wait(3s)
+    tab.click("Extend the season")
+    expect tab.has_text(css("body"), "needs a different extension") and season_of(swift) == grown
+  })
+}
+
+test "a confirmation is called off if another editor marks the sighting as a stray" {
+  play(() => {
+    Club { ann, eve, swift } = new_club()
+    seen = sighted(ann, swift, "2027-01-10")
+    tab = eve.open_tab("/review")
+    tab.click("Accept extension for Swift, Jan 10, 2027")
+    eve.send(Server.review.mark_stray(seen))
+    wait(3s)
+    expect tab.has_text(css("body"), "This page changed before you could answer")
+    expect season_of(swift) == between("05-01", "08-15")
+  })
+}
