@@ -22,14 +22,12 @@ pub fn Season.is_all_year(self) -> Bool { @day_count(is_leap_year: true) == cale
 
 // Whether every day of `other` is in this season too.
 pub fn Season.includes(self, other: Season) -> Bool {
-  claim if result {
-    every day: MonthDay {
-      if other.covers(day) { @covers(day) }
-    }
+  claim result == every day: MonthDay {
+    if other.covers(day) { @covers(day) }
   }
 
-  @is_all_year()
-    or @first.steps_to(other.first) + other.first.steps_to(other.last) <= @first.steps_to(@last)
+  // A season that starts inside this one can only leave it by the day after its last.
+  @is_all_year() or (@covers(other.first) and not other.covers(@last.next()))
 }
 
 // The smallest extension of this season that covers `day`.

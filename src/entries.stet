@@ -20,7 +20,12 @@ export mutation add(_: Staff, edit db: State, edit tx: Tx, entry: NewEntry) -> T
 
 // This skips any species that the guide already has.
 export mutation add_starter_guide(_: Staff, edit db: State, edit tx: Tx) {
+  spec original = db.entries
   for entry in starter_guide.entries {
+    invariant every id: Text {
+      if original.row(id) is some(kept) { db.entries.row(id) == kept }
+    }
+
     if db.entry_named(entry.details.name) is none { db.entries.insert(tx.new_id(), entry) }
   }
 }
