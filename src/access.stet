@@ -4,7 +4,8 @@ import calls
 import server/backend { User }
 import server/private_rows
 import ./roles { Role }
-import ./state { Entry, FieldNotes, Sighting, State }
+import ./rows { Entry, FieldNotes, Sighting }
+import ./state { State }
 
 pub fn is_editor(user: User) -> Bool { user.role >= Role.editor.rank() }
 

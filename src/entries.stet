@@ -5,8 +5,9 @@ import server/backend { Staff, Tx }
 import ../share/season { Season }
 import ../share/species { Details }
 import ./access
+import ./rows { Entry }
 import ./starter_guide
-import ./state { Entry, State }
+import ./state { State }
 
 pub data NewEntry { details: Details, season: Season }
 

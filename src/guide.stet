@@ -4,7 +4,8 @@ import server/backend { User }
 import ../share/season { Season }
 import ../share/species { Details }
 import ./access
-import ./state { Entry, State }
+import ./rows { Entry }
+import ./state { State }
 
 pub data Listing {
   key id: Text,

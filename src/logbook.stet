@@ -8,7 +8,8 @@ import ../share/sighting { Status, status_of }
 import ../share/species { Kind }
 import ./access
 import ./account
-import ./state { Sighting, State }
+import ./rows { Sighting }
+import ./state { State }
 
 pub type Scope = everyone | mine | strays | species(Text)
 

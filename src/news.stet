@@ -2,7 +2,8 @@
 import server/backend { User }
 import ../share/season { Season }
 import ../share/species { Kind }
-import ./state { Entry, State }
+import ./rows { Entry }
+import ./state { State }
 
 pub data Growth {
   key species_id: Text,

@@ -5,7 +5,8 @@ import ../share/month_day { MonthDay }
 import ../share/season { Season }
 import ../share/sighting { Status, status_of }
 import ./access
-import ./state { SeasonChange, Sighting, State }
+import ./rows { SeasonChange, Sighting }
+import ./state { State }
 
 pub data Records { marks: List<Mark>, history: List<HistoryLine> }
 

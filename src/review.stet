@@ -5,7 +5,8 @@ import server/backend { Staff, Tx }
 import ../share/month_day { MonthDay }
 import ../share/season { Season }
 import ./access
-import ./state { Evidence, Sighting, State }
+import ./rows { Evidence, Sighting }
+import ./state { State }
 
 // What a decision rests on. The season isn't part of it, since that may grow harmlessly.
 pub data Facts { sighting_id: Text, species_id: Text, date: time.Date }

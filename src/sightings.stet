@@ -4,7 +4,8 @@ import server/backend { Tx, User }
 import server/private_rows { Private }
 import ../share/sighting { Report, has_begun }
 import ./access
-import ./state { FieldNotes, Sighting, State }
+import ./rows { FieldNotes, Sighting }
+import ./state { State }
 
 export query own_report(user: User, db: State, id: Text) -> Report {
   report_of(db, user, id, access.own_sighting(db, user, id))

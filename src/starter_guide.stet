@@ -2,7 +2,7 @@
 import ../share/month_day { MonthDay }
 import ../share/season { Season }
 import ../share/species { Details, Kind }
-import ./state { Entry }
+import ./rows { Entry }
 
 // `first` and `last` are each a month and a day.
 fn entry(

@@ -1,6 +1,8 @@
 // These tests break each rule on purpose. The mutations never do, so nothing else would notice if a
 // rule were weakened or removed.
 import ../share/season { between, date }
+import ../share/species { Details }
+import ./rows { Evidence }
 
 // Ann and Bo are members, and Eve is an editor. Ann has seen a swift before its season.
 fn sample_state() -> State {

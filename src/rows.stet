@@ -1,0 +1,58 @@
+// The rows that the server saves, and their indexes.
+import time
+import unicode
+import server/store
+import ../share/season { Season }
+import ../share/sighting { Note, Place, SightingDate, Verdict }
+import ../share/species { Details }
+
+// `printed` is what an editor last typed, and `season` is that with the extensions since.
+// `revision` counts the changes to the season.
+pub data Entry { details: Details, printed: Season, season: Season, revision: Int = 0 }
+
+pub data EntryIndexes { name: store.Index<Text> }
+
+pub EntryIndexes is store.Indexes<Text, Entry> {
+  fn add_keys(edit self, _id: Text, entry: Entry) {
+    @name.add_unique(unicode.name_key(entry.details.name))
+  }
+}
+
+pub type Cause = reprint | extension(Evidence)
+
+// The sighting that an extension was accepted for, as it was then.
+pub data Evidence { sighting_id: Text, date: time.Date }
+
+pub data SeasonChange {
+  before: Season,
+  after: Season,
+  cause: Cause,
+  editor_id: Text,
+  made_at: Moment,
+}
+
+pub data Sighting {
+  member_id: Text,
+  species_id: Text,
+  date: SightingDate,
+  verdict: Verdict = :undecided,
+}
+
+pub fn Sighting.has_same_facts(self, other: Sighting) -> Bool {
+  // The rules rely on this, so a field that's added later mustn't be left out.
+  claim result == (Sighting { ..self, verdict: other.verdict } == other)
+
+  @member_id == other.member_id and @species_id == other.species_id and @date == other.date
+}
+
+pub data SightingIndexes { species: store.Index<Text>, member: store.Index<Text> }
+
+pub SightingIndexes is store.Indexes<Text, Sighting> {
+  fn add_keys(edit self, _id: Text, row: Sighting) {
+    @species.add(row.species_id)
+    @member.add(row.member_id)
+  }
+}
+
+// Sensitive notes, such as where an orchid grows, are only for their author and the editors.
+pub data FieldNotes { place: Place, note: Note, is_sensitive: Bool }

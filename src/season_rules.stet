@@ -1,0 +1,37 @@
+// How a season may change. `State.rules` applies these to every save.
+import ../share/month_day { MonthDay }
+import ./rows { Cause, Entry }
+import ./state { State }
+
+pub fn changes_are_recorded(before: State, after: State) -> Bool {
+  after.entries.all_changes(before.entries, (id, old_entry, new_entry) => {
+    (some(was), some(now)) = (old_entry, new_entry) else return true
+    was.season == now.season or recorded_cause(before, after, id, was, now) is not none
+  })
+}
+
+pub fn only_reprints_shorten(before: State, after: State) -> Bool {
+  after.entries.all_changes(before.entries, (id, old_entry, new_entry) => {
+    (some(was), some(now)) = (old_entry, new_entry) else return true
+    now.season.includes(was.season) or recorded_cause(before, after, id, was, now) is some(:reprint)
+  })
+}
+
+pub fn extensions_are_smallest(before: State, after: State) -> Bool {
+  after.history.all_changes(before.history, (_, _, new_change) => {
+    change = new_change else return true
+    :extension(evidence) = change.cause else return true
+    change.after == change.before.extended_to(MonthDay(evidence.date))
+  })
+}
+
+// The reason in the line that this change added to the history, if that has the right seasons.
+fn recorded_cause(before: State, after: State, id: Str, was: Entry, now: Entry) -> Cause? {
+  change = try after.history.get((id, now.revision))
+  is_new = not before.history.has((id, now.revision))
+  if is_new and change.before == was.season and change.after == now.season {
+    change.cause
+  } else {
+    none
+  }
+}

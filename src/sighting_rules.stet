@@ -1,0 +1,45 @@
+// How a sighting may change. `State.rules` and `State.invariants` apply these to every save.
+import ../share/sighting { has_begun }
+import ./state { State }
+
+pub fn only_own_change(before: State, after: State, user_id: Str) -> Bool {
+  after.sightings.all_changes(before.sightings, (_, old_row, new_row) => {
+    if (old_row, new_row) is (some(was), some(now)) and was.has_same_facts(now) { return true }
+    (old_row is none or old_row?.member_id == user_id)
+      and (new_row is none or new_row?.member_id == user_id)
+  })
+}
+
+pub fn only_own_notes_change(before: State, after: State, user_id: Str) -> Bool {
+  after.field_notes.all_changes(before.field_notes, (id, _, notes) => {
+    author_id = after.sightings.get(id)?.member_id else before.sightings.get(id)?.member_id
+    author_id == user_id and (notes is none or notes?.owner == user_id)
+  })
+}
+
+// Only an editor changes a verdict, and a sighting that's new or corrected has none.
+pub fn verdicts_are_sound(before: State, after: State, is_editor: Bool) -> Bool {
+  after.sightings.all_changes(before.sightings, (_, old_row, new_row) => {
+    now = new_row else return true
+    if old_row is some(was) and was.has_same_facts(now) {
+      was.verdict == now.verdict or is_editor
+    } else {
+      now.verdict is :undecided
+    }
+  })
+}
+
+pub fn dates_have_begun(before: State, after: State, now: Moment) -> Bool {
+  after.sightings.all_new_values(before.sightings, row => row.date, date => has_begun(date, now))
+}
+
+pub fn all_have_entries(before: State, after: State) -> Bool {
+  State { entries, sightings, .. } = after
+  new_ones_do =
+    sightings.all_new_values(before.sightings, row => row.species_id, id => entries.has(id))
+  none_are_left = entries.all_changes(before.entries, (id, _, _) => {
+    entries.has(id) or after.sighting_count(id) == 0
+  })
+
+  new_ones_do and none_are_left
+}
