@@ -33,6 +33,11 @@ nav .badge { background: var(--added); color: #2b1d00; font-weight: 600 }
   .if-room { display: none }
 }
 
+/* The links are still in the top bar here, where there's no room for their icons. */
+@media (48rem < width < 58rem) {
+  .shell > header > nav svg { display: none }
+}
+
 /* Each kind of species has a color, which its icon and its drawings use. */
 .kind-flower { --kind: light-dark(#b5487d, #e58ab4) }
 .kind-tree { --kind: light-dark(#4c8039, #8dbf78) }
@@ -59,7 +64,7 @@ nav .badge { background: var(--added); color: #2b1d00; font-weight: 600 }
 .species-name a { color: inherit; text-decoration: none }
 .species-name a:hover { text-decoration: underline }
 
-@media (width >= 48rem) {
+@media (width > 48rem) {
   .year-cell { width: 40% }
 }
 
