@@ -71,6 +71,21 @@ test "visitors can't tell where any sighting was" with scenarios {
   })
 }
 
+test "visitors can't tell who saw something" with scenarios {
+  set_time_limit(5m)
+  two_worlds.run(play, worlds => {
+    Club { ann, eve, swift } = new_club()
+    (bo, logging) = (joined("bo"), Server.sightings.log(report_on(swift, "2026-04-20")))
+    _ = worlds.secretly_either(
+      owner: eve,
+      outsiders: [anonymous()],
+      () => ann.post_call(logging),
+      () => bo.post_call(logging),
+    )
+    try_to_decide(anonymous(), "no-such-sighting", swift)
+  })
+}
+
 fn set_place(member: TestClient, id: Str, place: Str, is_sensitive: Bool) -> Reply {
   saved = member.send(Server.sightings.own_report(id))
   moved = Report { ..saved, place, note: "It nests in the {place}.", is_sensitive }

@@ -100,6 +100,8 @@ test "an editor adds a winter visitor, is told of each mistake, and removes it" 
     tab.type("Name", "Swift")
     tab.type("Kind", "Bird")
     tab.type("Description", "A winter thrush.")
+    tab.click("It's here all year")
+    expect tab.texts(css("output")) == ["All year"]
     tab.type("First month", "October")
     tab.type("First day", "5")
     tab.type("Last month", "February")

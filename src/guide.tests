@@ -71,6 +71,20 @@ test "a visitor sees what to look for this week, and in the next" {
   })
 }
 
+test "an extension brings a species into an earlier week, on a visitor's open page" {
+  play(() => {
+    Club { ann, eve, swift } = new_club()
+    tab = open_tab("/?week_of=2027-04-21")
+    expect tab.texts(css(".phase-coming h3")) == ["Swift"] and tab.texts(css(".figure")) == ["0"]
+    _ = eve.send(Server.review.accept(sighted(ann, swift, "2026-04-21"), season_of(swift)))
+    wait(3s)
+    expect tab.texts(css(".phase-beginning strong")) == ["Apr 21 – Aug 15"]
+    expect bar(tab, ".base rect") == "121+107" and bar(tab, ".added rect") == "111+117"
+    expect tab.attribute(css(".ring .arc"), "stroke-dasharray") == "117 366"
+    expect tab.attribute(css(".marked .arc"), "stroke-dasharray") == "7 366"
+  })
+}
+
 test "a card has the latest date that was seen, whichever was logged last" {
   play(() => {
     Club { ann, swift, .. } = new_club()

@@ -28,6 +28,8 @@ test "each table has just its own sightings, latest first, with their statuses" 
     tab.visit("/guide/{swift}")
     expect tab.texts(css("td.date-cell")) == ["Dec 1, 2026", "Jun 1, 2026", "Apr 21, 2026"]
 
+    expect ann.send(Server.logbook.page(:strays, Query {})).rows.map(it => it.date)
+      == [date("2026-12-01")]
     waiting = Query {}.with_filter_value("status", "waiting")
     expect ann.send(Server.logbook.page(:everyone, waiting)).rows.map(it => it.species)
       == ["Redwing"]

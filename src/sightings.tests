@@ -3,7 +3,7 @@ import server/scenarios { TestClient, anonymous, kill, start, wait }
 import ../share/season { date }
 import ./account { joined, sign_in_by_form, signed_in }
 import ./entries { add_species, editor }
-import ./guide
+import ./guide { bar }
 import ./main { play }
 import ./review { Club, new_club }
 
@@ -127,10 +127,13 @@ test "a member logs a sighting, is told what it means, corrects it and withdraws
     tab.press("enter")
     tab.type("Date", "2026-08-20")
     expect tab.has_text(css(".forecast"), "the season will end 5 days later.")
+    expect bar(tab, ".base rect") == "121+107" and bar(tab, ".added rect") == "121+112"
+    tab.type("Note (optional)", "Feeding young")
     tab.type("Place (optional)", "Belfry")
     tab.click("This place is sensitive")
     tab.click("Log it")
     expect tab.texts(css("td .badge")) == ["Waiting for review"] and tab.is_visible("Sensitive")
+    expect tab.texts(css("td small")) == ["Feeding young"]
 
     tab.click("Correct Swift, Aug 20, 2026")
     expect tab.value("Species") == "Swift" and tab.value("Place (optional)") == "Belfry"
