@@ -38,3 +38,9 @@ Sightings:
 - An editor may decide on their own sighting, since a small club may have only one editor.
 - Weeks run from Monday to Sunday, and "today" is the date on the reader's device. The server takes any date from 1900 on that has begun somewhere on Earth.
 - No two entries have the same name, whatever its capitals.
+- A species is "just beginning" if its season starts in the week, even if it ends in it too, and "coming soon" if it starts in the 21 days after.
+- An editor is asked to confirm an extension of more than 30 days.
+- The review screen shows 30 sightings at a time, in the order that they were logged.
+- Counts and "last seen" include strays, and sightings that are waiting for review.
+- A member may log a species more than once in a day.
+- The first screen lists the four species whose seasons were last extended, unless they've been reprinted since.
