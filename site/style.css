@@ -33,9 +33,10 @@ nav .badge { background: var(--added); color: #2b1d00; font-weight: 600 }
   .if-room { display: none }
 }
 
-/* The links are still in the top bar here, where there's no room for their icons. */
+/* A tablet has a desktop's top bar and tables, but no room for their extras. */
 @media (48rem < width < 58rem) {
   .shell > header > nav svg { display: none }
+  td .species-name :is(i, .kind-icon) { display: none }
 }
 
 /* Each kind of species has a color, which its icon and its drawings use. */

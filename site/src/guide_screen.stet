@@ -63,7 +63,7 @@ view GuideTable(listings: List<Listing>) {
   live columns = guide_columns()
   live table = data_table.table(@rows, row => row.listing.id, @columns)
 
-  <DataTable table={@table} label="Species" class="in-pane">
+  <DataTable table={@table} label="Species">
     view buttons() {
       <ul class="legend">
         <li class="added">"Added by sightings"</li><li class="today">"Today"</li>

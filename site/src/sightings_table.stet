@@ -38,7 +38,7 @@ pub view SightingsTable(scope: Scope, empty: Str) {
     on.query: @query = value,
   )
 
-  <DataTable table={@table} label="Sightings" class="in-pane" empty={empty}>
+  <DataTable table={@table} label="Sightings" empty={empty}>
     view cell(line, field) {
       match field {
         "species" => <a class="species-link" href="/guide/{line.species_id}">{line.species}</a>
