@@ -31,7 +31,7 @@ Sightings:
 ## Other rules
 - A season includes its first and last days, and is the same every year. It's from one day to the whole year long.
 - 29 February is a day like any other, which ordinary years skip. An extension is the smallest in both kinds of year. The number of days that it's said to add is counted in the sighting's year.
-- If starting earlier and ending later would add just as many days, the season starts earlier.
+- If starting earlier and ending later would add just as many days in both kinds of year, the season starts earlier. If they tie in only one kind, the other decides.
 - If the season has changed under an editor's screen, their extension is worked out again from the current season. It's refused if that needs days that they weren't shown, and changes nothing if the sighting is already covered.
 - A stray that the season later grows to cover counts as in season. An editor can also put a stray back for review.
 - Reprinting replaces both the printed dates and the season. Sightings that it leaves outside go back for review, unless they're strays.

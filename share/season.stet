@@ -1,5 +1,8 @@
 // The part of the year in which a species can be seen.
-import ./month_day { MonthDay, calendar_size, leap_day }
+part season_lemmas
+
+import time
+import ./month_day { MonthDay, calendar_size, days_before, leap_day, most_days_in }
 
 // Both days are in the season. If `last` comes before `first`, it runs across New Year.
 pub data Season { first: MonthDay, last: MonthDay }
@@ -13,12 +16,38 @@ pub fn Season.covers(self, day: MonthDay) -> Bool {
   @first.steps_to(day) <= @first.steps_to(@last)
 }
 
+// How many of a real year's dates are in the season, found by trying each one.
+pub spec fn Season.dates_in(self, year: time.Year) -> Int {
+  range_list(1, 13).sum(month => @dates_in_month(year, month))
+}
+
+pub spec fn Season.dates_in_month(self, year: time.Year, month: Int) -> Int {
+  range_list(1, 32).count(day => @has_date(year, month, day))
+}
+
+pub spec fn Season.has_date(self, year: time.Year, month: Int, day: Int) -> Bool {
+  1 <= month <= 12
+    and 1 <= day <= time.days_in_month(year, month)
+    and @covers(MonthDay { month, day })
+}
+
 pub fn Season.day_count(self, is_leap_year: Bool) -> Int {
+  claim every year: time.Year {
+    if time.is_leap_year(year) == is_leap_year { result == @dates_in(year) }
+  } by {
+    count_months(self, year, 12)
+  }
+
   days = @first.steps_to(@last) + 1
   if @covers(leap_day) and not is_leap_year { days - 1 } else { days }
 }
 
-pub fn Season.is_all_year(self) -> Bool { @day_count(is_leap_year: true) == calendar_size }
+pub fn Season.is_all_year(self) -> Bool {
+  claim result == every day: MonthDay { @covers(day) }
+
+  prove @day_count(is_leap_year: true) == calendar_size or not @covers(@last.next())
+  @day_count(is_leap_year: true) == calendar_size
+}
 
 // Whether every day of `other` is in this season too.
 pub fn Season.includes(self, other: Season) -> Bool {
@@ -48,6 +77,15 @@ pub fn Season.extended_to(self, day: MonthDay) -> Season {
       }
     }
   }
+
+  // Just one end moves. If neither way is shorter in either kind of year, it's the start.
+  spec by_start = Season { ..self, first: day }
+  spec by_end = Season { ..self, last: day }
+  spec is_tie = every is_leap_year: Bool {
+    by_start.day_count(is_leap_year) == by_end.day_count(is_leap_year)
+  }
+
+  claim if not @covers(day) { result == by_start or (result == by_end and not is_tie) }
 
   if @covers(day) { return self }
   earlier = Season { first: day, last: @last }

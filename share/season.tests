@@ -66,6 +66,11 @@ test "a leap year's tie goes to the side that's shorter in other years" {
   expect between("03-08", "02-19").extended_to(day("02-28")) == between("02-28", "02-19")
 }
 
+test "an ordinary year's tie goes to the side that's shorter in leap years" {
+  expect between("03-08", "02-20").extended_to(day("02-28")) == between("03-08", "02-28")
+  expect between("03-10", "02-20").extended_to(day("03-01")) == between("03-01", "02-20")
+}
+
 test "the last missing day makes a season last all year" {
   expect between("03-01", "02-28").extended_to(leap_day).is_all_year()
 }
