@@ -107,6 +107,13 @@ pub fn Season.days_to_add(self, day: MonthDay) -> Season? {
     }
   }
 
+  claim if result is some(added) {
+    every is_leap_year: Bool {
+      @day_count(is_leap_year) + added.day_count(is_leap_year)
+        == @extended_to(day).day_count(is_leap_year)
+    }
+  }
+
   if @covers(day) { return none }
   if @extended_to(day).first == day {
     Season { first: day, last: @first.previous() }
@@ -115,17 +122,21 @@ pub fn Season.days_to_add(self, day: MonthDay) -> Season? {
   }
 }
 
+// Whether extending this season to `day` adds `other` to it.
+pub spec fn Season.would_add(self, day: MonthDay, other: MonthDay) -> Bool {
+  @extended_to(day).covers(other) and not @covers(other)
+}
+
 // Extends the current season for an editor whose screen had the season as `shown`. It's none if
 // that would add days that their screen didn't propose.
 pub fn Season.accepting(self, day: MonthDay, shown: Season) -> Season? {
-  claim if shown == self { result is not none }
-  claim if result is some(accepted) {
-    accepted == @extended_to(day) and every other: MonthDay {
-      if accepted.covers(other) and not @covers(other) {
-        shown.extended_to(day).covers(other) and not shown.covers(other)
-      }
-    }
+  claim if result is some(accepted) { accepted == @extended_to(day) }
+  claim (result is not none) == every other: MonthDay {
+    if @would_add(day, other) { shown.would_add(day, other) }
   }
+
+  // An editor is never turned away for a current screen, or for a sighting that's now covered.
+  claim if shown == self or @covers(day) { result is not none }
 
   needed = @days_to_add(day) else return self
   agreed = try shown.days_to_add(day)

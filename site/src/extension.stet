@@ -8,6 +8,14 @@ pub data Extension { proposed: Season, days_added: Int, starts_earlier: Bool }
 
 // This is none if the season already covers the date.
 pub fn Extension.needed(season: Season, date: time.Date) -> Extension? {
+  claim (result is none) == season.covers(MonthDay(date))
+  claim if result is some(change) {
+    change.proposed == season.extended_to(MonthDay(date))
+      and change.days_added == change.proposed.dates_in(date.year) - season.dates_in(date.year)
+      and (if change.starts_earlier { change.proposed.first } else { change.proposed.last })
+        == MonthDay(date)
+  }
+
   added = try season.days_to_add(MonthDay(date))
   proposed = season.extended_to(MonthDay(date))
   Extension {
