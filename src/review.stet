@@ -4,6 +4,7 @@ import time
 import server/backend { Staff, Tx }
 import ../share/month_day { MonthDay }
 import ../share/season { Season }
+import ../share/sighting { Verdict }
 import ./access
 import ./rows { Evidence, Sighting }
 import ./state { State }
@@ -13,6 +14,22 @@ pub data Facts { sighting_id: Text, species_id: Text, date: time.Date }
 
 pub fn Facts.new(id: Str, saved: Sighting) -> Facts {
   Facts { sighting_id: id, species_id: saved.species_id, date: saved.date }
+}
+
+// The sighting hasn't been withdrawn, and still has the species and the date that the editor saw.
+spec fn Facts.still_hold(self, db: State) -> Bool {
+  db.sightings.row(@sighting_id) is some(saved)
+    and saved.species_id == @species_id
+    and saved.date == @date
+}
+
+spec fn may_accept(db: State, facts: Facts, shown: Season) -> Bool {
+  entry = db.entries.row(facts.species_id) else return false
+  day = MonthDay(facts.date)
+  is_stray = db.sightings.row(facts.sighting_id)?.verdict == :stray and not entry.season.covers(day)
+  facts.still_hold(db) and not is_stray and every other: MonthDay {
+    if entry.season.would_add(day, other) { shown.would_add(day, other) }
+  }
 }
 
 // `shown` is the season that the editor saw. It only limits what's added, and is never saved.
@@ -30,6 +47,39 @@ export mutation accept(
       db.entries.row(id) is some(now) and now.season.includes(was.season)
     }
   }
+
+  spec facts = seen.value
+  spec day = MonthDay(facts.date)
+  claim succeeds == may_accept(old db, facts, shown)
+
+  // The season then covers the sighting, and has gained only days that the editor was shown.
+  claim if succeeds {
+    (old db.entries).row(facts.species_id) is some(was)
+      and db.entries.row(facts.species_id) is some(now)
+      and now.details == was.details
+      and now.printed == was.printed
+      and now.season == result
+      and result == was.season.extended_to(day)
+      and result.covers(day)
+      and every other: MonthDay {
+        if result.covers(other) and not was.season.covers(other) { shown.would_add(day, other) }
+      }
+  }
+
+  // If the season has grown, its history names the sighting, which is marked as accepted.
+  // Otherwise nothing is saved.
+  claim if succeeds
+      and (old db.entries).row(facts.species_id) is some(was)
+      and result != was.season {
+    db.history.row((facts.species_id, was.revision + 1))?.cause
+        == :extension(Evidence { sighting_id: facts.sighting_id, date: facts.date })
+      and db.sightings.row(facts.sighting_id)?.verdict == :accepted
+  } else {
+    identical(db, old db)
+  }
+
+  claim db.entries.differs_only_at(old db.entries, facts.species_id)
+  claim db.sightings.differs_only_at(old db.sightings, facts.sighting_id)
 
   Facts { sighting_id, species_id, date } = seen.value
   saved = unchanged_sighting(db, seen)
@@ -49,6 +99,13 @@ export mutation accept(
 export mutation mark_stray(_: Staff, edit db: State, seen: Seen<Facts>) {
   claim identical(db.entries, old db.entries)
 
+  spec facts = seen.value
+  spec is_out_of_season = (old db.entries).row(facts.species_id) is some(entry)
+    and not entry.season.covers(MonthDay(facts.date))
+  claim succeeds == (facts.still_hold(old db) and is_out_of_season)
+  claim if succeeds { db.sightings.row(facts.sighting_id)?.verdict == :stray }
+  claim db.sightings.differs_only_at(old db.sightings, facts.sighting_id)
+
   saved = unchanged_sighting(db, seen)
   if access.entry(db, saved.species_id).season.covers(MonthDay(saved.date)) {
     fail calls.invalid("The season now covers that sighting, so it isn't a stray.")
@@ -59,6 +116,12 @@ export mutation mark_stray(_: Staff, edit db: State, seen: Seen<Facts>) {
 
 // Puts a stray back for review.
 export mutation reopen(_: Staff, edit db: State, id: Text) {
+  spec verdict = (old db.sightings).row(id)?.verdict
+  claim db.sightings.row(id)?.verdict
+    == if verdict == :stray { some(Verdict.undecided) } else { verdict }
+  claim db.sightings.differs_only_at(old db.sightings, id)
+  claim identical(db.entries, old db.entries)
+
   saved = access.sighting(db, id)
   if saved.verdict is :stray {
     db.sightings.put(id, Sighting { ..saved, verdict: :undecided })
