@@ -25,6 +25,26 @@ pub fn extensions_are_smallest(before: State, after: State) -> Bool {
   })
 }
 
+// A new line has to be for a change that's being made now, by this editor.
+pub fn new_lines_are_true(before: State, after: State, user_id: Str, made_at: Moment) -> Bool {
+  after.history.all_changes(before.history, ((id, revision), _, new_change) => {
+    change = new_change else return true
+    (some(was), some(now)) = (before.entries.get(id), after.entries.get(id)) else return false
+    change.before == was.season and change.after == now.season
+      and was.revision < revision and revision == now.revision
+      and change.editor_id == user_id and change.made_at == made_at
+  })
+}
+
+pub fn extensions_have_sightings(before: State, after: State) -> Bool {
+  after.history.all_changes(before.history, ((species_id, _), _, new_change) => {
+    change = new_change else return true
+    :extension(evidence) = change.cause else return true
+    saved = before.sightings.get(evidence.sighting_id) else return false
+    saved.species_id == species_id and saved.date == evidence.date and saved.verdict is not :stray
+  })
+}
+
 // The reason in the line that this change added to the history, if that has the right seasons.
 fn recorded_cause(before: State, after: State, id: Str, was: Entry, now: Entry) -> Cause? {
   change = try after.history.get((id, now.revision))

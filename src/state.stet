@@ -117,6 +117,14 @@ pub State is saved_state.Stored {
     kept_history = tx.keeps_rule("the history is never rewritten", history_is_fixed)
     proved require kept_history
 
+    lines_are_true = season_rules.new_lines_are_true(before, after, tx.user_id, tx.now)
+    kept_lines = tx.keeps_rule("the history says only what happened", lines_are_true)
+    proved require kept_lines
+
+    was_seen = season_rules.extensions_have_sightings(before, after)
+    kept_seen = tx.keeps_rule("an extension is for a real sighting that isn't a stray", was_seen)
+    proved require kept_seen
+
     only_own_sightings = sighting_rules.only_own_change(before, after, tx.user_id)
     kept_sightings =
       tx.keeps_rule("a member logs and corrects only their own sightings", only_own_sightings)

@@ -4,13 +4,17 @@ import ../share/season { between, date }
 import ../share/species { Details }
 import ./rows { Evidence }
 
-// Ann and Bo are members, and Eve is an editor. Ann has seen a swift before its season.
+// Ann and Bo are members, and Eve is an editor. Ann has seen a swift before its season, and Bo a
+// stray.
 fn sample_state() -> State {
   var sample = State {}
   sample.entries.insert("swift", entry_named("Swift"))
   change_swift(edit sample, summer(), :reprint)
   sample.sightings.insert("early", swift_seen_by("ann"))
   sample.field_notes.insert("early", notes_by("ann", "Mill Pond"))
+  sample.sightings.insert("lost", Sighting { ..swift_seen_by("bo"), verdict: :stray })
+  sample.field_notes.insert("lost", notes_by("bo", "Mill Pond"))
+  sample.entries.insert("cuckoo", entry_named("Cuckoo"))
   sample
 }
 
@@ -23,8 +27,12 @@ fn notes_by(member_id: Str, place: Str) -> Private<FieldNotes> {
 }
 
 fn change_swift(edit db: State, season: Season, cause: Cause) {
-  swift = db.entries.get("swift") else panic("the sample has it")
-  db.change_season(saved_state.fake_tx("eve", Moment.epoch()), "swift", swift, season, cause)
+  change_entry(edit db, "swift", season, cause)
+}
+
+fn change_entry(edit db: State, id: Str, season: Season, cause: Cause) {
+  entry = db.entries.get(id) else panic("the sample has it")
+  db.change_season(saved_state.fake_tx("eve", this_morning()), id, entry, season, cause)
 }
 
 fn entry_named(name: Str) -> Entry {
@@ -33,12 +41,13 @@ fn entry_named(name: Str) -> Entry {
 
 fn summer() -> Season { between("05-01", "08-15") }
 
+fn this_morning() -> Moment { date("2027-03-01").start_of_day() }
+
 // Returns the name of the rule that stops this person from making this edit, if one does.
 fn broken_rule(user_id: Str, make_edit: fn(edit State)) -> Text? {
   before = sample_state()
   role = if user_id == "eve" { Role.editor } else { Role.member }
-  now = date("2027-03-01").start_of_day()
-  var after = copy before, tx = saved_state.fake_tx(user_id, now, role.rank())
+  var after = copy before, tx = saved_state.fake_tx(user_id, this_morning(), role.rank())
   make_edit(edit after)
   saved_state.run_rules(before, after, edit tx)
   tx.broken_rule.map(rule => "{rule.text()}")
@@ -88,6 +97,62 @@ test "an extension is the smallest that covers its sighting" {
 test "the history is never rewritten" {
   expect broken_rule("eve", db => db.history.remove(("swift", 1)))
     == "the history is never rewritten"
+}
+
+test "the history says only what happened" {
+  longer = between("04-01", "08-15")
+  line = SeasonChange {
+    before: summer(),
+    after: longer,
+    cause: :reprint,
+    editor_id: "eve",
+    made_at: this_morning(),
+  }
+
+  (key, false_line) = each(
+    (("swift", 2), SeasonChange { ..line, editor_id: "flo" }),
+    (("swift", 2), SeasonChange { ..line, made_at: Moment.epoch() }),
+    (("swift", 3), line),
+    (("cuckoo", 0), SeasonChange { ..line, after: summer() }),
+    (("dragon", 1), line),
+  )
+  broken = broken_rule("eve", db => {
+    change_swift(edit db, longer, :reprint)
+    db.history.put(key, false_line)
+  })
+
+  expect broken == "the history says only what happened"
+}
+
+test "the history doesn't say that a season changed if it didn't" {
+  other = between("04-01", "08-15")
+  (before, after) = each((summer(), other), (other, summer()))
+  broken = broken_rule("eve", db => {
+    db.entries.put("cuckoo", Entry { ..entry_named("Cuckoo"), revision: 1 })
+    db.history.put(("cuckoo", 1), SeasonChange {
+      before,
+      after,
+      cause: :reprint,
+      editor_id: "eve",
+      made_at: this_morning(),
+    })
+  })
+
+  expect broken == "the history says only what happened"
+}
+
+test "an extension is for a real sighting that isn't a stray" {
+  (species_id, sighting_id, day) = each(
+    ("swift", "made-up", "2026-04-20"),
+    ("swift", "early", "2025-04-20"),
+    ("swift", "lost", "2026-04-20"),
+    ("cuckoo", "early", "2026-04-20"),
+  )
+  cause = Cause.extension(Evidence { sighting_id, date: date(day) })
+  expect broken_rule(
+    "eve",
+    db => change_entry(edit db, species_id, between("04-20", "08-15"), cause),
+  ) == "an extension is for a real sighting that isn't a stray"
 }
 
 test "a member logs and corrects only their own sightings" {
