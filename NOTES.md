@@ -34,7 +34,7 @@ Sightings:
 - If starting earlier and ending later would add just as many days in both kinds of year, the season starts earlier. If they tie in only one kind, the other decides.
 - If the season has changed under an editor's screen, their extension is worked out again from the current season. It's refused if that needs days that they weren't shown, and changes nothing if the sighting is already covered.
 - A stray that the season later grows to cover counts as in season. An editor can also put a stray back for review.
-- Reprinting replaces both the printed dates and the season. Sightings that it leaves outside go back for review, unless they're strays.
+- Reprinting replaces both the printed dates and the season, even if the dates given are those of the season as it stands. Sightings that it leaves outside go back for review, unless they're strays.
 - An editor may decide on their own sighting, since a small club may have only one editor.
 - Weeks run from Monday to Sunday, and "today" is the date on the reader's device. The server takes any date from 1900 on that has begun somewhere on Earth.
 - No two entries have the same name, whatever its capitals.

@@ -47,9 +47,16 @@ export mutation reprint(
   id: Text,
   change: Edit<Season>,
 ) -> Season {
+  claim if succeeds {
+    db.entries.row(id) is some(now) and now.printed == result and now.season == result
+  }
+
   entry = access.entry(db, id)
   season = change.over(entry.season)
-  if season != entry.season { db.change_season(tx, id, entry, season, :reprint) }
+  if season != entry.season or season != entry.printed {
+    db.change_season(tx, id, entry, season, :reprint)
+  }
+
   season
 }
 

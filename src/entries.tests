@@ -6,6 +6,7 @@ import ./guide
 import ./main { play }
 import ./people { invited }
 import ./review { Club, new_club, sighted }
+import ./records
 
 with scenarios
 
@@ -60,6 +61,19 @@ test "a change from an old screen doesn't undo another editor's" {
     expect flo.send(Server.entries.remove(swift, Seen.of(named("Swift")))) fails e
       and e.code == "changed_elsewhere"
     expect season_of(swift) == between("04-20", "08-15")
+  })
+}
+
+test "reprinting an extended season as it stands makes those the printed dates, once" {
+  play(() => {
+    Club { ann, eve, swift } = new_club()
+    grown = eve.send(Server.review.accept(sighted(ann, swift, "2026-04-21"), season_of(swift)))
+    for _ in 0..2 {
+      _ = eve.send(Server.entries.reprint(swift, Edit.of(grown, grown)))
+    }
+
+    expect eve.send(Server.guide.one(swift)).printed == grown
+    expect eve.send(Server.records.of_species(swift)).history.size == 2
   })
 }
 
@@ -141,6 +155,20 @@ test "forms that were open while an extension was accepted don't undo it" with t
     expect season_of(swift) == between("04-21", "08-15")
     tab.click("Reprint")
     expect season_of(swift) == between("04-21", "08-10")
+  })
+}
+
+test "an editor presses Reprint with no change, to make an extension part of the print"
+    with test_tabs {
+  play(() => {
+    Club { ann, eve, swift } = new_club()
+    _ = eve.send(Server.review.accept(sighted(ann, swift, "2026-04-21"), season_of(swift)))
+    tab = eve.open_tab("/guide/{swift}/edit")
+    tab.click("Reprint")
+    expect tab.is_visible("The season has been saved.")
+    tab.click("Back to the entry")
+    expect tab.texts(css(".facts dt")) == ["Season", "Today", "Last seen"]
+    expect tab.is_visible("Reprinted as Apr 21 – Aug 15")
   })
 }
 
