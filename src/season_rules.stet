@@ -17,6 +17,27 @@ pub fn only_reprints_shorten(before: State, after: State) -> Bool {
   })
 }
 
+// A new entry or a reprint has its season as its printed dates, and nothing else changes those.
+pub fn only_reprints_print(before: State, after: State) -> Bool {
+  after.entries.all_changes(before.entries, (id, old_entry, new_entry) => {
+    now = new_entry else return true
+    if old_entry is some(was) and recorded_cause(before, after, id, was, now) is not some(:reprint) {
+      now.printed == was.printed
+    } else {
+      now.printed == now.season
+    }
+  })
+}
+
+// A proof starts from any rows at all, so this lets off an entry that was already wrong. None is,
+// since every row counts as new when a release first starts.
+pub fn printed_days_are_kept(before: State, after: State) -> Bool {
+  after.entries.all_changes(before.entries, (_, old_entry, new_entry) => {
+    now = new_entry else return true
+    now.season.includes(now.printed) or (old_entry is some(was) and not was.season.includes(was.printed))
+  })
+}
+
 pub fn extensions_are_smallest(before: State, after: State) -> Bool {
   after.history.all_changes(before.history, (_, _, new_change) => {
     change = new_change else return true

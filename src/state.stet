@@ -108,6 +108,10 @@ pub State is saved_state.Stored {
     kept_days = tx.keeps_rule("only a reprint takes a day from a season", never_shrinks)
     proved require kept_days
 
+    stays_printed = season_rules.only_reprints_print(before, after)
+    kept_printed = tx.keeps_rule("the printed dates are those that were last typed", stays_printed)
+    proved require kept_printed
+
     adds_fewest = season_rules.extensions_are_smallest(before, after)
     kept_fewest =
       tx.keeps_rule("an extension is the smallest that covers its sighting", adds_fewest)
@@ -148,5 +152,9 @@ pub State is saved_state.Stored {
     has_entry = sighting_rules.all_have_entries(before, after)
     kept_has_entry = checks.keeps_rule("a sighting always has an entry", has_entry)
     proved require kept_has_entry
+
+    has_printed = season_rules.printed_days_are_kept(before, after)
+    kept_has_printed = checks.keeps_rule("a season always includes its printed dates", has_printed)
+    proved require kept_has_printed
   }
 }

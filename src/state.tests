@@ -86,6 +86,33 @@ test "only a reprint takes a day from a season" {
     == "only a reprint takes a day from a season"
 }
 
+test "the printed dates are those that were last typed" {
+  (rule, june) = ("the printed dates are those that were last typed", between("06-01", "06-30"))
+  expect broken_rule("eve", db => db.entries.put("wren", Entry {
+    ..entry_named("Wren"),
+    printed: june,
+  })) == rule
+
+  cause: Cause? = each(none, some(seen_on("2026-04-20")), some(Cause.reprint))
+  broken = broken_rule("eve", db => {
+    if cause is some(given) { change_swift(edit db, between("04-20", "08-15"), given) }
+    _ = db.entries.update("swift", entry => { entry.printed = june })
+  })
+
+  expect broken == rule
+}
+
+// The rules above stop any change that would break this one, so it's for rows that are already
+// saved.
+test "a season always includes its printed dates" {
+  (printed, is_allowed) =
+    each((between("06-01", "06-30"), true), (between("04-30", "06-30"), false))
+  empty = State {}
+  var stored = copy empty
+  stored.entries.insert("swift", Entry { ..entry_named("Swift"), printed })
+  expect season_rules.printed_days_are_kept(empty, stored) == is_allowed
+}
+
 test "an extension is the smallest that covers its sighting" {
   cause = seen_on("2026-04-20")
   expect broken_rule("eve", db => change_swift(edit db, between("04-20", "08-15"), cause)) is none
