@@ -2,7 +2,7 @@
 // test the user themselves. An export that takes `Staff` is only for editors.
 import calls
 import server/backend { User }
-import server/private_rows
+import server/private_rows { Private }
 import ./roles { Role }
 import ./rows { Entry, FieldNotes, Sighting }
 import ./state { State }
@@ -37,10 +37,23 @@ pub fn own_sighting(db: State, user: User, id: Str) -> Sighting {
   saved
 }
 
+pub spec fn contents_of(row: Private<FieldNotes>) -> FieldNotes? {
+  row.read(private_rows.read_as(row.owner))
+}
+
 // This is the only way to read a sighting's place and note. It takes a user, so visitors have none.
 pub fn field_notes(db: State, user: User, id: Str) -> FieldNotes? {
   claim if result is some(shown) and shown.is_sensitive {
     db.field_notes.row(id)?.owner == user.id or user.role >= Role.editor.rank()
+  }
+
+  // Their author and the editors always get them, and any member does unless they're sensitive.
+  claim if db.field_notes.row(id) is some(row) and contents_of(row) is some(written) {
+    spec may_read =
+      row.owner == user.id or user.role >= Role.editor.rank() or not written.is_sensitive
+    if may_read { result == written } else { result is none }
+  } else {
+    result is none
   }
 
   stored = try db.field_notes.get(id)

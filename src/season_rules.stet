@@ -21,7 +21,8 @@ pub fn only_reprints_shorten(before: State, after: State) -> Bool {
 pub fn only_reprints_print(before: State, after: State) -> Bool {
   after.entries.all_changes(before.entries, (id, old_entry, new_entry) => {
     now = new_entry else return true
-    if old_entry is some(was) and recorded_cause(before, after, id, was, now) is not some(:reprint) {
+    if old_entry is some(was)
+        and recorded_cause(before, after, id, was, now) is not some(:reprint) {
       now.printed == was.printed
     } else {
       now.printed == now.season
@@ -34,7 +35,8 @@ pub fn only_reprints_print(before: State, after: State) -> Bool {
 pub fn printed_days_are_kept(before: State, after: State) -> Bool {
   after.entries.all_changes(before.entries, (_, old_entry, new_entry) => {
     now = new_entry else return true
-    now.season.includes(now.printed) or (old_entry is some(was) and not was.season.includes(was.printed))
+    now.season.includes(now.printed)
+      or (old_entry is some(was) and not was.season.includes(was.printed))
   })
 }
 
@@ -51,9 +53,12 @@ pub fn new_lines_are_true(before: State, after: State, user_id: Str, made_at: Mo
   after.history.all_changes(before.history, ((id, revision), _, new_change) => {
     change = new_change else return true
     (some(was), some(now)) = (before.entries.get(id), after.entries.get(id)) else return false
-    change.before == was.season and change.after == now.season
-      and was.revision < revision and revision == now.revision
-      and change.editor_id == user_id and change.made_at == made_at
+    change.before == was.season
+      and change.after == now.season
+      and was.revision < revision
+      and revision == now.revision
+      and change.editor_id == user_id
+      and change.made_at == made_at
   })
 }
 

@@ -43,3 +43,21 @@ pub fn all_have_entries(before: State, after: State) -> Bool {
 
   new_ones_do and none_are_left
 }
+
+// A proof starts from any rows at all, so this lets off a sighting that was already wrong. None is,
+// since every row counts as new when a release first starts.
+pub fn all_have_notes(before: State, after: State) -> Bool {
+  after.sightings.all_changes(before.sightings, (id, _, _) => notes_still_match(before, after, id))
+    and after.field_notes.all_changes(
+      before.field_notes,
+      (id, _, _) => notes_still_match(before, after, id),
+    )
+}
+
+fn notes_still_match(before: State, after: State, id: Str) -> Bool {
+  notes_match(after, id) or not notes_match(before, id)
+}
+
+fn notes_match(db: State, id: Str) -> Bool {
+  db.sightings.get(id)?.member_id == db.field_notes.get(id)?.owner
+}

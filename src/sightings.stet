@@ -57,7 +57,18 @@ fn notes_in(report: Report) -> FieldNotes {
 }
 
 fn report_of(db: State, user: User, id: Str, saved: Sighting) -> Report {
+  proved require db.sightings.row(id)?.member_id == user.id
+
   notes = access.field_notes(db, user, id) else panic("a member can read their own notes")
   FieldNotes { place, note, is_sensitive } = notes
   Report { species_id: saved.species_id, date: saved.date, place, note, is_sensitive }
+}
+
+// Nothing calls this. It proves that the rows that can be saved never reach the panic above.
+pub fn own_report_never_panics(db: State, user: User, id: Text) -> Report {
+  proved require db.is_valid()
+  claim never panics
+  claim succeeds == (db.sightings.row(id)?.member_id == user.id)
+
+  own_report(user, db, id)
 }

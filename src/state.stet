@@ -30,6 +30,17 @@ pub type State {
 
 pub State is store.Tables
 
+// What `State.invariants` keeps true of all the rows, so that other claims can rest on it.
+pub spec fn State.is_valid(self) -> Bool {
+  every id: Text {
+    @sightings.row(id)?.member_id == @field_notes.row(id)?.owner
+      and (if @sightings.row(id) is some(saved) { @entries.row(saved.species_id) is not none })
+      and (if @entries.row(id) is some(entry) { entry.season.includes(entry.printed) })
+  }
+}
+
+pub proof fn new_state_is_valid() { claim State {}.is_valid() }
+
 pub fn State.entry_named(self, name: Str) -> (Text, Entry)? {
   @entries.find(it => it.name, unicode.name_key(name))
 }
@@ -156,5 +167,11 @@ pub State is saved_state.Stored {
     has_printed = season_rules.printed_days_are_kept(before, after)
     kept_has_printed = checks.keeps_rule("a season always includes its printed dates", has_printed)
     proved require kept_has_printed
+
+    has_notes = sighting_rules.all_have_notes(before, after)
+    kept_has_notes = checks.keeps_rule("a sighting and its author's notes go together", has_notes)
+    proved require kept_has_notes
+
+    proved require if before.is_valid() and checks.have_passed() { after.is_valid() }
   }
 }

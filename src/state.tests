@@ -26,6 +26,11 @@ fn notes_by(member_id: Str, place: Str) -> Private<FieldNotes> {
   Private(member_id, FieldNotes { place, note: "", is_sensitive: false })
 }
 
+fn log_new(edit db: State, row: Sighting) {
+  db.sightings.insert("new", row)
+  db.field_notes.insert("new", notes_by(row.member_id, "Weir"))
+}
+
 fn change_swift(edit db: State, season: Season, cause: Cause) {
   change_entry(edit db, "swift", season, cause)
 }
@@ -210,8 +215,8 @@ test "a member writes only their own notes" {
 }
 
 test "nothing is seen on a day that hasn't come" {
-  expect broken_rule("bo", db => db.sightings.put("new", swift_seen_by("bo", "2027-03-01"))) is none
-  expect broken_rule("bo", db => db.sightings.put("new", swift_seen_by("bo", "2027-03-02")))
+  expect broken_rule("bo", db => log_new(edit db, swift_seen_by("bo", "2027-03-01"))) is none
+  expect broken_rule("bo", db => log_new(edit db, swift_seen_by("bo", "2027-03-02")))
     == "nothing is seen on a day that hasn't come"
 }
 
@@ -220,4 +225,17 @@ test "a sighting always has an entry" {
   expect broken_rule("eve", db => db.entries.remove("swift")) == rule
   dragon = Sighting { ..swift_seen_by("bo"), species_id: "dragon" }
   expect broken_rule("bo", db => db.sightings.put("new", dragon)) == rule
+}
+
+test "a sighting and its author's notes go together" {
+  rule = "a sighting and its author's notes go together"
+  expect broken_rule("ann", db => db.sightings.put("new", swift_seen_by("ann"))) == rule
+  expect broken_rule("ann", db => db.field_notes.remove("early")) == rule
+  expect broken_rule("ann", db => db.sightings.remove("early")) == rule
+  withdrawn = broken_rule("ann", db => {
+    db.sightings.remove("early")
+    db.field_notes.remove("early")
+  })
+
+  expect withdrawn is none
 }
