@@ -16,9 +16,22 @@ pub table Phase | title: Str       | hint: Str {
 const days_ahead = 21
 
 pub type Week { pub readonly monday: time.Date }
+  claim @monday.weekday() == 1
+  claim 1899 <= @monday.year <= 2999
+
+pub spec fn Week.has(self, date: time.Date) -> Bool {
+  0 <= time.epoch_day(date) - time.epoch_day(@monday) < 7
+}
+
+// Whether the date that's `number` days after Monday is in the season.
+pub spec fn Week.sees(self, season: Season, number: Int) -> Bool {
+  season.covers(MonthDay(time.date_of_epoch_day(time.epoch_day(@monday) + number)))
+}
 
 // A date can come from the address, so this is none for one that's too far off to be useful.
 pub fn Week.containing(date: time.Date) -> Week? {
+  claim if result is some(week) { week.has(date) } else { date.year < 1900 or date.year > 2999 }
+
   if 1900 <= date.year <= 2999 { Week { monday: date.monday() } } else { none }
 }
 
@@ -35,6 +48,34 @@ pub fn Week.text(self) -> Text {
 
 // This walks through real dates, so that a year with no 29 February needs no special case.
 pub fn Week.phase_of(self, season: Season) -> Phase? {
+  claim never panics
+
+  // A visitor is never left to think that a species isn't about yet, or has gone, while it's here.
+  claim every date: time.Date {
+    if @has(date) and season.covers(MonthDay(date)) { result is some(phase) and phase != :coming }
+  }
+
+  // Nor are they sent to look for one that's out of season all week.
+  spec is_about = any n in 0..7 { @sees(season, n) }
+  claim (result is some(phase) and phase != :coming) == is_about
+
+  spec starts = any n in 0..7 { @sees(season, n) and not @sees(season, n - 1) }
+  spec ends = any n in 0..7 { @sees(season, n) and not @sees(season, n + 1) }
+  claim (result == :beginning) == starts
+  claim (result == :ending) == (ends and not starts)
+  claim (result == :coming) == (not is_about and any n in 1..=21 { @sees(season, 6 + n) })
+  claim (result == :all_year) == every day: MonthDay { season.covers(day) }
+  claim if result == :under_way {
+    every n in 0..7 { @sees(season, n) }
+  }
+
+  // This ties each date to its number in the week, which spares the prover a long search.
+  prove every date: time.Date {
+    season.covers(MonthDay(date)) == @sees(season, time.epoch_day(date) - time.epoch_day(@monday))
+  } by {
+    time.epoch_day_round_trip(date)
+  }
+
   if season.is_all_year() { return :all_year }
   for number in 0..7 {
     if @is_in(season, number) and not @is_in(season, number - 1) { return :beginning }
@@ -52,4 +93,8 @@ pub fn Week.phase_of(self, season: Season) -> Phase? {
   none
 }
 
-fn Week.is_in(self, season: Season, number: Int) -> Bool { season.covers(MonthDay(@day(number))) }
+fn Week.is_in(self, season: Season, number: Int) -> Bool {
+  claim result == @sees(season, number)
+
+  season.covers(MonthDay(@day(number)))
+}

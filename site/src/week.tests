@@ -25,3 +25,13 @@ test "a season from 29 February begins on 1 March in an ordinary year" {
   expect week_of("2027-02-28").phase_of(between("02-29", "05-01")) == :coming
   expect week_of("2027-03-01").phase_of(between("02-29", "05-01")) == :beginning
 }
+
+test "a season of just 29 February is listed only in a leap year" {
+  expect week_of("2028-02-29").phase_of(between("02-29", "02-29")) == :beginning
+  expect week_of("2026-02-28").phase_of(between("02-29", "02-29")) is none
+  expect week_of("2026-02-28").phase_of(between("03-01", "02-28")) == :under_way
+}
+
+test "a season that stops and starts again within the week is beginning" {
+  expect week_of("2027-06-07").phase_of(between("06-12", "06-08")) == :beginning
+}
