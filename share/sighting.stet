@@ -39,4 +39,8 @@ table status_table(is_covered: Bool, verdict: Verdict) -> Status {
 }
 
 // The server doesn't know a member's time zone, and no zone is more than 14 hours ahead of UTC.
-pub fn has_begun(date: time.Date, now: Moment) -> Bool { date <= time.date(now + 14h) }
+pub fn has_begun(date: time.Date, now: Moment) -> Bool {
+  claim if now >= Moment.epoch() { result == (date.start_of_day() - 14h <= now) }
+
+  date <= time.date(now + 14h)
+}

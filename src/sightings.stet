@@ -7,11 +7,32 @@ import ./access
 import ./rows { FieldNotes, Sighting }
 import ./state { State }
 
+// Whether the sighting and its notes are saved just as the report has them.
+spec fn is_saved_as(db: State, id: Str, report: Report) -> Bool {
+  db.sightings.row(id) is some(saved)
+    and db.field_notes.row(id) is some(row)
+    and access.contents_of(row) is some(notes)
+    and report.species_id == saved.species_id
+    and report.date == saved.date
+    and report.place == notes.place
+    and report.note == notes.note
+    and report.is_sensitive == notes.is_sensitive
+}
+
+spec fn is_acceptable(db: State, report: Report, now: Moment) -> Bool {
+  report.species_id is some(id) and db.entries.row(id) is not none and has_begun(report.date, now)
+}
+
 export query own_report(user: User, db: State, id: Text) -> Report {
+  claim if succeeds { is_saved_as(db, id, result) }
+
   report_of(db, user, id, access.own_sighting(db, user, id))
 }
 
 export mutation log(_: User, edit db: State, edit tx: Tx, report: Report) -> Text {
+  claim succeeds == is_acceptable(old db, report, tx.now)
+  claim if succeeds { is_saved_as(db, result, report) }
+
   id = tx.new_id()
   db.sightings.insert(id, new_sighting(db, tx, report))
   db.field_notes.insert(id, Private(tx.user_id, notes_in(report)))
@@ -25,6 +46,18 @@ export mutation correct(
   id: Text,
   change: Edit<Report>,
 ) -> Report {
+  claim if succeeds { is_saved_as(db, id, result) }
+
+  // A member may make any valid correction to their sighting, from a screen that's up to date.
+  claim every was: Report {
+    if (old db.sightings).row(id)?.member_id == user.id
+        and is_saved_as(old db, id, was)
+        and change.over(was) returns typed
+        and is_acceptable(old db, typed, tx.now) {
+      succeeds and result == typed
+    }
+  }
+
   saved = access.own_sighting(db, user, id)
   report = change.over(report_of(db, user, id, saved))
   corrected = new_sighting(db, tx, report)
@@ -36,6 +69,12 @@ export mutation correct(
 }
 
 export mutation withdraw(user: User, edit db: State, id: Text, seen: Seen<Report>) {
+  claim if succeeds { db.sightings.row(id) is none }
+  claim if (old db.sightings).row(id)?.member_id == user.id
+      and is_saved_as(old db, id, seen.value) {
+    succeeds
+  }
+
   if not db.sightings.has(id) { return }
   seen.check_unchanged(report_of(db, user, id, access.own_sighting(db, user, id)))
   db.sightings.remove(id)
