@@ -105,7 +105,9 @@ pub State is saved_state.Stored {
     is_editor = tx.role >= Role.editor.rank()
 
     only_own_name = names.all_changes(before.names, (member_id, _, _) => member_id == tx.user_id)
-    tx.guard_rule("only an editor can set someone else's name", only_own_name or is_editor)
+    kept_names =
+      tx.keeps_rule("only an editor can set someone else's name", only_own_name or is_editor)
+    proved require kept_names
 
     only_editors_write = entries.all_changes(before.entries, (_, _, _) => is_editor)
     kept_entries = tx.keeps_rule("only an editor changes an entry", only_editors_write)
