@@ -1,5 +1,6 @@
 // The sightings that are waiting for an editor.
 import server/backend { Staff, User }
+import ../share/month_day { MonthDay }
 import ../share/season { Season }
 import ../share/sighting { status_of }
 import ./access
@@ -14,9 +15,26 @@ pub data Queue { cases: List<Case>, total: Int }
 
 const cases_shown = 30
 
+spec fn needs_review(db: State, id: Str) -> Bool {
+  db.sightings.row(id) is some(saved)
+    and db.entries.row(saved.species_id) is some(entry)
+    and not entry.season.covers(MonthDay(saved.date))
+    and saved.verdict != :stray
+}
+
 export query count(_: Staff, db: State) -> Int { waiting_ids(db).size }
 
 export query next_cases(editor: Staff, db: State) -> Queue {
+  // Editors are never told that nothing is waiting while something is.
+  claim if succeeds and (result.cases.is_empty() or result.total == 0) {
+    every id: Text { not needs_review(db, id) }
+  }
+
+  // Until something changes, each case can be accepted as it's shown.
+  claim succeeds and every case in result.cases {
+    needs_review(db, case.facts.sighting_id) and review.may_accept(db, case.facts, case.season)
+  }
+
   ids = waiting_ids(db)
   cases = ids[..min(ids.size, cases_shown)].map(id => {
     saved = access.sighting(db, id)
@@ -31,6 +49,8 @@ export query next_cases(editor: Staff, db: State) -> Queue {
 }
 
 fn waiting_ids(db: State) -> List<Text> {
+  claim every id: Text { result.has(id) == needs_review(db, id) }
+
   var ids = List<Text>()
   for row in db.sightings.all() {
     saved = row.value()

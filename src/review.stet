@@ -23,7 +23,7 @@ spec fn Facts.still_hold(self, db: State) -> Bool {
     and saved.date == @date
 }
 
-spec fn may_accept(db: State, facts: Facts, shown: Season) -> Bool {
+pub spec fn may_accept(db: State, facts: Facts, shown: Season) -> Bool {
   entry = db.entries.row(facts.species_id) else return false
   day = MonthDay(facts.date)
   is_stray = db.sightings.row(facts.sighting_id)?.verdict == :stray and not entry.season.covers(day)
