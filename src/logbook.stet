@@ -50,9 +50,13 @@ pub fn Line.new(db: State, user: User, id: Str, saved: Sighting) -> Line {
   }
 }
 
-// This searches and sorts lines, and not saved rows, so it can't give away a sensitive place.
 export query page(user: User, db: State, scope: Scope, query: Query) -> ServerPage<Line> {
-  var lines = sightings_in(db, user, scope).map(((id, saved)) => Line(db, user, id, saved))
+  lines = sightings_in(db, user, scope).map(((id, saved)) => Line(db, user, id, saved))
+  arrange(lines, scope, query)
+}
+
+// This searches and sorts lines, and not saved rows, so it can't give away a sensitive place.
+fn arrange(take lines: List<Line>, scope: Scope, query: Query) -> ServerPage<Line> {
   (words, statuses) = (query.search_words(), query.filter_values("status"))
   lines.retain(line => scope is not :strays or line.status is :stray)
   lines.retain(line => statuses.is_empty() or statuses.has(line.status.name))

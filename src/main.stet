@@ -14,11 +14,13 @@ import server/private_rows
 import server/saved_state
 import ./access
 import ./people
+import ./privacy  // so that a release proves it
 import ./routes
 import ./state { database }
 
 // Nothing else can look inside a sighting's saved notes.
 claim never uses private_rows.read_as except [access.field_notes]
+claim never uses private_rows.Private.read_for_index
 
 fn main() {
   system.private_file_modes()  // so that this machine's other users can't read what it saves

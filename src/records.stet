@@ -27,11 +27,10 @@ pub type Reason = reprinted | seen(time.Date) | retracted(time.Date)
 
 export query of_species(user: User?, db: State, id: Text) -> Records by anyone {
   season = access.entry(db, id).season
-  newest_first = db.history.all().under(id).reversed()
-  history = newest_first.map(row => {
-    change = row.value()
+  newest_first = db.history.all().under(id).reversed().to_list()
+  history = newest_first.map(((key, change)) => {
     HistoryLine {
-      revision: row.key().1,
+      revision: key.1,
       before: change.before,
       after: change.after,
       reason: reason_for(db, id, change),
