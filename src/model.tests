@@ -1,0 +1,173 @@
+// Plays generated actions on the server and on a plain model of NOTES.md, and compares what members
+// and editors then read. The model shares no arithmetic with the server.
+import calls { Edit, Seen }
+import time
+import extra/data_table { Query }
+import server/scenarios { TestClient, kill, start }
+import ../share/month_day { MonthDay }
+import ../share/season { Season, date }
+import ../share/sighting { Status, Verdict }
+import ./entries { add_species }
+import ./guide
+import ./logbook
+import ./main { play }
+import ./queue
+import ./records
+import ./review { Club, Facts, new_club }
+import ./sightings { correct_to, report_on, see, take_back }
+
+// There are few, so that actions often meet. No season that they can make leads to a tie.
+table Day     | number: Int {
+  january_10  | 9
+  april_20    | 110
+  april_28    | 118
+  june_1      | 152
+  september_2 | 245
+  december_1  | 335
+}
+
+const may_1 = 121
+const august_15 = 227
+const refused = 400
+
+fn date_at(number: Int) -> time.Date {
+  date("2024-01-01").plus_days(number) else panic("that's in 2024")
+}
+
+// The model's season is a list of its days.
+fn days_from(first: Int, last: Int) -> List<Int> {
+  var days: List<Int> = [first]
+  while days[days.size - 1] != last { days.push((days[days.size - 1] + 1) % 366) }
+  days
+}
+
+fn days_added(days: [Int], seen: Int) -> List<Int> {
+  grown(days, seen).filter(it => not days.has(it))
+}
+
+fn grown(days: [Int], seen: Int) -> List<Int> {
+  if days.has(seen) { return days }
+  (earlier, later) = (days_from(seen, days[days.size - 1]), days_from(days[0], seen))
+  if later.size < earlier.size { later } else { earlier }
+}
+
+fn as_season(days: [Int]) -> Season {
+  Season { first: MonthDay(date_at(days[0])), last: MonthDay(date_at(days[days.size - 1])) }
+}
+
+// `seasons` has each season that the swift has had, newest first.
+data Model { seasons: List<List<Int>>, printed: List<Int>, logged: List<Logged> = [] }
+data Logged { id: Text, day: Int, verdict: Verdict = :undecided }
+
+// An editor's screen is `screen_age` changes out of date.
+type Step = correct(Day) | withdraw | accept(screen_age: u8) | mark_stray | reopen
+type Action = log(Day) | reprint(Day) | restart | on_sighting(choice: u8, step: Step)
+type Actions = List<Action> where it.size <= 20
+
+fn Model.act(edit self, club: Club, action: Action) {
+  match action {
+    :log(day) => @logged.push(Logged {
+      id: see(club.ann, club.swift, "{date_at(day.number)}"),
+      day: day.number,
+    })
+    :reprint(first) => {
+      days = days_from(first.number, august_15)
+      _ = club.eve.send(
+        Server.entries.reprint(club.swift, Edit.of(as_season(@seasons[0]), as_season(days)))
+      )
+      if days != @seasons[0] or days != @printed { @seasons.insert(0, days) }
+      @printed = days
+    }
+    :restart => {
+      kill()
+      start([])
+    }
+    :on_sighting(choice, step) => if not @logged.is_empty() {
+      @take_step(club, Int(choice) % @logged.size, step)
+    }
+  }
+}
+
+fn Model.take_step(edit self, club: Club, index: Int, step: Step) {
+  Club { ann, eve, swift } = club
+  Logged { id, day, verdict } = copy @logged[index]
+  seen = Seen.of(Facts { sighting_id: id, species_id: swift, date: date_at(day) })
+  match step {
+    :correct(other) => {
+      correct_to(ann, id, report_on(swift, "{date_at(other.number)}", place: "Weir"))
+      if other.number != day { @logged[index] = Logged { id, day: other.number } }
+    }
+    :withdraw => {
+      take_back(ann, id)
+      @logged.remove(index)
+    }
+    :accept(screen_age) => {
+      shown = copy @seasons[Int(screen_age) % @seasons.size]
+      (needed, proposed) = (days_added(@seasons[0], day), days_added(shown, day))
+      grows = not needed.is_empty() and verdict != :stray and needed.all(it => proposed.has(it))
+      reply = eve.post_call(Server.review.accept(seen, as_season(shown)))
+      expect reply.status() == if grows or needed.is_empty() { 200 } else { refused }
+      if grows {
+        @seasons.insert(0, grown(@seasons[0], day))
+        @logged[index].verdict = :accepted
+      }
+    }
+    :mark_stray => {
+      is_covered = @seasons[0].has(day)
+      expect eve.post_call(Server.review.mark_stray(seen)).status()
+        == if is_covered { refused } else { 200 }
+      if not is_covered { @logged[index].verdict = :stray }
+    }
+    :reopen => {
+      eve.send(Server.review.reopen(id))
+      if verdict is :stray { @logged[index].verdict = :undecided }
+    }
+  }
+}
+
+fn Model.status(self, logged: Logged) -> Status {
+  if @seasons[0].has(logged.day) {
+    if logged.verdict is :accepted { :extended } else { :in_season }
+  } else if logged.verdict is :stray {
+    :stray
+  } else {
+    :waiting
+  }
+}
+
+fn Model.compare(self, club: Club) {
+  Club { ann, eve, swift } = club
+  listing = ann.send(Server.guide.one(swift))
+  expect listing.season == as_season(@seasons[0]) and listing.printed == as_season(@printed)
+  expect listing.sighting_count == @logged.size
+  expect listing.last_seen == @logged.map(it => date_at(it.day)).max()
+
+  lines = ann.send(Server.logbook.page(:mine, Query { page_size: 50 })).rows
+  expect lines.sorted_by(it => it.id[..]).map(it => (it.id, it.date, it.status))
+    == @logged.map(it => (it.id, date_at(it.day), @status(it)))
+
+  waiting = @logged.filter(it => @status(it) is :waiting).map(it => it.id)
+  expect eve.send(Server.queue.next_cases()).cases.map(it => it.line.id) == waiting
+  expect eve.send(Server.queue.count()) == waiting.size
+
+  found = ann.send(Server.records.of_species(swift))
+  expect found.history.map(it => it.before) == @seasons[1..].map(it => as_season(it))
+  expect found.marks.sum(it => it.count) == @logged.size
+  for mark in found.marks {
+    expect mark.count
+      == @logged.count(it => MonthDay(date_at(it.day)) == mark.day and @status(it) == mark.status)
+  }
+}
+
+test "the server agrees with a plain model of the club" (actions: Actions) with scenarios {
+  set_time_limit(5m)
+  play(() => {
+    (club, printed) = (new_club(), days_from(may_1, august_15))
+    var model = Model { seasons: [printed], printed }
+    for day in Day.all { model.act(club, :log(day)) }
+    for action in actions {
+      model.act(club, action)
+      model.compare(club)
+    }
+  })
+}
