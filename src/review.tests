@@ -1,10 +1,11 @@
 import tasks
-import server/scenarios { TestClient, anonymous }
+import server/scenarios { Reply, TestClient, anonymous }
 import ../share/season { between, date }
 import ./account { joined }
 import ./entries { add_species, editor, season_of }
 import ./main { play }
 import ./sightings { correct_to, report_on, see, take_back }
+import ./queue
 
 with scenarios
 
@@ -140,6 +141,47 @@ test "of an extension and a stray that are sent together, just one is saved" {
 
       expect saved[0] != saved[1]
       expect season_of(swift) == if saved[0] { between("04-20", "08-15") } else { as_printed() }
+    })
+  })
+}
+
+// Sends two calls at the same moment, and returns their statuses.
+pub fn race(first: concurrent fn() -> Reply, second: concurrent fn() -> Reply) -> List<Int> {
+  tasks.map_index(2, i => Int(if i == 0 { first().status() } else { second().status() }))
+}
+
+test "a correction that races an extension leaves the new date waiting for review" {
+  play(() => {
+    Club { ann, eve, swift } = new_club()
+    seen = sighted(ann, swift, "2026-04-20")
+    change = calls.Edit.of(report_on(swift, "2026-04-20"), report_on(swift, "2026-03-20"))
+    simulate(only: [], () => {
+      statuses = race(
+        () => eve.post_call(Server.review.accept(seen, as_printed())),
+        () => ann.post_call(Server.sightings.correct(seen.value.sighting_id, change)),
+      )
+      expect statuses == [200, 200] or statuses == [400, 200]
+      expect season_of(swift)
+        == if statuses[0] == 200 { between("04-20", "08-15") } else { as_printed() }
+      expect eve.send(Server.queue.next_cases()).cases.map(it => it.facts.date)
+        == [date("2026-03-20")]
+    })
+  })
+}
+
+test "of an extension and a shorter reprint that are sent together, just one is saved" {
+  play(() => {
+    Club { ann, eve, swift } = new_club()
+    (flo, seen, shorter) =
+      (editor("flo"), sighted(ann, swift, "2026-04-20"), between("05-10", "08-15"))
+    simulate(only: [], () => {
+      statuses = race(
+        () => eve.post_call(Server.review.accept(seen, as_printed())),
+        () => flo.post_call(Server.entries.reprint(swift, calls.Edit.of(as_printed(), shorter))),
+      )
+      expect statuses == [200, 400] or statuses == [400, 200]
+      expect season_of(swift)
+        == if statuses[0] == 200 { between("04-20", "08-15") } else { shorter }
     })
   })
 }

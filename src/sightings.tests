@@ -5,7 +5,7 @@ import ./account { joined, sign_in_by_form, signed_in }
 import ./entries { add_species, editor }
 import ./guide { bar }
 import ./main { play }
-import ./review { Club, new_club }
+import ./review { Club, new_club, race }
 
 with scenarios
 
@@ -100,6 +100,22 @@ test "a sighting always has an entry" {
     take_back(ann, id)
     eve.send(removing)
     expect see(ann, swift, "2026-06-01") fails e and e.message == "That species isn't in the guide."
+  })
+}
+
+test "of a sighting and its entry's removal that are sent together, just one is saved" {
+  play(() => {
+    Club { ann, eve, swift } = new_club()
+    removing = Server.entries.remove(swift, Seen.of(eve.send(Server.guide.one(swift)).details))
+    simulate(only: [], () => {
+      statuses = race(
+        () => ann.post_call(Server.sightings.log(report_on(swift, "2026-06-01"))),
+        () => eve.post_call(removing),
+      )
+      counts = ann.send(Server.guide.list()).map(it => it.sighting_count)
+      expect (statuses == [200, 400] and counts == [1])
+        or (statuses == [404, 200] and counts.is_empty())
+    })
   })
 }
 
