@@ -97,6 +97,7 @@ fn try_to_decide(outsider: TestClient, sighting_id: Str, species_id: Str) {
   seen = Seen.of(Facts { sighting_id, species_id, date: date("2026-04-20") })
   _ = outsider.post_call(Server.review.accept(seen, between("05-01", "08-15")))
   _ = outsider.post_call(Server.review.mark_stray(seen))
+  _ = outsider.post_call(Server.review.reopen(seen))
 }
 
 // List what a lower role may use after `except`, so that a route that's added later is refused too.
@@ -119,6 +120,7 @@ fn set_up_users(name: Str) -> Customer {
     Server.review.accept(sighted(user, species_id, "2026-04-20"), between("05-01", "08-15"))
   )
   clerk.send(Server.review.mark_stray(sighted(user, species_id, "2026-12-01")))
+  clerk.send(Server.review.reopen(sighted(user, species_id, "2026-12-02")))
   Customer {
     people: [user],
     staff: [copy admin, copy clerk],  // They may see every user's data.

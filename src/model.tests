@@ -119,7 +119,7 @@ fn Model.take_step(edit self, club: Club, index: Int, step: Step) {
       if not is_covered { @logged[index].verdict = :stray }
     }
     :reopen => {
-      eve.send(Server.review.reopen(id))
+      eve.send(Server.review.reopen(seen))
       if verdict is :stray { @logged[index].verdict = :undecided }
     }
   }

@@ -4,7 +4,6 @@ import time
 import server/backend { Staff, Tx }
 import ../share/month_day { MonthDay }
 import ../share/season { Season }
-import ../share/sighting { Verdict }
 import ./access
 import ./rows { Evidence, Sighting }
 import ./state { State }
@@ -115,16 +114,21 @@ export mutation mark_stray(_: Staff, edit db: State, seen: Seen<Facts>) {
 }
 
 // Puts a stray back for review.
-export mutation reopen(_: Staff, edit db: State, id: Text) {
-  spec verdict = (old db.sightings).row(id)?.verdict
-  claim db.sightings.row(id)?.verdict
-    == if verdict == :stray { some(Verdict.undecided) } else { verdict }
+export mutation reopen(_: Staff, edit db: State, seen: Seen<Facts>) {
+  spec id = seen.value.sighting_id
+  claim succeeds == seen.value.still_hold(old db)
+  claim if succeeds and (old db.sightings).row(id)?.verdict == :stray {
+    db.sightings.row(id)?.verdict == :undecided
+  } else {
+    identical(db, old db)
+  }
+
   claim db.sightings.differs_only_at(old db.sightings, id)
   claim identical(db.entries, old db.entries)
 
-  saved = access.sighting(db, id)
+  saved = unchanged_sighting(db, seen)
   if saved.verdict is :stray {
-    db.sightings.put(id, Sighting { ..saved, verdict: :undecided })
+    db.sightings.put(seen.value.sighting_id, Sighting { ..saved, verdict: :undecided })
   }
 }
 

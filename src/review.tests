@@ -72,7 +72,7 @@ test "a stray leaves the season alone, and can't be accepted until it's reopened
       and e.message.contains("marked as a stray")
     expect season_of(swift) == as_printed()
 
-    eve.send(Server.review.reopen(late.value.sighting_id))
+    eve.send(Server.review.reopen(late))
     expect eve.send(Server.review.accept(late, as_printed())) == between("05-01", "11-20")
     expect eve.send(Server.review.mark_stray(late)) fails e and e.message.contains("now covers")
   })
@@ -94,6 +94,19 @@ test "a sighting that's been corrected or withdrawn can't be decided from an old
   })
 }
 
+test "an old screen can't reopen a stray that's been corrected and decided again" {
+  play(() => {
+    Club { ann, eve, swift } = new_club()
+    seen = sighted(ann, swift, "2026-04-29")
+    eve.send(Server.review.mark_stray(seen))
+    correct_to(ann, seen.value.sighting_id, report_on(swift, "2026-01-29"))
+    editor("flo")
+      .send(Server.review.mark_stray(Seen.of(Facts { ..seen.value, date: date("2026-01-29") })))
+    expect eve.send(Server.review.reopen(seen)) fails e and e.message.contains("has been corrected")
+    expect eve.send(Server.queue.count()) == 0
+  })
+}
+
 test "members and visitors can't decide" {
   play(() => {
     Club { ann, swift, .. } = new_club()
@@ -101,7 +114,7 @@ test "members and visitors can't decide" {
     for (caller, status) in [(ann, 403), (anonymous(), 401)] {
       expect caller.post_call(Server.review.accept(seen, as_printed())).status() == status
       expect caller.post_call(Server.review.mark_stray(seen)).status() == status
-      expect caller.post_call(Server.review.reopen(seen.value.sighting_id)).status() == status
+      expect caller.post_call(Server.review.reopen(seen)).status() == status
     }
   })
 }

@@ -1,10 +1,11 @@
 // A table of sightings, which the server searches, sorts and sends a page at a time.
+import calls
 import icons { Icon }
 import locale
 import extra/data_table { DataTable, Query }
 import ../../share/sighting { Status }
 import ../../src/logbook { Line, Scope }
-import ../../src/review
+import ../../src/review { Facts }
 
 fn columns_for(scope: Scope) -> List<data_table.Column> {
   statuses = Status.all.map(it => data_table.FilterOption { value: it.name, label: it.label })
@@ -75,13 +76,16 @@ pub view PlaceAndNote(line: Line) {
 }
 
 view Actions(line: Line) {
+  live decision =
+    calls.deciding_on(Facts { sighting_id: line.id, species_id: line.species_id, date: line.date })
+
   subject = "{line.species}, {locale.date(line.date)}"
 
   if line.may_review and line.status is :stray {
     <button
       class="small"
       aria-label="Reopen {subject}"
-      on.click={await Server.review.reopen(line.id)}
+      on.click={await Server.review.reopen(@decision.seen)}
     >
       "Reopen"
     </button>
