@@ -32,6 +32,10 @@ export mutation add_starter_guide(_: Staff, edit db: State, edit tx: Tx) {
 }
 
 export mutation describe(_: Staff, edit db: State, id: Text, change: Edit<Details>) -> Details {
+  claim every other: Text {
+    db.entries.row(other)?.season == (old db.entries).row(other)?.season
+  }
+
   entry = access.entry(db, id)
   details = change.over(entry.details)
   check_name_is_free(db, id, details.name)
@@ -49,6 +53,11 @@ export mutation reprint(
 ) -> Season {
   claim if succeeds {
     db.entries.row(id) is some(now) and now.printed == result and now.season == result
+  }
+
+  // An editor whose screen is up to date can print any dates.
+  claim if (old db.entries).row(id) is some(was) and change.over(was.season) returns typed {
+    succeeds and result == typed
   }
 
   entry = access.entry(db, id)
