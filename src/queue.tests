@@ -54,6 +54,19 @@ test "an editor marks a stray, reopens it, and confirms a long extension" {
   })
 }
 
+test "an extension of just 30 days needs no confirmation, even to a season of one day" {
+  play(() => {
+    Club { ann, eve, .. } = new_club()
+    mayfly = add_species(eve, "Mayfly", "06-01", "06-01")
+    _ = see(ann, mayfly, "2026-07-01")
+    tab = eve.open_tab("/review")
+    expect tab.texts(css(".seasons span")) == ["Jun 1", "Jun 1 – Jul 1"]
+    expect tab.is_visible("The season would end 30 days later")
+    tab.click("Accept extension for Mayfly, Jul 1, 2026")
+    expect season_of(mayfly) == between("06-01", "07-01")
+  })
+}
+
 test "an acceptance that arrives late keeps what another editor has added" {
   play(() => {
     Club { ann, eve, swift } = new_club()
