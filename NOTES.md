@@ -19,14 +19,17 @@ Seasons:
 - A proposed extension covers the sighting, keeps every day of the season, and adds the fewest days that do so.
 - Accepting an extension never shortens the current season, however old the screen.
 - Accepting an extension never adds a day that the editor wasn't shown.
+- Only a reprint changes an entry's printed dates, and the season always includes them.
 - Marking a stray leaves the season alone.
 - Only an editor changes an entry or its season, or decides on a sighting.
-- Every change to a season is in the entry's history, which is never rewritten.
+- Every change to a season is in the entry's history, which is never rewritten and says only what happened.
+- A species that's in season on any day of a week is listed for that week, and not as "coming soon".
 
 Sightings:
 - Nobody logs a sighting in someone else's name, or for a day that hasn't come.
-- A decision is about one species on one date. If the member corrects either, the decision is dropped, and one that an editor sends from an old screen is refused.
+- A decision is about one species on one date. If the member corrects either, the decision is dropped, and one that an editor sends from an old screen is refused. So is putting a stray back for review.
 - A sighting always belongs to an entry, so an entry that has sightings can't be removed.
+- A sighting always has notes that its author can read, and they go when it's withdrawn.
 
 ## Other rules
 - A season includes its first and last days, and is the same every year. It's from one day to the whole year long.

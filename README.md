@@ -10,29 +10,52 @@ Open http://127.0.0.1:8081 and sign in. Add a species, or load the starter guide
 To check it, run `stet prove --thorough` and `stet test --thorough --scripts`. The tests and `--watch` need Node 22.15 or later. Run `stet accept` after changing a saved type.
 
 ## What's proved
-For every season and day, across New Year too:
-- An extension covers the sighting, and keeps every day of the season. No other season that does so is shorter, in a leap year or an ordinary one. That days are counted as a real calendar has them is only tested.
-- An extension that's worked out again for an old screen adds only days that the screen proposed. That the page sends what it showed, and that the server goes by it, is only tested.
+**Seasons,** for every season and day, across New Year too:
+- An extension covers the sighting, and keeps every day of the season. No other season that does so has fewer of a real year's dates, in a leap year or an ordinary one. If both ways tie in both, it starts earlier.
+- The number of days that it's said to add is what it adds in the sighting's year.
 
-For every change that the server can save:
-- Accepting an extension takes no day from any season, and marking a stray changes no entry. Only a reprint shortens a season.
-- A saved extension is the smallest for the date that it records. That this is the sighting's date is only tested.
-- Each change to a season is added to a history that's never rewritten.
-- Only an editor changes an entry or gives a verdict, and correcting a sighting's date or species drops its verdict.
-- Members log, correct and withdraw only their own sightings and notes.
-- A sighting always has an entry.
-- A sighting's date has passed the check that its day has begun. That check itself is only tested.
+**The week,** for every week from 1900 to 2999:
+- A species counts as in season just when its season has one of the week's dates. Otherwise it's "coming soon" just when its season starts in the next 21 days. Each other heading follows its rule too. That the page draws each species under its heading, and which day is today, is only tested.
 
-One function reads saved places and notes, and it gives sensitive ones only to their author and the editors. That no reply gives them away by other means is only tested.
+**What an editor decides:**
+- Once an extension is accepted, the season covers that sighting, has lost no day, and has gained only days that the editor's screen proposed. No other entry or sighting changes. That the page sends the season that it showed is only tested.
+- It's refused just when the sighting has been withdrawn, has another date or species, is a stray that's still out of season, or needs a day that wasn't proposed.
+- Marking or reopening a stray changes no entry. Each is refused just when the sighting has been withdrawn or has another date or species, or for marking, is in season.
+- The queue is empty only if no sighting is waiting, and each case in it can be accepted as it's shown. Its order and its count are only tested.
+
+**What a member reports:**
+- A sighting is logged just when its species is in the guide and its day has begun somewhere, and it's saved as given.
+- Its author can always read it back. From an up-to-date screen, they can always withdraw it, or correct it to any valid report.
+
+**Every change that the server can save,** even by code that's added later:
+- Only a reprint shortens a season or changes an entry's printed dates, and the season always includes those.
+- Each change to a season is added to a history that's never rewritten. Each line is for a change that was really made, and has its editor and its time.
+- An extension is the smallest for a real sighting of that species, which wasn't a stray, and the history has that sighting's date.
+- Only an editor changes an entry, gives a verdict or sets someone else's name. Correcting a sighting's date or species drops its verdict.
+- Members log, correct and withdraw only their own sightings and notes, and none is for a day that hasn't begun.
+- A sighting always has an entry and its author's notes, and no notes outlast their sighting.
+
+**What's hidden:**
+- No reply or refusal for the guide, an entry, its history or the news depends on any place or note, or for a visitor, on anyone's name.
+- What a member gets from the logbook, with its searches and counts, or by asking for a report, doesn't depend on someone else's sensitive place or note.
+- One function reads saved places and notes. It gives sensitive ones to just their author and the editors, and the rest to any member.
+- It's only tested that other calls, such as a refused change, give none of this away, that visitors can't tell which member saw something, and that email addresses stay private.
+
+The proofs trust Stet's store, and that sign-in finds the right user and role. Apart from reading your own report and placing a species in a week, they're about calls that don't panic.
+
+## What's checked as it runs
+- The store refuses a second entry with the same name. That isn't proved.
+- The rules for every change are checked at each save too.
+- Rows that an earlier release saved aren't covered by the proofs. So a new release won't start unless each sighting has its entry and notes, and each season includes its printed dates.
 
 ## What's only tested
-The rest, including all that the screens show, which species belong to a week, the review queue, what visitors can learn, unique names and accounts. The tests cover old screens, editors acting at once, lost replies, restarts, and calls made without the page.
+The rest, including all that the screens show, counts, statuses, the news and accounts. The tests cover old screens, members and editors acting at once, lost replies, restarts, and calls made without the page. src/model.tests plays generated actions on the server and on a plain model, and compares the two.
 
 Lists are worked out from all the sightings each time. In one run by hand with 20,000, the slowest took 34 ms, and the server used 47 MB.
 
 ## Where things are
 - share/season.stet has the arithmetic of seasons, which the page and the server both use.
-- src/ is the server. state.stet has its tables and applies their rules, and access.stet says who may see and do what.
+- src/ is the server. state.stet has its tables and applies their rules, access.stet says who may see and do what, and privacy.stet proves what's hidden.
 - site/ is the page, which starts in site/src/app.stet.
 
 The page uses Stet's look, data_table, combobox, dialog, menus, tabs, toasts, tooltips, avatar and icons. It leaves out:
