@@ -84,3 +84,12 @@ test "a stray stays one until its date is corrected, or the season grows over it
     )
   })
 }
+
+test "a search, a filter or an order that's far longer than any on the page is refused" {
+  play(() => {
+    (ann, long) = (joined("ann"), List.filled_by(2_000, i => "status:{i}").join(","))
+    for query in [Query { search: long }, Query { filter: long }, Query { sort: long }] {
+      expect ann.post_call(Server.logbook.page(:everyone, query)).status() == 400
+    }
+  })
+}
