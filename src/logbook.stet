@@ -50,13 +50,18 @@ pub fn Line.new(db: State, user: User, id: Str, saved: Sighting) -> Line {
   }
 }
 
+// The work of reading a query grows with the square of its size. A whole note fits in a search, and
+// the page never sends a filter or an order that's near the limit.
+type ShortQuery = Query
+  where it.search.char_count() <= 500 and it.filter.size <= 500 and it.sort.size <= 500
+
 export query page(user: User, db: State, scope: Scope, query: Query) -> ServerPage<Line> {
   lines = sightings_in(db, user, scope).map(((id, saved)) => Line(db, user, id, saved))
   arrange(lines, scope, query)
 }
 
 // This searches and sorts lines, and not saved rows, so it can't give away a sensitive place.
-fn arrange(take lines: List<Line>, scope: Scope, query: Query) -> ServerPage<Line> {
+fn arrange(take lines: List<Line>, scope: Scope, query: ShortQuery) -> ServerPage<Line> {
   (words, statuses) = (query.search_words(), query.filter_values("status"))
   lines.retain(line => scope is not :strays or line.status is :stray)
   lines.retain(line => statuses.is_empty() or statuses.has(line.status.name))
