@@ -1,4 +1,5 @@
 // The club's sightings, as members read them.
+import calls
 import fields
 import text_search
 import time
@@ -56,8 +57,9 @@ type ShortQuery = Query
   where it.search.char_count() <= 500 and it.filter.size <= 500 and it.sort.size <= 500
 
 export query page(user: User, db: State, scope: Scope, query: Query) -> ServerPage<Line> {
+  short = ShortQuery.of(query) else fail calls.invalid("That search is too long.")
   lines = sightings_in(db, user, scope).map(((id, saved)) => Line(db, user, id, saved))
-  arrange(lines, scope, query)
+  arrange(lines, scope, short)
 }
 
 // This searches and sorts lines, and not saved rows, so it can't give away a sensitive place.

@@ -1,6 +1,7 @@
 import test_tabs { css, open_tab }
 import server/scenarios { becomes_true, wait }
 import ../share/season { date }
+import ../share/sighting { Report }
 import ./account { joined }
 import ./entries { add_species, season_of }
 import ./main { play }
@@ -91,5 +92,20 @@ test "a search, a filter or an order that's far longer than any on the page is r
     for query in [Query { search: long }, Query { filter: long }, Query { sort: long }] {
       expect ann.post_call(Server.logbook.page(:everyone, query)).status() == 400
     }
+  })
+}
+
+test "a search for the longest note finds it, and a longer one is explained" {
+  play(() => {
+    Club { ann, swift, .. } = new_club()
+    note = "é".repeat(500)
+    _ = ann.send(Server.sightings.log(Report { ..report_on(swift, "2026-06-01"), note }))
+    tab = ann.open_tab("/sightings")
+    tab.type(css("input[type=search]"), "{note}s")
+    wait(1s)
+    expect tab.has_text(css("body"), "That search is too long.")
+    tab.type(css("input[type=search]"), note)
+    wait(1s)
+    expect tab.texts(css("td.date-cell")) == ["Jun 1, 2026"]
   })
 }
