@@ -2,18 +2,21 @@
 // tests are a small model of that: the notes take 7 MB, and a request gets 2 MB.
 import tasks
 import extra/data_table { Query }
-import server/backend { User }
+import server/backend
 import server/private_rows { Private }
 import ../share/season { between, date }
 import ../share/species { Details }
-import ./logbook
+import ./guide
+import ./logbook { Scope }
+import ./records
 import ./rows { Entry, FieldNotes, Sighting }
 import ./state { State }
 
 const sighting_count = 3_000
-const request_limits: tasks.Limits = tasks.Limits { memory: 2 << 20 }
+pub const request_limits: tasks.Limits = tasks.Limits { memory: 2 << 20 }
 
-fn wordy_club() -> State {
+// Every other sighting is a stray, and the rest are waiting for review.
+pub fn wordy_club() -> State {
   season = between("05-01", "08-15")
   details = Details { name: "Swift", description: "🐦".repeat(2_000) }
   notes = FieldNotes { place: "🐦".repeat(80), note: "🐦".repeat(500), is_sensitive: false }
@@ -32,4 +35,23 @@ test "the logbook opens when the notes are larger than a request's memory" {
   (db, ann) = (wordy_club(), backend.fake_user("ann"))
   first = tasks.isolated(limits: request_limits, () => logbook.page(ann, db, :everyone, Query {}))
   expect first.total == sighting_count and first.rows.size == 25
+}
+
+test "every view of the logbook opens within that limit, whether or not its search matches" {
+  scope: Scope = each(:everyone, :mine, :strays, :species("swift"))
+  query = Query { search: each("", "🐦", "dodo"), sort: each("date", "-species"), page: 40 }
+  (db, ann) = (wordy_club(), backend.fake_user("ann"))
+  found = tasks.isolated(limits: request_limits, () => logbook.page(ann, db, scope, query))
+  in_scope = if scope is :strays { sighting_count / 2 } else { sighting_count }
+  expect found.total == if query.search == "dodo" { 0 } else { in_scope }
+}
+
+test "the guide and its entries open within the same limit" {
+  db = wordy_club()
+  counts = tasks.isolated(limits: request_limits, () => [
+    guide.list(none, db)[0].sighting_count,
+    guide.one(none, db, "swift").sighting_count,
+    records.of_species(none, db, "swift").marks.sum(it => it.count),
+  ])
+  expect counts.all(it => it == sighting_count)
 }
