@@ -56,34 +56,49 @@ pub fn Line.new(db: State, user: User, id: Str, saved: Sighting) -> Line {
 type ShortQuery = Query
   where it.search.char_count() <= 500 and it.filter.size <= 500 and it.sort.size <= 500
 
+// All the club's notes may not fit in a request's memory, so only this much of a line is sorted.
+data Stub { id: Text, folded_species: Text, date: time.Date }
+
 export query page(user: User, db: State, scope: Scope, query: Query) -> ServerPage<Line> {
   short = ShortQuery.of(query) else fail calls.invalid("That search is too long.")
-  lines = sightings_in(db, user, scope).map(((id, saved)) => Line(db, user, id, saved))
-  arrange(lines, scope, short)
+  (words, statuses) = (short.search_words(), short.filter_values("status"))
+  matches =
+    ids_in(db, user, scope).map(id => line_for(db, user, id).stub_if_wanted(scope, words, statuses))
+  chosen = arrange(matches, short)
+  rows = chosen.rows.map(stub => line_for(db, user, stub.id))
+  ServerPage { rows, total: chosen.total, query: chosen.query }
 }
 
-// This searches and sorts lines, and not saved rows, so it can't give away a sensitive place.
-fn arrange(take lines: List<Line>, scope: Scope, query: ShortQuery) -> ServerPage<Line> {
-  (words, statuses) = (query.search_words(), query.filter_values("status"))
-  lines.retain(line => scope is not :strays or line.status is :stray)
-  lines.retain(line => statuses.is_empty() or statuses.has(line.status.name))
-  lines.retain(line => words.is_empty() or line.has_words(words))
+fn line_for(db: State, user: User, id: Str) -> Line {
+  saved = db.sightings.get(id) else panic("the id has just been read from this table")
+  Line(db, user, id, saved)
+}
 
+// This searches a line, and not the saved rows, so it can't give away a sensitive place.
+fn Line.stub_if_wanted(self, scope: Scope, words: [Text], statuses: [Text]) -> Stub? {
+  if scope is :strays and @status is not :stray { return none }
+  if not statuses.is_empty() and not statuses.has(@status.name) { return none }
+  if not words.is_empty() and not @has_words(words) { return none }
+  Stub { id: @id, folded_species: text_search.fold(@species), date: @date }
+}
+
+fn arrange(matches: [Stub?], query: ShortQuery) -> ServerPage<Stub> {
+  var stubs = matches.filter_map(stub => stub)
   order = query.order("-date")
   match order.field {
-    "species" => lines.sort_by(line => (text_search.fold(line.species), line.date))
-    else => lines.sort_by(line => line.date)
+    "species" => stubs.sort_by(stub => (stub.folded_species[..], stub.date))
+    else => stubs.sort_by(stub => stub.date)
   }
 
-  if order.is_descending { lines.reverse() }
-  query.page_of(lines)
+  if order.is_descending { stubs.reverse() }
+  query.page_of(stubs)
 }
 
-fn sightings_in(db: State, user: User, scope: Scope) -> List<(Text, Sighting)> {
+fn ids_in(db: State, user: User, scope: Scope) -> List<Text> {
   match scope {
-    :everyone | :strays => db.sightings.all().to_list()
-    :mine => db.sightings.all_with_key(it => it.member, user.id).to_list()
-    :species(id) => db.sightings.all_with_key(it => it.species, id).to_list()
+    :everyone | :strays => db.sightings.all().keys()
+    :mine => db.sightings.all_with_key(it => it.member, user.id).keys()
+    :species(id) => db.sightings.all_with_key(it => it.species, id).keys()
   }
 }
 
