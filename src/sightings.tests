@@ -89,6 +89,28 @@ test "a date is refused until it has begun somewhere" {
   })
 }
 
+// That's one a minute for over eight hours, as when an old notebook is typed in.
+test "a member logs 500 sightings in a day, and no more" {
+  set_time_limit(2m)
+  play(() => {
+    Club { ann, eve, swift } = new_club()
+    ids = List.filled_by(500, _ => see(ann, swift, "2026-06-01"))
+    refusal = "You've logged 500 sightings today, so please keep this one until tomorrow."
+    expect see(ann, swift, "2025-06-01") fails e and e.message == refusal
+
+    // Neither a correction nor a restart makes room, but a withdrawal does.
+    correct_to(ann, ids[0], report_on(swift, "2026-06-02"))
+    kill()
+    start([])
+    expect see(ann, swift, "2025-06-01") fails e and e.message == refusal
+    take_back(ann, ids[1])
+    for member in [copy ann, eve] { _ = see(member, swift, "2025-06-01") }
+
+    wait(15h)
+    _ = see(ann, swift, "2025-06-01")
+  })
+}
+
 test "a sighting always has an entry" {
   play(() => {
     (ann, eve) = (joined("ann"), editor("eve"))
