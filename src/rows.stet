@@ -31,26 +31,29 @@ pub data SeasonChange {
   made_at: Moment,
 }
 
+// `logged_on` is the day in UTC when it was first saved. Rows from early releases don't have it.
 pub data Sighting {
   member_id: Text,
   species_id: Text,
   date: SightingDate,
   verdict: Verdict = :undecided,
+  logged_on: time.Date? = none,
 }
 
 pub fn Sighting.has_same_facts(self, other: Sighting) -> Bool {
   // The rules rely on this, so a field that's added later mustn't be left out.
   claim result == (Sighting { ..self, verdict: other.verdict } == other)
 
-  @member_id == other.member_id and @species_id == other.species_id and @date == other.date
+  @member_id == other.member_id and @species_id == other.species_id and @date == other.date and @logged_on == other.logged_on
 }
 
-pub data SightingIndexes { species: store.Index<Text>, member: store.Index<Text> }
+pub data SightingIndexes { species: store.Index<Text>, member: store.Index<Text>, logged: store.Index<(Text, time.Date)> }
 
 pub SightingIndexes is store.Indexes<Text, Sighting> {
   fn add_keys(edit self, _id: Text, row: Sighting) {
     @species.add(row.species_id)
     @member.add(row.member_id)
+    if row.logged_on is some(day) { @logged.add((row.member_id, day)) }
   }
 }
 

@@ -1,4 +1,5 @@
 // How a sighting may change. `State.rules` and `State.invariants` apply these to every save.
+import time
 import ../share/sighting { has_begun }
 import ./state { State }
 
@@ -31,6 +32,18 @@ pub fn verdicts_are_sound(before: State, after: State, is_editor: Bool) -> Bool 
 
 pub fn dates_have_begun(before: State, after: State, now: Moment) -> Bool {
   after.sightings.all_new_values(before.sightings, row => row.date, date => has_begun(date, now))
+}
+
+// Anyone may join, and nobody else can remove their sightings, so one account mustn't be able to
+// fill the server.
+pub const daily_limit = 500
+
+pub fn are_within_daily_limit(before: State, after: State, today: time.Date) -> Bool {
+  after.sightings.all_changes(before.sightings, (_, old_row, new_row) => {
+    now = new_row else return true
+    if old_row is some(was) { return now.logged_on == was.logged_on }
+    now.logged_on == today and after.logged_count(now.member_id, today) <= daily_limit
+  })
 }
 
 pub fn all_have_entries(before: State, after: State) -> Bool {

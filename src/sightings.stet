@@ -1,5 +1,6 @@
 // What members do with their own sightings.
 import calls { Edit, Seen }
+import time
 import server/backend { Tx, User }
 import server/private_rows { Private }
 import ../share/sighting { Report, has_begun }
@@ -34,7 +35,7 @@ export mutation log(_: User, edit db: State, edit tx: Tx, report: Report) -> Tex
   claim if succeeds { is_saved_as(db, result, report) }
 
   id = tx.new_id()
-  db.sightings.insert(id, new_sighting(db, tx, report))
+  db.sightings.insert(id, new_sighting(db, tx, report, logged_on: time.date(tx.now)))
   db.field_notes.insert(id, Private(tx.user_id, notes_in(report)))
   id
 }
@@ -60,7 +61,7 @@ export mutation correct(
 
   saved = access.own_sighting(db, user, id)
   report = change.over(report_of(db, user, id, saved))
-  corrected = new_sighting(db, tx, report)
+  corrected = new_sighting(db, tx, report, saved.logged_on)
 
   // An editor's verdict is about the species and the date, so it outlasts a change to the notes.
   if not corrected.has_same_facts(saved) { db.sightings.put(id, corrected) }
@@ -81,14 +82,14 @@ export mutation withdraw(user: User, edit db: State, id: Text, seen: Seen<Report
   db.field_notes.remove(id)
 }
 
-fn new_sighting(db: State, tx: Tx, report: Report) -> Sighting {
+fn new_sighting(db: State, tx: Tx, report: Report, logged_on: time.Date?) -> Sighting {
   species_id = report.species_id else fail calls.invalid("Choose a species.", field: "species_id")
   _ = access.entry(db, species_id)
   if not has_begun(report.date, tx.now) {
     fail calls.invalid("That day hasn't come yet.", field: "date")
   }
 
-  Sighting { member_id: tx.user_id, species_id, date: report.date }
+  Sighting { member_id: tx.user_id, species_id, date: report.date, logged_on }
 }
 
 fn notes_in(report: Report) -> FieldNotes {

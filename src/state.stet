@@ -1,5 +1,6 @@
 // What the server saves, and the rules that it follows. Rows are held in memory, and each change is
 // synced to a log on disk before the reply is sent.
+import time
 import unicode
 import server/members
 import server/private_rows { Private }
@@ -55,6 +56,10 @@ pub fn State.sightings_of(self, species_id: Str) -> List<Sighting> {
 
 pub fn State.sighting_count(self, species_id: Str) -> Int {
   @sightings.count_by(it => it.species, species_id)
+}
+
+pub fn State.logged_count(self, member_id: Str, day: time.Date) -> Int {
+  @sightings.count_by(it => it.logged, (member_id, day))
 }
 
 // Saves an entry's new season, and its line in the history.
@@ -159,6 +164,10 @@ pub State is saved_state.Stored {
     none_ahead = sighting_rules.dates_have_begun(before, after, tx.now)
     kept_dates = tx.keeps_rule("nothing is seen on a day that hasn't come", none_ahead)
     proved require kept_dates
+
+    no_flood = sighting_rules.are_within_daily_limit(before, after, time.date(tx.now))
+    kept_limit = tx.keeps_rule("a member adds only so many sightings in a day", no_flood)
+    proved require kept_limit
   }
 
   fn invariants(before: State, after: State, edit checks: saved_state.Checks) {

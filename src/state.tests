@@ -19,7 +19,7 @@ fn sample_state() -> State {
 }
 
 fn swift_seen_by(member_id: Str, day: Str = "2026-04-20") -> Sighting {
-  Sighting { member_id, species_id: "swift", date: date(day) }
+  Sighting { member_id, species_id: "swift", date: date(day), logged_on: time.date(this_morning()) }
 }
 
 fn notes_by(member_id: Str, place: Str) -> Private<FieldNotes> {
@@ -218,6 +218,22 @@ test "nothing is seen on a day that hasn't come" {
   expect broken_rule("bo", db => log_new(edit db, swift_seen_by("bo", "2027-03-01"))) is none
   expect broken_rule("bo", db => log_new(edit db, swift_seen_by("bo", "2027-03-02")))
     == "nothing is seen on a day that hasn't come"
+}
+
+test "a member adds only so many sightings in a day" {
+  (rule, count) = ("a member adds only so many sightings in a day", each(500, 501))
+  flood = broken_rule("eve", db => {
+    for i in 0..count {
+      db.sightings.insert("{i}", swift_seen_by("eve"))
+      db.field_notes.insert("{i}", notes_by("eve", "Weir"))
+    }
+  })
+
+  expect if count == 500 { flood is none } else { flood == rule }
+
+  backdated = Sighting { ..swift_seen_by("ann"), logged_on: each(none, some(date("2027-02-28"))) }
+  expect broken_rule("ann", db => log_new(edit db, backdated)) == rule
+  expect broken_rule("ann", db => db.sightings.put("early", backdated)) == rule
 }
 
 test "a sighting always has an entry" {
