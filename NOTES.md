@@ -46,4 +46,5 @@ Sightings:
 - The review screen shows 30 sightings at a time, in the order that they were logged.
 - Counts and "last seen" include strays, and sightings that are waiting for review.
 - A member may log a species more than once in a day.
+- A member may add 500 sightings between two midnights in UTC, whatever their dates. One that's withdrawn doesn't count.
 - The first screen lists the four species whose seasons were last extended, unless they've been reprinted since.

@@ -6,6 +6,7 @@ import server/private_rows { Private }
 import ../share/sighting { Report, has_begun }
 import ./access
 import ./rows { FieldNotes, Sighting }
+import ./sighting_rules { daily_limit }
 import ./state { State }
 
 // Whether the sighting and its notes are saved just as the report has them.
@@ -31,11 +32,20 @@ export query own_report(user: User, db: State, id: Text) -> Report {
 }
 
 export mutation log(_: User, edit db: State, edit tx: Tx, report: Report) -> Text {
-  claim succeeds == is_acceptable(old db, report, tx.now)
+  spec logged_today =
+    (old db.sightings).rows_with(it => it.logged, (old tx.user_id, time.date(old tx.now)))
+  claim succeeds == (is_acceptable(old db, report, tx.now) and logged_today.size() < 500)
   claim if succeeds { is_saved_as(db, result, report) }
 
+  today = time.date(tx.now)
+  if db.logged_count(tx.user_id, today) >= daily_limit {
+    fail calls.invalid(
+      "You've logged {daily_limit} sightings today, so please keep this one until tomorrow."
+    )
+  }
+
   id = tx.new_id()
-  db.sightings.insert(id, new_sighting(db, tx, report, logged_on: time.date(tx.now)))
+  db.sightings.insert(id, new_sighting(db, tx, report, logged_on: today))
   db.field_notes.insert(id, Private(tx.user_id, notes_in(report)))
   id
 }
