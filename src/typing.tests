@@ -1,8 +1,10 @@
 // What's been entered in a form isn't lost when the form is left.
-import test_tabs
+import test_tabs { BrowserTab }
 import server/scenarios { wait }
+import ./entries { add_species }
 import ./main { play }
-import ./review { new_club }
+import ./review { Club, new_club }
+import ./sightings { see }
 
 with scenarios, test_tabs
 
@@ -17,5 +19,71 @@ test "a member looks something up in the guide, and comes back to finish their s
     tab.back()
     wait(1s)
     expect tab.value("Place (optional)") == "Belfry" and tab.is_checked("This place is sensitive")
+  })
+}
+
+// Add each new form that has more than a few short fields.
+type Form = log | correct | add | describe | reprint
+
+fn half_filled(form: Form, club: Club) -> BrowserTab {
+  Club { ann, eve, swift } = club
+  tab = match form {
+    :log => ann.open_tab("/log")
+    :correct => ann.open_tab(
+      "/sightings/{see(ann, add_species(eve, "Wren", "01-01", "12-31"), "2026-06-01")}"
+    )
+    :add => eve.open_tab("/new-entry")
+    :describe | :reprint => eve.open_tab("/guide/{swift}/edit")
+  }
+
+  if form is :log | :correct {
+    tab.type("Species", "swi")
+    tab.press("enter")
+    tab.type("Date", "2026-08-20")
+    tab.type("Note (optional)", "Feeding young")
+    tab.click("This place is sensitive")
+  }
+
+  if form is :add | :describe {
+    tab.type("Kind", "Bird")
+    tab.type("Description", "It screams.")
+  }
+
+  if form is :add | :reprint { tab.click("It's here all year") }
+  tab
+}
+
+fn contents(tab: BrowserTab, form: Form) -> List<Text> {
+  if form is :log | :correct {
+    [
+      tab.value("Species"),
+      tab.value("Date"),
+      tab.value("Note (optional)"),
+      "{tab.is_checked("This place is sensitive")}",
+    ]
+  } else {
+    ["Kind", "Description", "First month", "Last day"].map(label => tab.value(label))
+  }
+}
+
+test "each form comes back as it was, however it was left" {
+  play(() => {
+    form = each(Form.all)
+    tab = half_filled(form, new_club())
+    (address, entered) = (tab.address(), contents(tab, form))
+    match each(0..3) {
+      0 => tab.reload()
+      1 => {
+        tab.click("Field guide")
+        tab.back()
+      }
+      else => {
+        tab.click("Field guide")
+        tab.visit(address)
+      }
+    }
+
+    wait(1s)
+    expect contents(tab, form) == entered
   })
 }
