@@ -48,3 +48,4 @@ Sightings:
 - A member may log a species more than once in a day.
 - A member may add 500 sightings between two midnights in UTC, whatever their dates. One that's withdrawn doesn't count.
 - The first screen lists the four species whose seasons were last extended, unless they've been reprinted since.
+- A half-written sighting or entry stays on the device until it's saved or canceled, or its author signs out or opens the page after their session has ended.

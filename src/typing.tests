@@ -1,9 +1,11 @@
 // What's been entered in a form isn't lost when the form is left.
 import test_tabs { BrowserTab }
 import server/scenarios { wait }
-import ./entries { add_species }
+import ../share/season { between }
+import ./account { sign_in_by_form }
+import ./entries { add_species, season_of }
 import ./main { play }
-import ./review { Club, new_club }
+import ./review { Club, new_club, sighted }
 import ./sightings { see }
 
 with scenarios, test_tabs
@@ -67,6 +69,7 @@ fn contents(tab: BrowserTab, form: Form) -> List<Text> {
 }
 
 test "each form comes back as it was, however it was left" {
+  set_time_limit(3m)
   play(() => {
     form = each(Form.all)
     tab = half_filled(form, new_club())
@@ -85,5 +88,48 @@ test "each form comes back as it was, however it was left" {
 
     wait(1s)
     expect contents(tab, form) == entered
+  })
+}
+
+test "a draft goes once it's saved or canceled, or its author signs out" {
+  play(() => {
+    tab = half_filled(:log, new_club())
+    ending = each("Log it", "Cancel", "Your menu")
+    tab.click(ending)
+    if ending == "Your menu" { tab.click("Sign out") }
+    tab.visit("/log")
+    if ending == "Your menu" { sign_in_by_form(tab, "ann", "a-password") }
+    wait(1s)
+    expect contents(tab, :log) == ["", "2027-03-01", "", "false"]
+    expect not tab.screen().contains("Feeding young")
+  })
+}
+
+test "a draft isn't moved to another species or another day" {
+  play(() => {
+    Club { ann, eve, swift } = new_club()
+    tab = ann.open_tab("/log?species_id={swift}")
+    tab.type("Note (optional)", "Feeding young")
+    tab.click("Field guide")
+    tab.visit("/log?species_id={add_species(eve, "Wren", "01-01", "12-31")}")
+    expect contents(tab, :log) == ["Wren", "2027-03-01", "", "false"]
+    wait(24h)
+    tab.visit("/log?species_id={swift}")
+    tab.click("Continue here")
+    expect contents(tab, :log) == ["Swift", "2027-03-01", "Feeding young", "false"]
+  })
+}
+
+test "an old draft of a reprint doesn't undo an extension unasked" {
+  play(() => {
+    Club { ann, eve, swift } = new_club()
+    tab = eve.open_tab("/guide/{swift}/edit")
+    tab.type("Last day", "20")
+    tab.click("Field guide")
+    _ = eve.send(Server.review.accept(sighted(ann, swift, "2026-08-30"), season_of(swift)))
+    tab.visit("/guide/{swift}/edit")
+    tab.click("Reprint")
+    expect season_of(swift) == between("05-01", "08-30")
+    expect tab.screen().contains("That wasn't saved")
   })
 }

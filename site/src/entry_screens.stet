@@ -1,5 +1,6 @@
 // Where editors add an entry, and edit one.
 import calls
+import drafts
 import editing { Draft }
 import router
 import widgets/dialog
@@ -30,11 +31,12 @@ view NewEntryScreen() at "/new-entry" in EditorLayout {
       router.push("/guide/{id}")
     }
   >
+    <drafts.Autosave name="entry"/>
     <DetailsFields details={edit @draft.details}/>
     <h2>"Season"</h2>
     <SeasonFields dates={edit @draft.season} kind={@draft.details.kind.value() else :flower}/>
     <footer>
-      <button type="button" on.click={router.push("/guide")}>"Cancel"</button>
+      <button type="button" on.click={form.reset(); router.push("/guide")}>"Cancel"</button>
       <button class="primary">"Add to the guide"</button>
     </footer>
   </form>
@@ -65,6 +67,7 @@ view DetailsForm(listing: Listing) {
       toasts.show("The entry has been saved.", kind: :success)
     }
   >
+    <drafts.Autosave name="details"/>
     <DetailsFields details={edit @draft}/>
     <footer><button class="primary">"Save"</button></footer>
   </form>
@@ -88,6 +91,7 @@ view ReprintForm(listing: Listing) {
         "Use this to mend a mistake. New dates replace the printed ones, and any days that sightings have added."
       </p>
     </hgroup>
+    <drafts.Autosave name="season"/>
     <SeasonFields dates={edit @draft} kind={listing.details.kind}/>
     <footer><button>"Reprint"</button></footer>
   </form>

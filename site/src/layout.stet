@@ -1,5 +1,6 @@
 // The frame around every screen.
 import avatar { Avatar }
+import drafts
 import icons { Icon }
 import router
 import widgets/dialog
@@ -45,7 +46,10 @@ pub view Layout(children: view()) {
         }
       </div>
     </header>
-    <main class="flow">children()</main>
+    <main class="flow">
+      children()
+      <div class="form-screen"><drafts.UnsavedDrafts/></div>
+    </main>
   </div>
   <dialog.ConfirmDialog/>
   <toasts.ToastList/>

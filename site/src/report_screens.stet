@@ -1,5 +1,6 @@
 // Where a member logs a sighting, and corrects or withdraws one of theirs.
 import calls
+import drafts
 import editing { Draft }
 import router
 import widgets/dialog
@@ -36,9 +37,10 @@ view LogScreen(species_id: Text? = none) at "/log" in FormLayout {
       finish("Your sighting has been logged. Thank you, {@member.name}!")
     }
   >
+    <drafts.Autosave name="sighting {species_id else ""}"/>
     <ReportFields report={edit @draft} listings={@listings}/>
     <footer>
-      <button type="button" on.click={router.push("/sightings")}>"Cancel"</button>
+      <button type="button" on.click={form.reset(); router.push("/sightings")}>"Cancel"</button>
       <button class="primary">"Log it"</button>
     </footer>
   </form>
@@ -74,9 +76,10 @@ view CorrectionScreen(id: Text) at "/sightings/{id}" in FormLayout {
       finish("Your sighting has been corrected.")
     }
   >
+    <drafts.Autosave name="correction"/>
     <ReportFields report={edit @draft} listings={@listings}/>
     <footer>
-      <button type="button" on.click={router.push("/sightings")}>"Cancel"</button>
+      <button type="button" on.click={form.reset(); router.push("/sightings")}>"Cancel"</button>
       <button class="primary">"Save"</button>
     </footer>
   </form>
