@@ -42,6 +42,17 @@ test "an entry shows its season, its sightings and its history" {
   })
 }
 
+test "a visitor finds out when a species was seen, with only the keyboard" {
+  play(() => {
+    Club { ann, swift, .. } = new_club()
+    for day in ["2026-06-01", "2026-09-09"] { _ = see(ann, swift, day) }
+    tab = open_tab("/guide/{swift}")
+    expect tab.is_visible("List the days")
+    tab.press_in("List the days", "enter")
+    expect tab.is_visible("Jun 1: 1 sighting. In season.")
+  })
+}
+
 test "a season stays if its sighting is corrected or withdrawn, and the history says so" {
   play(() => {
     Club { ann, eve, swift } = new_club()
