@@ -53,6 +53,25 @@ test "a visitor finds out when a species was seen, with only the keyboard" {
   })
 }
 
+// The keyboard can't reach a part of a drawing, and one dot may lie under another.
+test "all that the tips on the two wheels say is written out too" {
+  play(() => {
+    Club { ann, eve, swift } = new_club()
+    for day in ["2025-06-01", "2026-06-01", "2025-04-21", "2025-12-01"] { _ = see(ann, swift, day) }
+    _ = eve.send(Server.review.accept(sighted(ann, swift, "2026-04-21"), season_of(swift)))
+    eve.send(Server.review.mark_stray(sighted(ann, swift, "2026-12-01")))
+
+    tab = open_tab("/?week_of=2027-06-01")
+    card = tab.texts(css(".species-card h3, .species-card strong"))
+    expect tab.attribute(css(".ring"), "data-tip") == card.join(", ")
+
+    tab.visit("/guide/{swift}")
+    expect tab.count(css(".dot")) == 5
+    tips = [2, 3, 4, 5, 6].filter_map(n => tab.attribute(css(".dot:nth-of-type({n})"), "data-tip"))
+    expect tab.texts(css(".days-seen li")) == tips
+  })
+}
+
 test "a season stays if its sighting is corrected or withdrawn, and the history says so" {
   play(() => {
     Club { ann, eve, swift } = new_club()
