@@ -47,8 +47,8 @@ test "a visitor finds out when a species was seen, with only the keyboard" {
     Club { ann, swift, .. } = new_club()
     for day in ["2026-06-01", "2026-09-09"] { _ = see(ann, swift, day) }
     tab = open_tab("/guide/{swift}")
-    expect tab.is_visible("List the days")
-    tab.press_in("List the days", "enter")
+    expect tab.is_visible("Days when it was seen")
+    tab.press_in("Days when it was seen", "enter")
     expect tab.is_visible("Jun 1: 1 sighting. In season.")
   })
 }
@@ -68,6 +68,7 @@ test "all that the tips on the two wheels say is written out too" {
     tab.visit("/guide/{swift}")
     expect tab.count(css(".dot")) == 5
     tips = [2, 3, 4, 5, 6].filter_map(n => tab.attribute(css(".dot:nth-of-type({n})"), "data-tip"))
+    tab.click("Days when it was seen")
     expect tab.texts(css(".days-seen li")) == tips
   })
 }

@@ -28,6 +28,16 @@ pub view SpeciesWheel(listing: Listing, marks: List<Mark>) {
       <li>"Seen"</li><li class="waiting">"Waiting for review"</li><li class="stray">"Stray"</li>
     </ul>
   </figure>
+
+  // The keyboard can't reach a dot, and one may lie under another.
+  if not marks.is_empty() {
+    <details class="days-seen">
+      <summary>"Days when it was seen"</summary>
+      <ul>
+        for i, mark in marks key i { <li>{mark_text(mark)}</li> }
+      </ul>
+    </details>
+  }
 }
 
 view Dot(mark: Mark) {
@@ -36,6 +46,10 @@ view Dot(mark: Mark) {
     cy="-132"
     r={min(4 + mark.count, 9)}
     transform="rotate({degrees(F64(mark.day.position()) + 0.5)})"
-    data-tip="{day_text(mark.day)}: {mark.count.with_noun("sighting", "sightings")}. {mark.status.label}."
+    data-tip={mark_text(mark)}
   />
+}
+
+fn mark_text(mark: Mark) -> Text {
+  "{day_text(mark.day)}: {mark.count.with_noun("sighting", "sightings")}. {mark.status.label}."
 }
