@@ -46,6 +46,15 @@ test "no two entries have the same name" {
   })
 }
 
+test "a second space doesn't make a new name" {
+  play(() => {
+    eve = editor("eve")
+    _ = add_species(eve, "Common frog", "02-01", "10-31")
+    expect add_species(eve, "Common  frog", "02-01", "10-31") fails e
+      and e.message == "The guide already has an entry for Common frog."
+  })
+}
+
 test "a change from an old screen doesn't undo another editor's" {
   play(() => {
     (eve, flo) = (editor("eve"), editor("flo"))
