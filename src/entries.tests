@@ -55,6 +55,29 @@ test "a second space doesn't make a new name" {
   })
 }
 
+// Text that's typed on a phone, or pasted from a book or a web page, has these.
+test "nor does anything else that a reader can't see, however the name comes in" {
+  play(() => {
+    eve = editor("eve")
+    (plain, disguised) = each(
+      ("Common frog", "Common\u{a0}frog"),
+      ("Common frog", "common \t frog"),
+      ("Chiffchaff", "Chiff\u{ad}chaff"),
+      ("Swift", "Swift\u{200b}"),
+      ("Kingfisher", "King\u{fb01}sher"),
+      ("St John's wort", "St John’s wort"),
+    )
+    _ = add_species(eve, disguised, "05-01", "08-15")
+    refusal = "The guide already has an entry for {disguised}."
+    expect add_species(eve, plain, "05-01", "08-15") fails e and e.message == refusal
+    wren = add_species(eve, "Wren", "01-01", "12-31")
+    renaming = Server.entries.describe(wren, Edit.of(named("Wren"), named(plain)))
+    expect eve.send(renaming) fails e and e.message == refusal
+    eve.send(Server.entries.add_starter_guide())
+    expect eve.send(Server.guide.list()).all(it => it.details.name != plain)
+  })
+}
+
 test "a change from an old screen doesn't undo another editor's" {
   play(() => {
     (eve, flo) = (editor("eve"), editor("flo"))
