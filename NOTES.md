@@ -40,7 +40,7 @@ Sightings:
 - Reprinting replaces both the printed dates and the season, even if the dates given are those of the season as it stands. Sightings that it leaves outside go back for review, unless they're strays.
 - An editor may decide on their own sighting, since a small club may have only one editor.
 - Weeks run from Monday to Sunday, and "today" is the date on the reader's device. The server takes any date from 1900 on that has begun somewhere on Earth.
-- No two entries have the same name, whatever its capitals.
+- No two entries have the same name, whatever its capitals. A new or changed name also has to differ by more than extra spaces, invisible characters, ligatures or the kind of apostrophe.
 - A species is "just beginning" if its season starts in the week, even if it ends in it too, and "coming soon" if it starts in the 21 days after.
 - An editor is asked to confirm an extension of more than 30 days.
 - The review screen shows 30 sightings at a time, in the order that they were logged.

@@ -27,7 +27,7 @@ export mutation add_starter_guide(_: Staff, edit db: State, edit tx: Tx) {
       if original.row(id) is some(kept) { db.entries.row(id) == kept }
     }
 
-    if db.entry_named(entry.details.name) is none { db.entries.insert(tx.new_id(), entry) }
+    if db.entries_named(entry.details.name).is_empty() { db.entries.insert(tx.new_id(), entry) }
   }
 }
 
@@ -38,7 +38,7 @@ export mutation describe(_: Staff, edit db: State, id: Text, change: Edit<Detail
 
   entry = access.entry(db, id)
   details = change.over(entry.details)
-  check_name_is_free(db, id, details.name)
+  if details.name != entry.details.name { check_name_is_free(db, id, details.name) }
   db.entries.put(id, Entry { ..entry, details })
   details
 }
@@ -80,8 +80,7 @@ export mutation remove(_: Staff, edit db: State, id: Text, seen: Seen<Details>) 
 }
 
 fn check_name_is_free(db: State, id: Str, name: Str) {
-  (other_id, other) = db.entry_named(name) else return
-  if other_id != id {
+  if db.entries_named(name).first_where(it => it.0 != id) is some((_, other)) {
     fail calls.invalid("The guide already has an entry for {other.details.name}.", field: "name")
   }
 }

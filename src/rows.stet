@@ -10,12 +10,24 @@ import ../share/species { Details }
 // `revision` counts the changes to the season.
 pub data Entry { details: Details, printed: Season, season: Season, revision: Int = 0 }
 
-pub data EntryIndexes { name: store.Index<Text> }
+// `look` isn't unique, or a guide that already has two such names couldn't start this release.
+pub data EntryIndexes { name: store.Index<Text>, look: store.Index<Text> }
 
 pub EntryIndexes is store.Indexes<Text, Entry> {
   fn add_keys(edit self, _id: Text, entry: Entry) {
     @name.add_unique(unicode.name_key(entry.details.name))
+    @look.add(look_of(entry.details.name))
   }
+}
+
+// This is the same for names that differ only in capitals, spacing or typography.
+pub fn look_of(name: Str) -> Text {
+  var visible = ""
+  for letter in unicode.nfkc(name).chars {
+    if not unicode.is_default_ignorable(letter) { visible.push_char(letter) }
+  }
+
+  unicode.name_key(unicode.words(visible).join(" ").replace("’", "'"))
 }
 
 pub type Cause = reprint | extension(Evidence)

@@ -1,14 +1,13 @@
 // What the server saves, and the rules that it follows. Rows are held in memory, and each change is
 // synced to a log on disk before the reply is sent.
 import time
-import unicode
 import server/members
 import server/private_rows { Private }
 import server/saved_state
 import server/store
 import ../share/season { Season }
 import ./roles { Role }
-import ./rows { Cause, Entry, EntryIndexes, FieldNotes, SeasonChange, Sighting, SightingIndexes }
+import ./rows { Cause, Entry, EntryIndexes, FieldNotes, SeasonChange, Sighting, SightingIndexes, look_of }
 import ./season_rules
 import ./sighting_rules
 
@@ -42,8 +41,8 @@ pub spec fn State.is_valid(self) -> Bool {
 
 pub proof fn new_state_is_valid() { claim State {}.is_valid() }
 
-pub fn State.entry_named(self, name: Str) -> (Text, Entry)? {
-  @entries.find(it => it.name, unicode.name_key(name))
+pub fn State.entries_named(self, name: Str) -> List<(Text, Entry)> {
+  @entries.all_with_key(it => it.look, look_of(name)).to_list()
 }
 
 pub fn State.entry_of(self, saved: Sighting) -> Entry {
