@@ -34,6 +34,18 @@ test "an editor adds, renames and removes entries, which a visitor reads in orde
   })
 }
 
+test "a name with an accent is listed with its letter" {
+  play(() => {
+    eve = editor("eve")
+    for name in ["Wren", "Rüppell's warbler", "Érable", "Rustic bunting", " Swift"] {
+      _ = add_species(eve, name, "05-01", "08-15")
+    }
+
+    expect eve.send(Server.guide.list()).map(it => it.details.name)
+      == ["Érable", "Rüppell's warbler", "Rustic bunting", " Swift", "Wren"]
+  })
+}
+
 test "no two entries have the same name" {
   play(() => {
     eve = editor("eve")
