@@ -1,5 +1,7 @@
 // The field guide, which anyone may read.
 import time
+import unicode
+import extra/text_order
 import server/backend { User }
 import ../share/season { Season }
 import ../share/species { Details }
@@ -24,7 +26,9 @@ fn Listing.new(db: State, id: Str, entry: Entry) -> Listing {
 
 // Gives every species, in the order of their names.
 export query list(_user: User?, db: State) -> List<Listing> by anyone {
-  db.entries.all_by(it => it.name).map(row => Listing(db, row.key(), row.value()))
+  var entries = db.entries.all().to_list()
+  text_order.sort_by(edit entries, ((_, entry)) => unicode.trim(entry.details.name))
+  entries.map(((id, entry)) => Listing(db, id, entry))
 }
 
 export query one(_user: User?, db: State, id: Text) -> Listing by anyone {
