@@ -56,10 +56,17 @@ pub fn Sighting.has_same_facts(self, other: Sighting) -> Bool {
   // The rules rely on this, so a field that's added later mustn't be left out.
   claim result == (Sighting { ..self, verdict: other.verdict } == other)
 
-  @member_id == other.member_id and @species_id == other.species_id and @date == other.date and @logged_on == other.logged_on
+  @member_id == other.member_id
+    and @species_id == other.species_id
+    and @date == other.date
+    and @logged_on == other.logged_on
 }
 
-pub data SightingIndexes { species: store.Index<Text>, member: store.Index<Text>, logged: store.Index<(Text, time.Date)> }
+pub data SightingIndexes {
+  species: store.Index<Text>,
+  member: store.Index<Text>,
+  logged: store.Index<(Text, time.Date)>,
+}
 
 pub SightingIndexes is store.Indexes<Text, Sighting> {
   fn add_keys(edit self, _id: Text, row: Sighting) {

@@ -7,7 +7,9 @@ import server/saved_state
 import server/store
 import ../share/season { Season }
 import ./roles { Role }
-import ./rows { Cause, Entry, EntryIndexes, FieldNotes, SeasonChange, Sighting, SightingIndexes, look_of }
+import ./rows {
+  Cause, Entry, EntryIndexes, FieldNotes, SeasonChange, Sighting, SightingIndexes, look_of,
+}
 import ./season_rules
 import ./sighting_rules
 

@@ -36,7 +36,15 @@ view NewEntryScreen() at "/new-entry" in EditorLayout {
     <h2>"Season"</h2>
     <SeasonFields dates={edit @draft.season} kind={@draft.details.kind.value() else :flower}/>
     <footer>
-      <button type="button" on.click={form.reset(); router.push("/guide")}>"Cancel"</button>
+      <button
+        type="button"
+        on.click={
+          form.reset()
+          router.push("/guide")
+        }
+      >
+        "Cancel"
+      </button>
       <button class="primary">"Add to the guide"</button>
     </footer>
   </form>

@@ -40,7 +40,15 @@ view LogScreen(species_id: Text? = none) at "/log" in FormLayout {
     <drafts.Autosave name="sighting {species_id else ""}"/>
     <ReportFields report={edit @draft} listings={@listings}/>
     <footer>
-      <button type="button" on.click={form.reset(); router.push("/sightings")}>"Cancel"</button>
+      <button
+        type="button"
+        on.click={
+          form.reset()
+          router.push("/sightings")
+        }
+      >
+        "Cancel"
+      </button>
       <button class="primary">"Log it"</button>
     </footer>
   </form>
@@ -79,7 +87,15 @@ view CorrectionScreen(id: Text) at "/sightings/{id}" in FormLayout {
     <drafts.Autosave name="correction"/>
     <ReportFields report={edit @draft} listings={@listings}/>
     <footer>
-      <button type="button" on.click={form.reset(); router.push("/sightings")}>"Cancel"</button>
+      <button
+        type="button"
+        on.click={
+          form.reset()
+          router.push("/sightings")
+        }
+      >
+        "Cancel"
+      </button>
       <button class="primary">"Save"</button>
     </footer>
   </form>
