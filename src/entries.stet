@@ -12,6 +12,13 @@ import ./state { State }
 pub data NewEntry { details: Details, season: Season }
 
 export mutation add(_: Staff, edit db: State, edit tx: Tx, entry: NewEntry) -> Text {
+  claim if succeeds {
+    db.entries.row(result) is some(added)
+      and added.details == entry.details
+      and added.season == entry.season
+      and db.entries.differs_only_at(old db.entries, result)
+  }
+
   NewEntry { details, season } = entry
   id = tx.new_id()
   check_name_is_free(db, id, details.name)
@@ -21,6 +28,10 @@ export mutation add(_: Staff, edit db: State, edit tx: Tx, entry: NewEntry) -> T
 
 // This skips any species that the guide already has.
 export mutation add_starter_guide(_: Staff, edit db: State, edit tx: Tx) {
+  claim every id: Text {
+    if (old db.entries).row(id) is some(kept) { db.entries.row(id) == kept }
+  }
+
   spec original = db.entries
   for entry in starter_guide.entries {
     invariant every id: Text {
@@ -35,6 +46,15 @@ export mutation describe(_: Staff, edit db: State, id: Text, change: Edit<Detail
   claim every other: Text {
     db.entries.row(other)?.season == (old db.entries).row(other)?.season
   }
+
+  // What the editor typed is saved, and only over the words that they saw.
+  claim if succeeds {
+    (old db.entries).row(id) is some(was)
+      and change.over(was.details) returns typed
+      and db.entries.row(id)?.details == typed
+  }
+
+  claim db.entries.differs_only_at(old db.entries, id)
 
   entry = access.entry(db, id)
   details = change.over(entry.details)
@@ -55,10 +75,14 @@ export mutation reprint(
     db.entries.row(id) is some(now) and now.printed == result and now.season == result
   }
 
-  // An editor whose screen is up to date can print any dates.
+  // An editor whose screen is up to date can print any dates, and no other can undo an extension.
   claim if (old db.entries).row(id) is some(was) and change.over(was.season) returns typed {
     succeeds and result == typed
+  } else {
+    fails
   }
+
+  claim db.entries.differs_only_at(old db.entries, id)
 
   entry = access.entry(db, id)
   season = change.over(entry.season)
@@ -70,6 +94,12 @@ export mutation reprint(
 }
 
 export mutation remove(_: Staff, edit db: State, id: Text, seen: Seen<Details>) {
+  claim if succeeds and (old db.entries).row(id) is some(was) {
+    was.details == seen.value and db.entries.row(id) is none
+  }
+
+  claim db.entries.differs_only_at(old db.entries, id)
+
   entry = db.entries.get(id) else return
   seen.check_unchanged(entry.details)
   if db.sighting_count(id) > 0 {

@@ -11,6 +11,11 @@ pub table Role.rank(self) -> Int {
   :admin  => 5
 }
 
+// Every claim about editors goes by these ranks, and someone who has just joined has rank 0.
+pub proof fn ranks_are_in_order() {
+  claim Role.member.rank() == 0 and 0 < Role.editor.rank() < Role.admin.rank()
+}
+
 pub fn with_rank(rank: Int) -> Role {
   Role.all.filter(role => role.rank() <= rank).max_by(role => role.rank()) else :member
 }

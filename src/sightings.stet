@@ -21,6 +21,11 @@ spec fn is_saved_as(db: State, id: Str, report: Report) -> Bool {
     and report.is_sensitive == notes.is_sensitive
 }
 
+spec fn others_are_unchanged(before: State, after: State, id: Str) -> Bool {
+  after.sightings.differs_only_at(before.sightings, id)
+    and after.field_notes.differs_only_at(before.field_notes, id)
+}
+
 spec fn is_acceptable(db: State, report: Report, now: Moment) -> Bool {
   report.species_id is some(id) and db.entries.row(id) is not none and has_begun(report.date, now)
 }
@@ -35,7 +40,9 @@ export mutation log(_: User, edit db: State, edit tx: Tx, report: Report) -> Tex
   spec logged_today =
     (old db.sightings).rows_with(it => it.logged, (old tx.user_id, time.date(old tx.now)))
   claim succeeds == (is_acceptable(old db, report, tx.now) and logged_today.size() < 500)
-  claim if succeeds { is_saved_as(db, result, report) }
+  claim if succeeds {
+    is_saved_as(db, result, report) and others_are_unchanged(old db, db, result)
+  }
 
   today = time.date(tx.now)
   if db.logged_count(tx.user_id, today) >= daily_limit {
@@ -69,6 +76,13 @@ export mutation correct(
     }
   }
 
+  // An old screen can't undo a newer correction, such as one that made the place sensitive.
+  claim every was: Report {
+    if succeeds and is_saved_as(old db, id, was) { change.over(was) returns _ }
+  }
+
+  claim others_are_unchanged(old db, db, id)
+
   saved = access.own_sighting(db, user, id)
   report = change.over(report_of(db, user, id, saved))
   corrected = new_sighting(db, tx, report, saved.logged_on)
@@ -85,6 +99,12 @@ export mutation withdraw(user: User, edit db: State, id: Text, seen: Seen<Report
       and is_saved_as(old db, id, seen.value) {
     succeeds
   }
+
+  claim if succeeds and (old db.sightings).row(id) is not none {
+    is_saved_as(old db, id, seen.value)
+  }
+
+  claim others_are_unchanged(old db, db, id)
 
   if not db.sightings.has(id) { return }
   seen.check_unchanged(report_of(db, user, id, access.own_sighting(db, user, id)))
