@@ -1,10 +1,11 @@
 // Proves that replies don't depend on what their reader may not see. Each function makes a reply,
 // changes a secret, and makes the reply again. Nothing calls them. Add one for each new query.
-import calls { CallError }
+import calls { CallError, Edit, Seen }
 import error
 import extra/data_table { Query }
-import server/backend { User }
+import server/backend { Tx, User }
 import server/private_rows { Private }
+import ../share/sighting { Report }
 import ./access
 import ./guide
 import ./logbook
@@ -127,4 +128,58 @@ pub fn logbook_hides(
   db.field_notes.put(sighting_id, other)
   after = outcome(() => logbook.page(user, db, scope, query))
   proof_only(identical(before, after))
+}
+
+pub fn correction_hides(
+  edit db: State,
+  tx: Tx,
+  sighting_id: Text,
+  other: Private<FieldNotes>,
+  user: User,
+  id: Text,
+  change: Edit<Report>,
+) -> ProofOnly<Bool> fails nothing {
+  proved require db.field_notes.row(sighting_id) is some(row) and is_hidden_from(user, row)
+  proved require is_hidden_from(user, other)
+  claim result
+
+  before = outcome(() => try_correction(user, copy db, copy tx, id, change))
+  db.field_notes.put(sighting_id, other)
+  after = outcome(() => try_correction(user, copy db, copy tx, id, change))
+  proof_only(identical(before, after))
+}
+
+pub fn withdrawal_hides(
+  edit db: State,
+  sighting_id: Text,
+  other: Private<FieldNotes>,
+  user: User,
+  id: Text,
+  seen: Seen<Report>,
+) -> ProofOnly<Bool> fails nothing {
+  proved require db.field_notes.row(sighting_id) is some(row) and is_hidden_from(user, row)
+  proved require is_hidden_from(user, other)
+  claim result
+
+  before = outcome(() => try_withdrawal(user, copy db, id, seen))
+  db.field_notes.put(sighting_id, other)
+  after = outcome(() => try_withdrawal(user, copy db, id, seen))
+  proof_only(identical(before, after))
+}
+
+// These work on copies, so that both runs start from the same rows.
+fn try_correction(
+  user: User,
+  take db: State,
+  take tx: Tx,
+  id: Text,
+  change: Edit<Report>,
+) -> Report {
+  // allow(lost-edit): only the reply is compared.
+  sightings.correct(user, edit db, edit tx, id, change)
+}
+
+fn try_withdrawal(user: User, take db: State, id: Text, seen: Seen<Report>) {
+  // allow(lost-edit): only the reply is compared.
+  sightings.withdraw(user, edit db, id, seen)
 }
