@@ -111,6 +111,26 @@ test "a member logs 500 sightings in a day, and no more" {
   })
 }
 
+// The server keeps the reply to each for a day, in case it's sent again.
+test "a member makes 5,000 changes in a day, and no more" {
+  set_time_limit(5m)
+  play(() => {
+    Club { ann, eve, swift } = new_club()
+    report = report_on(swift, "2026-06-01")
+    logging = Server.sightings.log(report)
+    id = ann.with_header("idempotency-key", "change-1").send(logging)
+    correcting = Server.sightings.correct(id, Edit.of(report, report))
+    for number in 2..=5_001 {
+      reply = ann.with_header("idempotency-key", "change-{number}").post_call(correcting)
+      expect reply.status() == if number <= 5_000 { 200 } else { 429 }
+    }
+
+    _ = eve.with_header("idempotency-key", "change-1").send(logging)
+    wait(25h)
+    _ = ann.with_header("idempotency-key", "next-day").send(correcting)
+  })
+}
+
 test "a sighting always has an entry" {
   play(() => {
     (ann, eve) = (joined("ann"), editor("eve"))
