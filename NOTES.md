@@ -46,6 +46,6 @@ Sightings:
 - The review screen shows 30 sightings at a time, in the order that they were logged.
 - Counts and "last seen" include strays, and sightings that are waiting for review.
 - A member may log a species more than once in a day.
-- A member may add 500 sightings between two midnights in UTC, whatever their dates. One that's withdrawn doesn't count.
+- A member may add 500 sightings between two midnights in UTC, whatever their dates. One that's withdrawn doesn't count. Anyone may save 5,000 changes of any kind in 24 hours.
 - The first screen lists the four species whose seasons were last extended, unless they've been reprinted since.
 - A half-written sighting or entry stays on the device until it's saved or canceled, or its author signs out or opens the page after their session has ended.

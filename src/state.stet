@@ -97,6 +97,9 @@ pub const store_options: saved_state.Options = saved_state.Options {
     // the rest.
     top_role: Role.admin.rank(),
   },
+
+  // Each change's reply is kept for a day, and may be 3 KB, so this limits what one account holds.
+  max_idempotency_keys_per_caller: 5_000,
 }
 
 pub State is saved_state.Stored {
