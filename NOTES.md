@@ -3,8 +3,13 @@
 ## Open questions
 - **May a season ever get shorter?** The brief only says that an extension never shortens one. A typing mistake has to be mendable, so an editor can *reprint* a season with any dates. That's a separate act, and the entry's history shows it.
 - **Should a season shrink when the sighting that extended it is corrected or withdrawn?** It doesn't. The history says that the sighting has changed, and an editor can reprint the season.
-- **Who counts as a member?** Anyone who confirms an email address. A club that wants invitations only can say so in share/joining.stet.
-- **Should an editor be able to remove a sighting that's abusive?** They can't, since members correct only their own. They can mark it as a stray if it's out of season, and disable the account.
+- **Who counts as a member?** Anyone who confirms an email address. So a stranger can read every place that isn't sensitive, and who saw what on which day, and can get round the daily limits with more accounts. A club that wants invitations only can say so in share/joining.stet.
+- **Should an editor be able to remove a sighting that's abusive?** They can't, since members correct only their own. They can mark it as a stray if it's out of season, and disable the account. That leaves its sightings in the logbook and in the queue, where each has to be decided before the 30 on the screen make way for later ones. The alternative is to hide a disabled member's sightings.
+- **May two members have the same name?** They may, so a stranger can join as "Admin", and neither the logbook nor the queue says which account logged a sighting. The alternatives are unique names, or showing editors the address.
+- **Are 500 sightings and 5,000 changes a day enough for one person?** The brief has no limits. These stop one account from filling the server in minutes.
+- **Should "last seen" leave out strays?** It doesn't, so visitors are shown a date that an editor has set aside.
+- **Should a decision that arrives late be refused if another editor has made it and undone it meanwhile?** It isn't, so a slow "stray" can undo a newer "reopen". Refusing it would take a revision on each sighting.
+- **May an entry that has a history be removed?** It may, if it has no sightings now. Its history is kept, but no screen shows it again.
 
 ## Rules that always hold
 Who may see and do what:
@@ -26,7 +31,7 @@ Seasons:
 - A species that's in season on any day of a week is listed for that week, and not as "coming soon".
 
 Sightings:
-- Nobody logs a sighting in someone else's name, or for a day that hasn't come.
+- Nobody logs a sighting under someone else's account, or for a day that hasn't come.
 - A decision is about one species on one date. If the member corrects either, the decision is dropped, and one that an editor sends from an old screen is refused. So is putting a stray back for review.
 - A sighting always belongs to an entry, so an entry that has sightings can't be removed.
 - A sighting always has notes that its author can read, and they go when it's withdrawn.

@@ -15,7 +15,7 @@ To check it, run `stet prove --thorough` and `stet test --thorough --scripts`. T
 - The number of days that it's said to add is what it adds in the sighting's year.
 
 **The week,** for every week from 1900 to 2999:
-- A species counts as in season just when its season has one of the week's dates. Otherwise it's "coming soon" just when its season starts in the next 21 days. Each other heading follows its rule too. That the page draws each species under its heading, and which day is today, is only tested.
+- A species counts as in season just when its season has one of the week's dates. Otherwise it's "coming soon" just when its season starts in the 21 days after that week. Each other heading follows its rule too. That the page draws each species under its heading, and which day is today, is only tested.
 
 **What an editor decides:**
 - Once an extension is accepted, the season covers that sighting, has lost no day, and has gained only days that the editor's screen proposed. No other entry or sighting changes. That the page sends the season that it showed is only tested.
@@ -23,9 +23,14 @@ To check it, run `stet prove --thorough` and `stet test --thorough --scripts`. T
 - Marking or reopening a stray changes no entry. Each is refused just when the sighting has been withdrawn or has another date or species, or for marking, is in season.
 - The queue is empty only if no sighting is waiting, and each case in it can be accepted as it's shown. Its order and its count are only tested.
 
+**What an editor writes:**
+- An entry, its description and a reprint are saved as typed. Adding, describing, reprinting or removing one changes no other, and the starter guide replaces none.
+- A reprint is refused if the season isn't the one that the editor saw. So is a new description or a removal, if the words aren't.
+
 **What a member reports:**
-- A sighting is logged just when its species is in the guide and its day has begun somewhere, and it's saved as given.
-- Its author can always read it back. From an up-to-date screen, they can always withdraw it, or correct it to any valid report.
+- A sighting is logged just when its species is in the guide, its day has begun somewhere and its member has fewer than 500 from that day's logging. It's saved as given.
+- Its author can always read it back. From an up-to-date screen, they can always withdraw it, or correct it to any valid report. From any other screen, they can't.
+- Logging, correcting or withdrawing a sighting changes no other.
 
 **Every change that the server can save,** even by code that's added later:
 - Only a reprint shortens a season or changes an entry's printed dates, and the season always includes those.
@@ -33,32 +38,34 @@ To check it, run `stet prove --thorough` and `stet test --thorough --scripts`. T
 - An extension is the smallest for a real sighting of that species, which wasn't a stray, and the history has that sighting's date.
 - Only an editor changes an entry, gives a verdict or sets someone else's name. Correcting a sighting's date or species drops its verdict.
 - Members log, correct and withdraw only their own sightings and notes, and none is for a day that hasn't begun.
+- No account has more than 500 sightings that were logged on one day, apart from those saved before there was a limit.
 - A sighting always has an entry and its author's notes, and no notes outlast their sighting.
 
 **What's hidden:**
 - No reply or refusal for the guide, an entry, its history or the news depends on any place or note, or for a visitor, on anyone's name.
-- What a member gets from the logbook, with its searches and counts, or by asking for a report, doesn't depend on someone else's sensitive place or note.
+- What a member gets from the logbook, with its searches and counts, or by asking for a report, correcting one or withdrawing one, doesn't depend on someone else's sensitive place or note.
 - One function reads saved places and notes. It gives sensitive ones to just their author and the editors, and the rest to any member.
-- It's only tested that other calls, such as a refused change, give none of this away, that visitors can't tell which member saw something, and that email addresses stay private.
+- It's only tested that other calls, such as logging a sighting, give none of this away, that visitors can't tell which member saw something, and that email addresses stay private.
 
-The proofs trust Stet's store, and that sign-in finds the right user and role. Apart from reading your own report and placing a species in a week, they're about calls that don't panic.
+The proofs trust Stet's store, and that sign-in finds the right user and role. They're about accounts, and two of those may show the same name. They share `MonthDay.new`, which drops a date's year, with the code, so that's only tested. Apart from reading your own report and placing a species in a week, they're about calls that don't panic.
 
 ## What's checked as it runs
-- The store refuses a second entry with the same name. That isn't proved.
+- The store refuses a second entry with the same name. That isn't proved, and refusing names that only look the same is just tested.
+- The server refuses a logbook query that's too long, and a caller's 5,001st change in a day.
 - The rules for every change are checked at each save too.
 - Rows that an earlier release saved aren't covered by the proofs. So a new release won't start unless each sighting has its entry and notes, and each season includes its printed dates.
 
 ## What's only tested
-The rest, including all that the screens show, counts, statuses, the news and accounts. The tests cover old screens, members and editors acting at once, lost replies, restarts, and calls made without the page. src/model.tests plays generated actions on the server and on a plain model, and compares the two.
+The rest, including all that the screens show, counts, statuses, the news and accounts. The tests cover old screens, members and editors acting at once, lost replies, restarts, forms that are left half written, and calls made without the page. src/model.tests plays generated actions on the server and on a plain model, and compares the two.
 
-Lists are worked out from all the sightings each time. In one run by hand with 20,000, the slowest took 34 ms, and the server used 47 MB.
+Lists are worked out from all the sightings each time. In one run by hand with 20,000, the slowest took 35 ms, and the server used 50 MB. With 100,000 more that had the longest notes, a search took 1.5 s, the other lists under 0.4 s, and the server 350 MB.
 
 ## Where things are
 - share/season.stet has the arithmetic of seasons, which the page and the server both use.
 - src/ is the server. state.stet has its tables and applies their rules, access.stet says who may see and do what, and privacy.stet proves what's hidden.
 - site/ is the page, which starts in site/src/app.stet.
 
-The page uses Stet's look, data_table, combobox, dialog, menus, tabs, toasts, tooltips, avatar and icons. It leaves out:
+The page uses Stet's look, data_table, combobox, dialog, drafts, menus, tabs, toasts, tooltips, avatar and icons. It leaves out:
 - range_slider, since its thumbs can't cross, as those of a winter season would have to.
 - uploads, since a photo can say where it was taken, and this copy of Stet has nothing to remove that.
 - zoomable and shortcuts, since each drawing fits a phone and there are few commands.
