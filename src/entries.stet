@@ -26,17 +26,19 @@ export mutation add(_: Staff, edit db: State, edit tx: Tx, entry: NewEntry) -> T
   id
 }
 
+spec fn is_kept_or_fresh(was: Entry?, now: Entry?) -> Bool {
+  if was is none { now?.printed == now?.season } else { now == was }
+}
+
 // This skips any species that the guide already has.
 export mutation add_starter_guide(_: Staff, edit db: State, edit tx: Tx) {
   claim every id: Text {
-    if (old db.entries).row(id) is some(kept) { db.entries.row(id) == kept }
+    is_kept_or_fresh((old db.entries).row(id), db.entries.row(id))
   }
 
   spec original = db.entries
   for entry in starter_guide.entries {
-    invariant every id: Text {
-      if original.row(id) is some(kept) { db.entries.row(id) == kept }
-    }
+    invariant every id: Text { is_kept_or_fresh(original.row(id), db.entries.row(id)) }
 
     if db.entries_named(entry.details.name).is_empty() { db.entries.insert(tx.new_id(), entry) }
   }
