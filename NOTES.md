@@ -1,28 +1,21 @@
 # Notes
 
 ## Open questions
-- **May a season ever get shorter?** The brief only says that an extension never shortens one. A typing mistake has to be mendable, so an editor can *reprint* a season with any dates. That's a separate act, and the entry's history shows it.
-- **Should a season shrink when the sighting that extended it is corrected or withdrawn?** It doesn't. The history says that the sighting has changed, and an editor can reprint the season.
-- **Who counts as a member?** Anyone who confirms an email address. So a stranger can read every place that isn't sensitive, and who saw what on which day, and can get round the daily limits with more accounts. A club that wants invitations only can say so in share/joining.stet.
-- **Should an editor be able to remove a sighting that's abusive?** They can't, since members correct only their own. They can mark it as a stray if it's out of season, and disable the account. That leaves its sightings in the logbook and in the queue, where each has to be decided before the 30 on the screen make way for later ones. The alternative is to hide a disabled member's sightings.
-- **May two members have the same name?** They may, so a stranger can join as "Admin", and neither the logbook nor the queue says which account logged a sighting. The alternatives are unique names, or showing editors the address.
-- **Are 500 sightings and 5,000 changes a day enough for one person?** The brief has no limits. These stop one account from filling the server in minutes.
-- **Should "last seen" leave out strays?** It doesn't, so visitors are shown a date that an editor has set aside.
-- **Should a decision that arrives late be refused if another editor has made it and undone it meanwhile?** It isn't, so a slow "stray" can undo a newer "reopen". Refusing it would take a revision on each sighting.
-- **May an entry that has a history be removed?** It may, if it has no sightings now. Its history is kept, but no screen shows it again.
+None.
 
 ## Rules that always hold
 Who may see and do what:
 - A **visitor** reads the guide: each entry, its season and its history, and the dates on which it was seen. They never learn who saw something, where, or what they noted.
 - A **member** also logs sightings, and reads the club's. They can correct or withdraw only their own.
-- An **editor** also writes entries, accepts extensions, marks strays, and invites or disables members. They can't correct or withdraw anyone else's sighting.
+- An **editor** also writes entries, accepts extensions, marks strays, and invites or disables members. They never correct or remove anyone else's sighting.
 - An **admin** is an editor who also gives out roles.
 - If a member marks a sighting as sensitive, only they and the editors see its place and its note.
 
 Seasons:
 - A season can run across New Year.
 - A proposed extension covers the sighting, keeps every day of the season, and adds the fewest days that do so.
-- Accepting an extension never shortens the current season, however old the screen.
+- Only a reprint shortens a season. Accepting an extension never does, however old the screen.
+- An extension outlasts its sighting. If that is corrected or withdrawn, the history says so, and the season stays.
 - Accepting an extension never adds a day that the editor wasn't shown.
 - Only a reprint changes an entry's printed dates, and the season always includes them.
 - Marking a stray leaves the season alone.
@@ -37,11 +30,14 @@ Sightings:
 - A sighting always has notes that its author can read, and they go when it's withdrawn.
 
 ## Other rules
+- Anyone who confirms an email address may join, and two members may have the same name.
 - A season includes its first and last days, and is the same every year. It's from one day to the whole year long.
 - 29 February is a day like any other, which ordinary years skip. An extension is the smallest in both kinds of year. The number of days that it's said to add is counted in the sighting's year.
 - If starting earlier and ending later would add just as many days in both kinds of year, the season starts earlier. If they tie in only one kind, the other decides.
 - If the season has changed under an editor's screen, their extension is worked out again from the current season. It's refused if that needs days that they weren't shown, and changes nothing if the sighting is already covered.
 - A stray that the season later grows to cover counts as in season. An editor can also put a stray back for review.
+- A "stray" that arrives late may undo another editor's "reopen".
+- An entry that has a history and no sightings may be removed. Its history is kept, but no screen shows it again.
 - Reprinting replaces both the printed dates and the season, even if the dates given are those of the season as it stands. Sightings that it leaves outside go back for review, unless they're strays.
 - An editor may decide on their own sighting, since a small club may have only one editor.
 - Weeks run from Monday to Sunday, and "today" is the date on the reader's device. The server takes any date from 1900 on that has begun somewhere on Earth.
