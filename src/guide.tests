@@ -1,10 +1,12 @@
+import calls { Edit }
 import test_tabs { BrowserTab, css, open_blank_tab, open_tab }
 import server/scenarios { wait }
+import ../share/season { between }
 import ./account { joined }
 import ./entries { add_species, editor, season_of }
 import ./main { play }
 import ./review { Club, new_club, sighted }
-import ./sightings { see }
+import ./sightings { see, take_back }
 
 with scenarios, test_tabs
 
@@ -91,6 +93,31 @@ test "a card has the latest date that was seen, whichever was logged last" {
     for day in ["2026-06-01", "2026-07-04", "2025-08-01"] { _ = see(ann, swift, day) }
     expect open_tab("/").has_text(css(".empty"), "Nothing in the guide is due just now.")
     expect open_tab("/?week_of=2027-06-01").is_visible("Last seen Jul 4, 2026")
+  })
+}
+
+// What a visitor reads of when the swift was last seen: on its card, on its page, and its count.
+fn last_seen(swift: Str) -> (Text, Text, Text) {
+  tab = open_tab("/?week_of=2026-06-01")
+  card = tab.texts(css(".species-card .muted")).join("")
+  tab.visit("/guide/{swift}")
+  (card, tab.texts(css(".facts div:last-child dd")).join(""), tab.texts(css(".figure")).join(""))
+}
+
+test "a stray is counted, but isn't when a species was last seen" {
+  play(() => {
+    Club { ann, eve, swift } = new_club()
+    (august, september) = (see(ann, swift, "2026-08-10"), sighted(ann, swift, "2026-09-01"))
+    expect last_seen(swift) == ("Last seen Sep 1, 2026", "Sep 1, 2026", "2")
+    eve.send(Server.review.mark_stray(september))
+    expect last_seen(swift) == ("Last seen Aug 10, 2026", "Aug 10, 2026", "2")
+    take_back(ann, august)
+    expect last_seen(swift) == ("", "Not yet", "1")
+
+    // It's no longer a stray once the season covers it.
+    longer = Edit.of(season_of(swift), between("05-01", "09-05"))
+    _ = eve.send(Server.entries.reprint(swift, longer))
+    expect last_seen(swift) == ("Last seen Sep 1, 2026", "Sep 1, 2026", "1")
   })
 }
 
