@@ -3,6 +3,7 @@ import time
 import unicode
 import extra/text_order
 import server/backend { User }
+import ../share/month_day { MonthDay }
 import ../share/season { Season }
 import ../share/species { Details }
 import ./access
@@ -18,7 +19,25 @@ pub data Listing {
   last_seen: time.Date?,
 }
 
+// The sighting's date, if it's of this species and hasn't been set aside.
+spec fn believed_date(db: State, sighting_id: Str, species_id: Str, season: Season) -> time.Date? {
+  saved = try db.sightings.row(sighting_id)
+  is_stray = saved.verdict == :stray and not season.covers(MonthDay(saved.date))
+  if saved.species_id == species_id and not is_stray { saved.date } else { none }
+}
+
 fn Listing.new(db: State, id: Str, entry: Entry) -> Listing {
+  // "Last seen" is the date of a sighting that the club believes, and no such sighting is later.
+  claim if result.last_seen is some(last) {
+    any other: Text { believed_date(db, other, id, entry.season) == last }
+  }
+
+  claim every other: Text {
+    if believed_date(db, other, id, entry.season) is some(date) {
+      result.last_seen is some(last) and date <= last
+    }
+  }
+
   Entry { details, printed, season, .. } = entry
   dates = db.sightings_of(id).map(it => it.date)
   Listing { id, details, printed, season, sighting_count: dates.size, last_seen: dates.max() }

@@ -140,7 +140,8 @@ fn Model.compare(self, club: Club) {
   listing = ann.send(Server.guide.one(swift))
   expect listing.season == as_season(@seasons[0]) and listing.printed == as_season(@printed)
   expect listing.sighting_count == @logged.size
-  expect listing.last_seen == @logged.map(it => date_at(it.day)).max()
+  believed = @logged.filter(it => @status(it) is not :stray)
+  expect listing.last_seen == believed.map(it => date_at(it.day)).max()
 
   lines = ann.send(Server.logbook.page(:mine, Query { page_size: 50 })).rows
   expect lines.sorted_by(it => it.id[..]).map(it => (it.id, it.date, it.status))
