@@ -45,7 +45,7 @@ Sightings:
 - A species is "just beginning" if its season starts in the week, even if it ends in it too, and "coming soon" if it starts in the 21 days after.
 - An editor is asked to confirm an extension of more than 30 days.
 - The review screen shows 30 sightings at a time, in the order that they were logged.
-- Counts and "last seen" include strays, and sightings that are waiting for review.
+- "Last seen" leaves out sightings that are strays now, and includes those that are waiting for review. Counts and a species' wheel include both.
 - A member may log a species more than once in a day.
 - A member may add 500 sightings between two midnights in UTC, whatever their dates. One that's withdrawn doesn't count. Anyone may save 5,000 changes of any kind in 24 hours.
 - The first screen lists the four species whose seasons were last extended, unless they've been reprinted since.

@@ -5,6 +5,7 @@ import extra/text_order
 import server/backend { User }
 import ../share/month_day { MonthDay }
 import ../share/season { Season }
+import ../share/sighting { status_of }
 import ../share/species { Details }
 import ./access
 import ./rows { Entry }
@@ -39,8 +40,15 @@ fn Listing.new(db: State, id: Str, entry: Entry) -> Listing {
   }
 
   Entry { details, printed, season, .. } = entry
-  dates = db.sightings_of(id).map(it => it.date)
-  Listing { id, details, printed, season, sighting_count: dates.size, last_seen: dates.max() }
+  seen = db.sightings_of(id)
+  last_seen = seen
+    .filter_map(it => if status_of(it.date, it.verdict, season) is :stray {
+      none
+    } else {
+      some(it.date)
+    })
+    .max()
+  Listing { id, details, printed, season, sighting_count: seen.size, last_seen }
 }
 
 // Gives every species, in the order of their names.

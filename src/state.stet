@@ -52,6 +52,10 @@ pub fn State.entry_of(self, saved: Sighting) -> Entry {
 }
 
 pub fn State.sightings_of(self, species_id: Str) -> List<Sighting> {
+  claim every saved in result {
+    saved.species_id == species_id and any id: Text { @sightings.row(id) == saved }
+  }
+
   @sightings.all_with_key(it => it.species, species_id).values()
 }
 
