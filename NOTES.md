@@ -29,6 +29,11 @@ Sightings:
 - A sighting always belongs to an entry, so an entry that has sightings can't be removed.
 - A sighting always has notes that its author can read, and they go when it's withdrawn.
 
+Hidden sightings:
+- Whoever may enable a disabled account can hide its sightings, or show them again. Disabling alone hides nothing.
+- The sightings of someone who can sign in are never hidden. Hiding or showing is refused for an account that isn't disabled, and enabling one shows its sightings again.
+- Hiding changes no season and loses nothing. Sightings come back with their dates, places, notes and decisions.
+
 ## Other rules
 - Anyone who confirms an email address may join, and two members may have the same name.
 - A season includes its first and last days, and is the same every year. It's from one day to the whole year long.

@@ -1,13 +1,20 @@
 // Who may see and do what. Queries and mutations get their rows from these functions, and don't
 // test the user themselves. An export that takes `Staff` is only for editors.
 import calls
-import server/backend { User }
+import server/backend { Staff, User }
+import server/members { Member }
 import server/private_rows { Private }
 import ./roles { Role }
 import ./rows { Entry, FieldNotes, Sighting }
 import ./state { State }
 
 pub fn is_editor(user: User) -> Bool { user.role >= Role.editor.rank() }
+
+// Whether they may disable or enable this account, and so hide or show its sightings.
+pub fn may_manage(staff: Staff, member: Member) -> Bool {
+  member.role < staff.role
+    or (member.role == staff.role and staff.role >= Role.admin.rank() and member.id != staff.id)
+}
 
 // Visitors aren't told anyone's name.
 pub fn name_for(db: State, viewer: User?, member_id: Str) -> Text? {

@@ -4,9 +4,11 @@
 //
 // Nothing here sets a password or an address, since whoever can do that can sign in as anyone, and
 // read what's private to them. People choose their own passwords, by a link that's mailed to them.
+import calls
 import server/backend { After, Staff, Tx }
 import server/members
 import server/password_reset
+import ./access
 import ./account
 import ./account { UserName }
 import ./account_mail
@@ -33,19 +35,21 @@ pub data Person {
   role: Role,
   is_invited: Bool,
   is_disabled: Bool,
+  are_sightings_hidden: Bool,
   may_change: Bool,
 }
 
 export query list(staff: Staff) -> List<Person> {
+  db = database.state()
   database.members().list().items.map(member => Person {
     id: member.id,
-    name: account.name_of(database.state(), member.id),
+    name: account.name_of(db, member.id),
     email: member.name,
     role: roles.with_rank(member.role),
     is_invited: member.invited,
     is_disabled: member.disabled,
-    may_change: member.role < staff.role
-      or (member.role == staff.role and staff.role >= Role.admin.rank() and member.id != staff.id),
+    are_sightings_hidden: db.hidden_members.has(member.id),
+    may_change: access.may_manage(staff, member),
   })
 }
 
@@ -72,6 +76,7 @@ Invitation is backend.Change {
 export mutation withdraw(staff: Staff, edit db: State, edit tx: Tx, id: Text) {
   members.withdraw_invitation(edit tx, id, members.as_staff(staff), database)
   db.names.remove(id)
+  db.hidden_members.remove(id)
 }
 
 export mutation set_role(staff: Staff, edit _db: State, edit tx: Tx, id: Text, role: Role) {
@@ -82,14 +87,40 @@ export mutation set_role(staff: Staff, edit _db: State, edit tx: Tx, id: Text, r
 // For someone who has left. They're signed out and can't sign in, and their rows stay.
 export mutation set_disabled(
   staff: Staff,
-  edit _db: State,
+  edit db: State,
   edit tx: Tx,
   id: Text,
   is_disabled: Bool,
 ) {
+  // Disabling hides nothing, and enabling shows what was hidden.
+  claim if is_disabled { identical(db, old db) }
+  claim if succeeds and not is_disabled { db.hidden_members.row(id) is none }
+  claim only_hiding_differs(old db, db, id)
+
   if is_disabled {
     members.disable(edit tx, id, members.as_staff(staff), database)
   } else {
     members.enable(edit tx, id, members.as_staff(staff), database)
+    db.hidden_members.remove(id)
   }
+}
+
+// For a disabled account that has logged junk.
+export mutation set_hidden(staff: Staff, edit db: State, edit tx: Tx, id: Text, is_hidden: Bool) {
+  claim if succeeds { (db.hidden_members.row(id) is not none) == is_hidden }
+  claim only_hiding_differs(old db, db, id)
+
+  member = tx.members.get(id) else fail calls.not_found()
+  if not access.may_manage(staff, member) { fail calls.forbidden("You aren't allowed to do that.") }
+  if not member.disabled {
+    fail calls.invalid("That account isn't disabled, so its sightings are always shown.")
+  }
+
+  if is_hidden { db.hidden_members.put(id, ()) } else { db.hidden_members.remove(id) }
+}
+
+// No season, history, sighting or note has changed, and nor has whether anyone else is hidden.
+spec fn only_hiding_differs(before: State, after: State, id: Str) -> Bool {
+  identical(after, State { ..before, hidden_members: after.hidden_members })
+    and after.hidden_members.differs_only_at(before.hidden_members, id)
 }

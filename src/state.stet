@@ -28,6 +28,9 @@ pub type State {
   // Both are by the sighting's id.
   pub sightings: store.Table<Text, Sighting, store.InMemory, SightingIndexes> = store.Table(),
   pub field_notes: store.Table<Text, Private<FieldNotes>> = store.Table(),
+
+  // The ids of the members whose sightings are hidden. The sightings themselves stay as they were.
+  pub hidden_members: store.Table<Text, ()> = store.Table(),
 }
 
 pub State is store.Tables
@@ -114,7 +117,7 @@ pub State is saved_state.Stored {
   // This runs after every change, whichever mutation, job or sign-up made it. If a rule is broken,
   // nothing is saved. Each `proved require` has `stet prove` show that no mutation breaks its rule.
   fn rules(before: State, after: State, edit tx: saved_state.Tx) {
-    State { names, entries, history, sightings: _, field_notes: _ } = after
+    State { names, entries, history, sightings: _, field_notes: _, hidden_members } = after
     is_editor = tx.role >= Role.editor.rank()
 
     only_own_name = names.all_changes(before.names, (member_id, _, _) => member_id == tx.user_id)
@@ -176,6 +179,14 @@ pub State is saved_state.Stored {
     no_flood = sighting_rules.are_within_daily_limit(before, after, time.date(tx.now))
     kept_limit = tx.keeps_rule("a member adds only so many sightings in a day", no_flood)
     proved require kept_limit
+
+    only_editors_hide = hidden_members.all_changes(before.hidden_members, (_, _, _) => is_editor)
+    kept_hiding = tx.keeps_rule("only an editor hides or shows sightings", only_editors_hide)
+    proved require kept_hiding
+
+    // A rule isn't told which accounts have changed, so this looks at each that's hidden.
+    are_disabled = hidden_members.all().keys().all(id => tx.members.get(id)?.disabled == true)
+    tx.guard_rule("only a disabled account's sightings are hidden", are_disabled)
   }
 
   fn invariants(before: State, after: State, edit checks: saved_state.Checks) {

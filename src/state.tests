@@ -236,6 +236,23 @@ test "a member adds only so many sightings in a day" {
   expect broken_rule("ann", db => db.sightings.put("early", backdated)) == rule
 }
 
+test "only an editor hides or shows sightings" {
+  expect broken_rule("ann", db => db.hidden_members.put(each("ann", "bo"), ()))
+    == "only an editor hides or shows sightings"
+}
+
+test "only a disabled account's sightings are hidden" {
+  rule = "only a disabled account's sightings are hidden"
+  expect broken_rule("eve", db => db.hidden_members.put("nobody", ())) == rule
+
+  // This is what a change would leave if it enabled an account and forgot its sightings.
+  var db = sample_state(), tx = saved_state.fake_tx("eve", this_morning(), Role.editor.rank())
+  enabled = members.add_account(edit tx, "cyril", members.no_password(), database)
+  db.hidden_members.put(enabled.id, ())
+  saved_state.run_rules(db, db, edit tx)
+  expect tx.broken_rule.map(it => "{it.text()}") == rule
+}
+
 test "a sighting always has an entry" {
   rule = "a sighting always has an entry"
   expect broken_rule("eve", db => db.entries.remove("swift")) == rule
