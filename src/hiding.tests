@@ -1,12 +1,24 @@
 // Hiding the sightings of a disabled account, and showing them again.
-import server/scenarios { TestClient, anonymous }
+import calls { Seen }
+import test_tabs { css, open_tab }
+import extra/data_table { Query }
+import server/scenarios { TestClient, anonymous, kill, start, wait }
+import ../share/season { between }
+import ../share/sighting { Report }
 import ./account { signed_in }
+import ./entries { season_of }
 import ./main { play }
 import ./people { id_of, invited }
-import ./review { Club, new_club, race }
+import ./review { Club, new_club, race, sighted }
 import ./roles { Role }
+import ./sightings { correct_to, report_on, see }
+import ./queue
+import ./guide
+import ./logbook
+import ./records
+import ./news
 
-with scenarios
+with scenarios, test_tabs
 
 pub fn disable_and_hide(staff: TestClient, id: Str) {
   staff.send(Server.people.set_disabled(id, true))
@@ -89,5 +101,153 @@ test "an invitation that was disabled and hidden can still be deleted" {
     disable_and_hide(admin, bob_id)
     admin.send(Server.people.withdraw(bob_id))
     expect admin.send(Server.people.list()).size == 1
+  })
+}
+
+// ## What's left out, and what stays
+
+// Returns Bob's id. He has logged 40 swifts for 20 November, and then Ann has logged two.
+fn flood(club: Club) -> Text {
+  (bob, bob_id) = invited("bob")
+  for _ in 0..40 { _ = see(bob, club.swift, "2026-11-20") }
+  for day in ["2026-04-26", "2026-08-10"] { _ = see(club.ann, club.swift, day) }
+  bob_id
+}
+
+// How many are waiting, how many the swift has, and how many a search for Bob finds.
+fn counts(club: Club) -> (Int, Int, Int) {
+  waiting = club.eve.send(Server.queue.count())
+  listing = anonymous().send(Server.guide.one(club.swift))
+  found = club.eve.send(Server.logbook.page(:everyone, Query { search: "Bob" }))
+  (waiting, listing.sighting_count, found.total)
+}
+
+test "hidden junk is off every screen, even after a restart" {
+  play(() => {
+    club = new_club()
+    (Club { ann, eve, swift }, bob_id) = (club, flood(club))
+    eve.send(Server.people.set_disabled(bob_id, true))
+    expect counts(club) == (41, 42, 40)
+    expect open_tab("/?week_of=2026-06-01").is_visible("Last seen Nov 20, 2026")
+
+    eve.send(Server.people.set_hidden(bob_id, true))
+    if each(false, true) {
+      kill()
+      start([])
+    }
+
+    expect counts(club) == (1, 2, 0)
+    desk = eve.open_tab("/review")
+    expect desk.texts(css(".seen")) == ["Apr 26, 2026, by ann"]
+    expect desk.texts(css(".effect")) == ["The season would start 5 days earlier"]
+    expect desk.texts(css("nav .badge")) == ["1"]
+    expect ann.open_tab("/guide/{swift}").texts(css("td.member-cell")) == ["ann", "ann"]
+
+    tab = open_tab("/guide")
+    expect tab.texts(css("td.count-cell")) == ["2"]
+    tab.click("Swift")
+    expect tab.texts(css(".facts dd")).last() == "Aug 10, 2026"
+    expect tab.texts(css(".figure")) == ["2"] and tab.count(css(".dot")) == 2
+    tab.click("Days when it was seen")
+    expect tab.texts(css(".days-seen li"))
+      == ["Apr 26: 1 sighting. Waiting for review.", "Aug 10: 1 sighting. In season."]
+  })
+}
+
+test "sightings come back when they're shown or their account is enabled, and then stay" {
+  play(() => {
+    club = new_club()
+    bob_id = flood(club)
+    disable_and_hide(club.eve, bob_id)
+    club.eve.send(Server.people.set_hidden(bob_id, false))
+    expect counts(club) == (41, 42, 40)
+    expect anonymous().send(Server.account.sign_in("bob@example.com", "a-password")) fails e
+      and e.kind is :forbidden
+
+    club.eve.send(Server.people.set_hidden(bob_id, true))
+    expect counts(club) == (1, 2, 0)
+    for is_disabled in [false, true] {
+      club.eve.send(Server.people.set_disabled(bob_id, is_disabled))
+      expect counts(club) == (41, 42, 40)
+    }
+  })
+}
+
+const hidden_reason = "That member's sightings have been hidden, so this one can't be decided."
+
+test "hidden sightings can't be decided, keep their season and entry, and come back as they were" {
+  play(() => {
+    (Club { eve, swift, .. }, (bob, bob_id)) = (new_club(), invited("bob"))
+    seen = ["2026-04-28", "2026-12-25", "2026-04-20"].map(day => sighted(bob, swift, day))
+    for i, one in seen {
+      report = report_on(swift, "{one.value.date}", place: "Place {i}")
+      correct_to(bob, one.value.sighting_id, Report { ..report, note: "Note {i}" })
+    }
+
+    grown = eve.send(Server.review.accept(seen[0], season_of(swift)))
+    eve.send(Server.review.mark_stray(seen[1]))
+    history = eve.send(Server.records.of_species(swift)).history
+    news = eve.send(Server.news.latest())
+
+    disable_and_hide(eve, bob_id)
+    for one in seen {
+      expect eve.send(Server.review.accept(one, grown)) fails e and e.message == hidden_reason
+      expect eve.send(Server.review.mark_stray(one)) fails e and e.message == hidden_reason
+      expect eve.send(Server.review.reopen(one)) fails e and e.message == hidden_reason
+    }
+
+    expect eve.send(Server.logbook.page(:strays, Query {})).total == 0
+    expect season_of(swift) == between("04-28", "08-15")
+    expect eve.send(Server.records.of_species(swift)).history == history
+    expect eve.send(Server.news.latest()) == news
+    removing = Server.entries.remove(swift, Seen.of(eve.send(Server.guide.one(swift)).details))
+    expect eve.send(removing) fails e and e.message.contains("its entry has to stay")
+
+    eve.send(Server.people.set_disabled(bob_id, false))
+    lines = eve.send(Server.logbook.page(:everyone, Query {})).rows
+    expect lines.map(it => "{it.date}, {it.status.name}, {it.place}, {it.note}") == [
+      "2026-12-25, stray, Place 1, Note 1",
+      "2026-04-28, extended, Place 0, Note 0",
+      "2026-04-20, waiting, Place 2, Note 2",
+    ]
+    expect eve.open_tab("/review").texts(css(".effect"))
+      == ["The season would start 8 days earlier"]
+  })
+}
+
+test "an editor whose screen was opened before the hiding is told why they're refused" {
+  play(() => {
+    (Club { eve, swift, .. }, (bob, bob_id)) = (new_club(), invited("bob"))
+    _ = see(bob, swift, "2026-04-20")
+    eve.send(Server.review.mark_stray(sighted(bob, swift, "2026-12-25")))
+    (pile, button) = each(
+      ("waiting", "Accept extension for Swift, Apr 20, 2026"),
+      ("waiting", "Mark as stray: Swift, Apr 20, 2026"),
+      ("strays", "Reopen Swift, Dec 25, 2026"),
+    )
+    tab = eve.open_tab("/review?pile={pile}")
+    tab.set_network(:late_request(1s))
+    tab.click(button)
+    disable_and_hide(eve, bob_id)
+    wait(3s)
+    expect tab.has_text(css("body"), hidden_reason)
+  })
+}
+
+test "an extension that races a hiding is saved whole, or not at all" {
+  play(() => {
+    (Club { eve, swift, .. }, (bob, bob_id)) = (new_club(), invited("bob"))
+    (admin, seen, printed) =
+      (signed_in("admin"), sighted(bob, swift, "2026-04-20"), season_of(swift))
+    admin.send(Server.people.set_disabled(bob_id, true))
+    simulate(only: [], () => {
+      statuses = race(
+        () => eve.post_call(Server.review.accept(seen, printed)),
+        () => admin.post_call(Server.people.set_hidden(bob_id, true)),
+      )
+      expect statuses == [200, 200] or statuses == [400, 200]
+      expect season_of(swift)
+        == if statuses[0] == 200 { between("04-20", "08-15") } else { printed }
+    })
   })
 }
