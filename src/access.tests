@@ -6,6 +6,7 @@ import ../share/season { between, date }
 import ../share/sighting { Report }
 import ./account { joined, signed_in }
 import ./entries { add_species }
+import ./hiding { disable_and_hide }
 import ./main { play }
 import ./people { invited }
 import ./review { Club, Facts, new_club, sighted }
@@ -83,6 +84,27 @@ test "visitors can't tell who saw something" with scenarios {
       () => bo.post_call(logging),
     )
     try_to_decide(anonymous(), "no-such-sighting", swift)
+  })
+}
+
+test "no query tells anyone a hidden sighting's species or date, not even an editor"
+    with scenarios {
+  set_time_limit(5m)
+  two_worlds.run(play, worlds => {
+    Club { ann, eve, swift } = new_club()
+    (admin, wren) = (signed_in("admin"), add_species(eve, "Wren", "01-01", "12-31"))
+
+    // Eve can't show an editor's sightings again, or remove an entry that Ann has seen.
+    (bo, bo_id) = invited("bo", :editor)
+    for species_id in [copy swift, copy wren] { _ = see(ann, species_id, "2026-03-01") }
+    _ = worlds.secretly_either(
+      owner: bo,
+      outsiders: [copy ann, copy eve, anonymous()],
+      () => bo.post_call(Server.sightings.log(report_on(swift, "2026-04-20"))),
+      () => bo.post_call(Server.sightings.log(report_on(wren, "2026-06-01"))),
+    )
+    disable_and_hide(admin, bo_id)
+    for outsider in [ann, eve, anonymous()] { try_to_decide(outsider, "no-such-sighting", swift) }
   })
 }
 

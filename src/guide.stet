@@ -20,11 +20,12 @@ pub data Listing {
   last_seen: time.Date?,
 }
 
-// The sighting's date, if it's of this species and hasn't been set aside.
+// The sighting's date, if it's of this species and is neither a stray nor hidden.
 spec fn believed_date(db: State, sighting_id: Str, species_id: Str, season: Season) -> time.Date? {
   saved = try db.sightings.row(sighting_id)
   is_stray = saved.verdict == :stray and not season.covers(MonthDay(saved.date))
-  if saved.species_id == species_id and not is_stray { saved.date } else { none }
+  is_hidden = db.hidden_members.row(saved.member_id) is not none
+  if saved.species_id == species_id and not is_stray and not is_hidden { saved.date } else { none }
 }
 
 fn Listing.new(db: State, id: Str, entry: Entry) -> Listing {

@@ -95,6 +95,15 @@ fn arrange(matches: [Stub?], query: ShortQuery) -> ServerPage<Stub> {
 }
 
 fn ids_in(db: State, user: User, scope: Scope) -> List<Text> {
+  // The logbook goes through every sighting in its scope that isn't hidden, and no other.
+  claim every id: Text {
+    result.has(id)
+      == (db.sightings.row(id) is some(saved)
+        and db.hidden_members.row(saved.member_id) is none
+        and (if scope is :mine { saved.member_id == user.id })
+        and (if scope is :species(species_id) { saved.species_id == species_id }))
+  }
+
   match scope {
     :everyone | :strays => db.sightings.all().keys()
     :mine => db.sightings.all_with_key(it => it.member, user.id).keys()

@@ -11,6 +11,7 @@ import ./entries { add_species }
 import ./guide
 import ./logbook
 import ./main { play }
+import ./people { invited }
 import ./queue
 import ./records
 import ./review { Club, Facts, new_club }
@@ -56,12 +57,28 @@ fn as_season(days: [Int]) -> Season {
 }
 
 // `seasons` has each season that the swift has had, newest first.
-data Model { seasons: List<List<Int>>, printed: List<Int>, logged: List<Logged> = [] }
-data Logged { id: Text, day: Int, verdict: Verdict = :undecided }
+data Model {
+  seasons: List<List<Int>>,
+  printed: List<Int>,
+  logged: List<Logged> = [],
+  bob_id: Text,
+  bob: Standing = :enabled,
+}
+
+data Logged { id: Text, day: Int, verdict: Verdict = :undecided, is_bobs: Bool = false }
+type Standing = enabled | disabled | hidden
 
 // An editor's screen is `screen_age` changes out of date.
 type Step = correct(Day) | withdraw | accept(screen_age: u8) | mark_stray | reopen
-type Action = log(Day) | reprint(Day) | restart | on_sighting(choice: u8, step: Step)
+
+type Action =
+  | log(Day)
+  | reprint(Day)
+  | restart
+  | set_disabled(Bool)
+  | set_hidden(Bool)
+  | on_sighting(choice: u8, step: Step)
+
 type Actions = List<Action> where it.size <= 20
 
 fn Model.act(edit self, club: Club, action: Action) {
@@ -82,6 +99,17 @@ fn Model.act(edit self, club: Club, action: Action) {
       kill()
       start([])
     }
+    :set_disabled(is_disabled) => {
+      club.eve.send(Server.people.set_disabled(@bob_id, is_disabled))
+      if not is_disabled { @bob = :enabled } else if @bob is :enabled { @bob = :disabled }
+    }
+    :set_hidden(is_hidden) => {
+      reply = club.eve.post_call(Server.people.set_hidden(@bob_id, is_hidden))
+      expect reply.status() == if @bob is :enabled { refused } else { 200 }
+      if @bob is not :enabled {
+        @bob = if is_hidden { :hidden } else { :disabled }
+      }
+    }
     :on_sighting(choice, step) => if not @logged.is_empty() {
       @take_step(club, Int(choice) % @logged.size, step)
     }
@@ -90,9 +118,18 @@ fn Model.act(edit self, club: Club, action: Action) {
 
 fn Model.take_step(edit self, club: Club, index: Int, step: Step) {
   Club { ann, eve, swift } = club
-  Logged { id, day, verdict } = copy @logged[index]
+  Logged { id, day, verdict, is_bobs } = copy @logged[index]
   seen = Seen.of(Facts { sighting_id: id, species_id: swift, date: date_at(day) })
   match step {
+    :correct(_) | :withdraw if is_bobs => {}
+    _ if is_bobs and @bob is :hidden => {
+      replies = [
+        eve.post_call(Server.review.accept(seen, as_season(@seasons[0]))),
+        eve.post_call(Server.review.mark_stray(seen)),
+        eve.post_call(Server.review.reopen(seen)),
+      ]
+      expect replies.all(it => it.status() == refused)
+    }
     :correct(other) => {
       correct_to(ann, id, report_on(swift, "{date_at(other.number)}", place: "Weir"))
       if other.number != day { @logged[index] = Logged { id, day: other.number } }
@@ -137,36 +174,54 @@ fn Model.status(self, logged: Logged) -> Status {
 
 fn Model.compare(self, club: Club) {
   Club { ann, eve, swift } = club
+  shown = @logged.filter(it => not (it.is_bobs and @bob is :hidden))
   listing = ann.send(Server.guide.one(swift))
   expect listing.season == as_season(@seasons[0]) and listing.printed == as_season(@printed)
-  expect listing.sighting_count == @logged.size
-  believed = @logged.filter(it => @status(it) is not :stray)
+  expect listing.sighting_count == shown.size
+  believed = shown.filter(it => @status(it) is not :stray)
   expect listing.last_seen == believed.map(it => date_at(it.day)).max()
 
-  lines = ann.send(Server.logbook.page(:mine, Query { page_size: 50 })).rows
-  expect lines.sorted_by(it => it.id[..]).map(it => (it.id, it.date, it.status))
-    == @logged.map(it => (it.id, date_at(it.day), @status(it)))
+  @compare_logbook(ann, :everyone, shown)
+  @compare_logbook(ann, :species(swift), shown)
+  @compare_logbook(ann, :mine, shown.filter(it => not it.is_bobs))
+  @compare_logbook(eve, :strays, shown.filter(it => @status(it) is :stray))
 
-  waiting = @logged.filter(it => @status(it) is :waiting).map(it => it.id)
+  waiting = shown.filter(it => @status(it) is :waiting).map(it => it.id)
   expect eve.send(Server.queue.next_cases()).cases.map(it => it.line.id) == waiting
   expect eve.send(Server.queue.count()) == waiting.size
 
   found = ann.send(Server.records.of_species(swift))
   expect found.history.map(it => it.before) == @seasons[1..].map(it => as_season(it))
-  expect found.marks.sum(it => it.count) == @logged.size
+  expect found.marks.sum(it => it.count) == shown.size
   for mark in found.marks {
     expect mark.count
-      == @logged.count(it => MonthDay(date_at(it.day)) == mark.day and @status(it) == mark.status)
+      == shown.count(it => MonthDay(date_at(it.day)) == mark.day and @status(it) == mark.status)
   }
+}
+
+fn Model.compare_logbook(self, reader: TestClient, scope: logbook.Scope, expected: [Logged]) {
+  found = reader.send(Server.logbook.page(scope, Query { page_size: 50 }))
+  expect found.total == expected.size
+  expect found.rows.sorted_by(it => it.id[..]).map(it => (it.id, it.date, it.status))
+    == expected.map(it => (it.id, date_at(it.day), @status(it)))
 }
 
 test "the server agrees with a plain model of the club" (actions: Actions) with scenarios {
   set_time_limit(5m)
   play(() => {
     (club, printed) = (new_club(), days_from(may_1, august_15))
-    var model = Model { seasons: [printed], printed }
+    (bob, bob_id) = invited("bob")
+    var model = Model { seasons: [printed], printed, bob_id }
     for day in Day.all { model.act(club, :log(day)) }
-    for action in actions {
+    for day in [Day.april_20, Day.june_1, Day.december_1] {
+      id = see(bob, club.swift, "{date_at(day.number)}")
+      model.logged.push(Logged { id, day: day.number, is_bobs: true })
+    }
+
+    // Whatever has happened by then, Bob's sightings are hidden and come back.
+    ending: List<Action> = [:set_disabled(true), :set_hidden(true), :set_disabled(false)]
+    model.act(club, :set_disabled(true))
+    for action in actions + ending {
       model.act(club, action)
       model.compare(club)
     }

@@ -20,6 +20,7 @@ spec fn needs_review(db: State, id: Str) -> Bool {
     and db.entries.row(saved.species_id) is some(entry)
     and not entry.season.covers(MonthDay(saved.date))
     and saved.verdict != :stray
+    and db.hidden_members.row(saved.member_id) is none
 }
 
 export query count(_: Staff, db: State) -> Int { waiting_ids(db).size }

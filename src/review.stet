@@ -15,11 +15,12 @@ pub fn Facts.new(id: Str, saved: Sighting) -> Facts {
   Facts { sighting_id: id, species_id: saved.species_id, date: saved.date }
 }
 
-// The sighting hasn't been withdrawn, and still has the species and the date that the editor saw.
+// The sighting isn't withdrawn or hidden, and has the species and the date that the editor saw.
 spec fn Facts.still_hold(self, db: State) -> Bool {
   db.sightings.row(@sighting_id) is some(saved)
     and saved.species_id == @species_id
     and saved.date == @date
+    and db.hidden_members.row(saved.member_id) is none
 }
 
 pub spec fn may_accept(db: State, facts: Facts, shown: Season) -> Bool {

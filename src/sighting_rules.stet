@@ -30,6 +30,20 @@ pub fn verdicts_are_sound(before: State, after: State, is_editor: Bool) -> Bool 
   })
 }
 
+pub fn hidden_ones_are_not_decided(before: State, after: State) -> Bool {
+  keep_verdicts = after.sightings.all_changes(before.sightings, (_, old_row, new_row) => {
+    (some(was), some(now)) = (old_row, new_row) else return true
+    was.verdict == now.verdict or not was.has_same_facts(now) or not before.is_hidden(was)
+  })
+
+  extend_nothing = after.history.all_changes(before.history, (_, _, new_change) => {
+    some(:extension(evidence)) = new_change?.cause else return true
+    not (before.sightings.get(evidence.sighting_id) is some(saved) and before.is_hidden(saved))
+  })
+
+  keep_verdicts and extend_nothing
+}
+
 pub fn dates_have_begun(before: State, after: State, now: Moment) -> Bool {
   after.sightings.all_new_values(before.sightings, row => row.date, date => has_begun(date, now))
 }

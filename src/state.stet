@@ -54,9 +54,13 @@ pub fn State.entry_of(self, saved: Sighting) -> Entry {
   @entries.get(saved.species_id) else panic("a sighting always has an entry")
 }
 
+pub fn State.is_hidden(self, saved: Sighting) -> Bool { @hidden_members.has(saved.member_id) }
+
 pub fn State.sightings_of(self, species_id: Str) -> List<Sighting> {
   claim every saved in result {
-    saved.species_id == species_id and any id: Text { @sightings.row(id) == saved }
+    saved.species_id == species_id
+      and @hidden_members.row(saved.member_id) is none
+      and any id: Text { @sightings.row(id) == saved }
   }
 
   @sightings.all_with_key(it => it.species, species_id).values()
@@ -183,6 +187,11 @@ pub State is saved_state.Stored {
     only_editors_hide = hidden_members.all_changes(before.hidden_members, (_, _, _) => is_editor)
     kept_hiding = tx.keeps_rule("only an editor hides or shows sightings", only_editors_hide)
     proved require kept_hiding
+
+    are_left_alone = sighting_rules.hidden_ones_are_not_decided(before, after)
+    kept_hidden =
+      tx.keeps_rule("a hidden sighting gets no verdict, and extends no season", are_left_alone)
+    proved require kept_hidden
 
     // A rule isn't told which accounts have changed, so this looks at each that's hidden.
     are_disabled = hidden_members.all().keys().all(id => tx.members.get(id)?.disabled == true)

@@ -50,7 +50,10 @@ fn this_morning() -> Moment { date("2027-03-01").start_of_day() }
 
 // Returns the name of the rule that stops this person from making this edit, if one does.
 fn broken_rule(user_id: Str, make_edit: fn(edit State)) -> Text? {
-  before = sample_state()
+  rule_broken_from(sample_state(), user_id, make_edit)
+}
+
+fn rule_broken_from(before: State, user_id: Str, make_edit: fn(edit State)) -> Text? {
   role = if user_id == "eve" { Role.editor } else { Role.member }
   var after = copy before, tx = saved_state.fake_tx(user_id, this_morning(), role.rank())
   make_edit(edit after)
@@ -239,6 +242,19 @@ test "a member adds only so many sightings in a day" {
 test "only an editor hides or shows sightings" {
   expect broken_rule("ann", db => db.hidden_members.put(each("ann", "bo"), ()))
     == "only an editor hides or shows sightings"
+}
+
+test "a hidden sighting gets no verdict, and extends no season" {
+  rule = "a hidden sighting gets no verdict, and extends no season"
+  var hidden = sample_state()
+  for id in ["ann", "bo"] { hidden.hidden_members.put(id, ()) }
+  broken = rule_broken_from(hidden, "eve", db => match each(0..3) {
+    0 => change_swift(edit db, between("04-20", "08-15"), seen_on("2026-04-20"))
+    1 => db.sightings.put("early", Sighting { ..swift_seen_by("ann"), verdict: :stray })
+    else => db.sightings.put("lost", swift_seen_by("bo"))
+  })
+
+  expect broken == rule
 }
 
 test "only a disabled account's sightings are hidden" {
