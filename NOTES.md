@@ -33,6 +33,9 @@ Hidden sightings:
 - Whoever may enable a disabled account can hide its sightings, or show them again. Disabling alone hides nothing.
 - The sightings of someone who can sign in are never hidden. Hiding or showing is refused for an account that isn't disabled, and enabling one shows its sightings again.
 - Hiding changes no season and loses nothing. Sightings come back with their dates, places, notes and decisions.
+- For everyone, they're left out of the review screen, the strays, the logbook and its searches, every count, "last seen", and a species' wheel and list of days.
+- A hidden sighting never extends a season. Accepting, marking or reopening one is refused, with the reason.
+- Seasons, their histories and the news read the same, and an entry with hidden sightings can't be removed.
 
 ## Other rules
 - Anyone who confirms an email address may join, and two members may have the same name.

@@ -26,7 +26,7 @@ pub fn entry(db: State, id: Str) -> Entry {
   db.entries.get(id) else fail calls.not_found("That species isn't in the guide.")
 }
 
-// A sighting's species and date are public.
+// A sighting's species and date are public, unless it's hidden. This finds hidden ones too.
 pub fn sighting(db: State, id: Str) -> Sighting {
   db.sightings.get(id) else fail calls.not_found("That sighting has been withdrawn.")
 }

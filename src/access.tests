@@ -11,6 +11,7 @@ import ./main { play }
 import ./people { invited }
 import ./review { Club, Facts, new_club, sighted }
 import ./sightings { correct_to, report_on, see, take_back }
+import ./guide
 
 // This fails if a member can see or change what's another's, or use what's only for editors. It
 // finds each export by itself. What's meant to be shared is listed here.
@@ -103,6 +104,7 @@ test "no query tells anyone a hidden sighting's species or date, not even an edi
       () => bo.post_call(Server.sightings.log(report_on(swift, "2026-04-20"))),
       () => bo.post_call(Server.sightings.log(report_on(wren, "2026-06-01"))),
     )
+    _ = bo.send(Server.guide.list())  // The worlds differ until the sighting is hidden.
     disable_and_hide(admin, bo_id)
     for outsider in [ann, eve, anonymous()] { try_to_decide(outsider, "no-such-sighting", swift) }
   })

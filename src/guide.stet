@@ -41,7 +41,7 @@ fn Listing.new(db: State, id: Str, entry: Entry) -> Listing {
   }
 
   Entry { details, printed, season, .. } = entry
-  seen = db.sightings_of(id)
+  seen = db.shown_sightings_of(id)
   last_seen = seen
     .filter_map(it => if status_of(it.date, it.verdict, season) is :stray {
       none

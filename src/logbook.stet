@@ -104,11 +104,13 @@ fn ids_in(db: State, user: User, scope: Scope) -> List<Text> {
         and (if scope is :species(species_id) { saved.species_id == species_id }))
   }
 
-  match scope {
+  ids = match scope {
     :everyone | :strays => db.sightings.all().keys()
     :mine => db.sightings.all_with_key(it => it.member, user.id).keys()
     :species(id) => db.sightings.all_with_key(it => it.species, id).keys()
   }
+
+  ids.filter(id => db.sightings.get(id) is some(saved) and not db.is_hidden(saved))
 }
 
 // The words have already been folded.

@@ -55,6 +55,7 @@ fn waiting_ids(db: State) -> List<Text> {
   var ids = List<Text>()
   for row in db.sightings.all() {
     saved = row.value()
+    if db.is_hidden(saved) { continue }
     if status_of(saved.date, saved.verdict, db.entry_of(saved).season) is :waiting {
       ids.push(row.key())
     }

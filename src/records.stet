@@ -39,7 +39,7 @@ export query of_species(user: User?, db: State, id: Text) -> Records by anyone {
     }
   })
 
-  Records { marks: marks_for(db.sightings_of(id), season), history }
+  Records { marks: marks_for(db.shown_sightings_of(id), season), history }
 }
 
 fn reason_for(db: State, species_id: Str, change: SeasonChange) -> Reason {

@@ -136,6 +136,10 @@ export mutation reopen(_: Staff, edit db: State, seen: Seen<Facts>) {
 fn unchanged_sighting(db: State, seen: Seen<Facts>) -> Sighting {
   id = seen.value.sighting_id
   saved = access.sighting(db, id)
+  if db.is_hidden(saved) {
+    fail calls.invalid("That member's sightings have been hidden, so this one can't be decided.")
+  }
+
   seen.check_unchanged(
     Facts(id, saved),
     message: "That sighting has been corrected. Have another look.",

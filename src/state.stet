@@ -56,16 +56,28 @@ pub fn State.entry_of(self, saved: Sighting) -> Entry {
 
 pub fn State.is_hidden(self, saved: Sighting) -> Bool { @hidden_members.has(saved.member_id) }
 
-pub fn State.sightings_of(self, species_id: Str) -> List<Sighting> {
+pub fn State.shown_sightings_of(self, species_id: Str) -> List<Sighting> {
   claim every saved in result {
     saved.species_id == species_id
       and @hidden_members.row(saved.member_id) is none
       and any id: Text { @sightings.row(id) == saved }
   }
 
-  @sightings.all_with_key(it => it.species, species_id).values()
+  claim every id: Text {
+    if @sightings.row(id) is some(saved)
+        and saved.species_id == species_id
+        and @hidden_members.row(saved.member_id) is none {
+      result.has(saved)
+    }
+  }
+
+  @sightings
+    .all_with_key(it => it.species, species_id)
+    .values()
+    .filter(saved => not @is_hidden(saved))
 }
 
+// This counts hidden sightings too, so it isn't a figure to show.
 pub fn State.sighting_count(self, species_id: Str) -> Int {
   @sightings.count_by(it => it.species, species_id)
 }
