@@ -95,6 +95,9 @@ export mutation reprint(
   season
 }
 
+// The guide's count can't answer this, since it leaves out hidden sightings.
+export query is_removable(_: Staff, db: State, id: Text) -> Bool { db.sighting_count(id) == 0 }
+
 export mutation remove(_: Staff, edit db: State, id: Text, seen: Seen<Details>) {
   claim if succeeds and (old db.entries).row(id) is some(was) {
     was.details == seen.value and db.entries.row(id) is none

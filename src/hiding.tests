@@ -104,6 +104,40 @@ test "an invitation that was disabled and hidden can still be deleted" {
   })
 }
 
+test "People hides and shows a disabled account's sightings, and says whose are hidden" {
+  play(() => {
+    Club { ann, eve, swift } = new_club()
+    _ = see(ann, swift, "2026-04-20")
+    tab = eve.open_tab("/people")
+    (hide, show) = ("Hide sightings by ann@example.com", "Show sightings by ann@example.com")
+    steps = [
+      ("Disable ann@example.com", "member, disabled", 1),
+      (hide, "member, disabled, sightings hidden", 0),
+      (show, "member, disabled", 1),
+      (hide, "member, disabled, sightings hidden", 0),
+      ("Enable ann@example.com", "member", 1),
+    ]
+    for (button, standing, waiting) in steps {
+      wait(1s)
+      tab.click(button)
+      expect tab.texts(css(".list small")) == ["admin", "editor", standing]
+      expect eve.send(Server.queue.count()) == waiting
+    }
+
+    expect not tab.is_visible(hide) and not tab.is_visible(show)
+  })
+}
+
+test "only an admin is offered a disabled editor's" {
+  play(() => {
+    (eve, admin) = (new_club().eve, signed_in("admin"))
+    admin.send(Server.people.set_disabled(invited("flo", :editor).1, true))
+    button = "Hide sightings by flo@example.com"
+    expect admin.open_tab("/people").is_visible(button)
+    expect not eve.open_tab("/people").is_visible(button)
+  })
+}
+
 // ## What's left out, and what stays
 
 // Returns Bob's id. He has logged 40 swifts for 20 November, and then Ann has logged two.
@@ -202,6 +236,7 @@ test "hidden sightings can't be decided, keep their season and entry, and come b
     expect eve.send(Server.news.latest()) == news
     removing = Server.entries.remove(swift, Seen.of(eve.send(Server.guide.one(swift)).details))
     expect eve.send(removing) fails e and e.message.contains("its entry has to stay")
+    expect not eve.open_tab("/guide/{swift}/edit").is_visible("Remove this entry")
 
     eve.send(Server.people.set_disabled(bob_id, false))
     lines = eve.send(Server.logbook.page(:everyone, Query {})).rows

@@ -52,6 +52,7 @@ view NewEntryScreen() at "/new-entry" in EditorLayout {
 
 view EditEntryScreen(id: Text) at "/guide/{id}/edit" in EditorLayout {
   live listing = await Server.guide.one(id)
+  live is_removable = Server.entries.is_removable(id)
 
   <title>"Edit {@listing.details.name}"</title>
   <hgroup>
@@ -60,7 +61,7 @@ view EditEntryScreen(id: Text) at "/guide/{id}/edit" in EditorLayout {
   </hgroup>
   <DetailsForm listing={@listing}/>
   <ReprintForm listing={@listing}/>
-  if @listing.sighting_count == 0 { <RemoveButton listing={@listing}/> }
+  if @is_removable == true { <RemoveButton listing={@listing}/> }
 }
 
 view DetailsForm(listing: Listing) {

@@ -53,6 +53,7 @@ view PersonRow(person: Person, is_admin: Bool) {
         {person.role.name}
         if person.is_invited { ", invited" }
         if person.is_disabled { ", disabled" }
+        if person.are_sightings_hidden { ", sightings hidden" }
       </small>
     </div>
     if person.may_change {
@@ -71,6 +72,7 @@ view PersonRow(person: Person, is_admin: Bool) {
       >
         {verb}
       </button>
+      if person.is_disabled { <HideButton person={person}/> }
       if person.is_invited {
         <button
           aria-label="Delete {person.email}"
@@ -81,4 +83,15 @@ view PersonRow(person: Person, is_admin: Bool) {
       }
     }
   </li>
+}
+
+view HideButton(person: Person) {
+  verb = if person.are_sightings_hidden { "Show" } else { "Hide" }
+
+  <button
+    aria-label="{verb} sightings by {person.email}"
+    on.click={await Server.people.set_hidden(person.id, not person.are_sightings_hidden)}
+  >
+    "{verb} sightings"
+  </button>
 }
