@@ -1,10 +1,14 @@
 // Telling apart two members who have the same name.
 import test_tabs { css }
-import server/scenarios
+import extra/data_table { Query }
+import server/scenarios { anonymous }
+import ./account { joined, signed_in }
 import ./entries { add_species, editor }
 import ./main { play }
 import ./people { invited }
+import ./review { sighted }
 import ./sightings { see }
+import ./logbook
 
 with scenarios, test_tabs
 
@@ -20,5 +24,41 @@ test "an editor sees which Ann Reed it was: on the card, in the logbook and amon
     expect tab.has_text(css("td.member-cell"), "twin@example.com")
     tab.visit("/sightings?whose=club")
     expect tab.has_text(css("td.member-cell"), "twin@example.com")
+  })
+}
+
+// Add each new screen that says who logged a sighting.
+const screens: List<Text> = ["/review", "/review?pile=strays", "/sightings?whose=club", "/guide/ID"]
+
+test "each sighting has its own account's address for an editor, and none for anyone else" {
+  set_time_limit(2m)
+  play(() => {
+    eve = editor("eve")
+    swift = add_species(eve, "Swift", "05-01", "08-15")
+
+    // A sighting's year tells whose it is.
+    authors = [("ann", 2025), ("twin", 2026)]
+    for (name, year) in authors {
+      (member, _) = invited(name, known_as: "Ann Reed")
+      _ = see(member, swift, "{year}-04-10")
+      eve.send(Server.review.mark_stray(sighted(member, swift, "{year}-12-25")))
+    }
+
+    address = each(screens).replace("ID", swift)
+    for staff in [copy eve, signed_in("admin")] {
+      shown = staff.open_tab(address).texts(css(".case, tbody tr"))
+      expect shown.size >= 2
+      for (name, year) in authors {
+        expect shown.all(it => it.contains("{name}@example.com") == it.contains(", {year}"))
+      }
+
+      for search in ["twin@example.com", "twin"] {
+        expect staff.send(Server.logbook.page(:everyone, Query { search })).total == 0
+      }
+    }
+
+    for outsider in [joined("bob"), signed_in("ann"), anonymous()] {
+      expect not outsider.open_tab(address).received_text().contains("twin@example.com")
+    }
   })
 }
