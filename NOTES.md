@@ -10,6 +10,7 @@ Who may see and do what:
 - An **editor** also writes entries, accepts extensions, marks strays, and invites or disables members. They never correct or remove anyone else's sighting.
 - An **admin** is an editor who also gives out roles.
 - If a member marks a sighting as sensitive, only they and the editors see its place and its note.
+- Only editors ever learn another person's email address. They're shown it wherever they're shown who logged a sighting, and no search looks at it.
 
 Seasons:
 - A season can run across New Year.

@@ -12,6 +12,8 @@ import ./people { invited }
 import ./review { Club, Facts, new_club, sighted }
 import ./sightings { correct_to, report_on, see, take_back }
 import ./guide
+import ./queue
+import ./authors
 
 // This fails if a member can see or change what's another's, or use what's only for editors. It
 // finds each export by itself. What's meant to be shared is listed here.
@@ -40,6 +42,24 @@ test "only an editor can tell what a member's email address is" with scenarios {
     for outsider in [bo, anonymous()] {
       try_to_decide(outsider, "no-such-sighting", "no-such-species")
     }
+  })
+}
+
+test "other members can't tell which of two accounts of one name logged something" with scenarios {
+  set_time_limit(5m)
+  two_worlds.run(play, worlds => {
+    Club { ann, eve, swift } = new_club()
+    (bo, (twin, _)) = (joined("bo"), invited("twin", known_as: "ann"))
+    logging = Server.sightings.log(report_on(swift, "2026-04-20"))
+    _ = worlds.secretly_either(
+      owner: eve,
+      outsiders: [bo, anonymous()],
+      () => ann.post_call(logging),
+      () => twin.post_call(logging),
+    )
+    id = copy eve.send(Server.queue.next_cases()).cases[0].line.id
+    for reader in [eve, copy bo, anonymous()] { _ = reader.post_call(Server.authors.emails([id])) }
+    for outsider in [bo, anonymous()] { try_to_decide(outsider, id, swift) }
   })
 }
 
@@ -148,7 +168,10 @@ fn set_up_users(name: Str) -> Customer {
   Customer {
     people: [user],
     staff: [copy admin, copy clerk],  // They may see every user's data.
-    staff_only: ["/_calls/queue/*", "/_calls/review/*", "/_calls/entries/*", "/_calls/people/*"],
+    staff_only: [
+      "/_calls/authors/*", "/_calls/queue/*", "/_calls/review/*", "/_calls/entries/*",
+      "/_calls/people/*",
+    ],
     refused: [(signed_out, "/_calls/account/member"), (clerk, only_for_admins)],
     leavers: [(leaver, admin.new_call(Server.people.set_disabled(leaver_id, true)))],
   }

@@ -1,12 +1,12 @@
 // Telling apart two members who have the same name.
 import test_tabs { css }
 import extra/data_table { Query }
-import server/scenarios { anonymous }
+import server/scenarios { anonymous, becomes_true }
 import ./account { joined, signed_in }
 import ./entries { add_species, editor }
 import ./main { play }
 import ./people { invited }
-import ./review { sighted }
+import ./review { Club, new_club, sighted }
 import ./sightings { see }
 import ./logbook
 
@@ -60,5 +60,16 @@ test "each sighting has its own account's address for an editor, and none for an
     for outsider in [joined("bob"), signed_in("ann"), anonymous()] {
       expect not outsider.open_tab(address).received_text().contains("twin@example.com")
     }
+  })
+}
+
+test "an open logbook gets a new sighting's address, and drops it when its editor is demoted" {
+  play(() => {
+    (Club { ann, swift, .. }, (flo, flo_id)) = (new_club(), invited("flo", :editor))
+    tab = flo.open_tab("/sightings?whose=club")
+    _ = see(ann, swift, "2026-04-10")
+    expect becomes_true(5s, () => tab.is_visible("ann@example.com"))
+    signed_in("admin").send(Server.people.set_role(flo_id, :member))
+    expect becomes_true(5s, () => tab.texts(css("td.member-cell")) == ["ann"])
   })
 }

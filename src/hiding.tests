@@ -17,6 +17,7 @@ import ./guide
 import ./logbook
 import ./records
 import ./news
+import ./authors
 
 with scenarios, test_tabs
 
@@ -231,6 +232,7 @@ test "hidden sightings can't be decided, keep their season and entry, and come b
     }
 
     expect eve.send(Server.logbook.page(:strays, Query {})).total == 0
+    expect eve.send(Server.authors.emails(seen.map(it => it.value.sighting_id))).size == 0
     expect season_of(swift) == between("04-28", "08-15")
     expect eve.send(Server.records.of_species(swift)).history == history
     expect eve.send(Server.news.latest()) == news

@@ -3,6 +3,7 @@ import server/backend
 import server/http
 import ./account
 import ./account_mail
+import ./authors
 import ./entries
 import ./guide
 import ./logbook
@@ -25,6 +26,7 @@ pub fn config() -> http.Config {
 // A file's add_routes serves its queries and mutations.
 pub fn add(edit router: backend.Router) {
   account.add_routes(edit router)
+  authors.add_routes(edit router)
   entries.add_routes(edit router)
   guide.add_routes(edit router)
   logbook.add_routes(edit router)

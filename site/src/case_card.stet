@@ -9,14 +9,14 @@ import ../../src/queue { Case }
 import ../../src/review
 import ./extension { Extension }
 import ./kind_icon { KindIcon }
-import ./sightings_table { PlaceAndNote }
+import ./sightings_table { AuthorEmail, PlaceAndNote }
 import ./wording { days_text, season_text }
 import ./year_bar { MonthScale, YearBar }
 
 // A sighting that needs more than this is likely to be a stray, so the editor is asked first.
 const usual_days = 30
 
-pub view CaseCard(case: Case) {
+pub view CaseCard(case: Case, email: Text?) {
   Case { line, season, .. } = case
   change = Extension.needed(season, line.date) else return
 
@@ -27,6 +27,7 @@ pub view CaseCard(case: Case) {
         <div>
           <h2><a href="/guide/{line.species_id}">{line.species}</a></h2>
           <p class="seen">"{locale.date(line.date)}, by {line.member}"</p>
+          <AuthorEmail email={email}/>
         </div>
       </div>
       <PlaceAndNote line={line}/>

@@ -1,6 +1,8 @@
 // Where editors decide on the sightings that fall outside their seasons.
+import calls
 import icons { Icon }
 import widgets/tabs
+import ../../src/authors
 import ../../src/queue { Queue }
 import ./case_card { CaseCard }
 import ./layout { Layout }
@@ -43,6 +45,9 @@ view ReviewScreen(edit pile: Pile = :waiting) at "/review" in Layout {
 }
 
 view Cases(waiting: Queue) {
+  live latest_emails = Server.authors.emails(waiting.cases.map(it => it.line.id))
+  live emails = calls.keep_previous(@latest_emails)
+
   <div class="stack">
     if waiting.total == 0 {
       <div class="empty">
@@ -51,7 +56,9 @@ view Cases(waiting: Queue) {
         <p>"When a member sees something out of season, you'll find it here."</p>
       </div>
     }
-    for case in waiting.cases key case.line.id { <CaseCard case={case}/> }
+    for case in waiting.cases key case.line.id {
+      <CaseCard case={case} email={@emails.value?.get(case.line.id)}/>
+    }
     if waiting.total > waiting.cases.size {
       <p class="muted">
         "{waiting.total - waiting.cases.size} more will appear as you decide on these."

@@ -4,6 +4,7 @@ import icons { Icon }
 import locale
 import extra/data_table { DataTable, Query }
 import ../../share/sighting { Status }
+import ../../src/authors
 import ../../src/logbook { Line, Scope }
 import ../../src/review { Facts }
 
@@ -27,6 +28,7 @@ fn columns_for(scope: Scope) -> List<data_table.Column> {
 
 pub view SightingsTable(scope: Scope, empty: Str) {
   var query = Query {}
+  var emails = Map<Text, Text>()
   live found = Server.logbook.page(scope, @query)
   live columns = columns_for(scope)
   live table = data_table.table(
@@ -45,12 +47,29 @@ pub view SightingsTable(scope: Scope, empty: Str) {
         "species" => <a class="species-link" href="/guide/{line.species_id}">{line.species}</a>
         "date" => "{locale.date(line.date)}"
         "place" => <PlaceAndNote line={line}/>
-        "member" => "{line.member}"
+        "member" => {
+          "{line.member}"
+          if line.may_review { <AuthorEmail email={@emails.get(line.id)}/> }
+        }
         "status" => <span class="badge {tone(line.status)}">{line.status.label}</span>
         else => <Actions line={line}/>
       }
     }
   </DataTable>
+  if @found is some(page) and page.rows.any(it => it.may_review) {
+    <EmailLookup sighting_ids={page.rows.map(it => it.id)} emails={edit @emails}/>
+  }
+}
+
+// This draws nothing. It's a view so that only an editor's page runs its query.
+view EmailLookup(sighting_ids: List<Text>, edit emails: Map<Text, Text>) {
+  live found = Server.authors.emails(sighting_ids)
+
+  task pass_on {
+    restart on @found
+
+    if @found is some(latest) { @emails = latest }
+  }
 }
 
 table tone(status: Status) -> Literal {
@@ -59,6 +78,9 @@ table tone(status: Status) -> Literal {
   :waiting   => "hue-1"
   :stray     => ""
 }
+
+// This has a line and a look of its own, so a name can't pass for it.
+pub view AuthorEmail(email: Text?) { <small class="author-email">{email else "…"}</small> }
 
 pub view PlaceAndNote(line: Line) {
   <div class="place-and-note">
