@@ -1,7 +1,9 @@
 // How the week's screen reads. The tests that measure it run in Chromium.
 import test_tabs { BrowserTab, css, open_tab }
-import server/scenarios
-import ./entries { editor }
+import server/scenarios { TestClient, anonymous }
+import ../share/season { between }
+import ../share/species { Details, Kind }
+import ./entries { NewEntry, editor }
 import ./main { play }
 
 with scenarios, test_tabs
@@ -27,5 +29,51 @@ test "the week's wheel has a key" {
     editor("eve").send(Server.entries.add_starter_guide())
     expect open_tab("/?week_of=2026-05-04").texts(css(".legend li"))
       == ["Flower", "Bird", "Insect", "Other animal", "That week"]
+  })
+}
+
+// One kind's season starts in each month from February to July, and they all end in October.
+fn add_every_kind(author: TestClient) {
+  for i, kind in Kind.all {
+    details = Details { name: "Common {kind.name}", kind, description: "Look by the river." }
+    season = between("0{i + 2}-01", "10-31")
+    _ = author.send(Server.entries.add(NewEntry { details, season }))
+  }
+}
+
+test "a species shows on a smaller phone too, for any reader and however long the key is" {
+  set_time_limit(3m)
+  play(() => {
+    eve = editor("eve")
+    add_every_kind(eve)
+    for reader in [anonymous(), eve] {
+      for address in ["/", "/?week_of=2026-01-20", "/?week_of=2026-09-15"] {
+        tab = reader.open_tab(address)
+        for (width, height) in [(390, 800), (390, 664), (360, 740)] {
+          tab.resize(width, height)
+          expect shows_a_species(tab) and not tab.overflows_horizontally(css("html"))
+        }
+
+        tab.close()
+      }
+    }
+  })
+}
+
+// A ring and its line in the key get their color from the same class.
+test "in every month, the key names just the colors that are on the wheel" {
+  play(() => {
+    add_every_kind(editor("eve"))
+    tab = open_tab("/")
+    expect tab.texts(css(".legend .week")) == ["This week"]
+    for month in 1..=12 {
+      tab.visit("/?week_of=2026-{month.zero_pad(2)}-15")
+      drawn = Kind.all.filter(kind => tab.count(css(".ring.kind-{kind.name}")) > 0)
+      expect drawn.size == if month <= 10 { min(month - 1, 6) } else { 0 }
+      expect tab.count(css(".legend li:not(.week)")) == drawn.size
+      for kind in drawn {
+        expect tab.texts(css(".legend .kind-{kind.name}")) == [kind.label]
+      }
+    }
   })
 }
