@@ -57,5 +57,6 @@ Hidden sightings:
 - "Last seen" leaves out sightings that are strays now, and includes those that are waiting for review. Counts and a species' wheel include both.
 - A member may log a species more than once in a day.
 - A member may add 500 sightings between two midnights in UTC, whatever their dates. One that's withdrawn doesn't count. Anyone may save 5,000 changes of any kind in 24 hours.
+- On a phone, the week's screen shows a species without scrolling, and on a short one it drops its introduction to do so. Its wheel's key names each kind that's drawn, and the week's shading.
 - The first screen lists the four species whose seasons were last extended, unless they've been reprinted since.
 - A half-written sighting or entry stays on the device until it's saved or canceled, or its author signs out or opens the page after their session has ended.

@@ -2,6 +2,7 @@
 import icons { Icon }
 import time
 import ../../share/month_day { MonthDay }
+import ../../share/species { Kind }
 import ../../src/account
 import ../../src/guide { Listing }
 import ../../src/news
@@ -73,7 +74,15 @@ view Overview(shown: Week, listings: List<Listing>) {
         if not @is_this_week { <a class="button ghost" href="/">"Back to this week"</a> }
       </nav>
     </div>
-    <WeekWheel shown={shown} in_season={@in_season}/>
+    <figure>
+      <WeekWheel shown={shown} in_season={@in_season}/>
+      <ul class="legend" aria-label="Key to the wheel">
+        for kind in Kind.all if @in_season.any(it => it.details.kind == kind) {
+          <li class="kind-{kind.name}">{kind.label}</li>
+        }
+        <li class="week">{if @is_this_week { "This week" } else { "That week" }}</li>
+      </ul>
+    </figure>
   </div>
 }
 
