@@ -107,6 +107,8 @@ export mutation set_disabled(
 
 // For a disabled account that has logged junk.
 export mutation set_hidden(staff: Staff, edit db: State, edit tx: Tx, id: Text, is_hidden: Bool) {
+  spec target = (old tx.members).get(id)
+  claim succeeds == (target is some(it) and it.disabled and access.may_manage(staff, it))
   claim if succeeds { (db.hidden_members.row(id) is not none) == is_hidden }
   claim only_hiding_differs(old db, db, id)
 

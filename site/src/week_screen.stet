@@ -80,7 +80,9 @@ view Overview(shown: Week, listings: List<Listing>) {
         for kind in Kind.all if @in_season.any(it => it.details.kind == kind) {
           <li class="kind-{kind.name}">{kind.label}</li>
         }
-        <li class="week">{if @is_this_week { "This week" } else { "That week" }}</li>
+        <li class="week">
+          {if @is_this_week { "This week" } else { "That week" }}
+        </li>
       </ul>
     </figure>
   </div>
