@@ -45,6 +45,7 @@ Hidden sightings:
 - If starting earlier and ending later would add just as many days in both kinds of year, the season starts earlier. If they tie in only one kind, the other decides.
 - If the season has changed under an editor's screen, their extension is worked out again from the current season. It's refused if that needs days that they weren't shown, and changes nothing if the sighting is already covered.
 - A stray that the season later grows to cover counts as in season. An editor can also put a stray back for review.
+- Hiding or showing goes by whether the account is disabled now, even if it has been enabled and disabled again since the screen was opened.
 - A "stray" that arrives late may undo another editor's "reopen".
 - An entry that has a history and no sightings may be removed. Its history is kept, but no screen shows it again.
 - Reprinting replaces both the printed dates and the season, even if the dates given are those of the season as it stands. Sightings that it leaves outside go back for review, unless they're strays.
@@ -54,7 +55,7 @@ Hidden sightings:
 - A species is "just beginning" if its season starts in the week, even if it ends in it too, and "coming soon" if it starts in the 21 days after.
 - An editor is asked to confirm an extension of more than 30 days.
 - The review screen shows 30 sightings at a time, in the order that they were logged.
-- "Last seen" leaves out sightings that are strays now, and includes those that are waiting for review. Counts and a species' wheel include both.
+- "Last seen" leaves out sightings that are strays now, and includes those that are waiting for review. Counts and a species' wheel include both. With no date to give, a card says nothing, and the species' page says "Not yet".
 - A member may log a species more than once in a day.
 - A member may add 500 sightings between two midnights in UTC, whatever their dates. One that's withdrawn doesn't count. Anyone may save 5,000 changes of any kind in 24 hours.
 - On a phone, the week's screen shows a species without scrolling, and on a short one it drops its introduction to do so. Its wheel's key names each kind that's drawn, and the week's shading.

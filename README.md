@@ -7,7 +7,9 @@ A nature club's field guide, whose seasons are corrected by what its members see
 
 Open http://127.0.0.1:8081 and sign in. Add a species, or load the starter guide, which has 25 from northwest Europe. Anyone can join with a mailed code, which `stet run` prints. Make editors under People, in your menu. Any admin can demote or disable another.
 
-To check it, run `stet prove --thorough` and `stet test --thorough --scripts`. The tests and `--watch` need Node 22.15 or later. Run `stet accept` after changing a saved type.
+Two members may have the same name. Editors see the email address of whoever logged a sighting, and members see only the name. To clear away junk, disable its account under People, and then choose "Hide sightings". "Show sightings" or "Enable" brings them back.
+
+To check it, run `stet prove --thorough` and `stet test --thorough --scripts`. The tests and `--watch` need Node 22.15 or later, and the tests of a phone's layout need Chromium. Run `stet accept` after changing a saved type.
 
 ## What's proved
 **Seasons,** for every season and day, across New Year too:
@@ -19,9 +21,9 @@ To check it, run `stet prove --thorough` and `stet test --thorough --scripts`. T
 
 **What an editor decides:**
 - Once an extension is accepted, the season covers that sighting, has lost no day, and has gained only days that the editor's screen proposed. No other entry or sighting changes. That the page sends the season that it showed is only tested.
-- It's refused just when the sighting has been withdrawn, has another date or species, is a stray that's still out of season, or needs a day that wasn't proposed.
-- Marking or reopening a stray changes no entry. Each is refused just when the sighting has been withdrawn or has another date or species, or for marking, is in season.
-- The queue is empty only if no sighting is waiting, and each case in it can be accepted as it's shown. Its order and its count are only tested.
+- It's refused just when the sighting has been withdrawn or hidden, has another date or species, is a stray that's still out of season, or needs a day that wasn't proposed.
+- Marking or reopening a stray changes no entry. Each is refused just when the sighting has been withdrawn or hidden, or has another date or species, or for marking, is in season.
+- The queue has no hidden sighting, and is empty only if no other is waiting. Each case in it can be accepted as it's shown. Its order and its count are only tested.
 
 **What an editor writes:**
 - An entry, its description and a reprint are saved as typed. Adding, describing, reprinting or removing one changes no other, and the starter guide replaces none.
@@ -32,37 +34,45 @@ To check it, run `stet prove --thorough` and `stet test --thorough --scripts`. T
 - Its author can always read it back. From an up-to-date screen, they can always withdraw it, or correct it to any valid report. From any other screen, they can't.
 - Logging, correcting or withdrawing a sighting changes no other.
 
+**Hiding a member's sightings, and "last seen":**
+- Hiding or showing works just when the account is disabled and the caller may manage it. That those are the people who may enable it is only tested.
+- Hiding, showing or enabling changes no entry, history, sighting or note, nor whether anyone else's are hidden. Enabling always shows them, and disabling hides nothing.
+- The logbook, and a species' count and wheel, start from just the sightings that aren't hidden. Searching, counting and drawing those is only tested.
+- The "last seen" that the server works out is the latest date of that species' sightings that are neither hidden nor strays now. There's none just when it has no such sighting.
+
 **Every change that the server can save,** even by code that's added later:
 - Only a reprint shortens a season or changes an entry's printed dates, and the season always includes those.
 - Each change to a season is added to a history that's never rewritten. Each line is for a change that was really made, and has its editor and its time.
 - An extension is the smallest for a real sighting of that species, which wasn't a stray, and the history has that sighting's date.
-- Only an editor changes an entry, gives a verdict or sets someone else's name. Correcting a sighting's date or species drops its verdict.
+- Only an editor changes an entry, gives a verdict, hides or shows sightings, or sets someone else's name. Correcting a sighting's date or species drops its verdict.
+- A hidden sighting extends no season, and no editor changes its verdict.
 - Members log, correct and withdraw only their own sightings and notes, and none is for a day that hasn't begun.
 - No account has more than 500 sightings that were logged on one day, apart from those saved before there was a limit.
 - A sighting always has an entry and its author's notes, and no notes outlast their sighting.
 
-**What's hidden:**
+**What's private:**
 - No reply or refusal for the guide, an entry, its history or the news depends on any place or note, or for a visitor, on anyone's name.
 - What a member gets from the logbook, with its searches and counts, or by asking for a report, correcting one or withdrawing one, doesn't depend on someone else's sensitive place or note.
 - One function reads saved places and notes. It gives sensitive ones to just their author and the editors, and the rest to any member.
-- It's only tested that other calls, such as logging a sighting, give none of this away, that visitors can't tell which member saw something, and that email addresses stay private.
+- It's only tested that other calls, such as logging a sighting, give none of this away, that visitors can't tell which member saw something, and that only editors get email addresses.
 
 The proofs trust Stet's store, and that sign-in finds the right user and role. They're about accounts, and two of those may show the same name. They share `MonthDay.new`, which drops a date's year, with the code, so that's only tested. Apart from reading your own report and placing a species in a week, they're about calls that don't panic.
 
 ## What's checked as it runs
 - The store refuses a second entry with the same name. That isn't proved, and refusing names that only look the same is just tested.
 - The server refuses a logbook query that's too long, and a caller's 5,001st change in a day.
+- No save may leave an account's sightings hidden unless it's disabled. That's checked at each save, and isn't proved.
 - The rules for every change are checked at each save too.
 - Rows that an earlier release saved aren't covered by the proofs. So a new release won't start unless each sighting has its entry and notes, and each season includes its printed dates.
 
 ## What's only tested
 The rest, including all that the screens show, counts, statuses, the news and accounts. The tests cover old screens, members and editors acting at once, lost replies, restarts, forms that are left half written, and calls made without the page. src/model.tests plays generated actions on the server and on a plain model, and compares the two.
 
-Lists are worked out from all the sightings each time. In one run by hand with 20,000, the slowest took 35 ms, and the server used 50 MB. With 100,000 more that had the longest notes, a search took 1.5 s, the other lists under 0.4 s, and the server 350 MB.
+Lists are worked out from all the sightings each time. In one run by hand with 20,000, the slowest took 35 ms, and the server used 50 MB. With 100,000 more that had the longest notes, a search took 1.5 s, the other lists under 0.4 s, and the server up to 400 MB.
 
 ## Where things are
 - share/season.stet has the arithmetic of seasons, which the page and the server both use.
-- src/ is the server. state.stet has its tables and applies their rules, access.stet says who may see and do what, and privacy.stet proves what's hidden.
+- src/ is the server. state.stet has its tables and applies their rules, access.stet says who may see and do what, and privacy.stet proves what's private.
 - site/ is the page, which starts in site/src/app.stet.
 
 The page uses Stet's look, data_table, combobox, dialog, drafts, menus, tabs, toasts, tooltips, avatar and icons. It leaves out:
