@@ -8,7 +8,7 @@ import ../share/season { Season }
 import ../share/sighting { status_of }
 import ../share/species { Details }
 import ./access
-import ./rows { Entry }
+import ./rows { Entry, Sighting }
 import ./state { State }
 
 pub data Listing {
@@ -42,14 +42,12 @@ fn Listing.new(db: State, id: Str, entry: Entry) -> Listing {
 
   Entry { details, printed, season, .. } = entry
   seen = db.shown_sightings_of(id)
-  last_seen = seen
-    .filter_map(it => if status_of(it.date, it.verdict, season) is :stray {
-      none
-    } else {
-      some(it.date)
-    })
-    .max()
+  last_seen = seen.filter_map(it => date_unless_stray(it, season)).max()
   Listing { id, details, printed, season, sighting_count: seen.size, last_seen }
+}
+
+fn date_unless_stray(saved: Sighting, season: Season) -> time.Date? {
+  if status_of(saved.date, saved.verdict, season) is :stray { none } else { saved.date }
 }
 
 // Gives every species, in the order of their names.
