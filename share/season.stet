@@ -59,6 +59,19 @@ pub fn Season.includes(self, other: Season) -> Bool {
   @is_all_year() or (@covers(other.first) and not other.covers(@last.next()))
 }
 
+// Whether at least one day lies between the two, both ways round the year.
+pub fn Season.is_apart_from(self, other: Season) -> Bool {
+  claim result == every day: MonthDay {
+    not ((@covers(day) or @covers(day.next())) and (other.covers(day) or other.covers(day.next())))
+  }
+
+  @stops_short_of(other.first) and other.stops_short_of(@first)
+}
+
+fn Season.stops_short_of(self, day: MonthDay) -> Bool {
+  @first.steps_to(@last) + 1 < @first.steps_to(day)
+}
+
 // The smallest extension of this season that covers `day`.
 pub fn Season.extended_to(self, day: MonthDay) -> Season {
   claim result.covers(day) and result.includes(self)

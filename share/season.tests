@@ -33,7 +33,7 @@ test "a season's days are counted as a real calendar has them" (season: Season) 
   expect season.day_count(is_leap_year: true) == count_days(season, 2028)
 }
 
-fn every_day() -> List<MonthDay> {
+pub fn every_day() -> List<MonthDay> {
   date("2024-01-01").through(date("2024-12-31")).map(it => MonthDay(it))
 }
 
