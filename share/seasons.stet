@@ -76,3 +76,100 @@ pub fn Seasons.includes(self, other: Seasons) -> Bool {
 
   other.list.all(inner => @list.any(outer => outer.includes(inner)))
 }
+
+// ## Extensions
+
+// `season` gains the days in `added`, and becomes `grown`. If they fill a gap, `grown` takes in the
+// season on its other side too.
+pub data Proposal { season: Season, added: Season, grown: Season }
+
+// The smallest extension that covers `day`, or none if it's already covered.
+pub fn Seasons.proposal_for(self, day: MonthDay) -> Proposal? {
+  claim (result is none) == @covers(day)
+
+  // One of the seasons grows just as it would alone, and only by days that none of them has.
+  claim if result is some(chosen) {
+    @list.has(chosen.season)
+      and chosen.season.days_to_add(day) == chosen.added
+      and every other: MonthDay { not (chosen.added.covers(other) and @covers(other)) }
+  }
+
+  // No season could get there with fewer days, in either kind of year.
+  claim if result is some(chosen) {
+    every rival in @list {
+      rival.days_to_add(day) is some(needed) and every is_leap_year: Bool {
+        chosen.added.day_count(is_leap_year) <= needed.day_count(is_leap_year)
+      }
+    }
+  }
+
+  // A season only ends later if that's shorter, in some kind of year, than any starting earlier.
+  claim if result is some(chosen) and chosen.season.extended_to(day).first != day {
+    every rival in @list {
+      any is_leap_year: Bool {
+        chosen.added.day_count(is_leap_year)
+          < Season { first: day, last: rival.first.previous() }.day_count(is_leap_year)
+      }
+    }
+  }
+
+  if @covers(day) { return none }
+  previous = @nearest_by(it => it.last.steps_to(day))
+  next = @nearest_by(it => day.steps_to(it.first))
+
+  // Seen from inside this gap, the rest of the year is like one long season.
+  rest = Season { first: next.first, last: previous.last }
+  added = rest.days_to_add(day) else panic("the day is in the gap")
+  if rest.extended_to(day).first != day {
+    Proposal { season: previous, added, grown: Season { ..previous, last: day } }
+  } else if previous != next and previous.last.next() == day {
+    Proposal { season: next, added, grown: Season { ..next, first: previous.first } }
+  } else {
+    Proposal { season: next, added, grown: Season { ..next, first: day } }
+  }
+}
+
+fn Seasons.nearest_by(self, distance: fn(Season) -> Int) -> Season {
+  @list.min_by(distance) else panic("there's always a season")
+}
+
+// Whether extending these seasons to `day` adds `other` to them.
+pub spec fn Seasons.would_add(self, day: MonthDay, other: MonthDay) -> Bool {
+  @proposal_for(day) is some(proposal) and proposal.added.covers(other)
+}
+
+pub fn Seasons.extended_to(self, day: MonthDay) -> Seasons {
+  claim never panics
+  claim result.covers(day) and result.includes(self)
+  claim if @covers(day) { result == self }
+  claim every other: MonthDay {
+    result.covers(other) == (@covers(other) or @would_add(day, other))
+  }
+
+  proposal = @proposal_for(day) else return self
+  @taking_in(proposal.grown)
+}
+
+// Puts `season` in its place, instead of any that it includes.
+fn Seasons.taking_in(self, season: Season) -> Seasons {
+  others = @list.filter(it => not season.covers(it.first))
+  earlier = others.filter(it => it.first < season.first)
+  later = others.filter(it => it.first > season.first)
+  Seasons { list: earlier + [season] + later }
+}
+
+// Extends the current seasons for an editor whose screen had them as `shown`. It's none if that
+// would add days that their screen didn't propose.
+pub fn Seasons.accepting(self, day: MonthDay, shown: Seasons) -> Seasons? {
+  claim if result is some(accepted) { accepted == @extended_to(day) }
+  claim (result is not none) == every other: MonthDay {
+    if @would_add(day, other) { shown.would_add(day, other) }
+  }
+
+  // An editor is never turned away for a current screen, or for a sighting that's now covered.
+  claim if shown == self or @covers(day) { result is not none }
+
+  needed = @proposal_for(day) else return self
+  agreed = try shown.proposal_for(day)
+  if agreed.added.includes(needed.added) { @extended_to(day) } else { none }
+}

@@ -58,3 +58,59 @@ test "seasons don't include one that spans their gap" {
   expect whimbrel().includes(during("03-15..03-20 04-01..05-15 09-01..09-01"))
   expect not whimbrel().includes(only("05-01", "09-01"))
 }
+
+// ## Extensions
+
+test "the nearest end of any season moves" {
+  (seen, expected) = each(
+    ("09-05", "03-15..05-15 08-21..09-30"),
+    ("05-20", "03-15..05-20 08-21..09-30"),
+    ("08-11", "03-15..05-15 08-11..09-30"),
+    ("07-02", "03-15..07-02 08-21..09-30"),
+    ("12-01", "03-15..05-15 08-21..12-01"),
+    ("12-28", "08-21..09-30 12-28..05-15"),
+  )
+  expect whimbrel().extended_to(day(seen)) == during(expected)
+}
+
+test "in a tie, the season that follows starts earlier" {
+  expect whimbrel().extended_to(day("07-03")) == during("03-15..05-15 07-03..09-30")
+}
+
+test "a tie in one kind of year goes to the season that needs fewer days in the other" {
+  (before, seen, after) = each(
+    ("01-01..02-21 03-10..04-30", "03-01", "01-01..03-01 03-10..04-30"),
+    ("01-01..02-19 03-08..04-30", "02-28", "01-01..02-19 02-28..04-30"),
+    ("01-01..02-20 03-08..04-30", "02-28", "01-01..02-28 03-08..04-30"),
+    ("01-01..02-20 03-10..04-30", "03-01", "01-01..02-20 03-01..04-30"),
+  )
+  expect during(before).extended_to(day(seen)) == during(after)
+}
+
+test "an extension that fills a gap joins just its two seasons" {
+  (before, seen, after) = each(
+    ("04-01..06-16 06-18..08-31", "06-17", "04-01..08-31"),
+    ("01-02..02-01 06-01..06-30 11-01..12-31", "01-01", "06-01..06-30 11-01..02-01"),
+    ("01-01..02-28 03-01..04-30", "02-29", "01-01..04-30"),
+    ("01-02..06-16 06-18..12-31", "06-17", "01-02..12-31"),
+  )
+  expect during(before).extended_to(day(seen)) == during(after)
+}
+
+test "an extension that leaves 29 February joins nothing" {
+  expect during("01-01..02-27 03-01..04-30").extended_to(day("02-28"))
+    == during("01-01..02-28 03-01..04-30")
+}
+
+test "a single season grows as it always has" (season: Season, seen: MonthDay) {
+  for it in [seen, season.last.next()] {
+    expect Seasons.one(season).extended_to(it) == Seasons.one(season.extended_to(it))
+  }
+}
+
+test "an old screen is accepted just when it showed every day that's still needed" {
+  (shown, current) = (only("03-15", "05-15"), during("03-15..05-15 09-05..09-05"))
+  expect current.accepting(day("09-05"), shown) == current
+  expect current.accepting(day("08-28"), shown) is none
+  expect current.accepting(day("09-12"), shown) == during("03-15..05-15 09-05..09-12")
+}
