@@ -1,4 +1,4 @@
-// The part of the year in which a species can be seen.
+// A part of the year in which a species can be seen.
 part season_lemmas
 
 import time
@@ -133,25 +133,4 @@ pub fn Season.days_to_add(self, day: MonthDay) -> Season? {
   } else {
     Season { first: @last.next(), last: day }
   }
-}
-
-// Whether extending this season to `day` adds `other` to it.
-pub spec fn Season.would_add(self, day: MonthDay, other: MonthDay) -> Bool {
-  @extended_to(day).covers(other) and not @covers(other)
-}
-
-// Extends the current season for an editor whose screen had the season as `shown`. It's none if
-// that would add days that their screen didn't propose.
-pub fn Season.accepting(self, day: MonthDay, shown: Season) -> Season? {
-  claim if result is some(accepted) { accepted == @extended_to(day) }
-  claim (result is not none) == every other: MonthDay {
-    if @would_add(day, other) { shown.would_add(day, other) }
-  }
-
-  // An editor is never turned away for a current screen, or for a sighting that's now covered.
-  claim if shown == self or @covers(day) { result is not none }
-
-  needed = @days_to_add(day) else return self
-  agreed = try shown.days_to_add(day)
-  if agreed.includes(needed) { @extended_to(day) } else { none }
 }

@@ -82,21 +82,3 @@ test "an extension is the shorter way round a real calendar" (season: Season, se
   later = count_days(Season { ..season, last: seen }, year)
   expect count_days(season.extended_to(seen), year) == min(earlier, later)
 }
-
-// ## Old screens
-
-test "an old screen is accepted just when it showed every day that's still needed" {
-  (shown, seen) = (between("05-01", "08-15"), day("04-20"))
-  expect between("04-25", "09-01").accepting(seen, shown) == between("04-20", "09-01")
-  expect between("04-10", "06-01").accepting(seen, shown) == between("04-10", "06-01")
-  expect between("05-01", "06-01").accepting(seen, shown) == between("04-20", "06-01")
-  expect between("05-02", "08-15").accepting(seen, shown) is none
-  expect between("05-01", "04-18").accepting(seen, shown) is none
-
-  // The other end moves here, but only by the sighting's own day.
-  expect between("05-01", "04-19").accepting(seen, shown) == between("05-01", "04-20")
-}
-
-test "a screen that proposed nothing adds nothing" {
-  expect between("05-01", "08-15").accepting(day("04-30"), between("04-01", "08-15")) is none
-}

@@ -108,7 +108,25 @@ test "a single season grows as it always has" (season: Season, seen: MonthDay) {
   }
 }
 
+// ## Old screens
+
 test "an old screen is accepted just when it showed every day that's still needed" {
+  (shown, seen) = (only("05-01", "08-15"), day("04-20"))
+  expect only("04-25", "09-01").accepting(seen, shown) == only("04-20", "09-01")
+  expect only("04-10", "06-01").accepting(seen, shown) == only("04-10", "06-01")
+  expect only("05-01", "06-01").accepting(seen, shown) == only("04-20", "06-01")
+  expect only("05-02", "08-15").accepting(seen, shown) is none
+  expect only("05-01", "04-18").accepting(seen, shown) is none
+
+  // The other end moves here, but only by the sighting's own day.
+  expect only("05-01", "04-19").accepting(seen, shown) == only("05-01", "04-20")
+}
+
+test "a screen that proposed nothing adds nothing" {
+  expect only("05-01", "08-15").accepting(day("04-30"), only("04-01", "08-15")) is none
+}
+
+test "the same goes for a screen that showed fewer seasons" {
   (shown, current) = (only("03-15", "05-15"), during("03-15..05-15 09-05..09-05"))
   expect current.accepting(day("09-05"), shown) == current
   expect current.accepting(day("08-28"), shown) is none

@@ -1,7 +1,7 @@
 // What a member reports, and where that leaves their sighting.
 import time
 import ./month_day { MonthDay }
-import ./season { Season }
+import ./seasons { Seasons }
 
 pub type SightingDate = time.Date where it.year >= 1900, "Enter a date from 1900 on."
 pub type Place = Text where it.char_count() <= 80, "Keep the place to 80 characters."
@@ -26,9 +26,9 @@ pub table Status | label: Str {
   stray          | "Stray"
 }
 
-// A status isn't saved, so it follows the season as that changes.
-pub fn status_of(date: time.Date, verdict: Verdict, season: Season) -> Status {
-  status_table(season.covers(MonthDay(date)), verdict)
+// A status isn't saved, so it follows the seasons as they change.
+pub fn status_of(date: time.Date, verdict: Verdict, seasons: Seasons) -> Status {
+  status_table(seasons.covers(MonthDay(date)), verdict)
 }
 
 table status_table(is_covered: Bool, verdict: Verdict) -> Status {

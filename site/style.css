@@ -27,6 +27,7 @@ nav .badge { background: var(--added); color: #2b1d00; font-weight: 600 }
 .form-screen { width: 100%; max-width: 38rem; margin-inline: auto; --gap: 1.25rem }
 .field-pair { display: grid; grid-template-columns: repeat(auto-fit, minmax(13rem, 1fr)); gap: 1rem }
 .field-pair input { width: 100% }
+.season-dates { display: inline-block }
 .month-and-day { display: grid; grid-template-columns: 3fr 2fr; gap: 0.5rem }
 
 @media (width < 68rem) {

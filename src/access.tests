@@ -2,7 +2,8 @@ import calls { Edit, Seen }
 import server/access_test { Customer }
 import server/scenarios { Reply, TestClient, anonymous }
 import server/two_worlds
-import ../share/season { between, date }
+import ../share/season { date }
+import ../share/seasons { only }
 import ../share/sighting { Report }
 import ./account { joined, signed_in }
 import ./entries { add_species }
@@ -139,7 +140,7 @@ fn set_place(member: TestClient, id: Str, place: Str, is_sensitive: Bool) -> Rep
 // `two_worlds` can't make up these calls by itself.
 fn try_to_decide(outsider: TestClient, sighting_id: Str, species_id: Str) {
   seen = Seen.of(Facts { sighting_id, species_id, date: date("2026-04-20") })
-  _ = outsider.post_call(Server.review.accept(seen, between("05-01", "08-15")))
+  _ = outsider.post_call(Server.review.accept(seen, only("05-01", "08-15")))
   _ = outsider.post_call(Server.review.mark_stray(seen))
   _ = outsider.post_call(Server.review.reopen(seen))
 }
@@ -161,7 +162,7 @@ fn set_up_users(name: Str) -> Customer {
   correct_to(user, see(user, species_id, "2026-06-01"), report_on(species_id, "2026-06-02"))
   take_back(user, see(user, species_id, "2026-06-03"))
   _ = clerk.send(
-    Server.review.accept(sighted(user, species_id, "2026-04-20"), between("05-01", "08-15"))
+    Server.review.accept(sighted(user, species_id, "2026-04-20"), only("05-01", "08-15"))
   )
   clerk.send(Server.review.mark_stray(sighted(user, species_id, "2026-12-01")))
   clerk.send(Server.review.reopen(sighted(user, species_id, "2026-12-02")))

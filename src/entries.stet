@@ -1,8 +1,9 @@
-// What editors do to the guide's entries. The words and the season are saved separately, so that
+// What editors do to the guide's entries. The words and the seasons are saved separately, so that
 // mending a description can't undo an extension.
 import calls { Edit, Seen }
 import server/backend { Staff, Tx }
 import ../share/season { Season }
+import ../share/seasons { Seasons }
 import ../share/species { Details }
 import ./access
 import ./rows { Entry }
@@ -15,19 +16,19 @@ export mutation add(_: Staff, edit db: State, edit tx: Tx, entry: NewEntry) -> T
   claim if succeeds {
     db.entries.row(result) is some(added)
       and added.details == entry.details
-      and added.season == entry.season
+      and added.seasons == Seasons.one(entry.season)
       and db.entries.differs_only_at(old db.entries, result)
   }
 
-  NewEntry { details, season } = entry
+  (details, seasons) = (entry.details, Seasons.one(entry.season))
   id = tx.new_id()
   check_name_is_free(db, id, details.name)
-  db.entries.insert(id, Entry { details, printed: season, season })
+  db.entries.insert(id, Entry { details, printed: seasons, seasons })
   id
 }
 
 spec fn is_kept_or_fresh(was: Entry?, now: Entry?) -> Bool {
-  if was is none { now?.printed == now?.season } else { now == was }
+  if was is none { now?.printed == now?.seasons } else { now == was }
 }
 
 // This skips any species that the guide already has.
@@ -46,7 +47,7 @@ export mutation add_starter_guide(_: Staff, edit db: State, edit tx: Tx) {
 
 export mutation describe(_: Staff, edit db: State, id: Text, change: Edit<Details>) -> Details {
   claim every other: Text {
-    db.entries.row(other)?.season == (old db.entries).row(other)?.season
+    db.entries.row(other)?.seasons == (old db.entries).row(other)?.seasons
   }
 
   // What the editor typed is saved, and only over the words that they saw.
@@ -74,11 +75,14 @@ export mutation reprint(
   change: Edit<Season>,
 ) -> Season {
   claim if succeeds {
-    db.entries.row(id) is some(now) and now.printed == result and now.season == result
+    db.entries.row(id) is some(now)
+      and now.printed.list == [result]
+      and now.seasons.list == [result]
   }
 
   // An editor whose screen is up to date can print any dates, and no other can undo an extension.
-  claim if (old db.entries).row(id) is some(was) and change.over(was.season) returns typed {
+  claim if (old db.entries).row(id) is some(was)
+      and change.over(was.seasons.list[0]) returns typed {
     succeeds and result == typed
   } else {
     fails
@@ -87,12 +91,12 @@ export mutation reprint(
   claim db.entries.differs_only_at(old db.entries, id)
 
   entry = access.entry(db, id)
-  season = change.over(entry.season)
-  if season != entry.season or season != entry.printed {
-    db.change_season(tx, id, entry, season, :reprint)
+  seasons = Seasons.one(change.over(entry.seasons.list[0]))
+  if seasons != entry.seasons or seasons != entry.printed {
+    db.change_season(tx, id, entry, seasons, :reprint)
   }
 
-  season
+  seasons.list[0]
 }
 
 // The guide's count can't answer this, since it leaves out hidden sightings.

@@ -1,6 +1,7 @@
 import test_tabs { css }
 import server/scenarios { TestClient, anonymous, wait }
 import ../share/season { between }
+import ../share/seasons { only }
 import ./account { joined }
 import ./guide
 import ./main { play }
@@ -19,7 +20,12 @@ pub fn add_species(author: TestClient, name: Str, first: Str, last: Str) -> Text
   author.send(Server.entries.add(NewEntry { details: named(name), season: between(first, last) }))
 }
 
-pub fn season_of(id: Str) -> Season { anonymous().send(Server.guide.one(id)).season }
+pub fn seasons_of(id: Str) -> Seasons { anonymous().send(Server.guide.one(id)).seasons }
+
+// What the reprint form sends, if it showed `shown`.
+pub fn retyping(shown: Seasons, typed: Seasons) -> Edit<Season> {
+  Edit.of(shown.list[0], typed.list[0])
+}
 
 test "an editor adds, renames and removes entries, which a visitor reads in order" {
   play(() => {
@@ -94,26 +100,26 @@ test "a change from an old screen doesn't undo another editor's" {
   play(() => {
     (eve, flo) = (editor("eve"), editor("flo"))
     swift = add_species(eve, "Swift", "05-01", "08-15")
-    as_it_was = season_of(swift)
-    _ = eve.send(Server.entries.reprint(swift, Edit.of(as_it_was, between("04-20", "08-15"))))
+    as_it_was = seasons_of(swift)
+    _ = eve.send(Server.entries.reprint(swift, retyping(as_it_was, only("04-20", "08-15"))))
     _ = eve.send(Server.entries.describe(swift, Edit.of(named("Swift"), named("Common swift"))))
 
-    reprinting = Server.entries.reprint(swift, Edit.of(as_it_was, between("05-01", "08-20")))
+    reprinting = Server.entries.reprint(swift, retyping(as_it_was, only("05-01", "08-20")))
     expect flo.send(reprinting) fails e and e.code == "changed_elsewhere"
     renaming = Server.entries.describe(swift, Edit.of(named("Swift"), named("Devil bird")))
     expect flo.send(renaming) fails e and e.code == "changed_elsewhere"
     expect flo.send(Server.entries.remove(swift, Seen.of(named("Swift")))) fails e
       and e.code == "changed_elsewhere"
-    expect season_of(swift) == between("04-20", "08-15")
+    expect seasons_of(swift) == only("04-20", "08-15")
   })
 }
 
 test "reprinting an extended season as it stands makes those the printed dates, once" {
   play(() => {
     Club { ann, eve, swift } = new_club()
-    grown = eve.send(Server.review.accept(sighted(ann, swift, "2026-04-21"), season_of(swift)))
+    grown = eve.send(Server.review.accept(sighted(ann, swift, "2026-04-21"), seasons_of(swift)))
     for _ in 0..2 {
-      _ = eve.send(Server.entries.reprint(swift, Edit.of(grown, grown)))
+      _ = eve.send(Server.entries.reprint(swift, retyping(grown, grown)))
     }
 
     expect eve.send(Server.guide.one(swift)).printed == grown
@@ -125,7 +131,7 @@ test "members and visitors can't change the guide" {
   play(() => {
     swift = add_species(editor("eve"), "Swift", "05-01", "08-15")
     dragon = NewEntry { details: named("Dragon"), season: between("01-01", "01-02") }
-    shorter = Edit.of(season_of(swift), between("06-01", "06-02"))
+    shorter = retyping(seasons_of(swift), only("06-01", "06-02"))
     for (caller, status) in [(joined("ann"), 403), (anonymous(), 401)] {
       replies = [
         caller.post_call(Server.entries.add_starter_guide()),
@@ -145,7 +151,7 @@ test "the starter guide neither repeats nor replaces an entry" {
     swift = add_species(eve, "Swift", "04-01", "09-01")
     for _ in 0..2 { eve.send(Server.entries.add_starter_guide()) }
     expect anonymous().send(Server.guide.list()).size == 25
-    expect season_of(swift) == between("04-01", "09-01")
+    expect seasons_of(swift) == only("04-01", "09-01")
   })
 }
 
@@ -188,17 +194,17 @@ test "forms that were open while an extension was accepted don't undo it" with t
     tab = editor("flo").open_tab("/guide/{swift}/edit")
     tab.type("Description", "It screams.")
     tab.type("Last day", "10")
-    _ = eve.send(Server.review.accept(sighted(ann, swift, "2026-04-21"), season_of(swift)))
+    _ = eve.send(Server.review.accept(sighted(ann, swift, "2026-04-21"), seasons_of(swift)))
     wait(2s)
     tab.click("Save")
     expect tab.is_visible("The entry has been saved.") and not tab.is_visible("Remove this entry")
-    expect season_of(swift) == between("04-21", "08-15")
+    expect seasons_of(swift) == only("04-21", "08-15")
 
     // The first press only points out the other editor's change.
     tab.click("Reprint")
-    expect season_of(swift) == between("04-21", "08-15")
+    expect seasons_of(swift) == only("04-21", "08-15")
     tab.click("Reprint")
-    expect season_of(swift) == between("04-21", "08-10")
+    expect seasons_of(swift) == only("04-21", "08-10")
   })
 }
 
@@ -206,7 +212,7 @@ test "an editor presses Reprint with no change, to make an extension part of the
     with test_tabs {
   play(() => {
     Club { ann, eve, swift } = new_club()
-    _ = eve.send(Server.review.accept(sighted(ann, swift, "2026-04-21"), season_of(swift)))
+    _ = eve.send(Server.review.accept(sighted(ann, swift, "2026-04-21"), seasons_of(swift)))
     tab = eve.open_tab("/guide/{swift}/edit")
     tab.click("Reprint")
     expect tab.is_visible("The season has been saved.")

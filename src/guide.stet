@@ -4,7 +4,7 @@ import unicode
 import extra/text_order
 import server/backend { User }
 import ../share/month_day { MonthDay }
-import ../share/season { Season }
+import ../share/seasons { Seasons }
 import ../share/sighting { status_of }
 import ../share/species { Details }
 import ./access
@@ -14,16 +14,21 @@ import ./state { State }
 pub data Listing {
   key id: Text,
   details: Details,
-  printed: Season,
-  season: Season,
+  printed: Seasons,
+  seasons: Seasons,
   sighting_count: Int,
   last_seen: time.Date?,
 }
 
 // The sighting's date, if it's of this species and is neither a stray nor hidden.
-spec fn believed_date(db: State, sighting_id: Str, species_id: Str, season: Season) -> time.Date? {
+spec fn believed_date(
+  db: State,
+  sighting_id: Str,
+  species_id: Str,
+  seasons: Seasons,
+) -> time.Date? {
   saved = try db.sightings.row(sighting_id)
-  is_stray = saved.verdict == :stray and not season.covers(MonthDay(saved.date))
+  is_stray = saved.verdict == :stray and not seasons.covers(MonthDay(saved.date))
   is_hidden = db.hidden_members.row(saved.member_id) is not none
   if saved.species_id == species_id and not is_stray and not is_hidden { saved.date } else { none }
 }
@@ -31,23 +36,23 @@ spec fn believed_date(db: State, sighting_id: Str, species_id: Str, season: Seas
 fn Listing.new(db: State, id: Str, entry: Entry) -> Listing {
   // "Last seen" is the date of a sighting that the club believes, and no such sighting is later.
   claim if result.last_seen is some(last) {
-    any other: Text { believed_date(db, other, id, entry.season) == last }
+    any other: Text { believed_date(db, other, id, entry.seasons) == last }
   }
 
   claim every other: Text {
-    if believed_date(db, other, id, entry.season) is some(date) {
+    if believed_date(db, other, id, entry.seasons) is some(date) {
       result.last_seen is some(last) and date <= last
     }
   }
 
-  Entry { details, printed, season, .. } = entry
+  Entry { details, printed, seasons, .. } = entry
   seen = db.shown_sightings_of(id)
-  last_seen = seen.filter_map(it => date_unless_stray(it, season)).max()
-  Listing { id, details, printed, season, sighting_count: seen.size, last_seen }
+  last_seen = seen.filter_map(it => date_unless_stray(it, seasons)).max()
+  Listing { id, details, printed, seasons, sighting_count: seen.size, last_seen }
 }
 
-fn date_unless_stray(saved: Sighting, season: Season) -> time.Date? {
-  if status_of(saved.date, saved.verdict, season) is :stray { none } else { saved.date }
+fn date_unless_stray(saved: Sighting, seasons: Seasons) -> time.Date? {
+  if status_of(saved.date, saved.verdict, seasons) is :stray { none } else { saved.date }
 }
 
 // Gives every species, in the order of their names.

@@ -1,9 +1,8 @@
-import calls { Edit }
 import test_tabs { BrowserTab, css, open_blank_tab, open_tab }
 import server/scenarios { wait }
-import ../share/season { between }
+import ../share/seasons { only }
 import ./account { joined }
-import ./entries { add_species, editor, season_of }
+import ./entries { add_species, editor, retyping, seasons_of }
 import ./main { play }
 import ./review { Club, new_club, sighted }
 import ./sightings { see, take_back }
@@ -22,7 +21,7 @@ test "the guide lists each species with its season and its count" {
     _ = add_species(eve, "Redwing", "10-05", "03-31")
     _ = add_species(eve, "Wren", "03-01", "02-29")
     _ = see(ann, swift, "2026-06-01")
-    _ = eve.send(Server.review.accept(sighted(ann, swift, "2026-04-21"), season_of(swift)))
+    _ = eve.send(Server.review.accept(sighted(ann, swift, "2026-04-21"), seasons_of(swift)))
     tab = open_tab("/guide")
     expect tab.texts(css(".row-link")) == ["Redwing", "Swift", "Wren"]
     expect tab.texts(css("td.season-cell")) == ["Oct 5 – Mar 31", "Apr 21 – Aug 15", "All year"]
@@ -78,7 +77,7 @@ test "an extension brings a species into an earlier week, on a visitor's open pa
     Club { ann, eve, swift } = new_club()
     tab = open_tab("/?week_of=2027-04-21")
     expect tab.texts(css(".phase-coming h3")) == ["Swift"] and tab.texts(css(".figure")) == ["0"]
-    _ = eve.send(Server.review.accept(sighted(ann, swift, "2026-04-21"), season_of(swift)))
+    _ = eve.send(Server.review.accept(sighted(ann, swift, "2026-04-21"), seasons_of(swift)))
     wait(3s)
     expect tab.texts(css(".phase-beginning strong")) == ["Apr 21 – Aug 15"]
     expect bar(tab, ".base rect") == "121+107" and bar(tab, ".added rect") == "111+117"
@@ -115,7 +114,7 @@ test "a stray is counted, but isn't when a species was last seen" {
     expect last_seen(swift) == ("", "Not yet", "1")
 
     // It's no longer a stray once the season covers it.
-    longer = Edit.of(season_of(swift), between("05-01", "09-05"))
+    longer = retyping(seasons_of(swift), only("05-01", "09-05"))
     _ = eve.send(Server.entries.reprint(swift, longer))
     expect last_seen(swift) == ("Last seen Sep 1, 2026", "Sep 1, 2026", "1")
   })

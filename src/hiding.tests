@@ -3,10 +3,10 @@ import calls { Seen }
 import test_tabs { css, open_tab }
 import extra/data_table { Query }
 import server/scenarios { TestClient, anonymous, kill, start, wait }
-import ../share/season { between }
+import ../share/seasons { only }
 import ../share/sighting { Report }
 import ./account { signed_in }
-import ./entries { season_of }
+import ./entries { seasons_of }
 import ./main { play }
 import ./people { id_of, invited }
 import ./review { Club, new_club, race, sighted }
@@ -219,7 +219,7 @@ test "hidden sightings can't be decided, keep their season and entry, and come b
       correct_to(bob, one.value.sighting_id, Report { ..report, note: "Note {i}" })
     }
 
-    grown = eve.send(Server.review.accept(seen[0], season_of(swift)))
+    grown = eve.send(Server.review.accept(seen[0], seasons_of(swift)))
     eve.send(Server.review.mark_stray(seen[1]))
     history = eve.send(Server.records.of_species(swift)).history
     news = eve.send(Server.news.latest())
@@ -233,7 +233,7 @@ test "hidden sightings can't be decided, keep their season and entry, and come b
 
     expect eve.send(Server.logbook.page(:strays, Query {})).total == 0
     expect eve.send(Server.authors.emails(seen.map(it => it.value.sighting_id))).size == 0
-    expect season_of(swift) == between("04-28", "08-15")
+    expect seasons_of(swift) == only("04-28", "08-15")
     expect eve.send(Server.records.of_species(swift)).history == history
     expect eve.send(Server.news.latest()) == news
     removing = Server.entries.remove(swift, Seen.of(eve.send(Server.guide.one(swift)).details))
@@ -275,7 +275,7 @@ test "an extension that races a hiding is saved whole, or not at all" {
   play(() => {
     (Club { eve, swift, .. }, (bob, bob_id)) = (new_club(), invited("bob"))
     (admin, seen, printed) =
-      (signed_in("admin"), sighted(bob, swift, "2026-04-20"), season_of(swift))
+      (signed_in("admin"), sighted(bob, swift, "2026-04-20"), seasons_of(swift))
     admin.send(Server.people.set_disabled(bob_id, true))
     simulate(only: [], () => {
       statuses = race(
@@ -283,8 +283,7 @@ test "an extension that races a hiding is saved whole, or not at all" {
         () => admin.post_call(Server.people.set_hidden(bob_id, true)),
       )
       expect statuses == [200, 200] or statuses == [400, 200]
-      expect season_of(swift)
-        == if statuses[0] == 200 { between("04-20", "08-15") } else { printed }
+      expect seasons_of(swift) == if statuses[0] == 200 { only("04-20", "08-15") } else { printed }
     })
   })
 }

@@ -41,7 +41,7 @@ pub fn Line.new(db: State, user: User, id: Str, saved: Sighting) -> Line {
     species: entry.details.name,
     kind: entry.details.kind,
     date: saved.date,
-    status: status_of(saved.date, saved.verdict, entry.season),
+    status: status_of(saved.date, saved.verdict, entry.seasons),
     member: account.name_of(db, saved.member_id),
     place: notes?.place else "",
     note: notes?.note else "",

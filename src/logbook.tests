@@ -3,7 +3,7 @@ import server/scenarios { becomes_true, wait }
 import ../share/season { date }
 import ../share/sighting { Report }
 import ./account { joined }
-import ./entries { add_species, season_of }
+import ./entries { add_species, seasons_of }
 import ./main { play }
 import ./review { Club, new_club, sighted }
 import ./sightings { correct_to, report_on, see }
@@ -15,7 +15,7 @@ test "each table has just its own sightings, latest first, with their statuses" 
     Club { ann, eve, swift } = new_club()
     _ = see(eve, swift, "2026-06-01")
     _ = see(ann, add_species(eve, "Redwing", "10-05", "03-31"), "2026-09-09")
-    _ = eve.send(Server.review.accept(sighted(ann, swift, "2026-04-21"), season_of(swift)))
+    _ = eve.send(Server.review.accept(sighted(ann, swift, "2026-04-21"), seasons_of(swift)))
     eve.send(Server.review.mark_stray(sighted(ann, swift, "2026-12-01")))
 
     tab = ann.open_tab("/sightings")
@@ -78,7 +78,7 @@ test "a stray stays one until its date is corrected, or the season grows over it
     expect tab.texts(css("td .badge")) == ["Stray", "Stray"]
 
     correct_to(ann, second.value.sighting_id, report_on(swift, "2026-11-02"))
-    _ = eve.send(Server.review.accept(sighted(eve, swift, "2026-09-15"), season_of(swift)))
+    _ = eve.send(Server.review.accept(sighted(eve, swift, "2026-09-15"), seasons_of(swift)))
     expect becomes_true(
       5s,
       () => tab.texts(css("td .badge")) == ["Waiting for review", "In season"],

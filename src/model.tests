@@ -1,13 +1,14 @@
 // Plays generated actions on the server and on a plain model of NOTES.md, and compares what members
 // and editors then read. The model shares no arithmetic with the server.
-import calls { Edit, Seen }
+import calls { Seen }
 import time
 import extra/data_table { Query }
 import server/scenarios { TestClient, kill, start }
 import ../share/month_day { MonthDay }
 import ../share/season { Season, date }
+import ../share/seasons { Seasons }
 import ../share/sighting { Status, Verdict }
-import ./entries { add_species }
+import ./entries { add_species, retyping }
 import ./guide
 import ./logbook
 import ./main { play }
@@ -52,8 +53,11 @@ fn grown(days: [Int], seen: Int) -> List<Int> {
   if later.size < earlier.size { later } else { earlier }
 }
 
-fn as_season(days: [Int]) -> Season {
-  Season { first: MonthDay(date_at(days[0])), last: MonthDay(date_at(days[days.size - 1])) }
+fn as_season(days: [Int]) -> Seasons {
+  Seasons.one(Season {
+    first: MonthDay(date_at(days[0])),
+    last: MonthDay(date_at(days[days.size - 1])),
+  })
 }
 
 // `seasons` has each season that the swift has had, newest first.
@@ -90,7 +94,7 @@ fn Model.act(edit self, club: Club, action: Action) {
     :reprint(first) => {
       days = days_from(first.number, august_15)
       _ = club.eve.send(
-        Server.entries.reprint(club.swift, Edit.of(as_season(@seasons[0]), as_season(days)))
+        Server.entries.reprint(club.swift, retyping(as_season(@seasons[0]), as_season(days)))
       )
       if days != @seasons[0] or days != @printed { @seasons.insert(0, days) }
       @printed = days
@@ -176,7 +180,7 @@ fn Model.compare(self, club: Club) {
   Club { ann, eve, swift } = club
   shown = @logged.filter(it => not (it.is_bobs and @bob is :hidden))
   listing = ann.send(Server.guide.one(swift))
-  expect listing.season == as_season(@seasons[0]) and listing.printed == as_season(@printed)
+  expect listing.seasons == as_season(@seasons[0]) and listing.printed == as_season(@printed)
   expect listing.sighting_count == shown.size
   believed = shown.filter(it => @status(it) is not :stray)
   expect listing.last_seen == believed.map(it => date_at(it.day)).max()

@@ -1,6 +1,6 @@
 // The seasons that sightings have most lately extended, which anyone may read.
 import server/backend { User }
-import ../share/season { Season }
+import ../share/seasons { Seasons }
 import ../share/species { Kind }
 import ./rows { Entry }
 import ./state { State }
@@ -9,8 +9,8 @@ pub data Growth {
   key species_id: Text,
   name: Text,
   kind: Kind,
-  before: Season,
-  after: Season,
+  before: Seasons,
+  after: Seasons,
   made_at: Moment,
 }
 

@@ -1,8 +1,7 @@
-import calls { Edit }
 import test_tabs { css, open_tab }
 import server/scenarios { becomes_true, wait }
-import ../share/season { between }
-import ./entries { add_species, editor, season_of }
+import ../share/seasons { only }
+import ./entries { add_species, editor, retyping, seasons_of }
 import ./main { play }
 import ./review { sighted }
 
@@ -13,7 +12,7 @@ test "the first screen has the four latest extensions that still stand" with sce
       name => add_species(eve, name, "05-01", "08-15")
     )
     for i in [1, 4, 0, 3, 2] {
-      _ = eve.send(Server.review.accept(sighted(eve, ids[i], "2026-04-21"), season_of(ids[i])))
+      _ = eve.send(Server.review.accept(sighted(eve, ids[i], "2026-04-21"), seasons_of(ids[i])))
       wait(1s)
     }
 
@@ -21,7 +20,7 @@ test "the first screen has the four latest extensions that still stand" with sce
     expect tab.texts(css(".news a")) == ["Curlew", "Dunlin", "Avocet", "Eider"]
     expect tab.texts(css(".news li:first-child p")) == ["Now Apr 21 – Aug 15", "Was May 1 – Aug 15"]
     _ = eve.send(
-      Server.entries.reprint(ids[2], Edit.of(season_of(ids[2]), between("05-01", "08-15")))
+      Server.entries.reprint(ids[2], retyping(seasons_of(ids[2]), only("05-01", "08-15")))
     )
     expect becomes_true(
       5s,

@@ -1,14 +1,14 @@
 // The sightings that are waiting for an editor.
 import server/backend { Staff, User }
 import ../share/month_day { MonthDay }
-import ../share/season { Season }
+import ../share/seasons { Seasons }
 import ../share/sighting { status_of }
 import ./access
 import ./logbook { Line }
 import ./review { Facts }
 import ./state { State }
 
-pub data Case { facts: Facts, line: Line, season: Season }
+pub data Case { facts: Facts, line: Line, seasons: Seasons }
 
 // `cases` are those that were logged first, out of `total`.
 pub data Queue { cases: List<Case>, total: Int }
@@ -18,7 +18,7 @@ const cases_shown = 30
 spec fn needs_review(db: State, id: Str) -> Bool {
   db.sightings.row(id) is some(saved)
     and db.entries.row(saved.species_id) is some(entry)
-    and not entry.season.covers(MonthDay(saved.date))
+    and not entry.seasons.covers(MonthDay(saved.date))
     and saved.verdict != :stray
     and db.hidden_members.row(saved.member_id) is none
 }
@@ -33,7 +33,7 @@ export query next_cases(editor: Staff, db: State) -> Queue {
 
   // Until something changes, each case can be accepted as it's shown.
   claim succeeds and every case in result.cases {
-    needs_review(db, case.facts.sighting_id) and review.may_accept(db, case.facts, case.season)
+    needs_review(db, case.facts.sighting_id) and review.may_accept(db, case.facts, case.seasons)
   }
 
   ids = waiting_ids(db)
@@ -42,7 +42,7 @@ export query next_cases(editor: Staff, db: State) -> Queue {
     Case {
       facts: Facts(id, saved),
       line: Line(db, User.of_staff(editor), id, saved),
-      season: db.entry_of(saved).season,
+      seasons: db.entry_of(saved).seasons,
     }
   })
 
@@ -56,7 +56,7 @@ fn waiting_ids(db: State) -> List<Text> {
   for row in db.sightings.all() {
     saved = row.value()
     if db.is_hidden(saved) { continue }
-    if status_of(saved.date, saved.verdict, db.entry_of(saved).season) is :waiting {
+    if status_of(saved.date, saved.verdict, db.entry_of(saved).seasons) is :waiting {
       ids.push(row.key())
     }
   }

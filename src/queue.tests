@@ -1,8 +1,9 @@
 import tasks
 import test_tabs { css }
 import server/scenarios { anonymous, kill, start, wait }
-import ../share/season { between, date }
-import ./entries { add_species, season_of }
+import ../share/season { date }
+import ../share/seasons { only }
+import ./entries { add_species, seasons_of }
 import ./guide { bar }
 import ./main { play }
 import ./records
@@ -21,7 +22,8 @@ test "an editor sees each proposal, and the rest follow when one is accepted" {
     expect tab.texts(css("nav .badge")) == ["4"]
     expect tab.texts(css(".effect"))
       == [10, 6, 13, 22].map(it => "The season would start {it} days earlier")
-    expect tab.texts(css(".case:last-child .seasons span")) == ["Jan 20 – Mar 5", "Dec 29 – Mar 5"]
+    expect tab.texts(css(".case:last-child .seasons > span"))
+      == ["Jan 20 – Mar 5", "Dec 29 – Mar 5"]
     expect bar(tab, ".case:first-child .base rect") == "121+107"
     expect bar(tab, ".case:first-child .added rect") == "111+117"
 
@@ -39,7 +41,7 @@ test "an editor marks a stray, reopens it, and confirms a long extension" {
     for day in ["2026-06-01", "2026-09-15"] { _ = see(ann, swift, day) }
     tab = eve.open_tab("/review")
     tab.click("Mark as stray: Swift, Sep 15, 2026")
-    expect tab.is_visible("Nothing is waiting") and season_of(swift) == between("05-01", "08-15")
+    expect tab.is_visible("Nothing is waiting") and seasons_of(swift) == only("05-01", "08-15")
     expect not ann.open_tab("/sightings").is_visible("Reopen Swift, Sep 15, 2026")
 
     tab.click("Strays")
@@ -49,10 +51,10 @@ test "an editor marks a stray, reopens it, and confirms a long extension" {
     tab.click("Accept extension for Swift, Sep 15, 2026")
     expect tab.is_visible("Add 31 days to the season?")
     tab.click("Cancel")
-    expect season_of(swift) == between("05-01", "08-15")
+    expect seasons_of(swift) == only("05-01", "08-15")
     tab.click("Accept extension for Swift, Sep 15, 2026")
     tab.click("Extend the season")
-    expect season_of(swift) == between("05-01", "09-15")
+    expect seasons_of(swift) == only("05-01", "09-15")
   })
 }
 
@@ -62,10 +64,10 @@ test "an extension of just 30 days needs no confirmation, even to a season of on
     mayfly = add_species(eve, "Mayfly", "06-01", "06-01")
     _ = see(ann, mayfly, "2026-07-01")
     tab = eve.open_tab("/review")
-    expect tab.texts(css(".seasons span")) == ["Jun 1", "Jun 1 – Jul 1"]
+    expect tab.texts(css(".seasons > span")) == ["Jun 1", "Jun 1 – Jul 1"]
     expect tab.is_visible("The season would end 30 days later")
     tab.click("Accept extension for Mayfly, Jul 1, 2026")
-    expect season_of(mayfly) == between("06-01", "07-01")
+    expect seasons_of(mayfly) == only("06-01", "07-01")
   })
 }
 
@@ -76,7 +78,7 @@ test "an acceptance that arrives late keeps what another editor has added" {
     tab = eve.open_tab("/review")
     tab.set_network(:late_request(2s))
     tab.click("Accept extension for Swift, Apr 21, 2026")
-    expect eve.send(Server.review.accept(late, season_of(swift))) == between("05-01", "08-30")
+    expect eve.send(Server.review.accept(late, seasons_of(swift))) == only("05-01", "08-30")
     wait(3s)
     expect tab.is_visible("Swift: the season is now Apr 21 – Aug 30.")
   })
@@ -91,9 +93,9 @@ test "an editor is stopped once if the date changes in front of them" {
     wait(3s)
     tab.click("Accept extension for Swift, Apr 9, 2026")
     expect tab.has_text(css("body"), "has changed since")
-      and season_of(swift) == between("05-01", "08-15")
+      and seasons_of(swift) == only("05-01", "08-15")
     tab.click("Accept extension for Swift, Apr 9, 2026")
-    expect season_of(swift) == between("04-09", "08-15")
+    expect seasons_of(swift) == only("04-09", "08-15")
   })
 }
 
@@ -107,7 +109,7 @@ test "an extension whose reply is lost is saved once, and outlasts a restart" {
     kill()
     start([])
     wait(45s)
-    expect tab.is_visible("Nothing is waiting") and season_of(swift) == between("04-21", "08-15")
+    expect tab.is_visible("Nothing is waiting") and seasons_of(swift) == only("04-21", "08-15")
     expect ann.send(Server.records.of_species(swift)).history.size == 1
   })
 }
@@ -142,10 +144,10 @@ test "a confirmation doesn't accept an extension other than the one that it aske
     _ = see(ann, swift, "2027-01-10")
     tab = eve.open_tab("/review")
     tab.click("Accept extension for Swift, Jan 10, 2027")
-    grown = eve.send(Server.review.accept(sighted(ann, swift, "2026-12-01"), season_of(swift)))
+    grown = eve.send(Server.review.accept(sighted(ann, swift, "2026-12-01"), seasons_of(swift)))
     wait(3s)
     tab.click("Extend the season")
-    expect tab.has_text(css("body"), "needs a different extension") and season_of(swift) == grown
+    expect tab.has_text(css("body"), "needs a different extension") and seasons_of(swift) == grown
   })
 }
 
@@ -158,6 +160,6 @@ test "a confirmation is called off if another editor marks the sighting as a str
     eve.send(Server.review.mark_stray(seen))
     wait(3s)
     expect tab.has_text(css("body"), "This page changed before you could answer")
-    expect season_of(swift) == between("05-01", "08-15")
+    expect seasons_of(swift) == only("05-01", "08-15")
   })
 }

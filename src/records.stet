@@ -2,7 +2,7 @@
 import time
 import server/backend { User }
 import ../share/month_day { MonthDay }
-import ../share/season { Season }
+import ../share/seasons { Seasons }
 import ../share/sighting { Status, status_of }
 import ./access
 import ./rows { SeasonChange, Sighting }
@@ -15,8 +15,8 @@ pub data Mark { day: MonthDay, status: Status, count: Int }
 
 pub data HistoryLine {
   key revision: Int,
-  before: Season,
-  after: Season,
+  before: Seasons,
+  after: Seasons,
   reason: Reason,
   editor: Text?,
   made_at: Moment,
@@ -26,7 +26,7 @@ pub data HistoryLine {
 pub type Reason = reprinted | seen(time.Date) | retracted(time.Date)
 
 export query of_species(user: User?, db: State, id: Text) -> Records by anyone {
-  season = access.entry(db, id).season
+  seasons = access.entry(db, id).seasons
   newest_first = db.history.all().under(id).reversed().to_list()
   history = newest_first.map(((key, change)) => {
     HistoryLine {
@@ -39,7 +39,7 @@ export query of_species(user: User?, db: State, id: Text) -> Records by anyone {
     }
   })
 
-  Records { marks: marks_for(db.shown_sightings_of(id), season), history }
+  Records { marks: marks_for(db.shown_sightings_of(id), seasons), history }
 }
 
 fn reason_for(db: State, species_id: Str, change: SeasonChange) -> Reason {
@@ -50,11 +50,11 @@ fn reason_for(db: State, species_id: Str, change: SeasonChange) -> Reason {
   if still_stands { :seen(evidence.date) } else { :retracted(evidence.date) }
 }
 
-fn marks_for(sightings: [Sighting], season: Season) -> List<Mark> {
+fn marks_for(sightings: [Sighting], seasons: Seasons) -> List<Mark> {
   var counts = Map<(MonthDay, Status), Int>()
   for saved in sightings {
     counts.get_or_insert(
-      (MonthDay(saved.date), status_of(saved.date, saved.verdict, season)),
+      (MonthDay(saved.date), status_of(saved.date, saved.verdict, seasons)),
       0,
     ) += 1
   }

@@ -1,8 +1,7 @@
-import calls { Edit }
 import test_tabs { BrowserTab, css, open_tab }
 import server/scenarios { becomes_true }
-import ../share/season { between }
-import ./entries { add_species, editor, season_of }
+import ../share/seasons { only }
+import ./entries { add_species, editor, retyping, seasons_of }
 import ./main { play }
 import ./review { Club, new_club, sighted }
 import ./sightings { correct_to, report_on, see, take_back }
@@ -17,7 +16,7 @@ test "an entry shows its season, its sightings and its history" {
   play(() => {
     Club { ann, eve, swift } = new_club()
     for day in ["2025-06-01", "2026-06-01", "2026-09-09"] { _ = see(ann, swift, day) }
-    _ = eve.send(Server.review.accept(sighted(ann, swift, "2026-04-21"), season_of(swift)))
+    _ = eve.send(Server.review.accept(sighted(ann, swift, "2026-04-21"), seasons_of(swift)))
     eve.send(Server.review.mark_stray(sighted(ann, swift, "2025-12-01")))
 
     tab = open_tab("/guide")
@@ -58,7 +57,7 @@ test "all that the tips on the two wheels say is written out too" {
   play(() => {
     Club { ann, eve, swift } = new_club()
     for day in ["2025-06-01", "2026-06-01", "2025-04-21", "2025-12-01"] { _ = see(ann, swift, day) }
-    _ = eve.send(Server.review.accept(sighted(ann, swift, "2026-04-21"), season_of(swift)))
+    _ = eve.send(Server.review.accept(sighted(ann, swift, "2026-04-21"), seasons_of(swift)))
     eve.send(Server.review.mark_stray(sighted(ann, swift, "2026-12-01")))
 
     tab = open_tab("/?week_of=2027-06-01")
@@ -77,7 +76,7 @@ test "a season stays if its sighting is corrected or withdrawn, and the history 
   play(() => {
     Club { ann, eve, swift } = new_club()
     (seen, wren) = (sighted(ann, swift, "2026-04-21"), add_species(eve, "Wren", "01-01", "12-31"))
-    grown = eve.send(Server.review.accept(seen, season_of(swift)))
+    grown = eve.send(Server.review.accept(seen, seasons_of(swift)))
     id = seen.value.sighting_id
     match each(0..3) {
       0 => take_back(ann, id)
@@ -86,10 +85,10 @@ test "a season stays if its sighting is corrected or withdrawn, and the history 
     }
 
     tab = open_tab("/guide/{swift}")
-    expect season_of(swift) == grown
+    expect seasons_of(swift) == grown
     expect tab.has_text(css(".history"), "Apr 21, 2026 that has since been corrected or withdrawn.")
 
-    _ = eve.send(Server.entries.reprint(swift, Edit.of(grown, between("05-02", "08-15"))))
+    _ = eve.send(Server.entries.reprint(swift, retyping(grown, only("05-02", "08-15"))))
     expect becomes_true(5s, () => tab.count(css(".history li")) == 2)
     expect tab.texts(css(".history strong"))[0] == "Reprinted as May 2 – Aug 15"
     expect tab.texts(css(".facts dt")) == ["Season", "Today", "Last seen"]

@@ -3,12 +3,12 @@ import calls { Seen }
 import time
 import server/backend { Staff, Tx }
 import ../share/month_day { MonthDay }
-import ../share/season { Season }
+import ../share/seasons { Seasons }
 import ./access
 import ./rows { Evidence, Sighting }
 import ./state { State }
 
-// What a decision rests on. The season isn't part of it, since that may grow harmlessly.
+// What a decision rests on. The seasons aren't part of it, since they may grow harmlessly.
 pub data Facts { sighting_id: Text, species_id: Text, date: time.Date }
 
 pub fn Facts.new(id: Str, saved: Sighting) -> Facts {
@@ -23,28 +23,29 @@ spec fn Facts.still_hold(self, db: State) -> Bool {
     and db.hidden_members.row(saved.member_id) is none
 }
 
-pub spec fn may_accept(db: State, facts: Facts, shown: Season) -> Bool {
+pub spec fn may_accept(db: State, facts: Facts, shown: Seasons) -> Bool {
   entry = db.entries.row(facts.species_id) else return false
   day = MonthDay(facts.date)
-  is_stray = db.sightings.row(facts.sighting_id)?.verdict == :stray and not entry.season.covers(day)
+  is_stray =
+    db.sightings.row(facts.sighting_id)?.verdict == :stray and not entry.seasons.covers(day)
   facts.still_hold(db) and not is_stray and every other: MonthDay {
-    if entry.season.would_add(day, other) { shown.would_add(day, other) }
+    if entry.seasons.would_add(day, other) { shown.would_add(day, other) }
   }
 }
 
-// `shown` is the season that the editor saw. It only limits what's added, and is never saved.
-// Returns the season as it now is.
+// `shown` is the seasons that the editor saw. It only limits what's added, and is never saved.
+// Returns the seasons as they now are.
 export mutation accept(
   _: Staff,
   edit db: State,
   edit tx: Tx,
   seen: Seen<Facts>,
-  shown: Season,
-) -> Season {
-  // Whatever the screen showed, no entry loses a day of its season.
+  shown: Seasons,
+) -> Seasons {
+  // Whatever the screen showed, no entry loses a day of its seasons.
   claim every id: Text {
     if (old db.entries).row(id) is some(was) {
-      db.entries.row(id) is some(now) and now.season.includes(was.season)
+      db.entries.row(id) is some(now) and now.seasons.includes(was.seasons)
     }
   }
 
@@ -52,25 +53,25 @@ export mutation accept(
   spec day = MonthDay(facts.date)
   claim succeeds == may_accept(old db, facts, shown)
 
-  // The season then covers the sighting, and has gained only days that the editor was shown.
+  // The seasons then cover the sighting, and have gained only days that the editor was shown.
   claim if succeeds {
     (old db.entries).row(facts.species_id) is some(was)
       and db.entries.row(facts.species_id) is some(now)
       and now.details == was.details
       and now.printed == was.printed
-      and now.season == result
-      and result == was.season.extended_to(day)
+      and now.seasons == result
+      and result == was.seasons.extended_to(day)
       and result.covers(day)
       and every other: MonthDay {
-        if result.covers(other) and not was.season.covers(other) { shown.would_add(day, other) }
+        if result.covers(other) and not was.seasons.covers(other) { shown.would_add(day, other) }
       }
   }
 
-  // If the season has grown, its history names the sighting, which is marked as accepted.
+  // If a season has grown, the history names the sighting, which is marked as accepted.
   // Otherwise nothing is saved.
   claim if succeeds
       and (old db.entries).row(facts.species_id) is some(was)
-      and result != was.season {
+      and result != was.seasons {
     db.history.row((facts.species_id, was.revision + 1))?.cause
         == :extension(Evidence { sighting_id: facts.sighting_id, date: facts.date })
       and db.sightings.row(facts.sighting_id)?.verdict == :accepted
@@ -84,16 +85,16 @@ export mutation accept(
   Facts { sighting_id, species_id, date } = seen.value
   saved = unchanged_sighting(db, seen)
   entry = access.entry(db, species_id)
-  if entry.season.covers(MonthDay(date)) { return entry.season }
+  if entry.seasons.covers(MonthDay(date)) { return entry.seasons }
   if saved.verdict is :stray {
     fail calls.invalid("That sighting has just been marked as a stray.")
   }
 
-  season = entry.season.accepting(MonthDay(date), shown)
+  seasons = entry.seasons.accepting(MonthDay(date), shown)
     else fail calls.invalid("The season has changed, so this needs a different extension.")
-  db.change_season(tx, species_id, entry, season, :extension(Evidence { sighting_id, date }))
+  db.change_season(tx, species_id, entry, seasons, :extension(Evidence { sighting_id, date }))
   db.sightings.put(sighting_id, Sighting { ..saved, verdict: :accepted })
-  season
+  seasons
 }
 
 export mutation mark_stray(_: Staff, edit db: State, seen: Seen<Facts>) {
@@ -101,13 +102,13 @@ export mutation mark_stray(_: Staff, edit db: State, seen: Seen<Facts>) {
 
   spec facts = seen.value
   spec is_out_of_season = (old db.entries).row(facts.species_id) is some(entry)
-    and not entry.season.covers(MonthDay(facts.date))
+    and not entry.seasons.covers(MonthDay(facts.date))
   claim succeeds == (facts.still_hold(old db) and is_out_of_season)
   claim if succeeds { db.sightings.row(facts.sighting_id)?.verdict == :stray }
   claim db.sightings.differs_only_at(old db.sightings, facts.sighting_id)
 
   saved = unchanged_sighting(db, seen)
-  if access.entry(db, saved.species_id).season.covers(MonthDay(saved.date)) {
+  if access.entry(db, saved.species_id).seasons.covers(MonthDay(saved.date)) {
     fail calls.invalid("The season now covers that sighting, so it isn't a stray.")
   }
 

@@ -1,8 +1,9 @@
 import tasks
 import server/scenarios { Reply, TestClient, anonymous }
-import ../share/season { between, date }
+import ../share/season { date }
+import ../share/seasons { only }
 import ./account { joined }
-import ./entries { add_species, editor, season_of }
+import ./entries { add_species, editor, retyping, seasons_of }
 import ./main { play }
 import ./sightings { correct_to, report_on, see, take_back }
 import ./queue
@@ -17,7 +18,7 @@ pub fn new_club() -> Club {
   Club { ann: joined("ann"), swift: add_species(eve, "Swift", "05-01", "08-15"), eve }
 }
 
-fn as_printed() -> Season { between("05-01", "08-15") }
+fn as_printed() -> Seasons { only("05-01", "08-15") }
 
 // Logs a sighting, and returns it as an editor's screen would have it.
 pub fn sighted(member: TestClient, species_id: Str, day: Str) -> Seen<Facts> {
@@ -28,14 +29,14 @@ test "extensions from one old screen all count, and none shortens the season" {
   play(() => {
     Club { ann, eve, swift } = new_club()
     steps = [
-      (sighted(ann, swift, "2026-04-25"), between("04-25", "08-15")),
-      (sighted(ann, swift, "2026-09-02"), between("04-25", "09-02")),
-      (sighted(ann, swift, "2026-04-10"), between("04-10", "09-02")),
-      (sighted(ann, swift, "2026-04-20"), between("04-10", "09-02")),
+      (sighted(ann, swift, "2026-04-25"), only("04-25", "08-15")),
+      (sighted(ann, swift, "2026-09-02"), only("04-25", "09-02")),
+      (sighted(ann, swift, "2026-04-10"), only("04-10", "09-02")),
+      (sighted(ann, swift, "2026-04-20"), only("04-10", "09-02")),
     ]
     for (seen, expected) in steps {
       expect eve.send(Server.review.accept(seen, as_printed())) == expected
-      expect season_of(swift) == expected
+      expect seasons_of(swift) == expected
     }
   })
 }
@@ -47,7 +48,7 @@ test "an old screen's extension is refused once the other end is nearer" {
     grown = eve.send(Server.review.accept(sighted(ann, swift, "2026-12-01"), as_printed()))
     expect eve.send(Server.review.accept(january, as_printed())) fails e
       and e.message.contains("needs a different extension")
-    expect eve.send(Server.review.accept(january, grown)) == between("05-01", "01-10")
+    expect eve.send(Server.review.accept(january, grown)) == only("05-01", "01-10")
   })
 }
 
@@ -55,9 +56,7 @@ test "an old screen's extension doesn't bring back days that a reprint took away
   play(() => {
     Club { ann, eve, swift } = new_club()
     early = sighted(ann, swift, "2026-04-29")
-    _ = eve.send(
-      Server.entries.reprint(swift, calls.Edit.of(as_printed(), between("05-02", "08-15")))
-    )
+    _ = eve.send(Server.entries.reprint(swift, retyping(as_printed(), only("05-02", "08-15"))))
     expect eve.send(Server.review.accept(early, as_printed())) fails e
       and e.message.contains("needs a different extension")
   })
@@ -70,10 +69,10 @@ test "a stray leaves the season alone, and can't be accepted until it's reopened
     eve.send(Server.review.mark_stray(late))
     expect eve.send(Server.review.accept(late, as_printed())) fails e
       and e.message.contains("marked as a stray")
-    expect season_of(swift) == as_printed()
+    expect seasons_of(swift) == as_printed()
 
     eve.send(Server.review.reopen(late))
-    expect eve.send(Server.review.accept(late, as_printed())) == between("05-01", "11-20")
+    expect eve.send(Server.review.accept(late, as_printed())) == only("05-01", "11-20")
     expect eve.send(Server.review.mark_stray(late)) fails e and e.message.contains("now covers")
   })
 }
@@ -90,7 +89,7 @@ test "a sighting that's been corrected or withdrawn can't be decided from an old
     take_back(ann, seen.value.sighting_id)
     expect eve.send(Server.review.accept(seen, as_printed())) fails e
       and e.message.contains("has been withdrawn")
-    expect season_of(swift) == as_printed()
+    expect seasons_of(swift) == as_printed()
   })
 }
 
@@ -133,7 +132,7 @@ test "editors who accept at the same moment all get their way" {
       expect replies.all(reply => reply.status() == 200)
     })
 
-    expect season_of(swift) == between("04-05", "09-01")
+    expect seasons_of(swift) == only("04-05", "09-01")
   })
 }
 
@@ -153,7 +152,7 @@ test "of an extension and a stray that are sent together, just one is saved" {
       })
 
       expect saved[0] != saved[1]
-      expect season_of(swift) == if saved[0] { between("04-20", "08-15") } else { as_printed() }
+      expect seasons_of(swift) == if saved[0] { only("04-20", "08-15") } else { as_printed() }
     })
   })
 }
@@ -174,8 +173,8 @@ test "a correction that races an extension leaves the new date waiting for revie
         () => ann.post_call(Server.sightings.correct(seen.value.sighting_id, change)),
       )
       expect statuses == [200, 200] or statuses == [400, 200]
-      expect season_of(swift)
-        == if statuses[0] == 200 { between("04-20", "08-15") } else { as_printed() }
+      expect seasons_of(swift)
+        == if statuses[0] == 200 { only("04-20", "08-15") } else { as_printed() }
       expect eve.send(Server.queue.next_cases()).cases.map(it => it.facts.date)
         == [date("2026-03-20")]
     })
@@ -186,15 +185,14 @@ test "of an extension and a shorter reprint that are sent together, just one is 
   play(() => {
     Club { ann, eve, swift } = new_club()
     (flo, seen, shorter) =
-      (editor("flo"), sighted(ann, swift, "2026-04-20"), between("05-10", "08-15"))
+      (editor("flo"), sighted(ann, swift, "2026-04-20"), only("05-10", "08-15"))
     simulate(only: [], () => {
       statuses = race(
         () => eve.post_call(Server.review.accept(seen, as_printed())),
-        () => flo.post_call(Server.entries.reprint(swift, calls.Edit.of(as_printed(), shorter))),
+        () => flo.post_call(Server.entries.reprint(swift, retyping(as_printed(), shorter))),
       )
       expect statuses == [200, 400] or statuses == [400, 200]
-      expect season_of(swift)
-        == if statuses[0] == 200 { between("04-20", "08-15") } else { shorter }
+      expect seasons_of(swift) == if statuses[0] == 200 { only("04-20", "08-15") } else { shorter }
     })
   })
 }

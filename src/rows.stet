@@ -3,12 +3,13 @@ import time
 import unicode
 import server/store
 import ../share/season { Season }
+import ../share/seasons { Seasons }
 import ../share/sighting { Note, Place, SightingDate, Verdict }
 import ../share/species { Details }
 
-// `printed` is what an editor last typed, and `season` is that with the extensions since.
-// `revision` counts the changes to the season.
-pub data Entry { details: Details, printed: Season, season: Season, revision: Int = 0 }
+// `printed` is what an editor last typed, and `seasons` is that with the extensions since.
+// `revision` counts the changes to them.
+pub data Entry { details: Details, printed: Seasons, seasons: Seasons, revision: Int = 0 }
 
 // `look` isn't unique, or a guide that already has two such names couldn't start this release.
 pub data EntryIndexes { name: store.Index<Text>, look: store.Index<Text> }
@@ -36,8 +37,8 @@ pub type Cause = reprint | extension(Evidence)
 pub data Evidence { sighting_id: Text, date: time.Date }
 
 pub data SeasonChange {
-  before: Season,
-  after: Season,
+  before: Seasons,
+  after: Seasons,
   cause: Cause,
   editor_id: Text,
   made_at: Moment,
@@ -78,3 +79,46 @@ pub SightingIndexes is store.Indexes<Text, Sighting> {
 
 // Sensitive notes, such as where an orchid grows, are only for their author and the editors.
 pub data FieldNotes { place: Place, note: Note, is_sensitive: Bool }
+
+// ## Rows from the releases in which a species had one season
+
+data EntryV1 { details: Details, printed: Season, season: Season, revision: Int = 0 }
+
+pub EntryV1 is store.Row
+
+pub Entry is store.Row {
+  version = 2
+
+  fn upgrade(take old: EntryV1) -> Entry {
+    Entry {
+      details: old.details,
+      printed: Seasons.one(old.printed),
+      seasons: Seasons.one(old.season),
+      revision: old.revision,
+    }
+  }
+}
+
+data SeasonChangeV1 {
+  before: Season,
+  after: Season,
+  cause: Cause,
+  editor_id: Text,
+  made_at: Moment,
+}
+
+pub SeasonChangeV1 is store.Row
+
+pub SeasonChange is store.Row {
+  version = 2
+
+  fn upgrade(take old: SeasonChangeV1) -> SeasonChange {
+    SeasonChange {
+      before: Seasons.one(old.before),
+      after: Seasons.one(old.after),
+      cause: old.cause,
+      editor_id: old.editor_id,
+      made_at: old.made_at,
+    }
+  }
+}

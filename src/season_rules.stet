@@ -6,14 +6,15 @@ import ./state { State }
 pub fn changes_are_recorded(before: State, after: State) -> Bool {
   after.entries.all_changes(before.entries, (id, old_entry, new_entry) => {
     (some(was), some(now)) = (old_entry, new_entry) else return true
-    was.season == now.season or recorded_cause(before, after, id, was, now) is not none
+    was.seasons == now.seasons or recorded_cause(before, after, id, was, now) is not none
   })
 }
 
 pub fn only_reprints_shorten(before: State, after: State) -> Bool {
   after.entries.all_changes(before.entries, (id, old_entry, new_entry) => {
     (some(was), some(now)) = (old_entry, new_entry) else return true
-    now.season.includes(was.season) or recorded_cause(before, after, id, was, now) is some(:reprint)
+    now.seasons.includes(was.seasons)
+      or recorded_cause(before, after, id, was, now) is some(:reprint)
   })
 }
 
@@ -25,7 +26,7 @@ pub fn only_reprints_print(before: State, after: State) -> Bool {
         and recorded_cause(before, after, id, was, now) is not some(:reprint) {
       now.printed == was.printed
     } else {
-      now.printed == now.season
+      now.printed == now.seasons
     }
   })
 }
@@ -35,8 +36,8 @@ pub fn only_reprints_print(before: State, after: State) -> Bool {
 pub fn printed_days_are_kept(before: State, after: State) -> Bool {
   after.entries.all_changes(before.entries, (_, old_entry, new_entry) => {
     now = new_entry else return true
-    now.season.includes(now.printed)
-      or (old_entry is some(was) and not was.season.includes(was.printed))
+    now.seasons.includes(now.printed)
+      or (old_entry is some(was) and not was.seasons.includes(was.printed))
   })
 }
 
@@ -53,8 +54,8 @@ pub fn new_lines_are_true(before: State, after: State, user_id: Str, made_at: Mo
   after.history.all_changes(before.history, ((id, revision), _, new_change) => {
     change = new_change else return true
     (some(was), some(now)) = (before.entries.get(id), after.entries.get(id)) else return false
-    change.before == was.season
-      and change.after == now.season
+    change.before == was.seasons
+      and change.after == now.seasons
       and was.revision < revision
       and revision == now.revision
       and change.editor_id == user_id
@@ -75,7 +76,7 @@ pub fn extensions_have_sightings(before: State, after: State) -> Bool {
 fn recorded_cause(before: State, after: State, id: Str, was: Entry, now: Entry) -> Cause? {
   change = try after.history.get((id, now.revision))
   is_new = not before.history.has((id, now.revision))
-  if is_new and change.before == was.season and change.after == now.season {
+  if is_new and change.before == was.seasons and change.after == now.seasons {
     change.cause
   } else {
     none

@@ -4,7 +4,8 @@ import tasks
 import extra/data_table { Query }
 import server/backend
 import server/private_rows { Private }
-import ../share/season { between, date }
+import ../share/season { date }
+import ../share/seasons { only }
 import ../share/species { Details }
 import ./guide
 import ./logbook { Scope }
@@ -17,11 +18,11 @@ pub const request_limits: tasks.Limits = tasks.Limits { memory: 2 << 20 }
 
 // Every other sighting is a stray, and the rest are waiting for review.
 pub fn wordy_club() -> State {
-  season = between("05-01", "08-15")
+  seasons = only("05-01", "08-15")
   details = Details { name: "Swift", description: "🐦".repeat(2_000) }
   notes = FieldNotes { place: "🐦".repeat(80), note: "🐦".repeat(500), is_sensitive: false }
   var db = State {}
-  db.entries.insert("swift", Entry { details, printed: season, season })
+  db.entries.insert("swift", Entry { details, printed: seasons, seasons })
   for i in 0..sighting_count {
     seen = Sighting { member_id: "ann", species_id: "swift", date: date("2026-04-20") }
     db.sightings.insert("{i}", if i % 2 == 0 { seen } else { Sighting { ..seen, verdict: :stray } })

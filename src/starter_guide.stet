@@ -1,6 +1,7 @@
 // Entries for a new club to begin from. Their dates are typical of lowland northwest Europe.
 import ../share/month_day { MonthDay }
 import ../share/season { Season }
+import ../share/seasons { Seasons }
 import ../share/species { Details, Kind }
 import ./rows { Entry }
 
@@ -13,12 +14,12 @@ fn entry(
   last: (Int, Int),
   description: Str,
 ) -> Entry {
-  season = Season {
+  seasons = Seasons.one(Season {
     first: MonthDay { month: first.0, day: first.1 },
     last: MonthDay { month: last.0, day: last.1 },
-  }
+  })
 
-  Entry { details: Details { name, latin_name, kind, description }, printed: season, season }
+  Entry { details: Details { name, latin_name, kind, description }, printed: seasons, seasons }
 }
 
 pub const entries: List<Entry> = [

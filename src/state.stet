@@ -5,7 +5,7 @@ import server/members
 import server/private_rows { Private }
 import server/saved_state
 import server/store
-import ../share/season { Season }
+import ../share/seasons { Seasons }
 import ./roles { Role }
 import ./rows {
   Cause, Entry, EntryIndexes, FieldNotes, SeasonChange, Sighting, SightingIndexes, look_of,
@@ -40,7 +40,7 @@ pub spec fn State.is_valid(self) -> Bool {
   every id: Text {
     @sightings.row(id)?.member_id == @field_notes.row(id)?.owner
       and (if @sightings.row(id) is some(saved) { @entries.row(saved.species_id) is not none })
-      and (if @entries.row(id) is some(entry) { entry.season.includes(entry.printed) })
+      and (if @entries.row(id) is some(entry) { entry.seasons.includes(entry.printed) })
   }
 }
 
@@ -86,21 +86,21 @@ pub fn State.logged_count(self, member_id: Str, day: time.Date) -> Int {
   @sightings.count_by(it => it.logged, (member_id, day))
 }
 
-// Saves an entry's new season, and its line in the history.
+// Saves an entry's new seasons, and its line in the history.
 pub fn State.change_season(
   edit self,
   tx: saved_state.Tx,
   id: Str,
   entry: Entry,
-  season: Season,
+  seasons: Seasons,
   cause: Cause,
 ) {
   revision = entry.revision + 1
-  printed = if cause is :reprint { season } else { entry.printed }
-  @entries.put(id, Entry { ..entry, printed, season, revision })
+  printed = if cause is :reprint { seasons } else { entry.printed }
+  @entries.put(id, Entry { ..entry, printed, seasons, revision })
   change = SeasonChange {
-    before: entry.season,
-    after: season,
+    before: entry.seasons,
+    after: seasons,
     cause,
     editor_id: tx.user_id,
     made_at: tx.now,

@@ -1,6 +1,7 @@
 // These tests break each rule on purpose. The mutations never do, so nothing else would notice if a
 // rule were weakened or removed.
-import ../share/season { between, date }
+import ../share/season { date }
+import ../share/seasons { only }
 import ../share/species { Details }
 import ./rows { Evidence }
 
@@ -31,20 +32,20 @@ fn log_new(edit db: State, row: Sighting) {
   db.field_notes.insert("new", notes_by(row.member_id, "Weir"))
 }
 
-fn change_swift(edit db: State, season: Season, cause: Cause) {
-  change_entry(edit db, "swift", season, cause)
+fn change_swift(edit db: State, seasons: Seasons, cause: Cause) {
+  change_entry(edit db, "swift", seasons, cause)
 }
 
-fn change_entry(edit db: State, id: Str, season: Season, cause: Cause) {
+fn change_entry(edit db: State, id: Str, seasons: Seasons, cause: Cause) {
   entry = db.entries.get(id) else panic("the sample has it")
-  db.change_season(saved_state.fake_tx("eve", this_morning()), id, entry, season, cause)
+  db.change_season(saved_state.fake_tx("eve", this_morning()), id, entry, seasons, cause)
 }
 
 fn entry_named(name: Str) -> Entry {
-  Entry { details: Details { name, description: "A bird." }, printed: summer(), season: summer() }
+  Entry { details: Details { name, description: "A bird." }, printed: summer(), seasons: summer() }
 }
 
-fn summer() -> Season { between("05-01", "08-15") }
+fn summer() -> Seasons { only("05-01", "08-15") }
 
 fn this_morning() -> Moment { date("2027-03-01").start_of_day() }
 
@@ -76,9 +77,9 @@ test "only an editor changes an entry" {
 }
 
 test "every change to a season is in its history" {
-  longer = between("04-01", "08-15")
+  longer = only("04-01", "08-15")
   expect broken_rule("eve", db => change_swift(edit db, longer, :reprint)) is none
-  unrecorded = Entry { ..entry_named("Swift"), season: longer, revision: each(1, 2) }
+  unrecorded = Entry { ..entry_named("Swift"), seasons: longer, revision: each(1, 2) }
   expect broken_rule("eve", db => db.entries.put("swift", unrecorded))
     == "every change to a season is in its history"
 }
@@ -88,14 +89,14 @@ fn seen_on(day: Str) -> Cause {
 }
 
 test "only a reprint takes a day from a season" {
-  moved = between("04-20", "08-14")
+  moved = only("04-20", "08-14")
   expect broken_rule("eve", db => change_swift(edit db, moved, :reprint)) is none
   expect broken_rule("eve", db => change_swift(edit db, moved, seen_on("2026-04-20")))
     == "only a reprint takes a day from a season"
 }
 
 test "the printed dates are those that were last typed" {
-  (rule, june) = ("the printed dates are those that were last typed", between("06-01", "06-30"))
+  (rule, june) = ("the printed dates are those that were last typed", only("06-01", "06-30"))
   expect broken_rule("eve", db => db.entries.put("wren", Entry {
     ..entry_named("Wren"),
     printed: june,
@@ -103,7 +104,7 @@ test "the printed dates are those that were last typed" {
 
   cause: Cause? = each(none, some(seen_on("2026-04-20")), some(Cause.reprint))
   broken = broken_rule("eve", db => {
-    if cause is some(given) { change_swift(edit db, between("04-20", "08-15"), given) }
+    if cause is some(given) { change_swift(edit db, only("04-20", "08-15"), given) }
     _ = db.entries.update("swift", entry => { entry.printed = june })
   })
 
@@ -113,8 +114,7 @@ test "the printed dates are those that were last typed" {
 // The rules above stop any change that would break this one, so it's for rows that are already
 // saved.
 test "a season always includes its printed dates" {
-  (printed, is_allowed) =
-    each((between("06-01", "06-30"), true), (between("04-30", "06-30"), false))
+  (printed, is_allowed) = each((only("06-01", "06-30"), true), (only("04-30", "06-30"), false))
   empty = State {}
   var stored = copy empty
   stored.entries.insert("swift", Entry { ..entry_named("Swift"), printed })
@@ -123,8 +123,8 @@ test "a season always includes its printed dates" {
 
 test "an extension is the smallest that covers its sighting" {
   cause = seen_on("2026-04-20")
-  expect broken_rule("eve", db => change_swift(edit db, between("04-20", "08-15"), cause)) is none
-  wrong = each(between("04-19", "08-15"), between("04-21", "08-15"), between("05-01", "04-20"))
+  expect broken_rule("eve", db => change_swift(edit db, only("04-20", "08-15"), cause)) is none
+  wrong = each(only("04-19", "08-15"), only("04-21", "08-15"), only("05-01", "04-20"))
   expect broken_rule("eve", db => change_swift(edit db, wrong, cause))
     == "an extension is the smallest that covers its sighting"
 }
@@ -135,7 +135,7 @@ test "the history is never rewritten" {
 }
 
 test "the history says only what happened" {
-  longer = between("04-01", "08-15")
+  longer = only("04-01", "08-15")
   line = SeasonChange {
     before: summer(),
     after: longer,
@@ -160,7 +160,7 @@ test "the history says only what happened" {
 }
 
 test "the history doesn't say that a season changed if it didn't" {
-  other = between("04-01", "08-15")
+  other = only("04-01", "08-15")
   (before, after) = each((summer(), other), (other, summer()))
   broken = broken_rule("eve", db => {
     db.entries.put("cuckoo", Entry { ..entry_named("Cuckoo"), revision: 1 })
@@ -184,10 +184,8 @@ test "an extension is for a real sighting that isn't a stray" {
     ("cuckoo", "early", "2026-04-20"),
   )
   cause = Cause.extension(Evidence { sighting_id, date: date(day) })
-  expect broken_rule(
-    "eve",
-    db => change_entry(edit db, species_id, between("04-20", "08-15"), cause),
-  ) == "an extension is for a real sighting that isn't a stray"
+  expect broken_rule("eve", db => change_entry(edit db, species_id, only("04-20", "08-15"), cause))
+    == "an extension is for a real sighting that isn't a stray"
 }
 
 test "a member logs and corrects only their own sightings" {
@@ -249,7 +247,7 @@ test "a hidden sighting gets no verdict, and extends no season" {
   var hidden = sample_state()
   for id in ["ann", "bo"] { hidden.hidden_members.put(id, ()) }
   broken = rule_broken_from(hidden, "eve", db => match each(0..3) {
-    0 => change_swift(edit db, between("04-20", "08-15"), seen_on("2026-04-20"))
+    0 => change_swift(edit db, only("04-20", "08-15"), seen_on("2026-04-20"))
     1 => db.sightings.put("early", Sighting { ..swift_seen_by("ann"), verdict: :stray })
     else => db.sightings.put("lost", swift_seen_by("bo"))
   })

@@ -1,9 +1,9 @@
 // What's been entered in a form isn't lost when the form is left.
 import test_tabs { BrowserTab }
 import server/scenarios { wait }
-import ../share/season { between }
+import ../share/seasons { only }
 import ./account { sign_in_by_form }
-import ./entries { add_species, season_of }
+import ./entries { add_species, seasons_of }
 import ./main { play }
 import ./review { Club, new_club, sighted }
 import ./sightings { see }
@@ -126,10 +126,10 @@ test "an old draft of a reprint doesn't undo an extension unasked" {
     tab = eve.open_tab("/guide/{swift}/edit")
     tab.type("Last day", "20")
     tab.click("Field guide")
-    _ = eve.send(Server.review.accept(sighted(ann, swift, "2026-08-30"), season_of(swift)))
+    _ = eve.send(Server.review.accept(sighted(ann, swift, "2026-08-30"), seasons_of(swift)))
     tab.visit("/guide/{swift}/edit")
     tab.click("Reprint")
-    expect season_of(swift) == between("05-01", "08-30")
+    expect seasons_of(swift) == only("05-01", "08-30")
     expect tab.screen().contains("That wasn't saved")
   })
 }

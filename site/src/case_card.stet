@@ -10,15 +10,15 @@ import ../../src/review
 import ./extension { Extension }
 import ./kind_icon { KindIcon }
 import ./sightings_table { AuthorEmail, PlaceAndNote }
-import ./wording { days_text, season_text }
+import ./wording { SeasonDates, days_text, seasons_text }
 import ./year_bar { MonthScale, YearBar }
 
 // A sighting that needs more than this is likely to be a stray, so the editor is asked first.
 const usual_days = 30
 
 pub view CaseCard(case: Case, email: Text?) {
-  Case { line, season, .. } = case
-  change = Extension.needed(season, line.date) else return
+  Case { line, seasons, .. } = case
+  change = Extension.needed(seasons, line.date) else return
 
   <div class="card case kind-{line.kind.name}">
     <div class="stack">
@@ -35,11 +35,11 @@ pub view CaseCard(case: Case, email: Text?) {
     <div>
       <p class="effect">"The season would {change.effect()}"</p>
       <p class="seasons">
-        <span class="muted">{season_text(season)}</span>
+        <span class="muted"><SeasonDates seasons={seasons}/></span>
         <Icon name={icons.arrow_right} aria-label="becomes"/>
-        <span>{season_text(change.proposed)}</span>
+        <span><SeasonDates seasons={change.proposed}/></span>
       </p>
-      <YearBar base={season} season={change.proposed} marked={MonthDay(line.date)}/>
+      <YearBar base={seasons} seasons={change.proposed} marked={MonthDay(line.date)}/>
       <MonthScale/>
     </div>
     <Decision case={case} days_added={change.days_added}/>
@@ -51,7 +51,7 @@ view Decision(case: Case, days_added: Int) {
   live subject = "{case.line.species}, {locale.date(case.line.date)}"
 
   fn accept() {
-    (species, shown) = (copy case.line.species, case.season)
+    (species, shown) = (copy case.line.species, copy case.seasons)
     if days_added > usual_days {
       question = "Add {days_text(days_added)} to the season?"
       detail = "That's a long way outside it, so this sighting may be a stray."
@@ -59,7 +59,7 @@ view Decision(case: Case, days_added: Int) {
     }
 
     saved = await Server.review.accept(@decision.seen, shown)
-    toasts.show("{species}: the season is now {season_text(saved)}.", kind: :success)
+    toasts.show("{species}: the season is now {seasons_text(saved)}.", kind: :success)
   }
 
   fn mark_stray() {

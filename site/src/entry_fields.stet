@@ -3,6 +3,7 @@ import editing { Draft }
 import locale
 import ../../share/month_day { MonthDay }
 import ../../share/season { Season }
+import ../../share/seasons { Seasons }
 import ../../share/species { Details, Kind }
 import ./layout { Field }
 import ./today
@@ -56,7 +57,11 @@ pub view SeasonFields(edit dates: Draft<Season>, kind: Kind) {
   </div>
   if @dates.value() is some(typed) {
     <div class="kind-{kind.name}">
-      <YearBar base={typed} season={typed} marked={MonthDay(today.date)}/>
+      <YearBar
+        base={Seasons.one(typed)}
+        seasons={Seasons.one(typed)}
+        marked={MonthDay(today.date)}
+      />
       <MonthScale/>
     </div>
   }

@@ -83,7 +83,7 @@ view DetailsForm(listing: Listing) {
 }
 
 view ReprintForm(listing: Listing) {
-  var draft = Draft.of(listing.season)
+  var draft = Draft.of(listing.seasons.list[0])
 
   <form
     class="card"

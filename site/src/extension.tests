@@ -1,7 +1,8 @@
-import ../../share/season { between, date }
+import ../../share/season { date }
+import ../../share/seasons { only }
 
 test "the days that are added are counted in the sighting's year" {
-  spring = between("03-01", "05-31")
+  spring = only("03-01", "05-31")
   expect Extension.needed(spring, date("2027-02-27"))?.effect() == "start 2 days earlier"
   expect Extension.needed(spring, date("2024-02-27"))?.effect() == "start 3 days earlier"
   expect Extension.needed(spring, date("2024-02-29"))?.effect() == "start 1 day earlier"

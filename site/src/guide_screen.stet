@@ -1,4 +1,4 @@
-// Every species, with its season along the year.
+// Every species, with its seasons along the year.
 import fields
 import icons { Icon }
 import extra/data_table { DataTable }
@@ -10,7 +10,7 @@ import ../../src/guide { Listing }
 import ./kind_icon { KindIcon }
 import ./layout { Layout }
 import ./today
-import ./wording { season_text }
+import ./wording { SeasonDates }
 import ./year_bar { MonthScale, YearBar }
 
 // The table sorts seasons by `start`.
@@ -59,7 +59,8 @@ view GuideScreen() at "/guide" in Layout {
 }
 
 view GuideTable(listings: List<Listing>) {
-  live rows = listings.map(listing => Row { listing, start: listing.season.first.position() })
+  live rows =
+    listings.map(listing => Row { listing, start: listing.seasons.list[0].first.position() })
   live columns = guide_columns()
   live table = data_table.table(@rows, row => row.listing.id, @columns)
 
@@ -70,7 +71,7 @@ view GuideTable(listings: List<Listing>) {
       </ul>
     }
     view cell(row, field) {
-      Listing { id, details, printed, season, sighting_count, .. } = row.listing
+      Listing { id, details, printed, seasons, sighting_count, .. } = row.listing
       match field {
         "listing.details.name" => <div class="species-name">
           <KindIcon kind={details.kind}/>
@@ -79,9 +80,9 @@ view GuideTable(listings: List<Listing>) {
           </div>
         </div>
         "listing.details.kind" => "{details.kind.label}"
-        "start" => "{season_text(season)}"
+        "start" => <SeasonDates seasons={seasons}/>
         "year" => <div class="kind-{details.kind.name}">
-          <YearBar base={printed} season={season} marked={MonthDay(today.date)}/>
+          <YearBar base={printed} seasons={seasons} marked={MonthDay(today.date)}/>
           <MonthScale/>
         </div>
         else => "{sighting_count}"

@@ -1,6 +1,6 @@
 import ../../src/news { Growth }
 import ./kind_icon { KindIcon }
-import ./wording { season_text }
+import ./wording { SeasonDates }
 
 pub view NewsStrip(latest: List<Growth>) {
   if latest.is_empty() { return }
@@ -13,8 +13,8 @@ pub view NewsStrip(latest: List<Growth>) {
           <KindIcon kind={growth.kind}/>
           <div>
             <a href="/guide/{growth.species_id}">{growth.name}</a>
-            <p>"Now {season_text(growth.after)}"</p>
-            <p class="muted">"Was {season_text(growth.before)}"</p>
+            <p>"Now "<SeasonDates seasons={growth.after}/></p>
+            <p class="muted">"Was "<SeasonDates seasons={growth.before}/></p>
           </div>
         </li>
       }

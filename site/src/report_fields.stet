@@ -9,7 +9,7 @@ import ../../src/guide { Listing }
 import ./extension { Extension }
 import ./layout { Field }
 import ./today
-import ./wording { season_text }
+import ./wording { seasons_text }
 import ./year_bar { MonthScale, YearBar }
 
 fn as_option(listing: Listing) -> combobox.Option {
@@ -70,19 +70,19 @@ pub view ReportFields(edit report: Draft<Report>, listings: List<Listing>) {
 
 // Tells the member what their sighting would mean, which also catches a mistyped date.
 view Forecast(listing: Listing, date: time.Date) {
-  needed = Extension.needed(listing.season, date)
+  needed = Extension.needed(listing.seasons, date)
 
   <div class="forecast kind-{listing.details.kind.name}">
     <p role="status">
       if needed is some(change) {
-        "That's outside its season ({season_text(listing.season)}). If an editor agrees, the season will {change.effect()}."
+        "That's outside its season ({seasons_text(listing.seasons)}). If an editor agrees, the season will {change.effect()}."
       } else {
-        "That's within its season ({season_text(listing.season)})."
+        "That's within its season ({seasons_text(listing.seasons)})."
       }
     </p>
     <YearBar
-      base={listing.season}
-      season={needed?.proposed else listing.season}
+      base={listing.seasons}
+      seasons={needed?.proposed else listing.seasons}
       marked={MonthDay(date)}
     />
     <MonthScale/>

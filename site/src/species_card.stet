@@ -2,7 +2,7 @@ import locale
 import ../../share/month_day { MonthDay }
 import ../../src/guide { Listing }
 import ./kind_icon { KindIcon }
-import ./wording { season_text }
+import ./wording { SeasonDates }
 import ./year_bar { MonthScale, YearBar }
 
 pub view SpeciesCard(listing: Listing, marked: MonthDay) {
@@ -18,8 +18,8 @@ pub view SpeciesCard(listing: Listing, marked: MonthDay) {
     <p class="summary">{details.description}</p>
     <div class="when">
       if listing.last_seen is some(date) { <p class="muted">"Last seen {locale.date(date)}"</p> }
-      <p><strong>{season_text(listing.season)}</strong></p>
-      <YearBar base={listing.printed} season={listing.season} marked={marked}/>
+      <p><strong><SeasonDates seasons={listing.seasons}/></strong></p>
+      <YearBar base={listing.printed} seasons={listing.seasons} marked={marked}/>
       <MonthScale/>
     </div>
   </div>

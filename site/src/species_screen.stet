@@ -9,7 +9,7 @@ import ./layout { Layout }
 import ./sightings_table { SightingsTable }
 import ./species_wheel { SpeciesWheel }
 import ./today
-import ./wording { outlook_text, season_text }
+import ./wording { SeasonDates, outlook_text }
 
 view SpeciesScreen(id: Text) at "/guide/{id}" in Layout {
   live listing = await Server.guide.one(id)
@@ -54,7 +54,7 @@ view SpeciesScreen(id: Text) at "/guide/{id}" in Layout {
 }
 
 view Summary(listing: Listing) {
-  Listing { details, printed, season, .. } = listing
+  Listing { details, printed, seasons, .. } = listing
 
   <div class="species-name">
     <KindIcon kind={details.kind}/>
@@ -62,11 +62,16 @@ view Summary(listing: Listing) {
   </div>
   <p class="description">{details.description}</p>
   <dl class="facts">
-    <div><dt>"Season"</dt><dd>{season_text(season)}</dd></div>
-    if printed != season {
-      <div><dt>"As printed"</dt><dd>{season_text(printed)}</dd></div>
+    <div>
+      <dt>
+        {if seasons.list.size == 1 { "Season" } else { "Seasons" }}
+      </dt>
+      <dd><SeasonDates seasons={seasons}/></dd>
+    </div>
+    if printed != seasons {
+      <div><dt>"As printed"</dt><dd><SeasonDates seasons={printed}/></dd></div>
     }
-    <div><dt>"Today"</dt><dd>{outlook_text(season, today.date)}</dd></div>
+    <div><dt>"Today"</dt><dd>{outlook_text(seasons, today.date)}</dd></div>
     <div>
       <dt>"Last seen"</dt><dd>{listing.last_seen.map(date => locale.date(date)) else "Not yet"}</dd>
     </div>
@@ -78,9 +83,9 @@ view HistoryRow(line: HistoryLine) {
 
   <li>
     <div>
-      <strong>"{verb} {season_text(line.after)}"</strong>
+      <strong>"{verb} "<SeasonDates seasons={line.after}/></strong>
       <small>
-        "It was {season_text(line.before)}"
+        "It was "<SeasonDates seasons={line.before}/>
         match line.reason {
           :reprinted => "."
           :seen(date) => ", until a sighting on {locale.date(date)}."

@@ -1,24 +1,24 @@
-// A species' season as a ring, with a dot for each day on which it has been seen.
+// A species' seasons as a ring, with a dot for each day on which it has been seen.
 import ../../share/month_day { MonthDay }
 import ../../share/season { Season }
 import ../../src/guide { Listing }
 import ../../src/records { Mark }
 import ./today
-import ./wording { day_text, season_text }
-import ./year_wheel { Arc, YearWheel, degrees }
+import ./wording { day_text, seasons_text }
+import ./year_wheel { Arcs, YearWheel, degrees }
 
 pub view SpeciesWheel(listing: Listing, marks: List<Mark>) {
   day = MonthDay(today.date)
 
   <figure>
     <YearWheel
-      label="Sightings around the year. The season is {season_text(listing.season)}."
+      label="Sightings around the year. The season is {seasons_text(listing.seasons)}."
       marked={Season { first: day, last: day }}
       figure={listing.sighting_count.with_commas()}
       caption={if listing.sighting_count == 1 { "sighting" } else { "sightings" }}
     >
-      <g class="grown"><Arc days={listing.season} radius={92.0} width={44.0}/></g>
-      <g class="printed"><Arc days={listing.printed} radius={92.0} width={44.0}/></g>
+      <g class="grown"><Arcs seasons={listing.seasons} radius={92.0} width={44.0}/></g>
+      <g class="printed"><Arcs seasons={listing.printed} radius={92.0} width={44.0}/></g>
       for i, mark in marks key i { <Dot mark={mark}/> }
     </YearWheel>
     <ul class="legend">

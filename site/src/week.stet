@@ -1,8 +1,9 @@
-// A week from Monday to Sunday, and where a season stands in it.
+// A week from Monday to Sunday, and where a species' seasons stand in it.
 import locale
 import time
 import ../../share/month_day { MonthDay }
 import ../../share/season { Season }
+import ../../share/seasons { Seasons }
 
 // This is the order in which the page shows them.
 pub table Phase | title: Str       | hint: Str {
@@ -23,9 +24,9 @@ pub spec fn Week.has(self, date: time.Date) -> Bool {
   0 <= time.epoch_day(date) - time.epoch_day(@monday) < 7
 }
 
-// Whether the date that's `number` days after Monday is in the season.
-pub spec fn Week.sees(self, season: Season, number: Int) -> Bool {
-  season.covers(MonthDay(time.date_of_epoch_day(time.epoch_day(@monday) + number)))
+// Whether the date that's `number` days after Monday is in any of the seasons.
+pub spec fn Week.sees(self, seasons: Seasons, number: Int) -> Bool {
+  seasons.covers(MonthDay(time.date_of_epoch_day(time.epoch_day(@monday) + number)))
 }
 
 // A date can come from the address, so this is none for one that's too far off to be useful.
@@ -47,54 +48,54 @@ pub fn Week.text(self) -> Text {
 }
 
 // This walks through real dates, so that a year with no 29 February needs no special case.
-pub fn Week.phase_of(self, season: Season) -> Phase? {
+pub fn Week.phase_of(self, seasons: Seasons) -> Phase? {
   claim never panics
 
   // A visitor is never left to think that a species isn't about yet, or has gone, while it's here.
   claim every date: time.Date {
-    if @has(date) and season.covers(MonthDay(date)) { result is some(phase) and phase != :coming }
+    if @has(date) and seasons.covers(MonthDay(date)) { result is some(phase) and phase != :coming }
   }
 
   // Nor are they sent to look for one that's out of season all week.
-  spec is_about = any n in 0..7 { @sees(season, n) }
+  spec is_about = any n in 0..7 { @sees(seasons, n) }
   claim (result is some(phase) and phase != :coming) == is_about
 
-  spec starts = any n in 0..7 { @sees(season, n) and not @sees(season, n - 1) }
-  spec ends = any n in 0..7 { @sees(season, n) and not @sees(season, n + 1) }
+  spec starts = any n in 0..7 { @sees(seasons, n) and not @sees(seasons, n - 1) }
+  spec ends = any n in 0..7 { @sees(seasons, n) and not @sees(seasons, n + 1) }
   claim (result == :beginning) == starts
   claim (result == :ending) == (ends and not starts)
-  claim (result == :coming) == (not is_about and any n in 1..=21 { @sees(season, 6 + n) })
-  claim (result == :all_year) == every day: MonthDay { season.covers(day) }
+  claim (result == :coming) == (not is_about and any n in 1..=21 { @sees(seasons, 6 + n) })
+  claim (result == :all_year) == every day: MonthDay { seasons.covers(day) }
   claim if result == :under_way {
-    every n in 0..7 { @sees(season, n) }
+    every n in 0..7 { @sees(seasons, n) }
   }
 
   // This ties each date to its number in the week, which spares the prover a long search.
   prove every date: time.Date {
-    season.covers(MonthDay(date)) == @sees(season, time.epoch_day(date) - time.epoch_day(@monday))
+    seasons.covers(MonthDay(date)) == @sees(seasons, time.epoch_day(date) - time.epoch_day(@monday))
   } by {
     time.epoch_day_round_trip(date)
   }
 
-  if season.is_all_year() { return :all_year }
+  if seasons.is_all_year() { return :all_year }
   for number in 0..7 {
-    if @is_in(season, number) and not @is_in(season, number - 1) { return :beginning }
+    if @is_in(seasons, number) and not @is_in(seasons, number - 1) { return :beginning }
   }
 
   for number in 0..7 {
-    if @is_in(season, number) and not @is_in(season, number + 1) { return :ending }
+    if @is_in(seasons, number) and not @is_in(seasons, number + 1) { return :ending }
   }
 
-  if @is_in(season, 0) { return :under_way }
+  if @is_in(seasons, 0) { return :under_way }
   for number in 7..7 + days_ahead {
-    if @is_in(season, number) { return :coming }
+    if @is_in(seasons, number) { return :coming }
   }
 
   none
 }
 
-fn Week.is_in(self, season: Season, number: Int) -> Bool {
-  claim result == @sees(season, number)
+fn Week.is_in(self, seasons: Seasons, number: Int) -> Bool {
+  claim result == @sees(seasons, number)
 
-  season.covers(MonthDay(@day(number)))
+  seasons.covers(MonthDay(@day(number)))
 }

@@ -12,8 +12,8 @@ import ./news_strip { NewsStrip }
 import ./species_card { SpeciesCard }
 import ./today
 import ./week { Phase, Week }
-import ./wording { season_text }
-import ./year_wheel { Arc, YearWheel }
+import ./wording { seasons_text }
+import ./year_wheel { Arcs, YearWheel }
 
 view WeekScreen(week_of: time.Date? = none) at "/" in Layout {
   live listings = await Server.guide.list()
@@ -25,14 +25,14 @@ view WeekScreen(week_of: time.Date? = none) at "/" in Layout {
   <Overview shown={shown} listings={@listings}/>
   if @listings.is_empty() {
     <EmptyGuide is_editor={@viewer?.is_editor else false}/>
-  } else if @listings.all(it => shown.phase_of(it.season) is none) {
+  } else if @listings.all(it => shown.phase_of(it.seasons) is none) {
     <p class="empty">
       "Nothing in the guide is due just now. If you see something anyway, please log it."
     </p>
   }
   <div class="groups">
     for phase in Phase.all {
-      found = @listings.filter(listing => shown.phase_of(listing.season) == phase)
+      found = @listings.filter(listing => shown.phase_of(listing.seasons) == phase)
       if not found.is_empty() {
         <Group phase={phase} listings={found} midweek={MonthDay(shown.day(3))}/>
       }
@@ -53,7 +53,7 @@ view Group(phase: Phase, listings: List<Listing>, midweek: MonthDay) {
 view Overview(shown: Week, listings: List<Listing>) {
   live is_this_week = Week.containing(today.date) == shown
   live in_season =
-    listings.filter(it => shown.phase_of(it.season) is some(phase) and phase != :coming)
+    listings.filter(it => shown.phase_of(it.seasons) is some(phase) and phase != :coming)
 
   <div class="overview">
     <div class="stack">
@@ -90,7 +90,7 @@ view Overview(shown: Week, listings: List<Listing>) {
 
 // Each species that's in season is a ring, with the longest seasons innermost.
 view WeekWheel(shown: Week, in_season: List<Listing>) {
-  live rings = in_season.sorted_by(it => it.season.day_count(is_leap_year: true))
+  live rings = in_season.sorted_by(it => it.seasons.day_count(is_leap_year: true))
   live spacing = 90.0 / F64(max(in_season.size, 7))
 
   <YearWheel
@@ -102,10 +102,10 @@ view WeekWheel(shown: Week, in_season: List<Listing>) {
     for i, listing in @rings {
       <g
         class="ring kind-{listing.details.kind.name}"
-        data-tip="{listing.details.name}, {season_text(listing.season)}"
+        data-tip="{listing.details.name}, {seasons_text(listing.seasons)}"
       >
-        <Arc
-          days={listing.season}
+        <Arcs
+          seasons={listing.seasons}
           radius={144.0 - (F64(i) + 0.5) * @spacing}
           width={@spacing * 0.72}
         />

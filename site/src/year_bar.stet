@@ -1,20 +1,27 @@
-// A season drawn along a year, from January to December. Each day is one unit wide.
+// Seasons drawn along a year, from January to December. Each day is one unit wide.
 import ../../share/month_day { MonthDay, calendar_size, days_before }
 import ../../share/season { Season }
-import ./wording { season_text }
+import ../../share/seasons { Seasons }
+import ./wording { seasons_text }
 
-// `base` is drawn over `season`, so only the days that have been added show in the second color.
-pub view YearBar(base: Season, season: Season, marked: MonthDay) {
+// `base` is drawn over `seasons`, so only the days that have been added show in the second color.
+pub view YearBar(base: Seasons, seasons: Seasons, marked: MonthDay) {
   <svg
     class="year-bar"
     viewBox="0 0 366 20"
     preserveAspectRatio="none"
     role="img"
-    aria-label={season_text(season)}
+    aria-label={seasons_text(seasons)}
   >
     <rect class="track" y="4" width={calendar_size} height="12"/>
-    if season != base { <g class="added"><Days season={season}/></g> }
-    <g class="base"><Days season={base}/></g>
+    if seasons != base {
+      <g class="added">
+        for i, season in seasons.list key i { <Days season={season}/> }
+      </g>
+    }
+    <g class="base">
+      for i, season in base.list key i { <Days season={season}/> }
+    </g>
     for month in 2..=12 {
       <line class="month" x1={days_before(month)} x2={days_before(month)} y1="4" y2="16"/>
     }

@@ -2,6 +2,7 @@
 import locale
 import ../../share/month_day { calendar_size, days_before }
 import ../../share/season { Season }
+import ../../share/seasons { Seasons }
 
 const rim = 150.0
 
@@ -23,8 +24,12 @@ pub view YearWheel(label: Str, marked: Season, figure: Str, caption: Str, childr
   </svg>
 }
 
+pub view Arcs(seasons: Seasons, radius: F64, width: F64) {
+  for i, season in seasons.list key i { <Arc days={season} radius={radius} width={width}/> }
+}
+
 // The circle is measured in days, so one dash as long as the season draws it.
-pub view Arc(days: Season, radius: F64, width: F64) {
+view Arc(days: Season, radius: F64, width: F64) {
   <circle
     class="arc"
     r={radius}
