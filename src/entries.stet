@@ -10,17 +10,17 @@ import ./rows { Entry }
 import ./starter_guide
 import ./state { State }
 
-pub data NewEntry { details: Details, season: Season }
+pub data NewEntry { details: Details, seasons: List<Season> }
 
 export mutation add(_: Staff, edit db: State, edit tx: Tx, entry: NewEntry) -> Text {
   claim if succeeds {
     db.entries.row(result) is some(added)
       and added.details == entry.details
-      and added.seasons == Seasons.one(entry.season)
+      and is_permutation(added.seasons.list, entry.seasons)
       and db.entries.differs_only_at(old db.entries, result)
   }
 
-  (details, seasons) = (entry.details, Seasons.one(entry.season))
+  (details, seasons) = (entry.details, checked_seasons(entry.seasons))
   id = tx.new_id()
   check_name_is_free(db, id, details.name)
   db.entries.insert(id, Entry { details, printed: seasons, seasons })
@@ -72,18 +72,18 @@ export mutation reprint(
   edit db: State,
   edit tx: Tx,
   id: Text,
-  change: Edit<Season>,
-) -> Season {
+  change: Edit<List<Season>>,
+) -> List<Season> {
   claim if succeeds {
-    db.entries.row(id) is some(now)
-      and now.printed.list == [result]
-      and now.seasons.list == [result]
+    db.entries.row(id) is some(now) and now.printed.list == result and now.seasons.list == result
   }
 
-  // An editor whose screen is up to date can print any dates, and no other can undo an extension.
+  // An editor whose screen is up to date can print any valid seasons, and no other can undo an
+  // extension.
   claim if (old db.entries).row(id) is some(was)
-      and change.over(was.seasons.list[0]) returns typed {
-    succeeds and result == typed
+      and change.over(was.seasons.list) returns typed
+      and Seasons(typed) returns valid {
+    succeeds and result == valid.list
   } else {
     fails
   }
@@ -91,12 +91,12 @@ export mutation reprint(
   claim db.entries.differs_only_at(old db.entries, id)
 
   entry = access.entry(db, id)
-  seasons = Seasons.one(change.over(entry.seasons.list[0]))
+  seasons = checked_seasons(change.over(entry.seasons.list))
   if seasons != entry.seasons or seasons != entry.printed {
     db.change_season(tx, id, entry, seasons, :reprint)
   }
 
-  seasons.list[0]
+  seasons.list
 }
 
 // The guide's count can't answer this, since it leaves out hidden sightings.
@@ -116,6 +116,10 @@ export mutation remove(_: Staff, edit db: State, id: Text, seen: Seen<Details>) 
   }
 
   db.entries.remove(id)
+}
+
+fn checked_seasons(typed: [Season]) -> Seasons {
+  Seasons(typed) catch flaw { fail calls.invalid(flaw.message) }
 }
 
 fn check_name_is_free(db: State, id: Str, name: Str) {

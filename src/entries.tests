@@ -1,7 +1,6 @@
-import test_tabs { css }
+import test_tabs { BrowserTab, css }
 import server/scenarios { TestClient, anonymous, wait }
-import ../share/season { between }
-import ../share/seasons { only }
+import ../share/seasons { during, only, spans, whimbrel }
 import ./account { joined }
 import ./guide
 import ./main { play }
@@ -17,14 +16,22 @@ fn named(name: Str) -> Details { Details { name, description: "Look by the river
 
 // Returns the new entry's id.
 pub fn add_species(author: TestClient, name: Str, first: Str, last: Str) -> Text {
-  author.send(Server.entries.add(NewEntry { details: named(name), season: between(first, last) }))
+  add_seasonal(author, name, "{first}..{last}")
+}
+
+pub fn add_seasonal(author: TestClient, name: Str, typed: Str) -> Text {
+  author.send(Server.entries.add(NewEntry { details: named(name), seasons: spans(typed) }))
+}
+
+pub fn add_whimbrel(author: TestClient) -> Text {
+  add_seasonal(author, "Whimbrel", "08-21..09-30 03-15..05-15")
 }
 
 pub fn seasons_of(id: Str) -> Seasons { anonymous().send(Server.guide.one(id)).seasons }
 
 // What the reprint form sends, if it showed `shown`.
-pub fn retyping(shown: Seasons, typed: Seasons) -> Edit<Season> {
-  Edit.of(shown.list[0], typed.list[0])
+pub fn retyping(shown: Seasons, typed: Seasons) -> Edit<List<Season>> {
+  Edit.of(shown.list, typed.list)
 }
 
 test "an editor adds, renames and removes entries, which a visitor reads in order" {
@@ -130,7 +137,7 @@ test "reprinting an extended season as it stands makes those the printed dates, 
 test "members and visitors can't change the guide" {
   play(() => {
     swift = add_species(editor("eve"), "Swift", "05-01", "08-15")
-    dragon = NewEntry { details: named("Dragon"), season: between("01-01", "01-02") }
+    dragon = NewEntry { details: named("Dragon"), seasons: spans("01-01..01-02") }
     shorter = retyping(seasons_of(swift), only("06-01", "06-02"))
     for (caller, status) in [(joined("ann"), 403), (anonymous(), 401)] {
       replies = [
@@ -155,7 +162,121 @@ test "the starter guide neither repeats nor replaces an entry" {
   })
 }
 
+test "too few seasons, too many, or two that meet are refused, in a new entry or a reprint" {
+  play(() => {
+    eve = editor("eve")
+    id = add_whimbrel(eve)
+    for (typed, reason) in [
+      ("", "one to three"),
+      ("01-01..01-02 02-01..02-02 03-01..03-02 04-01..04-02", "one to three"),
+      ("03-01..04-30 05-01..06-01", "overlap or touch"),
+      ("11-01..12-31 01-01..02-01", "overlap or touch"),
+      ("11-01..03-10 01-05..01-20", "overlap or touch"),
+      ("01-01..12-31 06-01..06-10", "overlap or touch"),
+    ] {
+      expect add_seasonal(eve, "Dodo", typed) fails e and e.message.contains(reason)
+      reprinting = Server.entries.reprint(id, Edit.of(whimbrel().list, spans(typed)))
+      expect eve.send(reprinting) fails e and e.message.contains(reason)
+    }
+
+    expect eve.send(Server.guide.list()).map(it => it.seasons) == [whimbrel()]
+  })
+}
+
+test "seasons with one day between them are saved, in a new entry or a reprint" {
+  play(() => {
+    (eve, typed) = (editor("eve"), each("03-01..04-30 05-02..06-01", "01-01..02-28 03-01..04-30"))
+    expect seasons_of(add_seasonal(eve, "Brimstone", typed)) == during(typed)
+    id = add_whimbrel(eve)
+    _ = eve.send(Server.entries.reprint(id, Edit.of(whimbrel().list, spans(typed).reversed())))
+    expect seasons_of(id) == during(typed)
+      and eve.send(Server.guide.one(id)).printed == during(typed)
+  })
+}
+
 // ## Through the page
+
+fn type_season(tab: BrowserTab, number: Int, first: (Str, Str), last: (Str, Str)) {
+  for (end, (month, day)) in [("First", first), ("Last", last)] {
+    tab.type("{end} month of season {number}", month)
+    tab.type("{end} day of season {number}", day)
+  }
+}
+
+test "an editor types the autumn first, is told when seasons touch, and sees the spring first"
+    with test_tabs {
+  play(() => {
+    tab = editor("eve").open_tab("/new-entry")
+    tab.type("Name", "Whimbrel")
+    tab.type("Description", "It whistles seven times.")
+    tab.click("Add a season")
+    type_season(tab, 1, ("August", "21"), ("September", "30"))
+    type_season(tab, 2, ("March", "15"), ("August", "20"))
+    expect tab.has_text(css("output"), "can't overlap or touch")
+    tab.click("Add to the guide")
+    expect tab.has_text(css(".form-error"), "can't overlap or touch")
+
+    type_season(tab, 2, ("March", "15"), ("May", "15"))
+    expect tab.texts(css("output")) == ["Mar 15 – May 15 and Aug 21 – Sep 30"]
+    tab.click("Add a season")
+    expect not tab.is_visible("Add a season")
+    tab.click("Remove season 3")
+    tab.click("Add to the guide")
+    expect tab.texts(css(".facts div:first-child > *"))
+      == ["Seasons", "Mar 15 – May 15 and Aug 21 – Sep 30"]
+    tab.visit("/new-entry")
+    wait(1s)
+    expect tab.value("Name") == "" and tab.count(css(".season-row")) == 1
+  })
+}
+
+test "an editor reprints three seasons, then two, then the whole year" with test_tabs {
+  play(() => {
+    eve = editor("eve")
+    id = add_whimbrel(eve)
+    tab = eve.open_tab("/guide/{id}/edit")
+    tab.click("Add a season")
+    type_season(tab, 3, ("January", "5"), ("January", "9"))
+    tab.click("Reprint")
+    expect seasons_of(id) == during("01-05..01-09 03-15..05-15 08-21..09-30")
+    expect tab.count(css(".season-row")) == 3 and tab.value("Last day of season 1") == "9"
+    tab.click("Remove season 2")
+    tab.click("Reprint")
+    expect seasons_of(id) == during("01-05..01-09 08-21..09-30")
+    tab.click("It's here all year")
+    tab.click("Reprint")
+    expect seasons_of(id) == only("01-01", "12-31") and not tab.is_visible("Remove season 1")
+  })
+}
+
+test "what's typed stays with its season when an extension changes their order" with test_tabs {
+  play(() => {
+    Club { ann, eve, .. } = new_club()
+    id = add_whimbrel(eve)
+    tab = editor("flo").open_tab("/guide/{id}/edit")
+    tab.type("Last day of season 1", "10")
+    grown = eve.send(Server.review.accept(sighted(ann, id, "2026-12-28"), whimbrel()))
+    wait(2s)
+    tab.click("Reprint")
+    expect seasons_of(id) == grown
+    tab.click("Reprint")
+    expect seasons_of(id) == during("08-21..09-30 12-28..05-10")
+  })
+}
+
+test "a reprint that arrives after an extension is refused" with test_tabs {
+  play(() => {
+    Club { ann, eve, .. } = new_club()
+    id = add_whimbrel(eve)
+    tab = editor("flo").open_tab("/guide/{id}/edit")
+    tab.click("Remove season 1")
+    tab.set_network(:late_request(2s))
+    tab.click("Reprint")
+    grown = eve.send(Server.review.accept(sighted(ann, id, "2026-08-11"), whimbrel()))
+    wait(5s)
+    expect seasons_of(id) == grown and tab.count(css(".form-error")) == 1
+  })
+}
 
 test "an editor adds a winter visitor, is told of each mistake, and removes it" with test_tabs {
   play(() => {

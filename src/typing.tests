@@ -133,3 +133,16 @@ test "an old draft of a reprint doesn't undo an extension unasked" {
     expect tab.screen().contains("That wasn't saved")
   })
 }
+
+test "a season that's been added to a form comes back too" {
+  play(() => {
+    Club { eve, swift, .. } = new_club()
+    tab = eve.open_tab(if each(true, false) { "/new-entry" } else { "/guide/{swift}/edit" })
+    tab.click("Add a season")
+    tab.type("Last day of season 1", "12")
+    tab.type("First day of season 2", "21")
+    tab.reload()
+    wait(1s)
+    expect tab.value("Last day of season 1") == "12" and tab.value("First day of season 2") == "21"
+  })
+}

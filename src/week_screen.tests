@@ -37,7 +37,7 @@ fn add_every_kind(author: TestClient) {
   for i, kind in Kind.all {
     details = Details { name: "Common {kind.name}", kind, description: "Look by the river." }
     season = between("0{i + 2}-01", "10-31")
-    _ = author.send(Server.entries.add(NewEntry { details, season }))
+    _ = author.send(Server.entries.add(NewEntry { details, seasons: [season] }))
   }
 }
 

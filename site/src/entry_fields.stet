@@ -1,13 +1,13 @@
 // The fields that adding an entry and editing one have in common.
 import editing { Draft }
 import locale
-import ../../share/month_day { MonthDay }
+import ../../share/month_day { MonthDay, calendar_size }
 import ../../share/season { Season }
-import ../../share/seasons { Seasons }
+import ../../share/seasons { Seasons, most_seasons }
 import ../../share/species { Details, Kind }
 import ./layout { Field }
 import ./today
-import ./wording { season_text }
+import ./wording { seasons_text }
 import ./year_bar { MonthScale, YearBar }
 
 const whole_year: Season = Season {
@@ -38,41 +38,94 @@ pub view DetailsFields(edit details: Draft<Details>) {
   </div>
 }
 
-pub view SeasonFields(edit dates: Draft<Season>, kind: Kind) {
-  <div class="field-pair">
-    <DayFields label="First" day={edit @dates.first}/>
-    <DayFields label="Last" day={edit @dates.last}/>
-  </div>
-  <div class="row">
-    <output class="muted">
-      match @dates.value() {
-        some(typed) if typed.crosses_new_year() => "{season_text(typed)}, across New Year"
-        some(typed) => "{season_text(typed)}"
-        none => "A season can run across New Year."
+// If someone else changes the seasons under a form, `id` keeps what's typed with its own season.
+pub data SeasonRow { key id: Int, dates: Season }
+
+// A season goes by its first printed day, which no extension moves. If it's the only one that's
+// printed, it's also taken for the same one after a reprint.
+pub fn rows_for(seasons: Seasons, printed: Seasons) -> List<SeasonRow> {
+  seasons.list.map(dates => {
+    id = match printed.list.first_where(it => dates.includes(it)) {
+      some(_) if printed.list.size == 1 => -1
+      some(original) => original.first.position()
+      none => dates.first.position()
+    }
+
+    SeasonRow { id, dates }
+  })
+}
+
+pub view SeasonFields(edit rows: Draft<List<SeasonRow>>, kind: Kind) {
+  live typed = @rows.value().map(all => all.map(row => row.dates))
+
+  // A new row's id is above any that `rows_for` gives.
+  fn add_row() { @rows.add().id.set(calendar_size + Random.below(1 << 50)) }
+
+  fn set_all_year() {
+    if @rows.is_empty() { add_row() }  // Two editors may each have removed one.
+    @rows.truncate(1)
+    @rows[0].dates.set(whole_year)
+  }
+
+  for i, row in @rows {
+    suffix = if @rows.size > 1 { " of season {i + 1}" } else { "" }
+    <div class="season-row">
+      if @rows.size > 1 {
+        <div class="row">
+          <h3>"Season {i + 1}"</h3>
+          <button
+            type="button"
+            class="small ghost end"
+            aria-label="Remove season {i + 1}"
+            on.click={_ = @rows.remove(i)}
+          >
+            "Remove"
+          </button>
+        </div>
       }
-    </output>
-    <button type="button" class="small end" on.click={@dates.set(whole_year)}>
-      "It's here all year"
-    </button>
+      <div class="field-pair">
+        <DayFields label="First" suffix={suffix} day={edit @rows[i].dates.first}/>
+        <DayFields label="Last" suffix={suffix} day={edit @rows[i].dates.last}/>
+      </div>
+    </div>
+  }
+  <div class="row">
+    if @rows.size < most_seasons {
+      <button type="button" class="small" on.click={add_row()}>"Add a season"</button>
+    }
+    <button type="button" class="small end" on.click={set_all_year()}>"It's here all year"</button>
   </div>
-  if @dates.value() is some(typed) {
+  <Preview typed={@typed} kind={kind}/>
+}
+
+view Preview(typed: List<Season>?, kind: Kind) {
+  (summary, seasons) = read_back(typed)
+
+  <output class="muted">{summary}</output>
+  if seasons is some(valid) {
     <div class="kind-{kind.name}">
-      <YearBar
-        base={Seasons.one(typed)}
-        seasons={Seasons.one(typed)}
-        marked={MonthDay(today.date)}
-      />
+      <YearBar base={valid} seasons={valid} marked={MonthDay(today.date)}/>
       <MonthScale/>
     </div>
   }
 }
 
-view DayFields(label: Str, edit day: Draft<MonthDay>) {
+// Says what has been typed, or why the server would refuse it.
+fn read_back(typed: List<Season>?) -> (Text, Seasons?) {
+  list = typed else return ("A season can run across New Year.", none)
+  seasons = Seasons(list) catch flaw { return (flaw.message, none) }
+
+  // Only the last in the year can run into the next.
+  note = if list.any(it => it.crosses_new_year()) { ", across New Year" } else { "" }
+  ("{seasons_text(seasons)}{note}", seasons)
+}
+
+view DayFields(label: Str, suffix: Str, edit day: Draft<MonthDay>) {
   <div class="month-and-day">
     <div>
       <label>
         "{label} month"
-        <select value={edit @day.month} required>
+        <select aria-label="{label} month{suffix}" value={edit @day.month} required>
           <option value="">"Choose…"</option>
           for month in 1..=12 {
             <option value={month}>{locale.month_name(month)}</option>
@@ -80,6 +133,14 @@ view DayFields(label: Str, edit day: Draft<MonthDay>) {
         </select>
       </label>
     </div>
-    <Field label="{label} day" type="number" min="1" max="31" value={edit @day.day} required/>
+    <Field
+      label="{label} day"
+      aria-label="{label} day{suffix}"
+      type="number"
+      min="1"
+      max="31"
+      value={edit @day.day}
+      required
+    />
   </div>
 }

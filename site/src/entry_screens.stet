@@ -1,14 +1,16 @@
 // Where editors add an entry, and edit one.
-import calls
+import calls { Edit }
 import drafts
 import editing { Draft }
+import form_state
 import router
 import widgets/dialog
 import widgets/toasts
+import ../../share/species { Details }
 import ../../src/account
 import ../../src/entries { NewEntry }
 import ../../src/guide { Listing }
-import ./entry_fields { DetailsFields, SeasonFields }
+import ./entry_fields { DetailsFields, SeasonFields, SeasonRow, rows_for }
 import ./layout { FormLayout }
 
 view EditorLayout(children: view()) in FormLayout {
@@ -17,8 +19,15 @@ view EditorLayout(children: view()) in FormLayout {
   if @member.is_editor { children() } else { <h1>"Only editors can change the guide."</h1> }
 }
 
+data TypedEntry { details: Details, seasons: List<SeasonRow> }
+
 view NewEntryScreen() at "/new-entry" in EditorLayout {
-  var draft = Draft<NewEntry>.blank()
+  var draft = Draft<TypedEntry>.blank().preset((edit new) => new.seasons.add().id.set(0))
+
+  fn add(typed: TypedEntry) -> Text {
+    seasons = typed.seasons.map(row => row.dates)
+    await Server.entries.add(NewEntry { details: typed.details, seasons })
+  }
 
   <title>"Add a species"</title>
   <h1>"Add a species"</h1>
@@ -27,14 +36,15 @@ view NewEntryScreen() at "/new-entry" in EditorLayout {
     edits={edit @draft}
     key="new"
     on.submit={
-      id = await Server.entries.add(form)
+      id = await add(form)
+      form.reset()
       router.push("/guide/{id}")
     }
   >
     <drafts.Autosave name="entry"/>
     <DetailsFields details={edit @draft.details}/>
     <h2>"Season"</h2>
-    <SeasonFields dates={edit @draft.season} kind={@draft.details.kind.value() else :flower}/>
+    <SeasonFields rows={edit @draft.seasons} kind={@draft.details.kind.value() else :flower}/>
     <footer>
       <button
         type="button"
@@ -83,14 +93,21 @@ view DetailsForm(listing: Listing) {
 }
 
 view ReprintForm(listing: Listing) {
-  var draft = Draft.of(listing.seasons.list[0])
+  var draft = Draft.of(rows_for(listing.seasons, listing.printed))
+
+  // Taking an Edit is what stops the form to point out someone else's change.
+  fn reprint(change: Edit<List<SeasonRow>>) {
+    typed = form_state.typed(change).map(row => row.dates)
+    _ = await Server.entries.reprint(listing.id, Edit.of(listing.seasons.list, typed))
+  }
 
   <form
     class="card"
     edits={edit @draft}
     key={listing.id}
     on.submit={
-      await Server.entries.reprint(listing.id, form)
+      await reprint(form)
+      form.reset()
       toasts.show("The season has been saved.", kind: :success)
     }
   >
@@ -101,7 +118,7 @@ view ReprintForm(listing: Listing) {
       </p>
     </hgroup>
     <drafts.Autosave name="season"/>
-    <SeasonFields dates={edit @draft} kind={listing.details.kind}/>
+    <SeasonFields rows={edit @draft} kind={listing.details.kind}/>
     <footer><button>"Reprint"</button></footer>
   </form>
 }
