@@ -2,7 +2,7 @@ import test_tabs { BrowserTab, css, open_blank_tab, open_tab }
 import server/scenarios { wait }
 import ../share/seasons { only }
 import ./account { joined }
-import ./entries { add_species, editor, retyping, seasons_of }
+import ./entries { add_seasonal, add_species, add_whimbrel, editor, retyping, seasons_of }
 import ./main { play }
 import ./review { Club, new_club, sighted }
 import ./sightings { see, take_back }
@@ -128,5 +128,69 @@ test "the week is the reader's, and turns over at their midnight" {
     expect tab.texts(css(".dates")) == ["Feb 22 – Feb 28, 2027"]
     wait(62m)
     expect tab.texts(css(".dates")) == ["Mar 1 – Mar 7, 2027"]
+  })
+}
+
+// ## Several seasons
+
+test "a whimbrel is listed for each of its passages, and not between them" {
+  play(() => {
+    _ = add_whimbrel(editor("eve"))
+    tab = open_tab("/")
+    for (monday, listed, count) in [
+      ("05-11", "Last chance, Whimbrel, Back on Aug 21", "1"),
+      ("07-06", "", "0"),
+      ("07-20", "", "0"),
+      ("07-27", "Coming soon, Whimbrel", "0"),
+      ("08-17", "Just beginning, Whimbrel", "1"),
+      ("09-28", "Last chance, Whimbrel, Back on Mar 15", "1"),
+    ] {
+      tab.visit("/?week_of=2026-{monday}")
+      expect tab.texts(css(".groups h2, .groups h3, .back")).join(", ") == listed
+      expect tab.texts(css(".figure")) == [count]
+    }
+
+    expect tab.attribute(css(".ring"), "data-tip")
+      == "Whimbrel, Mar 15 – May 15 and Aug 21 – Sep 30"
+    expect tab.attribute(css(".ring .arc:first-child"), "stroke-dasharray") == "62 366"
+    expect tab.attribute(css(".ring .arc:last-child"), "stroke-dasharray") == "41 366"
+  })
+}
+
+test "a species with one season doesn't say when it's back" {
+  play(() => {
+    _ = new_club()
+    tab = open_tab("/?week_of=2026-08-10")
+    expect tab.texts(css(".groups h2, .groups h3, .back")) == ["Last chance", "Swift"]
+  })
+}
+
+test "the guide draws every season, and sorts by the first" {
+  play(() => {
+    Club { ann, eve, .. } = new_club()
+    id = add_whimbrel(eve)
+    _ = add_seasonal(eve, "Ruff", "11-01..01-31 04-01..04-20 07-01..07-01")
+    _ = eve.send(Server.review.accept(sighted(ann, id, "2026-08-11"), seasons_of(id)))
+    tab = open_tab("/guide")
+    tab.click(css("th button", text: "Season"))
+    expect tab.texts(css("td.season-cell")) == [
+      "Mar 15 – May 15 and Aug 11 – Sep 30",
+      "Apr 1 – Apr 20, Jul 1 and Nov 1 – Jan 31",
+      "May 1 – Aug 15",
+    ]
+
+    tab.type(css("input[type=search]"), "whim")
+    expect bar(tab, ".base rect:first-child") == "74+62"
+      and bar(tab, ".added rect:first-child") == "74+62"
+    expect bar(tab, ".base rect:last-child") == "233+41"
+      and bar(tab, ".added rect:last-child") == "223+51"
+
+    tab.click("Whimbrel")
+    expect tab.attribute(css(".printed .arc:last-child"), "stroke-dasharray") == "41 366"
+    expect tab.attribute(css(".grown .arc:last-child"), "stroke-dasharray") == "51 366"
+    expect tab.texts(css(".history strong, .history small")) == [
+      "Extended to Mar 15 – May 15 and Aug 11 – Sep 30",
+      "It was Mar 15 – May 15 and Aug 21 – Sep 30, until a sighting on Aug 11, 2026.",
+    ]
   })
 }

@@ -2,10 +2,10 @@ import locale
 import ../../share/month_day { MonthDay }
 import ../../src/guide { Listing }
 import ./kind_icon { KindIcon }
-import ./wording { SeasonDates }
+import ./wording { SeasonDates, day_text }
 import ./year_bar { MonthScale, YearBar }
 
-pub view SpeciesCard(listing: Listing, marked: MonthDay) {
+pub view SpeciesCard(listing: Listing, marked: MonthDay, back_on: MonthDay?) {
   details = listing.details
 
   <div class="card species-card kind-{details.kind.name}">
@@ -19,6 +19,7 @@ pub view SpeciesCard(listing: Listing, marked: MonthDay) {
     <div class="when">
       if listing.last_seen is some(date) { <p class="muted">"Last seen {locale.date(date)}"</p> }
       <p><strong><SeasonDates seasons={listing.seasons}/></strong></p>
+      if back_on is some(day) { <p class="back">"Back on {day_text(day)}"</p> }
       <YearBar base={listing.printed} seasons={listing.seasons} marked={marked}/>
       <MonthScale/>
     </div>

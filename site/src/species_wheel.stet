@@ -4,7 +4,7 @@ import ../../share/season { Season }
 import ../../src/guide { Listing }
 import ../../src/records { Mark }
 import ./today
-import ./wording { day_text, seasons_text }
+import ./wording { day_text, seasons_are, seasons_text }
 import ./year_wheel { Arcs, YearWheel, degrees }
 
 pub view SpeciesWheel(listing: Listing, marks: List<Mark>) {
@@ -12,7 +12,7 @@ pub view SpeciesWheel(listing: Listing, marks: List<Mark>) {
 
   <figure>
     <YearWheel
-      label="Sightings around the year. The season is {seasons_text(listing.seasons)}."
+      label="Sightings around the year. The {seasons_are(listing.seasons)} {seasons_text(listing.seasons)}."
       marked={Season { first: day, last: day }}
       figure={listing.sighting_count.with_commas()}
       caption={if listing.sighting_count == 1 { "sighting" } else { "sightings" }}

@@ -4,6 +4,7 @@ import time
 import ../../share/month_day { MonthDay }
 import ../../share/season { Season }
 import ../../share/seasons { Seasons }
+import ./wording { days_until_due }
 
 // This is the order in which the page shows them.
 pub table Phase | title: Str       | hint: Str {
@@ -92,6 +93,11 @@ pub fn Week.phase_of(self, seasons: Seasons) -> Phase? {
   }
 
   none
+}
+
+// The first day after this week that's in season.
+pub fn Week.next_due(self, seasons: Seasons) -> MonthDay {
+  MonthDay(@day(7 + days_until_due(seasons, @day(7))))
 }
 
 fn Week.is_in(self, seasons: Seasons, number: Int) -> Bool {

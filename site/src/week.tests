@@ -1,5 +1,5 @@
 import ../../share/season { date }
-import ../../share/seasons { only }
+import ../../share/seasons { during, only }
 
 fn week_of(day: Str) -> Week { Week.containing(date(day)) else panic("that's in range") }
 
@@ -35,4 +35,33 @@ test "a season of just 29 February is listed only in a leap year" {
 
 test "a season that stops and starts again within the week is beginning" {
   expect week_of("2027-06-07").phase_of(only("06-12", "06-08")) == :beginning
+}
+
+test "a gap of only 29 February is a break just in a leap year" {
+  seasons = during("01-01..02-28 03-01..04-30")
+  expect week_of(each("2026-02-28", "2027-02-28", "2027-03-01")).phase_of(seasons) == :under_way
+  expect week_of("2028-02-28").phase_of(seasons) == :beginning
+  expect week_of("2032-02-28").phase_of(seasons) == :ending
+}
+
+test "in every week of a year, a species gets the first heading that any season gives it" {
+  seasons =
+    during(each("03-15..05-15 05-25..05-26 08-21..09-30", "01-03..06-16 06-18..06-21 06-23..12-30"))
+  for number in 0..53 {
+    week = week_of("{week_of("2026-01-01").day(number * 7)}")
+    given = seasons.list.filter_map(it => week.phase_of(Seasons.one(it)))
+    expect week.phase_of(seasons) == given.min_by(phase => Int(phase))
+  }
+}
+
+test "a species is back on the next real date that's in season" {
+  (today, seasons, back) = each(
+    ("2026-05-11", "03-15..05-17 08-21..09-30", "2026-08-21"),
+    ("2026-05-11", "03-15..05-16 05-18..09-30", "2026-05-18"),
+    ("2027-01-10", "01-01..01-10 02-29..04-01", "2027-03-01"),
+    ("2027-01-10", "01-01..01-10 02-29..02-29", "2028-01-01"),
+    ("2028-01-10", "01-01..01-10 02-29..02-29", "2028-02-29"),
+  )
+  expect week_of(today).phase_of(during(seasons)) == :ending
+  expect week_of(today).next_due(during(seasons)) == MonthDay(date(back))
 }

@@ -34,18 +34,25 @@ view WeekScreen(week_of: time.Date? = none) at "/" in Layout {
     for phase in Phase.all {
       found = @listings.filter(listing => shown.phase_of(listing.seasons) == phase)
       if not found.is_empty() {
-        <Group phase={phase} listings={found} midweek={MonthDay(shown.day(3))}/>
+        <Group phase={phase} listings={found} shown={shown}/>
       }
     }
   </div>
   <NewsStrip latest={@latest}/>
 }
 
-view Group(phase: Phase, listings: List<Listing>, midweek: MonthDay) {
+view Group(phase: Phase, listings: List<Listing>, shown: Week) {
   <section class="phase-{phase.name}" style.flex="{listings.size} 1 {listings.size * 17}rem">
     <hgroup><h2>{phase.title}</h2><p>{phase.hint}</p></hgroup>
     <div class="cards">
-      for listing in listings { <SpeciesCard listing={listing} marked={midweek}/> }
+      for listing in listings {
+        comes_back = phase is :ending and listing.seasons.list.size > 1
+        <SpeciesCard
+          listing={listing}
+          marked={MonthDay(shown.day(3))}
+          back_on={if comes_back { shown.next_due(listing.seasons) } else { none }}
+        />
+      }
     </div>
   </section>
 }

@@ -34,10 +34,26 @@ fn season_phrases(seasons: Seasons) -> List<Text> {
   }
 }
 
+pub fn seasons_are(seasons: Seasons) -> Text {
+  if seasons.list.size == 1 { "season is" } else { "seasons are" }
+}
+
 pub fn days_text(count: Int) -> Text { count.with_noun("day", "days") }
 
 pub fn outlook_text(seasons: Seasons, date: time.Date) -> Text {
+  wait = days_until_due(seasons, date)
+  if wait == 0 { "In season" } else { "Due in {days_text(wait)}" }
+}
+
+// This walks through real dates, so that a year with no 29 February needs no special case.
+pub fn days_until_due(seasons: Seasons, date: time.Date) -> Int {
+  claim result >= 0
+  claim if date.plus_days(result) is some(due) { seasons.covers(MonthDay(due)) }
+  claim every sooner in 0..result {
+    date.plus_days(sooner) is some(early) and not seasons.covers(MonthDay(early))
+  }
+
   var wait = 0
   while date.plus_days(wait) is some(later) and not seasons.covers(MonthDay(later)) { wait += 1 }
-  if wait == 0 { "In season" } else { "Due in {days_text(wait)}" }
+  wait
 }
