@@ -3,7 +3,7 @@ import test_tabs { css }
 import server/scenarios { anonymous, kill, start, wait }
 import ../share/season { date }
 import ../share/seasons { only }
-import ./entries { add_species, seasons_of }
+import ./entries { add_seasonal, add_species, add_whimbrel, seasons_of }
 import ./guide { bar }
 import ./main { play }
 import ./records
@@ -161,5 +161,62 @@ test "a confirmation is called off if another editor marks the sighting as a str
     wait(3s)
     expect tab.has_text(css("body"), "This page changed before you could answer")
     expect seasons_of(swift) == only("05-01", "08-15")
+  })
+}
+
+// ## Several seasons
+
+test "each card says which season would grow, and by how much" {
+  play(() => {
+    Club { ann, eve, .. } = new_club()
+    id = add_whimbrel(eve)
+    for day in ["09-05", "05-20", "08-11", "07-02", "07-03", "12-28"] {
+      _ = see(ann, id, "2026-{day}")
+    }
+
+    tab = eve.open_tab("/review")
+    expect tab.texts(css(".effect")) == [
+      "The Mar 15 – May 15 season would end 5 days later",
+      "The Aug 21 – Sep 30 season would start 10 days earlier",
+      "The Mar 15 – May 15 season would end 48 days later",
+      "The Aug 21 – Sep 30 season would start 49 days earlier",
+      "The Mar 15 – May 15 season would start 77 days earlier",
+    ]
+    tab.click("Accept extension for Whimbrel, Dec 28, 2026")
+    tab.click("Extend the season")
+    expect tab.is_visible("Whimbrel: the seasons are now Aug 21 – Sep 30 and Dec 28 – May 15.")
+  })
+}
+
+test "the sighting form says so too" {
+  play(() => {
+    Club { ann, eve, .. } = new_club()
+    tab = ann.open_tab("/log?species_id={add_whimbrel(eve)}")
+    tab.type("Date", "2026-09-05")
+    expect tab.is_visible("That's within its seasons (Mar 15 – May 15 and Aug 21 – Sep 30).")
+    tab.type("Date", "2026-08-11")
+    expect tab.has_text(css(".forecast"), "the Aug 21 – Sep 30 season will start 10 days earlier.")
+  })
+}
+
+test "a card says that it joins two seasons, which stay two as printed" {
+  play(() => {
+    Club { ann, eve, .. } = new_club()
+    _ = see(ann, add_seasonal(eve, "Holly blue", "04-01..06-16 06-18..08-31"), "2026-06-17")
+    week = ann.open_tab("/?week_of=2026-06-15")
+    expect week.texts(css(".groups h2, .groups h3"))
+      == ["Just beginning", "Holly blue", "In season", "Swift"]
+    expect week.texts(css(".figure")) == ["2"]
+
+    tab = eve.open_tab("/review")
+    expect tab.texts(css(".effect")) == [
+      "The Jun 18 – Aug 31 season would start 1 day earlier, which adds 1 day and joins two seasons into Apr 1 – Aug 31",
+    ]
+    tab.click("Accept extension for Holly blue, Jun 17, 2026")
+    wait(3s)
+    expect week.texts(css(".groups h2, .groups h3")) == ["In season", "Holly blue", "Swift"]
+    week.click(css("h3 a", text: "Holly blue"))
+    expect week.texts(css(".facts dt, .facts dd"))[..4]
+      == ["Season", "Apr 1 – Aug 31", "As printed", "Apr 1 – Jun 16 and Jun 18 – Aug 31"]
   })
 }

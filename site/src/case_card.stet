@@ -10,7 +10,7 @@ import ../../src/review
 import ./extension { Extension }
 import ./kind_icon { KindIcon }
 import ./sightings_table { AuthorEmail, PlaceAndNote }
-import ./wording { SeasonDates, days_text, seasons_text }
+import ./wording { SeasonDates, days_text, seasons_are, seasons_text }
 import ./year_bar { MonthScale, YearBar }
 
 // A sighting that needs more than this is likely to be a stray, so the editor is asked first.
@@ -33,7 +33,7 @@ pub view CaseCard(case: Case, email: Text?) {
       <PlaceAndNote line={line}/>
     </div>
     <div>
-      <p class="effect">"The season would {change.effect()}"</p>
+      <p class="effect">"The {change.subject()} would {change.effect()}"</p>
       <p class="seasons">
         <span class="muted"><SeasonDates seasons={seasons}/></span>
         <Icon name={icons.arrow_right} aria-label="becomes"/>
@@ -59,7 +59,7 @@ view Decision(case: Case, days_added: Int) {
     }
 
     saved = await Server.review.accept(@decision.seen, shown)
-    toasts.show("{species}: the season is now {seasons_text(saved)}.", kind: :success)
+    toasts.show("{species}: the {seasons_are(saved)} now {seasons_text(saved)}.", kind: :success)
   }
 
   fn mark_stray() {

@@ -71,13 +71,15 @@ pub view ReportFields(edit report: Draft<Report>, listings: List<Listing>) {
 // Tells the member what their sighting would mean, which also catches a mistyped date.
 view Forecast(listing: Listing, date: time.Date) {
   needed = Extension.needed(listing.seasons, date)
+  noun = if listing.seasons.list.size == 1 { "season" } else { "seasons" }
+  current = "{noun} ({seasons_text(listing.seasons)})"
 
   <div class="forecast kind-{listing.details.kind.name}">
     <p role="status">
       if needed is some(change) {
-        "That's outside its season ({seasons_text(listing.seasons)}). If an editor agrees, the season will {change.effect()}."
+        "That's outside its {current}. If an editor agrees, the {change.subject()} will {change.effect()}."
       } else {
-        "That's within its season ({seasons_text(listing.seasons)})."
+        "That's within its {current}."
       }
     </p>
     <YearBar
