@@ -150,6 +150,14 @@ pub fn Seasons.extended_to(self, day: MonthDay) -> Seasons {
   @taking_in(proposal.grown)
 }
 
+// How many days the extension for a sighting adds, in that sighting's year.
+pub fn Seasons.days_needed(self, date: time.Date) -> Int {
+  claim result == @extended_to(MonthDay(date)).dates_in(date.year) - @dates_in(date.year)
+
+  proposal = @proposal_for(MonthDay(date)) else return 0
+  proposal.added.day_count(is_leap_year: time.Date.of(date.year, 2, 29) is not none)
+}
+
 // Puts `season` in its place, instead of any that it includes.
 fn Seasons.taking_in(self, season: Season) -> Seasons {
   others = @list.filter(it => not season.covers(it.first))
@@ -172,4 +180,25 @@ pub fn Seasons.accepting(self, day: MonthDay, shown: Seasons) -> Seasons? {
   needed = @proposal_for(day) else return self
   agreed = try shown.proposal_for(day)
   if agreed.added.includes(needed.added) { @extended_to(day) } else { none }
+}
+
+// ## New seasons
+
+// A sighting that needs more days than this is likely to be a stray, or part of another season.
+pub const usual_days = 30
+
+// These seasons and a new one of just the sighting's day, or none if that isn't on offer.
+pub fn Seasons.with_new_season(self, date: time.Date) -> Seasons? {
+  claim never panics
+
+  spec needed = @extended_to(MonthDay(date)).dates_in(date.year) - @dates_in(date.year)
+  claim (result is not none) == (needed > 30 and @list.size < 3)
+  claim if result is some(more) {
+    more.list.size == @list.size + 1 and every other: MonthDay {
+      more.covers(other) == (@covers(other) or other == MonthDay(date))
+    }
+  }
+
+  if @days_needed(date) <= usual_days or @list.size == most_seasons { return none }
+  @taking_in(Season { first: MonthDay(date), last: MonthDay(date) })
 }

@@ -1,4 +1,4 @@
-import ./season { between, day, every_day }
+import ./season { between, date, day, every_day }
 
 // Reads seasons as an editor might type them, as in "08-21..09-30 03-15..05-15".
 pub fn spans(text: Str) -> List<Season> {
@@ -131,4 +131,18 @@ test "the same goes for a screen that showed fewer seasons" {
   expect current.accepting(day("09-05"), shown) == current
   expect current.accepting(day("08-28"), shown) is none
   expect current.accepting(day("09-12"), shown) == during("03-15..05-15 09-05..09-12")
+}
+
+// ## New seasons
+
+test "a new season is only for a sighting that needs more than 30 days, in its own year" {
+  spring = only("03-15", "05-15")
+  expect spring.with_new_season(date(each("2026-04-01", "2026-06-14", "2026-02-13"))) is none
+  expect spring.with_new_season(date("2026-06-15")) == during("03-15..05-15 06-15..06-15")
+  expect spring.with_new_season(date("2024-02-13")) == during("02-13..02-13 03-15..05-15")
+}
+
+test "there's never a fourth" {
+  expect during("03-15..05-15 07-03..07-03 08-21..09-30").with_new_season(date("2026-12-28"))
+    is none
 }

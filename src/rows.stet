@@ -31,9 +31,16 @@ pub fn look_of(name: Str) -> Text {
   unicode.name_key(unicode.words(visible).join(" ").replace("’", "'"))
 }
 
-pub type Cause = reprint | extension(Evidence)
+pub type Cause = reprint | extension(Evidence) | new_season(Evidence)
 
-// The sighting that an extension was accepted for, as it was then.
+pub fn Cause.evidence(self) -> Evidence? {
+  match self {
+    :reprint => none
+    :extension(evidence) | :new_season(evidence) => evidence
+  }
+}
+
+// The sighting that extended or started a season, as it was then.
 pub data Evidence { sighting_id: Text, date: time.Date }
 
 pub data SeasonChange {

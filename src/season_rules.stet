@@ -18,7 +18,7 @@ pub fn only_reprints_shorten(before: State, after: State) -> Bool {
   })
 }
 
-// A new entry or a reprint has its season as its printed dates, and nothing else changes those.
+// A new entry or a reprint has its seasons as its printed dates, and nothing else changes those.
 pub fn only_reprints_print(before: State, after: State) -> Bool {
   after.entries.all_changes(before.entries, (id, old_entry, new_entry) => {
     now = new_entry else return true
@@ -49,6 +49,14 @@ pub fn extensions_are_smallest(before: State, after: State) -> Bool {
   })
 }
 
+pub fn new_seasons_are_one_far_day(before: State, after: State) -> Bool {
+  after.history.all_changes(before.history, (_, _, new_change) => {
+    change = new_change else return true
+    :new_season(evidence) = change.cause else return true
+    change.before.with_new_season(evidence.date) == change.after
+  })
+}
+
 // A new line has to be for a change that's being made now, by this editor.
 pub fn new_lines_are_true(before: State, after: State, user_id: Str, made_at: Moment) -> Bool {
   after.history.all_changes(before.history, ((id, revision), _, new_change) => {
@@ -63,10 +71,10 @@ pub fn new_lines_are_true(before: State, after: State, user_id: Str, made_at: Mo
   })
 }
 
-pub fn extensions_have_sightings(before: State, after: State) -> Bool {
+pub fn evidence_is_real(before: State, after: State) -> Bool {
   after.history.all_changes(before.history, ((species_id, _), _, new_change) => {
     change = new_change else return true
-    :extension(evidence) = change.cause else return true
+    evidence = change.cause.evidence() else return true
     saved = before.sightings.get(evidence.sighting_id) else return false
     saved.species_id == species_id and saved.date == evidence.date and saved.verdict is not :stray
   })

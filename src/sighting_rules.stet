@@ -36,12 +36,12 @@ pub fn hidden_ones_are_not_decided(before: State, after: State) -> Bool {
     was.verdict == now.verdict or not was.has_same_facts(now) or not before.is_hidden(was)
   })
 
-  extend_nothing = after.history.all_changes(before.history, (_, _, new_change) => {
-    some(:extension(evidence)) = new_change?.cause else return true
+  change_no_season = after.history.all_changes(before.history, (_, _, new_change) => {
+    evidence = new_change?.cause.evidence() else return true
     not (before.sightings.get(evidence.sighting_id) is some(saved) and before.is_hidden(saved))
   })
 
-  keep_verdicts and extend_nothing
+  keep_verdicts and change_no_season
 }
 
 pub fn dates_have_begun(before: State, after: State, now: Moment) -> Bool {

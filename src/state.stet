@@ -162,6 +162,11 @@ pub State is saved_state.Stored {
       tx.keeps_rule("an extension is the smallest that covers its sighting", adds_fewest)
     proved require kept_fewest
 
+    is_one_day = season_rules.new_seasons_are_one_far_day(before, after)
+    kept_one_day =
+      tx.keeps_rule("a new season is just its sighting's day, far from the others", is_one_day)
+    proved require kept_one_day
+
     history_is_fixed = history.all_old_rows(before.history, _ => false)
     kept_history = tx.keeps_rule("the history is never rewritten", history_is_fixed)
     proved require kept_history
@@ -170,8 +175,8 @@ pub State is saved_state.Stored {
     kept_lines = tx.keeps_rule("the history says only what happened", lines_are_true)
     proved require kept_lines
 
-    was_seen = season_rules.extensions_have_sightings(before, after)
-    kept_seen = tx.keeps_rule("an extension is for a real sighting that isn't a stray", was_seen)
+    was_seen = season_rules.evidence_is_real(before, after)
+    kept_seen = tx.keeps_rule("days are added for a real sighting that isn't a stray", was_seen)
     proved require kept_seen
 
     only_own_sightings = sighting_rules.only_own_change(before, after, tx.user_id)
@@ -202,7 +207,7 @@ pub State is saved_state.Stored {
 
     are_left_alone = sighting_rules.hidden_ones_are_not_decided(before, after)
     kept_hidden =
-      tx.keeps_rule("a hidden sighting gets no verdict, and extends no season", are_left_alone)
+      tx.keeps_rule("a hidden sighting gets no verdict, and changes no season", are_left_alone)
     proved require kept_hidden
 
     // A rule isn't told which accounts have changed, so this looks at each that's hidden.

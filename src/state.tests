@@ -1,7 +1,8 @@
 // These tests break each rule on purpose. The mutations never do, so nothing else would notice if a
 // rule were weakened or removed.
 import ../share/season { date }
-import ../share/seasons { only }
+import ../share/seasons { during, only }
+import ../share/sighting { Verdict }
 import ../share/species { Details }
 import ./rows { Evidence }
 
@@ -129,6 +130,48 @@ test "an extension is the smallest that covers its sighting" {
     == "an extension is the smallest that covers its sighting"
 }
 
+fn start_from(edit db: State, sighting_id: Str, day: Str, seasons: Str) {
+  change_swift(edit db, during(seasons), :new_season(Evidence { sighting_id, date: date(day) }))
+}
+
+// Ann has also seen a swift long after its season.
+fn with_late_swift(verdict: Verdict = :undecided) -> State {
+  var db = sample_state()
+  log_new(edit db, Sighting { ..swift_seen_by("ann", "2026-10-10"), verdict })
+  db
+}
+
+const with_october = "05-01..08-15 10-10..10-10"
+
+test "a new season is just its sighting's day, far from the others" {
+  before = with_late_swift()
+  expect rule_broken_from(
+    before,
+    "eve",
+    db => start_from(edit db, "new", "2026-10-10", with_october),
+  ) is none
+  (id, day, wrong) = each(
+    ("new", "2026-10-10", "05-01..08-15 10-10..10-11"),
+    ("new", "2026-10-10", "05-01..10-10"),
+    ("early", "2026-04-20", "04-20..04-20 05-01..08-15"),
+  )
+  expect rule_broken_from(before, "eve", db => start_from(edit db, id, day, wrong))
+    == "a new season is just its sighting's day, far from the others"
+}
+
+test "a new season is for a real sighting that isn't a stray" {
+  (id, day, verdict) = each(
+    ("made-up", "2026-10-10", Verdict.undecided),
+    ("new", "2025-10-10", Verdict.undecided),
+    ("new", "2026-10-10", Verdict.stray),
+  )
+  expect rule_broken_from(
+    with_late_swift(verdict: verdict),
+    "eve",
+    db => start_from(edit db, id, day, with_october),
+  ) == "days are added for a real sighting that isn't a stray"
+}
+
 test "the history is never rewritten" {
   expect broken_rule("eve", db => db.history.remove(("swift", 1)))
     == "the history is never rewritten"
@@ -176,7 +219,7 @@ test "the history doesn't say that a season changed if it didn't" {
   expect broken == "the history says only what happened"
 }
 
-test "an extension is for a real sighting that isn't a stray" {
+test "days are added for a real sighting that isn't a stray" {
   (species_id, sighting_id, day) = each(
     ("swift", "made-up", "2026-04-20"),
     ("swift", "early", "2025-04-20"),
@@ -185,7 +228,7 @@ test "an extension is for a real sighting that isn't a stray" {
   )
   cause = Cause.extension(Evidence { sighting_id, date: date(day) })
   expect broken_rule("eve", db => change_entry(edit db, species_id, only("04-20", "08-15"), cause))
-    == "an extension is for a real sighting that isn't a stray"
+    == "days are added for a real sighting that isn't a stray"
 }
 
 test "a member logs and corrects only their own sightings" {
@@ -242,13 +285,14 @@ test "only an editor hides or shows sightings" {
     == "only an editor hides or shows sightings"
 }
 
-test "a hidden sighting gets no verdict, and extends no season" {
-  rule = "a hidden sighting gets no verdict, and extends no season"
-  var hidden = sample_state()
+test "a hidden sighting gets no verdict, and changes no season" {
+  rule = "a hidden sighting gets no verdict, and changes no season"
+  var hidden = with_late_swift()
   for id in ["ann", "bo"] { hidden.hidden_members.put(id, ()) }
-  broken = rule_broken_from(hidden, "eve", db => match each(0..3) {
+  broken = rule_broken_from(hidden, "eve", db => match each(0..4) {
     0 => change_swift(edit db, only("04-20", "08-15"), seen_on("2026-04-20"))
     1 => db.sightings.put("early", Sighting { ..swift_seen_by("ann"), verdict: :stray })
+    2 => start_from(edit db, "new", "2026-10-10", with_october)
     else => db.sightings.put("lost", swift_seen_by("bo"))
   })
 

@@ -35,12 +35,12 @@ pub fn Extension.needed(seasons: Seasons, date: time.Date) -> Extension? {
   }
 
   day = MonthDay(date)
-  Proposal { season, added, grown } = try seasons.proposal_for(day)
+  Proposal { season, grown, .. } = try seasons.proposal_for(day)
   alone = season.extended_to(day)
   Extension {
     proposed: seasons.extended_to(day),
     season,
-    days_added: added.day_count(is_leap_year: time.Date.of(date.year, 2, 29) is not none),
+    days_added: seasons.days_needed(date),
     starts_earlier: alone.first == day,
     joined: if grown == alone { none } else { grown },
   }
