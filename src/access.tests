@@ -141,6 +141,7 @@ fn set_place(member: TestClient, id: Str, place: Str, is_sensitive: Bool) -> Rep
 fn try_to_decide(outsider: TestClient, sighting_id: Str, species_id: Str) {
   seen = Seen.of(Facts { sighting_id, species_id, date: date("2026-04-20") })
   _ = outsider.post_call(Server.review.accept(seen, only("05-01", "08-15")))
+  _ = outsider.post_call(Server.review.start_season(seen))
   _ = outsider.post_call(Server.review.mark_stray(seen))
   _ = outsider.post_call(Server.review.reopen(seen))
 }
@@ -164,6 +165,7 @@ fn set_up_users(name: Str) -> Customer {
   _ = clerk.send(
     Server.review.accept(sighted(user, species_id, "2026-04-20"), only("05-01", "08-15"))
   )
+  _ = clerk.send(Server.review.start_season(sighted(user, species_id, "2026-10-10")))
   clerk.send(Server.review.mark_stray(sighted(user, species_id, "2026-12-01")))
   clerk.send(Server.review.reopen(sighted(user, species_id, "2026-12-02")))
   Customer {

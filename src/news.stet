@@ -1,4 +1,4 @@
-// The seasons that sightings have most lately extended, which anyone may read.
+// The seasons that sightings have most lately extended or started, which anyone may read.
 import server/backend { User }
 import ../share/seasons { Seasons }
 import ../share/species { Kind }
@@ -11,6 +11,7 @@ pub data Growth {
   kind: Kind,
   before: Seasons,
   after: Seasons,
+  is_new_season: Bool,
   made_at: Moment,
 }
 
@@ -24,7 +25,7 @@ export query latest(_user: User?, db: State) -> List<Growth> by anyone {
   found
 }
 
-// An extension is no longer news once a reprint has replaced it.
+// A change is no longer news once a reprint has replaced it.
 fn last_growth(db: State, species_id: Str, entry: Entry) -> Growth? {
   change = try db.history.get((species_id, entry.revision))
   if change.cause is :reprint { return none }
@@ -34,6 +35,7 @@ fn last_growth(db: State, species_id: Str, entry: Entry) -> Growth? {
     kind: entry.details.kind,
     before: change.before,
     after: change.after,
+    is_new_season: change.cause is :new_season(_),
     made_at: change.made_at,
   }
 }

@@ -18,6 +18,7 @@ pub data HistoryLine {
   before: Seasons,
   after: Seasons,
   reason: Reason,
+  is_new_season: Bool,
   editor: Text?,
   made_at: Moment,
 }
@@ -34,6 +35,7 @@ export query of_species(user: User?, db: State, id: Text) -> Records by anyone {
       before: change.before,
       after: change.after,
       reason: reason_for(db, id, change),
+      is_new_season: change.cause is :new_season(_),
       editor: access.name_for(db, user, change.editor_id),
       made_at: change.made_at,
     }
@@ -43,7 +45,7 @@ export query of_species(user: User?, db: State, id: Text) -> Records by anyone {
 }
 
 fn reason_for(db: State, species_id: Str, change: SeasonChange) -> Reason {
-  :extension(evidence) = change.cause else return :reprinted
+  evidence = change.cause.evidence() else return :reprinted
   still_stands = db.sightings.get(evidence.sighting_id) is some(saved)
     and saved.species_id == species_id
     and saved.date == evidence.date

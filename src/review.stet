@@ -3,7 +3,7 @@ import calls { Seen }
 import time
 import server/backend { Staff, Tx }
 import ../share/month_day { MonthDay }
-import ../share/seasons { Seasons }
+import ../share/seasons { Seasons, most_seasons, usual_days }
 import ./access
 import ./rows { Evidence, Sighting }
 import ./state { State }
@@ -86,13 +86,74 @@ export mutation accept(
   saved = unchanged_sighting(db, seen)
   entry = access.entry(db, species_id)
   if entry.seasons.covers(MonthDay(date)) { return entry.seasons }
-  if saved.verdict is :stray {
-    fail calls.invalid("That sighting has just been marked as a stray.")
-  }
-
+  check_is_not_stray(saved)
   seasons = entry.seasons.accepting(MonthDay(date), shown)
     else fail calls.invalid("The season has changed, so this needs a different extension.")
   db.change_season(tx, species_id, entry, seasons, :extension(Evidence { sighting_id, date }))
+  db.sightings.put(sighting_id, Sighting { ..saved, verdict: :accepted })
+  seasons
+}
+
+spec fn may_start_season(db: State, facts: Facts) -> Bool {
+  entry = db.entries.row(facts.species_id) else return false
+  is_offered = db.sightings.row(facts.sighting_id)?.verdict != :stray
+    and entry.seasons.with_new_season(facts.date) is not none
+  facts.still_hold(db) and (entry.seasons.covers(MonthDay(facts.date)) or is_offered)
+}
+
+// Adds a season of just the sighting's day, and returns the seasons as they now are.
+export mutation start_season(_: Staff, edit db: State, edit tx: Tx, seen: Seen<Facts>) -> Seasons {
+  // However old the screen, no entry loses a day of its seasons.
+  claim every id: Text {
+    if (old db.entries).row(id) is some(was) {
+      db.entries.row(id) is some(now) and now.seasons.includes(was.seasons)
+    }
+  }
+
+  spec facts = seen.value
+  claim succeeds == may_start_season(old db, facts)
+
+  // The seasons then cover the sighting, and have gained no other day.
+  claim if succeeds {
+    (old db.entries).row(facts.species_id) is some(was)
+      and db.entries.row(facts.species_id) is some(now)
+      and now.details == was.details
+      and now.printed == was.printed
+      and now.seasons == result
+      and every other: MonthDay {
+        result.covers(other) == (was.seasons.covers(other) or other == MonthDay(facts.date))
+      }
+  }
+
+  // If it wasn't covered, there's one more season, and the history names the sighting, which is
+  // marked as accepted. Otherwise nothing is saved.
+  claim if succeeds
+      and (old db.entries).row(facts.species_id) is some(was)
+      and not was.seasons.covers(MonthDay(facts.date)) {
+    result.list.size == was.seasons.list.size + 1
+      and db.history.row((facts.species_id, was.revision + 1))?.cause
+        == :new_season(Evidence { sighting_id: facts.sighting_id, date: facts.date })
+      and db.sightings.row(facts.sighting_id)?.verdict == :accepted
+  } else {
+    identical(db, old db)
+  }
+
+  claim db.entries.differs_only_at(old db.entries, facts.species_id)
+  claim db.sightings.differs_only_at(old db.sightings, facts.sighting_id)
+
+  Facts { sighting_id, species_id, date } = seen.value
+  saved = unchanged_sighting(db, seen)
+  entry = access.entry(db, species_id)
+  if entry.seasons.covers(MonthDay(date)) { return entry.seasons }
+  check_is_not_stray(saved)
+  seasons = entry.seasons.with_new_season(date) else fail calls.invalid(
+    if entry.seasons.list.size == most_seasons {
+      "That species already has three seasons, so it can't have another."
+    } else {
+      "That sighting is within {usual_days} days of a season, so it can't start a new one."
+    }
+  )
+  db.change_season(tx, species_id, entry, seasons, :new_season(Evidence { sighting_id, date }))
   db.sightings.put(sighting_id, Sighting { ..saved, verdict: :accepted })
   seasons
 }
@@ -146,4 +207,10 @@ fn unchanged_sighting(db: State, seen: Seen<Facts>) -> Sighting {
     message: "That sighting has been corrected. Have another look.",
   )
   saved
+}
+
+fn check_is_not_stray(saved: Sighting) {
+  if saved.verdict is :stray {
+    fail calls.invalid("That sighting has just been marked as a stray.")
+  }
 }

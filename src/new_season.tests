@@ -1,0 +1,122 @@
+// Starting a season from a sighting.
+import server/scenarios { TestClient, anonymous, kill, start }
+import ../share/season { date }
+import ../share/seasons { Seasons, during, only, whimbrel }
+import ./entries { add_species, add_whimbrel, editor, retyping, seasons_of }
+import ./hiding { disable_and_hide }
+import ./main { play }
+import ./people { invited }
+import ./queue
+import ./records
+import ./review { Club, new_club, race, sighted }
+import ./sightings { correct_to, report_on, take_back }
+
+with scenarios
+
+fn add_wheatear(author: TestClient) -> Text { add_species(author, "Wheatear", "03-15", "05-15") }
+
+fn spring() -> Seasons { only("03-15", "05-15") }
+
+test "a sighting that needs just 30 days can't start a season, and one that needs 31 can" {
+  play(() => {
+    Club { ann, eve, .. } = new_club()
+    id = add_wheatear(eve)
+    expect eve.send(Server.review.start_season(sighted(ann, id, "2026-06-14"))) fails e
+      and e.message.contains("within 30 days")
+    expect eve.send(Server.review.start_season(sighted(ann, id, "2026-06-15")))
+      == during("03-15..05-15 06-15..06-15")
+  })
+}
+
+test "screens from before a new season are judged by the seasons as they now are" {
+  play(() => {
+    Club { ann, eve, .. } = new_club()
+    (flo, id) = (editor("flo"), add_wheatear(eve))
+    (august_28, september_5, september_12) = (
+      sighted(ann, id, "2026-08-28"),
+      sighted(ann, id, "2026-09-05"),
+      sighted(ann, id, "2026-09-12"),
+    )
+    started = eve.send(Server.review.start_season(september_5))
+    expect flo.send(Server.review.accept(september_5, spring())) == started
+    expect flo.send(Server.review.start_season(september_5)) == started
+    expect ann.send(Server.records.of_species(id)).history.size == 1
+    expect flo.send(Server.review.accept(august_28, spring())) fails e
+      and e.message.contains("needs a different extension")
+    expect flo.send(Server.review.start_season(august_28)) fails e
+      and e.message.contains("within 30 days")
+
+    grown = during("03-15..05-15 09-05..09-12")
+    expect flo.send(Server.review.accept(september_12, spring())) == grown
+    expect flo.send(Server.entries.reprint(id, retyping(spring(), spring()))) fails e
+      and e.code == "changed_elsewhere"
+
+    take_back(ann, september_5.value.sighting_id)
+    kill()
+    start([])
+    expect seasons_of(id) == grown
+    expect ann.send(Server.records.of_species(id)).history.map(it => (it.is_new_season, it.reason))
+      == [(false, :seen(date("2026-09-12"))), (true, :retracted(date("2026-09-05")))]
+
+    _ = flo.send(Server.entries.reprint(id, retyping(grown, spring())))
+    expect seasons_of(id) == spring()
+    expect eve.send(Server.queue.next_cases()).cases.map(it => it.facts.date)
+      == [date("2026-08-28"), date("2026-09-12")]
+  })
+}
+
+test "a member and a visitor can't start a season" {
+  play(() => {
+    Club { ann, eve, .. } = new_club()
+    id = add_whimbrel(eve)
+    starting = Server.review.start_season(sighted(ann, id, "2026-07-03"))
+    expect ann.post_call(starting).status() == 403
+      and anonymous().post_call(starting).status() == 401
+    expect seasons_of(id) == whimbrel()
+  })
+}
+
+test "of two editors who start a third season at the same moment, just one succeeds" {
+  play(() => {
+    Club { ann, eve, .. } = new_club()
+    (flo, id) = (editor("flo"), add_whimbrel(eve))
+    (july, december) = (sighted(ann, id, "2026-07-03"), sighted(ann, id, "2026-12-28"))
+    simulate(only: [], () => {
+      statuses = race(
+        () => eve.post_call(Server.review.start_season(july)),
+        () => flo.post_call(Server.review.start_season(december)),
+      )
+      expect statuses == [200, 400] or statuses == [400, 200]
+      (saved, loser) = if statuses[0] == 200 {
+        ("03-15..05-15 07-03..07-03 08-21..09-30", december)
+      } else {
+        ("03-15..05-15 08-21..09-30 12-28..12-28", july)
+      }
+
+      expect seasons_of(id) == during(saved)
+      expect eve.send(Server.review.start_season(loser)) fails e
+        and e.message.contains("already has three seasons")
+    })
+  })
+}
+
+type Event = hidden | stray | withdrawn | other_date | other_species
+
+test "an old screen can't start a season from a sighting that's no longer as it was" {
+  play(() => {
+    Club { eve, swift, .. } = new_club()
+    ((bob, bob_id), id) = (invited("bob"), add_wheatear(eve))
+    (seen, event) = (sighted(bob, id, "2026-09-05"), each(Event.all))
+    match event {
+      :hidden => disable_and_hide(eve, bob_id)
+      :stray => eve.send(Server.review.mark_stray(seen))
+      :withdrawn => take_back(bob, seen.value.sighting_id)
+      :other_date => correct_to(bob, seen.value.sighting_id, report_on(id, "2026-09-06"))
+      :other_species => correct_to(bob, seen.value.sighting_id, report_on(swift, "2026-09-05"))
+    }
+
+    reason = if event is :other_date | :other_species { "corrected" } else { event.name }
+    expect eve.send(Server.review.start_season(seen)) fails e and e.message.contains(reason)
+    expect seasons_of(id) == spring()
+  })
+}
