@@ -1,5 +1,6 @@
 // Starting a season from a sighting.
-import server/scenarios { TestClient, anonymous, kill, start }
+import test_tabs { css }
+import server/scenarios { TestClient, anonymous, kill, start, wait }
 import ../share/season { date }
 import ../share/seasons { Seasons, during, only, whimbrel }
 import ./entries { add_species, add_whimbrel, editor, retyping, seasons_of }
@@ -9,7 +10,7 @@ import ./people { invited }
 import ./queue
 import ./records
 import ./review { Club, new_club, race, sighted }
-import ./sightings { correct_to, report_on, take_back }
+import ./sightings { correct_to, report_on, see, take_back }
 
 with scenarios
 
@@ -118,5 +119,74 @@ test "an old screen can't start a season from a sighting that's no longer as it 
     reason = if event is :other_date | :other_species { "corrected" } else { event.name }
     expect eve.send(Server.review.start_season(seen)) fails e and e.message.contains(reason)
     expect seasons_of(id) == spring()
+  })
+}
+
+// ## Through the page
+
+test "a card offers a new season for 31 days, and not for 30" with test_tabs {
+  play(() => {
+    Club { ann, eve, .. } = new_club()
+    id = add_wheatear(eve)
+    for day in ["06-14", "06-15"] { _ = see(ann, id, "2026-{day}") }
+    tab = eve.open_tab("/review")
+    expect tab.texts(css(".case:first-child button")) == ["Accept extension", "Mark as stray"]
+    expect tab.is_visible("Start a new season from Wheatear, Jun 15, 2026")
+  })
+}
+
+test "an editor starts a season, the other cards follow, and the history and the news say so"
+    with test_tabs {
+  play(() => {
+    Club { ann, eve, .. } = new_club()
+    id = add_wheatear(eve)
+    for day in ["08-28", "09-05", "09-12"] { _ = see(ann, id, "2026-{day}") }
+    tab = eve.open_tab("/review")
+    expect tab.texts(css(".effect"))
+      == [105, 113, 120].map(it => "The season would end {it} days later")
+    tab.click("Start a new season from Wheatear, Sep 5, 2026")
+    expect tab.is_visible("Wheatear: the seasons are now Mar 15 – May 15 and Sep 5.")
+    expect tab.texts(css(".effect"))
+      == ["The Sep 5 season would start 8 days earlier", "The Sep 5 season would end 7 days later"]
+
+    tab.visit("/guide/{id}")
+    expect tab.texts(css(".facts dd"))[..2] == ["Mar 15 – May 15 and Sep 5", "Mar 15 – May 15"]
+    expect tab.texts(css(".history strong, .history small")) == [
+      "A new season was started, making Mar 15 – May 15 and Sep 5",
+      "It was Mar 15 – May 15, until a sighting on Sep 5, 2026.",
+    ]
+    expect tab.texts(css("td .badge"))
+      == ["Waiting for review", "Extended the season", "Waiting for review"]
+
+    tab.visit("/")
+    expect tab.texts(css(".news p"))
+      == ["A new season was started", "Now Mar 15 – May 15 and Sep 5", "Was Mar 15 – May 15"]
+  })
+}
+
+test "once there are three seasons, a card offers only an extension or a stray" with test_tabs {
+  play(() => {
+    Club { ann, eve, .. } = new_club()
+    id = add_whimbrel(eve)
+    for day in ["07-03", "12-28"] { _ = see(ann, id, "2026-{day}") }
+    tab = eve.open_tab("/review")
+    expect tab.count(css(".new-season")) == 2
+    tab.click("Start a new season from Whimbrel, Jul 3, 2026")
+    expect tab.texts(css(".case button")) == ["Accept extension", "Mark as stray"]
+  })
+}
+
+test "a reprint form that was open while a season was started doesn't drop it" with test_tabs {
+  play(() => {
+    Club { ann, eve, .. } = new_club()
+    id = add_wheatear(eve)
+    tab = editor("flo").open_tab("/guide/{id}/edit")
+    tab.type("Last day", "20")
+    started = eve.send(Server.review.start_season(sighted(ann, id, "2026-01-10")))
+    wait(2s)
+    tab.click("Reprint")
+    expect seasons_of(id) == started and tab.screen().contains("That wasn't saved")
+    tab.click("Reprint")
+    expect seasons_of(id) == during("01-10..01-10 03-15..05-20")
   })
 }

@@ -5,6 +5,7 @@ import locale
 import widgets/dialog
 import widgets/toasts
 import ../../share/month_day { MonthDay }
+import ../../share/seasons { Seasons, usual_days }
 import ../../src/queue { Case }
 import ../../src/review
 import ./extension { Extension }
@@ -12,9 +13,6 @@ import ./kind_icon { KindIcon }
 import ./sightings_table { AuthorEmail, PlaceAndNote }
 import ./wording { SeasonDates, days_text, seasons_are, seasons_text }
 import ./year_bar { MonthScale, YearBar }
-
-// A sighting that needs more than this is likely to be a stray, so the editor is asked first.
-const usual_days = 30
 
 pub view CaseCard(case: Case, email: Text?) {
   Case { line, seasons, .. } = case
@@ -58,8 +56,12 @@ view Decision(case: Case, days_added: Int) {
       if not await dialog.confirm(question, detail, accept: "Extend the season") { return }
     }
 
-    saved = await Server.review.accept(@decision.seen, shown)
-    toasts.show("{species}: the {seasons_are(saved)} now {seasons_text(saved)}.", kind: :success)
+    announce(species, await Server.review.accept(@decision.seen, shown))
+  }
+
+  fn start_season() {
+    species = copy case.line.species
+    announce(species, await Server.review.start_season(@decision.seen))
   }
 
   fn mark_stray() {
@@ -74,5 +76,18 @@ view Decision(case: Case, days_added: Int) {
     <button aria-label="Mark as stray: {@subject}" on.click={await mark_stray()}>
       "Mark as stray"
     </button>
+    if case.seasons.with_new_season(case.facts.date) is not none {
+      <button
+        class="new-season"
+        aria-label="Start a new season from {@subject}"
+        on.click={await start_season()}
+      >
+        "Start a new season"
+      </button>
+    }
   </div>
+}
+
+fn announce(species: Str, saved: Seasons) {
+  toasts.show("{species}: the {seasons_are(saved)} now {seasons_text(saved)}.", kind: :success)
 }

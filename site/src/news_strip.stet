@@ -13,6 +13,7 @@ pub view NewsStrip(latest: List<Growth>) {
           <KindIcon kind={growth.kind}/>
           <div>
             <a href="/guide/{growth.species_id}">{growth.name}</a>
+            if growth.is_new_season { <p>"A new season was started"</p> }
             <p>"Now "<SeasonDates seasons={growth.after}/></p>
             <p class="muted">"Was "<SeasonDates seasons={growth.before}/></p>
           </div>

@@ -79,7 +79,13 @@ view Summary(listing: Listing) {
 }
 
 view HistoryRow(line: HistoryLine) {
-  verb = if line.reason is :reprinted { "Reprinted as" } else { "Extended to" }
+  verb = if line.reason is :reprinted {
+    "Reprinted as"
+  } else if line.is_new_season {
+    "A new season was started, making"
+  } else {
+    "Extended to"
+  }
 
   <li>
     <div>
