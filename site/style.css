@@ -68,6 +68,7 @@ nav .badge { background: var(--added); color: #2b1d00; font-weight: 600 }
 
 @media (width > 48rem) {
   .year-cell { width: 40% }
+  .season-cell .season-dates { display: block }
 }
 
 .legend { display: flex; flex-wrap: wrap; gap: 0.25rem 1rem; margin: 0; padding: 0; color: var(--muted-foreground); font-size: 0.8rem }

@@ -354,3 +354,32 @@ test "a member isn't offered the editors' forms" with test_tabs {
     expect tab.is_visible("Only editors can change the guide.")
   })
 }
+
+test "three seasons fit a phone and a tablet, and no season is split over two lines"
+    with test_tabs {
+  set_time_limit(3m)
+  play(() => {
+    Club { ann, eve, .. } = new_club()
+    id = add_seasonal(eve, "Whimbrel", "03-15..05-15 08-21..09-30 11-20..12-10")
+    _ = eve.send(Server.review.accept(sighted(ann, id, "2026-12-20"), seasons_of(id)))
+    _ = sighted(ann, id, "2026-07-03")
+    tab = eve.open_tab("/")
+    for width in [360, 800] {
+      tab.resize(width, 740)
+      for address in [
+        "/?week_of=2026-05-11",
+        "/guide",
+        "/guide/{id}",
+        "/guide/{id}/edit",
+        "/review",
+        "/log?species_id={id}",
+      ] {
+        tab.visit(address)
+        boxes = tab.bounding_boxes(css(".season-dates"))
+        expect boxes.size >= 3
+          and boxes.all(it => it.height < 32.0 and it.x + it.width <= F64(width))
+        expect not tab.overflows_horizontally(css("html"))
+      }
+    }
+  })
+}

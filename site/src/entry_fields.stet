@@ -7,7 +7,7 @@ import ../../share/seasons { Seasons, most_seasons }
 import ../../share/species { Details, Kind }
 import ./layout { Field }
 import ./today
-import ./wording { seasons_text }
+import ./wording { SeasonDates }
 import ./year_bar { MonthScale, YearBar }
 
 const whole_year: Season = Season {
@@ -99,25 +99,31 @@ pub view SeasonFields(edit rows: Draft<List<SeasonRow>>, kind: Kind) {
 }
 
 view Preview(typed: List<Season>?, kind: Kind) {
-  (summary, seasons) = read_back(typed)
+  reading = read_back(typed)
 
-  <output class="muted">{summary}</output>
-  if seasons is some(valid) {
+  <output class="muted">
+    match reading {
+      :hint(text) => "{text}"
+      :valid(seasons) => {
+        <SeasonDates seasons={seasons}/>
+        if seasons.list.any(it => it.crosses_new_year()) { ", across New Year" }
+      }
+    }
+  </output>
+  if reading is :valid(seasons) {
     <div class="kind-{kind.name}">
-      <YearBar base={valid} seasons={valid} marked={MonthDay(today.date)}/>
+      <YearBar base={seasons} seasons={seasons} marked={MonthDay(today.date)}/>
       <MonthScale/>
     </div>
   }
 }
 
-// Says what has been typed, or why the server would refuse it.
-fn read_back(typed: List<Season>?) -> (Text, Seasons?) {
-  list = typed else return ("A season can run across New Year.", none)
-  seasons = Seasons(list) catch flaw { return (flaw.message, none) }
+type Reading = valid(Seasons) | hint(Text)
 
-  // Only the last in the year can run into the next.
-  note = if list.any(it => it.crosses_new_year()) { ", across New Year" } else { "" }
-  ("{seasons_text(seasons)}{note}", seasons)
+fn read_back(typed: List<Season>?) -> Reading {
+  list = typed else return :hint("A season can run across New Year.")
+  seasons = Seasons(list) catch flaw { return :hint(flaw.message) }
+  :valid(seasons)
 }
 
 view DayFields(label: Str, suffix: Str, edit day: Draft<MonthDay>) {

@@ -9,7 +9,7 @@ import ../../src/guide { Listing }
 import ./extension { Extension }
 import ./layout { Field }
 import ./today
-import ./wording { seasons_text }
+import ./wording { SeasonDates }
 import ./year_bar { MonthScale, YearBar }
 
 fn as_option(listing: Listing) -> combobox.Option {
@@ -72,14 +72,13 @@ pub view ReportFields(edit report: Draft<Report>, listings: List<Listing>) {
 view Forecast(listing: Listing, date: time.Date) {
   needed = Extension.needed(listing.seasons, date)
   noun = if listing.seasons.list.size == 1 { "season" } else { "seasons" }
-  current = "{noun} ({seasons_text(listing.seasons)})"
 
   <div class="forecast kind-{listing.details.kind.name}">
     <p role="status">
+      "That's {if needed is none { "within" } else { "outside" }} its {noun} ("
+      <SeasonDates seasons={listing.seasons}/>")."
       if needed is some(change) {
-        "That's outside its {current}. If an editor agrees, the {change.subject()} will {change.effect()}."
-      } else {
-        "That's within its {current}."
+        " If an editor agrees, the {change.subject()} will {change.effect()}."
       }
     </p>
     <YearBar

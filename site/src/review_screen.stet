@@ -21,7 +21,7 @@ view ReviewScreen(edit pile: Pile = :waiting) at "/review" in Layout {
     <hgroup>
       <h1>"Seen out of season"</h1>
       <p>
-        "Accept an extension to cover the sighting, or mark it as a stray and leave the season alone."
+        "Accept an extension to cover the sighting, or mark it as a stray and leave the seasons alone. One that's far outside them may start a new season."
       </p>
     </hgroup>
   </header>

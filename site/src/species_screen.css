@@ -11,5 +11,6 @@ dd { margin: 0; font: bold 1.15rem var(--font-heading) }
 @media (width < 48rem) {
   .entry { grid-template-columns: 1fr }
   .facts { display: grid; grid-template-columns: 1fr 1fr }
+  .facts.several { display: flex }
   .history li { display: block }
 }

@@ -61,7 +61,7 @@ view Summary(listing: Listing) {
     <div><h1>{details.name}</h1><i>{details.latin_name}</i></div>
   </div>
   <p class="description">{details.description}</p>
-  <dl class="facts">
+  <dl class="facts" class.several={seasons.list.size > 1 or printed.list.size > 1}>
     <div>
       <dt>
         {if seasons.list.size == 1 { "Season" } else { "Seasons" }}
