@@ -1,14 +1,14 @@
 // Plays generated actions on the server and on a plain model of NOTES.md, and compares what members
 // and editors then read. The model shares no arithmetic with the server.
-import calls { Seen }
+import calls { Edit, Seen }
 import time
 import extra/data_table { Query }
 import server/scenarios { TestClient, kill, start }
 import ../share/month_day { MonthDay }
-import ../share/season { Season, date }
+import ../share/season { Season, between, date }
 import ../share/seasons { Seasons }
 import ../share/sighting { Status, Verdict }
-import ./entries { add_species, retyping }
+import ./entries { add_species }
 import ./guide
 import ./logbook
 import ./main { play }
@@ -18,16 +18,18 @@ import ./records
 import ./review { Club, Facts, new_club }
 import ./sightings { correct_to, report_on, see, take_back }
 
-// There are few, so that actions often meet. No season that they can make leads to a tie.
+// There are few, so that actions often meet.
 table Day     | number: Int {
   january_10  | 9
   april_20    | 110
   april_28    | 118
   june_1      | 152
+  august_16   | 228
   september_2 | 245
   december_1  | 335
 }
 
+const february_29 = 59
 const may_1 = 121
 const august_15 = 227
 const refused = 400
@@ -36,31 +38,77 @@ fn date_at(number: Int) -> time.Date {
   date("2024-01-01").plus_days(number) else panic("that's in 2024")
 }
 
-// The model's season is a list of its days.
+// The model keeps just the days that are in season, whichever season has them.
 fn days_from(first: Int, last: Int) -> List<Int> {
   var days: List<Int> = [first]
   while days[days.size - 1] != last { days.push((days[days.size - 1] + 1) % 366) }
   days
 }
 
+// Walks from `seen`, a day at a time, until it reaches a season.
+fn walk(days: [Int], seen: Int, step: Int) -> List<Int> {
+  var passed = List<Int>(), at = seen
+  while not days.has(at) {
+    passed.push(at)
+    at = (at + step).floor_mod(366)
+  }
+
+  passed
+}
+
+fn cost(added: [Int]) -> (Int, Int) { (added.size, added.count(it => it != february_29)) }
+
 fn days_added(days: [Int], seen: Int) -> List<Int> {
-  grown(days, seen).filter(it => not days.has(it))
+  (to_next, to_previous) = (walk(days, seen, 1), walk(days, seen, -1))
+  if cost(to_previous) < cost(to_next) { to_previous } else { to_next }
 }
 
-fn grown(days: [Int], seen: Int) -> List<Int> {
-  if days.has(seen) { return days }
-  (earlier, later) = (days_from(seen, days[days.size - 1]), days_from(days[0], seen))
-  if later.size < earlier.size { later } else { earlier }
+fn grown(days: [Int], seen: Int) -> List<Int> { (days + days_added(days, seen)).sorted() }
+
+fn started(days: [Int], seen: Int) -> List<Int>? {
+  is_offered = days_added(days, seen).size > 30 and runs(days).size < 3
+  if is_offered { (days + [seen]).sorted() } else { none }
 }
 
-fn as_season(days: [Int]) -> Seasons {
-  Seasons.one(Season {
-    first: MonthDay(date_at(days[0])),
-    last: MonthDay(date_at(days[days.size - 1])),
+// Each unbroken run of days is a season.
+fn runs(days: [Int]) -> List<Season> {
+  // These tests only reach the whole year by a reprint from 16 August.
+  if days.size == 366 { return [between("08-16", "08-15")] }
+
+  days.filter(it => not days.has((it + 365) % 366)).map(first => {
+    var last = first
+    while days.has((last + 1) % 366) { last = (last + 1) % 366 }
+    Season { first: MonthDay(date_at(first)), last: MonthDay(date_at(last)) }
   })
 }
 
-// `seasons` has each season that the swift has had, newest first.
+fn as_seasons(days: [Int]) -> Seasons { Seasons { list: runs(days) } }
+
+type DayNumber = Int where 0 <= it < 366
+type Lengths = List<u8> where 1 <= it.size <= 5
+
+// The lengths are those of a season, a gap, a season and so on.
+test "any seasons grow, or gain a new one, as the model's do" (
+  first: DayNumber,
+  lengths: Lengths,
+  chosen: DayNumber,
+) {
+  var days = List<Int>(), at = first, tried: List<Int> = [chosen]
+  for i, length in lengths {
+    span = days_from(at, (at + Int(length) % 73) % 366)
+    if i % 2 == 0 { days.extend(span) } else { tried.push(span[span.size / 2]) }
+    at = (at + span.size) % 366
+  }
+
+  days.sort()
+  seasons = as_seasons(days)
+  for seen in tried {
+    expect seasons.extended_to(MonthDay(date_at(seen))) == as_seasons(grown(days, seen))
+    expect seasons.with_new_season(date_at(seen)) == started(days, seen).map(it => as_seasons(it))
+  }
+}
+
+// `seasons` has the swift's days after each change, newest first.
 data Model {
   seasons: List<List<Int>>,
   printed: List<Int>,
@@ -73,11 +121,11 @@ data Logged { id: Text, day: Int, verdict: Verdict = :undecided, is_bobs: Bool =
 type Standing = enabled | disabled | hidden
 
 // An editor's screen is `screen_age` changes out of date.
-type Step = correct(Day) | withdraw | accept(screen_age: u8) | mark_stray | reopen
+type Step = correct(Day) | withdraw | accept(screen_age: u8) | start_season | mark_stray | reopen
 
 type Action =
   | log(Day)
-  | reprint(Day)
+  | reprint(first: Day, has_autumn: Bool, has_winter: Bool)
   | restart
   | set_disabled(Bool)
   | set_hidden(Bool)
@@ -91,11 +139,22 @@ fn Model.act(edit self, club: Club, action: Action) {
       id: see(club.ann, club.swift, "{date_at(day.number)}"),
       day: day.number,
     })
-    :reprint(first) => {
-      days = days_from(first.number, august_15)
-      _ = club.eve.send(
-        Server.entries.reprint(club.swift, retyping(as_season(@seasons[0]), as_season(days)))
-      )
+    :reprint(first, has_autumn, has_winter) => {
+      var spans: List<List<Int>> = [days_from(first.number, august_15)]
+      if has_winter {
+        spans.push(days_from(Day.december_1.number + 1, Day.january_10.number - 1))
+      }
+
+      if has_autumn {
+        spans.push(days_from(Day.august_16.number + 1, Day.september_2.number - 1))
+      }
+
+      days = days_from(0, 365).filter(day => spans.any(it => it.has(day)))
+      typed = Edit.of(runs(@seasons[0]), spans.flat_map(it => runs(it)))
+      are_apart = runs(days).size == spans.size
+      expect club.eve.post_call(Server.entries.reprint(club.swift, typed)).status()
+        == if are_apart { 200 } else { refused }
+      if not are_apart { return }
       if days != @seasons[0] or days != @printed { @seasons.insert(0, days) }
       @printed = days
     }
@@ -128,7 +187,8 @@ fn Model.take_step(edit self, club: Club, index: Int, step: Step) {
     :correct(_) | :withdraw if is_bobs => {}
     _ if is_bobs and @bob is :hidden => {
       replies = [
-        eve.post_call(Server.review.accept(seen, as_season(@seasons[0]))),
+        eve.post_call(Server.review.accept(seen, as_seasons(@seasons[0]))),
+        eve.post_call(Server.review.start_season(seen)),
         eve.post_call(Server.review.mark_stray(seen)),
         eve.post_call(Server.review.reopen(seen)),
       ]
@@ -146,11 +206,21 @@ fn Model.take_step(edit self, club: Club, index: Int, step: Step) {
       shown = copy @seasons[Int(screen_age) % @seasons.size]
       (needed, proposed) = (days_added(@seasons[0], day), days_added(shown, day))
       grows = not needed.is_empty() and verdict != :stray and needed.all(it => proposed.has(it))
-      reply = eve.post_call(Server.review.accept(seen, as_season(shown)))
+      reply = eve.post_call(Server.review.accept(seen, as_seasons(shown)))
       expect reply.status() == if grows or needed.is_empty() { 200 } else { refused }
       if grows {
         @seasons.insert(0, grown(@seasons[0], day))
         @logged[index].verdict = :accepted
+      }
+    }
+    :start_season => {
+      status = eve.post_call(Server.review.start_season(seen)).status()
+      if verdict != :stray and started(@seasons[0], day) is some(days) {
+        expect status == 200
+        @seasons.insert(0, days)
+        @logged[index].verdict = :accepted
+      } else {
+        expect status == if @seasons[0].has(day) { 200 } else { refused }
       }
     }
     :mark_stray => {
@@ -180,7 +250,7 @@ fn Model.compare(self, club: Club) {
   Club { ann, eve, swift } = club
   shown = @logged.filter(it => not (it.is_bobs and @bob is :hidden))
   listing = ann.send(Server.guide.one(swift))
-  expect listing.seasons == as_season(@seasons[0]) and listing.printed == as_season(@printed)
+  expect listing.seasons == as_seasons(@seasons[0]) and listing.printed == as_seasons(@printed)
   expect listing.sighting_count == shown.size
   believed = shown.filter(it => @status(it) is not :stray)
   expect listing.last_seen == believed.map(it => date_at(it.day)).max()
@@ -195,7 +265,7 @@ fn Model.compare(self, club: Club) {
   expect eve.send(Server.queue.count()) == waiting.size
 
   found = ann.send(Server.records.of_species(swift))
-  expect found.history.map(it => it.before) == @seasons[1..].map(it => as_season(it))
+  expect found.history.map(it => it.before) == @seasons[1..].map(it => as_seasons(it))
   expect found.marks.sum(it => it.count) == shown.size
   for mark in found.marks {
     expect mark.count
