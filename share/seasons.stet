@@ -1,4 +1,6 @@
 // All of a species' seasons, taken together.
+part seasons_lemmas
+
 import time
 import ./month_day { MonthDay }
 import ./season { Season }
@@ -8,6 +10,17 @@ pub const most_seasons = 3
 // They're in the order of their first days, from 1 January.
 pub data Seasons { list: List<Season> }
   where 1 <= list.size <= most_seasons and are_in_order(list) and are_apart(list)
+
+// What that `where` comes to, for any seasons that are saved or sent.
+pub proof fn never_overlap_or_touch(seasons: Seasons, i: Size, j: Size, day: MonthDay) {
+  claim 1 <= seasons.list.size <= 3
+  claim if i != j
+      and i < seasons.list.size
+      and j < seasons.list.size
+      and seasons.list[i].covers(day) {
+    not seasons.list[j].covers(day) and not seasons.list[j].covers(day.next())
+  }
+}
 
 fn are_in_order(list: [Season]) -> Bool {
   claim result == every j in 0..list.size {
@@ -43,12 +56,16 @@ pub table Flaw | message: Str {
 
 // `typed` may be in any order.
 pub fn Seasons.new(typed: [Season]) -> Seasons fails Flaw {
+  claim never panics
   claim succeeds == (1 <= typed.size <= 3 and are_apart(typed))
   claim if succeeds { is_permutation(result.list, typed) }
 
   if not (1 <= typed.size <= most_seasons) { fail Flaw.wrong_count }
   if not are_apart(typed) { fail Flaw.too_close }
-  Seasons { list: typed.sorted_by(it => it.first) }
+  list = typed.sorted_by(it => it.first)
+  proof reordering_keeps_apart(typed, list)
+  prove are_in_order(list)
+  Seasons { list }
 }
 
 pub fn Seasons.one(season: Season) -> Seasons { Seasons { list: [season] } }
@@ -59,6 +76,10 @@ pub fn Seasons.covers(self, day: MonthDay) -> Bool { @list.any(it => it.covers(d
 pub spec fn Seasons.dates_in(self, year: time.Year) -> Int { @list.sum(it => it.dates_in(year)) }
 
 pub fn Seasons.day_count(self, is_leap_year: Bool) -> Int {
+  claim every year: time.Year {
+    if time.is_leap_year(year) == is_leap_year { result == @dates_in(year) }
+  }
+
   @list.sum(it => it.day_count(is_leap_year))
 }
 
@@ -74,59 +95,94 @@ pub fn Seasons.includes(self, other: Seasons) -> Bool {
     if other.covers(day) { @covers(day) }
   }
 
+  spec has_every_day = every day: MonthDay {
+    if other.covers(day) { @covers(day) }
+  }
+
+  prove every inner in other.list {
+    if has_every_day { @list.any(outer => outer.includes(inner)) }
+  } by {
+    if has_every_day { one_includes(self, inner) }
+  }
+
   other.list.all(inner => @list.any(outer => outer.includes(inner)))
 }
 
 // ## Extensions
 
-// `season` gains the days in `added`, and becomes `grown`. If they fill a gap, `grown` takes in the
-// season on its other side too.
-pub data Proposal { season: Season, added: Season, grown: Season }
+// `season` gains the days in `added`, and becomes `grown`. If they fill a gap, `grown` also takes
+// in `absorbed`, the season on its other side.
+pub data Proposal { season: Season, added: Season, absorbed: Season? = none, grown: Season }
+
+// `rival` can't reach `day` with fewer days, in either kind of year. If this ends a season later,
+// it also needs fewer, in some kind of year, than starting `rival` earlier.
+pub spec fn Proposal.beats(self, rival: Season, day: MonthDay) -> Bool {
+  opaque
+  needed = rival.days_to_add(day) else return false
+  by_start = Season { first: day, last: rival.first.previous() }
+  is_fewest = every is_leap_year: Bool {
+    @added.day_count(is_leap_year) <= needed.day_count(is_leap_year)
+  }
+
+  is_fewer = @added.day_count(is_leap_year: true) < by_start.day_count(is_leap_year: true)
+    or @added.day_count(is_leap_year: false) < by_start.day_count(is_leap_year: false)
+
+  is_fewest and (@season.extended_to(day).first == day or is_fewer)
+}
 
 // The smallest extension that covers `day`, or none if it's already covered.
 pub fn Seasons.proposal_for(self, day: MonthDay) -> Proposal? {
   claim (result is none) == @covers(day)
 
-  // One of the seasons grows just as it would alone, and only by days that none of them has.
+  // One of the seasons grows just as it would alone, and no other would do better.
   claim if result is some(chosen) {
     @list.has(chosen.season)
       and chosen.season.days_to_add(day) == chosen.added
-      and every other: MonthDay { not (chosen.added.covers(other) and @covers(other)) }
+      and every rival in @list { chosen.beats(rival, day) }
   }
 
-  // No season could get there with fewer days, in either kind of year.
   claim if result is some(chosen) {
-    every rival in @list {
-      rival.days_to_add(day) is some(needed) and every is_leap_year: Bool {
-        chosen.added.day_count(is_leap_year) <= needed.day_count(is_leap_year)
-      }
-    }
-  }
-
-  // A season only ends later if that's shorter, in some kind of year, than any starting earlier.
-  claim if result is some(chosen) and chosen.season.extended_to(day).first != day {
-    every rival in @list {
-      any is_leap_year: Bool {
-        chosen.added.day_count(is_leap_year)
-          < Season { first: day, last: rival.first.previous() }.day_count(is_leap_year)
-      }
-    }
+    chosen.adds_up()
+      and (if chosen.absorbed is some(other) { @list.has(other) and other != chosen.season })
+      and every it in @list { chosen.fits_beside(it) }
   }
 
   if @covers(day) { return none }
   previous = @nearest_by(it => it.last.steps_to(day))
   next = @nearest_by(it => day.steps_to(it.first))
+  proof all_are_apart(self)
+  prove every it in @list { is_beyond(it, previous, next, day) }
+  Proposal.in_gap(previous, next, day)
+}
+
+// `previous` and `next` are the seasons on either side of `day`, and may be the same one.
+fn Proposal.in_gap(previous: Season, next: Season, day: MonthDay) -> Proposal {
+  proved require are_around(previous, next, day)
+  claim never panics
+  claim result.season == previous or result.season == next
+  claim if result.absorbed is some(other) { other == previous and other != result.season }
+  claim suits_gap(result, previous, next, day)
 
   // Seen from inside this gap, the rest of the year is like one long season.
   rest = Season { first: next.first, last: previous.last }
-  added = rest.days_to_add(day) else panic("the day is in the gap")
   if rest.extended_to(day).first != day {
-    Proposal { season: previous, added, grown: Season { ..previous, last: day } }
-  } else if previous != next and previous.last.next() == day {
-    Proposal { season: next, added, grown: Season { ..next, first: previous.first } }
-  } else {
-    Proposal { season: next, added, grown: Season { ..next, first: day } }
+    added = Season { first: previous.last.next(), last: day }
+    chosen = Proposal { season: previous, added, grown: Season { ..previous, last: day } }
+    proof ending_later_suits(chosen, previous, next, day)
+    return chosen
   }
+
+  added = Season { first: day, last: next.first.previous() }
+  if previous != next and previous.last.next() == day {
+    grown = Season { ..next, first: previous.first }
+    chosen = Proposal { season: next, added, absorbed: previous, grown }
+    proof joining_suits(chosen, previous, next, day)
+    return chosen
+  }
+
+  chosen = Proposal { season: next, added, grown: Season { ..next, first: day } }
+  proof starting_earlier_suits(chosen, previous, next, day)
+  chosen
 }
 
 fn Seasons.nearest_by(self, distance: fn(Season) -> Int) -> Season {
@@ -146,8 +202,21 @@ pub fn Seasons.extended_to(self, day: MonthDay) -> Seasons {
     result.covers(other) == (@covers(other) or @would_add(day, other))
   }
 
+  claim if @proposal_for(day) is some(chosen) {
+    result.list.has(chosen.grown)
+      and result.list.size == @list.size - (if chosen.absorbed is none { 0 } else { 1 })
+      and every is_leap_year: Bool {
+        result.day_count(is_leap_year)
+          == @day_count(is_leap_year) + chosen.added.day_count(is_leap_year)
+      }
+  }
+
   proposal = @proposal_for(day) else return self
-  @taking_in(proposal.grown)
+  proof parts_leave(self, proposal, _ => 1)
+  extended = @taking_in(proposal.grown)
+  proof days_add_up(self, proposal, extended, true)
+  proof days_add_up(self, proposal, extended, false)
+  extended
 }
 
 // How many days the extension for a sighting adds, in that sighting's year.
@@ -160,10 +229,29 @@ pub fn Seasons.days_needed(self, date: time.Date) -> Int {
 
 // Puts `season` in its place, instead of any that it includes.
 fn Seasons.taking_in(self, season: Season) -> Seasons {
+  proved require every it in @list { has_room_for(season, it) }
+  proved require @list.size < most_seasons or any it in @list { season.covers(it.first) }
+  claim never panics
+  claim result.list.has(season)
+  claim every day: MonthDay { result.covers(day) == (@covers(day) or season.covers(day)) }
+  claim is_permutation(result.list, @list.filter(it => not season.covers(it.first)) + [season])
+
   others = @list.filter(it => not season.covers(it.first))
   earlier = others.filter(it => it.first < season.first)
   later = others.filter(it => it.first > season.first)
-  Seasons { list: earlier + [season] + later }
+  prove are_in_order(others)
+  prove are_in_order(earlier) and are_in_order(later)
+  list = earlier + [season] + later
+  proof all_are_apart(self)
+  prove list.size <= 3
+  prove are_in_order(list)
+  prove every it in others { it.is_apart_from(season) and season.is_apart_from(it) }
+  prove every one in list {
+    every other in list { one == other or one.is_apart_from(other) }
+  }
+
+  prove are_apart(list)
+  Seasons { list }
 }
 
 // Extends the current seasons for an editor whose screen had them as `shown`. It's none if that
@@ -200,5 +288,9 @@ pub fn Seasons.with_new_season(self, date: time.Date) -> Seasons? {
   }
 
   if @days_needed(date) <= usual_days or @list.size == most_seasons { return none }
-  @taking_in(Season { first: MonthDay(date), last: MonthDay(date) })
+  day = MonthDay(date)
+  new = Season { first: day, last: day }
+  proof far_day_is_free(self, day)
+  prove every it in @list { not new.covers(it.first) }
+  @taking_in(new)
 }

@@ -35,14 +35,13 @@ pub fn Extension.needed(seasons: Seasons, date: time.Date) -> Extension? {
   }
 
   day = MonthDay(date)
-  Proposal { season, grown, .. } = try seasons.proposal_for(day)
-  alone = season.extended_to(day)
+  Proposal { season, absorbed, grown, .. } = try seasons.proposal_for(day)
   Extension {
     proposed: seasons.extended_to(day),
     season,
     days_added: seasons.days_needed(date),
-    starts_earlier: alone.first == day,
-    joined: if grown == alone { none } else { grown },
+    starts_earlier: season.extended_to(day).first == day,
+    joined: if absorbed is none { none } else { grown },
   }
 }
 
