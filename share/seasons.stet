@@ -64,7 +64,6 @@ pub fn Seasons.new(typed: [Season]) -> Seasons fails Flaw {
   if not are_apart(typed) { fail Flaw.too_close }
   list = typed.sorted_by(it => it.first)
   proof reordering_keeps_apart(typed, list)
-  prove are_in_order(list)
   Seasons { list }
 }
 
@@ -150,7 +149,6 @@ pub fn Seasons.proposal_for(self, day: MonthDay) -> Proposal? {
   if @covers(day) { return none }
   previous = @nearest_by(it => it.last.steps_to(day))
   next = @nearest_by(it => day.steps_to(it.first))
-  proof all_are_apart(self)
   prove every it in @list { is_beyond(it, previous, next, day) }
   Proposal.in_gap(previous, next, day)
 }
@@ -214,8 +212,10 @@ pub fn Seasons.extended_to(self, day: MonthDay) -> Seasons {
   proposal = @proposal_for(day) else return self
   proof parts_leave(self, proposal, _ => 1)
   extended = @taking_in(proposal.grown)
-  proof days_add_up(self, proposal, extended, true)
-  proof days_add_up(self, proposal, extended, false)
+
+  // The days add up in each kind of year.
+  proof days_add_up(self, proposal, extended, is_leap_year: true)
+  proof days_add_up(self, proposal, extended, is_leap_year: false)
   extended
 }
 

@@ -13,15 +13,6 @@ proof fn reordering_keeps_apart(typed: [Season], list: [Season]) {
   require 1 <= typed.size <= 3 and are_apart(typed) and is_permutation(list, typed)
   claim are_apart(list)
 
-  prove every j in 0..list.size {
-    every i in 0..j { list[i] != list[j] }
-  } by {
-    repeated = list[j]
-    permutation_sum(list, typed, it => if it == repeated { 1 } else { 0 })
-    sum_of_few(list, it => if it == repeated { 1 } else { 0 })
-    sum_of_few(typed, it => if it == repeated { 1 } else { 0 })
-  }
-
   prove every one in list { typed.has(one) }
 }
 
@@ -29,9 +20,6 @@ proof fn reordering_keeps_apart(typed: [Season], list: [Season]) {
 proof fn gap_follows(seasons: Seasons, outer: Season) {
   require seasons.list.has(outer) and not outer.is_all_year()
   claim not seasons.covers(outer.last.next())
-
-  all_are_apart(seasons)
-  prove every it in seasons.list { not it.covers(outer.last.next()) }
 }
 
 proof fn one_includes(seasons: Seasons, inner: Season) {
@@ -41,7 +29,6 @@ proof fn one_includes(seasons: Seasons, inner: Season) {
 
   claim seasons.list.any(outer => outer.includes(inner))
 
-  prove seasons.covers(inner.first)
   prove every outer in seasons.list {
     if outer.covers(inner.first) { outer.includes(inner) }
   } by {
@@ -206,10 +193,7 @@ proof fn beats_all(chosen: Proposal, previous: Season, next: Season, day: MonthD
   rest = Season { first: next.first, last: previous.last }
   grows_as_alone(previous, next, day)
   takes_better_way(rest, day)
-  prove chosen.season.days_to_add(day) == chosen.added
   prove rest.days_to_add(day) == chosen.added
-  prove (chosen.season.extended_to(day).first == day) == start_is_nearer(previous, next, day)
-  prove is_better_way(chosen.added, rest, day, chosen.season.extended_to(day).first == day)
   prove every it: Season {
     if is_beyond(it, previous, next, day) { chosen.beats(it, day) }
   } by {
@@ -260,7 +244,6 @@ proof fn ending_later_suits(chosen: Proposal, previous: Season, next: Season, da
     if is_beyond(it, previous, next, day) { chosen.fits_beside(it) }
   } by {
     ends_later_apart(previous, day, it)
-    apart_fits(chosen, it)
   }
 }
 
@@ -318,10 +301,6 @@ proof fn joined_adds_up(previous: Season, next: Season, day: MonthDay) {
   spec gap = Season { first: day, last: day }
   claim Proposal { season: next, added: gap, absorbed: previous, grown: joined }.adds_up()
 
-  prove every other: MonthDay {
-    joined.covers(other) == (previous.covers(other) or gap.covers(other) or next.covers(other))
-  }
-
   prove previous.first.steps_to(next.last)
     == previous.first.steps_to(previous.last) + 2 + next.first.steps_to(next.last)
 }
@@ -348,7 +327,6 @@ proof fn joining_suits(chosen: Proposal, previous: Season, next: Season, day: Mo
     if is_beyond(it, previous, next, day) { chosen.fits_beside(it) }
   } by {
     joined_apart(previous, next, day, it)
-    apart_fits(chosen, it)
   }
 }
 
