@@ -196,7 +196,7 @@ test "seasons with one day between them are saved, in a new entry or a reprint" 
 
 // ## Through the page
 
-fn type_season(tab: BrowserTab, number: Int, first: (Str, Str), last: (Str, Str)) {
+pub fn type_season(tab: BrowserTab, number: Int, first: (Str, Str), last: (Str, Str)) {
   for (end, (month, day)) in [("First", first), ("Last", last)] {
     tab.type("{end} month of season {number}", month)
     tab.type("{end} day of season {number}", day)

@@ -3,10 +3,12 @@ import test_tabs { BrowserTab }
 import server/scenarios { wait }
 import ../share/seasons { only }
 import ./account { sign_in_by_form }
-import ./entries { add_species, seasons_of }
+import ./entries { add_species, seasons_of, type_season }
 import ./main { play }
 import ./review { Club, new_club, sighted }
 import ./sightings { see }
+import ./guide
+import ./records
 
 with scenarios, test_tabs
 
@@ -144,5 +146,53 @@ test "a season that's been added to a form comes back too" {
     tab.reload()
     wait(1s)
     expect tab.value("Last day of season 1") == "12" and tab.value("First day of season 2") == "21"
+  })
+}
+
+test "an entry's draft goes once it's saved, even if its form was left while it was being sent" {
+  play(() => {
+    (form, club) = (each(Form.add, Form.reprint), new_club())
+    tab = half_filled(form, club)
+    address = tab.address()
+    if form is :add { tab.type("Name", "Wren") }
+    tab.set_network(each(:late_request(2s), :lost_reply(1)))
+    tab.click(if form is :add { "Add to the guide" } else { "Reprint" })
+    tab.click("Field guide")
+    wait(45s)
+    expect club.eve.send(Server.guide.list()).count(it => it.seasons.is_all_year()) == 1
+    tab.visit(address)
+    wait(1s)
+    expect tab.screen() == club.eve.open_tab(address, browser: "another").screen()
+  })
+}
+
+test "an old draft with an added season doesn't drop one that's been started since" {
+  play(() => {
+    Club { ann, eve, swift } = new_club()
+    tab = eve.open_tab("/guide/{swift}/edit")
+    tab.click("Add a season")
+    type_season(tab, 2, ("January", "5"), ("January", "9"))
+    tab.click("Field guide")
+    started = eve.send(Server.review.start_season(sighted(ann, swift, "2026-10-10")))
+    tab.visit("/guide/{swift}/edit")
+    tab.click("Reprint")
+    expect seasons_of(swift) == started and tab.screen().contains("That wasn't saved")
+  })
+}
+
+test "a form whose reply was lost before a reload isn't saved twice" {
+  play(() => {
+    (form, club) = (each(Form.add, Form.reprint), new_club())
+    tab = half_filled(form, club)
+    button = if form is :add { "Add to the guide" } else { "Reprint" }
+    if form is :add { tab.type("Name", "Wren") }
+    tab.set_network(:lost_reply(1))
+    tab.click(button)
+    tab.reload()
+    wait(5s)
+    tab.click(button)
+    expect club.eve.send(Server.guide.list()).count(it => it.seasons.is_all_year()) == 1
+    expect club.eve.send(Server.records.of_species(club.swift)).history.size
+      == if form is :add { 0 } else { 1 }
   })
 }
