@@ -55,6 +55,7 @@ Hidden sightings:
 - A "stray" that arrives late may undo another editor's "reopen".
 - An entry that has a history and no sightings may be removed. Its history is kept, but no screen shows it again.
 - Reprinting replaces all the printed dates and all the seasons, even if the dates given are those of the seasons as they stand. It's refused if those aren't the ones that the editor saw. Sightings that it leaves outside go back for review, unless they're strays.
+- If the seasons change under a half-typed reprint, the form takes in the change, and its next press only points that out.
 - An editor may decide on their own sighting, since a small club may have only one editor.
 - Weeks run from Monday to Sunday, and "today" is the date on the reader's device. The server takes any date from 1900 on that has begun somewhere on Earth.
 - No two entries have the same name, whatever its capitals. A new or changed name also has to differ by more than extra spaces, invisible characters, ligatures or the kind of apostrophe.

@@ -1,6 +1,6 @@
 # The Living Nature Calendar
 
-A nature club's field guide, whose seasons are corrected by what its members see. Visitors browse what to look for this week. Members log dated sightings. When one falls outside its season, the app works out the smallest extension that would cover it, and an editor accepts that or marks the sighting as a stray. NOTES.md has the rules.
+A nature club's field guide, whose seasons are corrected by what its members see. Visitors browse what to look for this week. Members log dated sightings. A species has one to three seasons. When a sighting falls outside them, the app works out the smallest extension that would cover it. An editor accepts that, marks the sighting as a stray, or if it's far from them all, starts a new season from it. NOTES.md has the rules.
 
 ## Starting it
     ADMIN_EMAIL=you@example.com ADMIN_PASSWORD=… stet run --watch
@@ -12,22 +12,27 @@ Two members may have the same name. Editors see the email address of whoever log
 To check it, run `stet prove --thorough` and `stet test --thorough --scripts`. The tests and `--watch` need Node 22.15 or later, and the tests of a phone's layout need Chromium. Run `stet accept` after changing a saved type.
 
 ## What's proved
-**Seasons,** for every season and day, across New Year too:
-- An extension covers the sighting, and keeps every day of the season. No other season that does so has fewer of a real year's dates, in a leap year or an ordinary one. If both ways tie in both, it starts earlier.
-- The number of days that it's said to add is what it adds in the sighting's year.
+**Seasons,** for any seasons and day, across New Year too:
+- A species has one to three seasons, in the order of their first days, and they never overlap or touch. Typed seasons are refused just when they're too few, too many, or overlap or touch.
+- An extension covers the sighting, and keeps every day of every season. No season could cover it by adding fewer of a real year's dates, in a leap year or an ordinary one. If both ways tie in both, the season that follows starts earlier.
+- The number of days that it's said to add is what it adds in the sighting's year. It's said to join two seasons just when it leaves one fewer.
+- A new season adds the sighting's day and no other, and takes none away. One can be started just when the extension would add more than 30 days, and there are fewer than three. That the card then has its button is only tested.
 
 **The week,** for every week from 1900 to 2999:
-- A species counts as in season just when its season has one of the week's dates. Otherwise it's "coming soon" just when its season starts in the 21 days after that week. Each other heading follows its rule too. That the page draws each species under its heading, and which day is today, is only tested.
+- A species counts as in season just when one of its seasons has one of the week's dates, so never for a week that's wholly between them. Otherwise it's "coming soon" just when a season starts in the 21 days after that week. Each other heading follows its rule too. That the page draws each species under its heading, and which day is today, is only tested.
+- "Due in" counts to the next date that's in season. Its wording, and the day that a species is said to be back, are only tested.
 
 **What an editor decides:**
-- Once an extension is accepted, the season covers that sighting, has lost no day, and has gained only days that the editor's screen proposed. No other entry or sighting changes. That the page sends the season that it showed is only tested.
+- Once an extension is accepted, the seasons cover that sighting, have lost no day, and have gained only days that the editor's screen proposed. No other entry or sighting changes. That the page sends the seasons that it showed is only tested.
 - It's refused just when the sighting has been withdrawn or hidden, has another date or species, is a stray that's still out of season, or needs a day that wasn't proposed.
+- Once a season is started, the seasons have gained the sighting's day and no other, and have lost none. The sighting is accepted, and the printed dates are as they were. If the day was already covered, nothing is saved.
+- That's refused just when the sighting has been withdrawn or hidden, or has another date or species, or is out of season and either is a stray or can't start one by the rule above.
 - Marking or reopening a stray changes no entry. Each is refused just when the sighting has been withdrawn or hidden, or has another date or species, or for marking, is in season.
 - The queue has no hidden sighting, and is empty only if no other is waiting. Each case in it can be accepted as it's shown. Its order and its count are only tested.
 
 **What an editor writes:**
-- An entry, its description and a reprint are saved as typed. Adding, describing, reprinting or removing one changes no other, and the starter guide replaces none.
-- A reprint is refused if the season isn't the one that the editor saw. So is a new description or a removal, if the words aren't.
+- An entry, its description and a reprint are saved as typed, with the seasons put in order. Adding, describing, reprinting or removing one changes no other, and the starter guide replaces none.
+- A reprint is refused if the seasons aren't those that the editor saw. So is a new description or a removal, if the words aren't.
 
 **What a member reports:**
 - A sighting is logged just when its species is in the guide, its day has begun somewhere and its member has fewer than 500 from that day's logging. It's saved as given.
@@ -41,11 +46,11 @@ To check it, run `stet prove --thorough` and `stet test --thorough --scripts`. T
 - The "last seen" that the server works out is the latest date of that species' sightings that are neither hidden nor strays now. There's none just when it has no such sighting.
 
 **Every change that the server can save,** even by code that's added later:
-- Only a reprint shortens a season or changes an entry's printed dates, and the season always includes those.
-- Each change to a season is added to a history that's never rewritten. Each line is for a change that was really made, and has its editor and its time.
-- An extension is the smallest for a real sighting of that species, which wasn't a stray, and the history has that sighting's date.
+- Only a reprint takes a day from an entry's seasons or changes its printed dates, and the seasons always include those.
+- Each change to the seasons is added to a history that's never rewritten. Each line is for a change that was really made, and has its editor and its time.
+- An extension is the smallest, and a new season is one day that may start one. Each is for a real sighting of that species, which wasn't a stray, and the history has that sighting's date.
 - Only an editor changes an entry, gives a verdict, hides or shows sightings, or sets someone else's name. Correcting a sighting's date or species drops its verdict.
-- A hidden sighting extends no season, and no editor changes its verdict.
+- A hidden sighting extends or starts no season, and no editor changes its verdict.
 - Members log, correct and withdraw only their own sightings and notes, and none is for a day that hasn't begun.
 - No account has more than 500 sightings that were logged on one day, apart from those saved before there was a limit.
 - A sighting always has an entry and its author's notes, and no notes outlast their sighting.
@@ -62,16 +67,17 @@ The proofs trust Stet's store, and that sign-in finds the right user and role. T
 - The store refuses a second entry with the same name. That isn't proved, and refusing names that only look the same is just tested.
 - The server refuses a logbook query that's too long, and a caller's 5,001st change in a day.
 - No save may leave an account's sightings hidden unless it's disabled. That's checked at each save, and isn't proved.
+- Seasons that come from a caller or from the disk are checked for their number, order and gaps as they're read.
 - The rules for every change are checked at each save too.
-- Rows that an earlier release saved aren't covered by the proofs. So a new release won't start unless each sighting has its entry and notes, and each season includes its printed dates.
+- Rows that an earlier release saved aren't covered by the proofs. So a new release won't start unless each sighting has its entry and notes, and each entry's seasons include its printed dates.
 
 ## What's only tested
-The rest, including all that the screens show, counts, statuses, the news and accounts. The tests cover old screens, members and editors acting at once, lost replies, restarts, forms that are left half written, and calls made without the page. src/model.tests plays generated actions on the server and on a plain model, and compares the two.
+The rest, including all that the screens show, counts, statuses, the news and accounts. The tests cover old screens, members and editors acting at once, lost replies, restarts, forms that are left half written, and calls made without the page. src/model.tests plays generated actions on the server and on a plain model, and compares the two. src/upgrade.tests starts the server on data that was saved when a species had only one season.
 
 Lists are worked out from all the sightings each time. In one run by hand with 20,000, the slowest took 35 ms, and the server used 50 MB. With 100,000 more that had the longest notes, a search took 1.5 s, the other lists under 0.4 s, and the server up to 400 MB.
 
 ## Where things are
-- share/season.stet has the arithmetic of seasons, which the page and the server both use.
+- share/season.stet has the arithmetic of one season, and share/seasons.stet that of a species' seasons together. The page and the server both use them.
 - src/ is the server. state.stet has its tables and applies their rules, access.stet says who may see and do what, and privacy.stet proves what's private.
 - site/ is the page, which starts in site/src/app.stet.
 
@@ -86,6 +92,6 @@ Stet has no charts, so the year's bar and wheel are drawn by hand. People keeps 
 For a hosting service, run `stet release --verify --target x86_64-linux-gnu` and then `stet deploy docker`, which adds a Dockerfile and out/backup. Ship everything in out/, and give it these settings. `stet doc DEPLOY BACKUPS` has the rest.
 - HOST=0.0.0.0 serves other machines, and PORT is 8080 by default. HOSTS lists the names that people call it by, separated by commas, such as notes.example.com or a router's nas.lan or nas.fritz.box. The server refuses any other, apart from an address or a local name such as localhost.
 - STET_BEHIND_PROXY=https says that a proxy in front of it handles TLS. With no proxy, as on a local network, set it to `none`. Passwords and cookies then travel unencrypted.
-- DATA is the folder that it saves in, which has to be on a disk that lasts. After the first start, set DATA_THERE=1, so that it won't start empty if that disk is missing. Back it up with `out/backup --from FOLDER --to NEW_FOLDER`, and never with cp.
+- DATA is the folder that it saves in, which has to be on a disk that lasts. After the first start, set DATA_THERE=1, so that it won't start empty if that disk is missing. Back it up with `out/backup --from FOLDER --to NEW_FOLDER`, and never with cp. Do so before a deploy, since a release from when a species had only one season can't read what this one saves.
 - ADMIN_EMAIL and ADMIN_PASSWORD add an admin. Use an address that's yours, since its mail can reset the password. If no admin can sign in, a new address adds another.
 - SMTP is the mail relay's HOST:PORT, and SMTP_LOGIN is user:password@HOST if it needs a login. MAIL_FROM is the sender's address, and SITE_URL is where a mail's links lead.
