@@ -20,7 +20,8 @@ Seasons:
 - A new season that's started from a sighting adds only that sighting's day. It's only for a sighting whose extension would add more than 30 days, to an entry with fewer than three seasons.
 - Only a reprint takes a day away. Accepting an extension or starting a season never does, however old the screen.
 - An extension or a new season outlasts its sighting. If that is corrected or withdrawn, the history says so, and the seasons stay.
-- Accepting an extension never adds a day that the editor wasn't shown.
+- Accepting an extension never adds a day that the editor wasn't shown. So the confirmation of "Accept small extensions" lists each species that would change, with its seasons before and after.
+- Each extension that "Accept small extensions" makes is the smallest for its sighting, adds 7 days at most, and has its own line in the history. That button is only for editors. It never starts a season, and never marks or reopens a stray.
 - Only a reprint changes an entry's printed dates, and its seasons always include them.
 - Marking a stray leaves the seasons alone.
 - Only an editor changes an entry or its seasons, or decides on a sighting.
@@ -64,9 +65,12 @@ Hidden sightings:
 - Under "Last chance", a species with several seasons says when it's back. That and "Due in" go by the next real date that's in season.
 - An editor is asked to confirm an extension of more than 30 days.
 - The review screen shows 30 sightings at a time, in the order that they were logged.
+- An extension is small if its card would say 7 days or fewer. "Accept small extensions" counts the sightings in the whole queue that have one, and isn't there if none has.
+- Once confirmed, it takes them in the order that they were logged, each from the seasons as those before it left them. One that's covered by then adds nothing, and one that only becomes small through this press stays waiting. It then says how many extensions were made, and how many sightings are still waiting.
+- It saves all of its extensions or none. It's refused if the species and seasons that its confirmation listed, or the sightings that would extend them, have changed since that opened. Other changes to the queue don't stop it.
 - "Last seen" leaves out sightings that are strays now, and includes those that are waiting for review. Counts and a species' wheel include both. With no date to give, a card says nothing, and the species' page says "Not yet".
 - A member may log a species more than once in a day.
 - A member may add 500 sightings between two midnights in UTC, whatever their dates. One that's withdrawn doesn't count. Anyone may save 5,000 changes of any kind in 24 hours.
 - On a phone, the week's screen shows a species without scrolling, and on a short one it drops its introduction to do so. Its wheel's key names each kind that's drawn, and the week's shading.
-- The first screen lists the four species that last had a season extended or started, unless they've been reprinted since.
+- The first screen lists the four species that last had a season extended or started, unless they've been reprinted since. Extensions from one press count in the order that they were made.
 - A half-written sighting or entry stays on the device until it's saved or canceled, or its author signs out or opens the page after their session has ended.
