@@ -1,12 +1,15 @@
 // How a season may change. `State.rules` applies these to every save.
 import ../share/month_day { MonthDay }
-import ./rows { Cause, Entry }
+import ./rows { Cause, Entry, SeasonChange }
 import ./state { State }
 
+// A save may add several lines for an entry. `new_lines_are_true` joins the first to the last.
 pub fn changes_are_recorded(before: State, after: State) -> Bool {
   after.entries.all_changes(before.entries, (id, old_entry, new_entry) => {
     (some(was), some(now)) = (old_entry, new_entry) else return true
-    was.seasons == now.seasons or recorded_cause(before, after, id, was, now) is not none
+    if was.seasons == now.seasons { return true }
+    new_line(before, after, id, was.revision + 1)?.before == was.seasons
+      and new_line(before, after, id, now.revision)?.after == now.seasons
   })
 }
 
@@ -57,15 +60,20 @@ pub fn new_seasons_are_one_far_day(before: State, after: State) -> Bool {
   })
 }
 
-// A new line has to be for a change that's being made now, by this editor.
+// A new line has to be for a change that's being made now, by this editor. An entry's new lines lead
+// from its old seasons to its new ones without a break, and only extensions come several at a time.
 pub fn new_lines_are_true(before: State, after: State, user_id: Str, made_at: Moment) -> Bool {
   after.history.all_changes(before.history, ((id, revision), _, new_change) => {
     change = new_change else return true
     (some(was), some(now)) = (before.entries.get(id), after.entries.get(id)) else return false
-    change.before == was.seasons
-      and change.after == now.seasons
-      and was.revision < revision
-      and revision == now.revision
+    if not (was.revision < revision <= now.revision) { return false }
+    (is_first, is_last) = (revision - 1 == was.revision, revision == now.revision)
+    previous = if is_first { some(was.seasons) } else { new_line(before, after, id, revision - 1)?.after }
+    next = if is_last { some(now.seasons) } else { new_line(before, after, id, revision + 1)?.before }
+    is_extension = change.cause is :extension(_) and change.before != change.after
+    previous == change.before
+      and next == change.after
+      and (is_extension or (is_first and is_last))
       and change.editor_id == user_id
       and change.made_at == made_at
   })
@@ -82,11 +90,14 @@ pub fn evidence_is_real(before: State, after: State) -> Bool {
 
 // The reason in the line that this change added to the history, if that has the right seasons.
 fn recorded_cause(before: State, after: State, id: Str, was: Entry, now: Entry) -> Cause? {
-  change = try after.history.get((id, now.revision))
-  is_new = not before.history.has((id, now.revision))
-  if is_new and change.before == was.seasons and change.after == now.seasons {
+  change = try new_line(before, after, id, now.revision)
+  if change.before == was.seasons and change.after == now.seasons {
     change.cause
   } else {
     none
   }
+}
+
+fn new_line(before: State, after: State, id: Str, revision: Int) -> SeasonChange? {
+  if before.history.has((id, revision)) { none } else { after.history.get((id, revision)) }
 }

@@ -219,6 +219,61 @@ test "the history doesn't say that a season changed if it didn't" {
   expect broken == "the history says only what happened"
 }
 
+// Ann has also seen swifts on 18 and 15 April.
+fn with_earlier_swifts() -> State {
+  var db = sample_state()
+  for day in ["04-18", "04-15"] {
+    db.sightings.insert(day, swift_seen_by("ann", "2026-{day}"))
+    db.field_notes.insert(day, notes_by("ann", "Weir"))
+  }
+
+  db
+}
+
+// This adds the lines 2, 3 and 4.
+fn extend_three_times(edit db: State) {
+  for (sighting_id, day) in [("early", "04-20"), ("04-18", "04-18"), ("04-15", "04-15")] {
+    cause = Cause.extension(Evidence { sighting_id, date: date("2026-{day}") })
+    change_swift(edit db, only(day, "08-15"), cause)
+  }
+}
+
+test "one save may extend a season several times, if each has its line" {
+  (missing, rule) = each(
+    (2, "every change to a season is in its history"),
+    (3, "the history says only what happened"),
+    (4, "every change to a season is in its history"),
+  )
+  expect rule_broken_from(with_earlier_swifts(), "eve", extend_three_times) is none
+  broken = rule_broken_from(with_earlier_swifts(), "eve", db => {
+    extend_three_times(edit db)
+    db.history.remove(("swift", missing))
+  })
+
+  expect broken == rule
+}
+
+test "a line between two others has to be an extension that joins them" {
+  broken = rule_broken_from(with_earlier_swifts(), "eve", db => {
+    extend_three_times(edit db)
+    _ = db.history.update(("swift", 3), line => {
+      if each(true, false) { line.before = summer() } else { line.cause = :reprint }
+    })
+  })
+
+  expect broken == "the history says only what happened"
+}
+
+test "one extension doesn't get two lines" {
+  broken = broken_rule("eve", db => {
+    for _ in 0..2 {
+      change_swift(edit db, only("04-20", "08-15"), seen_on("2026-04-20"))
+    }
+  })
+
+  expect broken == "the history says only what happened"
+}
+
 test "days are added for a real sighting that isn't a stray" {
   (species_id, sighting_id, day) = each(
     ("swift", "made-up", "2026-04-20"),
