@@ -6,12 +6,14 @@ import ../share/sighting { status_of }
 import ./access
 import ./logbook { Line }
 import ./review { Facts }
+import ./small_extensions { Plan }
 import ./state { State }
 
 pub data Case { facts: Facts, line: Line, seasons: Seasons }
 
-// `cases` are those that were logged first, out of `total`.
-pub data Queue { cases: List<Case>, total: Int }
+// `cases` are those that were logged first, out of `total`. `small_count` of that total have a
+// small extension.
+pub data Queue { cases: List<Case>, total: Int, small_count: Int, small_plan: Plan }
 
 const cases_shown = 30
 
@@ -46,7 +48,8 @@ export query next_cases(editor: Staff, db: State) -> Queue {
     }
   })
 
-  Queue { cases, total: ids.size }
+  small = small_extensions.among(db, ids)
+  Queue { cases, total: ids.size, small_count: small.size, small_plan: Plan(db, small) }
 }
 
 fn waiting_ids(db: State) -> List<Text> {
