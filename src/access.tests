@@ -12,6 +12,7 @@ import ./main { play }
 import ./people { invited }
 import ./review { Club, Facts, new_club, sighted }
 import ./sightings { correct_to, report_on, see, take_back }
+import ./small_extensions { Plan, accept_small }
 import ./guide
 import ./queue
 import ./authors
@@ -144,6 +145,7 @@ fn try_to_decide(outsider: TestClient, sighting_id: Str, species_id: Str) {
   _ = outsider.post_call(Server.review.start_season(seen))
   _ = outsider.post_call(Server.review.mark_stray(seen))
   _ = outsider.post_call(Server.review.reopen(seen))
+  _ = outsider.post_call(Server.small_extensions.accept_all(Seen.of(Plan {})))
 }
 
 // List what a lower role may use after `except`, so that a route that's added later is refused too.
@@ -168,12 +170,14 @@ fn set_up_users(name: Str) -> Customer {
   _ = clerk.send(Server.review.start_season(sighted(user, species_id, "2026-10-10")))
   clerk.send(Server.review.mark_stray(sighted(user, species_id, "2026-12-01")))
   clerk.send(Server.review.reopen(sighted(user, species_id, "2026-12-02")))
+  _ = see(user, species_id, "2026-08-17")
+  _ = accept_small(clerk)
   Customer {
     people: [user],
     staff: [copy admin, copy clerk],  // They may see every user's data.
     staff_only: [
       "/_calls/authors/*", "/_calls/queue/*", "/_calls/review/*", "/_calls/entries/*",
-      "/_calls/people/*",
+      "/_calls/people/*", "/_calls/small_extensions/*",
     ],
     refused: [(signed_out, "/_calls/account/member"), (clerk, only_for_admins)],
     leavers: [(leaver, admin.new_call(Server.people.set_disabled(leaver_id, true)))],

@@ -17,7 +17,7 @@ pub data Queue { cases: List<Case>, total: Int, small_count: Int, small_plan: Pl
 
 const cases_shown = 30
 
-spec fn needs_review(db: State, id: Str) -> Bool {
+pub spec fn needs_review(db: State, id: Str) -> Bool {
   db.sightings.row(id) is some(saved)
     and db.entries.row(saved.species_id) is some(entry)
     and not entry.seasons.covers(MonthDay(saved.date))
@@ -52,7 +52,8 @@ export query next_cases(editor: Staff, db: State) -> Queue {
   Queue { cases, total: ids.size, small_count: small.size, small_plan: Plan(db, small) }
 }
 
-fn waiting_ids(db: State) -> List<Text> {
+// They're in the order that they were logged.
+pub fn waiting_ids(db: State) -> List<Text> {
   claim every id: Text { result.has(id) == needs_review(db, id) }
 
   var ids = List<Text>()

@@ -1,7 +1,12 @@
 // Accepting all of the queue's small extensions in one go.
+import calls { Seen }
+import server/backend { Staff, Tx }
 import ../share/month_day { MonthDay }
 import ../share/seasons { Seasons, small_days }
+import ./access
+import ./queue
 import ./review { Facts }
+import ./rows { Evidence, Sighting }
 import ./state { State }
 
 // What a press would do, which is what the editor confirms. `changes` is by species id, and
@@ -35,4 +40,41 @@ pub fn Plan.new(db: State, small: [Facts]) -> Plan {
   }
 
   Plan { changes, accepted }
+}
+
+pub data Outcome { extensions_made: Int, still_waiting: Int }
+
+// `seen` is only compared with the plan as it now is, and is never saved.
+export mutation accept_all(_: Staff, edit db: State, edit tx: Tx, seen: Seen<Plan>) -> Outcome {
+  if seen.value.accepted.any(
+    it => db.sightings.get(it.sighting_id) is some(saved) and db.is_hidden(saved)
+  ) {
+    fail calls.invalid(
+      "One of those sightings has been hidden, so no extension was made. Have another look."
+    )
+  }
+
+  small = among(db, queue.waiting_ids(db))
+  seen.check_unchanged(
+    Plan(db, small),
+    message: "The small extensions have changed, so none was made. Have another look.",
+  )
+
+  var extensions_made = 0
+  for facts in small {
+    if extend_for(edit db, tx, facts) { extensions_made += 1 }
+  }
+
+  Outcome { extensions_made, still_waiting: queue.waiting_ids(db).size }
+}
+
+// Returns false if the sighting is already covered.
+fn extend_for(edit db: State, tx: Tx, facts: Facts) -> Bool {
+  Facts { sighting_id, species_id, date } = facts
+  (saved, entry) = (access.sighting(db, sighting_id), access.entry(db, species_id))
+  if entry.seasons.covers(MonthDay(date)) { return false }
+  seasons = entry.seasons.extended_to(MonthDay(date))
+  db.change_season(tx, species_id, entry, seasons, :extension(Evidence { sighting_id, date }))
+  db.sightings.put(sighting_id, Sighting { ..saved, verdict: :accepted })
+  true
 }

@@ -1,16 +1,27 @@
 import server/scenarios { TestClient }
 import ../share/season { date }
 import ../share/seasons { only }
-import ./entries { add_species }
+import ./entries { add_species, editor, retyping, seasons_of }
+import ./hiding { disable_and_hide }
 import ./main { play }
-import ./queue
-import ./review { Club, new_club }
-import ./sightings { see }
+import ./people { invited }
+import ./records
+import ./review { Club, new_club, race, sighted }
+import ./sightings { correct_to, report_on, see, take_back }
 
 with scenarios
 
 fn see_each(member: TestClient, species_id: Str, days: [Str]) {
   for day in days { _ = see(member, species_id, "2026-{day}") }
+}
+
+fn plan_seen_by(staff: TestClient) -> Seen<Plan> {
+  Seen.of(staff.send(Server.queue.next_cases()).small_plan)
+}
+
+// Presses the button on a screen that's up to date.
+pub fn accept_small(staff: TestClient) -> Outcome {
+  staff.send(Server.small_extensions.accept_all(plan_seen_by(staff)))
 }
 
 // ## What the queue offers
@@ -37,5 +48,79 @@ test "the plan takes sightings in the order logged, and skips one that's covered
     expect waiting.small_plan.changes.values() == [
       Change { species: "Swift", before: only("05-01", "08-15"), after: only("04-25", "08-18") },
     ]
+  })
+}
+
+// ## Old screens, and editors who act at once
+
+type Event = hidden | stray | withdrawn | corrected | accepted | reprinted | another_logged
+
+test "a plan that no longer holds is refused whole" {
+  play(() => {
+    Club { ann, eve, swift } = new_club()
+    (bob, bob_id) = invited("bob")
+    first = sighted(bob, swift, "2026-04-28")
+    see_each(ann, swift, ["04-25"])
+    (seen, event) = (plan_seen_by(eve), each(Event.all))
+    match event {
+      :hidden => disable_and_hide(eve, bob_id)
+      :stray => eve.send(Server.review.mark_stray(first))
+      :withdrawn => take_back(bob, first.value.sighting_id)
+      :corrected => correct_to(bob, first.value.sighting_id, report_on(swift, "2025-04-28"))
+      :accepted => { _ = eve.send(Server.review.accept(first, seasons_of(swift))) }
+      :reprinted => {
+        _ = eve.send(
+          Server.entries.reprint(swift, retyping(seasons_of(swift), only("05-02", "08-15")))
+        )
+      }
+      :another_logged => see_each(ann, swift, ["04-24"])
+    }
+
+    before = seasons_of(swift)
+    expect eve.send(Server.small_extensions.accept_all(seen)) fails e
+      and e.message.contains(if event is :hidden { "has been hidden" } else { "have changed" })
+    expect seasons_of(swift) == before
+    expect accept_small(eve).still_waiting == 0
+  })
+}
+
+test "new sightings that leave the plan as it was don't stop it" {
+  play(() => {
+    Club { ann, eve, swift } = new_club()
+    see_each(ann, swift, ["04-25"])
+    seen = plan_seen_by(eve)
+    see_each(ann, swift, ["04-27", "06-01", "10-10"])
+    expect eve.send(Server.small_extensions.accept_all(seen))
+      == Outcome { extensions_made: 1, still_waiting: 1 }
+  })
+}
+
+test "of two editors who confirm at the same moment, just one makes the extensions" {
+  play(() => {
+    Club { ann, eve, swift } = new_club()
+    see_each(ann, swift, ["04-28", "04-25"])
+    (flo, accepting) = (editor("flo"), Server.small_extensions.accept_all(plan_seen_by(eve)))
+    simulate(only: [], () => {
+      statuses = race(() => eve.post_call(accepting), () => flo.post_call(accepting))
+      expect statuses.sorted() == [200, 400]
+      expect ann.send(Server.records.of_species(swift)).history.map(it => it.after)
+        == [only("04-25", "08-15"), only("04-28", "08-15")]
+    })
+  })
+}
+
+test "of a press and a stray that are sent together, just one is saved" {
+  play(() => {
+    Club { ann, eve, swift } = new_club()
+    (flo, early) = (editor("flo"), sighted(ann, swift, "2026-04-28"))
+    seen = plan_seen_by(eve)
+    simulate(only: [], () => {
+      statuses = race(
+        () => eve.post_call(Server.small_extensions.accept_all(seen)),
+        () => flo.post_call(Server.review.mark_stray(early)),
+      )
+      expect statuses.sorted() == [200, 400]
+      expect seasons_of(swift) == only(if statuses[0] == 200 { "04-28" } else { "05-01" }, "08-15")
+    })
   })
 }
