@@ -11,7 +11,7 @@ import ./sightings { correct_to, report_on, see, take_back }
 
 with scenarios
 
-fn see_each(member: TestClient, species_id: Str, days: [Str]) {
+pub fn see_each(member: TestClient, species_id: Str, days: [Str]) {
   for day in days { _ = see(member, species_id, "2026-{day}") }
 }
 

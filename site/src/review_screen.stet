@@ -4,6 +4,7 @@ import icons { Icon }
 import widgets/tabs
 import ../../src/authors
 import ../../src/queue { Queue }
+import ./accept_small { AcceptSmall }
 import ./case_card { CaseCard }
 import ./layout { Layout }
 import ./sightings_table { SightingsTable }
@@ -37,7 +38,10 @@ view ReviewScreen(edit pile: Pile = :waiting) at "/review" in Layout {
     </tabs.Tabs>
     <tabs.Panel id="pile">
       match @pile {
-        :waiting => <Cases waiting={@waiting}/>
+        :waiting => <div class="stack">
+          <AcceptSmall count={@waiting.small_count} plan={@waiting.small_plan}/>
+          <Cases waiting={@waiting}/>
+        </div>
         :strays => <SightingsTable scope={:strays} empty="There are no strays."/>
       }
     </tabs.Panel>
