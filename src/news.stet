@@ -19,17 +19,20 @@ const items_shown = 4
 
 export query latest(_user: User?, db: State) -> List<Growth> by anyone {
   var found = db.entries.all().to_list().filter_map(((id, entry)) => last_growth(db, id, entry))
-  found.sort_by(growth => growth.made_at)
+
+  // Extensions from one press share a time, and were made in the order of their sightings' ids.
+  found.sort_by(((growth, sighting_id)) => (growth.made_at, sighting_id[..]))
   found.reverse()
   found.truncate(items_shown)
-  found
+  found.map(it => it.0)
 }
 
-// A change is no longer news once a reprint has replaced it.
-fn last_growth(db: State, species_id: Str, entry: Entry) -> Growth? {
+// Also gives the id of the sighting behind it. A change is no longer news once a reprint has
+// replaced it.
+fn last_growth(db: State, species_id: Str, entry: Entry) -> (Growth, Text)? {
   change = try db.history.get((species_id, entry.revision))
-  if change.cause is :reprint { return none }
-  Growth {
+  evidence = try change.cause.evidence()
+  growth = Growth {
     species_id,
     name: entry.details.name,
     kind: entry.details.kind,
@@ -38,4 +41,6 @@ fn last_growth(db: State, species_id: Str, entry: Entry) -> Growth? {
     is_new_season: change.cause is :new_season(_),
     made_at: change.made_at,
   }
+
+  (growth, evidence.sighting_id)
 }

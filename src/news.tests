@@ -4,6 +4,7 @@ import ../share/seasons { only }
 import ./entries { add_species, editor, retyping, seasons_of }
 import ./main { play }
 import ./review { sighted }
+import ./small_extensions { accept_small, see_each }
 
 test "the first screen has the four latest extensions that still stand" with scenarios, test_tabs {
   play(() => {
@@ -26,5 +27,22 @@ test "the first screen has the four latest extensions that still stand" with sce
       5s,
       () => tab.texts(css(".news a")) == ["Dunlin", "Avocet", "Eider", "Bittern"],
     )
+  })
+}
+
+test "after one press, it has the four species that were extended last" with scenarios, test_tabs {
+  play(() => {
+    eve = editor("eve")
+    ids = ["Avocet", "Bittern", "Curlew", "Dunlin", "Eider"].map(
+      name => add_species(eve, name, "05-01", "08-15")
+    )
+    for i in [1, 4, 0, 3, 2] { see_each(eve, ids[i], ["04-28"]) }
+    see_each(eve, ids[1], ["04-25"])
+    _ = accept_small(eve)
+
+    tab = open_tab("/")
+    expect tab.texts(css(".news a")) == ["Bittern", "Curlew", "Dunlin", "Avocet"]
+    expect tab.texts(css(".news li:first-child p"))
+      == ["Now Apr 25 – Aug 15", "Was Apr 28 – Aug 15"]
   })
 }
