@@ -17,14 +17,17 @@ import ./queue
 import ./records
 import ./review { Club, Facts, new_club }
 import ./sightings { correct_to, report_on, see, take_back }
+import ./small_extensions { accept_small }
 
 // There are few, so that actions often meet.
 table Day     | number: Int {
   january_10  | 9
   april_20    | 110
+  april_24    | 114
   april_28    | 118
   june_1      | 152
   august_16   | 228
+  august_22   | 234
   september_2 | 245
   december_1  | 335
 }
@@ -126,6 +129,7 @@ type Step = correct(Day) | withdraw | accept(screen_age: u8) | start_season | ma
 type Action =
   | log(Day)
   | reprint(first: Day, has_autumn: Bool, has_winter: Bool)
+  | accept_small
   | restart
   | set_disabled(Bool)
   | set_hidden(Bool)
@@ -157,6 +161,18 @@ fn Model.act(edit self, club: Club, action: Action) {
       if not are_apart { return }
       if days != @seasons[0] or days != @printed { @seasons.insert(0, days) }
       @printed = days
+    }
+    :accept_small => {
+      changes_before = @seasons.size
+      for index in @small_ones() {
+        if @seasons[0].has(@logged[index].day) { continue }
+        @seasons.insert(0, grown(@seasons[0], @logged[index].day))
+        @logged[index].verdict = :accepted
+      }
+
+      outcome = accept_small(club.eve)
+      expect outcome.extensions_made == @seasons.size - changes_before
+      expect outcome.still_waiting == @logged.count(it => @is_in_queue(it))
     }
     :restart => {
       kill()
@@ -246,6 +262,20 @@ fn Model.status(self, logged: Logged) -> Status {
   }
 }
 
+fn Model.is_in_queue(self, logged: Logged) -> Bool {
+  @status(logged) is :waiting and not (logged.is_bobs and @bob is :hidden)
+}
+
+// These are positions in `logged`.
+fn Model.small_ones(self) -> List<Int> {
+  var small = List<Int>()
+  for index, logged in @logged {
+    if @is_in_queue(logged) and days_added(@seasons[0], logged.day).size <= 7 { small.push(index) }
+  }
+
+  small
+}
+
 fn Model.compare(self, club: Club) {
   Club { ann, eve, swift } = club
   shown = @logged.filter(it => not (it.is_bobs and @bob is :hidden))
@@ -261,7 +291,9 @@ fn Model.compare(self, club: Club) {
   @compare_logbook(eve, :strays, shown.filter(it => @status(it) is :stray))
 
   waiting = shown.filter(it => @status(it) is :waiting).map(it => it.id)
-  expect eve.send(Server.queue.next_cases()).cases.map(it => it.line.id) == waiting
+  offered = eve.send(Server.queue.next_cases())
+  expect offered.cases.map(it => it.line.id) == waiting
+  expect offered.small_count == @small_ones().size
   expect eve.send(Server.queue.count()) == waiting.size
 
   found = ann.send(Server.records.of_species(swift))
@@ -292,8 +324,11 @@ test "the server agrees with a plain model of the club" (actions: Actions) with 
       model.logged.push(Logged { id, day: day.number, is_bobs: true })
     }
 
-    // Whatever has happened by then, Bob's sightings are hidden and come back.
-    ending: List<Action> = [:set_disabled(true), :set_hidden(true), :set_disabled(false)]
+    // Whatever has happened by then, Bob's sightings are hidden and come back, with a press
+    // between.
+    ending: List<Action> = [
+      :set_disabled(true), :set_hidden(true), :accept_small, :set_disabled(false),
+    ]
     model.act(club, :set_disabled(true))
     for action in actions + ending {
       model.act(club, action)
