@@ -38,7 +38,12 @@ pub fn add(edit router: backend.Router) {
   reset.add_routes(edit router)
   review.add_routes(edit router)
   sightings.add_routes(edit router)
-  small_extensions.add_routes(edit router)
+
+  // An editor sends back the plan that they confirmed, at about 130 bytes for each extension.
+  router.with(
+    http.Options { max_body: 20_000_000 },
+    group => small_extensions.add_routes(edit group),
+  )
   backend.add_sign_out(edit router, database)
   router.background(() => account_mail.send_codes(database))
   router.background(() => account_mail.send_links(database))

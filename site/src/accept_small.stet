@@ -14,24 +14,39 @@ pub view AcceptSmall(count: Int, plan: Plan) {
     skip if running
 
     @asked = none
+
+    // allow(unchecked-edit): this is the plan in the confirmation, which no refresh changes
     outcome = await Server.small_extensions.accept_all(Seen.of(confirmed))
     toasts.show(outcome_text(outcome), kind: :success)
   }
 
   if count > 0 {
-    <button class="primary accept-small" disabled={accept.running} on.click={@asked = (count, plan)}>
+    <button
+      class="primary accept-small"
+      disabled={accept.running}
+      on.click={@asked = (count, plan)}
+    >
       "Accept small extensions ({count})"
     </button>
   }
   if @asked is some((counted, shown)) {
-    <Confirmation count={counted} plan={shown} on.accept={accept(shown)} on.decline={@asked = none}/>
+    <Confirmation
+      count={counted}
+      plan={shown}
+      on.accept={accept(shown)}
+      on.decline={@asked = none}
+    />
   }
 }
 
 // The cards don't show every day that a press adds. There are only 30 of them, and one extension
 // may bring a sighting nearer to another season. So this lists what each species would become.
 view Confirmation(count: Int, plan: Plan, on.accept, on.decline) {
-  <dialog.AlertDialog class="confirmation" aria-label="Accept the small extensions?" on.close={on.decline()}>
+  <dialog.AlertDialog
+    class="confirmation"
+    aria-label="Accept the small extensions?"
+    on.close={on.decline()}
+  >
     <h2>"Accept the small extensions?"</h2>
     <p>
       "This covers {count.with_noun("sighting", "sightings")}. No extension adds more than {small_days} days."
