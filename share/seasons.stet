@@ -227,7 +227,8 @@ pub fn Seasons.days_needed(self, date: time.Date) -> Int {
   proposal.added.day_count(is_leap_year: time.Date.of(date.year, 2, 29) is not none)
 }
 
-// An extension that adds no more days than this is small, and can be accepted along with the others.
+// An extension that adds no more days than this is small, and can be accepted along with the
+// others.
 pub const small_days = 7
 
 // Puts `season` in its place, instead of any that it includes.

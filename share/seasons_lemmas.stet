@@ -399,3 +399,69 @@ proof fn days_add_up(before: Seasons, chosen: Proposal, after: Seasons, is_leap_
   prove after.day_count(is_leap_year)
     == others.sum(it => it.day_count(is_leap_year)) + chosen.grown.day_count(is_leap_year)
 }
+
+// ## An extension that's small stays small as the seasons grow
+
+pub proof fn growing_never_needs_more(before: Seasons, after: Seasons, date: time.Date) {
+  require after.includes(before) and not after.covers(MonthDay(date))
+  claim after.days_needed(date) <= before.days_needed(date)
+
+  prove not before.covers(MonthDay(date))
+
+  needs_what_it_adds(before, date)
+  needs_what_it_adds(after, date)
+  growing_never_adds_more(before, after, MonthDay(date), time.is_leap_year(date.year))
+}
+
+spec fn days_added(seasons: Seasons, day: MonthDay, is_leap_year: Bool) -> Int {
+  opaque
+  if seasons.proposal_for(day) is some(chosen) { chosen.added.day_count(is_leap_year) } else { 0 }
+}
+
+proof fn needs_what_it_adds(seasons: Seasons, date: time.Date) {
+  claim seasons.days_needed(date)
+    == days_added(seasons, MonthDay(date), time.is_leap_year(date.year))
+}
+
+proof fn growing_never_adds_more(
+  before: Seasons,
+  after: Seasons,
+  day: MonthDay,
+  is_leap_year: Bool,
+) {
+  require after.includes(before) and not after.covers(day)
+  claim days_added(after, day, is_leap_year) <= days_added(before, day, is_leap_year)
+
+  prove not before.covers(day)
+
+  if before.proposal_for(day) is some(first) and after.proposal_for(day) is some(second) {
+    one_includes(after, first.season)
+    prove every outer in after.list {
+      if outer.includes(first.season) {
+        second.added.day_count(is_leap_year) <= first.added.day_count(is_leap_year)
+      }
+    } by {
+      if outer.includes(first.season) {
+        beats_what_rival_includes(second, outer, first.season, day)
+      }
+    }
+
+    prove second.added.day_count(is_leap_year) <= first.added.day_count(is_leap_year)
+  }
+}
+
+proof fn beats_what_rival_includes(chosen: Proposal, outer: Season, inner: Season, day: MonthDay) {
+  require chosen.beats(outer, day) and outer.includes(inner)
+  claim inner.days_to_add(day) is some(needed) and every is_leap_year: Bool {
+    chosen.added.day_count(is_leap_year) <= needed.day_count(is_leap_year)
+  }
+
+  prove not outer.covers(day) and not inner.covers(day)
+  prove outer.last.steps_to(day) <= inner.last.steps_to(day)
+  prove day.steps_to(outer.first) <= day.steps_to(inner.first)
+
+  shorter_has_fewer(run_before(outer, day), run_before(inner, day))
+  shorter_has_fewer(run_after(outer, day), run_after(inner, day))
+  takes_better_way(outer, day)
+  takes_better_way(inner, day)
+}

@@ -16,7 +16,7 @@ pub fn Facts.new(id: Str, saved: Sighting) -> Facts {
 }
 
 // The sighting isn't withdrawn or hidden, and has the species and the date that the editor saw.
-spec fn Facts.still_hold(self, db: State) -> Bool {
+pub spec fn Facts.still_hold(self, db: State) -> Bool {
   db.sightings.row(@sighting_id) is some(saved)
     and saved.species_id == @species_id
     and saved.date == @date

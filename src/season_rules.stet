@@ -60,16 +60,27 @@ pub fn new_seasons_are_one_far_day(before: State, after: State) -> Bool {
   })
 }
 
-// A new line has to be for a change that's being made now, by this editor. An entry's new lines lead
-// from its old seasons to its new ones without a break, and only extensions come several at a time.
+// A new line has to be for a change that's being made now, by this editor. An entry's new lines
+// lead from its old seasons to its new ones without a break, and only extensions come several at a
+// time.
 pub fn new_lines_are_true(before: State, after: State, user_id: Str, made_at: Moment) -> Bool {
   after.history.all_changes(before.history, ((id, revision), _, new_change) => {
     change = new_change else return true
     (some(was), some(now)) = (before.entries.get(id), after.entries.get(id)) else return false
     if not (was.revision < revision <= now.revision) { return false }
     (is_first, is_last) = (revision - 1 == was.revision, revision == now.revision)
-    previous = if is_first { some(was.seasons) } else { new_line(before, after, id, revision - 1)?.after }
-    next = if is_last { some(now.seasons) } else { new_line(before, after, id, revision + 1)?.before }
+    previous = if is_first {
+      some(was.seasons)
+    } else {
+      new_line(before, after, id, revision - 1)?.after
+    }
+
+    next = if is_last {
+      some(now.seasons)
+    } else {
+      new_line(before, after, id, revision + 1)?.before
+    }
+
     is_extension = change.cause is :extension(_) and change.before != change.after
     previous == change.before
       and next == change.after
@@ -91,11 +102,7 @@ pub fn evidence_is_real(before: State, after: State) -> Bool {
 // The reason in the line that this change added to the history, if that has the right seasons.
 fn recorded_cause(before: State, after: State, id: Str, was: Entry, now: Entry) -> Cause? {
   change = try new_line(before, after, id, now.revision)
-  if change.before == was.seasons and change.after == now.seasons {
-    change.cause
-  } else {
-    none
-  }
+  if change.before == was.seasons and change.after == now.seasons { change.cause } else { none }
 }
 
 fn new_line(before: State, after: State, id: Str, revision: Int) -> SeasonChange? {
