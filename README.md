@@ -1,6 +1,6 @@
 # The Living Nature Calendar
 
-A nature club's field guide, whose seasons are corrected by what its members see. Visitors browse what to look for this week. Members log dated sightings. A species has one to three seasons. When a sighting falls outside them, the app works out the smallest extension that would cover it. An editor accepts that, marks the sighting as a stray, or if it's far from them all, starts a new season from it. NOTES.md has the rules.
+A nature club's field guide, whose seasons are corrected by what its members see. Visitors browse what to look for this week. Members log dated sightings. A species has one to three seasons. When a sighting falls outside them, the app works out the smallest extension that would cover it. An editor accepts that, marks the sighting as a stray, or if it's far from them all, starts a new season from it. One button accepts all the extensions of 7 days or fewer. NOTES.md has the rules.
 
 ## Starting it
     ADMIN_EMAIL=you@example.com ADMIN_PASSWORD=… stet run --watch
@@ -30,6 +30,13 @@ To check it, run `stet prove --thorough` and `stet test --thorough --scripts`. T
 - Marking or reopening a stray changes no entry. Each is refused just when the sighting has been withdrawn or hidden, or has another date or species, or for marking, is in season.
 - The queue has no hidden sighting, and is empty only if no other is waiting. Each case in it can be accepted as it's shown. Its order and its count are only tested.
 
+**"Accept small extensions",** for a queue of any length:
+- Each line that it adds to the history is the smallest extension for a waiting sighting that was small before the press, and adds 7 days at most. That sighting is marked as accepted.
+- Every sighting that was small ends up in season. No other sighting changes, so no stray is marked or reopened.
+- Each species changes just as the confirmed plan says, and one that isn't in it keeps its seasons. None loses a day, ends up with more seasons, or has its printed dates changed.
+- It's refused just when the plan that the server now works out isn't the one that was confirmed.
+- The order of the turns, the numbers on the button and in the message, and that the page sends the plan that it showed are only tested.
+
 **What an editor writes:**
 - An entry, its description and a reprint are saved as typed, with the seasons put in order. Adding, describing, reprinting or removing one changes no other, and the starter guide replaces none.
 - A reprint is refused if the seasons aren't those that the editor saw. So is a new description or a removal, if the words aren't.
@@ -47,7 +54,7 @@ To check it, run `stet prove --thorough` and `stet test --thorough --scripts`. T
 
 **Every change that the server can save,** even by code that's added later:
 - Only a reprint takes a day from an entry's seasons or changes its printed dates, and the seasons always include those.
-- Each change to the seasons is added to a history that's never rewritten. Each line is for a change that was really made, and has its editor and its time.
+- Each change to the seasons is added to a history that's never rewritten. Each line is for a change that was really made, and has its editor and its time. If one save adds several for an entry, they're all extensions, and lead from its old seasons to its new ones without a break.
 - An extension is the smallest, and a new season is one day that may start one. Each is for a real sighting of that species, which wasn't a stray, and the history has that sighting's date.
 - Only an editor changes an entry, gives a verdict, hides or shows sightings, or sets someone else's name. Correcting a sighting's date or species drops its verdict.
 - A hidden sighting extends or starts no season, and no editor changes its verdict.
@@ -66,6 +73,7 @@ The proofs trust Stet's store, and that sign-in finds the right user and role. T
 ## What's checked as it runs
 - The store refuses a second entry with the same name. That isn't proved, and refusing names that only look the same is just tested.
 - The server refuses a logbook query that's too long, and a caller's 5,001st change in a day.
+- The plan for a press grows with its extensions, and not with the queue. It may be 20 MB, where 42,000 extensions to 1,000 species took 5.5 MB and a second.
 - No save may leave an account's sightings hidden unless it's disabled. That's checked at each save, and isn't proved.
 - Seasons that come from a caller or from the disk are checked for their number, order and gaps as they're read.
 - The rules for every change are checked at each save too.
@@ -74,7 +82,7 @@ The proofs trust Stet's store, and that sign-in finds the right user and role. T
 ## What's only tested
 The rest, including all that the screens show, counts, statuses, the news and accounts. The tests cover old screens, members and editors acting at once, lost replies, restarts, forms that are left half written, and calls made without the page. src/model.tests plays generated actions on the server and on a plain model, and compares the two. src/upgrade.tests starts the server on data that was saved when a species had only one season.
 
-Lists are worked out from all the sightings each time. In one run by hand with 20,000, the slowest took 35 ms, and the server used 50 MB. With 100,000 more that had the longest notes, a search took 1.5 s, the other lists under 0.4 s, and the server up to 400 MB.
+Lists are worked out from all the sightings each time. In one run by hand with 20,000, the slowest took 35 ms, and the server used 50 MB. With 100,000 more that had the longest notes, a search took 1.5 s, the other lists under 0.4 s, and the server up to 400 MB. With 20,000 waiting, the review screen's query took 40 ms, and one press made 1,050 extensions in 85 ms.
 
 ## Where things are
 - share/season.stet has the arithmetic of one season, and share/seasons.stet that of a species' seasons together. The page and the server both use them.
