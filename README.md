@@ -12,63 +12,70 @@ Two members may have the same name. Editors see the email address of whoever log
 To check it, run `stet prove --thorough` and `stet test --thorough --scripts`. The tests and `--watch` need Node 22.15 or later, and the tests of a phone's layout need Chromium. Run `stet accept` after changing a saved type.
 
 ## What's proved
+Two limits apply to all of these:
+- The proofs are about what's worked out, saved and sent back. It's only tested that the page draws those answers, and that it sends the server what it showed and what was typed.
+- Where a rule says when something works or is refused, it's about a caller who is signed in with the right role, and is within the limits under "What's checked as it runs".
+
 **Seasons,** for any seasons and day, across New Year too:
-- A species has one to three seasons, in the order of their first days, and they never overlap or touch. Typed seasons are refused just when they're too few, too many, or overlap or touch.
-- An extension covers the sighting, and keeps every day of every season. No season could cover it by adding fewer of a real year's dates, in a leap year or an ordinary one. If both ways tie in both, the season that follows starts earlier.
-- The number of days that it's said to add is what it adds in the sighting's year. It's said to join two seasons just when it leaves one fewer.
-- A new season adds the sighting's day and no other, and takes none away. One can be started just when the extension would add more than 30 days, and there are fewer than three. That the card then has its button is only tested.
+- A species has one to three seasons, in the order of their first days, and they never overlap or touch. The check on typed seasons refuses them just when they're too few, too many, or overlap or touch.
+- An extension covers the sighting, and keeps every day of every season. No season could cover it by adding fewer days, in a leap year or an ordinary one. If starting earlier and ending later add just as many in both kinds of year, the season that follows starts earlier.
+- The days that an extension adds are counted rightly for the sighting's year. It's said to join two seasons just when it leaves one fewer.
+- A new season adds the sighting's day and no other, and takes none away. One can be started just when the extension would add more than 30 days, and there are fewer than three seasons.
 
 **The week,** for every week from 1900 to 2999:
-- A species counts as in season just when one of its seasons has one of the week's dates, so never for a week that's wholly between them. Otherwise it's "coming soon" just when a season starts in the 21 days after that week. Each other heading follows its rule too. That the page draws each species under its heading, and which day is today, is only tested.
-- "Due in" counts to the next date that's in season. Its wording, and the day that a species is said to be back, are only tested.
+- A species counts as in season just when one of its seasons has one of the week's dates. Otherwise it's "coming soon" just when a season starts in the 21 days after that week. "Just beginning", "Last chance" and "All year" follow their rules in NOTES.md too.
+- "Due in" counts to the next date that's in season.
+- Which day is today, and the day that a species is said to be back, are only tested.
 
 **What an editor decides:**
-- Once an extension is accepted, the seasons cover that sighting, have lost no day, and have gained only days that the editor's screen proposed. No other entry or sighting changes. That the page sends the seasons that it showed is only tested.
-- It's refused just when the sighting has been withdrawn or hidden, has another date or species, is a stray that's still out of season, or needs a day that wasn't proposed.
-- Once a season is started, the seasons have gained the sighting's day and no other, and have lost none. The sighting is accepted, and the printed dates are as they were. If the day was already covered, nothing is saved.
-- That's refused just when the sighting has been withdrawn or hidden, or has another date or species, or is out of season and either is a stray or can't start one by the rule above.
-- Marking or reopening a stray changes no entry. Each is refused just when the sighting has been withdrawn or hidden, or has another date or species, or for marking, is in season.
-- The queue has no hidden sighting, and is empty only if no other is waiting. Each case in it can be accepted as it's shown. Its order and its count are only tested.
+- No decision is taken on a sighting that has been withdrawn or hidden, or whose date or species isn't the one that the editor saw.
+- Once an extension is accepted, the seasons cover that sighting, have lost no day, and have gained only days that the editor's screen proposed. The only other reasons to refuse it are that the sighting is a stray, or needs a day that wasn't proposed.
+- Once a season is started, the seasons have gained the sighting's day and no other, and have lost none. The only other reasons to refuse it are that the sighting is a stray, or can't start one by the rule above.
+- Both mark the sighting as accepted, and change no printed date, other entry or other sighting. If the day was already in season, nothing is saved.
+- Marking or reopening a stray changes no entry. The only other reason to refuse marking one is that it's in season, and reopening has no other.
+- The queue has only sightings that are waiting and aren't hidden, and is empty only if there are none. Each can be accepted until something changes. The queue's order and its count are only tested.
 
-**"Accept small extensions",** for a queue of any length:
-- Each line that it adds to the history is the smallest extension for a waiting sighting that was small before the press, and adds 7 days at most. That sighting is marked as accepted.
-- Every sighting that was small ends up in season. No other sighting changes, so no stray is marked or reopened.
-- Each species changes just as the confirmed plan says, and one that isn't in it keeps its seasons. None loses a day, ends up with more seasons, or has its printed dates changed.
-- It's refused just when the plan that the server now works out isn't the one that was confirmed.
-- The order of the turns, the numbers on the button and in the message, and that the page sends the plan that it showed are only tested.
+**"Accept small extensions",** however long the queue:
+- Each extension is the smallest for a sighting that was waiting and small before the press, and has its own line in the history. That sighting is marked as accepted.
+- Each adds 7 days at most, counted in its sighting's year. So it may add 29 February as well.
+- Every sighting that was small ends up in season, and the decision on every other stays as it was. No stray is marked or reopened, but as with any extension, a stray or a waiting sighting that the new days cover then counts as in season.
+- Each species changes just as the editor confirmed, and one that wasn't listed keeps its seasons. None loses a day, gains a season, or has its printed dates changed.
+- A press is refused just when what it would now do isn't what was confirmed.
+- It's only tested that sightings are taken in the order that they were logged, that one that adds nothing reads "In season", and that the numbers on the button and in the message are right.
 
 **What an editor writes:**
 - An entry, its description and a reprint are saved as typed, with the seasons put in order. Adding, describing, reprinting or removing one changes no other, and the starter guide replaces none.
-- A reprint is refused if the seasons aren't those that the editor saw. So is a new description or a removal, if the words aren't.
+- A reprint of valid seasons is refused just when the current ones aren't those that the editor saw. A new description or a removal is refused if the entry's words have changed since they saw them.
+- That a valid new entry, description or removal goes through is only tested.
 
 **What a member reports:**
-- A sighting is logged just when its species is in the guide, its day has begun somewhere and its member has fewer than 500 from that day's logging. It's saved as given.
+- A sighting is logged just when its species is in the guide, its date has begun somewhere on Earth, and its member has logged fewer than 500 that day. It's saved as given.
 - Its author can always read it back. From an up-to-date screen, they can always withdraw it, or correct it to any valid report. From any other screen, they can't.
 - Logging, correcting or withdrawing a sighting changes no other.
 
 **Hiding a member's sightings, and "last seen":**
-- Hiding or showing works just when the account is disabled and the caller may manage it. That those are the people who may enable it is only tested.
+- Hiding or showing works just when the account is disabled and the editor may manage it. Which accounts an editor may manage is only tested.
 - Hiding, showing or enabling changes no entry, history, sighting or note, nor whether anyone else's are hidden. Enabling always shows them, and disabling hides nothing.
-- The logbook, and a species' count and wheel, start from just the sightings that aren't hidden. Searching, counting and drawing those is only tested.
-- The "last seen" that the server works out is the latest date of that species' sightings that are neither hidden nor strays now. There's none just when it has no such sighting.
+- Hidden sightings are left out of the logbook, and of a species' count and wheel. It's proved that the two lookups behind those find just the sightings that aren't hidden. That the lists use those lookups, and search and count rightly, is only tested.
+- "Last seen" is the latest date of that species' sightings that are neither hidden nor strays now. There's none just when it has no such sighting.
 
 **Every change that the server can save,** even by code that's added later:
 - Only a reprint takes a day from an entry's seasons or changes its printed dates, and the seasons always include those.
 - Each change to the seasons is added to a history that's never rewritten. Each line is for a change that was really made, and has its editor and its time. If one save adds several for an entry, they're all extensions, and lead from its old seasons to its new ones without a break.
-- An extension is the smallest, and a new season is one day that may start one. Each is for a real sighting of that species, which wasn't a stray, and the history has that sighting's date.
-- Only an editor changes an entry, gives a verdict, hides or shows sightings, or sets someone else's name. Correcting a sighting's date or species drops its verdict.
-- A hidden sighting extends or starts no season, and no editor changes its verdict.
+- An extension is the smallest, and a new season is a single day that follows the rule above. Each is for a real sighting of that species, which wasn't a stray, and the history has that sighting's date.
+- Only an editor changes an entry, decides on a sighting, hides or shows sightings, or sets someone else's name. Correcting a sighting's date or species drops the decision on it.
+- A hidden sighting extends or starts no season, and no editor changes the decision on it.
 - Members log, correct and withdraw only their own sightings and notes, and none is for a day that hasn't begun.
 - No account has more than 500 sightings that were logged on one day, apart from those saved before there was a limit.
 - A sighting always has an entry and its author's notes, and no notes outlast their sighting.
 
 **What's private:**
-- No reply or refusal for the guide, an entry, its history or the news depends on any place or note, or for a visitor, on anyone's name.
-- What a member gets from the logbook, with its searches and counts, or by asking for a report, correcting one or withdrawing one, doesn't depend on someone else's sensitive place or note.
-- One function reads saved places and notes. It gives sensitive ones to just their author and the editors, and the rest to any member.
+- The guide, an entry, its history and the news give away no place or note, and tell a visitor nobody's name.
+- A member learns nothing of someone else's sensitive place or note from the logbook, its searches or its counts, or by trying to open, correct or withdraw a sighting.
+- Saved places and notes are read in just one function. It gives sensitive ones to just their author and the editors, and the rest to any member.
 - It's only tested that other calls, such as logging a sighting, give none of this away, that visitors can't tell which member saw something, and that only editors get email addresses.
 
-The proofs trust Stet's store, and that sign-in finds the right user and role. They're about accounts, and two of those may show the same name. They share `MonthDay.new`, which drops a date's year, with the code, so that's only tested. Apart from reading your own report and placing a species in a week, they're about calls that don't panic.
+The proofs trust Stet's store, and that sign-in finds the right user and role. They're about accounts, and two of those may show the same name. Taking the month and day from a date (`MonthDay.new`) is only tested, and the proofs rely on it too. They say nothing about a call that crashes, though reading your own sighting and placing a species in a week are proved not to.
 
 ## What's checked as it runs
 - The store refuses a second entry with the same name. That isn't proved, and refusing names that only look the same is just tested.
