@@ -1,13 +1,16 @@
 // A half-typed form doesn't save over a change that it hasn't pointed out, however it was left.
+import calls { Edit }
 import test_tabs { BrowserTab, css }
 import server/scenarios { TestClient, wait }
 import ../share/seasons { only }
+import ../share/sighting { Report }
+import ../share/species { Details }
 import ./account { joined }
-import ./entries { seasons_of }
+import ./entries { retyping, seasons_of }
 import ./main { play }
 import ./review { Club, new_club, sighted }
-import ./sightings { correct_to, report_on }
-import ./guide
+import ./sightings { correct_to, report_on, see }
+import ./guide { Listing }
 
 with scenarios, test_tabs
 
@@ -91,4 +94,140 @@ test "a place that was typed as sensitive isn't shown because the box was untick
     hidden = swift_cells(club, bo, "td").join(" ")
     expect not hidden.contains("Old barn") and not hidden.contains("Mill roof")
   })
+}
+
+// ## Any form, left in any way
+
+// Add each new form that edits something that's saved.
+table Form | field: Str         | button: Str {
+  correct  | "Place (optional)" | "Save"
+  describe | "Description"      | "Save"
+  reprint  | "Last day"         | "Reprint"
+}
+
+// Two parts of what a form edits, each a number. `typed` is the one in the form's `field`.
+data Parts { typed: Text, other: Text }
+
+fn saved_parts(form: Form, club: Club, sighting_id: Str) -> Parts {
+  listing = club.eve.send(Server.guide.one(club.swift))
+  (report, season) =
+    (club.ann.send(Server.sightings.own_report(sighting_id)), listing.seasons.list[0])
+  match form {
+    :correct => Parts { typed: report.place, other: report.note }
+    :describe => Parts { typed: listing.details.description, other: listing.details.latin_name }
+    :reprint => Parts { typed: "{season.last.day}", other: "{season.first.day}" }
+  }
+}
+
+fn save_elsewhere(form: Form, club: Club, sighting_id: Str, parts: Parts) {
+  Listing { details, seasons, .. } = club.eve.send(Server.guide.one(club.swift))
+  match form {
+    :correct => {
+      report = report_on(club.swift, "2026-06-01", place: parts.typed)
+      correct_to(club.ann, sighting_id, Report { ..report, note: parts.other })
+    }
+    :describe => {
+      changed = Details { ..details, description: parts.typed, latin_name: parts.other }
+      _ = club.eve.send(Server.entries.describe(club.swift, Edit.of(details, changed)))
+    }
+    :reprint => {
+      changed = only("05-{parts.other}", "08-{parts.typed}")
+      _ = club.eve.send(Server.entries.reprint(club.swift, retyping(seasons, changed)))
+    }
+  }
+}
+
+type Step =
+  | enter
+  | change_typed_part
+  | change_other_part
+  | follow_link
+  | reload
+  | reopen_tab
+  | continue_in_new_tab
+  | press
+
+// A press saves just when nothing has changed since the form was begun or was last stopped.
+fn expect_no_unseen_saves(form: Form, steps: [Step]) {
+  club = new_club()
+  id = see(club.ann, club.swift, "2026-06-01")
+  var saved = Parts { typed: "10", other: "10" }
+  save_elsewhere(form, club, id, saved)
+  (author, address) = if form is :correct {
+    (club.ann, "/sightings/{id}")
+  } else {
+    (club.eve, "/guide/{club.swift}/edit")
+  }
+
+  var tab = author.open_tab(address), entered: Text? = none, has_changed = false
+
+  for i, step in steps {
+    fresh = "{11 + i}"
+    match step {
+      :enter => {
+        tab.type(form.field, fresh)
+        entered = fresh
+      }
+      :change_typed_part | :change_other_part => {
+        if step is :change_typed_part { saved.typed = fresh } else { saved.other = fresh }
+        save_elsewhere(form, club, id, saved)
+        has_changed = entered is not none
+        wait(2s)
+      }
+      :follow_link => leave_and_return(tab, :link, () => {})
+      :reload => leave_and_return(tab, :reload, () => {})
+      :reopen_tab => {
+        tab.close()
+        tab = author.open_tab(address)
+      }
+      :continue_in_new_tab => {
+        previous = tab
+        tab = author.open_tab(address)
+        if entered is not none { tab.click("Continue here") }
+        previous.close()
+      }
+      :press => if entered is some(text) {
+        tab.click(form.button)
+        expect was_stopped(tab) == has_changed
+        if has_changed {
+          expect tab.screen().contains(
+            if form is :reprint {
+              "is now May {saved.other} – Aug {saved.typed}."
+            } else {
+              "while you were editing"
+            }
+          )
+          if tab.is_visible("Keep mine") { tab.click("Keep mine") }
+        } else {
+          saved.typed = text
+          entered = none
+          if form is :correct { tab.visit(address) }
+        }
+
+        has_changed = false
+      }
+    }
+
+    expect saved_parts(form, club, id) == saved
+    expect tab.value(form.field) == (entered else saved.typed)
+  }
+}
+
+test "each form is stopped once by a change, however it was left" {
+  set_time_limit(3m)
+  play(() => {
+    leave = each(Step.follow_link, Step.reload, Step.reopen_tab, Step.continue_in_new_tab)
+    expect_no_unseen_saves(each(Form.all), [
+      :enter, :change_other_part, leave, leave, :press, :press,
+      :enter, leave, :press,
+      :enter, leave, :change_typed_part, leave, :press, leave, :press,
+    ])
+  })
+}
+
+type Steps = List<Step> where it.size <= 16
+
+test "no form saves over a change that it hasn't pointed out" (form: Form, steps: Steps) {
+  set_time_limit(3m)
+  play(() => expect_no_unseen_saves(form, [Step.enter] + steps + [Step.press, Step.press]))
 }
