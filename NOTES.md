@@ -34,6 +34,9 @@ Sightings:
 - A sighting always belongs to an entry, so an entry that has sightings can't be removed.
 - A sighting always has notes that its author can read, and they go when it's withdrawn.
 
+Forms:
+- No form saves over a change that it hasn't pointed out, however it was left.
+
 Hidden sightings:
 - Whoever may enable a disabled account can hide its sightings, or show them again. Disabling alone hides nothing.
 - The sightings of someone who can sign in are never hidden. Hiding or showing is refused for an account that isn't disabled, and enabling one shows its sightings again.
@@ -56,7 +59,9 @@ Hidden sightings:
 - A "stray" that arrives late may undo another editor's "reopen".
 - An entry that has a history and no sightings may be removed. Its history is kept, but no screen shows it again.
 - Reprinting replaces all the printed dates and all the seasons, even if the dates given are those of the seasons as they stand. It's refused if those aren't the ones that the editor saw. Sightings that it leaves outside go back for review, unless they're strays.
-- If the seasons change under a half-typed reprint, the form takes in the change, and its next press only points that out.
+- If what a half-typed form edits has changed since it was begun, the form takes in the change and keeps what was typed. Its next press saves nothing and points that out, however often it was left or reloaded. A stopped reprint says what the seasons are now.
+- If a half-typed reprint comes back after its season was joined to another, what was typed is listed above the fields, and isn't put back in them.
+- A draft from before forms kept track of such changes is stopped once, since it may have missed one.
 - An editor may decide on their own sighting, since a small club may have only one editor.
 - Weeks run from Monday to Sunday, and "today" is the date on the reader's device. The server takes any date from 1900 on that has begun somewhere on Earth.
 - No two entries have the same name, whatever its capitals. A new or changed name also has to differ by more than extra spaces, invisible characters, ligatures or the kind of apostrophe.

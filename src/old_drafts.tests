@@ -2,11 +2,11 @@
 import calls { Edit }
 import test_tabs { BrowserTab, css }
 import server/scenarios { TestClient, wait }
-import ../share/seasons { only }
+import ../share/seasons { during, only }
 import ../share/sighting { Report }
 import ../share/species { Details }
-import ./account { joined }
-import ./entries { retyping, seasons_of }
+import ./account { joined, sign_in_by_form }
+import ./entries { add_seasonal, retyping, seasons_of }
 import ./main { play }
 import ./review { Club, new_club, sighted }
 import ./sightings { correct_to, report_on, see }
@@ -93,6 +93,147 @@ test "a place that was typed as sensitive isn't shown because the box was untick
     expect club.ann.send(Server.sightings.own_report(id)).place == "Mill roof"
     hidden = swift_cells(club, bo, "td").join(" ")
     expect not hidden.contains("Old barn") and not hidden.contains("Mill roof")
+  })
+}
+
+// Ann has typed a new place for a sensitive sighting, and its note and box have changed since.
+fn stale_correction(club: Club, place_now: Str) -> (BrowserTab, Text) {
+  secret = report_on(club.swift, "2026-06-01", place: "Old barn", is_sensitive: true)
+  id = club.ann.send(Server.sightings.log(secret))
+  tab = club.ann.open_tab("/sightings/{id}")
+  tab.type("Place (optional)", "Mill roof")
+  changed = Report { ..secret, place: place_now, note: "Two", is_sensitive: false }
+  leave_and_return(tab, :link, () => correct_to(club.ann, id, changed))
+  (tab, id)
+}
+
+test "one press points out every change, whether or not it's to a part that was typed in" {
+  play(() => {
+    club = new_club()
+    (tab, id) = stale_correction(club, place_now: "Church")
+    tab.click("Save")
+    expect tab.texts(css(".alert p")) == ["Place", "Note", "This place is sensitive"].map(
+      it => "“{it}” changed while you were editing."
+    )
+    tab.click("Keep mine")
+    tab.click("Save")
+    expect club.ann.send(Server.sightings.own_report(id)).place == "Mill roof"
+  })
+}
+
+test "a form is still stopped if it's typed back to what's saved, but not if it's discarded" {
+  play(() => {
+    (club, is_discarded) = (new_club(), each(false, true))
+    (tab, id) = stale_correction(club, place_now: "Old barn")
+    if is_discarded { tab.click("Discard") } else { tab.type("Place (optional)", "Old barn") }
+    tab.type("Place (optional)", "Belfry")
+    if each(false, true) {
+      leave_and_return(tab, :reload, () => {})
+    }
+
+    tab.click("Save")
+    expect club.ann.send(Server.sightings.own_report(id)).place
+      == if is_discarded { "Belfry" } else { "Old barn" }
+  })
+}
+
+test "what a form was editing leaves the device with its draft" {
+  play(() => {
+    (tab, _) = stale_correction(new_club(), place_now: "Old barn")
+    expect has_stored(tab, "Two")
+    steps: [[Str]] = [["Save", "Save"], ["Cancel"], ["Discard"], ["Your menu", "Sign out"]]
+    for button in each(steps) { tab.click(button) }
+    if tab.is_visible("Sign in or join") {
+      tab.click("Sign in or join")
+      sign_in_by_form(tab, "ann", "a-password")
+    }
+
+    expect not has_stored(tab, "Two") and not has_stored(tab, "Old barn")
+  })
+}
+
+fn has_stored(tab: BrowserTab, text: Str) -> Bool {
+  tab.stored_keys(:unsent).any(key => (tab.stored(:unsent, key) else "").contains(text))
+}
+
+test "a reprint is stopped if its season has been joined to another, or has become what was typed" {
+  play(() => {
+    club = new_club()
+    id = add_seasonal(club.eve, "Whimbrel", "03-15..05-15 05-17..09-20")
+    (day, seasons, news) = each(
+      ("2026-05-16", "03-15..09-20", "The season is now Mar 15 – Sep 20."),
+      (
+        "2026-09-25",
+        "03-15..05-15 05-17..09-25",
+        "The seasons are now Mar 15 – May 15 and May 17 – Sep 25.",
+      ),
+    )
+    tab = club.eve.open_tab("/guide/{id}/edit")
+    tab.type("Last day of season 2", "25")
+    leave_and_return(tab, each(Way.all), () => extend(club, id, day))
+    tab.click("Reprint")
+    expect was_stopped(tab) and tab.is_visible(news) and tab.screen().contains("25")
+    expect club.eve.send(Server.guide.one(id)).printed == during("03-15..05-15 05-17..09-20")
+    tab.click("Reprint")
+    expect club.eve.send(Server.guide.one(id)).printed == during(seasons)
+  })
+}
+
+test "a reprint that the server refuses says what the season is too" {
+  play(() => {
+    club = new_club()
+    tab = club.eve.open_tab("/guide/{club.swift}/edit")
+    tab.type("Last month", "July")
+    tab.set_network(:late_request(2s))
+    tab.click("Reprint")
+    extend(club, club.swift, "2026-08-30")
+    wait(5s)
+    expect tab.is_visible("The season is now May 1 – Aug 30.")
+  })
+}
+
+test "each tab's draft answers only for the changes since it was begun" {
+  play(() => {
+    club = new_club()
+    first = club.eve.open_tab("/guide/{club.swift}/edit")
+    first.type("First day", "10")
+    extend(club, club.swift, "2026-08-30")
+    second = club.eve.open_tab("/guide/{club.swift}/edit")
+    second.type("Last month", "July")
+    (tab, is_old) = each((first, true), (second, false))
+    leave_and_return(tab, each(Way.all), () => {})
+    tab.click("Reprint")
+    expect seasons_of(club.swift) == only("05-01", if is_old { "08-30" } else { "07-30" })
+  })
+}
+
+test "a form's own save isn't taken for a change, even if its reply was lost" {
+  play(() => {
+    club = new_club()
+    tab = club.eve.open_tab("/guide/{club.swift}/edit")
+    tab.type("Description", "It screams.")
+    tab.set_network(:lost_reply(1))
+    tab.click("Save")
+    leave_and_return(tab, each(Way.all), () => {})
+    wait(45s)
+    tab.type("Description", "It sleeps on the wing.")
+    tab.click("Save")
+    expect club.eve.send(Server.guide.one(club.swift)).details.description
+      == "It sleeps on the wing."
+  })
+}
+
+test "an earlier release's draft is stopped once, since what it was begun from isn't known" {
+  play(() => {
+    club = new_club()
+    tab = club.eve.open_tab("/guide/{club.swift}/edit")
+    tab.type("Last month", "July")
+    leave_and_return(tab, :link, () => tab.store(:unsent, "draft trails", none))
+    tab.click("Reprint")
+    expect tab.has_text(css(".form-error"), "may have changed")
+    expect tab.is_visible("The season is now May 1 – Aug 15.")
+    tab.click("Reprint")
+    expect seasons_of(club.swift) == only("05-01", "07-15")
   })
 }
 

@@ -5,6 +5,7 @@ import ../../share/month_day { MonthDay, calendar_size }
 import ../../share/season { Season }
 import ../../share/seasons { Seasons, most_seasons }
 import ../../share/species { Details, Kind }
+import ./change_watch { Part }
 import ./layout { Field }
 import ./today
 import ./wording { SeasonDates }
@@ -13,6 +14,16 @@ import ./year_bar { MonthScale, YearBar }
 const whole_year: Season = Season {
   first: MonthDay { month: 1, day: 1 },
   last: MonthDay { month: 12, day: 31 },
+}
+
+pub fn details_parts(details: Details) -> List<Part> {
+  Details { name, latin_name, kind, description } = details
+  [
+    Part { label: "Name", value: name },
+    Part { label: "Scientific name", value: latin_name },
+    Part { label: "Kind", value: kind.name },
+    Part { label: "Description", value: description },
+  ]
 }
 
 pub view DetailsFields(edit details: Draft<Details>) {
@@ -53,6 +64,12 @@ pub fn rows_for(seasons: Seasons, printed: Seasons) -> List<SeasonRow> {
 
     SeasonRow { id, dates }
   })
+}
+
+// This isn't `seasons_text`, which changes with the reader's language.
+pub fn seasons_part(seasons: Seasons) -> Part {
+  spans = seasons.list.map(it => "{it.first.position()}..{it.last.position()}")
+  Part { label: "Seasons", value: spans.join(" ") }
 }
 
 pub view SeasonFields(edit rows: Draft<List<SeasonRow>>, kind: Kind) {

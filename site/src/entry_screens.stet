@@ -10,8 +10,12 @@ import ../../share/species { Details }
 import ../../src/account
 import ../../src/entries { NewEntry }
 import ../../src/guide { Listing }
-import ./entry_fields { DetailsFields, SeasonFields, SeasonRow, rows_for }
+import ./change_watch { ChangedFields, watch_changes }
+import ./entry_fields {
+  DetailsFields, SeasonFields, SeasonRow, details_parts, rows_for, seasons_part,
+}
 import ./layout { FormLayout }
+import ./wording { SeasonDates, seasons_are }
 
 view EditorLayout(children: view()) in FormLayout {
   live member = await Server.account.member()
@@ -76,27 +80,38 @@ view EditEntryScreen(id: Text) at "/guide/{id}/edit" in EditorLayout {
 
 view DetailsForm(listing: Listing) {
   var draft = Draft.of(listing.details)
+  live watch = watch_changes("details", details_parts(listing.details))
+
+  fn describe(change: Edit<Details>) {
+    @watch.stop_if_changed()
+    _ = await Server.entries.describe(listing.id, change)
+  }
 
   <form
     class="card"
     edits={edit @draft}
     key={listing.id}
     on.submit={
-      await Server.entries.describe(listing.id, form)
+      @watch.press()
+      await describe(form)
+      @watch.start_over()
       toasts.show("The entry has been saved.", kind: :success)
     }
   >
     <drafts.Autosave name="details"/>
     <DetailsFields details={edit @draft}/>
+    <ChangedFields watch={@watch}/>
     <footer><button class="primary">"Save"</button></footer>
   </form>
 }
 
 view ReprintForm(listing: Listing) {
   var draft = Draft.of(rows_for(listing.seasons, listing.printed))
+  live watch = watch_changes("season", [seasons_part(listing.seasons)])
 
   // Taking an Edit is what stops the form to point out someone else's change.
   fn reprint(change: Edit<List<SeasonRow>>) {
+    @watch.stop_if_changed()
     typed = form_state.typed(change).map(row => row.dates)
     _ = await Server.entries.reprint(listing.id, Edit.of(listing.seasons.list, typed))
   }
@@ -106,7 +121,9 @@ view ReprintForm(listing: Listing) {
     edits={edit @draft}
     key={listing.id}
     on.submit={
+      @watch.press()
       await reprint(form)
+      @watch.start_over()
       form.reset()
       toasts.show("The season has been saved.", kind: :success)
     }
@@ -119,6 +136,13 @@ view ReprintForm(listing: Listing) {
     </hgroup>
     <drafts.Autosave name="season"/>
     <SeasonFields rows={edit @draft} kind={listing.details.kind}/>
+    if @watch.has_news {
+      <p class="alert warning" role="status">
+        <span>
+          "The {seasons_are(listing.seasons)} now "<SeasonDates seasons={listing.seasons}/>"."
+        </span>
+      </p>
+    }
     <footer><button>"Reprint"</button></footer>
   </form>
 }

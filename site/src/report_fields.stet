@@ -6,6 +6,7 @@ import widgets/combobox
 import ../../share/month_day { MonthDay }
 import ../../share/sighting { Report }
 import ../../src/guide { Listing }
+import ./change_watch { Part }
 import ./extension { Extension }
 import ./layout { Field }
 import ./today
@@ -14,6 +15,17 @@ import ./year_bar { MonthScale, YearBar }
 
 fn as_option(listing: Listing) -> combobox.Option {
   combobox.Option { value: listing.id, label: listing.details.name }
+}
+
+pub fn report_parts(report: Report) -> List<Part> {
+  Report { species_id, date, place, note, is_sensitive } = report
+  [
+    Part { label: "Species", value: species_id else "" },
+    Part { label: "Date", value: "{date}" },
+    Part { label: "Place", value: place },
+    Part { label: "Note", value: note },
+    Part { label: "This place is sensitive", value: "{is_sensitive}" },
+  ]
 }
 
 pub view ReportFields(edit report: Draft<Report>, listings: List<Listing>) {

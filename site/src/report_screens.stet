@@ -1,5 +1,5 @@
 // Where a member logs a sighting, and corrects or withdraws one of theirs.
-import calls
+import calls { Edit }
 import drafts
 import editing { Draft }
 import router
@@ -9,8 +9,9 @@ import ../../share/sighting { Report }
 import ../../src/account
 import ../../src/guide
 import ../../src/sightings
+import ./change_watch { ChangedFields, watch_changes }
 import ./layout { FormLayout }
-import ./report_fields { ReportFields }
+import ./report_fields { ReportFields, report_parts }
 import ./today
 
 fn finish(message: Str) {
@@ -59,6 +60,12 @@ view CorrectionScreen(id: Text) at "/sightings/{id}" in FormLayout {
   live listings = await Server.guide.list()
   live decision = calls.deciding_on(@report)
   var draft = Draft.of(@report)
+  live watch = watch_changes("correction", report_parts(@report))
+
+  fn correct(change: Edit<Report>) {
+    @watch.stop_if_changed()
+    _ = await Server.sightings.correct(id, change)
+  }
 
   fn withdraw() {
     detail = "If it has extended a season, that extension stays."
@@ -80,12 +87,15 @@ view CorrectionScreen(id: Text) at "/sightings/{id}" in FormLayout {
     edits={edit @draft}
     key={id}
     on.submit={
-      await Server.sightings.correct(id, form)
+      @watch.press()
+      await correct(form)
+      @watch.start_over()
       finish("Your sighting has been corrected.")
     }
   >
     <drafts.Autosave name="correction"/>
     <ReportFields report={edit @draft} listings={@listings}/>
+    <ChangedFields watch={@watch}/>
     <footer>
       <button
         type="button"
