@@ -3,7 +3,7 @@ import test_tabs { css }
 import server/scenarios { TestClient, anonymous, checkpoint, kill, start, wait }
 import ./account { mailed_code, signed_in }
 import ./main { play }
-import ./people { invited }
+import ./people { id_of, invited }
 import ./reset
 import ./roles { Role }
 
@@ -63,5 +63,107 @@ test "an editor's invitation still works once they're made an admin" {
     code = invite(eve, "e")
     signed_in("admin").open_tab("/people").click("Make eve@example.com admin")
     expect eve.send(Server.account.member()).is_admin and accept(code)
+  })
+}
+
+// ## Against a plain list
+
+type Sender = eve | flo
+type Guest = gus | hal | ida
+
+type Step =
+  | invite(Sender, Guest, Role)
+  | accept(Guest)
+  | delete(Guest)
+  | set_role(Sender, Role)
+  | set_disabled(Sender, Bool)
+  | restart
+
+type Steps = List<Step> where it.size <= 16
+
+data Account { id: Text, client: TestClient, role: Role }
+data Unused { guest: Guest, sender: Sender, code: Text }
+
+// An invitation works until it's used, replaced or deleted, or its sender is disabled or demoted.
+fn expect_as_the_list_has_it(steps: [Step]) {
+  admin = signed_in("admin")
+  var accounts = [(Sender.eve, Role.editor), (Sender.flo, Role.admin)].map(((sender, role)) => {
+    (client, id) = invited(sender.name, role)
+    Account { id, client, role }
+  })
+
+  var unused = List<Unused>(), joined = List<Guest>(), codes = List<Text>()
+
+  for step in steps {
+    match step {
+      :invite(sender, guest, role) => {
+        since = checkpoint()
+        inviting = Server.people.invite(guest.name, "{guest.name}@example.com", role)
+        if accounts[Int(sender)].client.post_call(inviting).status() == 200 {
+          code = mailed_code(guest.name, since)
+          unused.retain(it => it.guest != guest)
+          unused.push(Unused { guest, sender, code })
+          codes.push(code)
+        }
+      }
+      :accept(guest) => if unused.first_where(it => it.guest == guest) is some(invitation) {
+        expect accept(invitation.code)
+        joined.push(guest)
+        codes.retain(it => it != invitation.code)
+        unused.retain(it => it.guest != guest)
+      }
+      :delete(guest) => if unused.any(it => it.guest == guest) {
+        admin.send(Server.people.withdraw(id_of(admin, guest.name)))
+        unused.retain(it => it.guest != guest)
+      }
+      :set_role(sender, role) => {
+        edit account = accounts[Int(sender)]
+        expect admin.post_call(Server.people.set_role(account.id, role)).status() == 200
+        if Int(role) < Int(account.role) { unused.retain(it => it.sender != sender) }
+        account.role = role
+      }
+      :set_disabled(sender, is_disabled) => {
+        edit account = accounts[Int(sender)]
+        expect admin.post_call(Server.people.set_disabled(account.id, is_disabled)).status() == 200
+        if is_disabled {
+          unused.retain(it => it.sender != sender)
+        } else {
+          account.client = signed_in(sender.name)
+        }
+      }
+      :restart => {
+        kill()
+        start([])
+      }
+    }
+
+    guests = (joined + unused.map(it => it.guest)).map(it => Text(it.name))
+    expect names_in_club(admin) == (["Admin", "eve", "flo"] + guests).sorted()
+  }
+
+  for code in codes { expect accept(code) == unused.any(it => it.code == code) }
+}
+
+test "just the invitations that the list has still work" (steps: Steps) {
+  set_time_limit(2m)
+  play(() => {
+    expect_as_the_list_has_it(
+      [Step.invite(:eve, :gus, :member), :invite(:flo, :hal, :admin)] + steps
+    )
+  })
+}
+
+test "any change to a sender's account ends their invitations just if it takes something away" {
+  set_time_limit(2m)
+  play(() => {
+    change = each(Role.all.map(it => Step.set_role(:eve, it)) + [Step.set_disabled(:eve, true)])
+    expect_as_the_list_has_it([
+      :invite(:eve, :gus, :member),
+      :invite(:flo, :hal, :member),
+      :invite(:eve, :hal, :member),
+      :invite(:flo, :ida, :admin),
+      :set_role(:eve, each(Role.editor, Role.admin)),
+      change,
+    ])
   })
 }
