@@ -9,6 +9,7 @@ Who may see and do what:
 - A **member** also logs sightings, and reads the club's. They can correct or withdraw only their own.
 - An **editor** also writes entries, accepts extensions, starts new seasons, marks strays, and invites or disables members. They never correct or remove anyone else's sighting.
 - An **admin** is an editor who also gives out roles.
+- An invitation stops working once its sender is disabled or demoted.
 - If a member marks a sighting as sensitive, only they and the editors see its place and its note.
 - Only editors ever learn another person's email address. They're shown it wherever they're shown who logged a sighting, and no search looks at it.
 
@@ -47,6 +48,7 @@ Hidden sightings:
 
 ## Other rules
 - Anyone who confirms an email address may join, and two members may have the same name.
+- Disabling someone, or lowering their role, deletes every unused invitation that they sent, as "Delete" does, and a message names those addresses. One that was sent again belongs to whoever sent it last. Enabling or promoting them brings none back.
 - A season includes its first and last days, and is the same every year. It's from one day to the whole year long.
 - 29 February is a day like any other, which ordinary years skip. An extension is the smallest in both kinds of year. The number of days that it's said to add is counted in the sighting's year.
 - If starting earlier and ending later would add just as many days in both kinds of year, the season that follows the sighting starts earlier. If they tie in only one kind, the other decides.

@@ -5,7 +5,7 @@ A nature club's field guide, whose seasons are corrected by what its members see
 ## Starting it
     ADMIN_EMAIL=you@example.com ADMIN_PASSWORD=… stet run --watch
 
-Open http://127.0.0.1:8081 and sign in. Add a species, or load the starter guide, which has 25 from northwest Europe. Anyone can join with a mailed code, which `stet run` prints. Make editors under People, in your menu. Any admin can demote or disable another.
+Open http://127.0.0.1:8081 and sign in. Add a species, or load the starter guide, which has 25 from northwest Europe. Anyone can join with a mailed code, which `stet run` prints. Make editors under People, in your menu. Any admin can demote or disable another. Disabling someone, or lowering their role, also deletes their unused invitations. One from before the app saved who sent it has no known sender, so it stays: delete it by hand under People.
 
 Two members may have the same name. Editors see the email address of whoever logged a sighting, and members see only the name. To clear away junk, disable its account under People, and then choose "Hide sightings". "Show sightings" or "Enable" brings them back.
 

@@ -69,7 +69,7 @@ test "an open logbook gets a new sighting's address, and drops it when its edito
     tab = flo.open_tab("/sightings?whose=club")
     _ = see(ann, swift, "2026-04-10")
     expect becomes_true(5s, () => tab.is_visible("ann@example.com"))
-    signed_in("admin").send(Server.people.set_role(flo_id, :member))
+    _ = signed_in("admin").send(Server.people.set_role(flo_id, :member))
     expect becomes_true(5s, () => tab.texts(css("td.member-cell")) == ["ann"])
   })
 }

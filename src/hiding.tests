@@ -22,7 +22,7 @@ import ./authors
 with scenarios, test_tabs
 
 pub fn disable_and_hide(staff: TestClient, id: Str) {
-  staff.send(Server.people.set_disabled(id, true))
+  _ = staff.send(Server.people.set_disabled(id, true))
   staff.send(Server.people.set_hidden(id, true))
 }
 
@@ -36,7 +36,7 @@ test "a visitor and a member can't hide or show anyone's sightings" {
   play(() => {
     Club { ann, eve, .. } = new_club()
     (bob_id, is_hidden) = (invited("bob").1, each(true, false))
-    eve.send(Server.people.set_disabled(bob_id, true))
+    _ = eve.send(Server.people.set_disabled(bob_id, true))
     eve.send(Server.people.set_hidden(bob_id, is_hidden))
     for (caller, status) in [(ann, 403), (anonymous(), 401)] {
       expect caller.post_call(Server.people.set_hidden(bob_id, not is_hidden)).status() == status
@@ -50,7 +50,7 @@ test "just those who may enable an account may hide or show its sightings" {
   play(() => {
     (own_role, their_role) = (each(Role.editor, Role.admin), each(Role.all))
     ((staff, own_id), (_, id)) = (invited("eve", own_role), invited("bob", their_role))
-    signed_in("admin").send(Server.people.set_disabled(id, true))
+    _ = signed_in("admin").send(Server.people.set_disabled(id, true))
     status = if own_role is :admin or their_role is :member { 200 } else { 403 }
     for is_hidden in [true, false] {
       expect staff.post_call(Server.people.set_hidden(id, is_hidden)).status() == status
@@ -66,7 +66,7 @@ test "it's refused for an account that isn't disabled, or has been enabled since
   play(() => {
     (eve, bob_id) = (new_club().eve, invited("bob").1)
     disable_and_hide(eve, bob_id)
-    eve.send(Server.people.set_disabled(bob_id, false))
+    _ = eve.send(Server.people.set_disabled(bob_id, false))
     for id in [id_of(eve, "ann"), bob_id] {
       for is_hidden in [true, false] {
         expect eve.send(Server.people.set_hidden(id, is_hidden)) fails e
@@ -82,7 +82,7 @@ test "it's refused for an account that isn't disabled, or has been enabled since
 test "an account that's hidden and enabled at the same moment ends up shown" {
   play(() => {
     (eve, admin, bob_id) = (new_club().eve, signed_in("admin"), invited("bob").1)
-    eve.send(Server.people.set_disabled(bob_id, true))
+    _ = eve.send(Server.people.set_disabled(bob_id, true))
     simulate(only: [], () => {
       statuses = race(
         () => eve.post_call(Server.people.set_hidden(bob_id, true)),
@@ -132,7 +132,7 @@ test "People hides and shows a disabled account's sightings, and says whose are 
 test "only an admin is offered a disabled editor's" {
   play(() => {
     (eve, admin) = (new_club().eve, signed_in("admin"))
-    admin.send(Server.people.set_disabled(invited("flo", :editor).1, true))
+    _ = admin.send(Server.people.set_disabled(invited("flo", :editor).1, true))
     button = "Hide sightings by flo@example.com"
     expect admin.open_tab("/people").is_visible(button)
     expect not eve.open_tab("/people").is_visible(button)
@@ -161,7 +161,7 @@ test "hidden junk is off every screen, even after a restart" {
   play(() => {
     club = new_club()
     (Club { ann, eve, swift }, bob_id) = (club, flood(club))
-    eve.send(Server.people.set_disabled(bob_id, true))
+    _ = eve.send(Server.people.set_disabled(bob_id, true))
     expect counts(club) == (41, 42, 40)
     expect open_tab("/?week_of=2026-06-01").is_visible("Last seen Nov 20, 2026")
 
@@ -202,7 +202,7 @@ test "sightings come back when they're shown or their account is enabled, and th
     club.eve.send(Server.people.set_hidden(bob_id, true))
     expect counts(club) == (1, 2, 0)
     for is_disabled in [false, true] {
-      club.eve.send(Server.people.set_disabled(bob_id, is_disabled))
+      _ = club.eve.send(Server.people.set_disabled(bob_id, is_disabled))
       expect counts(club) == (41, 42, 40)
     }
   })
@@ -240,7 +240,7 @@ test "hidden sightings can't be decided, keep their season and entry, and come b
     expect eve.send(removing) fails e and e.message.contains("its entry has to stay")
     expect not eve.open_tab("/guide/{swift}/edit").is_visible("Remove this entry")
 
-    eve.send(Server.people.set_disabled(bob_id, false))
+    _ = eve.send(Server.people.set_disabled(bob_id, false))
     lines = eve.send(Server.logbook.page(:everyone, Query {})).rows
     expect lines.map(it => "{it.date}, {it.status.name}, {it.place}, {it.note}") == [
       "2026-12-25, stray, Place 1, Note 1",
@@ -276,7 +276,7 @@ test "an extension that races a hiding is saved whole, or not at all" {
     (Club { eve, swift, .. }, (bob, bob_id)) = (new_club(), invited("bob"))
     (admin, seen, printed) =
       (signed_in("admin"), sighted(bob, swift, "2026-04-20"), seasons_of(swift))
-    admin.send(Server.people.set_disabled(bob_id, true))
+    _ = admin.send(Server.people.set_disabled(bob_id, true))
     simulate(only: [], () => {
       statuses = race(
         () => eve.post_call(Server.review.accept(seen, printed)),

@@ -1,10 +1,12 @@
 // An invitation stops working once its sender is disabled or demoted.
 import test_tabs { css }
-import server/scenarios { TestClient, anonymous, checkpoint, kill, start, wait }
+import server/scenarios { Reply, TestClient, anonymous, checkpoint, kill, start, wait }
 import ./account { mailed_code, signed_in }
+import ./hiding { disable_and_hide }
 import ./main { play }
 import ./people { id_of, invited }
 import ./reset
+import ./review { race }
 import ./roles { Role }
 
 with scenarios, test_tabs
@@ -64,6 +66,59 @@ test "an editor's invitation still works once they're made an admin" {
     signed_in("admin").open_tab("/people").click("Make eve@example.com admin")
     expect eve.send(Server.account.member()).is_admin and accept(code)
   })
+}
+
+test "the message names every address, even one that has been disabled and hidden" {
+  play(() => {
+    (admin, (eve, _)) = (signed_in("admin"), invited("eve", :editor))
+    _ = (invite(eve, "a"), invite(eve, "b"))
+    disable_and_hide(eve, id_of(eve, "a"))
+    tab = admin.open_tab("/people")
+    tab.click("Disable eve@example.com")
+    wait(1m)
+    expect tab.is_visible(
+      "Their unused invitations to a@example.com, b@example.com have been deleted."
+    )
+    expect names_in_club(admin) == ["Admin", "eve"]
+  })
+}
+
+test "an invitation that's sent as its sender is removed doesn't outlast that" {
+  play(() => {
+    (admin, (flo, flo_id)) = (signed_in("admin"), invited("flo", :admin))
+    is_demoted = each(false, true)
+    simulate(only: [], () => {
+      statuses = race(
+        () => flo.post_call(Server.people.invite("a", "a@example.com", :admin)),
+        () => remove(admin, flo_id, is_demoted),
+      )
+      expect statuses[0] is 200 | 401 | 403 and statuses[1] == 200
+      expect names_in_club(admin) == ["Admin", "flo"]
+    })
+  })
+}
+
+test "of a link that's used as its sender is removed, either the account stays or the link fails" {
+  play(() => {
+    (admin, (flo, flo_id)) = (signed_in("admin"), invited("flo", :admin))
+    (code, is_demoted) = (invite(flo, "a"), each(false, true))
+    simulate(only: [], () => {
+      statuses = race(
+        () => anonymous().post_call(Server.reset.set_password(code, "a-password")),
+        () => remove(admin, flo_id, is_demoted),
+      )
+      expect statuses[0] is 200 | 400 and statuses[1] == 200
+      expect names_in_club(admin).has("a") == (statuses[0] == 200)
+    })
+  })
+}
+
+fn remove(admin: TestClient, id: Str, is_demoted: Bool) -> Reply {
+  if is_demoted {
+    admin.post_call(Server.people.set_role(id, :editor))
+  } else {
+    admin.post_call(Server.people.set_disabled(id, true))
+  }
 }
 
 // ## Against a plain list

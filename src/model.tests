@@ -179,7 +179,7 @@ fn Model.act(edit self, club: Club, action: Action) {
       start([])
     }
     :set_disabled(is_disabled) => {
-      club.eve.send(Server.people.set_disabled(@bob_id, is_disabled))
+      _ = club.eve.send(Server.people.set_disabled(@bob_id, is_disabled))
       if not is_disabled { @bob = :enabled } else if @bob is :enabled { @bob = :disabled }
     }
     :set_hidden(is_hidden) => {

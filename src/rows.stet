@@ -87,6 +87,15 @@ pub SightingIndexes is store.Indexes<Text, Sighting> {
 // Sensitive notes, such as where an orchid grows, are only for their author and the editors.
 pub data FieldNotes { place: Place, note: Note, is_sensitive: Bool }
 
+// Who last sent an invitation, and the rank that they had then.
+pub data Sender { id: Text, rank: Int }
+
+pub data SenderIndexes { sender: store.Index<Text> }
+
+pub SenderIndexes is store.Indexes<Text, Sender> {
+  fn add_keys(edit self, _invitee_id: Text, row: Sender) { @sender.add(row.id) }
+}
+
 // ## Rows from the releases in which a species had one season
 
 data EntryV1 { details: Details, printed: Season, season: Season, revision: Int = 0 }

@@ -8,7 +8,8 @@ import server/store
 import ../share/seasons { Seasons }
 import ./roles { Role }
 import ./rows {
-  Cause, Entry, EntryIndexes, FieldNotes, SeasonChange, Sighting, SightingIndexes, look_of,
+  Cause, Entry, EntryIndexes, FieldNotes, SeasonChange, Sender, SenderIndexes, Sighting,
+  SightingIndexes, look_of,
 }
 import ./season_rules
 import ./sighting_rules
@@ -31,6 +32,9 @@ pub type State {
 
   // The ids of the members whose sightings are hidden. The sightings themselves stay as they were.
   pub hidden_members: store.Table<Text, ()> = store.Table(),
+
+  // The unused invitations, by the invitee's id. Those from early releases aren't here.
+  pub invitations: store.Table<Text, Sender, store.InMemory, SenderIndexes> = store.Table(),
 }
 
 pub State is store.Tables
@@ -133,7 +137,8 @@ pub State is saved_state.Stored {
   // This runs after every change, whichever mutation, job or sign-up made it. If a rule is broken,
   // nothing is saved. Each `proved require` has `stet prove` show that no mutation breaks its rule.
   fn rules(before: State, after: State, edit tx: saved_state.Tx) {
-    State { names, entries, history, sightings: _, field_notes: _, hidden_members } = after
+    State { names, entries, history, sightings: _, field_notes: _, hidden_members, invitations } =
+      after
     is_editor = tx.role >= Role.editor.rank()
 
     only_own_name = names.all_changes(before.names, (member_id, _, _) => member_id == tx.user_id)
@@ -213,6 +218,15 @@ pub State is saved_state.Stored {
     // A rule isn't told which accounts have changed, so this looks at each that's hidden.
     are_disabled = hidden_members.all().keys().all(id => tx.members.get(id)?.disabled == true)
     tx.guard_rule("only a disabled account's sightings are hidden", are_disabled)
+
+    have_senders = invitations.all()
+      .values()
+      .all(
+        sender => tx.members.get(sender.id) is some(account)
+          and not account.disabled
+          and account.role >= sender.rank
+      )
+    tx.guard_rule("an invitation goes once its sender is disabled or demoted", have_senders)
   }
 
   fn invariants(before: State, after: State, edit checks: saved_state.Checks) {

@@ -366,6 +366,24 @@ test "only a disabled account's sightings are hidden" {
   expect tx.broken_rule.map(it => "{it.text()}") == rule
 }
 
+test "an invitation goes once its sender is disabled or demoted" {
+  var db = sample_state(), tx = saved_state.fake_tx("eve", this_morning(), Role.editor.rank())
+  sender = members.add_account(edit tx, "cyril", members.no_password(), database)
+  (rank_then, is_disabled) = (each(0, 1), each(false, true))
+  if is_disabled {
+    members.disable(edit tx, sender.id, members.allowed_by_app(), database)
+  }
+
+  db.invitations.put("dora", Sender { id: sender.id, rank: rank_then })
+  saved_state.run_rules(db, db, edit tx)
+  expect tx.broken_rule.map(it => "{it.text()}")
+    == if is_disabled or rank_then > sender.role {
+      "an invitation goes once its sender is disabled or demoted"
+    } else {
+      none
+    }
+}
+
 test "a sighting always has an entry" {
   rule = "a sighting always has an entry"
   expect broken_rule("eve", db => db.entries.remove("swift")) == rule

@@ -1,13 +1,16 @@
-// The server starts on what was saved by the last release in which a species had one season.
+// The server starts on what earlier releases saved.
 import test_tabs { css }
-import server/scenarios { kill, start }
+import server/scenarios { anonymous, kill, start, wait }
 import ./account { signed_in }
 import ./main { play_on }
+import ./people { id_of }
+import ./reset
 
 with scenarios, test_tabs
 
-// That release's server wrote this in a scene. In `new_club()`, Eve accepted a swift on 28 April
-// 2026, marked one on 25 December as a stray, and left one on 10 October waiting.
+// The last release in which a species had one season wrote this in a scene. In `new_club()`, Eve
+// accepted a swift on 28 April 2026, marked one on 25 December as a stray, and left one on
+// 10 October waiting.
 const journal: [u8] = embed "samples/one_season.journal"
 
 test "an entry that was saved with one season reads as it did, and can gain another" {
@@ -37,5 +40,35 @@ test "an entry that was saved with one season reads as it did, and can gain anot
       "A new season was started, making Apr 28 – Aug 15 and Oct 10",
       "Extended to Apr 28 – Aug 15",
     ]
+  })
+}
+
+// The last release that didn't save an invitation's sender wrote this in a scene. Flo, an admin,
+// invited old@example.com, and added Cetti's warbler, Cetti‘s warbler, Phoebe and Phœbe.
+const no_senders: [u8] = embed "samples/no_senders.journal"
+const old_invitation_code = "1d14f298811f907c5f6dcef0fd164d9n"
+
+// Every scene numbers its calls alike, so for a day ours would be taken for repeats of that one's.
+fn play_on_no_senders(scene: fn()) {
+  play_on([("data/state.1", no_senders)], () => {
+    wait(25h)
+    scene()
+  })
+}
+
+test "an invitation whose sender isn't known outlasts them" {
+  play_on_no_senders(() => {
+    admin = signed_in("admin")
+    expect admin.send(Server.people.set_disabled(id_of(admin, "flo"), true)).is_empty()
+    anonymous().send(Server.reset.set_password(old_invitation_code, "a-password"))
+    expect signed_in("old").send(Server.account.member()).name == "old"
+  })
+}
+
+test "once it's sent again, it has a sender" {
+  play_on_no_senders(() => {
+    admin = signed_in("admin")
+    signed_in("flo").send(Server.people.invite("old", "old@example.com", :member))
+    expect admin.send(Server.people.set_role(id_of(admin, "flo"), :editor)) == ["old@example.com"]
   })
 }

@@ -1,4 +1,5 @@
 // The editors' list of accounts. For anyone else the query is refused, and they get the error page.
+import widgets/toasts
 import ../../src/account
 import ../../src/people { Person }
 import ../../src/roles { Role }
@@ -45,6 +46,17 @@ view PeopleScreen() at "/people" in Layout {
   </div>
 }
 
+// The message stays until it's dismissed, since someone may want to invite those people again.
+fn report_deleted(addresses: [Text]) {
+  message = match addresses {
+    [] => return
+    [only] => "Their unused invitation to {only} has been deleted."
+    else => "Their unused invitations to {addresses.join(", ")} have been deleted."
+  }
+
+  toasts.show(message, duration: 0s)
+}
+
 view PersonRow(person: Person, is_admin: Bool) {
   <li tabindex="-1">
     <div>
@@ -60,7 +72,7 @@ view PersonRow(person: Person, is_admin: Bool) {
       for role in Role.all.filter(it => is_admin and it != person.role) key role {
         <button
           aria-label="Make {person.email} {role.name}"
-          on.click={await Server.people.set_role(person.id, role)}
+          on.click={report_deleted(await Server.people.set_role(person.id, role))}
         >
           "Make {role.name}"
         </button>
@@ -68,7 +80,9 @@ view PersonRow(person: Person, is_admin: Bool) {
       verb = if person.is_disabled { "Enable" } else { "Disable" }
       <button
         aria-label="{verb} {person.email}"
-        on.click={await Server.people.set_disabled(person.id, not person.is_disabled)}
+        on.click={report_deleted(
+          await Server.people.set_disabled(person.id, not person.is_disabled)
+        )}
       >
         {verb}
       </button>
