@@ -1,5 +1,5 @@
-// What's been entered in a form isn't lost when the form is left.
-import test_tabs { BrowserTab }
+// What's been entered in a form isn't lost when the form is left, or sent before it's meant to be.
+import test_tabs { BrowserTab, css }
 import server/scenarios { wait }
 import ../share/seasons { only }
 import ./account { sign_in_by_form }
@@ -194,5 +194,22 @@ test "a form whose reply was lost before a reload isn't saved twice" {
     expect club.eve.send(Server.guide.list()).count(it => it.seasons.is_all_year()) == 1
     expect club.eve.send(Server.records.of_species(club.swift)).history.size
       == if form is :add { 0 } else { 1 }
+  })
+}
+
+// ## Enter in the Species field
+
+test "Enter after a species' name picks it, and logs nothing" {
+  set_time_limit(2m)
+  play(() => {
+    club = new_club()
+    tab = club.ann.open_tab("/log")
+    tab.type("Species", each("swif", "swift", "Swift"))
+    for _ in 0..2 { tab.press("enter") }
+    expect tab.address() == "/log" and tab.value("Species") == "Swift"
+    expect club.ann.send(Server.guide.one(club.swift)).sighting_count == 0
+    tab.type("Date", "2026-06-01")
+    tab.click("Log it")
+    expect tab.texts(css("td.date-cell")) == ["Jun 1, 2026"]
   })
 }
