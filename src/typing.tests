@@ -213,3 +213,30 @@ test "Enter after a species' name picks it, and logs nothing" {
     expect tab.texts(css("td.date-cell")) == ["Jun 1, 2026"]
   })
 }
+
+test "no Enter in that field logs or corrects anything, whatever the field has" {
+  set_time_limit(3m)
+  play(() => {
+    Club { ann, eve, swift } = new_club()
+    _ = add_species(eve, "Alpine swift", "05-01", "08-15")
+    id = see(ann, swift, "2026-06-01")
+    tab = ann.open_tab(each("/log?species_id={swift}", "/sightings/{id}"))
+    (address, key) = (tab.address(), each("enter", "shift+enter", "ctrl+enter"))
+    tab.type("Place (optional)", "Belfry")
+    tab.press_in("Species", key)
+    expect tab.address() == address
+    for typed in ["swif", "swift", "ALPINE SWIFT", "dodo", ""] {
+      for keys_first in [[], ["down"], ["down", "down"], ["escape"]] {
+        tab.type("Species", typed)
+        for pressed in keys_first { tab.press(pressed) }
+        highlighted = tab.texts(css("[role=option][aria-selected=true]"))
+        for _ in 0..2 { tab.press(key) }
+        expect tab.address() == address and tab.count(css(".field-error, .form-error")) == 0
+        if key == "enter" and highlighted is [name] { expect tab.value("Species") == name }
+      }
+    }
+
+    expect ann.send(Server.guide.list()).sum(it => it.sighting_count) == 1
+    expect ann.send(Server.sightings.own_report(id)).place == "Mill Pond"
+  })
+}
