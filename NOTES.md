@@ -76,6 +76,7 @@ Hidden sightings:
 - Once confirmed, it takes them in the order that they were logged, each from the seasons as those before it left them. One that's covered by then adds nothing, and one that only becomes small through this press stays waiting. It then says how many extensions were made, and how many sightings are still waiting.
 - It saves all of its extensions or none. It's refused if the species and seasons that its confirmation listed, or the sightings that would extend them, have changed since that opened. Other changes to the queue don't stop it.
 - "Last seen" leaves out sightings that are strays now, and includes those that are waiting for review. Counts and a species' wheel include both. With no date to give, a card says nothing, and the species' page says "Not yet".
+- Enter in the Species field only picks the highlighted species, or the one whose whole name was typed. It never logs or saves.
 - A member may log a species more than once in a day.
 - A member may add 500 sightings between two midnights in UTC, whatever their dates. One that's withdrawn doesn't count. Anyone may save 5,000 changes of any kind in 24 hours.
 - On a phone, the week's screen shows a species without scrolling, and on a short one it drops its introduction to do so. Its wheel's key names each kind that's drawn, and the week's shading.

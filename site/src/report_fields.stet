@@ -34,11 +34,22 @@ pub view ReportFields(edit report: Draft<Report>, listings: List<Listing>) {
   live matches =
     listings.filter(it => text_search.contains("{it.details.name} {it.details.latin_name}", @typed))
 
+  // Once a whole name is typed, the picker highlights nothing, and would let Enter send the form.
+  // It only settles on that name and shuts its list when the focus leaves it.
+  fn keep_enter(event: KeyEvent) {
+    if event.key != "Enter" { return }
+    event.prevent_default()
+    if @matches.is_empty() { return }
+    Window.focus("species-picker")
+    Window.focus("species")
+  }
+
   <div class="field-pair">
-    <div>
+    <div id="species-picker" tabindex="-1" on.keydown={keep_enter(event)}>
       <label>
         "Species"
         <combobox.SelectField
+          id="species"
           value={edit @report.species_id}
           options={@matches.map(as_option)}
           saved={@chosen.map(as_option)}
