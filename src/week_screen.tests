@@ -1,10 +1,14 @@
 // How the week's screen reads. The tests that measure it run in Chromium.
 import test_tabs { BrowserTab, css, open_tab }
 import server/scenarios { TestClient, anonymous }
-import ../share/season { between }
+import ../share/month_day { MonthDay }
+import ../share/season { between, date }
 import ../share/species { Details, Kind }
+import ./account { joined }
 import ./entries { NewEntry, editor }
 import ./main { play }
+import ./review { sighted }
+import ./guide
 
 with scenarios, test_tabs
 
@@ -73,6 +77,45 @@ test "in every month, the key names just the colors that are on the wheel" {
       expect tab.count(css(".legend li:not(.week)")) == drawn.size
       for kind in drawn {
         expect tab.texts(css(".legend .kind-{kind.name}")) == [kind.label]
+      }
+    }
+  })
+}
+
+// The bar of links is at the top of a wide window, and covers the bottom of a narrow one.
+fn expect_the_week_in_view(tab: BrowserTab, width: Int, height: Int) {
+  tab.resize(width, height)
+  bars = tab.bounding_boxes(css(".shell > header, .shell > header > nav"))
+  name = tab.bounding_boxes(css(".species-card h3"))[0]
+  for box in tab.bounding_boxes(css(".dates, .overview nav a")) + [name] {
+    expect box.height > 0.0 and 0.0 <= box.y and box.y + box.height <= F64(height)
+    expect 0.0 <= box.x and box.x + box.width <= F64(width)
+    expect not bars.any(bar => bar.overlaps(box))
+  }
+
+  expect not tab.overflows_horizontally(css("html"))
+}
+
+test "the dates, the buttons and a species are in view on a small phone, upright or sideways" {
+  set_time_limit(3m)
+  play(() => {
+    (ann, eve) = (joined("ann"), editor("eve"))
+    eve.send(Server.entries.add_starter_guide())
+    summer = eve.send(Server.guide.list())
+      .filter(it => not it.seasons.covers(MonthDay(date("2026-11-25"))))
+    for listing in summer[0..4] {
+      _ = eve.send(Server.review.accept(sighted(ann, listing.id, "2026-11-25"), listing.seasons))
+    }
+
+    for reader in [anonymous(), eve] {
+      for address in ["/", "/?week_of=2027-01-04", "/?week_of=2027-05-03"] {
+        tab = reader.open_tab(address)
+        expect tab.count(css(".news li")) == 4
+        for (width, height) in [(320, 553), (375, 553), (320, 568), (667, 375), (844, 390)] {
+          expect_the_week_in_view(tab, width, height)
+        }
+
+        tab.close()
       }
     }
   })
