@@ -5,7 +5,7 @@ import ../share/month_day { MonthDay }
 import ../share/season { between, date }
 import ../share/species { Details, Kind }
 import ./account { joined }
-import ./entries { NewEntry, editor }
+import ./entries { NewEntry, add_species, editor }
 import ./main { play }
 import ./review { sighted }
 import ./guide
@@ -116,6 +116,28 @@ test "the dates, the buttons and a species are in view on a small phone, upright
         }
 
         tab.close()
+      }
+    }
+  })
+}
+
+// The sizes are on each side of the style sheets' breaks. The week has the longest dates and all
+// three buttons, and its one species has the longest heading over it, or every kind in the key.
+test "they're in view in any window from 320 × 553 upright, or 667 × 375 sideways" {
+  set_time_limit(3m)
+  play(() => {
+    eve = editor("eve")
+    add_every_kind(eve)
+    _ = add_species(
+      eve,
+      "Lesser spotted woodpecker of the northern and western woods",
+      "01-10",
+      "01-20",
+    )
+    tab = eve.open_tab(each("/?week_of=2026-12-28", "/?week_of=2026-09-15"))
+    for width in [320, 360, 430, 560, 666, 667, 767, 768, 769, 932, 1023, 1024, 1280] {
+      for height in [375, 430, 552, 553, 600, 639, 640, 664, 703, 704, 751, 752, 800] {
+        if width >= 667 or height >= 553 { expect_the_week_in_view(tab, width, height) }
       }
     }
   })
