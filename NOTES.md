@@ -1,7 +1,7 @@
 # Notes
 
 ## Open questions
-None.
+- A species has to be in view in any window from 667 × 375, and desktops have to look as they did. In a desktop's window that's under about 700 pixels high, both can't hold. For now the wheel shrinks just enough there, and under 576 pixels (672 if it's under 1,152 wide) it moves down as on a phone. Should such a window keep the full wheel instead?
 
 ## Rules that always hold
 Who may see and do what:
@@ -79,6 +79,6 @@ Hidden sightings:
 - Enter in the Species field only picks the highlighted species, or the one whose whole name was typed. It never logs or saves.
 - A member may log a species more than once in a day.
 - A member may add 500 sightings between two midnights in UTC, whatever their dates. One that's withdrawn doesn't count. Anyone may save 5,000 changes of any kind in 24 hours.
-- On a phone, the week's screen shows a species without scrolling, and on a short one it drops its introduction to do so. Its wheel's key names each kind that's drawn, and the week's shading.
+- In any window from 320 × 553 upright or 667 × 375 sideways, the week's screen shows its dates, its buttons and the first species' name without scrolling. A short one drops the introduction, and a shorter one moves the wheel and its key to the foot of the screen. The wheel's key names each kind that's drawn, and the week's shading.
 - The first screen lists the four species that last had a season extended or started, unless they've been reprinted since. Extensions from one press count in the order that they were made.
 - A half-written sighting or entry stays on the device until it's saved or canceled, or its author signs out or opens the page after their session has ended.

@@ -9,6 +9,8 @@ Open http://127.0.0.1:8081 and sign in. Add a species, or load the starter guide
 
 Two members may have the same name. Editors see the email address of whoever logged a sighting, and members see only the name. To clear away junk, disable its account under People, and then choose "Hide sightings". "Show sightings" or "Enable" brings them back.
 
+The week's dates, its buttons and the first species' name are in view without scrolling in any window from 320 × 553 upright, or 667 × 375 sideways. A desktop's window may have room for only two lines of a very long name.
+
 To check it, run `stet prove --thorough` and `stet test --thorough --scripts`. The tests and `--watch` need Node 22.15 or later, and the tests of a phone's layout need Chromium. Run `stet accept` after changing a saved type.
 
 ## What's proved

@@ -34,6 +34,35 @@ figure { display: grid; gap: 0.3rem; margin: 0 }
   .groups { margin-top: 1rem }
 }
 
-@media (width < 48rem) and (height < 47rem) {
+@media (width < 48rem) and (height < 49.5rem) {
   .lead { display: none }
+}
+
+/* In a wide window that's a little short, the wheel gives up just the room that a name needs. */
+@media (width >= 48rem) {
+  figure :global(.year-wheel) { max-width: min(23rem, max(12rem, 100vh - 21rem)) }
+}
+
+/* Where there's no room for both, the wheel and its key go below the species. */
+@media (width < 22.5rem) and (height < 55rem),
+  (width < 48rem) and (height < 45rem),
+  (width < 72rem) and (height < 42rem),
+  (height < 36rem) {
+  :global(main:has(> .overview)) { display: flex; flex-direction: column }
+  .overview { display: contents }
+  .overview > * { padding: 0.75rem; border-radius: 1.25rem; background: var(--meadow) }
+  .overview > .stack, .overview nav { --gap: 0.25rem }
+  h1, h2 { font-size: 1.25rem }
+  .lead { display: none }
+  figure { order: 1; margin-top: 2.25rem; grid-template-columns: minmax(0, 12rem) max-content; justify-content: center; align-items: center; gap: 1rem }
+  figure :global(text:not(.figure)) { font-size: 18px }
+  .legend { flex-direction: column }
+  .groups { margin-top: 0.75rem }
+  .groups section { gap: 0.4rem }
+}
+
+/* Sideways, each heading shares a line with its dates or its hint. */
+@media (width >= 35rem) and (height < 30rem) {
+  .overview > .stack, hgroup { display: flex; flex-flow: row wrap; align-items: baseline; column-gap: 1rem }
+  .overview nav { width: 100% }
 }
