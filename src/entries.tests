@@ -103,6 +103,30 @@ test "nor does anything else that a reader can't see, however the name comes in"
   })
 }
 
+const apostrophes: [Str] = ["'", "`", "\u{b4}", "\u{2bc}", "\u{2018}", "\u{2019}", "\u{2032}"]
+
+test "nor does another apostrophe, or œ or æ, though an entry's own name can be respelled" {
+  play(() => {
+    Club { eve, swift, .. } = new_club()
+    phoebe = add_species(eve, "Phoebe", "05-01", "08-15")
+    for name in ["Cetti's warbler", "Caesar's mushroom"] {
+      _ = add_species(eve, name, "05-01", "08-15")
+    }
+
+    twins: List<(Text, Text)> = apostrophes.map(it => ("Cetti{it}s warbler", "Cetti's warbler"))
+      + [("Phœbe", "Phoebe"), ("PHŒBE", "Phoebe"), ("Cæsar‘s mushroom", "Caesar's mushroom")]
+    for (twin, original) in twins {
+      refusal = "The guide already has an entry for {original}."
+      expect add_species(eve, twin, "05-01", "08-15") fails e and e.message == refusal
+      renaming = Server.entries.describe(swift, Edit.of(named("Swift"), named(twin)))
+      expect eve.send(renaming) fails e and e.message == refusal
+    }
+
+    _ = eve.send(Server.entries.describe(phoebe, Edit.of(named("Phoebe"), named("Phœbe"))))
+    expect eve.send(Server.guide.one(phoebe)).details.name == "Phœbe"
+  })
+}
+
 test "a change from an old screen doesn't undo another editor's" {
   play(() => {
     (eve, flo) = (editor("eve"), editor("flo"))
