@@ -29,6 +29,9 @@ Seasons:
 - Every change to an entry's seasons is in its history, with all of them before and after. The history is never rewritten, and says only what happened.
 - A species that's in season on any day of a week is listed once for that week, and not as "coming soon". It's never shown as in season for a week that falls wholly between its seasons.
 
+Names:
+- No new or changed name differs from another only by its apostrophes (U+0027, U+0060, U+00B4, U+02BC, U+2018, U+2019 and U+2032), or by œ for oe or æ for ae, in either case.
+
 Sightings:
 - Nobody logs a sighting under someone else's account, or for a day that hasn't come.
 - A decision is about one species on one date. If the member corrects either, the decision is dropped, and one that an editor sends from an old screen is refused. So is putting a stray back for review.
@@ -66,7 +69,7 @@ Hidden sightings:
 - A draft from before forms kept track of such changes is stopped once, since it may have missed one.
 - An editor may decide on their own sighting, since a small club may have only one editor.
 - Weeks run from Monday to Sunday, and "today" is the date on the reader's device. The server takes any date from 1900 on that has begun somewhere on Earth.
-- No two entries have the same name, whatever its capitals. A new or changed name also has to differ by more than extra spaces, invisible characters, ligatures or the kind of apostrophe.
+- No two entries have the same name, whatever its capitals. A new or changed name also has to differ by more than extra spaces, invisible characters, ligatures or the kind of apostrophe. A guide that already has two such names keeps both, and each can still be edited.
 - A species is "just beginning" if a season starts in the week, even if one ends in it too. Otherwise it goes under the first of "last chance", "in season" and "coming soon" that any season gives it. It's "coming soon" if one starts in the 21 days after the week.
 - A gap of only 29 February is no break in a year without one.
 - Under "Last chance", a species with several seasons says when it's back. That and "Due in" go by the next real date that's in season.

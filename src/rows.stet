@@ -24,11 +24,18 @@ pub EntryIndexes is store.Indexes<Text, Entry> {
 // This is the same for names that differ only in capitals, spacing or typography.
 pub fn look_of(name: Str) -> Text {
   var visible = ""
-  for letter in unicode.nfkc(name).chars {
-    if not unicode.is_default_ignorable(letter) { visible.push_char(letter) }
+
+  // NFKD would make ´ a space with an accent. It takes the accent off ǽ, but doesn't split æ or œ.
+  for letter in unicode.nfkd(name.replace("´", "'")).chars {
+    match letter {
+      '`' | 'ʼ' | '‘' | '’' | '′' => visible.add("'")
+      'œ' | 'Œ' => visible.add("oe")
+      'æ' | 'Æ' => visible.add("ae")
+      else => if not unicode.is_default_ignorable(letter) { visible.push_char(letter) }
+    }
   }
 
-  unicode.name_key(unicode.words(visible).join(" ").replace("’", "'"))
+  unicode.name_key(unicode.words(visible).join(" "))
 }
 
 pub type Cause = reprint | extension(Evidence) | new_season(Evidence)

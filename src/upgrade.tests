@@ -1,7 +1,12 @@
 // The server starts on what earlier releases saved.
+import calls { Edit, Seen }
 import test_tabs { css }
 import server/scenarios { anonymous, kill, start, wait }
+import ../share/seasons { only }
+import ../share/species { Details }
 import ./account { signed_in }
+import ./entries { add_species, retyping }
+import ./guide
 import ./main { play_on }
 import ./people { id_of }
 import ./reset
@@ -70,5 +75,37 @@ test "once it's sent again, it has a sender" {
     admin = signed_in("admin")
     signed_in("flo").send(Server.people.invite("old", "old@example.com", :member))
     expect admin.send(Server.people.set_role(id_of(admin, "flo"), :editor)) == ["old@example.com"]
+  })
+}
+
+test "a guide that already has twin names keeps them, and each can be described and reprinted" {
+  play_on_no_senders(() => {
+    flo = signed_in("flo")
+    for old in flo.send(Server.guide.list()) {
+      described = Details { ..old.details, description: "It's loud." }
+      _ = flo.send(Server.entries.describe(old.id, Edit.of(old.details, described)))
+      _ = flo.send(Server.entries.reprint(old.id, retyping(old.seasons, only("03-01", "03-09"))))
+    }
+
+    listings = flo.send(Server.guide.list())
+    expect listings.map(it => it.details.name).sorted()
+      == ["Cetti's warbler", "Cetti‘s warbler", "Phoebe", "Phœbe"]
+    expect listings.all(
+      it => it.details.description == "It's loud." and it.seasons == only("03-01", "03-09")
+    )
+  })
+}
+
+test "an old entry's name is compared by today's rule" {
+  play_on_no_senders(() => {
+    flo = signed_in("flo")
+    for old in flo.send(Server.guide.list()) {
+      if old.details.name == "Phoebe" {
+        flo.send(Server.entries.remove(old.id, Seen.of(old.details)))
+      }
+    }
+
+    expect add_species(flo, "Phoebe", "05-01", "08-15") fails e
+      and e.message == "The guide already has an entry for Phœbe."
   })
 }
