@@ -61,6 +61,10 @@ Two limits apply to all of these:
 - Hidden sightings are left out of the logbook, and of a species' count and wheel. It's proved that the two lookups behind those find just the sightings that aren't hidden. That the lists use those lookups, and search and count rightly, is only tested.
 - "Last seen" is the latest date of that species' sightings that are neither hidden nor strays now. There's none just when it has no such sighting.
 
+**Disabling someone, or changing their role:**
+- Once they're disabled or their role is lowered, the server's list of unused invitations has none that they sent. Nobody else's leaves that list, and no entry, history, sighting or note changes. Raising a role leaves the list as it was.
+- It's only tested that the list has each invitation under its last sender, that the link and the invited account go with it, and that the message names the right addresses.
+
 **Every change that the server can save,** even by code that's added later:
 - Only a reprint takes a day from an entry's seasons or changes its printed dates, and the seasons always include those.
 - Each change to the seasons is added to a history that's never rewritten. Each line is for a change that was really made, and has its editor and its time. If one save adds several for an entry, they're all extensions, and lead from its old seasons to its new ones without a break.
@@ -84,19 +88,20 @@ The proofs trust Stet's store, and that sign-in finds the right user and role. T
 - The server refuses a logbook query that's too long, and a caller's 5,001st change in a day.
 - The plan for a press grows with its extensions, and not with the queue. It may be 20 MB, where 42,000 extensions to 1,000 species took 5.5 MB and a second.
 - No save may leave an account's sightings hidden unless it's disabled. That's checked at each save, and isn't proved.
+- No save may leave an unused invitation whose sender is disabled, or has a lower role than when they sent it. That's checked at each save too.
 - Seasons that come from a caller or from the disk are checked for their number, order and gaps as they're read.
 - The rules for every change are checked at each save too.
 - Rows that an earlier release saved aren't covered by the proofs. So a new release won't start unless each sighting has its entry and notes, and each entry's seasons include its printed dates.
 
 ## What's only tested
-The rest, including all that the screens show, counts, statuses, the news and accounts. The tests cover old screens, members and editors acting at once, lost replies, restarts, forms that are left half written, and calls made without the page. src/model.tests plays generated actions on the server and on a plain model, and compares the two. src/upgrade.tests starts the server on data that was saved when a species had only one season.
+The rest, including all that the screens show, counts, statuses, the news and accounts. The tests cover old screens, members and editors acting at once, lost replies, restarts, forms that are left half written, and calls made without the page. src/model.tests plays generated actions on the server and on a plain model, and compares the two. src/old_drafts.tests does the same for forms that are left while what they edit changes, and src/invitations.tests for invitations. src/upgrade.tests starts the server on data that earlier releases saved.
 
 Lists are worked out from all the sightings each time. In one run by hand with 20,000, the slowest took 35 ms, and the server used 50 MB. With 100,000 more that had the longest notes, a search took 1.5 s, the other lists under 0.4 s, and the server up to 400 MB. With 20,000 waiting, the review screen's query took 40 ms, and one press made 1,050 extensions in 85 ms.
 
 ## Where things are
 - share/season.stet has the arithmetic of one season, and share/seasons.stet that of a species' seasons together. The page and the server both use them.
 - src/ is the server. state.stet has its tables and applies their rules, access.stet says who may see and do what, and privacy.stet proves what's private.
-- site/ is the page, which starts in site/src/app.stet.
+- site/ is the page, which starts in site/src/app.stet. A form that edits something saved uses site/src/change_watch.stet, which keeps what it was editing on the device for as long as its draft.
 
 The page uses Stet's look, data_table, combobox, dialog, drafts, menus, tabs, toasts, tooltips, avatar and icons. It leaves out:
 - range_slider, since its thumbs can't cross, as those of a winter season would have to.
@@ -109,6 +114,6 @@ Stet has no charts, so the year's bar and wheel are drawn by hand. People keeps 
 For a hosting service, run `stet release --verify --target x86_64-linux-gnu` and then `stet deploy docker`, which adds a Dockerfile and out/backup. Ship everything in out/, and give it these settings. `stet doc DEPLOY BACKUPS` has the rest.
 - HOST=0.0.0.0 serves other machines, and PORT is 8080 by default. HOSTS lists the names that people call it by, separated by commas, such as notes.example.com or a router's nas.lan or nas.fritz.box. The server refuses any other, apart from an address or a local name such as localhost.
 - STET_BEHIND_PROXY=https says that a proxy in front of it handles TLS. With no proxy, as on a local network, set it to `none`. Passwords and cookies then travel unencrypted.
-- DATA is the folder that it saves in, which has to be on a disk that lasts. After the first start, set DATA_THERE=1, so that it won't start empty if that disk is missing. Back it up with `out/backup --from FOLDER --to NEW_FOLDER`, and never with cp. Do so before a deploy, since a release from when a species had only one season can't read what this one saves.
+- DATA is the folder that it saves in, which has to be on a disk that lasts. After the first start, set DATA_THERE=1, so that it won't start empty if that disk is missing. Back it up with `out/backup --from FOLDER --to NEW_FOLDER`, and never with cp. Do so before a deploy, since a release from before invitations had senders can't read what this one saves.
 - ADMIN_EMAIL and ADMIN_PASSWORD add an admin. Use an address that's yours, since its mail can reset the password. If no admin can sign in, a new address adds another.
 - SMTP is the mail relay's HOST:PORT, and SMTP_LOGIN is user:password@HOST if it needs a login. MAIL_FROM is the sender's address, and SITE_URL is where a mail's links lead.
