@@ -242,6 +242,20 @@ pub State is saved_state.Stored {
     kept_has_notes = checks.keeps_rule("a sighting and its author's notes go together", has_notes)
     proved require kept_has_notes
 
+    // Each check keeps its own part of `is_valid`.
+    spec is_sound = before.is_valid() and checks.have_passed()
+    prove every id: Text {
+      if is_sound and after.sightings.row(id) is some(saved) { after.entries.row(saved.species_id) is not none }
+    }
+
+    prove every id: Text {
+      if is_sound and after.entries.row(id) is some(entry) { entry.seasons.includes(entry.printed) }
+    }
+
+    prove every id: Text {
+      if is_sound { after.sightings.row(id)?.member_id == after.field_notes.row(id)?.owner }
+    }
+
     proved require if before.is_valid() and checks.have_passed() { after.is_valid() }
   }
 }
