@@ -88,7 +88,7 @@ The proofs trust Stet's store, and that sign-in finds the right user and role. T
 - The server refuses a logbook query that's too long, and a caller's 5,001st change in a day.
 - The plan for a press grows with its extensions, and not with the queue. It may be 20 MB, where 42,000 extensions to 1,000 species took 5.5 MB and a second.
 - No save may leave an account's sightings hidden unless it's disabled. That's checked at each save, and isn't proved.
-- No save may leave an unused invitation whose sender is disabled, or has a lower role than when they sent it. That's checked at each save too.
+- No save may leave an unused invitation whose sender is disabled, or has a lower role than when they sent it. That's checked at each save too. With 5,000 unused, that added 3 ms to a save, and deleting them all took 0.15 s.
 - Seasons that come from a caller or from the disk are checked for their number, order and gaps as they're read.
 - The rules for every change are checked at each save too.
 - Rows that an earlier release saved aren't covered by the proofs. So a new release won't start unless each sighting has its entry and notes, and each entry's seasons include its printed dates.
