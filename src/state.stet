@@ -245,7 +245,9 @@ pub State is saved_state.Stored {
     // Each check keeps its own part of `is_valid`.
     spec is_sound = before.is_valid() and checks.have_passed()
     prove every id: Text {
-      if is_sound and after.sightings.row(id) is some(saved) { after.entries.row(saved.species_id) is not none }
+      if is_sound and after.sightings.row(id) is some(saved) {
+        after.entries.row(saved.species_id) is not none
+      }
     }
 
     prove every id: Text {
@@ -253,7 +255,9 @@ pub State is saved_state.Stored {
     }
 
     prove every id: Text {
-      if is_sound { after.sightings.row(id)?.member_id == after.field_notes.row(id)?.owner }
+      if is_sound {
+        after.sightings.row(id)?.member_id == after.field_notes.row(id)?.owner
+      }
     }
 
     proved require if before.is_valid() and checks.have_passed() { after.is_valid() }
