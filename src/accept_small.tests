@@ -3,14 +3,15 @@ import calls { Seen }
 import test_tabs { BrowserTab, css, open_tab }
 import server/scenarios { anonymous, becomes_true, kill, start, wait }
 import ../share/seasons { during, only }
-import ./entries { add_seasonal, add_species, add_whimbrel, editor, seasons_of }
-import ./hiding { disable_and_hide }
+import ./helpers {
+  Club, accept_small, add_seasonal, add_species, add_whimbrel, disable_and_hide, editor, invited,
+  new_club, seasons_of, see_each, sighted,
+}
 import ./main { play }
-import ./people { invited }
 import ./queue
 import ./records
-import ./review { Club, new_club, sighted }
-import ./small_extensions { accept_small, see_each }
+import ./review
+import ./small_extensions
 
 with scenarios, test_tabs
 

@@ -5,14 +5,15 @@ import server/two_worlds
 import ../share/season { date }
 import ../share/seasons { only }
 import ../share/sighting { Report }
-import ./account { joined, signed_in }
-import ./entries { add_species }
-import ./hiding { disable_and_hide }
+import ./helpers {
+  Club, accept_small, add_species, correct_to, disable_and_hide, invited, joined, new_club,
+  report_on, see, sighted, signed_in, take_back,
+}
 import ./main { play }
-import ./people { invited }
-import ./review { Club, Facts, new_club, sighted }
-import ./sightings { correct_to, report_on, see, take_back }
-import ./small_extensions { Plan, accept_small }
+import ./people
+import ./review { Facts }
+import ./sightings
+import ./small_extensions { Plan }
 import ./guide
 import ./queue
 import ./authors

@@ -2,12 +2,10 @@
 import test_tabs { css }
 import extra/data_table { Query }
 import server/scenarios { anonymous, becomes_true }
-import ./account { joined, signed_in }
-import ./entries { add_species, editor }
+import ./helpers { Club, add_species, editor, invited, joined, new_club, see, sighted, signed_in }
 import ./main { play }
-import ./people { invited }
-import ./review { Club, new_club, sighted }
-import ./sightings { see }
+import ./people
+import ./review
 import ./logbook
 
 with scenarios, test_tabs

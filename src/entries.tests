@@ -1,38 +1,16 @@
-import test_tabs { BrowserTab, css }
-import server/scenarios { TestClient, anonymous, wait }
+import test_tabs { css }
+import server/scenarios { anonymous, wait }
 import ../share/seasons { during, only, spans, whimbrel }
-import ./account { joined }
 import ./guide
+import ./helpers {
+  Club, add_seasonal, add_species, add_whimbrel, editor, joined, named, new_club, retyping,
+  seasons_of, sighted, type_season,
+}
 import ./main { play }
-import ./people { invited }
-import ./review { Club, new_club, sighted }
+import ./review
 import ./records
 
 with scenarios
-
-pub fn editor(name: Str) -> TestClient { invited(name, :editor).0 }
-
-fn named(name: Str) -> Details { Details { name, description: "Look by the river." } }
-
-// Returns the new entry's id.
-pub fn add_species(author: TestClient, name: Str, first: Str, last: Str) -> Text {
-  add_seasonal(author, name, "{first}..{last}")
-}
-
-pub fn add_seasonal(author: TestClient, name: Str, typed: Str) -> Text {
-  author.send(Server.entries.add(NewEntry { details: named(name), seasons: spans(typed) }))
-}
-
-pub fn add_whimbrel(author: TestClient) -> Text {
-  add_seasonal(author, "Whimbrel", "08-21..09-30 03-15..05-15")
-}
-
-pub fn seasons_of(id: Str) -> Seasons { anonymous().send(Server.guide.one(id)).seasons }
-
-// What the reprint form sends, if it showed `shown`.
-pub fn retyping(shown: Seasons, typed: Seasons) -> Edit<List<Season>> {
-  Edit.of(shown.list, typed.list)
-}
 
 test "an editor adds, renames and removes entries, which a visitor reads in order" {
   play(() => {
@@ -219,13 +197,6 @@ test "seasons with one day between them are saved, in a new entry or a reprint" 
 }
 
 // ## Through the page
-
-pub fn type_season(tab: BrowserTab, number: Int, first: (Str, Str), last: (Str, Str)) {
-  for (end, (month, day)) in [("First", first), ("Last", last)] {
-    tab.type("{end} month of season {number}", month)
-    tab.type("{end} day of season {number}", day)
-  }
-}
 
 test "an editor types the autumn first, is told when seasons touch, and sees the spring first"
     with test_tabs {

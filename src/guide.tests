@@ -1,19 +1,15 @@
-import test_tabs { BrowserTab, css, open_blank_tab, open_tab }
+import test_tabs { css, open_blank_tab, open_tab }
 import server/scenarios { wait }
 import ../share/seasons { only }
-import ./account { joined }
-import ./entries { add_seasonal, add_species, add_whimbrel, editor, retyping, seasons_of }
+import ./entries
+import ./helpers {
+  Club, add_seasonal, add_species, add_whimbrel, bar, editor, joined, new_club, retyping,
+  seasons_of, see, sighted, take_back,
+}
 import ./main { play }
-import ./review { Club, new_club, sighted }
-import ./sightings { see, take_back }
+import ./review
 
 with scenarios, test_tabs
-
-// Where a part of a year's bar starts, and how many days it spans.
-pub fn bar(tab: BrowserTab, selector: Str) -> Text {
-  rect = css(selector)
-  "{tab.attribute(rect, "x") else "?"}+{tab.attribute(rect, "width") else "?"}"
-}
 
 test "the guide lists each species with its season and its count" {
   play(() => {

@@ -5,13 +5,16 @@ import extra/data_table { Query }
 import server/scenarios { TestClient, anonymous, kill, start, wait }
 import ../share/seasons { only }
 import ../share/sighting { Report }
-import ./account { signed_in }
-import ./entries { seasons_of }
+import ./account
+import ./entries
+import ./helpers {
+  Club, correct_to, disable_and_hide, id_of, invited, new_club, race, report_on, seasons_of, see,
+  sighted, signed_in,
+}
 import ./main { play }
-import ./people { id_of, invited }
-import ./review { Club, new_club, race, sighted }
+import ./people
+import ./review
 import ./roles { Role }
-import ./sightings { correct_to, report_on, see }
 import ./queue
 import ./guide
 import ./logbook
@@ -20,11 +23,6 @@ import ./news
 import ./authors
 
 with scenarios, test_tabs
-
-pub fn disable_and_hide(staff: TestClient, id: Str) {
-  _ = staff.send(Server.people.set_disabled(id, true))
-  staff.send(Server.people.set_hidden(id, true))
-}
 
 fn hidden_names(staff: TestClient) -> List<Text> {
   staff.send(Server.people.list()).filter(it => it.are_sightings_hidden).map(it => it.name)

@@ -1,12 +1,11 @@
 // An invitation stops working once its sender is disabled or demoted.
 import test_tabs { css }
 import server/scenarios { Reply, TestClient, anonymous, checkpoint, kill, start, wait }
-import ./account { mailed_code, signed_in }
-import ./hiding { disable_and_hide }
+import ./account
+import ./helpers { disable_and_hide, id_of, invited, mailed_code, race, signed_in }
 import ./main { play }
-import ./people { id_of, invited }
+import ./people
 import ./reset
-import ./review { race }
 import ./roles { Role }
 
 with scenarios, test_tabs

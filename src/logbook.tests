@@ -2,11 +2,12 @@ import test_tabs { css, open_tab }
 import server/scenarios { becomes_true, wait }
 import ../share/season { date }
 import ../share/sighting { Report }
-import ./account { joined }
-import ./entries { add_species, seasons_of }
+import ./helpers {
+  Club, add_species, correct_to, joined, new_club, report_on, seasons_of, see, sighted,
+}
 import ./main { play }
-import ./review { Club, new_club, sighted }
-import ./sightings { correct_to, report_on, see }
+import ./review
+import ./sightings
 
 with scenarios, test_tabs
 

@@ -8,16 +8,15 @@ import ../share/month_day { MonthDay }
 import ../share/season { Season, between, date }
 import ../share/seasons { Seasons }
 import ../share/sighting { Status, Verdict }
-import ./entries { add_species }
+import ./entries
 import ./guide
+import ./helpers { Club, accept_small, correct_to, invited, new_club, report_on, see, take_back }
 import ./logbook
 import ./main { play }
-import ./people { invited }
+import ./people
 import ./queue
 import ./records
-import ./review { Club, Facts, new_club }
-import ./sightings { correct_to, report_on, see, take_back }
-import ./small_extensions { accept_small }
+import ./review { Facts }
 
 // There are few, so that actions often meet.
 table Day     | number: Int {

@@ -3,14 +3,15 @@ import test_tabs { css }
 import server/scenarios { TestClient, anonymous, kill, start, wait }
 import ../share/season { date }
 import ../share/seasons { Seasons, during, only, whimbrel }
-import ./entries { add_species, add_whimbrel, editor, retyping, seasons_of }
-import ./hiding { disable_and_hide }
+import ./entries
+import ./helpers {
+  Club, add_species, add_whimbrel, correct_to, disable_and_hide, editor, invited, new_club, race,
+  report_on, retyping, seasons_of, see, sighted, take_back,
+}
 import ./main { play }
-import ./people { invited }
 import ./queue
 import ./records
-import ./review { Club, new_club, race, sighted }
-import ./sightings { correct_to, report_on, see, take_back }
+import ./review
 
 with scenarios
 

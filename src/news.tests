@@ -1,10 +1,10 @@
 import test_tabs { css, open_tab }
 import server/scenarios { becomes_true, wait }
 import ../share/seasons { only }
-import ./entries { add_species, editor, retyping, seasons_of }
+import ./entries
+import ./helpers { accept_small, add_species, editor, retyping, seasons_of, see_each, sighted }
 import ./main { play }
-import ./review { sighted }
-import ./small_extensions { accept_small, see_each }
+import ./review
 
 test "the first screen has the four latest extensions that still stand" with scenarios, test_tabs {
   play(() => {

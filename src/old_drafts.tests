@@ -5,11 +5,14 @@ import server/scenarios { TestClient, wait }
 import ../share/seasons { during, only }
 import ../share/sighting { Report }
 import ../share/species { Details }
-import ./account { joined, sign_in_by_form }
-import ./entries { add_seasonal, retyping, seasons_of }
+import ./entries
+import ./helpers {
+  Club, add_seasonal, correct_to, joined, new_club, report_on, retyping, seasons_of, see, sighted,
+  sign_in_by_form,
+}
 import ./main { play }
-import ./review { Club, new_club, sighted }
-import ./sightings { correct_to, report_on, see }
+import ./review
+import ./sightings
 import ./guide { Listing }
 
 with scenarios, test_tabs

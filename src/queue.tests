@@ -1,15 +1,14 @@
-import tasks
 import test_tabs { css }
 import server/scenarios { anonymous, kill, start, wait }
 import ../share/season { date }
 import ../share/seasons { only }
-import ./entries { add_seasonal, add_species, add_whimbrel, seasons_of }
-import ./guide { bar }
+import ./helpers {
+  Club, add_seasonal, add_species, add_whimbrel, bar, correct_to, new_club, report_on, seasons_of,
+  see, sighted,
+}
 import ./main { play }
 import ./records
-import ./review { Club, new_club, sighted }
-import ./sightings { correct_to, report_on, see }
-import ./size { request_limits, wordy_club }
+import ./review
 
 with scenarios, test_tabs
 
@@ -122,11 +121,6 @@ test "a long queue says how many more there are" {
     expect tab.count(css(".case")) == 30
       and tab.is_visible("2 more will appear as you decide on these.")
   })
-}
-
-test "the queue is found when the notes are larger than a request's memory" {
-  db = wordy_club()
-  expect tasks.isolated(limits: request_limits, () => waiting_ids(db).size) == 1_500
 }
 
 test "only editors see the queue" {

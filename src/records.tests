@@ -1,10 +1,13 @@
 import test_tabs { BrowserTab, css, open_tab }
 import server/scenarios { becomes_true }
 import ../share/seasons { only }
-import ./entries { add_species, editor, retyping, seasons_of }
+import ./entries
+import ./helpers {
+  Club, add_species, correct_to, editor, new_club, report_on, retyping, seasons_of, see, sighted,
+  take_back,
+}
 import ./main { play }
-import ./review { Club, new_club, sighted }
-import ./sightings { correct_to, report_on, see, take_back }
+import ./review
 
 with scenarios, test_tabs
 

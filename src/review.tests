@@ -1,29 +1,18 @@
 import tasks
-import server/scenarios { Reply, TestClient, anonymous }
+import server/scenarios { anonymous }
 import ../share/season { date }
 import ../share/seasons { only }
-import ./account { joined }
-import ./entries { add_species, editor, retyping, seasons_of }
+import ./entries
+import ./helpers {
+  Club, correct_to, editor, new_club, race, report_on, retyping, seasons_of, sighted, take_back,
+}
 import ./main { play }
-import ./sightings { correct_to, report_on, see, take_back }
+import ./sightings
 import ./queue
 
 with scenarios
 
-// Ann is a member, and Eve is an editor who has written an entry for the swift.
-pub data Club { ann: TestClient, eve: TestClient, swift: Text }
-
-pub fn new_club() -> Club {
-  eve = editor("eve")
-  Club { ann: joined("ann"), swift: add_species(eve, "Swift", "05-01", "08-15"), eve }
-}
-
 fn as_printed() -> Seasons { only("05-01", "08-15") }
-
-// Logs a sighting, and returns it as an editor's screen would have it.
-pub fn sighted(member: TestClient, species_id: Str, day: Str) -> Seen<Facts> {
-  Seen.of(Facts { sighting_id: see(member, species_id, day), species_id, date: date(day) })
-}
 
 test "extensions from one old screen all count, and none shortens the season" {
   play(() => {
@@ -155,11 +144,6 @@ test "of an extension and a stray that are sent together, just one is saved" {
       expect seasons_of(swift) == if saved[0] { only("04-20", "08-15") } else { as_printed() }
     })
   })
-}
-
-// Sends two calls at the same moment, and returns their statuses.
-pub fn race(first: concurrent fn() -> Reply, second: concurrent fn() -> Reply) -> List<Int> {
-  tasks.map_index(2, i => Int(if i == 0 { first().status() } else { second().status() }))
 }
 
 test "a correction that races an extension leaves the new date waiting for review" {

@@ -1,36 +1,14 @@
 import test_tabs { css, open_tab }
-import server/scenarios { TestClient, anonymous, kill, start, wait }
-import ../share/season { date }
-import ./account { joined, sign_in_by_form, signed_in }
-import ./entries { add_species, editor }
-import ./guide { bar }
+import server/scenarios { anonymous, kill, start, wait }
+import ./entries
+import ./guide
+import ./helpers {
+  Club, add_species, bar, correct_to, editor, joined, new_club, race, report_on, see,
+  sign_in_by_form, signed_in, take_back,
+}
 import ./main { play }
-import ./review { Club, new_club, race }
 
 with scenarios
-
-pub fn report_on(
-  species_id: Str,
-  day: Str,
-  place: Str = "Mill Pond",
-  is_sensitive: Bool = false,
-) -> Report {
-  Report { species_id: Text(species_id), date: date(day), place, note: "", is_sensitive }
-}
-
-// Returns the sighting's id.
-pub fn see(member: TestClient, species_id: Str, day: Str) -> Text {
-  member.send(Server.sightings.log(report_on(species_id, day)))
-}
-
-pub fn correct_to(member: TestClient, id: Str, report: Report) {
-  saved = member.send(Server.sightings.own_report(id))
-  _ = member.send(Server.sightings.correct(id, Edit.of(saved, report)))
-}
-
-pub fn take_back(member: TestClient, id: Str) {
-  member.send(Server.sightings.withdraw(id, Seen.of(member.send(Server.sightings.own_report(id)))))
-}
 
 test "a member logs, corrects and withdraws a sighting" {
   play(() => {

@@ -9,15 +9,16 @@ import ../share/seasons { only }
 import ../share/species { Details }
 import ./guide
 import ./logbook { Scope }
+import ./queue
 import ./records
 import ./rows { Entry, FieldNotes, Sighting }
 import ./state { State }
 
 const sighting_count = 3_000
-pub const request_limits: tasks.Limits = tasks.Limits { memory: 2 << 20 }
+const request_limits: tasks.Limits = tasks.Limits { memory: 2 << 20 }
 
 // Every other sighting is a stray, and the rest are waiting for review.
-pub fn wordy_club() -> State {
+fn wordy_club() -> State {
   seasons = only("05-01", "08-15")
   details = Details { name: "Swift", description: "🐦".repeat(2_000) }
   notes = FieldNotes { place: "🐦".repeat(80), note: "🐦".repeat(500), is_sensitive: false }
@@ -55,4 +56,9 @@ test "the guide and its entries open within the same limit" {
     records.of_species(none, db, "swift").marks.sum(it => it.count),
   ])
   expect counts.all(it => it == sighting_count)
+}
+
+test "the queue is found when the notes are larger than a request's memory" {
+  db = wordy_club()
+  expect tasks.isolated(limits: request_limits, () => queue.waiting_ids(db).size) == 1_500
 }

@@ -1,28 +1,16 @@
-import server/scenarios { TestClient }
+import server/scenarios
 import ../share/season { date }
 import ../share/seasons { only }
-import ./entries { add_species, editor, retyping, seasons_of }
-import ./hiding { disable_and_hide }
+import ./entries
+import ./helpers {
+  Club, accept_small, add_species, correct_to, disable_and_hide, editor, invited, new_club,
+  plan_seen_by, race, report_on, retyping, seasons_of, see, see_each, sighted, take_back,
+}
 import ./main { play }
-import ./people { invited }
 import ./records
-import ./review { Club, new_club, race, sighted }
-import ./sightings { correct_to, report_on, see, take_back }
+import ./review
 
 with scenarios
-
-pub fn see_each(member: TestClient, species_id: Str, days: [Str]) {
-  for day in days { _ = see(member, species_id, "2026-{day}") }
-}
-
-fn plan_seen_by(staff: TestClient) -> Seen<Plan> {
-  Seen.of(staff.send(Server.queue.next_cases()).small_plan)
-}
-
-// Presses the button on a screen that's up to date.
-pub fn accept_small(staff: TestClient) -> Outcome {
-  staff.send(Server.small_extensions.accept_all(plan_seen_by(staff)))
-}
 
 // ## What the queue offers
 

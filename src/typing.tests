@@ -2,11 +2,12 @@
 import test_tabs { BrowserTab, css }
 import server/scenarios { wait }
 import ../share/seasons { only }
-import ./account { sign_in_by_form }
-import ./entries { add_species, seasons_of, type_season }
+import ./helpers {
+  Club, add_species, new_club, seasons_of, see, sighted, sign_in_by_form, type_season,
+}
 import ./main { play }
-import ./review { Club, new_club, sighted }
-import ./sightings { see }
+import ./review
+import ./sightings
 import ./guide
 import ./records
 

@@ -4,11 +4,12 @@ import test_tabs { css }
 import server/scenarios { anonymous, kill, start, wait }
 import ../share/seasons { only }
 import ../share/species { Details }
-import ./account { signed_in }
-import ./entries { add_species, retyping }
+import ./account
+import ./entries
 import ./guide
+import ./helpers { add_species, id_of, retyping, signed_in }
 import ./main { play_on }
-import ./people { id_of }
+import ./people
 import ./reset
 
 with scenarios, test_tabs

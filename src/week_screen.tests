@@ -4,10 +4,10 @@ import server/scenarios { TestClient, anonymous }
 import ../share/month_day { MonthDay }
 import ../share/season { between, date }
 import ../share/species { Details, Kind }
-import ./account { joined }
-import ./entries { NewEntry, add_species, editor }
+import ./entries { NewEntry }
+import ./helpers { add_species, editor, joined, sighted }
 import ./main { play }
-import ./review { sighted }
+import ./review
 import ./guide
 
 with scenarios, test_tabs
