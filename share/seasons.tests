@@ -7,8 +7,6 @@ pub fn spans(text: Str) -> List<Season> {
 
 pub fn during(text: Str) -> Seasons { Seasons { list: spans(text) } }
 
-pub fn only(first: Str, last: Str) -> Seasons { Seasons.one(between(first, last)) }
-
 pub fn whimbrel() -> Seasons { during("03-15..05-15 08-21..09-30") }
 
 test "seasons are put in the order of their first days" {
@@ -56,7 +54,7 @@ test "a day is in season if any season covers it" {
 
 test "seasons don't include one that spans their gap" {
   expect whimbrel().includes(during("03-15..03-20 04-01..05-15 09-01..09-01"))
-  expect not whimbrel().includes(only("05-01", "09-01"))
+  expect not whimbrel().includes(during("05-01..09-01"))
 }
 
 // ## Extensions
@@ -111,23 +109,23 @@ test "a single season grows as it always has" (season: Season, seen: MonthDay) {
 // ## Old screens
 
 test "an old screen is accepted just when it showed every day that's still needed" {
-  (shown, seen) = (only("05-01", "08-15"), day("04-20"))
-  expect only("04-25", "09-01").accepting(seen, shown) == only("04-20", "09-01")
-  expect only("04-10", "06-01").accepting(seen, shown) == only("04-10", "06-01")
-  expect only("05-01", "06-01").accepting(seen, shown) == only("04-20", "06-01")
-  expect only("05-02", "08-15").accepting(seen, shown) is none
-  expect only("05-01", "04-18").accepting(seen, shown) is none
+  (shown, seen) = (during("05-01..08-15"), day("04-20"))
+  expect during("04-25..09-01").accepting(seen, shown) == during("04-20..09-01")
+  expect during("04-10..06-01").accepting(seen, shown) == during("04-10..06-01")
+  expect during("05-01..06-01").accepting(seen, shown) == during("04-20..06-01")
+  expect during("05-02..08-15").accepting(seen, shown) is none
+  expect during("05-01..04-18").accepting(seen, shown) is none
 
   // The other end moves here, but only by the sighting's own day.
-  expect only("05-01", "04-19").accepting(seen, shown) == only("05-01", "04-20")
+  expect during("05-01..04-19").accepting(seen, shown) == during("05-01..04-20")
 }
 
 test "a screen that proposed nothing adds nothing" {
-  expect only("05-01", "08-15").accepting(day("04-30"), only("04-01", "08-15")) is none
+  expect during("05-01..08-15").accepting(day("04-30"), during("04-01..08-15")) is none
 }
 
 test "the same goes for a screen that showed fewer seasons" {
-  (shown, current) = (only("03-15", "05-15"), during("03-15..05-15 09-05..09-05"))
+  (shown, current) = (during("03-15..05-15"), during("03-15..05-15 09-05..09-05"))
   expect current.accepting(day("09-05"), shown) == current
   expect current.accepting(day("08-28"), shown) is none
   expect current.accepting(day("09-12"), shown) == during("03-15..05-15 09-05..09-12")
@@ -136,7 +134,7 @@ test "the same goes for a screen that showed fewer seasons" {
 // ## New seasons
 
 test "a new season is only for a sighting that needs more than 30 days, in its own year" {
-  spring = only("03-15", "05-15")
+  spring = during("03-15..05-15")
   expect spring.with_new_season(date(each("2026-04-01", "2026-06-14", "2026-02-13"))) is none
   expect spring.with_new_season(date("2026-06-15")) == during("03-15..05-15 06-15..06-15")
   expect spring.with_new_season(date("2024-02-13")) == during("02-13..02-13 03-15..05-15")

@@ -2,10 +2,10 @@
 import calls { Seen }
 import test_tabs { BrowserTab, css, open_tab }
 import server/scenarios { anonymous, becomes_true, kill, start, wait }
-import ../share/seasons { during, only }
+import ../share/seasons { during }
 import ./helpers {
-  Club, accept_small, add_seasonal, add_species, add_whimbrel, disable_and_hide, editor, invited,
-  new_club, seasons_of, see_each, sighted,
+  Club, accept_small, add_species, add_whimbrel, disable_and_hide, editor, joined_by_invitation,
+  log_each_in_2026, log_for_review, new_club, seasons_of,
 }
 import ./main { play }
 import ./queue
@@ -23,15 +23,15 @@ fn press_and_confirm(tab: BrowserTab, count: Int) {
 test "7 days are small and 8 aren't, and canceling changes nothing" {
   play(() => {
     Club { ann, eve, swift } = new_club()
-    see_each(ann, swift, ["04-24", "08-23"])
+    log_each_in_2026(ann, swift, ["04-24", "08-23"])
     tab = eve.open_tab("/review")
     tab.click("Accept small extensions (1)")
     expect tab.is_visible("This covers 1 sighting. No extension adds more than 7 days.")
     if each(true, false) { tab.click("Cancel") } else { tab.press("escape") }
-    expect seasons_of(swift) == only("05-01", "08-15") and tab.count(css(".case")) == 2
+    expect seasons_of(swift) == during("05-01..08-15") and tab.count(css(".case")) == 2
 
     press_and_confirm(tab, 1)
-    expect seasons_of(swift) == only("04-24", "08-15")
+    expect seasons_of(swift) == during("04-24..08-15")
     expect tab.is_visible("1 extension was made, and 1 sighting is still waiting.")
     expect tab.texts(css(".seen")) == ["Aug 23, 2026, by ann"]
     expect not tab.screen().contains("Accept small")
@@ -41,7 +41,7 @@ test "7 days are small and 8 aren't, and canceling changes nothing" {
 test "each extension has its own line and status, which outlast a restart" {
   play(() => {
     Club { ann, eve, swift } = new_club()
-    see_each(ann, swift, ["04-28", "04-25", "04-27", "08-18"])
+    log_each_in_2026(ann, swift, ["04-28", "04-25", "04-27", "08-18"])
     tab = eve.open_tab("/review")
     press_and_confirm(tab, 4)
     expect tab.is_visible("3 extensions were made, and 0 sightings are still waiting.")
@@ -72,13 +72,13 @@ test "each extension has its own line and status, which outlast a restart" {
 test "a sighting that only becomes small through a press waits for the next" {
   play(() => {
     Club { ann, eve, swift } = new_club()
-    see_each(ann, swift, ["04-25", "04-19"])
+    log_each_in_2026(ann, swift, ["04-25", "04-19"])
     tab = eve.open_tab("/review")
     press_and_confirm(tab, 1)
-    expect seasons_of(swift) == only("04-25", "08-15")
+    expect seasons_of(swift) == during("04-25..08-15")
     expect tab.texts(css(".effect")) == ["The season would start 6 days earlier"]
     press_and_confirm(tab, 1)
-    expect seasons_of(swift) == only("04-19", "08-15")
+    expect seasons_of(swift) == during("04-19..08-15")
   })
 }
 
@@ -86,11 +86,11 @@ test "on a phone, one press extends two seasons, crosses New Year and fills a ga
   set_time_limit(3m)
   play(() => {
     Club { ann, eve, .. } = new_club()
-    (whimbrel, snowdrop) = (add_whimbrel(eve), add_species(eve, "Snowdrop", "01-03", "03-10"))
-    holly_blue = add_seasonal(eve, "Holly blue", "04-01..06-16 06-18..08-31")
-    see_each(ann, whimbrel, ["05-20", "08-18"])
-    see_each(ann, snowdrop, ["12-30"])
-    see_each(ann, holly_blue, ["06-17"])
+    (whimbrel, snowdrop) = (add_whimbrel(eve), add_species(eve, "Snowdrop", "01-03..03-10"))
+    holly_blue = add_species(eve, "Holly blue", "04-01..06-16 06-18..08-31")
+    log_each_in_2026(ann, whimbrel, ["05-20", "08-18"])
+    log_each_in_2026(ann, snowdrop, ["12-30"])
+    log_each_in_2026(ann, holly_blue, ["06-17"])
     tab = eve.open_tab("/review")
     tab.resize(360, 740)
     button = tab.bounding_box("Accept small extensions (4)")
@@ -100,8 +100,8 @@ test "on a phone, one press extends two seasons, crosses New Year and fills a ga
     press_and_confirm(tab, 4)
     expect tab.is_visible("4 extensions were made, and 0 sightings are still waiting.")
     expect seasons_of(whimbrel) == during("03-15..05-20 08-18..09-30")
-    expect seasons_of(snowdrop) == only("12-30", "03-10")
-    expect seasons_of(holly_blue) == only("04-01", "08-31")
+    expect seasons_of(snowdrop) == during("12-30..03-10")
+    expect seasons_of(holly_blue) == during("04-01..08-31")
     tab.visit("/")
     expect tab.texts(css(".news a")) == ["Holly blue", "Snowdrop", "Whimbrel"]
   })
@@ -110,14 +110,14 @@ test "on a phone, one press extends two seasons, crosses New Year and fills a ga
 test "strays and hidden sightings are left alone" {
   play(() => {
     Club { ann, eve, swift } = new_club()
-    (bob, bob_id) = invited("bob")
-    eve.send(Server.review.mark_stray(sighted(ann, swift, "2026-04-29")))
-    see_each(bob, swift, ["04-27"])
+    (bob, bob_id) = joined_by_invitation("bob")
+    eve.send(Server.review.mark_stray(log_for_review(ann, swift, "2026-04-29")))
+    log_each_in_2026(bob, swift, ["04-27"])
     disable_and_hide(eve, bob_id)
-    see_each(ann, swift, ["08-17", "10-10"])
+    log_each_in_2026(ann, swift, ["08-17", "10-10"])
     tab = eve.open_tab("/review")
     press_and_confirm(tab, 1)
-    expect seasons_of(swift) == only("05-01", "08-17")
+    expect seasons_of(swift) == during("05-01..08-17")
     expect tab.texts(css(".seen")) == ["Oct 10, 2026, by ann"]
     tab.click("Strays")
     expect tab.texts(css("td.date-cell")) == ["Apr 29, 2026"]
@@ -127,7 +127,7 @@ test "strays and hidden sightings are left alone" {
 test "a member and a visitor get no button, and are refused if they send its call" {
   play(() => {
     Club { ann, eve, swift } = new_club()
-    see_each(ann, swift, ["04-28"])
+    log_each_in_2026(ann, swift, ["04-28"])
     for tab in [open_tab("/review"), ann.open_tab("/review")] {
       expect not tab.screen().contains("Accept small")
     }
@@ -136,7 +136,7 @@ test "a member and a visitor get no button, and are refused if they send its cal
     accepting = Server.small_extensions.accept_all(Seen.of(plan))
     expect ann.post_call(accepting).status() == 403
     expect anonymous().post_call(accepting).status() == 401
-    expect seasons_of(swift) == only("05-01", "08-15")
+    expect seasons_of(swift) == during("05-01..08-15")
   })
 }
 
@@ -144,11 +144,13 @@ test "it reaches past the 30 cards, and a long confirmation keeps its buttons on
   set_time_limit(3m)
   play(() => {
     Club { ann, eve, swift } = new_club()
-    for _ in 0..31 { see_each(ann, swift, ["10-10"]) }
+    for _ in 0..31 { log_each_in_2026(ann, swift, ["10-10"]) }
     for i in 0..32 {
-      see_each(ann, add_seasonal(eve, "Wader {i}", "03-15..05-15 08-21..09-30 11-20..12-10"), [
-        "05-20",
-      ])
+      log_each_in_2026(
+        ann,
+        add_species(eve, "Wader {i}", "03-15..05-15 08-21..09-30 11-20..12-10"),
+        ["05-20"],
+      )
     }
 
     tab = eve.open_tab("/review")
@@ -165,8 +167,8 @@ test "it reaches past the 30 cards, and a long confirmation keeps its buttons on
 test "the confirmation shows a day that's on no card" {
   play(() => {
     Club { ann, eve, .. } = new_club()
-    id = add_seasonal(eve, "Holly blue", "04-01..05-31 06-13..08-31")
-    see_each(ann, id, ["06-08", "06-06"])
+    id = add_species(eve, "Holly blue", "04-01..05-31 06-13..08-31")
+    log_each_in_2026(ann, id, ["06-08", "06-06"])
     tab = eve.open_tab("/review")
     expect tab.is_visible("The Apr 1 – May 31 season would end 6 days later")
     tab.click("Accept small extensions (2)")
@@ -183,11 +185,11 @@ test "the confirmation shows a day that's on no card" {
 test "an open confirmation is refused if a member or an editor changes what it would do" {
   play(() => {
     Club { ann, eve, swift } = new_club()
-    see_each(ann, swift, ["04-28"])
+    log_each_in_2026(ann, swift, ["04-28"])
     tab = eve.open_tab("/review")
     tab.click("Accept small extensions (1)")
     if each(true, false) {
-      see_each(ann, swift, ["04-24"])
+      log_each_in_2026(ann, swift, ["04-24"])
     } else {
       _ = accept_small(editor("flo"))
     }
@@ -203,20 +205,20 @@ test "an open confirmation is refused if a member or an editor changes what it w
 test "one confirmation is enough after the cards have changed" {
   play(() => {
     Club { ann, eve, swift } = new_club()
-    see_each(ann, swift, ["04-28", "04-25"])
+    log_each_in_2026(ann, swift, ["04-28", "04-25"])
     tab = eve.open_tab("/review")
     tab.click("Mark as stray: Swift, Apr 25, 2026")
-    see_each(ann, swift, ["08-17"])
+    log_each_in_2026(ann, swift, ["08-17"])
     wait(3s)
     press_and_confirm(tab, 2)
-    expect seasons_of(swift) == only("04-28", "08-17")
+    expect seasons_of(swift) == during("04-28..08-17")
   })
 }
 
 test "a press whose reply is lost is saved once" {
   play(() => {
     Club { ann, eve, swift } = new_club()
-    see_each(ann, swift, ["04-28", "04-25", "04-19"])
+    log_each_in_2026(ann, swift, ["04-28", "04-25", "04-19"])
     tab = eve.open_tab("/review")
     tab.set_network(:lost_reply(1))
     press_and_confirm(tab, 2)

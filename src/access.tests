@@ -3,11 +3,11 @@ import server/access_test { Customer }
 import server/scenarios { Reply, TestClient, anonymous }
 import server/two_worlds
 import ../share/season { date }
-import ../share/seasons { only }
+import ../share/seasons { during }
 import ../share/sighting { Report }
 import ./helpers {
-  Club, accept_small, add_species, correct_to, disable_and_hide, invited, joined, new_club,
-  report_on, see, sighted, signed_in, take_back,
+  Club, accept_small, add_species, correct_to, disable_and_hide, joined, joined_by_invitation,
+  log_for_review, log_sighting, new_club, report_on, signed_in, take_back,
 }
 import ./main { play }
 import ./people
@@ -35,7 +35,7 @@ test "each route keeps users apart" with scenarios {
 test "only an editor can tell what a member's email address is" with scenarios {
   set_time_limit(5m)
   two_worlds.run(play, worlds => {
-    (admin, (bo, _)) = (signed_in("admin"), invited("bo"))
+    (admin, (bo, _)) = (signed_in("admin"), joined_by_invitation("bo"))
     _ = worlds.secretly_either(
       owner: admin,
       outsiders: [bo, anonymous()],
@@ -52,7 +52,7 @@ test "other members can't tell which of two accounts of one name logged somethin
   set_time_limit(5m)
   two_worlds.run(play, worlds => {
     Club { ann, eve, swift } = new_club()
-    (bo, (twin, _)) = (joined("bo"), invited("twin", known_as: "ann"))
+    (bo, (twin, _)) = (joined("bo"), joined_by_invitation("twin", known_as: "ann"))
     logging = Server.sightings.log(report_on(swift, "2026-04-20"))
     _ = worlds.secretly_either(
       owner: eve,
@@ -70,7 +70,7 @@ test "other members can't tell where a sensitive sighting was" with scenarios {
   set_time_limit(5m)
   two_worlds.run(play, worlds => {
     Club { ann, swift, .. } = new_club()
-    (bo, id) = (joined("bo"), see(ann, swift, "2026-04-20"))
+    (bo, id) = (joined("bo"), log_sighting(ann, swift, "2026-04-20"))
     _ = worlds.secretly_either(
       owner: ann,
       outsiders: [bo, anonymous()],
@@ -85,7 +85,7 @@ test "visitors can't tell where any sighting was" with scenarios {
   set_time_limit(5m)
   two_worlds.run(play, worlds => {
     Club { ann, swift, .. } = new_club()
-    id = see(ann, swift, "2026-04-20")
+    id = log_sighting(ann, swift, "2026-04-20")
     _ = worlds.secretly_either(
       owner: ann,
       outsiders: [anonymous()],
@@ -116,11 +116,11 @@ test "no query tells anyone a hidden sighting's species or date, not even an edi
   set_time_limit(5m)
   two_worlds.run(play, worlds => {
     Club { ann, eve, swift } = new_club()
-    (admin, wren) = (signed_in("admin"), add_species(eve, "Wren", "01-01", "12-31"))
+    (admin, wren) = (signed_in("admin"), add_species(eve, "Wren", "01-01..12-31"))
 
     // Eve can't show an editor's sightings again, or remove an entry that Ann has seen.
-    (bo, bo_id) = invited("bo", :editor)
-    for species_id in [copy swift, copy wren] { _ = see(ann, species_id, "2026-03-01") }
+    (bo, bo_id) = joined_by_invitation("bo", :editor)
+    for species_id in [copy swift, copy wren] { _ = log_sighting(ann, species_id, "2026-03-01") }
     _ = worlds.secretly_either(
       owner: bo,
       outsiders: [copy ann, copy eve, anonymous()],
@@ -142,7 +142,7 @@ fn set_place(member: TestClient, id: Str, place: Str, is_sensitive: Bool) -> Rep
 // `two_worlds` can't make up these calls by itself.
 fn try_to_decide(outsider: TestClient, sighting_id: Str, species_id: Str) {
   seen = Seen.of(Facts { sighting_id, species_id, date: date("2026-04-20") })
-  _ = outsider.post_call(Server.review.accept(seen, only("05-01", "08-15")))
+  _ = outsider.post_call(Server.review.accept(seen, during("05-01..08-15")))
   _ = outsider.post_call(Server.review.start_season(seen))
   _ = outsider.post_call(Server.review.mark_stray(seen))
   _ = outsider.post_call(Server.review.reopen(seen))
@@ -161,17 +161,21 @@ fn set_up_users(name: Str) -> Customer {
   (user, signed_out, admin) = (joined(name), joined("old-{name}"), signed_in("admin"))
   expect signed_out.post("/_calls/sign_out", "").status() == 204
   ((clerk, _), (leaver, leaver_id)) =
-    (invited("clerk-{name}", :editor), invited("left-{name}", :editor))
-  species_id = add_species(clerk, "Swift of {name}", "05-01", "08-15")
-  correct_to(user, see(user, species_id, "2026-06-01"), report_on(species_id, "2026-06-02"))
-  take_back(user, see(user, species_id, "2026-06-03"))
-  _ = clerk.send(
-    Server.review.accept(sighted(user, species_id, "2026-04-20"), only("05-01", "08-15"))
+    (joined_by_invitation("clerk-{name}", :editor), joined_by_invitation("left-{name}", :editor))
+  species_id = add_species(clerk, "Swift of {name}", "05-01..08-15")
+  correct_to(
+    user,
+    log_sighting(user, species_id, "2026-06-01"),
+    report_on(species_id, "2026-06-02"),
   )
-  _ = clerk.send(Server.review.start_season(sighted(user, species_id, "2026-10-10")))
-  clerk.send(Server.review.mark_stray(sighted(user, species_id, "2026-12-01")))
-  clerk.send(Server.review.reopen(sighted(user, species_id, "2026-12-02")))
-  _ = see(user, species_id, "2026-08-17")
+  take_back(user, log_sighting(user, species_id, "2026-06-03"))
+  _ = clerk.send(
+    Server.review.accept(log_for_review(user, species_id, "2026-04-20"), during("05-01..08-15"))
+  )
+  _ = clerk.send(Server.review.start_season(log_for_review(user, species_id, "2026-10-10")))
+  clerk.send(Server.review.mark_stray(log_for_review(user, species_id, "2026-12-01")))
+  clerk.send(Server.review.reopen(log_for_review(user, species_id, "2026-12-02")))
+  _ = log_sighting(user, species_id, "2026-08-17")
   _ = accept_small(clerk)
   Customer {
     people: [user],

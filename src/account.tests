@@ -1,11 +1,11 @@
 import test_tabs { BrowserTab, open_tab }
 import server/scenarios { anonymous, checkpoint }
-import ./helpers { invited, joined, mailed_code, post_join, sign_in_by_form }
+import ./helpers { joined, joined_by_invitation, mailed_code, post_join, sign_in_by_form }
 import ./main { play }
 
 fn join_by_form(tab: BrowserTab, name: Str) {
   if not anyone_may_join {
-    _ = invited(name)
+    _ = joined_by_invitation(name)
     return sign_in_by_form(tab, name, "a-password")
   }
 

@@ -2,7 +2,10 @@
 import test_tabs { css }
 import extra/data_table { Query }
 import server/scenarios { anonymous, becomes_true }
-import ./helpers { Club, add_species, editor, invited, joined, new_club, see, sighted, signed_in }
+import ./helpers {
+  Club, add_species, editor, joined, joined_by_invitation, log_for_review, log_sighting, new_club,
+  signed_in,
+}
 import ./main { play }
 import ./people
 import ./review
@@ -12,9 +15,9 @@ with scenarios, test_tabs
 
 test "an editor sees which Ann Reed it was: on the card, in the logbook and among the strays" {
   play(() => {
-    (eve, _) = (editor("eve"), invited("ann", known_as: "Ann Reed"))
-    (twin, _) = invited("twin", known_as: "Ann Reed")
-    _ = see(twin, add_species(eve, "Swift", "05-01", "08-15"), "2026-04-10")
+    (eve, _) = (editor("eve"), joined_by_invitation("ann", known_as: "Ann Reed"))
+    (twin, _) = joined_by_invitation("twin", known_as: "Ann Reed")
+    _ = log_sighting(twin, add_species(eve, "Swift", "05-01..08-15"), "2026-04-10")
     tab = eve.open_tab("/review")
     expect tab.is_visible("Apr 10, 2026, by Ann Reed") and tab.is_visible("twin@example.com")
     tab.click("Mark as stray: Swift, Apr 10, 2026")
@@ -32,14 +35,14 @@ test "each sighting has its own account's address for an editor, and none for an
   set_time_limit(2m)
   play(() => {
     eve = editor("eve")
-    swift = add_species(eve, "Swift", "05-01", "08-15")
+    swift = add_species(eve, "Swift", "05-01..08-15")
 
     // A sighting's year tells whose it is.
     authors = [("ann", 2025), ("twin", 2026)]
     for (name, year) in authors {
-      (member, _) = invited(name, known_as: "Ann Reed")
-      _ = see(member, swift, "{year}-04-10")
-      eve.send(Server.review.mark_stray(sighted(member, swift, "{year}-12-25")))
+      (member, _) = joined_by_invitation(name, known_as: "Ann Reed")
+      _ = log_sighting(member, swift, "{year}-04-10")
+      eve.send(Server.review.mark_stray(log_for_review(member, swift, "{year}-12-25")))
     }
 
     address = each(screens).replace("ID", swift)
@@ -63,9 +66,9 @@ test "each sighting has its own account's address for an editor, and none for an
 
 test "an open logbook gets a new sighting's address, and drops it when its editor is demoted" {
   play(() => {
-    (Club { ann, swift, .. }, (flo, flo_id)) = (new_club(), invited("flo", :editor))
+    (Club { ann, swift, .. }, (flo, flo_id)) = (new_club(), joined_by_invitation("flo", :editor))
     tab = flo.open_tab("/sightings?whose=club")
-    _ = see(ann, swift, "2026-04-10")
+    _ = log_sighting(ann, swift, "2026-04-10")
     expect becomes_true(5s, () => tab.is_visible("ann@example.com"))
     _ = signed_in("admin").send(Server.people.set_role(flo_id, :member))
     expect becomes_true(5s, () => tab.texts(css("td.member-cell")) == ["ann"])

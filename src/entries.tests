@@ -1,10 +1,10 @@
 import test_tabs { css }
 import server/scenarios { anonymous, wait }
-import ../share/seasons { during, only, spans, whimbrel }
+import ../share/seasons { during, spans, whimbrel }
 import ./guide
 import ./helpers {
-  Club, add_seasonal, add_species, add_whimbrel, editor, joined, named, new_club, retyping,
-  seasons_of, sighted, type_season,
+  Club, add_species, add_whimbrel, editor, joined, log_for_review, named, new_club, retyping,
+  seasons_of, type_season,
 }
 import ./main { play }
 import ./review
@@ -16,8 +16,8 @@ test "an editor adds, renames and removes entries, which a visitor reads in orde
   play(() => {
     eve = editor("eve")
     (swift, wren) =
-      (add_species(eve, "Swift", "05-01", "08-15"), add_species(eve, "Wren", "01-01", "12-31"))
-    _ = add_species(eve, "bluebell", "04-10", "05-20")
+      (add_species(eve, "Swift", "05-01..08-15"), add_species(eve, "Wren", "01-01..12-31"))
+    _ = add_species(eve, "bluebell", "04-10..05-20")
     _ = eve.send(Server.entries.describe(wren, Edit.of(named("Wren"), named("Jenny wren"))))
     eve.send(Server.entries.remove(swift, Seen.of(named("Swift"))))
     names = anonymous().send(Server.guide.list()).map(it => it.details.name)
@@ -29,7 +29,7 @@ test "a name with an accent is listed with its letter" {
   play(() => {
     eve = editor("eve")
     for name in ["Wren", "Rüppell's warbler", "Érable", "Rustic bunting", " Swift"] {
-      _ = add_species(eve, name, "05-01", "08-15")
+      _ = add_species(eve, name, "05-01..08-15")
     }
 
     expect eve.send(Server.guide.list()).map(it => it.details.name)
@@ -41,9 +41,9 @@ test "no two entries have the same name" {
   play(() => {
     eve = editor("eve")
     (_, wren) =
-      (add_species(eve, "Swift", "05-01", "08-15"), add_species(eve, "Wren", "01-01", "12-31"))
+      (add_species(eve, "Swift", "05-01..08-15"), add_species(eve, "Wren", "01-01..12-31"))
     refusal = "The guide already has an entry for Swift."
-    expect add_species(eve, " SWIFT", "05-01", "08-15") fails e and e.message == refusal
+    expect add_species(eve, " SWIFT", "05-01..08-15") fails e and e.message == refusal
     renaming = Server.entries.describe(wren, Edit.of(named("Wren"), named("swift")))
     expect eve.send(renaming) fails e and e.message == refusal
   })
@@ -52,8 +52,8 @@ test "no two entries have the same name" {
 test "a second space doesn't make a new name" {
   play(() => {
     eve = editor("eve")
-    _ = add_species(eve, "Common frog", "02-01", "10-31")
-    expect add_species(eve, "Common  frog", "02-01", "10-31") fails e
+    _ = add_species(eve, "Common frog", "02-01..10-31")
+    expect add_species(eve, "Common  frog", "02-01..10-31") fails e
       and e.message == "The guide already has an entry for Common frog."
   })
 }
@@ -70,10 +70,10 @@ test "nor does anything else that a reader can't see, however the name comes in"
       ("Kingfisher", "King\u{fb01}sher"),
       ("St John's wort", "St John’s wort"),
     )
-    _ = add_species(eve, disguised, "05-01", "08-15")
+    _ = add_species(eve, disguised, "05-01..08-15")
     refusal = "The guide already has an entry for {disguised}."
-    expect add_species(eve, plain, "05-01", "08-15") fails e and e.message == refusal
-    wren = add_species(eve, "Wren", "01-01", "12-31")
+    expect add_species(eve, plain, "05-01..08-15") fails e and e.message == refusal
+    wren = add_species(eve, "Wren", "01-01..12-31")
     renaming = Server.entries.describe(wren, Edit.of(named("Wren"), named(plain)))
     expect eve.send(renaming) fails e and e.message == refusal
     eve.send(Server.entries.add_starter_guide())
@@ -86,16 +86,16 @@ const apostrophes: [Str] = ["'", "`", "\u{b4}", "\u{2bc}", "\u{2018}", "\u{2019}
 test "nor does another apostrophe, or œ or æ, though an entry's own name can be respelled" {
   play(() => {
     Club { eve, swift, .. } = new_club()
-    phoebe = add_species(eve, "Phoebe", "05-01", "08-15")
+    phoebe = add_species(eve, "Phoebe", "05-01..08-15")
     for name in ["Cetti's warbler", "Caesar's mushroom"] {
-      _ = add_species(eve, name, "05-01", "08-15")
+      _ = add_species(eve, name, "05-01..08-15")
     }
 
     twins: List<(Text, Text)> = apostrophes.map(it => ("Cetti{it}s warbler", "Cetti's warbler"))
       + [("Phœbe", "Phoebe"), ("PHŒBE", "Phoebe"), ("Cæsar‘s mushroom", "Caesar's mushroom")]
     for (twin, original) in twins {
       refusal = "The guide already has an entry for {original}."
-      expect add_species(eve, twin, "05-01", "08-15") fails e and e.message == refusal
+      expect add_species(eve, twin, "05-01..08-15") fails e and e.message == refusal
       renaming = Server.entries.describe(swift, Edit.of(named("Swift"), named(twin)))
       expect eve.send(renaming) fails e and e.message == refusal
     }
@@ -108,25 +108,26 @@ test "nor does another apostrophe, or œ or æ, though an entry's own name can b
 test "a change from an old screen doesn't undo another editor's" {
   play(() => {
     (eve, flo) = (editor("eve"), editor("flo"))
-    swift = add_species(eve, "Swift", "05-01", "08-15")
+    swift = add_species(eve, "Swift", "05-01..08-15")
     as_it_was = seasons_of(swift)
-    _ = eve.send(Server.entries.reprint(swift, retyping(as_it_was, only("04-20", "08-15"))))
+    _ = eve.send(Server.entries.reprint(swift, retyping(as_it_was, during("04-20..08-15"))))
     _ = eve.send(Server.entries.describe(swift, Edit.of(named("Swift"), named("Common swift"))))
 
-    reprinting = Server.entries.reprint(swift, retyping(as_it_was, only("05-01", "08-20")))
+    reprinting = Server.entries.reprint(swift, retyping(as_it_was, during("05-01..08-20")))
     expect flo.send(reprinting) fails e and e.code == "changed_elsewhere"
     renaming = Server.entries.describe(swift, Edit.of(named("Swift"), named("Devil bird")))
     expect flo.send(renaming) fails e and e.code == "changed_elsewhere"
     expect flo.send(Server.entries.remove(swift, Seen.of(named("Swift")))) fails e
       and e.code == "changed_elsewhere"
-    expect seasons_of(swift) == only("04-20", "08-15")
+    expect seasons_of(swift) == during("04-20..08-15")
   })
 }
 
 test "reprinting an extended season as it stands makes those the printed dates, once" {
   play(() => {
     Club { ann, eve, swift } = new_club()
-    grown = eve.send(Server.review.accept(sighted(ann, swift, "2026-04-21"), seasons_of(swift)))
+    grown =
+      eve.send(Server.review.accept(log_for_review(ann, swift, "2026-04-21"), seasons_of(swift)))
     for _ in 0..2 {
       _ = eve.send(Server.entries.reprint(swift, retyping(grown, grown)))
     }
@@ -138,9 +139,9 @@ test "reprinting an extended season as it stands makes those the printed dates, 
 
 test "members and visitors can't change the guide" {
   play(() => {
-    swift = add_species(editor("eve"), "Swift", "05-01", "08-15")
+    swift = add_species(editor("eve"), "Swift", "05-01..08-15")
     dragon = NewEntry { details: named("Dragon"), seasons: spans("01-01..01-02") }
-    shorter = retyping(seasons_of(swift), only("06-01", "06-02"))
+    shorter = retyping(seasons_of(swift), during("06-01..06-02"))
     for (caller, status) in [(joined("ann"), 403), (anonymous(), 401)] {
       replies = [
         caller.post_call(Server.entries.add_starter_guide()),
@@ -157,10 +158,10 @@ test "members and visitors can't change the guide" {
 test "the starter guide neither repeats nor replaces an entry" {
   play(() => {
     eve = editor("eve")
-    swift = add_species(eve, "Swift", "04-01", "09-01")
+    swift = add_species(eve, "Swift", "04-01..09-01")
     for _ in 0..2 { eve.send(Server.entries.add_starter_guide()) }
     expect anonymous().send(Server.guide.list()).size == 25
-    expect seasons_of(swift) == only("04-01", "09-01")
+    expect seasons_of(swift) == during("04-01..09-01")
   })
 }
 
@@ -176,7 +177,7 @@ test "too few seasons, too many, or two that meet are refused, in a new entry or
       ("11-01..03-10 01-05..01-20", "overlap or touch"),
       ("01-01..12-31 06-01..06-10", "overlap or touch"),
     ] {
-      expect add_seasonal(eve, "Dodo", typed) fails e and e.message.contains(reason)
+      expect add_species(eve, "Dodo", typed) fails e and e.message.contains(reason)
       reprinting = Server.entries.reprint(id, Edit.of(whimbrel().list, spans(typed)))
       expect eve.send(reprinting) fails e and e.message.contains(reason)
     }
@@ -188,7 +189,7 @@ test "too few seasons, too many, or two that meet are refused, in a new entry or
 test "seasons with one day between them are saved, in a new entry or a reprint" {
   play(() => {
     (eve, typed) = (editor("eve"), each("03-01..04-30 05-02..06-01", "01-01..02-28 03-01..04-30"))
-    expect seasons_of(add_seasonal(eve, "Brimstone", typed)) == during(typed)
+    expect seasons_of(add_species(eve, "Brimstone", typed)) == during(typed)
     id = add_whimbrel(eve)
     _ = eve.send(Server.entries.reprint(id, Edit.of(whimbrel().list, spans(typed).reversed())))
     expect seasons_of(id) == during(typed)
@@ -240,7 +241,7 @@ test "an editor reprints three seasons, then two, then the whole year" with test
     expect seasons_of(id) == during("01-05..01-09 08-21..09-30")
     tab.click("It's here all year")
     tab.click("Reprint")
-    expect seasons_of(id) == only("01-01", "12-31") and not tab.is_visible("Remove season 1")
+    expect seasons_of(id) == during("01-01..12-31") and not tab.is_visible("Remove season 1")
   })
 }
 
@@ -250,7 +251,7 @@ test "what's typed stays with its season when an extension changes their order" 
     id = add_whimbrel(eve)
     tab = editor("flo").open_tab("/guide/{id}/edit")
     tab.type("Last day of season 1", "10")
-    grown = eve.send(Server.review.accept(sighted(ann, id, "2026-12-28"), whimbrel()))
+    grown = eve.send(Server.review.accept(log_for_review(ann, id, "2026-12-28"), whimbrel()))
     wait(2s)
     tab.click("Reprint")
     expect seasons_of(id) == grown
@@ -267,7 +268,7 @@ test "a reprint that arrives after an extension is refused" with test_tabs {
     tab.click("Remove season 1")
     tab.set_network(:late_request(2s))
     tab.click("Reprint")
-    grown = eve.send(Server.review.accept(sighted(ann, id, "2026-08-11"), whimbrel()))
+    grown = eve.send(Server.review.accept(log_for_review(ann, id, "2026-08-11"), whimbrel()))
     wait(5s)
     expect seasons_of(id) == grown and tab.count(css(".form-error")) == 1
   })
@@ -310,17 +311,17 @@ test "forms that were open while an extension was accepted don't undo it" with t
     tab = editor("flo").open_tab("/guide/{swift}/edit")
     tab.type("Description", "It screams.")
     tab.type("Last day", "10")
-    _ = eve.send(Server.review.accept(sighted(ann, swift, "2026-04-21"), seasons_of(swift)))
+    _ = eve.send(Server.review.accept(log_for_review(ann, swift, "2026-04-21"), seasons_of(swift)))
     wait(2s)
     tab.click("Save")
     expect tab.is_visible("The entry has been saved.") and not tab.is_visible("Remove this entry")
-    expect seasons_of(swift) == only("04-21", "08-15")
+    expect seasons_of(swift) == during("04-21..08-15")
 
     // The first press only points out the other editor's change.
     tab.click("Reprint")
-    expect seasons_of(swift) == only("04-21", "08-15")
+    expect seasons_of(swift) == during("04-21..08-15")
     tab.click("Reprint")
-    expect seasons_of(swift) == only("04-21", "08-10")
+    expect seasons_of(swift) == during("04-21..08-10")
   })
 }
 
@@ -328,7 +329,7 @@ test "an editor presses Reprint with no change, to make an extension part of the
     with test_tabs {
   play(() => {
     Club { ann, eve, swift } = new_club()
-    _ = eve.send(Server.review.accept(sighted(ann, swift, "2026-04-21"), seasons_of(swift)))
+    _ = eve.send(Server.review.accept(log_for_review(ann, swift, "2026-04-21"), seasons_of(swift)))
     tab = eve.open_tab("/guide/{swift}/edit")
     tab.click("Reprint")
     expect tab.is_visible("The season has been saved.")
@@ -355,9 +356,9 @@ test "three seasons fit a phone and a tablet, and no season is split over two li
   set_time_limit(3m)
   play(() => {
     Club { ann, eve, .. } = new_club()
-    id = add_seasonal(eve, "Whimbrel", "03-15..05-15 08-21..09-30 11-20..12-10")
-    _ = eve.send(Server.review.accept(sighted(ann, id, "2026-12-20"), seasons_of(id)))
-    _ = sighted(ann, id, "2026-07-03")
+    id = add_species(eve, "Whimbrel", "03-15..05-15 08-21..09-30 11-20..12-10")
+    _ = eve.send(Server.review.accept(log_for_review(ann, id, "2026-12-20"), seasons_of(id)))
+    _ = log_for_review(ann, id, "2026-07-03")
     tab = eve.open_tab("/")
     for width in [360, 800] {
       tab.resize(width, 740)

@@ -1,10 +1,10 @@
 import test_tabs { css, open_blank_tab, open_tab }
 import server/scenarios { wait }
-import ../share/seasons { only }
+import ../share/seasons { during }
 import ./entries
 import ./helpers {
-  Club, add_seasonal, add_species, add_whimbrel, bar, editor, joined, new_club, retyping,
-  seasons_of, see, sighted, take_back,
+  Club, add_species, add_whimbrel, bar, editor, joined, log_for_review, log_sighting, new_club,
+  retyping, seasons_of, take_back,
 }
 import ./main { play }
 import ./review
@@ -14,10 +14,10 @@ with scenarios, test_tabs
 test "the guide lists each species with its season and its count" {
   play(() => {
     Club { ann, eve, swift } = new_club()
-    _ = add_species(eve, "Redwing", "10-05", "03-31")
-    _ = add_species(eve, "Wren", "03-01", "02-29")
-    _ = see(ann, swift, "2026-06-01")
-    _ = eve.send(Server.review.accept(sighted(ann, swift, "2026-04-21"), seasons_of(swift)))
+    _ = add_species(eve, "Redwing", "10-05..03-31")
+    _ = add_species(eve, "Wren", "03-01..02-29")
+    _ = log_sighting(ann, swift, "2026-06-01")
+    _ = eve.send(Server.review.accept(log_for_review(ann, swift, "2026-04-21"), seasons_of(swift)))
     tab = open_tab("/guide")
     expect tab.texts(css(".row-link")) == ["Redwing", "Swift", "Wren"]
     expect tab.texts(css("td.season-cell")) == ["Oct 5 – Mar 31", "Apr 21 – Aug 15", "All year"]
@@ -73,7 +73,7 @@ test "an extension brings a species into an earlier week, on a visitor's open pa
     Club { ann, eve, swift } = new_club()
     tab = open_tab("/?week_of=2027-04-21")
     expect tab.texts(css(".phase-coming h3")) == ["Swift"] and tab.texts(css(".figure")) == ["0"]
-    _ = eve.send(Server.review.accept(sighted(ann, swift, "2026-04-21"), seasons_of(swift)))
+    _ = eve.send(Server.review.accept(log_for_review(ann, swift, "2026-04-21"), seasons_of(swift)))
     wait(3s)
     expect tab.texts(css(".phase-beginning strong")) == ["Apr 21 – Aug 15"]
     expect bar(tab, ".base rect") == "121+107" and bar(tab, ".added rect") == "111+117"
@@ -85,7 +85,7 @@ test "an extension brings a species into an earlier week, on a visitor's open pa
 test "a card has the latest date that was seen, whichever was logged last" {
   play(() => {
     Club { ann, swift, .. } = new_club()
-    for day in ["2026-06-01", "2026-07-04", "2025-08-01"] { _ = see(ann, swift, day) }
+    for day in ["2026-06-01", "2026-07-04", "2025-08-01"] { _ = log_sighting(ann, swift, day) }
     expect open_tab("/").has_text(css(".empty"), "Nothing in the guide is due just now.")
     expect open_tab("/?week_of=2027-06-01").is_visible("Last seen Jul 4, 2026")
   })
@@ -102,7 +102,8 @@ fn last_seen(swift: Str) -> (Text, Text, Text) {
 test "a stray is counted, but isn't when a species was last seen" {
   play(() => {
     Club { ann, eve, swift } = new_club()
-    (august, september) = (see(ann, swift, "2026-08-10"), sighted(ann, swift, "2026-09-01"))
+    (august, september) =
+      (log_sighting(ann, swift, "2026-08-10"), log_for_review(ann, swift, "2026-09-01"))
     expect last_seen(swift) == ("Last seen Sep 1, 2026", "Sep 1, 2026", "2")
     eve.send(Server.review.mark_stray(september))
     expect last_seen(swift) == ("Last seen Aug 10, 2026", "Aug 10, 2026", "2")
@@ -110,7 +111,7 @@ test "a stray is counted, but isn't when a species was last seen" {
     expect last_seen(swift) == ("", "Not yet", "1")
 
     // It's no longer a stray once the season covers it.
-    longer = retyping(seasons_of(swift), only("05-01", "09-05"))
+    longer = retyping(seasons_of(swift), during("05-01..09-05"))
     _ = eve.send(Server.entries.reprint(swift, longer))
     expect last_seen(swift) == ("Last seen Sep 1, 2026", "Sep 1, 2026", "1")
   })
@@ -165,8 +166,8 @@ test "the guide draws every season, and sorts by the first" {
   play(() => {
     Club { ann, eve, .. } = new_club()
     id = add_whimbrel(eve)
-    _ = add_seasonal(eve, "Ruff", "11-01..01-31 04-01..04-20 07-01..07-01")
-    _ = eve.send(Server.review.accept(sighted(ann, id, "2026-08-11"), seasons_of(id)))
+    _ = add_species(eve, "Ruff", "11-01..01-31 04-01..04-20 07-01..07-01")
+    _ = eve.send(Server.review.accept(log_for_review(ann, id, "2026-08-11"), seasons_of(id)))
     tab = open_tab("/guide")
     tab.click(css("th button", text: "Season"))
     expect tab.texts(css("td.season-cell")) == [

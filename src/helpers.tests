@@ -29,7 +29,7 @@ pub data Club { ann: TestClient, eve: TestClient, swift: Text }
 
 pub fn new_club() -> Club {
   eve = editor("eve")
-  Club { ann: joined("ann"), swift: add_species(eve, "Swift", "05-01", "08-15"), eve }
+  Club { ann: joined("ann"), swift: add_species(eve, "Swift", "05-01..08-15"), eve }
 }
 
 // Sends two calls at the same moment, and returns their statuses.
@@ -40,7 +40,7 @@ pub fn race(first: concurrent fn() -> Reply, second: concurrent fn() -> Reply) -
 // ## Accounts
 
 pub fn joined(name: Str) -> TestClient {
-  if not anyone_may_join { return invited(name).0 }
+  if not anyone_may_join { return joined_by_invitation(name).0 }
   since = checkpoint()
   _ = post_join(name, none)
   as_user(name).with_login(post_join(name, mailed_code(name, since)))
@@ -65,11 +65,31 @@ pub fn signed_in(name: Str) -> TestClient {
   as_user(name).with_login(anonymous().post_call(signing_in))
 }
 
-// Returns someone whom the admin has invited, and their account's id.
-pub fn invited(name: Str, role: Role = :member, known_as: Str? = none) -> (TestClient, Text) {
-  (admin, since) = (signed_in("admin"), checkpoint())
-  admin.send(Server.people.invite(known_as else name, "{name}@example.com", role))
-  anonymous().send(Server.reset.set_password(mailed_code(name, since), "a-password"))
+// Returns the code in the link that they're mailed.
+pub fn send_invitation(
+  sender: TestClient,
+  name: Str,
+  role: Role = :member,
+  known_as: Str? = none,
+) -> Text {
+  since = checkpoint()
+  sender.send(Server.people.invite(known_as else name, "{name}@example.com", role))
+  mailed_code(name, since)
+}
+
+// Opens the link, and returns whether it worked.
+pub fn use_invitation(code: Str) -> Bool {
+  anonymous().post_call(Server.reset.set_password(code, "a-password")).status() == 200
+}
+
+// Returns someone who has taken up the admin's invitation, and their account's id.
+pub fn joined_by_invitation(
+  name: Str,
+  role: Role = :member,
+  known_as: Str? = none,
+) -> (TestClient, Text) {
+  admin = signed_in("admin")
+  expect use_invitation(send_invitation(admin, name, role, known_as))
   (signed_in(name), id_of(admin, name))
 }
 
@@ -78,7 +98,7 @@ pub fn id_of(staff: TestClient, name: Str) -> Text {
   copy (everyone.first_where(it => it.email == "{name}@example.com") else panic("not listed")).id
 }
 
-pub fn editor(name: Str) -> TestClient { invited(name, :editor).0 }
+pub fn editor(name: Str) -> TestClient { joined_by_invitation(name, :editor).0 }
 
 pub fn disable_and_hide(staff: TestClient, id: Str) {
   _ = staff.send(Server.people.set_disabled(id, true))
@@ -89,17 +109,13 @@ pub fn disable_and_hide(staff: TestClient, id: Str) {
 
 pub fn named(name: Str) -> Details { Details { name, description: "Look by the river." } }
 
-// Returns the new entry's id.
-pub fn add_species(author: TestClient, name: Str, first: Str, last: Str) -> Text {
-  add_seasonal(author, name, "{first}..{last}")
-}
-
-pub fn add_seasonal(author: TestClient, name: Str, typed: Str) -> Text {
-  author.send(Server.entries.add(NewEntry { details: named(name), seasons: spans(typed) }))
+// `seasons` is as in "03-15..05-15 08-21..09-30". Returns the new entry's id.
+pub fn add_species(author: TestClient, name: Str, seasons: Str) -> Text {
+  author.send(Server.entries.add(NewEntry { details: named(name), seasons: spans(seasons) }))
 }
 
 pub fn add_whimbrel(author: TestClient) -> Text {
-  add_seasonal(author, "Whimbrel", "08-21..09-30 03-15..05-15")
+  add_species(author, "Whimbrel", "08-21..09-30 03-15..05-15")
 }
 
 pub fn seasons_of(id: Str) -> Seasons { anonymous().send(Server.guide.one(id)).seasons }
@@ -121,17 +137,18 @@ pub fn report_on(
 }
 
 // Returns the sighting's id.
-pub fn see(member: TestClient, species_id: Str, day: Str) -> Text {
+pub fn log_sighting(member: TestClient, species_id: Str, day: Str) -> Text {
   member.send(Server.sightings.log(report_on(species_id, day)))
 }
 
-pub fn see_each(member: TestClient, species_id: Str, days: [Str]) {
-  for day in days { _ = see(member, species_id, "2026-{day}") }
+// `days` are as in "04-28".
+pub fn log_each_in_2026(member: TestClient, species_id: Str, days: [Str]) {
+  for day in days { _ = log_sighting(member, species_id, "2026-{day}") }
 }
 
-// Logs a sighting, and returns it as an editor's screen would have it.
-pub fn sighted(member: TestClient, species_id: Str, day: Str) -> Seen<Facts> {
-  Seen.of(Facts { sighting_id: see(member, species_id, day), species_id, date: date(day) })
+// Returns the sighting as an editor's screen would have it, for passing to a decision.
+pub fn log_for_review(member: TestClient, species_id: Str, day: Str) -> Seen<Facts> {
+  Seen.of(Facts { sighting_id: log_sighting(member, species_id, day), species_id, date: date(day) })
 }
 
 pub fn correct_to(member: TestClient, id: Str, report: Report) {

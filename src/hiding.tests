@@ -3,13 +3,13 @@ import calls { Seen }
 import test_tabs { css, open_tab }
 import extra/data_table { Query }
 import server/scenarios { TestClient, anonymous, kill, start, wait }
-import ../share/seasons { only }
+import ../share/seasons { during }
 import ../share/sighting { Report }
 import ./account
 import ./entries
 import ./helpers {
-  Club, correct_to, disable_and_hide, id_of, invited, new_club, race, report_on, seasons_of, see,
-  sighted, signed_in,
+  Club, correct_to, disable_and_hide, id_of, joined_by_invitation, log_for_review, log_sighting,
+  new_club, race, report_on, seasons_of, signed_in,
 }
 import ./main { play }
 import ./people
@@ -33,7 +33,7 @@ fn hidden_names(staff: TestClient) -> List<Text> {
 test "a visitor and a member can't hide or show anyone's sightings" {
   play(() => {
     Club { ann, eve, .. } = new_club()
-    (bob_id, is_hidden) = (invited("bob").1, each(true, false))
+    (bob_id, is_hidden) = (joined_by_invitation("bob").1, each(true, false))
     _ = eve.send(Server.people.set_disabled(bob_id, true))
     eve.send(Server.people.set_hidden(bob_id, is_hidden))
     for (caller, status) in [(ann, 403), (anonymous(), 401)] {
@@ -47,7 +47,8 @@ test "a visitor and a member can't hide or show anyone's sightings" {
 test "just those who may enable an account may hide or show its sightings" {
   play(() => {
     (own_role, their_role) = (each(Role.editor, Role.admin), each(Role.all))
-    ((staff, own_id), (_, id)) = (invited("eve", own_role), invited("bob", their_role))
+    ((staff, own_id), (_, id)) =
+      (joined_by_invitation("eve", own_role), joined_by_invitation("bob", their_role))
     _ = signed_in("admin").send(Server.people.set_disabled(id, true))
     status = if own_role is :admin or their_role is :member { 200 } else { 403 }
     for is_hidden in [true, false] {
@@ -62,7 +63,7 @@ test "just those who may enable an account may hide or show its sightings" {
 
 test "it's refused for an account that isn't disabled, or has been enabled since" {
   play(() => {
-    (eve, bob_id) = (new_club().eve, invited("bob").1)
+    (eve, bob_id) = (new_club().eve, joined_by_invitation("bob").1)
     disable_and_hide(eve, bob_id)
     _ = eve.send(Server.people.set_disabled(bob_id, false))
     for id in [id_of(eve, "ann"), bob_id] {
@@ -79,7 +80,7 @@ test "it's refused for an account that isn't disabled, or has been enabled since
 
 test "an account that's hidden and enabled at the same moment ends up shown" {
   play(() => {
-    (eve, admin, bob_id) = (new_club().eve, signed_in("admin"), invited("bob").1)
+    (eve, admin, bob_id) = (new_club().eve, signed_in("admin"), joined_by_invitation("bob").1)
     _ = eve.send(Server.people.set_disabled(bob_id, true))
     simulate(only: [], () => {
       statuses = race(
@@ -106,7 +107,7 @@ test "an invitation that was disabled and hidden can still be deleted" {
 test "People hides and shows a disabled account's sightings, and says whose are hidden" {
   play(() => {
     Club { ann, eve, swift } = new_club()
-    _ = see(ann, swift, "2026-04-20")
+    _ = log_sighting(ann, swift, "2026-04-20")
     tab = eve.open_tab("/people")
     (hide, show) = ("Hide sightings by ann@example.com", "Show sightings by ann@example.com")
     steps = [
@@ -130,7 +131,7 @@ test "People hides and shows a disabled account's sightings, and says whose are 
 test "only an admin is offered a disabled editor's" {
   play(() => {
     (eve, admin) = (new_club().eve, signed_in("admin"))
-    _ = admin.send(Server.people.set_disabled(invited("flo", :editor).1, true))
+    _ = admin.send(Server.people.set_disabled(joined_by_invitation("flo", :editor).1, true))
     button = "Hide sightings by flo@example.com"
     expect admin.open_tab("/people").is_visible(button)
     expect not eve.open_tab("/people").is_visible(button)
@@ -141,9 +142,9 @@ test "only an admin is offered a disabled editor's" {
 
 // Returns Bob's id. He has logged 40 swifts for 20 November, and then Ann has logged two.
 fn flood(club: Club) -> Text {
-  (bob, bob_id) = invited("bob")
-  for _ in 0..40 { _ = see(bob, club.swift, "2026-11-20") }
-  for day in ["2026-04-26", "2026-08-10"] { _ = see(club.ann, club.swift, day) }
+  (bob, bob_id) = joined_by_invitation("bob")
+  for _ in 0..40 { _ = log_sighting(bob, club.swift, "2026-11-20") }
+  for day in ["2026-04-26", "2026-08-10"] { _ = log_sighting(club.ann, club.swift, day) }
   bob_id
 }
 
@@ -210,8 +211,8 @@ const hidden_reason = "That member's sightings have been hidden, so this one can
 
 test "hidden sightings can't be decided, keep their season and entry, and come back as they were" {
   play(() => {
-    (Club { eve, swift, .. }, (bob, bob_id)) = (new_club(), invited("bob"))
-    seen = ["2026-04-28", "2026-12-25", "2026-04-20"].map(day => sighted(bob, swift, day))
+    (Club { eve, swift, .. }, (bob, bob_id)) = (new_club(), joined_by_invitation("bob"))
+    seen = ["2026-04-28", "2026-12-25", "2026-04-20"].map(day => log_for_review(bob, swift, day))
     for i, one in seen {
       report = report_on(swift, "{one.value.date}", place: "Place {i}")
       correct_to(bob, one.value.sighting_id, Report { ..report, note: "Note {i}" })
@@ -231,7 +232,7 @@ test "hidden sightings can't be decided, keep their season and entry, and come b
 
     expect eve.send(Server.logbook.page(:strays, Query {})).total == 0
     expect eve.send(Server.authors.emails(seen.map(it => it.value.sighting_id))).size == 0
-    expect seasons_of(swift) == only("04-28", "08-15")
+    expect seasons_of(swift) == during("04-28..08-15")
     expect eve.send(Server.records.of_species(swift)).history == history
     expect eve.send(Server.news.latest()) == news
     removing = Server.entries.remove(swift, Seen.of(eve.send(Server.guide.one(swift)).details))
@@ -252,9 +253,9 @@ test "hidden sightings can't be decided, keep their season and entry, and come b
 
 test "an editor whose screen was opened before the hiding is told why they're refused" {
   play(() => {
-    (Club { eve, swift, .. }, (bob, bob_id)) = (new_club(), invited("bob"))
-    _ = see(bob, swift, "2026-04-20")
-    eve.send(Server.review.mark_stray(sighted(bob, swift, "2026-12-25")))
+    (Club { eve, swift, .. }, (bob, bob_id)) = (new_club(), joined_by_invitation("bob"))
+    _ = log_sighting(bob, swift, "2026-04-20")
+    eve.send(Server.review.mark_stray(log_for_review(bob, swift, "2026-12-25")))
     (pile, button) = each(
       ("waiting", "Accept extension for Swift, Apr 20, 2026"),
       ("waiting", "Mark as stray: Swift, Apr 20, 2026"),
@@ -271,9 +272,9 @@ test "an editor whose screen was opened before the hiding is told why they're re
 
 test "an extension that races a hiding is saved whole, or not at all" {
   play(() => {
-    (Club { eve, swift, .. }, (bob, bob_id)) = (new_club(), invited("bob"))
+    (Club { eve, swift, .. }, (bob, bob_id)) = (new_club(), joined_by_invitation("bob"))
     (admin, seen, printed) =
-      (signed_in("admin"), sighted(bob, swift, "2026-04-20"), seasons_of(swift))
+      (signed_in("admin"), log_for_review(bob, swift, "2026-04-20"), seasons_of(swift))
     _ = admin.send(Server.people.set_disabled(bob_id, true))
     simulate(only: [], () => {
       statuses = race(
@@ -281,7 +282,7 @@ test "an extension that races a hiding is saved whole, or not at all" {
         () => admin.post_call(Server.people.set_hidden(bob_id, true)),
       )
       expect statuses == [200, 200] or statuses == [400, 200]
-      expect seasons_of(swift) == if statuses[0] == 200 { only("04-20", "08-15") } else { printed }
+      expect seasons_of(swift) == if statuses[0] == 200 { during("04-20..08-15") } else { printed }
     })
   })
 }

@@ -2,7 +2,10 @@
 import test_tabs { css }
 import server/scenarios { Reply, TestClient, anonymous, checkpoint, kill, start, wait }
 import ./account
-import ./helpers { disable_and_hide, id_of, invited, mailed_code, race, signed_in }
+import ./helpers {
+  disable_and_hide, id_of, joined_by_invitation, mailed_code, race, send_invitation, signed_in,
+  use_invitation,
+}
 import ./main { play }
 import ./people
 import ./reset
@@ -10,28 +13,20 @@ import ./roles { Role }
 
 with scenarios, test_tabs
 
-// Returns the code in the link that they're mailed.
-fn invite(sender: TestClient, name: Str, role: Role = :member) -> Text {
-  since = checkpoint()
-  sender.send(Server.people.invite(name, "{name}@example.com", role))
-  mailed_code(name, since)
-}
-
-// Opens the link, and returns whether it worked.
-fn accept(code: Str) -> Bool {
-  anonymous().post_call(Server.reset.set_password(code, "a-password")).status() == 200
-}
-
 fn names_in_club(staff: TestClient) -> List<Text> {
   staff.send(Server.people.list()).map(it => it.name).sorted()
 }
 
 test "removing an admin deletes just their unused invitations, for good" {
   play(() => {
-    (first, (second, _)) = (signed_in("admin"), invited("second", :admin))
-    (a, b, _) = (invite(second, "a", :admin), invite(second, "b"), invite(second, "c"))
-    expect accept(b)
-    (d, c) = (invite(first, "d"), invite(first, "c"))
+    (first, (second, _)) = (signed_in("admin"), joined_by_invitation("second", :admin))
+    (a, b, _) = (
+      send_invitation(second, "a", :admin),
+      send_invitation(second, "b"),
+      send_invitation(second, "c"),
+    )
+    expect use_invitation(b)
+    (d, c) = (send_invitation(first, "d"), send_invitation(first, "c"))
     kill()
     start([])
 
@@ -42,7 +37,7 @@ test "removing an admin deletes just their unused invitations, for good" {
       ("Make second@example.com member", "Make second@example.com admin"),
     )
     tab.click(removal)
-    expect not accept(a)
+    expect not use_invitation(a)
     expect tab.is_visible("Their unused invitation to a@example.com has been deleted.")
     expect not tab.has_text(css(".list"), "a@example.com")
 
@@ -51,26 +46,26 @@ test "removing an admin deletes just their unused invitations, for good" {
     wait(15m)
     anonymous().send(Server.reset.send_link("a@example.com"))
     wait(1m)
-    expect since.outgoing_calls("MAIL a@example.com").is_empty() and not accept(a)
+    expect since.outgoing_calls("MAIL a@example.com").is_empty() and not use_invitation(a)
     expect names_in_club(first) == ["Admin", "b", "c", "d", "second"]
-    expect accept(c) and accept(d)
+    expect use_invitation(c) and use_invitation(d)
     expect signed_in("b").send(Server.account.member()).name == "b"
   })
 }
 
 test "an editor's invitation still works once they're made an admin" {
   play(() => {
-    (eve, _) = invited("eve", :editor)
-    code = invite(eve, "e")
+    (eve, _) = joined_by_invitation("eve", :editor)
+    code = send_invitation(eve, "e")
     signed_in("admin").open_tab("/people").click("Make eve@example.com admin")
-    expect eve.send(Server.account.member()).is_admin and accept(code)
+    expect eve.send(Server.account.member()).is_admin and use_invitation(code)
   })
 }
 
 test "the message names every address, even one that has been disabled and hidden" {
   play(() => {
-    (admin, (eve, _)) = (signed_in("admin"), invited("eve", :editor))
-    _ = (invite(eve, "a"), invite(eve, "b"))
+    (admin, (eve, _)) = (signed_in("admin"), joined_by_invitation("eve", :editor))
+    _ = (send_invitation(eve, "a"), send_invitation(eve, "b"))
     disable_and_hide(eve, id_of(eve, "a"))
     tab = admin.open_tab("/people")
     tab.click("Disable eve@example.com")
@@ -84,7 +79,7 @@ test "the message names every address, even one that has been disabled and hidde
 
 test "an invitation that's sent as its sender is removed doesn't outlast that" {
   play(() => {
-    (admin, (flo, flo_id)) = (signed_in("admin"), invited("flo", :admin))
+    (admin, (flo, flo_id)) = (signed_in("admin"), joined_by_invitation("flo", :admin))
     is_demoted = each(false, true)
     simulate(only: [], () => {
       statuses = race(
@@ -99,8 +94,8 @@ test "an invitation that's sent as its sender is removed doesn't outlast that" {
 
 test "of a link that's used as its sender is removed, either the account stays or the link fails" {
   play(() => {
-    (admin, (flo, flo_id)) = (signed_in("admin"), invited("flo", :admin))
-    (code, is_demoted) = (invite(flo, "a"), each(false, true))
+    (admin, (flo, flo_id)) = (signed_in("admin"), joined_by_invitation("flo", :admin))
+    (code, is_demoted) = (send_invitation(flo, "a"), each(false, true))
     simulate(only: [], () => {
       statuses = race(
         () => anonymous().post_call(Server.reset.set_password(code, "a-password")),
@@ -142,7 +137,7 @@ data Unused { guest: Guest, sender: Sender, code: Text }
 fn expect_as_the_list_has_it(steps: [Step]) {
   admin = signed_in("admin")
   var accounts = [(Sender.eve, Role.editor), (Sender.flo, Role.admin)].map(((sender, role)) => {
-    (client, id) = invited(sender.name, role)
+    (client, id) = joined_by_invitation(sender.name, role)
     Account { id, client, role }
   })
 
@@ -161,7 +156,7 @@ fn expect_as_the_list_has_it(steps: [Step]) {
         }
       }
       :accept(guest) => if unused.first_where(it => it.guest == guest) is some(invitation) {
-        expect accept(invitation.code)
+        expect use_invitation(invitation.code)
         joined.push(guest)
         codes.retain(it => it != invitation.code)
         unused.retain(it => it.guest != guest)
@@ -195,7 +190,9 @@ fn expect_as_the_list_has_it(steps: [Step]) {
     expect names_in_club(admin) == (["Admin", "eve", "flo"] + guests).sorted()
   }
 
-  for code in codes { expect accept(code) == unused.any(it => it.code == code) }
+  for code in codes {
+    expect use_invitation(code) == unused.any(it => it.code == code)
+  }
 }
 
 test "just the invitations that the list has still work" (steps: Steps) {

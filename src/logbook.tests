@@ -3,7 +3,8 @@ import server/scenarios { becomes_true, wait }
 import ../share/season { date }
 import ../share/sighting { Report }
 import ./helpers {
-  Club, add_species, correct_to, joined, new_club, report_on, seasons_of, see, sighted,
+  Club, add_species, correct_to, joined, log_for_review, log_sighting, new_club, report_on,
+  seasons_of,
 }
 import ./main { play }
 import ./review
@@ -14,10 +15,10 @@ with scenarios, test_tabs
 test "each table has just its own sightings, latest first, with their statuses" {
   play(() => {
     Club { ann, eve, swift } = new_club()
-    _ = see(eve, swift, "2026-06-01")
-    _ = see(ann, add_species(eve, "Redwing", "10-05", "03-31"), "2026-09-09")
-    _ = eve.send(Server.review.accept(sighted(ann, swift, "2026-04-21"), seasons_of(swift)))
-    eve.send(Server.review.mark_stray(sighted(ann, swift, "2026-12-01")))
+    _ = log_sighting(eve, swift, "2026-06-01")
+    _ = log_sighting(ann, add_species(eve, "Redwing", "10-05..03-31"), "2026-09-09")
+    _ = eve.send(Server.review.accept(log_for_review(ann, swift, "2026-04-21"), seasons_of(swift)))
+    eve.send(Server.review.mark_stray(log_for_review(ann, swift, "2026-12-01")))
 
     tab = ann.open_tab("/sightings")
     expect tab.texts(css("td .badge")) == ["Stray", "Waiting for review", "Extended the season"]
@@ -43,7 +44,10 @@ test "the second page starts where the first one ends" {
     Club { ann, swift, .. } = new_club()
     tab = ann.open_tab("/sightings")
     expect tab.has_text(css("main"), "You haven't logged a sighting yet.")
-    for day in date("2026-06-01").through(date("2026-06-27")) { _ = see(ann, swift, "{day}") }
+    for day in date("2026-06-01").through(date("2026-06-27")) {
+      _ = log_sighting(ann, swift, "{day}")
+    }
+
     wait(3s)
     expect tab.texts(css("td.date-cell")).last() == "Jun 3, 2026"
     tab.click("Next page")
@@ -72,14 +76,15 @@ test "a sensitive place is shown and found only for its author and the editors" 
 test "a stray stays one until its date is corrected, or the season grows over it" {
   play(() => {
     Club { ann, eve, swift } = new_club()
-    (first, second) = (sighted(ann, swift, "2026-09-10"), sighted(ann, swift, "2026-11-01"))
+    (first, second) =
+      (log_for_review(ann, swift, "2026-09-10"), log_for_review(ann, swift, "2026-11-01"))
     for seen in [copy first, copy second] { eve.send(Server.review.mark_stray(seen)) }
     correct_to(ann, second.value.sighting_id, report_on(swift, "2026-11-01", place: "Weir"))
     tab = ann.open_tab("/sightings")
     expect tab.texts(css("td .badge")) == ["Stray", "Stray"]
 
     correct_to(ann, second.value.sighting_id, report_on(swift, "2026-11-02"))
-    _ = eve.send(Server.review.accept(sighted(eve, swift, "2026-09-15"), seasons_of(swift)))
+    _ = eve.send(Server.review.accept(log_for_review(eve, swift, "2026-09-15"), seasons_of(swift)))
     expect becomes_true(
       5s,
       () => tab.texts(css("td .badge")) == ["Waiting for review", "In season"],

@@ -10,7 +10,10 @@ import ../share/seasons { Seasons }
 import ../share/sighting { Status, Verdict }
 import ./entries
 import ./guide
-import ./helpers { Club, accept_small, correct_to, invited, new_club, report_on, see, take_back }
+import ./helpers {
+  Club, accept_small, correct_to, joined_by_invitation, log_sighting, new_club, report_on,
+  take_back,
+}
 import ./logbook
 import ./main { play }
 import ./people
@@ -139,7 +142,7 @@ type Actions = List<Action> where it.size <= 20
 fn Model.act(edit self, club: Club, action: Action) {
   match action {
     :log(day) => @logged.push(Logged {
-      id: see(club.ann, club.swift, "{date_at(day.number)}"),
+      id: log_sighting(club.ann, club.swift, "{date_at(day.number)}"),
       day: day.number,
     })
     :reprint(first, has_autumn, has_winter) => {
@@ -315,11 +318,11 @@ test "the server agrees with a plain model of the club" (actions: Actions) with 
   set_time_limit(5m)
   play(() => {
     (club, printed) = (new_club(), days_from(may_1, august_15))
-    (bob, bob_id) = invited("bob")
+    (bob, bob_id) = joined_by_invitation("bob")
     var model = Model { seasons: [printed], printed, bob_id }
     for day in Day.all { model.act(club, :log(day)) }
     for day in [Day.april_20, Day.june_1, Day.december_1] {
-      id = see(bob, club.swift, "{date_at(day.number)}")
+      id = log_sighting(bob, club.swift, "{date_at(day.number)}")
       model.logged.push(Logged { id, day: day.number, is_bobs: true })
     }
 

@@ -2,11 +2,11 @@
 import test_tabs { css }
 import server/scenarios { TestClient, anonymous, kill, start, wait }
 import ../share/season { date }
-import ../share/seasons { Seasons, during, only, whimbrel }
+import ../share/seasons { Seasons, during, whimbrel }
 import ./entries
 import ./helpers {
-  Club, add_species, add_whimbrel, correct_to, disable_and_hide, editor, invited, new_club, race,
-  report_on, retyping, seasons_of, see, sighted, take_back,
+  Club, add_species, add_whimbrel, correct_to, disable_and_hide, editor, joined_by_invitation,
+  log_for_review, log_sighting, new_club, race, report_on, retyping, seasons_of, take_back,
 }
 import ./main { play }
 import ./queue
@@ -15,17 +15,17 @@ import ./review
 
 with scenarios
 
-fn add_wheatear(author: TestClient) -> Text { add_species(author, "Wheatear", "03-15", "05-15") }
+fn add_wheatear(author: TestClient) -> Text { add_species(author, "Wheatear", "03-15..05-15") }
 
-fn spring() -> Seasons { only("03-15", "05-15") }
+fn spring() -> Seasons { during("03-15..05-15") }
 
 test "a sighting that needs just 30 days can't start a season, and one that needs 31 can" {
   play(() => {
     Club { ann, eve, .. } = new_club()
     id = add_wheatear(eve)
-    expect eve.send(Server.review.start_season(sighted(ann, id, "2026-06-14"))) fails e
+    expect eve.send(Server.review.start_season(log_for_review(ann, id, "2026-06-14"))) fails e
       and e.message.contains("within 30 days")
-    expect eve.send(Server.review.start_season(sighted(ann, id, "2026-06-15")))
+    expect eve.send(Server.review.start_season(log_for_review(ann, id, "2026-06-15")))
       == during("03-15..05-15 06-15..06-15")
   })
 }
@@ -35,9 +35,9 @@ test "screens from before a new season are judged by the seasons as they now are
     Club { ann, eve, .. } = new_club()
     (flo, id) = (editor("flo"), add_wheatear(eve))
     (august_28, september_5, september_12) = (
-      sighted(ann, id, "2026-08-28"),
-      sighted(ann, id, "2026-09-05"),
-      sighted(ann, id, "2026-09-12"),
+      log_for_review(ann, id, "2026-08-28"),
+      log_for_review(ann, id, "2026-09-05"),
+      log_for_review(ann, id, "2026-09-12"),
     )
     started = eve.send(Server.review.start_season(september_5))
     expect flo.send(Server.review.accept(september_5, spring())) == started
@@ -71,7 +71,7 @@ test "a member and a visitor can't start a season" {
   play(() => {
     Club { ann, eve, .. } = new_club()
     id = add_whimbrel(eve)
-    starting = Server.review.start_season(sighted(ann, id, "2026-07-03"))
+    starting = Server.review.start_season(log_for_review(ann, id, "2026-07-03"))
     expect ann.post_call(starting).status() == 403
       and anonymous().post_call(starting).status() == 401
     expect seasons_of(id) == whimbrel()
@@ -82,7 +82,8 @@ test "of two editors who start a third season at the same moment, just one succe
   play(() => {
     Club { ann, eve, .. } = new_club()
     (flo, id) = (editor("flo"), add_whimbrel(eve))
-    (july, december) = (sighted(ann, id, "2026-07-03"), sighted(ann, id, "2026-12-28"))
+    (july, december) =
+      (log_for_review(ann, id, "2026-07-03"), log_for_review(ann, id, "2026-12-28"))
     simulate(only: [], () => {
       statuses = race(
         () => eve.post_call(Server.review.start_season(july)),
@@ -107,8 +108,8 @@ type Event = hidden | stray | withdrawn | other_date | other_species
 test "an old screen can't start a season from a sighting that's no longer as it was" {
   play(() => {
     Club { eve, swift, .. } = new_club()
-    ((bob, bob_id), id) = (invited("bob"), add_wheatear(eve))
-    (seen, event) = (sighted(bob, id, "2026-09-05"), each(Event.all))
+    ((bob, bob_id), id) = (joined_by_invitation("bob"), add_wheatear(eve))
+    (seen, event) = (log_for_review(bob, id, "2026-09-05"), each(Event.all))
     match event {
       :hidden => disable_and_hide(eve, bob_id)
       :stray => eve.send(Server.review.mark_stray(seen))
@@ -129,7 +130,7 @@ test "a card offers a new season for 31 days, and not for 30" with test_tabs {
   play(() => {
     Club { ann, eve, .. } = new_club()
     id = add_wheatear(eve)
-    for day in ["06-14", "06-15"] { _ = see(ann, id, "2026-{day}") }
+    for day in ["06-14", "06-15"] { _ = log_sighting(ann, id, "2026-{day}") }
     tab = eve.open_tab("/review")
     expect tab.texts(css(".case:first-child button")) == ["Accept extension", "Mark as stray"]
     expect tab.is_visible("Start a new season from Wheatear, Jun 15, 2026")
@@ -141,7 +142,7 @@ test "an editor starts a season, the other cards follow, and the history and the
   play(() => {
     Club { ann, eve, .. } = new_club()
     id = add_wheatear(eve)
-    for day in ["08-28", "09-05", "09-12"] { _ = see(ann, id, "2026-{day}") }
+    for day in ["08-28", "09-05", "09-12"] { _ = log_sighting(ann, id, "2026-{day}") }
     tab = eve.open_tab("/review")
     expect tab.texts(css(".effect"))
       == [105, 113, 120].map(it => "The season would end {it} days later")
@@ -169,7 +170,7 @@ test "once there are three seasons, a card offers only an extension or a stray" 
   play(() => {
     Club { ann, eve, .. } = new_club()
     id = add_whimbrel(eve)
-    for day in ["07-03", "12-28"] { _ = see(ann, id, "2026-{day}") }
+    for day in ["07-03", "12-28"] { _ = log_sighting(ann, id, "2026-{day}") }
     tab = eve.open_tab("/review")
     expect tab.count(css(".new-season")) == 2
     tab.click("Start a new season from Whimbrel, Jul 3, 2026")
@@ -183,7 +184,7 @@ test "a reprint form that was open while a season was started doesn't drop it" w
     id = add_wheatear(eve)
     tab = editor("flo").open_tab("/guide/{id}/edit")
     tab.type("Last day", "20")
-    started = eve.send(Server.review.start_season(sighted(ann, id, "2026-01-10")))
+    started = eve.send(Server.review.start_season(log_for_review(ann, id, "2026-01-10")))
     wait(2s)
     tab.click("Reprint")
     expect seasons_of(id) == started and tab.screen().contains("That wasn't saved")

@@ -1,8 +1,10 @@
 import test_tabs { css, open_tab }
 import server/scenarios { becomes_true, wait }
-import ../share/seasons { only }
+import ../share/seasons { during }
 import ./entries
-import ./helpers { accept_small, add_species, editor, retyping, seasons_of, see_each, sighted }
+import ./helpers {
+  accept_small, add_species, editor, log_each_in_2026, log_for_review, retyping, seasons_of,
+}
 import ./main { play }
 import ./review
 
@@ -10,10 +12,12 @@ test "the first screen has the four latest extensions that still stand" with sce
   play(() => {
     eve = editor("eve")
     ids = ["Avocet", "Bittern", "Curlew", "Dunlin", "Eider"].map(
-      name => add_species(eve, name, "05-01", "08-15")
+      name => add_species(eve, name, "05-01..08-15")
     )
     for i in [1, 4, 0, 3, 2] {
-      _ = eve.send(Server.review.accept(sighted(eve, ids[i], "2026-04-21"), seasons_of(ids[i])))
+      _ = eve.send(
+        Server.review.accept(log_for_review(eve, ids[i], "2026-04-21"), seasons_of(ids[i]))
+      )
       wait(1s)
     }
 
@@ -21,7 +25,7 @@ test "the first screen has the four latest extensions that still stand" with sce
     expect tab.texts(css(".news a")) == ["Curlew", "Dunlin", "Avocet", "Eider"]
     expect tab.texts(css(".news li:first-child p")) == ["Now Apr 21 – Aug 15", "Was May 1 – Aug 15"]
     _ = eve.send(
-      Server.entries.reprint(ids[2], retyping(seasons_of(ids[2]), only("05-01", "08-15")))
+      Server.entries.reprint(ids[2], retyping(seasons_of(ids[2]), during("05-01..08-15")))
     )
     expect becomes_true(
       5s,
@@ -34,10 +38,10 @@ test "after one press, it has the four species that were extended last" with sce
   play(() => {
     eve = editor("eve")
     ids = ["Avocet", "Bittern", "Curlew", "Dunlin", "Eider"].map(
-      name => add_species(eve, name, "05-01", "08-15")
+      name => add_species(eve, name, "05-01..08-15")
     )
-    for i in [1, 4, 0, 3, 2] { see_each(eve, ids[i], ["04-28"]) }
-    see_each(eve, ids[1], ["04-25"])
+    for i in [1, 4, 0, 3, 2] { log_each_in_2026(eve, ids[i], ["04-28"]) }
+    log_each_in_2026(eve, ids[1], ["04-25"])
     _ = accept_small(eve)
 
     tab = open_tab("/")

@@ -2,13 +2,13 @@
 import calls { Edit }
 import test_tabs { BrowserTab, css }
 import server/scenarios { TestClient, wait }
-import ../share/seasons { during, only }
+import ../share/seasons { during }
 import ../share/sighting { Report }
 import ../share/species { Details }
 import ./entries
 import ./helpers {
-  Club, add_seasonal, correct_to, joined, new_club, report_on, retyping, seasons_of, see, sighted,
-  sign_in_by_form,
+  Club, add_species, correct_to, joined, log_for_review, log_sighting, new_club, report_on,
+  retyping, seasons_of, sign_in_by_form,
 }
 import ./main { play }
 import ./review
@@ -28,7 +28,7 @@ fn leave_and_return(tab: BrowserTab, way: Way, meanwhile: fn()) {
 }
 
 fn extend(club: Club, species_id: Str, day: Str) {
-  seen = sighted(club.ann, species_id, day)
+  seen = log_for_review(club.ann, species_id, day)
   _ = club.eve.send(Server.review.accept(seen, seasons_of(species_id)))
 }
 
@@ -52,13 +52,13 @@ test "a reprint that comes back after an extension is stopped once, and says wha
     }
 
     tab.click("Reprint")
-    expect seasons_of(club.swift) == only("05-01", "08-30")
+    expect seasons_of(club.swift) == during("05-01..08-30")
     expect was_stopped(tab) and tab.is_visible("The season is now May 1 – Aug 30.")
     expect swift_cells(club, club.ann, "td .badge") == ["Extended the season"]
 
     tab.type("Last day", "15")
     tab.click("Reprint")
-    expect seasons_of(club.swift) == only("05-01", "07-15")
+    expect seasons_of(club.swift) == during("05-01..07-15")
     expect not tab.screen().contains("The season is now")
     expect swift_cells(club, club.ann, "td .badge") == ["Waiting for review"]
   })
@@ -71,7 +71,8 @@ test "a reprint that comes back is saved at the first press, unless the season h
     tab.type("First day", "10")
     leave_and_return(tab, :link, () => if is_extended { extend(club, club.swift, "2026-04-01") })
     tab.click("Reprint")
-    expect seasons_of(club.swift) == only(if is_extended { "04-01" } else { "05-10" }, "08-15")
+    expect seasons_of(club.swift)
+      == during(if is_extended { "04-01..08-15" } else { "05-10..08-15" })
   })
 }
 
@@ -162,7 +163,7 @@ fn has_stored(tab: BrowserTab, text: Str) -> Bool {
 test "a reprint is stopped if its season has been joined to another, or has become what was typed" {
   play(() => {
     club = new_club()
-    id = add_seasonal(club.eve, "Whimbrel", "03-15..05-15 05-17..09-20")
+    id = add_species(club.eve, "Whimbrel", "03-15..05-15 05-17..09-20")
     (day, seasons, news) = each(
       ("2026-05-16", "03-15..09-20", "The season is now Mar 15 – Sep 20."),
       (
@@ -206,7 +207,7 @@ test "each tab's draft answers only for the changes since it was begun" {
     (tab, is_old) = each((first, true), (second, false))
     leave_and_return(tab, each(Way.all), () => {})
     tab.click("Reprint")
-    expect seasons_of(club.swift) == only("05-01", if is_old { "08-30" } else { "07-30" })
+    expect seasons_of(club.swift) == during(if is_old { "05-01..08-30" } else { "05-01..07-30" })
   })
 }
 
@@ -236,7 +237,7 @@ test "an earlier release's draft is stopped once, since what it was begun from i
     expect tab.has_text(css(".form-error"), "may have changed")
     expect tab.is_visible("The season is now May 1 – Aug 15.")
     tab.click("Reprint")
-    expect seasons_of(club.swift) == only("05-01", "07-15")
+    expect seasons_of(club.swift) == during("05-01..07-15")
   })
 }
 
@@ -275,7 +276,7 @@ fn save_elsewhere(form: Form, club: Club, sighting_id: Str, parts: Parts) {
       _ = club.eve.send(Server.entries.describe(club.swift, Edit.of(details, changed)))
     }
     :reprint => {
-      changed = only("05-{parts.other}", "08-{parts.typed}")
+      changed = during("05-{parts.other}..08-{parts.typed}")
       _ = club.eve.send(Server.entries.reprint(club.swift, retyping(seasons, changed)))
     }
   }
@@ -294,7 +295,7 @@ type Step =
 // A press saves just when nothing has changed since the form was begun or was last stopped.
 fn expect_no_unseen_saves(form: Form, steps: [Step]) {
   club = new_club()
-  id = see(club.ann, club.swift, "2026-06-01")
+  id = log_sighting(club.ann, club.swift, "2026-06-01")
   var saved = Parts { typed: "10", other: "10" }
   save_elsewhere(form, club, id, saved)
   (author, address) = if form is :correct {

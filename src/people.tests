@@ -1,6 +1,6 @@
 import test_tabs
 import server/scenarios { anonymous, checkpoint }
-import ./helpers { id_of, invited, mailed_code, signed_in }
+import ./helpers { id_of, joined_by_invitation, mailed_code, signed_in }
 import ./main { play }
 import ./people
 import ./reset
@@ -28,7 +28,7 @@ test "an admin invites someone as an editor, demotes them, and disables them"
 
 test "editors can't give a role, or change their equals or an admin" with scenarios {
   play(() => {
-    ((ann, _), _) = (invited("ann", :editor), invited("bo", :editor))
+    ((ann, _), _) = (joined_by_invitation("ann", :editor), joined_by_invitation("bo", :editor))
     inviting = Server.people.invite("cy", "cy@example.com", :editor)
     expect ann.send(inviting) fails e and e.kind is :forbidden
     for person in ann.send(Server.people.list()) {
@@ -39,7 +39,7 @@ test "editors can't give a role, or change their equals or an admin" with scenar
 
 test "an admin can disable another, even the first, but not themselves" with scenarios {
   play(() => {
-    ((ann, ann_id), first) = (invited("ann", :admin), signed_in("admin"))
+    ((ann, ann_id), first) = (joined_by_invitation("ann", :admin), signed_in("admin"))
     _ = ann.send(Server.people.set_disabled(id_of(ann, "admin"), true))
     expect first.send(Server.people.list()) fails e and e.kind is :signed_out
     expect ann.send(Server.people.set_disabled(ann_id, true)) fails e and e.kind is :forbidden

@@ -1,10 +1,10 @@
 import test_tabs { css }
 import server/scenarios { anonymous, kill, start, wait }
 import ../share/season { date }
-import ../share/seasons { only }
+import ../share/seasons { during }
 import ./helpers {
-  Club, add_seasonal, add_species, add_whimbrel, bar, correct_to, new_club, report_on, seasons_of,
-  see, sighted,
+  Club, add_species, add_whimbrel, bar, correct_to, log_for_review, log_sighting, new_club,
+  report_on, seasons_of,
 }
 import ./main { play }
 import ./records
@@ -15,8 +15,11 @@ with scenarios, test_tabs
 test "an editor sees each proposal, and the rest follow when one is accepted" {
   play(() => {
     Club { ann, eve, swift } = new_club()
-    for day in ["2026-04-21", "2026-06-01", "2026-04-25", "2026-04-18"] { _ = see(ann, swift, day) }
-    _ = see(ann, add_species(eve, "Snowdrop", "01-20", "03-05"), "2026-12-29")
+    for day in ["2026-04-21", "2026-06-01", "2026-04-25", "2026-04-18"] {
+      _ = log_sighting(ann, swift, day)
+    }
+
+    _ = log_sighting(ann, add_species(eve, "Snowdrop", "01-20..03-05"), "2026-12-29")
     tab = eve.open_tab("/review")
     expect tab.texts(css("nav .badge")) == ["4"]
     expect tab.texts(css(".effect"))
@@ -37,10 +40,10 @@ test "an editor sees each proposal, and the rest follow when one is accepted" {
 test "an editor marks a stray, reopens it, and confirms a long extension" {
   play(() => {
     Club { ann, eve, swift } = new_club()
-    for day in ["2026-06-01", "2026-09-15"] { _ = see(ann, swift, day) }
+    for day in ["2026-06-01", "2026-09-15"] { _ = log_sighting(ann, swift, day) }
     tab = eve.open_tab("/review")
     tab.click("Mark as stray: Swift, Sep 15, 2026")
-    expect tab.is_visible("Nothing is waiting") and seasons_of(swift) == only("05-01", "08-15")
+    expect tab.is_visible("Nothing is waiting") and seasons_of(swift) == during("05-01..08-15")
     expect not ann.open_tab("/sightings").is_visible("Reopen Swift, Sep 15, 2026")
 
     tab.click("Strays")
@@ -50,34 +53,34 @@ test "an editor marks a stray, reopens it, and confirms a long extension" {
     tab.click("Accept extension for Swift, Sep 15, 2026")
     expect tab.is_visible("Add 31 days to the season?")
     tab.click("Cancel")
-    expect seasons_of(swift) == only("05-01", "08-15")
+    expect seasons_of(swift) == during("05-01..08-15")
     tab.click("Accept extension for Swift, Sep 15, 2026")
     tab.click("Extend the season")
-    expect seasons_of(swift) == only("05-01", "09-15")
+    expect seasons_of(swift) == during("05-01..09-15")
   })
 }
 
 test "an extension of just 30 days needs no confirmation, even to a season of one day" {
   play(() => {
     Club { ann, eve, .. } = new_club()
-    mayfly = add_species(eve, "Mayfly", "06-01", "06-01")
-    _ = see(ann, mayfly, "2026-07-01")
+    mayfly = add_species(eve, "Mayfly", "06-01..06-01")
+    _ = log_sighting(ann, mayfly, "2026-07-01")
     tab = eve.open_tab("/review")
     expect tab.texts(css(".seasons > span")) == ["Jun 1", "Jun 1 – Jul 1"]
     expect tab.is_visible("The season would end 30 days later")
     tab.click("Accept extension for Mayfly, Jul 1, 2026")
-    expect seasons_of(mayfly) == only("06-01", "07-01")
+    expect seasons_of(mayfly) == during("06-01..07-01")
   })
 }
 
 test "an acceptance that arrives late keeps what another editor has added" {
   play(() => {
     Club { ann, eve, swift } = new_club()
-    (_, late) = (see(ann, swift, "2026-04-21"), sighted(ann, swift, "2026-08-30"))
+    (_, late) = (log_sighting(ann, swift, "2026-04-21"), log_for_review(ann, swift, "2026-08-30"))
     tab = eve.open_tab("/review")
     tab.set_network(:late_request(2s))
     tab.click("Accept extension for Swift, Apr 21, 2026")
-    expect eve.send(Server.review.accept(late, seasons_of(swift))) == only("05-01", "08-30")
+    expect eve.send(Server.review.accept(late, seasons_of(swift))) == during("05-01..08-30")
     wait(3s)
     expect tab.is_visible("Swift: the season is now Apr 21 – Aug 30.")
   })
@@ -86,29 +89,29 @@ test "an acceptance that arrives late keeps what another editor has added" {
 test "an editor is stopped once if the date changes in front of them" {
   play(() => {
     Club { ann, eve, swift } = new_club()
-    id = see(ann, swift, "2026-04-29")
+    id = log_sighting(ann, swift, "2026-04-29")
     tab = eve.open_tab("/review")
     correct_to(ann, id, report_on(swift, "2026-04-09"))
     wait(3s)
     tab.click("Accept extension for Swift, Apr 9, 2026")
     expect tab.has_text(css("body"), "has changed since")
-      and seasons_of(swift) == only("05-01", "08-15")
+      and seasons_of(swift) == during("05-01..08-15")
     tab.click("Accept extension for Swift, Apr 9, 2026")
-    expect seasons_of(swift) == only("04-09", "08-15")
+    expect seasons_of(swift) == during("04-09..08-15")
   })
 }
 
 test "an extension whose reply is lost is saved once, and outlasts a restart" {
   play(() => {
     Club { ann, eve, swift } = new_club()
-    _ = see(ann, swift, "2026-04-21")
+    _ = log_sighting(ann, swift, "2026-04-21")
     tab = eve.open_tab("/review")
     tab.set_network(:lost_reply(1))
     tab.click("Accept extension for Swift, Apr 21, 2026")
     kill()
     start([])
     wait(45s)
-    expect tab.is_visible("Nothing is waiting") and seasons_of(swift) == only("04-21", "08-15")
+    expect tab.is_visible("Nothing is waiting") and seasons_of(swift) == during("04-21..08-15")
     expect ann.send(Server.records.of_species(swift)).history.size == 1
   })
 }
@@ -116,7 +119,10 @@ test "an extension whose reply is lost is saved once, and outlasts a restart" {
 test "a long queue says how many more there are" {
   play(() => {
     Club { ann, eve, swift } = new_club()
-    for day in date("2026-01-01").through(date("2026-02-01")) { _ = see(ann, swift, "{day}") }
+    for day in date("2026-01-01").through(date("2026-02-01")) {
+      _ = log_sighting(ann, swift, "{day}")
+    }
+
     tab = eve.open_tab("/review")
     expect tab.count(css(".case")) == 30
       and tab.is_visible("2 more will appear as you decide on these.")
@@ -135,10 +141,11 @@ test "only editors see the queue" {
 test "a confirmation doesn't accept an extension other than the one that it asked about" {
   play(() => {
     Club { ann, eve, swift } = new_club()
-    _ = see(ann, swift, "2027-01-10")
+    _ = log_sighting(ann, swift, "2027-01-10")
     tab = eve.open_tab("/review")
     tab.click("Accept extension for Swift, Jan 10, 2027")
-    grown = eve.send(Server.review.accept(sighted(ann, swift, "2026-12-01"), seasons_of(swift)))
+    grown =
+      eve.send(Server.review.accept(log_for_review(ann, swift, "2026-12-01"), seasons_of(swift)))
     wait(3s)
     tab.click("Extend the season")
     expect tab.has_text(css("body"), "needs a different extension") and seasons_of(swift) == grown
@@ -148,13 +155,13 @@ test "a confirmation doesn't accept an extension other than the one that it aske
 test "a confirmation is called off if another editor marks the sighting as a stray" {
   play(() => {
     Club { ann, eve, swift } = new_club()
-    seen = sighted(ann, swift, "2027-01-10")
+    seen = log_for_review(ann, swift, "2027-01-10")
     tab = eve.open_tab("/review")
     tab.click("Accept extension for Swift, Jan 10, 2027")
     eve.send(Server.review.mark_stray(seen))
     wait(3s)
     expect tab.has_text(css("body"), "This page changed before you could answer")
-    expect seasons_of(swift) == only("05-01", "08-15")
+    expect seasons_of(swift) == during("05-01..08-15")
   })
 }
 
@@ -165,7 +172,7 @@ test "each card says which season would grow, and by how much" {
     Club { ann, eve, .. } = new_club()
     id = add_whimbrel(eve)
     for day in ["09-05", "05-20", "08-11", "07-02", "07-03", "12-28"] {
-      _ = see(ann, id, "2026-{day}")
+      _ = log_sighting(ann, id, "2026-{day}")
     }
 
     tab = eve.open_tab("/review")
@@ -196,7 +203,7 @@ test "the sighting form says so too" {
 test "a card says that it joins two seasons, which stay two as printed" {
   play(() => {
     Club { ann, eve, .. } = new_club()
-    _ = see(ann, add_seasonal(eve, "Holly blue", "04-01..06-16 06-18..08-31"), "2026-06-17")
+    _ = log_sighting(ann, add_species(eve, "Holly blue", "04-01..06-16 06-18..08-31"), "2026-06-17")
     week = ann.open_tab("/?week_of=2026-06-15")
     expect week.texts(css(".groups h2, .groups h3"))
       == ["Just beginning", "Holly blue", "In season", "Swift"]

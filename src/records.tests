@@ -1,10 +1,10 @@
 import test_tabs { BrowserTab, css, open_tab }
 import server/scenarios { becomes_true }
-import ../share/seasons { only }
+import ../share/seasons { during }
 import ./entries
 import ./helpers {
-  Club, add_species, correct_to, editor, new_club, report_on, retyping, seasons_of, see, sighted,
-  take_back,
+  Club, add_species, correct_to, editor, log_for_review, log_sighting, new_club, report_on,
+  retyping, seasons_of, take_back,
 }
 import ./main { play }
 import ./review
@@ -18,9 +18,9 @@ fn is_turned_by(tab: BrowserTab, selector: Str, degrees: Str) -> Bool {
 test "an entry shows its season, its sightings and its history" {
   play(() => {
     Club { ann, eve, swift } = new_club()
-    for day in ["2025-06-01", "2026-06-01", "2026-09-09"] { _ = see(ann, swift, day) }
-    _ = eve.send(Server.review.accept(sighted(ann, swift, "2026-04-21"), seasons_of(swift)))
-    eve.send(Server.review.mark_stray(sighted(ann, swift, "2025-12-01")))
+    for day in ["2025-06-01", "2026-06-01", "2026-09-09"] { _ = log_sighting(ann, swift, day) }
+    _ = eve.send(Server.review.accept(log_for_review(ann, swift, "2026-04-21"), seasons_of(swift)))
+    eve.send(Server.review.mark_stray(log_for_review(ann, swift, "2025-12-01")))
 
     tab = open_tab("/guide")
     tab.click("Swift")
@@ -47,7 +47,7 @@ test "an entry shows its season, its sightings and its history" {
 test "a visitor finds out when a species was seen, with only the keyboard" {
   play(() => {
     Club { ann, swift, .. } = new_club()
-    for day in ["2026-06-01", "2026-09-09"] { _ = see(ann, swift, day) }
+    for day in ["2026-06-01", "2026-09-09"] { _ = log_sighting(ann, swift, day) }
     tab = open_tab("/guide/{swift}")
     expect tab.is_visible("Days when it was seen")
     tab.press_in("Days when it was seen", "enter")
@@ -59,9 +59,12 @@ test "a visitor finds out when a species was seen, with only the keyboard" {
 test "all that the tips on the two wheels say is written out too" {
   play(() => {
     Club { ann, eve, swift } = new_club()
-    for day in ["2025-06-01", "2026-06-01", "2025-04-21", "2025-12-01"] { _ = see(ann, swift, day) }
-    _ = eve.send(Server.review.accept(sighted(ann, swift, "2026-04-21"), seasons_of(swift)))
-    eve.send(Server.review.mark_stray(sighted(ann, swift, "2026-12-01")))
+    for day in ["2025-06-01", "2026-06-01", "2025-04-21", "2025-12-01"] {
+      _ = log_sighting(ann, swift, day)
+    }
+
+    _ = eve.send(Server.review.accept(log_for_review(ann, swift, "2026-04-21"), seasons_of(swift)))
+    eve.send(Server.review.mark_stray(log_for_review(ann, swift, "2026-12-01")))
 
     tab = open_tab("/?week_of=2027-06-01")
     card = tab.texts(css(".species-card h3, .species-card strong"))
@@ -78,7 +81,8 @@ test "all that the tips on the two wheels say is written out too" {
 test "a season stays if its sighting is corrected or withdrawn, and the history says so" {
   play(() => {
     Club { ann, eve, swift } = new_club()
-    (seen, wren) = (sighted(ann, swift, "2026-04-21"), add_species(eve, "Wren", "01-01", "12-31"))
+    (seen, wren) =
+      (log_for_review(ann, swift, "2026-04-21"), add_species(eve, "Wren", "01-01..12-31"))
     grown = eve.send(Server.review.accept(seen, seasons_of(swift)))
     id = seen.value.sighting_id
     match each(0..3) {
@@ -91,7 +95,7 @@ test "a season stays if its sighting is corrected or withdrawn, and the history 
     expect seasons_of(swift) == grown
     expect tab.has_text(css(".history"), "Apr 21, 2026 that has since been corrected or withdrawn.")
 
-    _ = eve.send(Server.entries.reprint(swift, retyping(grown, only("05-02", "08-15"))))
+    _ = eve.send(Server.entries.reprint(swift, retyping(grown, during("05-02..08-15"))))
     expect becomes_true(5s, () => tab.count(css(".history li")) == 2)
     expect tab.texts(css(".history strong"))[0] == "Reprinted as May 2 – Aug 15"
     expect tab.texts(css(".facts dt")) == ["Season", "Today", "Last seen"]
@@ -100,7 +104,7 @@ test "a season stays if its sighting is corrected or withdrawn, and the history 
 
 test "a new entry has nothing to report, and a missing one says so" {
   play(() => {
-    tab = open_tab("/guide/{add_species(editor("eve"), "Redwing", "10-05", "03-01")}")
+    tab = open_tab("/guide/{add_species(editor("eve"), "Redwing", "10-05..03-01")}")
     expect tab.texts(css(".facts dd")) == ["Oct 5 – Mar 1", "In season", "Not yet"]
     expect tab.is_visible("It's still just as it was printed.")
     tab.visit("/guide/dodo")

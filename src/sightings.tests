@@ -3,7 +3,7 @@ import server/scenarios { anonymous, kill, start, wait }
 import ./entries
 import ./guide
 import ./helpers {
-  Club, add_species, bar, correct_to, editor, joined, new_club, race, report_on, see,
+  Club, add_species, bar, correct_to, editor, joined, log_sighting, new_club, race, report_on,
   sign_in_by_form, signed_in, take_back,
 }
 import ./main { play }
@@ -12,8 +12,8 @@ with scenarios
 
 test "a member logs, corrects and withdraws a sighting" {
   play(() => {
-    (ann, swift) = (joined("ann"), add_species(editor("eve"), "Swift", "05-01", "08-15"))
-    id = see(ann, swift, "2026-06-01")
+    (ann, swift) = (joined("ann"), add_species(editor("eve"), "Swift", "05-01..08-15"))
+    id = log_sighting(ann, swift, "2026-06-01")
     corrected = report_on(swift, "2026-06-02", place: "Church tower")
     correct_to(ann, id, corrected)
     expect ann.send(Server.sightings.own_report(id)) == corrected
@@ -26,8 +26,8 @@ test "a member logs, corrects and withdraws a sighting" {
 test "nobody else can correct or withdraw it, not even an editor or an admin" {
   play(() => {
     (ann, eve) = (joined("ann"), editor("eve"))
-    swift = add_species(eve, "Swift", "05-01", "08-15")
-    (id, report) = (see(ann, swift, "2026-06-01"), report_on(swift, "2026-06-01"))
+    swift = add_species(eve, "Swift", "05-01..08-15")
+    (id, report) = (log_sighting(ann, swift, "2026-06-01"), report_on(swift, "2026-06-01"))
     correcting = Server.sightings.correct(id, Edit.of(report, report_on(swift, "2026-01-01")))
     refusal = "Only the member who logged a sighting can change it."
     for other in [joined("bo"), eve, signed_in("admin")] {
@@ -37,15 +37,15 @@ test "nobody else can correct or withdraw it, not even an editor or an admin" {
     }
 
     expect anonymous().send(correcting) fails e and e.kind is :signed_out
-    expect see(anonymous(), swift, "2026-06-01") fails e and e.kind is :signed_out
+    expect log_sighting(anonymous(), swift, "2026-06-01") fails e and e.kind is :signed_out
     expect ann.send(Server.sightings.own_report(id)) == report
   })
 }
 
 test "a member's old screen can't undo or withdraw their newer correction" {
   play(() => {
-    (ann, swift) = (joined("ann"), add_species(editor("eve"), "Swift", "05-01", "08-15"))
-    (id, as_it_was) = (see(ann, swift, "2026-06-01"), report_on(swift, "2026-06-01"))
+    (ann, swift) = (joined("ann"), add_species(editor("eve"), "Swift", "05-01..08-15"))
+    (id, as_it_was) = (log_sighting(ann, swift, "2026-06-01"), report_on(swift, "2026-06-01"))
     correct_to(ann, id, report_on(swift, "2026-06-02"))
     change = Edit.of(as_it_was, report_on(swift, "2026-06-01", place: "Church tower"))
     expect ann.send(Server.sightings.correct(id, change)) fails e and e.code == "changed_elsewhere"
@@ -57,13 +57,13 @@ test "a member's old screen can't undo or withdraw their newer correction" {
 // A scene starts at 09:00 UTC on 1 March 2027, and 2 March first begins an hour later.
 test "a date is refused until it has begun somewhere" {
   play(() => {
-    (ann, swift) = (joined("ann"), add_species(editor("eve"), "Swift", "05-01", "08-15"))
-    id = see(ann, swift, "2027-03-01")
+    (ann, swift) = (joined("ann"), add_species(editor("eve"), "Swift", "05-01..08-15"))
+    id = log_sighting(ann, swift, "2027-03-01")
     refusal = "That day hasn't come yet."
-    expect see(ann, swift, "2027-03-02") fails e and e.message == refusal
+    expect log_sighting(ann, swift, "2027-03-02") fails e and e.message == refusal
     expect correct_to(ann, id, report_on(swift, "9999-12-31")) fails e and e.message == refusal
     wait(1h)
-    _ = see(ann, swift, "2027-03-02")
+    _ = log_sighting(ann, swift, "2027-03-02")
   })
 }
 
@@ -72,20 +72,20 @@ test "a member logs 500 sightings in a day, and no more" {
   set_time_limit(2m)
   play(() => {
     Club { ann, eve, swift } = new_club()
-    ids = List.filled_by(500, _ => see(ann, swift, "2026-06-01"))
+    ids = List.filled_by(500, _ => log_sighting(ann, swift, "2026-06-01"))
     refusal = "You've logged 500 sightings today, so please keep this one until tomorrow."
-    expect see(ann, swift, "2025-06-01") fails e and e.message == refusal
+    expect log_sighting(ann, swift, "2025-06-01") fails e and e.message == refusal
 
     // Neither a correction nor a restart makes room, but a withdrawal does.
     correct_to(ann, ids[0], report_on(swift, "2026-06-02"))
     kill()
     start([])
-    expect see(ann, swift, "2025-06-01") fails e and e.message == refusal
+    expect log_sighting(ann, swift, "2025-06-01") fails e and e.message == refusal
     take_back(ann, ids[1])
-    for member in [copy ann, eve] { _ = see(member, swift, "2025-06-01") }
+    for member in [copy ann, eve] { _ = log_sighting(member, swift, "2025-06-01") }
 
     wait(15h)
-    _ = see(ann, swift, "2025-06-01")
+    _ = log_sighting(ann, swift, "2025-06-01")
   })
 }
 
@@ -112,14 +112,15 @@ test "a member makes 5,000 changes in a day, and no more" {
 test "a sighting always has an entry" {
   play(() => {
     (ann, eve) = (joined("ann"), editor("eve"))
-    swift = add_species(eve, "Swift", "05-01", "08-15")
-    id = see(ann, swift, "2026-06-01")
+    swift = add_species(eve, "Swift", "05-01..08-15")
+    id = log_sighting(ann, swift, "2026-06-01")
     removing = Server.entries.remove(swift, Seen.of(eve.send(Server.guide.one(swift)).details))
     expect eve.send(removing) fails e
       and e.message == "Members have logged sightings of it, so its entry has to stay."
     take_back(ann, id)
     eve.send(removing)
-    expect see(ann, swift, "2026-06-01") fails e and e.message == "That species isn't in the guide."
+    expect log_sighting(ann, swift, "2026-06-01") fails e
+      and e.message == "That species isn't in the guide."
   })
 }
 
@@ -141,12 +142,12 @@ test "of a sighting and its entry's removal that are sent together, just one is 
 
 test "a sighting is saved once, even if it's sent again after the server is killed" {
   play(() => {
-    (ann, swift) = (joined("ann"), add_species(editor("eve"), "Swift", "05-01", "08-15"))
+    (ann, swift) = (joined("ann"), add_species(editor("eve"), "Swift", "05-01..08-15"))
     same_call = ann.with_header("idempotency-key", "first-swift")
-    id = see(same_call, swift, "2026-06-01")
+    id = log_sighting(same_call, swift, "2026-06-01")
     kill()
     start([])
-    expect see(same_call, swift, "2026-06-01") == id
+    expect log_sighting(same_call, swift, "2026-06-01") == id
     expect ann.send(Server.sightings.own_report(id)) == report_on(swift, "2026-06-01")
   })
 }

@@ -5,7 +5,7 @@ import extra/data_table { Query }
 import server/backend
 import server/private_rows { Private }
 import ../share/season { date }
-import ../share/seasons { only }
+import ../share/seasons { during }
 import ../share/species { Details }
 import ./guide
 import ./logbook { Scope }
@@ -19,7 +19,7 @@ const request_limits: tasks.Limits = tasks.Limits { memory: 2 << 20 }
 
 // Every other sighting is a stray, and the rest are waiting for review.
 fn wordy_club() -> State {
-  seasons = only("05-01", "08-15")
+  seasons = during("05-01..08-15")
   details = Details { name: "Swift", description: "🐦".repeat(2_000) }
   notes = FieldNotes { place: "🐦".repeat(80), note: "🐦".repeat(500), is_sensitive: false }
   var db = State {}

@@ -1,7 +1,7 @@
 // These tests break each rule on purpose. The mutations never do, so nothing else would notice if a
 // rule were weakened or removed.
 import ../share/season { date }
-import ../share/seasons { during, only }
+import ../share/seasons { during }
 import ../share/sighting { Verdict }
 import ../share/species { Details }
 import ./rows { Evidence }
@@ -46,7 +46,7 @@ fn entry_named(name: Str) -> Entry {
   Entry { details: Details { name, description: "A bird." }, printed: summer(), seasons: summer() }
 }
 
-fn summer() -> Seasons { only("05-01", "08-15") }
+fn summer() -> Seasons { during("05-01..08-15") }
 
 fn this_morning() -> Moment { date("2027-03-01").start_of_day() }
 
@@ -78,7 +78,7 @@ test "only an editor changes an entry" {
 }
 
 test "every change to a season is in its history" {
-  longer = only("04-01", "08-15")
+  longer = during("04-01..08-15")
   expect broken_rule("eve", db => change_swift(edit db, longer, :reprint)) is none
   unrecorded = Entry { ..entry_named("Swift"), seasons: longer, revision: each(1, 2) }
   expect broken_rule("eve", db => db.entries.put("swift", unrecorded))
@@ -90,14 +90,14 @@ fn seen_on(day: Str) -> Cause {
 }
 
 test "only a reprint takes a day from a season" {
-  moved = only("04-20", "08-14")
+  moved = during("04-20..08-14")
   expect broken_rule("eve", db => change_swift(edit db, moved, :reprint)) is none
   expect broken_rule("eve", db => change_swift(edit db, moved, seen_on("2026-04-20")))
     == "only a reprint takes a day from a season"
 }
 
 test "the printed dates are those that were last typed" {
-  (rule, june) = ("the printed dates are those that were last typed", only("06-01", "06-30"))
+  (rule, june) = ("the printed dates are those that were last typed", during("06-01..06-30"))
   expect broken_rule("eve", db => db.entries.put("wren", Entry {
     ..entry_named("Wren"),
     printed: june,
@@ -105,7 +105,7 @@ test "the printed dates are those that were last typed" {
 
   cause: Cause? = each(none, some(seen_on("2026-04-20")), some(Cause.reprint))
   broken = broken_rule("eve", db => {
-    if cause is some(given) { change_swift(edit db, only("04-20", "08-15"), given) }
+    if cause is some(given) { change_swift(edit db, during("04-20..08-15"), given) }
     _ = db.entries.update("swift", entry => { entry.printed = june })
   })
 
@@ -115,7 +115,7 @@ test "the printed dates are those that were last typed" {
 // The rules above stop any change that would break this one, so it's for rows that are already
 // saved.
 test "a season always includes its printed dates" {
-  (printed, is_allowed) = each((only("06-01", "06-30"), true), (only("04-30", "06-30"), false))
+  (printed, is_allowed) = each((during("06-01..06-30"), true), (during("04-30..06-30"), false))
   empty = State {}
   var stored = copy empty
   stored.entries.insert("swift", Entry { ..entry_named("Swift"), printed })
@@ -124,8 +124,8 @@ test "a season always includes its printed dates" {
 
 test "an extension is the smallest that covers its sighting" {
   cause = seen_on("2026-04-20")
-  expect broken_rule("eve", db => change_swift(edit db, only("04-20", "08-15"), cause)) is none
-  wrong = each(only("04-19", "08-15"), only("04-21", "08-15"), only("05-01", "04-20"))
+  expect broken_rule("eve", db => change_swift(edit db, during("04-20..08-15"), cause)) is none
+  wrong = each(during("04-19..08-15"), during("04-21..08-15"), during("05-01..04-20"))
   expect broken_rule("eve", db => change_swift(edit db, wrong, cause))
     == "an extension is the smallest that covers its sighting"
 }
@@ -178,7 +178,7 @@ test "the history is never rewritten" {
 }
 
 test "the history says only what happened" {
-  longer = only("04-01", "08-15")
+  longer = during("04-01..08-15")
   line = SeasonChange {
     before: summer(),
     after: longer,
@@ -203,7 +203,7 @@ test "the history says only what happened" {
 }
 
 test "the history doesn't say that a season changed if it didn't" {
-  other = only("04-01", "08-15")
+  other = during("04-01..08-15")
   (before, after) = each((summer(), other), (other, summer()))
   broken = broken_rule("eve", db => {
     db.entries.put("cuckoo", Entry { ..entry_named("Cuckoo"), revision: 1 })
@@ -234,7 +234,7 @@ fn with_earlier_swifts() -> State {
 fn extend_three_times(edit db: State) {
   for (sighting_id, day) in [("early", "04-20"), ("04-18", "04-18"), ("04-15", "04-15")] {
     cause = Cause.extension(Evidence { sighting_id, date: date("2026-{day}") })
-    change_swift(edit db, only(day, "08-15"), cause)
+    change_swift(edit db, during("{day}..08-15"), cause)
   }
 }
 
@@ -267,7 +267,7 @@ test "a line between two others has to be an extension that joins them" {
 test "one extension doesn't get two lines" {
   broken = broken_rule("eve", db => {
     for _ in 0..2 {
-      change_swift(edit db, only("04-20", "08-15"), seen_on("2026-04-20"))
+      change_swift(edit db, during("04-20..08-15"), seen_on("2026-04-20"))
     }
   })
 
@@ -282,7 +282,7 @@ test "days are added for a real sighting that isn't a stray" {
     ("cuckoo", "early", "2026-04-20"),
   )
   cause = Cause.extension(Evidence { sighting_id, date: date(day) })
-  expect broken_rule("eve", db => change_entry(edit db, species_id, only("04-20", "08-15"), cause))
+  expect broken_rule("eve", db => change_entry(edit db, species_id, during("04-20..08-15"), cause))
     == "days are added for a real sighting that isn't a stray"
 }
 
@@ -345,7 +345,7 @@ test "a hidden sighting gets no verdict, and changes no season" {
   var hidden = with_late_swift()
   for id in ["ann", "bo"] { hidden.hidden_members.put(id, ()) }
   broken = rule_broken_from(hidden, "eve", db => match each(0..4) {
-    0 => change_swift(edit db, only("04-20", "08-15"), seen_on("2026-04-20"))
+    0 => change_swift(edit db, during("04-20..08-15"), seen_on("2026-04-20"))
     1 => db.sightings.put("early", Sighting { ..swift_seen_by("ann"), verdict: :stray })
     2 => start_from(edit db, "new", "2026-10-10", with_october)
     else => db.sightings.put("lost", swift_seen_by("bo"))

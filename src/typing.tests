@@ -1,9 +1,10 @@
 // What's been entered in a form isn't lost when the form is left, or sent before it's meant to be.
 import test_tabs { BrowserTab, css }
 import server/scenarios { wait }
-import ../share/seasons { only }
+import ../share/seasons { during }
 import ./helpers {
-  Club, add_species, new_club, seasons_of, see, sighted, sign_in_by_form, type_season,
+  Club, add_species, log_for_review, log_sighting, new_club, seasons_of, sign_in_by_form,
+  type_season,
 }
 import ./main { play }
 import ./review
@@ -35,7 +36,7 @@ fn half_filled(form: Form, club: Club) -> BrowserTab {
   tab = match form {
     :log => ann.open_tab("/log")
     :correct => ann.open_tab(
-      "/sightings/{see(ann, add_species(eve, "Wren", "01-01", "12-31"), "2026-06-01")}"
+      "/sightings/{log_sighting(ann, add_species(eve, "Wren", "01-01..12-31"), "2026-06-01")}"
     )
     :add => eve.open_tab("/new-entry")
     :describe | :reprint => eve.open_tab("/guide/{swift}/edit")
@@ -114,7 +115,7 @@ test "a draft isn't moved to another species or another day" {
     tab = ann.open_tab("/log?species_id={swift}")
     tab.type("Note (optional)", "Feeding young")
     tab.click("Field guide")
-    tab.visit("/log?species_id={add_species(eve, "Wren", "01-01", "12-31")}")
+    tab.visit("/log?species_id={add_species(eve, "Wren", "01-01..12-31")}")
     expect contents(tab, :log) == ["Wren", "2027-03-01", "", "false"]
     wait(24h)
     tab.visit("/log?species_id={swift}")
@@ -129,10 +130,10 @@ test "an old draft of a reprint doesn't undo an extension unasked" {
     tab = eve.open_tab("/guide/{swift}/edit")
     tab.type("Last day", "20")
     tab.click("Field guide")
-    _ = eve.send(Server.review.accept(sighted(ann, swift, "2026-08-30"), seasons_of(swift)))
+    _ = eve.send(Server.review.accept(log_for_review(ann, swift, "2026-08-30"), seasons_of(swift)))
     tab.visit("/guide/{swift}/edit")
     tab.click("Reprint")
-    expect seasons_of(swift) == only("05-01", "08-30")
+    expect seasons_of(swift) == during("05-01..08-30")
     expect tab.screen().contains("That wasn't saved")
   })
 }
@@ -174,7 +175,7 @@ test "an old draft with an added season doesn't drop one that's been started sin
     tab.click("Add a season")
     type_season(tab, 2, ("January", "5"), ("January", "9"))
     tab.click("Field guide")
-    started = eve.send(Server.review.start_season(sighted(ann, swift, "2026-10-10")))
+    started = eve.send(Server.review.start_season(log_for_review(ann, swift, "2026-10-10")))
     tab.visit("/guide/{swift}/edit")
     tab.click("Reprint")
     expect seasons_of(swift) == started and tab.screen().contains("That wasn't saved")
@@ -219,8 +220,8 @@ test "no Enter in that field logs or corrects anything, whatever the field has" 
   set_time_limit(3m)
   play(() => {
     Club { ann, eve, swift } = new_club()
-    _ = add_species(eve, "Alpine swift", "05-01", "08-15")
-    id = see(ann, swift, "2026-06-01")
+    _ = add_species(eve, "Alpine swift", "05-01..08-15")
+    id = log_sighting(ann, swift, "2026-06-01")
     tab = ann.open_tab(each("/log?species_id={swift}", "/sightings/{id}"))
     (address, key) = (tab.address(), each("enter", "shift+enter", "ctrl+enter"))
     tab.type("Place (optional)", "Belfry")

@@ -2,7 +2,7 @@
 import calls { Edit, Seen }
 import test_tabs { css }
 import server/scenarios { anonymous, kill, start, wait }
-import ../share/seasons { only }
+import ../share/seasons { during }
 import ../share/species { Details }
 import ./account
 import ./entries
@@ -85,14 +85,14 @@ test "a guide that already has twin names keeps them, and each can be described 
     for old in flo.send(Server.guide.list()) {
       described = Details { ..old.details, description: "It's loud." }
       _ = flo.send(Server.entries.describe(old.id, Edit.of(old.details, described)))
-      _ = flo.send(Server.entries.reprint(old.id, retyping(old.seasons, only("03-01", "03-09"))))
+      _ = flo.send(Server.entries.reprint(old.id, retyping(old.seasons, during("03-01..03-09"))))
     }
 
     listings = flo.send(Server.guide.list())
     expect listings.map(it => it.details.name).sorted()
       == ["Cetti's warbler", "Cetti‘s warbler", "Phoebe", "Phœbe"]
     expect listings.all(
-      it => it.details.description == "It's loud." and it.seasons == only("03-01", "03-09")
+      it => it.details.description == "It's loud." and it.seasons == during("03-01..03-09")
     )
   })
 }
@@ -106,7 +106,7 @@ test "an old entry's name is compared by today's rule" {
       }
     }
 
-    expect add_species(flo, "Phoebe", "05-01", "08-15") fails e
+    expect add_species(flo, "Phoebe", "05-01..08-15") fails e
       and e.message == "The guide already has an entry for Phœbe."
   })
 }

@@ -5,7 +5,7 @@ import ../share/month_day { MonthDay }
 import ../share/season { between, date }
 import ../share/species { Details, Kind }
 import ./entries { NewEntry }
-import ./helpers { add_species, editor, joined, sighted }
+import ./helpers { add_species, editor, joined, log_for_review }
 import ./main { play }
 import ./review
 import ./guide
@@ -107,7 +107,9 @@ test "the dates, the buttons and a species are in view on a small phone, upright
     summer = eve.send(Server.guide.list())
       .filter(it => not it.seasons.covers(MonthDay(date("2026-11-25"))))
     for listing in summer[0..4] {
-      _ = eve.send(Server.review.accept(sighted(ann, listing.id, "2026-11-25"), listing.seasons))
+      _ = eve.send(
+        Server.review.accept(log_for_review(ann, listing.id, "2026-11-25"), listing.seasons)
+      )
     }
 
     for reader in [anonymous(), eve] {
@@ -134,8 +136,7 @@ test "they're in view in any window from 320 × 553 upright, or 667 × 375 sidew
     _ = add_species(
       eve,
       "Lesser spotted woodpecker of the northern and western woods",
-      "01-10",
-      "01-20",
+      "01-10..01-20",
     )
     tab = open_blank_tab()
     if each(false, true) { tab.add_touch_screen() }  // Its buttons are taller.
