@@ -7,7 +7,7 @@ import ../share/seasons { during }
 import ../share/sighting { Report }
 import ./helpers {
   Club, accept_small, add_species, correct_to, disable_and_hide, joined, joined_by_invitation,
-  log_for_review, log_sighting, new_club, report_on, signed_in, take_back,
+  log_and_accept, log_for_review, log_sighting, new_club, report_on, signed_in, take_back,
 }
 import ./main { play }
 import ./people
@@ -169,9 +169,7 @@ fn set_up_users(name: Str) -> Customer {
     report_on(species_id, "2026-06-02"),
   )
   take_back(user, log_sighting(user, species_id, "2026-06-03"))
-  _ = clerk.send(
-    Server.review.accept(log_for_review(user, species_id, "2026-04-20"), during("05-01..08-15"))
-  )
+  log_and_accept(user, clerk, species_id, "2026-04-20")
   _ = clerk.send(Server.review.start_season(log_for_review(user, species_id, "2026-10-10")))
   clerk.send(Server.review.mark_stray(log_for_review(user, species_id, "2026-12-01")))
   clerk.send(Server.review.reopen(log_for_review(user, species_id, "2026-12-02")))

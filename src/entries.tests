@@ -3,11 +3,10 @@ import server/scenarios { anonymous, wait }
 import ../share/seasons { during, spans, whimbrel }
 import ./guide
 import ./helpers {
-  Club, add_species, add_whimbrel, editor, joined, log_for_review, named, new_club, retyping,
-  seasons_of, type_season,
+  Club, add_species, add_whimbrel, editor, joined, log_and_accept, log_for_review, named, new_club,
+  retyping, seasons_of, type_season,
 }
 import ./main { play }
-import ./review
 import ./records
 
 with scenarios
@@ -126,8 +125,8 @@ test "a change from an old screen doesn't undo another editor's" {
 test "reprinting an extended season as it stands makes those the printed dates, once" {
   play(() => {
     Club { ann, eve, swift } = new_club()
-    grown =
-      eve.send(Server.review.accept(log_for_review(ann, swift, "2026-04-21"), seasons_of(swift)))
+    log_and_accept(ann, eve, swift, "2026-04-21")
+    grown = seasons_of(swift)
     for _ in 0..2 {
       _ = eve.send(Server.entries.reprint(swift, retyping(grown, grown)))
     }
@@ -251,7 +250,8 @@ test "what's typed stays with its season when an extension changes their order" 
     id = add_whimbrel(eve)
     tab = editor("flo").open_tab("/guide/{id}/edit")
     tab.type("Last day of season 1", "10")
-    grown = eve.send(Server.review.accept(log_for_review(ann, id, "2026-12-28"), whimbrel()))
+    log_and_accept(ann, eve, id, "2026-12-28")
+    grown = seasons_of(id)
     wait(2s)
     tab.click("Reprint")
     expect seasons_of(id) == grown
@@ -268,7 +268,8 @@ test "a reprint that arrives after an extension is refused" with test_tabs {
     tab.click("Remove season 1")
     tab.set_network(:late_request(2s))
     tab.click("Reprint")
-    grown = eve.send(Server.review.accept(log_for_review(ann, id, "2026-08-11"), whimbrel()))
+    log_and_accept(ann, eve, id, "2026-08-11")
+    grown = seasons_of(id)
     wait(5s)
     expect seasons_of(id) == grown and tab.count(css(".form-error")) == 1
   })
@@ -311,7 +312,7 @@ test "forms that were open while an extension was accepted don't undo it" with t
     tab = editor("flo").open_tab("/guide/{swift}/edit")
     tab.type("Description", "It screams.")
     tab.type("Last day", "10")
-    _ = eve.send(Server.review.accept(log_for_review(ann, swift, "2026-04-21"), seasons_of(swift)))
+    log_and_accept(ann, eve, swift, "2026-04-21")
     wait(2s)
     tab.click("Save")
     expect tab.is_visible("The entry has been saved.") and not tab.is_visible("Remove this entry")
@@ -329,7 +330,7 @@ test "an editor presses Reprint with no change, to make an extension part of the
     with test_tabs {
   play(() => {
     Club { ann, eve, swift } = new_club()
-    _ = eve.send(Server.review.accept(log_for_review(ann, swift, "2026-04-21"), seasons_of(swift)))
+    log_and_accept(ann, eve, swift, "2026-04-21")
     tab = eve.open_tab("/guide/{swift}/edit")
     tab.click("Reprint")
     expect tab.is_visible("The season has been saved.")
@@ -357,7 +358,7 @@ test "three seasons fit a phone and a tablet, and no season is split over two li
   play(() => {
     Club { ann, eve, .. } = new_club()
     id = add_species(eve, "Whimbrel", "03-15..05-15 08-21..09-30 11-20..12-10")
-    _ = eve.send(Server.review.accept(log_for_review(ann, id, "2026-12-20"), seasons_of(id)))
+    log_and_accept(ann, eve, id, "2026-12-20")
     _ = log_for_review(ann, id, "2026-07-03")
     tab = eve.open_tab("/")
     for width in [360, 800] {

@@ -3,8 +3,8 @@ import server/scenarios { wait }
 import ../share/seasons { during }
 import ./entries
 import ./helpers {
-  Club, add_species, add_whimbrel, bar, editor, joined, log_for_review, log_sighting, new_club,
-  retyping, seasons_of, take_back,
+  Club, add_species, add_whimbrel, bar, editor, joined, log_and_accept, log_for_review,
+  log_sighting, new_club, retyping, seasons_of, take_back,
 }
 import ./main { play }
 import ./review
@@ -17,7 +17,7 @@ test "the guide lists each species with its season and its count" {
     _ = add_species(eve, "Redwing", "10-05..03-31")
     _ = add_species(eve, "Wren", "03-01..02-29")
     _ = log_sighting(ann, swift, "2026-06-01")
-    _ = eve.send(Server.review.accept(log_for_review(ann, swift, "2026-04-21"), seasons_of(swift)))
+    log_and_accept(ann, eve, swift, "2026-04-21")
     tab = open_tab("/guide")
     expect tab.texts(css(".row-link")) == ["Redwing", "Swift", "Wren"]
     expect tab.texts(css("td.season-cell")) == ["Oct 5 – Mar 31", "Apr 21 – Aug 15", "All year"]
@@ -73,7 +73,7 @@ test "an extension brings a species into an earlier week, on a visitor's open pa
     Club { ann, eve, swift } = new_club()
     tab = open_tab("/?week_of=2027-04-21")
     expect tab.texts(css(".phase-coming h3")) == ["Swift"] and tab.texts(css(".figure")) == ["0"]
-    _ = eve.send(Server.review.accept(log_for_review(ann, swift, "2026-04-21"), seasons_of(swift)))
+    log_and_accept(ann, eve, swift, "2026-04-21")
     wait(3s)
     expect tab.texts(css(".phase-beginning strong")) == ["Apr 21 – Aug 15"]
     expect bar(tab, ".base rect") == "121+107" and bar(tab, ".added rect") == "111+117"
@@ -167,7 +167,7 @@ test "the guide draws every season, and sorts by the first" {
     Club { ann, eve, .. } = new_club()
     id = add_whimbrel(eve)
     _ = add_species(eve, "Ruff", "11-01..01-31 04-01..04-20 07-01..07-01")
-    _ = eve.send(Server.review.accept(log_for_review(ann, id, "2026-08-11"), seasons_of(id)))
+    log_and_accept(ann, eve, id, "2026-08-11")
     tab = open_tab("/guide")
     tab.click(css("th button", text: "Season"))
     expect tab.texts(css("td.season-cell")) == [

@@ -162,6 +162,13 @@ pub fn take_back(member: TestClient, id: Str) {
 
 // ## Review
 
+// The member logs a sighting, and the editor accepts its extension.
+pub fn log_and_accept(member: TestClient, staff: TestClient, species_id: Str, day: Str) {
+  seen = log_for_review(member, species_id, day)
+  grown = staff.send(Server.review.accept(seen, seasons_of(species_id)))
+  expect seasons_of(species_id) == grown
+}
+
 pub fn plan_seen_by(staff: TestClient) -> Seen<Plan> {
   Seen.of(staff.send(Server.queue.next_cases()).small_plan)
 }

@@ -3,8 +3,8 @@ import server/scenarios { becomes_true, wait }
 import ../share/season { date }
 import ../share/sighting { Report }
 import ./helpers {
-  Club, add_species, correct_to, joined, log_for_review, log_sighting, new_club, report_on,
-  seasons_of,
+  Club, add_species, correct_to, joined, log_and_accept, log_for_review, log_sighting, new_club,
+  report_on,
 }
 import ./main { play }
 import ./review
@@ -17,7 +17,7 @@ test "each table has just its own sightings, latest first, with their statuses" 
     Club { ann, eve, swift } = new_club()
     _ = log_sighting(eve, swift, "2026-06-01")
     _ = log_sighting(ann, add_species(eve, "Redwing", "10-05..03-31"), "2026-09-09")
-    _ = eve.send(Server.review.accept(log_for_review(ann, swift, "2026-04-21"), seasons_of(swift)))
+    log_and_accept(ann, eve, swift, "2026-04-21")
     eve.send(Server.review.mark_stray(log_for_review(ann, swift, "2026-12-01")))
 
     tab = ann.open_tab("/sightings")
@@ -84,7 +84,7 @@ test "a stray stays one until its date is corrected, or the season grows over it
     expect tab.texts(css("td .badge")) == ["Stray", "Stray"]
 
     correct_to(ann, second.value.sighting_id, report_on(swift, "2026-11-02"))
-    _ = eve.send(Server.review.accept(log_for_review(eve, swift, "2026-09-15"), seasons_of(swift)))
+    log_and_accept(eve, eve, swift, "2026-09-15")
     expect becomes_true(
       5s,
       () => tab.texts(css("td .badge")) == ["Waiting for review", "In season"],

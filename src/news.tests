@@ -3,10 +3,9 @@ import server/scenarios { becomes_true, wait }
 import ../share/seasons { during }
 import ./entries
 import ./helpers {
-  accept_small, add_species, editor, log_each_in_2026, log_for_review, retyping, seasons_of,
+  accept_small, add_species, editor, log_and_accept, log_each_in_2026, retyping, seasons_of,
 }
 import ./main { play }
-import ./review
 
 test "the first screen has the four latest extensions that still stand" with scenarios, test_tabs {
   play(() => {
@@ -15,9 +14,7 @@ test "the first screen has the four latest extensions that still stand" with sce
       name => add_species(eve, name, "05-01..08-15")
     )
     for i in [1, 4, 0, 3, 2] {
-      _ = eve.send(
-        Server.review.accept(log_for_review(eve, ids[i], "2026-04-21"), seasons_of(ids[i]))
-      )
+      log_and_accept(eve, eve, ids[i], "2026-04-21")
       wait(1s)
     }
 

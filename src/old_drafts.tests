@@ -7,11 +7,10 @@ import ../share/sighting { Report }
 import ../share/species { Details }
 import ./entries
 import ./helpers {
-  Club, add_species, correct_to, joined, log_for_review, log_sighting, new_club, report_on,
+  Club, add_species, correct_to, joined, log_and_accept, log_sighting, new_club, report_on,
   retyping, seasons_of, sign_in_by_form,
 }
 import ./main { play }
-import ./review
 import ./sightings
 import ./guide { Listing }
 
@@ -25,11 +24,6 @@ fn leave_and_return(tab: BrowserTab, way: Way, meanwhile: fn()) {
   meanwhile()
   if way is :link { tab.back() } else { tab.reload() }
   wait(1s)
-}
-
-fn extend(club: Club, species_id: Str, day: Str) {
-  seen = log_for_review(club.ann, species_id, day)
-  _ = club.eve.send(Server.review.accept(seen, seasons_of(species_id)))
 }
 
 fn was_stopped(tab: BrowserTab) -> Bool {
@@ -46,7 +40,7 @@ test "a reprint that comes back after an extension is stopped once, and says wha
     (club, way) = (new_club(), each(Way.all))
     tab = club.eve.open_tab("/guide/{club.swift}/edit")
     tab.type("Last month", "July")
-    leave_and_return(tab, way, () => extend(club, club.swift, "2026-08-30"))
+    leave_and_return(tab, way, () => log_and_accept(club.ann, club.eve, club.swift, "2026-08-30"))
     if each(false, true) {
       leave_and_return(tab, way, () => {})
     }
@@ -69,7 +63,10 @@ test "a reprint that comes back is saved at the first press, unless the season h
     (club, is_extended) = (new_club(), each(false, true))
     tab = club.eve.open_tab("/guide/{club.swift}/edit")
     tab.type("First day", "10")
-    leave_and_return(tab, :link, () => if is_extended { extend(club, club.swift, "2026-04-01") })
+    leave_and_return(tab, :link, () => if is_extended {
+      log_and_accept(club.ann, club.eve, club.swift, "2026-04-01")
+    })
+
     tab.click("Reprint")
     expect seasons_of(club.swift)
       == during(if is_extended { "04-01..08-15" } else { "05-10..08-15" })
@@ -174,7 +171,7 @@ test "a reprint is stopped if its season has been joined to another, or has beco
     )
     tab = club.eve.open_tab("/guide/{id}/edit")
     tab.type("Last day of season 2", "25")
-    leave_and_return(tab, each(Way.all), () => extend(club, id, day))
+    leave_and_return(tab, each(Way.all), () => log_and_accept(club.ann, club.eve, id, day))
     tab.click("Reprint")
     expect was_stopped(tab) and tab.is_visible(news) and tab.screen().contains("25")
     expect club.eve.send(Server.guide.one(id)).printed == during("03-15..05-15 05-17..09-20")
@@ -190,7 +187,7 @@ test "a reprint that the server refuses says what the season is too" {
     tab.type("Last month", "July")
     tab.set_network(:late_request(2s))
     tab.click("Reprint")
-    extend(club, club.swift, "2026-08-30")
+    log_and_accept(club.ann, club.eve, club.swift, "2026-08-30")
     wait(5s)
     expect tab.is_visible("The season is now May 1 – Aug 30.")
   })
@@ -201,7 +198,7 @@ test "each tab's draft answers only for the changes since it was begun" {
     club = new_club()
     first = club.eve.open_tab("/guide/{club.swift}/edit")
     first.type("First day", "10")
-    extend(club, club.swift, "2026-08-30")
+    log_and_accept(club.ann, club.eve, club.swift, "2026-08-30")
     second = club.eve.open_tab("/guide/{club.swift}/edit")
     second.type("Last month", "July")
     (tab, is_old) = each((first, true), (second, false))

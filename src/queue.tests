@@ -3,8 +3,8 @@ import server/scenarios { anonymous, kill, start, wait }
 import ../share/season { date }
 import ../share/seasons { during }
 import ./helpers {
-  Club, add_species, add_whimbrel, bar, correct_to, log_for_review, log_sighting, new_club,
-  report_on, seasons_of,
+  Club, add_species, add_whimbrel, bar, correct_to, log_and_accept, log_for_review, log_sighting,
+  new_club, report_on, seasons_of,
 }
 import ./main { play }
 import ./records
@@ -144,8 +144,8 @@ test "a confirmation doesn't accept an extension other than the one that it aske
     _ = log_sighting(ann, swift, "2027-01-10")
     tab = eve.open_tab("/review")
     tab.click("Accept extension for Swift, Jan 10, 2027")
-    grown =
-      eve.send(Server.review.accept(log_for_review(ann, swift, "2026-12-01"), seasons_of(swift)))
+    log_and_accept(ann, eve, swift, "2026-12-01")
+    grown = seasons_of(swift)
     wait(3s)
     tab.click("Extend the season")
     expect tab.has_text(css("body"), "needs a different extension") and seasons_of(swift) == grown

@@ -3,8 +3,8 @@ import server/scenarios { becomes_true }
 import ../share/seasons { during }
 import ./entries
 import ./helpers {
-  Club, add_species, correct_to, editor, log_for_review, log_sighting, new_club, report_on,
-  retyping, seasons_of, take_back,
+  Club, add_species, correct_to, editor, log_and_accept, log_for_review, log_sighting, new_club,
+  report_on, retyping, seasons_of, take_back,
 }
 import ./main { play }
 import ./review
@@ -19,7 +19,7 @@ test "an entry shows its season, its sightings and its history" {
   play(() => {
     Club { ann, eve, swift } = new_club()
     for day in ["2025-06-01", "2026-06-01", "2026-09-09"] { _ = log_sighting(ann, swift, day) }
-    _ = eve.send(Server.review.accept(log_for_review(ann, swift, "2026-04-21"), seasons_of(swift)))
+    log_and_accept(ann, eve, swift, "2026-04-21")
     eve.send(Server.review.mark_stray(log_for_review(ann, swift, "2025-12-01")))
 
     tab = open_tab("/guide")
@@ -63,7 +63,7 @@ test "all that the tips on the two wheels say is written out too" {
       _ = log_sighting(ann, swift, day)
     }
 
-    _ = eve.send(Server.review.accept(log_for_review(ann, swift, "2026-04-21"), seasons_of(swift)))
+    log_and_accept(ann, eve, swift, "2026-04-21")
     eve.send(Server.review.mark_stray(log_for_review(ann, swift, "2026-12-01")))
 
     tab = open_tab("/?week_of=2027-06-01")

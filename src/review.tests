@@ -4,8 +4,8 @@ import ../share/season { date }
 import ../share/seasons { during }
 import ./entries
 import ./helpers {
-  Club, correct_to, editor, log_for_review, new_club, race, report_on, retyping, seasons_of,
-  take_back,
+  Club, correct_to, editor, log_and_accept, log_for_review, new_club, race, report_on, retyping,
+  seasons_of, take_back,
 }
 import ./main { play }
 import ./sightings
@@ -35,7 +35,8 @@ test "an old screen's extension is refused once the other end is nearer" {
   play(() => {
     Club { ann, eve, swift } = new_club()
     january = log_for_review(ann, swift, "2027-01-10")
-    grown = eve.send(Server.review.accept(log_for_review(ann, swift, "2026-12-01"), as_printed()))
+    log_and_accept(ann, eve, swift, "2026-12-01")
+    grown = seasons_of(swift)
     expect eve.send(Server.review.accept(january, as_printed())) fails e
       and e.message.contains("needs a different extension")
     expect eve.send(Server.review.accept(january, grown)) == during("05-01..01-10")

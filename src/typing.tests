@@ -3,8 +3,8 @@ import test_tabs { BrowserTab, css }
 import server/scenarios { wait }
 import ../share/seasons { during }
 import ./helpers {
-  Club, add_species, log_for_review, log_sighting, new_club, seasons_of, sign_in_by_form,
-  type_season,
+  Club, add_species, log_and_accept, log_for_review, log_sighting, new_club, seasons_of,
+  sign_in_by_form, type_season,
 }
 import ./main { play }
 import ./review
@@ -130,7 +130,7 @@ test "an old draft of a reprint doesn't undo an extension unasked" {
     tab = eve.open_tab("/guide/{swift}/edit")
     tab.type("Last day", "20")
     tab.click("Field guide")
-    _ = eve.send(Server.review.accept(log_for_review(ann, swift, "2026-08-30"), seasons_of(swift)))
+    log_and_accept(ann, eve, swift, "2026-08-30")
     tab.visit("/guide/{swift}/edit")
     tab.click("Reprint")
     expect seasons_of(swift) == during("05-01..08-30")

@@ -5,9 +5,8 @@ import ../share/month_day { MonthDay }
 import ../share/season { between, date }
 import ../share/species { Details, Kind }
 import ./entries { NewEntry }
-import ./helpers { add_species, editor, joined, log_for_review }
+import ./helpers { add_species, editor, joined, log_and_accept }
 import ./main { play }
-import ./review
 import ./guide
 
 with scenarios, test_tabs
@@ -106,11 +105,7 @@ test "the dates, the buttons and a species are in view on a small phone, upright
     eve.send(Server.entries.add_starter_guide())
     summer = eve.send(Server.guide.list())
       .filter(it => not it.seasons.covers(MonthDay(date("2026-11-25"))))
-    for listing in summer[0..4] {
-      _ = eve.send(
-        Server.review.accept(log_for_review(ann, listing.id, "2026-11-25"), listing.seasons)
-      )
-    }
+    for listing in summer[0..4] { log_and_accept(ann, eve, listing.id, "2026-11-25") }
 
     for reader in [anonymous(), eve] {
       for address in ["/", "/?week_of=2027-01-04", "/?week_of=2027-05-03"] {
