@@ -3,10 +3,7 @@ import calls { Seen }
 import test_tabs { BrowserTab, css, open_tab }
 import server/scenarios { anonymous, becomes_true, kill, start, wait }
 import ../share/seasons { during }
-import ./helpers {
-  Club, accept_small, add_species, add_whimbrel, disable_and_hide, editor, joined_by_invitation,
-  log_each_in_2026, log_for_review, new_club, seasons_of,
-}
+import ./helpers { Club, accept_small, add_species, add_whimbrel, disable_and_hide, editor, joined_by_invitation, log_each_in_2026, log_for_review, new_club, seasons_of }
 import ./main { play }
 import ./queue
 import ./records

@@ -2,10 +2,7 @@
 import test_tabs { css }
 import server/scenarios { Reply, TestClient, anonymous, checkpoint, kill, start, wait }
 import ./account
-import ./helpers {
-  disable_and_hide, id_of, joined_by_invitation, mailed_code, race, send_invitation, signed_in,
-  use_invitation,
-}
+import ./helpers { disable_and_hide, id_of, joined_by_invitation, mailed_code, race, send_invitation, signed_in, use_invitation }
 import ./main { play }
 import ./people
 import ./reset

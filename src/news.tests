@@ -2,9 +2,7 @@ import test_tabs { css, open_tab }
 import server/scenarios { becomes_true, wait }
 import ../share/seasons { during }
 import ./entries
-import ./helpers {
-  accept_small, add_species, editor, log_and_accept, log_each_in_2026, retyping, seasons_of,
-}
+import ./helpers { accept_small, add_species, editor, log_and_accept, log_each_in_2026, retyping, seasons_of }
 import ./main { play }
 
 test "the first screen has the four latest extensions that still stand" with scenarios, test_tabs {

@@ -6,6 +6,7 @@ import ../share/seasons { during }
 import ../share/sighting { Report }
 import ../share/species { Details }
 import ./entries
+import ./form_helpers { Form, Way, leave_and_return, was_stopped }
 import ./helpers {
   Club, add_species, correct_to, joined, log_and_accept, log_sighting, new_club, report_on,
   retyping, seasons_of, sign_in_by_form,
@@ -15,20 +16,6 @@ import ./sightings
 import ./guide { Listing }
 
 with scenarios, test_tabs
-
-type Way = link | reload
-
-// `meanwhile` happens while the form is away, or just before the reload.
-fn leave_and_return(tab: BrowserTab, way: Way, meanwhile: fn()) {
-  if way is :link { tab.click("Field guide") }
-  meanwhile()
-  if way is :link { tab.back() } else { tab.reload() }
-  wait(1s)
-}
-
-fn was_stopped(tab: BrowserTab) -> Bool {
-  tab.texts(css(".form-error")).any(it => it.starts_with("That wasn't saved"))
-}
 
 // The text of each cell that `selector` finds in the Swift's sightings, as this reader gets them.
 fn swift_cells(club: Club, reader: TestClient, selector: Str) -> List<Text> {
@@ -63,7 +50,7 @@ test "a reprint that comes back is saved at the first press, unless the season h
     (club, is_extended) = (new_club(), each(false, true))
     tab = club.eve.open_tab("/guide/{club.swift}/edit")
     tab.type("First day", "10")
-    leave_and_return(tab, :link, () => if is_extended {
+    leave_and_return(tab, :link_and_back, () => if is_extended {
       log_and_accept(club.ann, club.eve, club.swift, "2026-04-01")
     })
 
@@ -104,7 +91,7 @@ fn stale_correction(club: Club, place_now: Str) -> (BrowserTab, Text) {
   tab = club.ann.open_tab("/sightings/{id}")
   tab.type("Place (optional)", "Mill roof")
   changed = Report { ..secret, place: place_now, note: "Two", is_sensitive: false }
-  leave_and_return(tab, :link, () => correct_to(club.ann, id, changed))
+  leave_and_return(tab, :link_and_back, () => correct_to(club.ann, id, changed))
   (tab, id)
 }
 
@@ -229,7 +216,7 @@ test "an earlier release's draft is stopped once, since what it was begun from i
     club = new_club()
     tab = club.eve.open_tab("/guide/{club.swift}/edit")
     tab.type("Last month", "July")
-    leave_and_return(tab, :link, () => tab.store(:unsent, "draft trails", none))
+    leave_and_return(tab, :link_and_back, () => tab.store(:unsent, "draft trails", none))
     tab.click("Reprint")
     expect tab.has_text(css(".form-error"), "may have changed")
     expect tab.is_visible("The season is now May 1 – Aug 15.")
@@ -240,17 +227,12 @@ test "an earlier release's draft is stopped once, since what it was begun from i
 
 // ## Any form, left in any way
 
-// Add each new form that edits something that's saved.
-table Form | field: Str         | button: Str {
-  correct  | "Place (optional)" | "Save"
-  describe | "Description"      | "Save"
-  reprint  | "Last day"         | "Reprint"
-}
+type EditForm = Form where it.edits_saved
 
 // Two parts of what a form edits, each a number. `typed` is the one in the form's `field`.
 data Parts { typed: Text, other: Text }
 
-fn saved_parts(form: Form, club: Club, sighting_id: Str) -> Parts {
+fn saved_parts(form: EditForm, club: Club, sighting_id: Str) -> Parts {
   listing = club.eve.send(Server.guide.one(club.swift))
   (report, season) =
     (club.ann.send(Server.sightings.own_report(sighting_id)), listing.seasons.list[0])
@@ -258,10 +240,11 @@ fn saved_parts(form: Form, club: Club, sighting_id: Str) -> Parts {
     :correct => Parts { typed: report.place, other: report.note }
     :describe => Parts { typed: listing.details.description, other: listing.details.latin_name }
     :reprint => Parts { typed: "{season.last.day}", other: "{season.first.day}" }
+    :log | :add => panic("it edits nothing")
   }
 }
 
-fn save_elsewhere(form: Form, club: Club, sighting_id: Str, parts: Parts) {
+fn save_elsewhere(form: EditForm, club: Club, sighting_id: Str, parts: Parts) {
   Listing { details, seasons, .. } = club.eve.send(Server.guide.one(club.swift))
   match form {
     :correct => {
@@ -276,6 +259,7 @@ fn save_elsewhere(form: Form, club: Club, sighting_id: Str, parts: Parts) {
       changed = during("05-{parts.other}..08-{parts.typed}")
       _ = club.eve.send(Server.entries.reprint(club.swift, retyping(seasons, changed)))
     }
+    :log | :add => panic("it edits nothing")
   }
 }
 
@@ -283,25 +267,18 @@ type Step =
   | enter
   | change_typed_part
   | change_other_part
-  | follow_link
-  | reload
+  | leave(Way)
   | reopen_tab
   | continue_in_new_tab
   | press
 
 // A press saves just when nothing has changed since the form was begun or was last stopped.
-fn expect_no_unseen_saves(form: Form, steps: [Step]) {
+fn expect_no_unseen_saves(form: EditForm, steps: [Step]) {
   club = new_club()
   id = log_sighting(club.ann, club.swift, "2026-06-01")
   var saved = Parts { typed: "10", other: "10" }
   save_elsewhere(form, club, id, saved)
-  (author, address) = if form is :correct {
-    (club.ann, "/sightings/{id}")
-  } else {
-    (club.eve, "/guide/{club.swift}/edit")
-  }
-
-  var tab = author.open_tab(address), entered: Text? = none, has_changed = false
+  var tab = form.open(club, id), entered: Text? = none, has_changed = false
 
   for i, step in steps {
     fresh = "{11 + i}"
@@ -316,15 +293,14 @@ fn expect_no_unseen_saves(form: Form, steps: [Step]) {
         has_changed = entered is not none
         wait(2s)
       }
-      :follow_link => leave_and_return(tab, :link, () => {})
-      :reload => leave_and_return(tab, :reload, () => {})
+      :leave(way) => leave_and_return(tab, way, () => {})
       :reopen_tab => {
         tab.close()
-        tab = author.open_tab(address)
+        tab = form.open(club, id)
       }
       :continue_in_new_tab => {
         previous = tab
-        tab = author.open_tab(address)
+        tab = form.open(club, id)
         if entered is not none { tab.click("Continue here") }
         previous.close()
       }
@@ -343,7 +319,7 @@ fn expect_no_unseen_saves(form: Form, steps: [Step]) {
         } else {
           saved.typed = text
           entered = none
-          if form is :correct { tab.visit(address) }
+          if form is :correct { tab.visit("/sightings/{id}") }
         }
 
         has_changed = false
@@ -358,8 +334,8 @@ fn expect_no_unseen_saves(form: Form, steps: [Step]) {
 test "each form is stopped once by a change, however it was left" {
   set_time_limit(3m)
   play(() => {
-    leave = each(Step.follow_link, Step.reload, Step.reopen_tab, Step.continue_in_new_tab)
-    expect_no_unseen_saves(each(Form.all), [
+    leave = each(Way.all.map(it => Step.leave(it)) + [Step.reopen_tab, Step.continue_in_new_tab])
+    expect_no_unseen_saves(each(Form.all.filter(it => it.edits_saved)), [
       :enter, :change_other_part, leave, leave, :press, :press,
       :enter, leave, :press,
       :enter, leave, :change_typed_part, leave, :press, leave, :press,
@@ -369,7 +345,7 @@ test "each form is stopped once by a change, however it was left" {
 
 type Steps = List<Step> where it.size <= 16
 
-test "no form saves over a change that it hasn't pointed out" (form: Form, steps: Steps) {
+test "no form saves over a change that it hasn't pointed out" (form: EditForm, steps: Steps) {
   set_time_limit(3m)
   play(() => expect_no_unseen_saves(form, [Step.enter] + steps + [Step.press, Step.press]))
 }

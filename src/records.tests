@@ -2,10 +2,7 @@ import test_tabs { BrowserTab, css, open_tab }
 import server/scenarios { becomes_true }
 import ../share/seasons { during }
 import ./entries
-import ./helpers {
-  Club, add_species, correct_to, editor, log_and_accept, log_for_review, log_sighting, new_club,
-  report_on, retyping, seasons_of, take_back,
-}
+import ./helpers { Club, add_species, correct_to, editor, log_and_accept, log_for_review, log_sighting, new_club, report_on, retyping, seasons_of, take_back }
 import ./main { play }
 import ./review
 

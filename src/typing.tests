@@ -2,6 +2,7 @@
 import test_tabs { BrowserTab, css }
 import server/scenarios { wait }
 import ../share/seasons { during }
+import ./form_helpers { Form, Way, leave_and_return }
 import ./helpers {
   Club, add_species, log_and_accept, log_for_review, log_sighting, new_club, seasons_of,
   sign_in_by_form, type_season,
@@ -21,25 +22,17 @@ test "a member looks something up in the guide, and comes back to finish their s
     tab.press("enter")
     tab.type("Place (optional)", "Belfry")
     tab.click("This place is sensitive")
-    tab.click("Field guide")
-    tab.back()
-    wait(1s)
+    leave_and_return(tab, :link_and_back, () => {})
     expect tab.value("Place (optional)") == "Belfry" and tab.is_checked("This place is sensitive")
   })
 }
 
-// Add each new form that has more than a few short fields.
-type Form = log | correct | add | describe | reprint
-
 fn half_filled(form: Form, club: Club) -> BrowserTab {
-  Club { ann, eve, swift } = club
-  tab = match form {
-    :log => ann.open_tab("/log")
-    :correct => ann.open_tab(
-      "/sightings/{log_sighting(ann, add_species(eve, "Wren", "01-01..12-31"), "2026-06-01")}"
-    )
-    :add => eve.open_tab("/new-entry")
-    :describe | :reprint => eve.open_tab("/guide/{swift}/edit")
+  tab = if form is :correct {
+    wren = add_species(club.eve, "Wren", "01-01..12-31")
+    form.open(club, log_sighting(club.ann, wren, "2026-06-01"))
+  } else {
+    form.open(club)
   }
 
   if form is :log | :correct {
@@ -77,20 +70,8 @@ test "each form comes back as it was, however it was left" {
   play(() => {
     form = each(Form.all)
     tab = half_filled(form, new_club())
-    (address, entered) = (tab.address(), contents(tab, form))
-    match each(0..3) {
-      0 => tab.reload()
-      1 => {
-        tab.click("Field guide")
-        tab.back()
-      }
-      else => {
-        tab.click("Field guide")
-        tab.visit(address)
-      }
-    }
-
-    wait(1s)
+    entered = contents(tab, form)
+    leave_and_return(tab, each(Way.all), () => {})
     expect contents(tab, form) == entered
   })
 }
@@ -145,8 +126,7 @@ test "a season that's been added to a form comes back too" {
     tab.click("Add a season")
     tab.type("Last day of season 1", "12")
     tab.type("First day of season 2", "21")
-    tab.reload()
-    wait(1s)
+    leave_and_return(tab, :reload, () => {})
     expect tab.value("Last day of season 1") == "12" and tab.value("First day of season 2") == "21"
   })
 }
@@ -158,7 +138,7 @@ test "an entry's draft goes once it's saved, even if its form was left while it 
     address = tab.address()
     if form is :add { tab.type("Name", "Wren") }
     tab.set_network(each(:late_request(2s), :lost_reply(1)))
-    tab.click(if form is :add { "Add to the guide" } else { "Reprint" })
+    tab.click(form.button)
     tab.click("Field guide")
     wait(45s)
     expect club.eve.send(Server.guide.list()).count(it => it.seasons.is_all_year()) == 1
@@ -186,13 +166,12 @@ test "a form whose reply was lost before a reload isn't saved twice" {
   play(() => {
     (form, club) = (each(Form.add, Form.reprint), new_club())
     tab = half_filled(form, club)
-    button = if form is :add { "Add to the guide" } else { "Reprint" }
     if form is :add { tab.type("Name", "Wren") }
     tab.set_network(:lost_reply(1))
-    tab.click(button)
+    tab.click(form.button)
     tab.reload()
     wait(5s)
-    tab.click(button)
+    tab.click(form.button)
     expect club.eve.send(Server.guide.list()).count(it => it.seasons.is_all_year()) == 1
     expect club.eve.send(Server.records.of_species(club.swift)).history.size
       == if form is :add { 0 } else { 1 }
