@@ -94,7 +94,7 @@ The proofs trust Stet's store, and that sign-in finds the right user and role. T
 - Rows that an earlier release saved aren't covered by the proofs. So a new release won't start unless each sighting has its entry and notes, and each entry's seasons include its printed dates.
 
 ## What's only tested
-The rest, including all that the screens show, counts, statuses, the news and accounts. The tests cover old screens, members and editors acting at once, lost replies, restarts, forms that are left half written, and calls made without the page. src/model.tests plays generated actions on the server and on a plain model, and compares the two. src/old_drafts.tests does the same for forms that are left while what they edit changes, and src/invitations.tests for invitations. src/upgrade.tests starts the server on data that earlier releases saved.
+The rest, including all that the screens show, counts, statuses, the news and accounts. The tests cover old screens, members and editors acting at once, lost replies, restarts, forms that are left half written, and calls made without the page. src/model.tests plays generated actions on the server and on a plain model, and compares the two. src/stale_forms.tests does the same for forms that are left while what they edit changes, and src/invitations.tests for invitations. src/upgrade.tests starts the server on data that earlier releases saved.
 
 Lists are worked out from all the sightings each time. In one run by hand with 20,000, the slowest took 35 ms, and the server used 50 MB. With 100,000 more that had the longest notes, a search took 1.5 s, the other lists under 0.4 s, and the server up to 400 MB. With 20,000 waiting, the review screen's query took 40 ms, and one press made 1,050 extensions in 85 ms.
 

@@ -2,7 +2,10 @@ import test_tabs { css }
 import server/scenarios { anonymous, wait }
 import ../share/seasons { during, spans, whimbrel }
 import ./guide
-import ./helpers { Club, add_species, add_whimbrel, editor, joined, log_and_accept, log_for_review, named, new_club, retyping, seasons_of, type_season }
+import ./helpers {
+  Club, add_species, add_whimbrel, editor, joined, log_and_accept, log_for_review, named, new_club,
+  retyping, seasons_of, type_season,
+}
 import ./main { play }
 import ./records
 
@@ -241,37 +244,6 @@ test "an editor reprints three seasons, then two, then the whole year" with test
   })
 }
 
-test "what's typed stays with its season when an extension changes their order" with test_tabs {
-  play(() => {
-    Club { ann, eve, .. } = new_club()
-    id = add_whimbrel(eve)
-    tab = editor("flo").open_tab("/guide/{id}/edit")
-    tab.type("Last day of season 1", "10")
-    log_and_accept(ann, eve, id, "2026-12-28")
-    grown = seasons_of(id)
-    wait(2s)
-    tab.click("Reprint")
-    expect seasons_of(id) == grown
-    tab.click("Reprint")
-    expect seasons_of(id) == during("08-21..09-30 12-28..05-10")
-  })
-}
-
-test "a reprint that arrives after an extension is refused" with test_tabs {
-  play(() => {
-    Club { ann, eve, .. } = new_club()
-    id = add_whimbrel(eve)
-    tab = editor("flo").open_tab("/guide/{id}/edit")
-    tab.click("Remove season 1")
-    tab.set_network(:late_request(2s))
-    tab.click("Reprint")
-    log_and_accept(ann, eve, id, "2026-08-11")
-    grown = seasons_of(id)
-    wait(5s)
-    expect seasons_of(id) == grown and tab.count(css(".form-error")) == 1
-  })
-}
-
 test "an editor adds a winter visitor, is told of each mistake, and removes it" with test_tabs {
   play(() => {
     tab = new_club().eve.open_tab("/guide")
@@ -300,26 +272,6 @@ test "an editor adds a winter visitor, is told of each mistake, and removes it" 
     tab.click("Remove this entry")
     tab.click("Remove")
     expect tab.texts(css(".row-link")) == ["Swift"]
-  })
-}
-
-test "forms that were open while an extension was accepted don't undo it" with test_tabs {
-  play(() => {
-    Club { ann, eve, swift } = new_club()
-    tab = editor("flo").open_tab("/guide/{swift}/edit")
-    tab.type("Description", "It screams.")
-    tab.type("Last day", "10")
-    log_and_accept(ann, eve, swift, "2026-04-21")
-    wait(2s)
-    tab.click("Save")
-    expect tab.is_visible("The entry has been saved.") and not tab.is_visible("Remove this entry")
-    expect seasons_of(swift) == during("04-21..08-15")
-
-    // The first press only points out the other editor's change.
-    tab.click("Reprint")
-    expect seasons_of(swift) == during("04-21..08-15")
-    tab.click("Reprint")
-    expect seasons_of(swift) == during("04-21..08-10")
   })
 }
 

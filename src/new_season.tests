@@ -1,10 +1,13 @@
 // Starting a season from a sighting.
 import test_tabs { css }
-import server/scenarios { TestClient, anonymous, kill, start, wait }
+import server/scenarios { TestClient, anonymous, kill, start }
 import ../share/season { date }
 import ../share/seasons { Seasons, during, whimbrel }
 import ./entries
-import ./helpers { Club, add_species, add_whimbrel, correct_to, disable_and_hide, editor, joined_by_invitation, log_for_review, log_sighting, new_club, race, report_on, retyping, seasons_of, take_back }
+import ./helpers {
+  Club, add_species, add_whimbrel, correct_to, disable_and_hide, editor, joined_by_invitation,
+  log_for_review, log_sighting, new_club, race, report_on, retyping, seasons_of, take_back,
+}
 import ./main { play }
 import ./queue
 import ./records
@@ -172,20 +175,5 @@ test "once there are three seasons, a card offers only an extension or a stray" 
     expect tab.count(css(".new-season")) == 2
     tab.click("Start a new season from Whimbrel, Jul 3, 2026")
     expect tab.texts(css(".case button")) == ["Accept extension", "Mark as stray"]
-  })
-}
-
-test "a reprint form that was open while a season was started doesn't drop it" with test_tabs {
-  play(() => {
-    Club { ann, eve, .. } = new_club()
-    id = add_wheatear(eve)
-    tab = editor("flo").open_tab("/guide/{id}/edit")
-    tab.type("Last day", "20")
-    started = eve.send(Server.review.start_season(log_for_review(ann, id, "2026-01-10")))
-    wait(2s)
-    tab.click("Reprint")
-    expect seasons_of(id) == started and tab.screen().contains("That wasn't saved")
-    tab.click("Reprint")
-    expect seasons_of(id) == during("01-10..01-10 03-15..05-20")
   })
 }

@@ -2,7 +2,10 @@ import test_tabs { css, open_tab }
 import server/scenarios { anonymous, kill, start, wait }
 import ./entries
 import ./guide
-import ./helpers { Club, add_species, bar, correct_to, editor, joined, log_sighting, new_club, race, report_on, sign_in_by_form, signed_in, take_back }
+import ./helpers {
+  Club, add_species, add_whimbrel, bar, correct_to, editor, joined, log_sighting, new_club, race,
+  report_on, sign_in_by_form, signed_in, take_back,
+}
 import ./main { play }
 
 with scenarios
@@ -180,6 +183,17 @@ test "a member logs a sighting, is told what it means, corrects it and withdraws
     tab.click("Withdraw this sighting")
     tab.click("Withdraw it")
     expect tab.has_text(css("main"), "You haven't logged a sighting yet.")
+  })
+}
+
+test "the form says which of several seasons would grow" with test_tabs {
+  play(() => {
+    Club { ann, eve, .. } = new_club()
+    tab = ann.open_tab("/log?species_id={add_whimbrel(eve)}")
+    tab.type("Date", "2026-09-05")
+    expect tab.is_visible("That's within its seasons (Mar 15 – May 15 and Aug 21 – Sep 30).")
+    tab.type("Date", "2026-08-11")
+    expect tab.has_text(css(".forecast"), "the Aug 21 – Sep 30 season will start 10 days earlier.")
   })
 }
 

@@ -1,14 +1,9 @@
 // What's been entered in a form isn't lost when the form is left, or sent before it's meant to be.
 import test_tabs { BrowserTab, css }
 import server/scenarios { wait }
-import ../share/seasons { during }
 import ./form_helpers { Form, Way, leave_and_return }
-import ./helpers {
-  Club, add_species, log_and_accept, log_for_review, log_sighting, new_club, seasons_of,
-  sign_in_by_form, type_season,
-}
+import ./helpers { Club, add_species, log_sighting, new_club, sign_in_by_form }
 import ./main { play }
-import ./review
 import ./sightings
 import ./guide
 import ./records
@@ -105,20 +100,6 @@ test "a draft isn't moved to another species or another day" {
   })
 }
 
-test "an old draft of a reprint doesn't undo an extension unasked" {
-  play(() => {
-    Club { ann, eve, swift } = new_club()
-    tab = eve.open_tab("/guide/{swift}/edit")
-    tab.type("Last day", "20")
-    tab.click("Field guide")
-    log_and_accept(ann, eve, swift, "2026-08-30")
-    tab.visit("/guide/{swift}/edit")
-    tab.click("Reprint")
-    expect seasons_of(swift) == during("05-01..08-30")
-    expect tab.screen().contains("That wasn't saved")
-  })
-}
-
 test "a season that's been added to a form comes back too" {
   play(() => {
     Club { eve, swift, .. } = new_club()
@@ -145,20 +126,6 @@ test "an entry's draft goes once it's saved, even if its form was left while it 
     tab.visit(address)
     wait(1s)
     expect tab.screen() == club.eve.open_tab(address, browser: "another").screen()
-  })
-}
-
-test "an old draft with an added season doesn't drop one that's been started since" {
-  play(() => {
-    Club { ann, eve, swift } = new_club()
-    tab = eve.open_tab("/guide/{swift}/edit")
-    tab.click("Add a season")
-    type_season(tab, 2, ("January", "5"), ("January", "9"))
-    tab.click("Field guide")
-    started = eve.send(Server.review.start_season(log_for_review(ann, swift, "2026-10-10")))
-    tab.visit("/guide/{swift}/edit")
-    tab.click("Reprint")
-    expect seasons_of(swift) == started and tab.screen().contains("That wasn't saved")
   })
 }
 

@@ -8,12 +8,13 @@ import ../share/species { Details }
 import ./entries
 import ./form_helpers { Form, Way, leave_and_return, was_stopped }
 import ./helpers {
-  Club, add_species, correct_to, joined, log_and_accept, log_sighting, new_club, report_on,
-  retyping, seasons_of, sign_in_by_form,
+  Club, add_species, add_whimbrel, correct_to, editor, joined, log_and_accept, log_for_review,
+  log_sighting, new_club, report_on, retyping, seasons_of, sign_in_by_form, type_season,
 }
 import ./main { play }
 import ./sightings
 import ./guide { Listing }
+import ./review
 
 with scenarios, test_tabs
 
@@ -21,6 +22,89 @@ with scenarios, test_tabs
 fn swift_cells(club: Club, reader: TestClient, selector: Str) -> List<Text> {
   reader.open_tab("/guide/{club.swift}", browser: "another").texts(css(selector))
 }
+
+// ## A reprint that stays open
+
+test "forms that were open while an extension was accepted don't undo it" {
+  play(() => {
+    Club { ann, eve, swift } = new_club()
+    tab = editor("flo").open_tab("/guide/{swift}/edit")
+    tab.type("Description", "It screams.")
+    tab.type("Last day", "10")
+    log_and_accept(ann, eve, swift, "2026-04-21")
+    wait(2s)
+    tab.click("Save")
+    expect tab.is_visible("The entry has been saved.") and not tab.is_visible("Remove this entry")
+    expect seasons_of(swift) == during("04-21..08-15")
+
+    // The first press only points out the other editor's change.
+    tab.click("Reprint")
+    expect seasons_of(swift) == during("04-21..08-15")
+    tab.click("Reprint")
+    expect seasons_of(swift) == during("04-21..08-10")
+  })
+}
+
+test "what's typed stays with its season when an extension changes their order" {
+  play(() => {
+    Club { ann, eve, .. } = new_club()
+    id = add_whimbrel(eve)
+    tab = editor("flo").open_tab("/guide/{id}/edit")
+    tab.type("Last day of season 1", "10")
+    log_and_accept(ann, eve, id, "2026-12-28")
+    grown = seasons_of(id)
+    wait(2s)
+    tab.click("Reprint")
+    expect seasons_of(id) == grown
+    tab.click("Reprint")
+    expect seasons_of(id) == during("08-21..09-30 12-28..05-10")
+  })
+}
+
+test "a reprint form that was open while a season was started doesn't drop it" {
+  play(() => {
+    Club { ann, eve, .. } = new_club()
+    id = add_species(eve, "Wheatear", "03-15..05-15")
+    tab = editor("flo").open_tab("/guide/{id}/edit")
+    tab.type("Last day", "20")
+    started = eve.send(Server.review.start_season(log_for_review(ann, id, "2026-01-10")))
+    wait(2s)
+    tab.click("Reprint")
+    expect seasons_of(id) == started and tab.screen().contains("That wasn't saved")
+    tab.click("Reprint")
+    expect seasons_of(id) == during("01-10..01-10 03-15..05-20")
+  })
+}
+
+test "a reprint that arrives after an extension is refused" {
+  play(() => {
+    Club { ann, eve, .. } = new_club()
+    id = add_whimbrel(eve)
+    tab = editor("flo").open_tab("/guide/{id}/edit")
+    tab.click("Remove season 1")
+    tab.set_network(:late_request(2s))
+    tab.click("Reprint")
+    log_and_accept(ann, eve, id, "2026-08-11")
+    grown = seasons_of(id)
+    wait(5s)
+    expect seasons_of(id) == grown and tab.count(css(".form-error")) == 1
+  })
+}
+
+test "a reprint that the server refuses says what the season is too" {
+  play(() => {
+    club = new_club()
+    tab = club.eve.open_tab("/guide/{club.swift}/edit")
+    tab.type("Last month", "July")
+    tab.set_network(:late_request(2s))
+    tab.click("Reprint")
+    log_and_accept(club.ann, club.eve, club.swift, "2026-08-30")
+    wait(5s)
+    expect tab.is_visible("The season is now May 1 – Aug 30.")
+  })
+}
+
+// ## A reprint that comes back
 
 test "a reprint that comes back after an extension is stopped once, and says what the season is" {
   play(() => {
@@ -59,6 +143,59 @@ test "a reprint that comes back is saved at the first press, unless the season h
       == during(if is_extended { "04-01..08-15" } else { "05-10..08-15" })
   })
 }
+
+test "an old draft of a reprint doesn't undo an extension unasked" {
+  play(() => {
+    Club { ann, eve, swift } = new_club()
+    tab = eve.open_tab("/guide/{swift}/edit")
+    tab.type("Last day", "20")
+    tab.click("Field guide")
+    log_and_accept(ann, eve, swift, "2026-08-30")
+    tab.visit("/guide/{swift}/edit")
+    tab.click("Reprint")
+    expect seasons_of(swift) == during("05-01..08-30")
+    expect tab.screen().contains("That wasn't saved")
+  })
+}
+
+test "an old draft with an added season doesn't drop one that's been started since" {
+  play(() => {
+    Club { ann, eve, swift } = new_club()
+    tab = eve.open_tab("/guide/{swift}/edit")
+    tab.click("Add a season")
+    type_season(tab, 2, ("January", "5"), ("January", "9"))
+    tab.click("Field guide")
+    started = eve.send(Server.review.start_season(log_for_review(ann, swift, "2026-10-10")))
+    tab.visit("/guide/{swift}/edit")
+    tab.click("Reprint")
+    expect seasons_of(swift) == started and tab.screen().contains("That wasn't saved")
+  })
+}
+
+test "a reprint is stopped if its season has been joined to another, or has become what was typed" {
+  play(() => {
+    club = new_club()
+    id = add_species(club.eve, "Whimbrel", "03-15..05-15 05-17..09-20")
+    (day, seasons, news) = each(
+      ("2026-05-16", "03-15..09-20", "The season is now Mar 15 – Sep 20."),
+      (
+        "2026-09-25",
+        "03-15..05-15 05-17..09-25",
+        "The seasons are now Mar 15 – May 15 and May 17 – Sep 25.",
+      ),
+    )
+    tab = club.eve.open_tab("/guide/{id}/edit")
+    tab.type("Last day of season 2", "25")
+    leave_and_return(tab, each(Way.all), () => log_and_accept(club.ann, club.eve, id, day))
+    tab.click("Reprint")
+    expect was_stopped(tab) and tab.is_visible(news) and tab.screen().contains("25")
+    expect club.eve.send(Server.guide.one(id)).printed == during("03-15..05-15 05-17..09-20")
+    tab.click("Reprint")
+    expect club.eve.send(Server.guide.one(id)).printed == during(seasons)
+  })
+}
+
+// ## A correction that comes back
 
 test "a place that was typed as sensitive isn't shown because the box was unticked elsewhere" {
   play(() => {
@@ -144,41 +281,7 @@ fn has_stored(tab: BrowserTab, text: Str) -> Bool {
   tab.stored_keys(:unsent).any(key => (tab.stored(:unsent, key) else "").contains(text))
 }
 
-test "a reprint is stopped if its season has been joined to another, or has become what was typed" {
-  play(() => {
-    club = new_club()
-    id = add_species(club.eve, "Whimbrel", "03-15..05-15 05-17..09-20")
-    (day, seasons, news) = each(
-      ("2026-05-16", "03-15..09-20", "The season is now Mar 15 – Sep 20."),
-      (
-        "2026-09-25",
-        "03-15..05-15 05-17..09-25",
-        "The seasons are now Mar 15 – May 15 and May 17 – Sep 25.",
-      ),
-    )
-    tab = club.eve.open_tab("/guide/{id}/edit")
-    tab.type("Last day of season 2", "25")
-    leave_and_return(tab, each(Way.all), () => log_and_accept(club.ann, club.eve, id, day))
-    tab.click("Reprint")
-    expect was_stopped(tab) and tab.is_visible(news) and tab.screen().contains("25")
-    expect club.eve.send(Server.guide.one(id)).printed == during("03-15..05-15 05-17..09-20")
-    tab.click("Reprint")
-    expect club.eve.send(Server.guide.one(id)).printed == during(seasons)
-  })
-}
-
-test "a reprint that the server refuses says what the season is too" {
-  play(() => {
-    club = new_club()
-    tab = club.eve.open_tab("/guide/{club.swift}/edit")
-    tab.type("Last month", "July")
-    tab.set_network(:late_request(2s))
-    tab.click("Reprint")
-    log_and_accept(club.ann, club.eve, club.swift, "2026-08-30")
-    wait(5s)
-    expect tab.is_visible("The season is now May 1 – Aug 30.")
-  })
-}
+// ## Which changes a draft answers for
 
 test "each tab's draft answers only for the changes since it was begun" {
   play(() => {
