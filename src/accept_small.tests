@@ -3,7 +3,10 @@ import calls { Seen }
 import test_tabs { BrowserTab, css, open_tab }
 import server/scenarios { anonymous, becomes_true, kill, start, wait }
 import ../share/seasons { during }
-import ./helpers { Club, accept_small, add_species, add_whimbrel, disable_and_hide, editor, joined_by_invitation, log_each_in_2026, log_for_review, new_club, seasons_of }
+import ./helpers {
+  Club, accept_small, add_species, add_whimbrel, disable_and_hide, editor, joined_by_invitation,
+  log_each_in_2026, log_for_review, new_club, seasons_of,
+}
 import ./main { play }
 import ./queue
 import ./records
@@ -118,6 +121,26 @@ test "strays and hidden sightings are left alone" {
     expect tab.texts(css(".seen")) == ["Oct 10, 2026, by ann"]
     tab.click("Strays")
     expect tab.texts(css("td.date-cell")) == ["Apr 29, 2026"]
+  })
+}
+
+test "a stray that a press covers is in season, until a reprint takes those days away" {
+  play(() => {
+    Club { ann, eve, swift } = new_club()
+    eve.send(Server.review.mark_stray(log_for_review(ann, swift, "2026-08-17")))
+    log_each_in_2026(ann, swift, ["08-20"])
+    tab = eve.open_tab("/review")
+    press_and_confirm(tab, 1)
+    expect seasons_of(swift) == during("05-01..08-20")
+    tab.visit("/guide/{swift}")
+    expect tab.texts(css("td .badge")) == ["Extended the season", "In season"]
+
+    tab.click("Edit entry")
+    tab.type("Last day", "15")
+    tab.click("Reprint")
+    tab.click("Back to the entry")
+    expect tab.texts(css("td .badge")) == ["Waiting for review", "Stray"]
+    expect tab.texts(css("nav .badge")) == ["1"]
   })
 }
 

@@ -1,8 +1,11 @@
-// An invitation stops working once its sender is disabled or demoted.
-import test_tabs { css }
+// An invitation stops working once it's deleted, or its sender is disabled or demoted.
+import test_tabs { BrowserTab, css }
 import server/scenarios { Reply, TestClient, anonymous, checkpoint, kill, start, wait }
 import ./account
-import ./helpers { disable_and_hide, id_of, joined_by_invitation, mailed_code, race, send_invitation, signed_in, use_invitation }
+import ./helpers {
+  disable_and_hide, id_of, joined, joined_by_invitation, mailed_code, new_club, race,
+  send_invitation, signed_in, use_invitation,
+}
 import ./main { play }
 import ./people
 import ./reset
@@ -12,6 +15,27 @@ with scenarios, test_tabs
 
 fn names_in_club(staff: TestClient) -> List<Text> {
   staff.send(Server.people.list()).map(it => it.name).sorted()
+}
+
+test "a deleted invitation frees its address, and a member's address can't be invited" {
+  play(() => {
+    (tab, since) = (new_club().eve.open_tab("/people"), checkpoint())
+    invite_by_form(tab, "Gus", "gus@example.com")
+    code = mailed_code("gus", since)
+    tab.click("Delete gus@example.com")
+    expect not tab.has_text(css(".list"), "gus@example.com") and not use_invitation(code)
+    expect not joined("gus").send(Server.account.member()).is_editor
+
+    invite_by_form(tab, "Someone else", "ann@example.com")
+    expect tab.is_visible("That name or email address already has an account.")
+    expect signed_in("ann").send(Server.account.member()).name == "ann"
+  })
+}
+
+fn invite_by_form(tab: BrowserTab, name: Str, email: Str) {
+  tab.type("Their name", name)
+  tab.type("Their email", email)
+  tab.click("Invite")
 }
 
 test "removing an admin deletes just their unused invitations, for good" {

@@ -1,9 +1,14 @@
+import calls { Seen }
 import test_tabs { css, open_tab }
 import server/scenarios { becomes_true, wait }
 import ../share/seasons { during }
 import ./entries
-import ./helpers { accept_small, add_species, editor, log_and_accept, log_each_in_2026, retyping, seasons_of }
+import ./helpers {
+  Club, accept_small, add_species, editor, log_and_accept, log_each_in_2026, log_for_review, named,
+  new_club, retyping, seasons_of, take_back,
+}
 import ./main { play }
+import ./review
 
 test "the first screen has the four latest extensions that still stand" with scenarios, test_tabs {
   play(() => {
@@ -43,5 +48,22 @@ test "after one press, it has the four species that were extended last" with sce
     expect tab.texts(css(".news a")) == ["Bittern", "Curlew", "Dunlin", "Avocet"]
     expect tab.texts(css(".news li:first-child p"))
       == ["Now Apr 25 – Aug 15", "Was Apr 28 – Aug 15"]
+  })
+}
+
+test "news outlasts its sighting, but not its entry, whose name then starts afresh"
+    with scenarios, test_tabs {
+  play(() => {
+    Club { ann, eve, swift } = new_club()
+    seen = log_for_review(ann, swift, "2026-04-21")
+    _ = eve.send(Server.review.accept(seen, seasons_of(swift)))
+    take_back(ann, seen.value.sighting_id)
+    expect open_tab("/").texts(css(".news h2, .news a"))
+      == ["Lately corrected by our members", "Swift"]
+
+    eve.send(Server.entries.remove(swift, Seen.of(named("Swift"))))
+    expect open_tab("/").count(css(".news")) == 0
+    again = add_species(eve, "Swift", "05-01..08-15")
+    expect open_tab("/guide/{again}").is_visible("It's still just as it was printed.")
   })
 }

@@ -2,7 +2,10 @@ import test_tabs { BrowserTab, css, open_tab }
 import server/scenarios { becomes_true }
 import ../share/seasons { during }
 import ./entries
-import ./helpers { Club, add_species, correct_to, editor, log_and_accept, log_for_review, log_sighting, new_club, report_on, retyping, seasons_of, take_back }
+import ./helpers {
+  Club, add_species, correct_to, editor, log_and_accept, log_for_review, log_sighting, new_club,
+  report_on, retyping, seasons_of, take_back,
+}
 import ./main { play }
 import ./review
 
@@ -96,6 +99,25 @@ test "a season stays if its sighting is corrected or withdrawn, and the history 
     expect becomes_true(5s, () => tab.count(css(".history li")) == 2)
     expect tab.texts(css(".history strong"))[0] == "Reprinted as May 2 – Aug 15"
     expect tab.texts(css(".facts dt")) == ["Season", "Today", "Last seen"]
+  })
+}
+
+test "a sighting that's corrected back is in the history again, but is no longer accepted" {
+  play(() => {
+    Club { ann, eve, swift } = new_club()
+    seen = log_for_review(ann, swift, "2026-04-21")
+    _ = eve.send(Server.review.accept(seen, seasons_of(swift)))
+    for (day, status, ending) in [
+      ("2026-04-21", "Extended the season", "."),
+      ("2026-04-22", "In season", " that has since been corrected or withdrawn."),
+      ("2026-04-21", "In season", "."),
+    ] {
+      correct_to(ann, seen.value.sighting_id, report_on(swift, day, place: "Weir"))
+      tab = ann.open_tab("/guide/{swift}")
+      expect tab.texts(css("td .badge")) == [status]
+      expect tab.is_visible("It was May 1 – Aug 15, until a sighting on Apr 21, 2026{ending}")
+      expect seasons_of(swift) == during("04-21..08-15")
+    }
   })
 }
 

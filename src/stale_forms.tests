@@ -9,7 +9,7 @@ import ./entries
 import ./form_helpers { Form, Way, leave_and_return, was_stopped }
 import ./helpers {
   Club, add_species, add_whimbrel, correct_to, editor, joined, log_and_accept, log_for_review,
-  log_sighting, new_club, report_on, retyping, seasons_of, sign_in_by_form, type_season,
+  log_sighting, named, new_club, report_on, retyping, seasons_of, sign_in_by_form, type_season,
 }
 import ./main { play }
 import ./sightings
@@ -195,7 +195,7 @@ test "a reprint is stopped if its season has been joined to another, or has beco
   })
 }
 
-// ## A correction that comes back
+// ## A correction or a description that comes back
 
 test "a place that was typed as sensitive isn't shown because the box was unticked elsewhere" {
   play(() => {
@@ -221,6 +221,45 @@ test "a place that was typed as sensitive isn't shown because the box was untick
   })
 }
 
+test "a correction takes in a new species and date, and keeps the note that was typed" {
+  play(() => {
+    club = new_club()
+    id = log_sighting(club.ann, club.swift, "2026-06-01")
+    wren = report_on(add_species(club.eve, "Wren", "01-01..12-31"), "2026-06-02")
+    tab = Form.correct.open(club, id)
+    tab.type("Note (optional)", "Two")
+    leave_and_return(tab, :link_and_back, () => correct_to(club.ann, id, wren))
+    tab.click("Save")
+    expect club.ann.send(Server.sightings.own_report(id)) == wren
+    expect_changed_fields(tab, ["Species", "Date"])
+    tab.click("Save")
+    expect club.ann.send(Server.sightings.own_report(id)) == Report { ..wren, note: "Two" }
+  })
+}
+
+test "a description takes in a new name and kind, and keeps what was typed" {
+  play(() => {
+    (club, flo) = (new_club(), editor("flo"))
+    renamed = Details { ..named("Common swift"), kind: :bird }
+    tab = Form.describe.open(club)
+    tab.type("Description", "It screams.")
+    leave_and_return(tab, :link_and_back, () => {
+      _ = flo.send(Server.entries.describe(club.swift, Edit.of(named("Swift"), renamed)))
+    })
+
+    tab.click("Save")
+    expect flo.send(Server.guide.one(club.swift)).details == renamed
+    expect_changed_fields(tab, ["Name", "Kind"])
+    tab.click("Save")
+    expect flo.send(Server.guide.one(club.swift)).details
+      == Details { ..renamed, description: "It screams." }
+  })
+}
+
+fn expect_changed_fields(tab: BrowserTab, labels: [Str]) {
+  expect tab.texts(css(".alert p")) == labels.map(it => "“{it}” changed while you were editing.")
+}
+
 // Ann has typed a new place for a sensitive sighting, and its note and box have changed since.
 fn stale_correction(club: Club, place_now: Str) -> (BrowserTab, Text) {
   secret = report_on(club.swift, "2026-06-01", place: "Old barn", is_sensitive: true)
@@ -237,9 +276,7 @@ test "one press points out every change, whether or not it's to a part that was 
     club = new_club()
     (tab, id) = stale_correction(club, place_now: "Church")
     tab.click("Save")
-    expect tab.texts(css(".alert p")) == ["Place", "Note", "This place is sensitive"].map(
-      it => "“{it}” changed while you were editing."
-    )
+    expect_changed_fields(tab, ["Place", "Note", "This place is sensitive"])
     tab.click("Keep mine")
     tab.click("Save")
     expect club.ann.send(Server.sightings.own_report(id)).place == "Mill roof"

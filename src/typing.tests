@@ -2,9 +2,10 @@
 import test_tabs { BrowserTab, css }
 import server/scenarios { wait }
 import ./form_helpers { Form, Way, leave_and_return }
-import ./helpers { Club, add_species, log_sighting, new_club, sign_in_by_form }
+import ./helpers { Club, add_species, editor, log_sighting, new_club, sign_in_by_form }
 import ./main { play }
 import ./sightings
+import ./entries
 import ./guide
 import ./records
 
@@ -159,6 +160,21 @@ test "Enter after a species' name picks it, and logs nothing" {
     tab.type("Date", "2026-06-01")
     tab.click("Log it")
     expect tab.texts(css("td.date-cell")) == ["Jun 1, 2026"]
+  })
+}
+
+test "a scientific name finds its species, there and in the field guide" {
+  set_time_limit(2m)
+  play(() => {
+    eve = editor("eve")
+    eve.send(Server.entries.add_starter_guide())
+    tab = eve.open_tab("/log")
+    tab.type("Species", "apus")
+    tab.press("enter")
+    expect tab.value("Species") == "Swift"
+    tab.click("Field guide")
+    tab.type(css("input[type=search]"), "apus")
+    expect tab.texts(css(".row-link")) == ["Swift"]
   })
 }
 

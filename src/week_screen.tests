@@ -143,3 +143,27 @@ test "they're in view in any window from 320 × 553 upright, or 667 × 375 sidew
     }
   })
 }
+
+test "a short desktop window shrinks the wheel, and a shorter one moves it below the species" {
+  set_time_limit(2m)
+  play(() => {
+    editor("eve").send(Server.entries.add_starter_guide())
+    tab = open_tab("/?week_of=2027-05-03")
+    for (width, height, wheel_width, is_beside) in [
+      (1280, 720, 368.0, true),
+      (1280, 600, 264.0, true),
+      (1280, 560, 192.0, false),
+      (1024, 660, 192.0, false),
+    ] {
+      tab.resize(width, height)
+      (wheel, heading) = (tab.bounding_box(css(".year-wheel")), tab.bounding_box(css("h1")))
+      species = tab.bounding_box(css(".groups"))
+      expect wheel.width == wheel_width and tab.is_visible(css(".lead")) == is_beside
+      expect if is_beside {
+        wheel.x >= heading.x + heading.width and wheel.y < heading.y
+      } else {
+        wheel.y >= species.y + species.height
+      }
+    }
+  })
+}
