@@ -1,4 +1,4 @@
-// The server starts on what earlier releases saved.
+// The server starts on what earlier releases saved, and the page opens the drafts that they stored.
 import calls { Edit, Seen }
 import test_tabs { css }
 import server/scenarios { anonymous, kill, start, wait }
@@ -6,9 +6,12 @@ import ../share/seasons { during }
 import ../share/species { Details }
 import ./account
 import ./entries
+import ./form_helpers { was_stopped }
 import ./guide
-import ./helpers { add_species, id_of, retyping, signed_in }
-import ./main { play_on }
+import ./helpers {
+  Club, add_species, add_whimbrel, id_of, log_and_accept, new_club, retyping, seasons_of, signed_in,
+}
+import ./main { play, play_on }
 import ./people
 import ./reset
 
@@ -108,5 +111,45 @@ test "an old entry's name is compared by today's rule" {
 
     expect add_species(flo, "Phoebe", "05-01..08-15") fails e
       and e.message == "The guide already has an entry for Phœbe."
+  })
+}
+
+// ## Drafts
+
+// An earlier release stored these on Eve's device. Each line has a key and its value. She had typed
+// a new entry's last day, the whimbrel's description and last day, and the swift's last month. The
+// swift's draft was older still, so what it was begun from wasn't known. The trails come last,
+// since the page erases one that has no draft.
+const stored_drafts: Str = embed "samples/eve.drafts"
+
+test "an earlier release's drafts come back, and are stopped just as they would have been" {
+  play(() => {
+    Club { ann, eve, swift } = new_club()
+    (whimbrel, is_extended) = (add_whimbrel(eve), each(false, true))
+    if is_extended { log_and_accept(ann, eve, whimbrel, "2026-08-11") }
+    tab = eve.open_tab("/guide")
+    for line in stored_drafts.replace("SWIFT", swift).replace("WHIMBREL", whimbrel).lines() {
+      (key, value) = line.cut('\t')
+      tab.store(:unsent, key, value)
+    }
+
+    tab.visit("/new-entry")
+    expect tab.value("Last day") == "3"
+
+    tab.visit("/guide/{whimbrel}/edit")
+    tab.click("Save")
+    expect eve.send(Server.guide.one(whimbrel)).details.description == "It whistles."
+    tab.click("Reprint")
+    expect was_stopped(tab) == is_extended
+    if is_extended { tab.click("Reprint") }
+    expect seasons_of(whimbrel)
+      == during(if is_extended { "03-15..05-15 08-11..09-20" } else { "03-15..05-15 08-21..09-20" })
+
+    tab.visit("/guide/{swift}/edit")
+    tab.click("Reprint")
+    expect tab.has_text(css(".form-error"), "may have changed")
+    expect tab.is_visible("The season is now May 1 – Aug 15.")
+    tab.click("Reprint")
+    expect seasons_of(swift) == during("05-01..07-15")
   })
 }
