@@ -5,7 +5,10 @@ import server/two_worlds
 import ../share/season { date }
 import ../share/seasons { during }
 import ../share/sighting { Report }
-import ./helpers { Club, accept_small, add_species, correct_to, disable_and_hide, joined, joined_by_invitation, log_and_accept, log_for_review, log_sighting, new_club, report_on, signed_in, take_back }
+import ./helpers {
+  Club, accept_small, add_species, correct_to, disable_and_hide, joined, joined_by_invitation,
+  log_and_accept, log_for_review, log_sighting, new_club, report_on, signed_in, take_back,
+}
 import ./main { play }
 import ./people
 import ./review { Facts }

@@ -2,7 +2,10 @@
 import test_tabs { css }
 import extra/data_table { Query }
 import server/scenarios { anonymous, becomes_true }
-import ./helpers { Club, add_species, editor, joined, joined_by_invitation, log_for_review, log_sighting, new_club, signed_in }
+import ./helpers {
+  Club, add_species, editor, joined, joined_by_invitation, log_for_review, log_sighting, new_club,
+  signed_in,
+}
 import ./main { play }
 import ./people
 import ./review

@@ -2,7 +2,10 @@ import test_tabs { css }
 import server/scenarios { anonymous, wait }
 import ../share/seasons { during, spans, whimbrel }
 import ./guide
-import ./helpers { Club, add_species, add_whimbrel, editor, joined, log_and_accept, log_for_review, named, new_club, retyping, seasons_of, type_season }
+import ./helpers {
+  Club, add_species, add_whimbrel, editor, joined, log_and_accept, log_for_review, named, new_club,
+  retyping, seasons_of, type_season,
+}
 import ./main { play }
 import ./records
 

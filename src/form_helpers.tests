@@ -5,12 +5,12 @@ import ./helpers { Club }
 
 // Add each new form that has more than a few short fields, or edits something that's saved.
 // `field` is one that takes a number of two digits.
-pub table Form | edits_saved: Bool | field: Str | button: Str {
-  log      | false | "Place (optional)" | "Log it"
-  correct  | true  | "Place (optional)" | "Save"
-  add      | false | "Description"      | "Add to the guide"
-  describe | true  | "Description"      | "Save"
-  reprint  | true  | "Last day"         | "Reprint"
+pub table Form | edits_saved: Bool | field: Str         | button: Str {
+  log          | false             | "Place (optional)" | "Log it"
+  correct      | true              | "Place (optional)" | "Save"
+  add          | false             | "Description"      | "Add to the guide"
+  describe     | true              | "Description"      | "Save"
+  reprint      | true              | "Last day"         | "Reprint"
 }
 
 // Opens the form for Ann or for Eve. Only a correction needs `sighting_id`, which is one of Ann's.

@@ -2,7 +2,10 @@ import test_tabs { css, open_blank_tab, open_tab }
 import server/scenarios { wait }
 import ../share/seasons { during }
 import ./entries
-import ./helpers { Club, add_species, add_whimbrel, bar, editor, joined, log_and_accept, log_for_review, log_sighting, new_club, retyping, seasons_of, take_back }
+import ./helpers {
+  Club, add_species, add_whimbrel, bar, editor, joined, log_and_accept, log_for_review,
+  log_sighting, new_club, retyping, seasons_of, take_back,
+}
 import ./main { play }
 import ./review
 

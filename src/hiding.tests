@@ -7,7 +7,10 @@ import ../share/seasons { during }
 import ../share/sighting { Report }
 import ./account
 import ./entries
-import ./helpers { Club, correct_to, disable_and_hide, id_of, joined_by_invitation, log_for_review, log_sighting, new_club, race, report_on, seasons_of, signed_in }
+import ./helpers {
+  Club, correct_to, disable_and_hide, id_of, joined_by_invitation, log_for_review, log_sighting,
+  new_club, race, report_on, seasons_of, signed_in,
+}
 import ./main { play }
 import ./people
 import ./review

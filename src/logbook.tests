@@ -2,7 +2,10 @@ import test_tabs { css, open_tab }
 import server/scenarios { becomes_true, wait }
 import ../share/season { date }
 import ../share/sighting { Report }
-import ./helpers { Club, add_species, correct_to, joined, log_and_accept, log_for_review, log_sighting, new_club, report_on }
+import ./helpers {
+  Club, add_species, correct_to, joined, log_and_accept, log_for_review, log_sighting, new_club,
+  report_on,
+}
 import ./main { play }
 import ./review
 import ./sightings

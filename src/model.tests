@@ -10,7 +10,10 @@ import ../share/seasons { Seasons }
 import ../share/sighting { Status, Verdict }
 import ./entries
 import ./guide
-import ./helpers { Club, accept_small, correct_to, joined_by_invitation, log_sighting, new_club, report_on, take_back }
+import ./helpers {
+  Club, accept_small, correct_to, joined_by_invitation, log_sighting, new_club, report_on,
+  take_back,
+}
 import ./logbook
 import ./main { play }
 import ./people

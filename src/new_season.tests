@@ -4,7 +4,10 @@ import server/scenarios { TestClient, anonymous, kill, start }
 import ../share/season { date }
 import ../share/seasons { Seasons, during, whimbrel }
 import ./entries
-import ./helpers { Club, add_species, add_whimbrel, correct_to, disable_and_hide, editor, joined_by_invitation, log_for_review, log_sighting, new_club, race, report_on, retyping, seasons_of, take_back }
+import ./helpers {
+  Club, add_species, add_whimbrel, correct_to, disable_and_hide, editor, joined_by_invitation,
+  log_for_review, log_sighting, new_club, race, report_on, retyping, seasons_of, take_back,
+}
 import ./main { play }
 import ./queue
 import ./records

@@ -2,7 +2,10 @@ import test_tabs { css }
 import server/scenarios { anonymous, kill, start, wait }
 import ../share/season { date }
 import ../share/seasons { during }
-import ./helpers { Club, add_species, add_whimbrel, bar, correct_to, log_and_accept, log_for_review, log_sighting, new_club, report_on, seasons_of }
+import ./helpers {
+  Club, add_species, add_whimbrel, bar, correct_to, log_and_accept, log_for_review, log_sighting,
+  new_club, report_on, seasons_of,
+}
 import ./main { play }
 import ./records
 import ./review

@@ -3,7 +3,10 @@ import server/scenarios { anonymous }
 import ../share/season { date }
 import ../share/seasons { during }
 import ./entries
-import ./helpers { Club, correct_to, editor, log_and_accept, log_for_review, new_club, race, report_on, retyping, seasons_of, take_back }
+import ./helpers {
+  Club, correct_to, editor, log_and_accept, log_for_review, new_club, race, report_on, retyping,
+  seasons_of, take_back,
+}
 import ./main { play }
 import ./sightings
 import ./queue

@@ -2,7 +2,10 @@ import test_tabs { css, open_tab }
 import server/scenarios { anonymous, kill, start, wait }
 import ./entries
 import ./guide
-import ./helpers { Club, add_species, add_whimbrel, bar, correct_to, editor, joined, log_sighting, new_club, race, report_on, sign_in_by_form, signed_in, take_back }
+import ./helpers {
+  Club, add_species, add_whimbrel, bar, correct_to, editor, joined, log_sighting, new_club, race,
+  report_on, sign_in_by_form, signed_in, take_back,
+}
 import ./main { play }
 
 with scenarios

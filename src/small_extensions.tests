@@ -2,7 +2,11 @@ import server/scenarios
 import ../share/season { date }
 import ../share/seasons { during }
 import ./entries
-import ./helpers { Club, accept_small, add_species, correct_to, disable_and_hide, editor, joined_by_invitation, log_each_in_2026, log_for_review, log_sighting, new_club, plan_seen_by, race, report_on, retyping, seasons_of, take_back }
+import ./helpers {
+  Club, accept_small, add_species, correct_to, disable_and_hide, editor, joined_by_invitation,
+  log_each_in_2026, log_for_review, log_sighting, new_club, plan_seen_by, race, report_on, retyping,
+  seasons_of, take_back,
+}
 import ./main { play }
 import ./records
 import ./review
