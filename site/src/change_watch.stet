@@ -42,9 +42,9 @@ task erase_unused_trails {
 pub helper watch_changes(name: Str, parts: List<Part>) {
   var draft_id: Text? = none
   var trail = Trail {}
-  var must_stop_next_press = false
-  var must_stop_this_press = false
+  var is_stop_due = false
   var was_pressed = false
+  pub live draft_name: Text = name
   live draft = own_draft(drafts.all, name)
 
   // Whether there's a change to point out, and the labels of the parts that it's known to be in.
@@ -61,7 +61,7 @@ pub helper watch_changes(name: Str, parts: List<Part>) {
     if held.id != @draft_id {
       if earlier_trail(held, drafts.all, @stored.value) is some(earlier) {
         @trail = earlier
-        @must_stop_next_press = not are_all_in(earlier.since_press, parts)
+        @is_stop_due = not are_all_in(earlier.since_press, parts)
       } else if not carries_on(held, @draft_id, drafts.all) {
         start_over()
       }
@@ -84,31 +84,38 @@ pub helper watch_changes(name: Str, parts: List<Part>) {
     })
   }
 
-  // Call this before reading `form`, which ends the handler if Stet stops the press itself.
-  pub fn press() {
+  // Reading `form` ends the handler if Stet stops the press itself. So this comes before it, and
+  // one change doesn't stop two presses.
+  pub fn press() -> Press {
     if @draft is none { start_over() }  // It has been discarded, or nothing was typed.
     @was_pressed = true
-    @must_stop_this_press = replace(edit @must_stop_next_press, false)
     @trail.since_press = parts
     store_trail()
+    Press { must_stop: replace(edit @is_stop_due, false) }
   }
 
-  // Call this after reading `form`, so that one change doesn't stop two presses.
-  pub fn stop_if_changed() {
-    if not @must_stop_this_press { return }
-    verb = if @changed_labels.is_empty() { "may have" } else { "has" }
-    fail calls.invalid(
-      "That wasn't saved, because this {verb} changed since you opened it. Please check it and try again."
-    )
+  // Runs `send`, unless this press has to stop and point out a change.
+  pub fn save<E>(pressed: Press, send: fn() fails E) {
+    if pressed.must_stop {
+      verb = if @changed_labels.is_empty() { "may have" } else { "has" }
+      fail calls.invalid(
+        "That wasn't saved, because this {verb} changed since you opened it. Please check it and try again."
+      )
+    }
+
+    await send()
+    start_over()
   }
 
-  // Call this once the form has been saved.
-  pub fn start_over() {
+  fn start_over() {
     @trail = Trail {}
-    @must_stop_next_press = false
+    @is_stop_due = false
     @was_pressed = false
   }
 }
+
+// Only `press` makes one, so a form can't save without calling that first.
+pub type Press { must_stop: Bool }
 
 fn are_all_in(shown: [Part], saved: [Part]) -> Bool { shown.all(it => saved.has(it)) }
 

@@ -10,7 +10,7 @@ import ../../share/species { Details }
 import ../../src/account
 import ../../src/entries { NewEntry }
 import ../../src/guide { Listing }
-import ./change_watch { ChangedFields, watch_changes }
+import ./change_watch { ChangedFields, Press, watch_changes }
 import ./entry_fields {
   DetailsFields, SeasonFields, SeasonRow, details_parts, rows_for, seasons_part,
 }
@@ -82,9 +82,8 @@ view DetailsForm(listing: Listing) {
   var draft = Draft.of(listing.details)
   live watch = watch_changes("details", details_parts(listing.details))
 
-  fn describe(change: Edit<Details>) {
-    @watch.stop_if_changed()
-    _ = await Server.entries.describe(listing.id, change)
+  fn describe(press: Press, change: Edit<Details>) {
+    await @watch.save(press, () => { _ = await Server.entries.describe(listing.id, change) })
   }
 
   <form
@@ -92,13 +91,11 @@ view DetailsForm(listing: Listing) {
     edits={edit @draft}
     key={listing.id}
     on.submit={
-      @watch.press()
-      await describe(form)
-      @watch.start_over()
+      await describe(@watch.press(), form)
       toasts.show("The entry has been saved.", kind: :success)
     }
   >
-    <drafts.Autosave name="details"/>
+    <drafts.Autosave name={@watch.draft_name}/>
     <DetailsFields details={edit @draft}/>
     <ChangedFields watch={@watch}/>
     <footer><button class="primary">"Save"</button></footer>
@@ -110,10 +107,10 @@ view ReprintForm(listing: Listing) {
   live watch = watch_changes("season", [seasons_part(listing.seasons)])
 
   // Taking an Edit is what stops the form to point out someone else's change.
-  fn reprint(change: Edit<List<SeasonRow>>) {
-    @watch.stop_if_changed()
+  fn reprint(press: Press, change: Edit<List<SeasonRow>>) {
     typed = form_state.typed(change).map(row => row.dates)
-    _ = await Server.entries.reprint(listing.id, Edit.of(listing.seasons.list, typed))
+    retyped = Edit.of(listing.seasons.list, typed)
+    await @watch.save(press, () => { _ = await Server.entries.reprint(listing.id, retyped) })
   }
 
   <form
@@ -121,9 +118,7 @@ view ReprintForm(listing: Listing) {
     edits={edit @draft}
     key={listing.id}
     on.submit={
-      @watch.press()
-      await reprint(form)
-      @watch.start_over()
+      await reprint(@watch.press(), form)
       form.reset()
       toasts.show("The season has been saved.", kind: :success)
     }
@@ -134,7 +129,7 @@ view ReprintForm(listing: Listing) {
         "Use this to mend a mistake. New dates replace the printed ones, and any days that sightings have added."
       </p>
     </hgroup>
-    <drafts.Autosave name="season"/>
+    <drafts.Autosave name={@watch.draft_name}/>
     <SeasonFields rows={edit @draft} kind={listing.details.kind}/>
     if @watch.has_news {
       <p class="alert warning" role="status">

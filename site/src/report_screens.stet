@@ -9,7 +9,7 @@ import ../../share/sighting { Report }
 import ../../src/account
 import ../../src/guide
 import ../../src/sightings
-import ./change_watch { ChangedFields, watch_changes }
+import ./change_watch { ChangedFields, Press, watch_changes }
 import ./layout { FormLayout }
 import ./report_fields { ReportFields, report_parts }
 import ./today
@@ -62,9 +62,8 @@ view CorrectionScreen(id: Text) at "/sightings/{id}" in FormLayout {
   var draft = Draft.of(@report)
   live watch = watch_changes("correction", report_parts(@report))
 
-  fn correct(change: Edit<Report>) {
-    @watch.stop_if_changed()
-    _ = await Server.sightings.correct(id, change)
+  fn correct(press: Press, change: Edit<Report>) {
+    await @watch.save(press, () => { _ = await Server.sightings.correct(id, change) })
   }
 
   fn withdraw() {
@@ -87,13 +86,11 @@ view CorrectionScreen(id: Text) at "/sightings/{id}" in FormLayout {
     edits={edit @draft}
     key={id}
     on.submit={
-      @watch.press()
-      await correct(form)
-      @watch.start_over()
+      await correct(@watch.press(), form)
       finish("Your sighting has been corrected.")
     }
   >
-    <drafts.Autosave name="correction"/>
+    <drafts.Autosave name={@watch.draft_name}/>
     <ReportFields report={edit @draft} listings={@listings}/>
     <ChangedFields watch={@watch}/>
     <footer>
