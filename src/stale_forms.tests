@@ -357,9 +357,18 @@ test "an earlier release's draft is stopped once, since what it was begun from i
     tab = club.eve.open_tab("/guide/{club.swift}/edit")
     tab.type("Last month", "July")
     leave_and_return(tab, :link_and_back, () => tab.store(:unsent, "draft trails", none))
+    is_reloaded = each(false, true)
+    if is_reloaded {
+      leave_and_return(tab, :reload, () => {})
+    }
+
     tab.click("Reprint")
     expect tab.has_text(css(".form-error"), "may have changed")
     expect tab.is_visible("The season is now May 1 – Aug 15.")
+    if is_reloaded {
+      leave_and_return(tab, :reload, () => {})
+    }
+
     tab.click("Reprint")
     expect seasons_of(club.swift) == during("05-01..07-15")
   })

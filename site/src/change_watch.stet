@@ -1,87 +1,56 @@
-// Stet stops a form once if what it edits changes while it's on the screen. But it puts a stored
+// Stops a form once if what it edits has changed while its draft was put away.
+//
+// Stet does that for a change that comes while the form is on the screen. But it puts a stored
 // draft back over whatever is saved by then, and only asks about the parts that were typed in. So
-// beside each draft this keeps what its form was editing, and stops the form for the rest.
+// beside each draft this stores a trail, which has the saved values that its form has been editing.
+//
+// From draft to press:
+// 1. Someone types, and Stet begins a draft. Its trail starts with what's saved, and gains each
+//    change that comes while the form is open.
+// 2. The form is left, and comes back. If what's saved isn't all that the trail has had since the
+//    last press, a stop is due.
+// 3. A press uses up that stop. It saves nothing, and the form points out what has changed since
+//    the draft was begun.
+// 4. The next press saves, and the watch starts over. The stored trail goes with its draft.
+//
+// A form gives `draft_name` to `drafts.Autosave`, and submits with `send(@watch.press(), form)`.
+// Its own function `send` makes the server's call inside `@watch.save`.
 import calls
 import drafts
 import json { Json }
 import storage
 
-// One part of the saved value that a form edits.
-pub data Part { label: Text, value: Text }
-
-pub Part is Json
-
-// Each value that a draft's parts have had: since it was begun, and since its form's last press.
-data Trail { since_start: List<Part> = [], since_press: List<Part> = [] }
-
-Trail is Json
-
-data StoredTrail { draft_id: Text, place: Text, trail: Trail }
-
-StoredTrail is Json
-
-// Whether this is that form's, and its draft has gone.
-fn StoredTrail.is_left_at(self, place: Str, listed: [drafts.Summary]) -> Bool {
-  @place == place and not listed.any(it => it.id == @draft_id)
-}
-
-// The drafts are in this area too, so a sign-out erases both.
-live stored = storage.slot("draft trails", List<StoredTrail>(), area: :unsent, shows_notice: false)
-
-// A trail may have a sensitive place, so it goes with its form's last draft.
-task erase_unused_trails {
-  restart on drafts.all
-
-  places = drafts.all.map(it => it.place)
-  if @stored.value.any(it => not places.has(it.place)) {
-    @stored.change(all => all.retain(it => places.has(it.place)))
-  }
-}
-
-// `name` is the one that the form gives `drafts.Autosave`, and `parts` is what's saved now.
+// `parts` is what's saved now.
 pub helper watch_changes(name: Str, parts: List<Part>) {
-  var draft_id: Text? = none
   var trail = Trail {}
+  var followed_id: Text? = none  // The draft that the trail is for.
   var is_stop_due = false
   var was_pressed = false
-  pub live draft_name: Text = name
   live draft = own_draft(drafts.all, name)
 
-  // Whether there's a change to point out, and the labels of the parts that it's known to be in.
-  pub live has_news = @was_pressed and not are_all_in(@trail.since_start, parts)
+  pub live draft_name: Text = name
 
-  pub live changed_labels = parts
-    .filter(now => @trail.since_start.any(it => it.label == now.label and it != now))
-    .map(it => it.label)
+  // Whether there's a change to point out, and the labels of the parts that it's known to be in.
+  pub live has_news = @was_pressed and @trail.may_have_changed_since_start(parts)
+  pub live changed_labels = @trail.changed_labels(parts)
 
   task follow_draft {
     restart on @draft?.id, parts
 
     held = @draft else return
-    if held.id != @draft_id {
+    if held.id != @followed_id {
       if earlier_trail(held, drafts.all, @stored.value) is some(earlier) {
         @trail = earlier
-        @is_stop_due = not are_all_in(earlier.since_press, parts)
-      } else if not carries_on(held, @draft_id, drafts.all) {
+        @is_stop_due = earlier.may_have_changed_since_press(parts)
+      } else if not carries_on(held, @followed_id, drafts.all) {
         start_over()
       }
 
-      @draft_id = held.id
+      @followed_id = held.id
     }
 
-    @trail.since_start.extend(parts.filter(it => not @trail.since_start.has(it)))
-    @trail.since_press.extend(parts.filter(it => not @trail.since_press.has(it)))
+    @trail.add(parts)
     store_trail()
-  }
-
-  fn store_trail() {
-    held = @draft else return
-    latest = StoredTrail { draft_id: held.id, place: held.place, trail: @trail }
-    listed = drafts.all
-    @stored.change(all => {
-      all.retain(it => it.draft_id != latest.draft_id and not it.is_left_at(latest.place, listed))
-      all.push(latest)
-    })
   }
 
   // Reading `form` ends the handler if Stet stops the press itself. So this comes before it, and
@@ -89,7 +58,7 @@ pub helper watch_changes(name: Str, parts: List<Part>) {
   pub fn press() -> Press {
     if @draft is none { start_over() }  // It has been discarded, or nothing was typed.
     @was_pressed = true
-    @trail.since_press = parts
+    @trail.mark_press(parts)
     store_trail()
     Press { must_stop: replace(edit @is_stop_due, false) }
   }
@@ -112,12 +81,112 @@ pub helper watch_changes(name: Str, parts: List<Part>) {
     @is_stop_due = false
     @was_pressed = false
   }
+
+  fn store_trail() {
+    held = @draft else return
+    latest = StoredTrail { draft_id: held.id, place: held.place, trail: @trail }
+    listed = drafts.all
+    @stored.change(all => {
+      all.retain(it => it.draft_id != latest.draft_id and not it.is_left_at(latest.place, listed))
+      all.push(latest)
+    })
+  }
 }
 
 // Only `press` makes one, so a form can't save without calling that first.
 pub type Press { must_stop: Bool }
 
-fn are_all_in(shown: [Part], saved: [Part]) -> Bool { shown.all(it => saved.has(it)) }
+pub view ChangedFields(watch: watch_changes) {
+  if not watch.has_news or watch.changed_labels.is_empty() { return }
+
+  <div class="alert warning" role="status">
+    for label in watch.changed_labels key label {
+      <p>"“{label}” changed while you were editing."</p>
+    }
+  </div>
+}
+
+// ## Trails
+
+// One part of the saved value that a form edits.
+pub data Part { label: Text, value: Text }
+
+pub Part is Json
+
+// Each value that a draft's parts have had: since it was begun, and since its form's last press.
+// There's a gap if some aren't known, as for a draft from before there were trails. An earlier
+// release stored a gap as a blank part, which still works, since it matches nothing that's saved.
+data Trail {
+  since_start: List<Part> = [],
+  since_press: List<Part> = [],
+  has_gap_since_start: Bool = false,
+  has_gap_since_press: Bool = false,
+}
+
+Trail is Json
+
+const unknown_trail: Trail = Trail { has_gap_since_start: true, has_gap_since_press: true }
+
+fn Trail.add(edit self, saved: [Part]) {
+  @since_start.extend(saved.filter(it => not @since_start.has(it)))
+  @since_press.extend(saved.filter(it => not @since_press.has(it)))
+}
+
+fn Trail.mark_press(edit self, take saved: List<Part>) {
+  @since_press = saved
+  @has_gap_since_press = false
+}
+
+fn Trail.may_have_changed_since_start(self, saved: [Part]) -> Bool {
+  @has_gap_since_start or @since_start.any(it => not saved.has(it))
+}
+
+fn Trail.may_have_changed_since_press(self, saved: [Part]) -> Bool {
+  @has_gap_since_press or @since_press.any(it => not saved.has(it))
+}
+
+fn Trail.changed_labels(self, saved: [Part]) -> List<Text> {
+  saved
+    .filter(now => @since_start.any(it => it.label == now.label and it != now))
+    .map(it => it.label)
+}
+
+fn Trail.merged(trails: [Trail]) -> Trail {
+  Trail {
+    since_start: trails.flat_map(it => it.since_start),
+    since_press: trails.flat_map(it => it.since_press),
+    has_gap_since_start: trails.any(it => it.has_gap_since_start),
+    has_gap_since_press: trails.any(it => it.has_gap_since_press),
+  }
+}
+
+data StoredTrail { draft_id: Text, place: Text, trail: Trail }
+
+StoredTrail is Json
+
+// The drafts are in this area too, so a sign-out erases both.
+live stored = storage.slot("draft trails", List<StoredTrail>(), area: :unsent, shows_notice: false)
+
+// ## Matching trails to drafts
+//
+// This relies on details of `drafts.all` that Stet doesn't document. If one changes, a test in
+// src/stale_forms.tests should fail.
+// - A draft's `place` is its path, "#" and its name.
+// - As the page opens, every stored draft is already listed, as `:editing` with no new edits.
+// - A draft keeps its id until "Continue here", which gives it a new one and drops the old.
+// - One that can't be put back in its form is `:restored`, and has `unshown` fields.
+// - If a restored draft is typed back to what's saved, the next one is `:restored` too. After
+//   "Discard", it isn't.
+
+// A trail may have a sensitive place, so it goes with its form's last draft.
+task erase_unused_trails {
+  restart on drafts.all
+
+  places = drafts.all.map(it => it.place)
+  if @stored.value.any(it => not places.has(it.place)) {
+    @stored.change(all => all.retain(it => places.has(it.place)))
+  }
+}
 
 // The draft that this form is showing, or else one that couldn't be put back in it.
 fn own_draft(all: [drafts.Summary], name: Str) -> drafts.Summary? {
@@ -140,33 +209,18 @@ fn earlier_trail(draft: drafts.Summary, listed: [drafts.Summary], all: [StoredTr
   if all.first_where(it => it.draft_id == draft.id) is some(found) { return found.trail }
   if draft.has_new_edits { return none }
 
-  // "Continue here" gives a draft a new id, so its trail is one that has lost its draft.
+  // After "Continue here", its trail is one that has lost its draft.
   left = all.filter(it => it.is_left_at(draft.place, listed)).map(it => it.trail)
-  if left.is_empty() { return unknown_trail }
-  Trail {
-    since_start: left.flat_map(it => it.since_start),
-    since_press: left.flat_map(it => it.since_press),
-  }
+  if left.is_empty() { unknown_trail } else { Trail.merged(left) }
+}
+
+// Whether this is that form's, and its draft has gone.
+fn StoredTrail.is_left_at(self, place: Str, listed: [drafts.Summary]) -> Bool {
+  @place == place and not listed.any(it => it.id == @draft_id)
 }
 
 // A new draft takes on the last one's trail if that was typed back to what's saved, as by emptying
-// a field, or is still listed. It doesn't after "Discard".
+// a field, or is still listed.
 fn carries_on(draft: drafts.Summary, last_id: Text?, listed: [drafts.Summary]) -> Bool {
   draft.status is :restored or listed.any(it => it.id == last_id)
-}
-
-// For a draft that an earlier release stored. It matches no saved value, so its form is stopped.
-const unknown_trail: Trail = Trail {
-  since_start: [Part { label: "", value: "" }],
-  since_press: [Part { label: "", value: "" }],
-}
-
-pub view ChangedFields(watch: watch_changes) {
-  if not watch.has_news or watch.changed_labels.is_empty() { return }
-
-  <div class="alert warning" role="status">
-    for label in watch.changed_labels key label {
-      <p>"“{label}” changed while you were editing."</p>
-    }
-  </div>
 }
