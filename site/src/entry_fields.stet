@@ -50,20 +50,39 @@ pub view DetailsFields(edit details: Draft<Details>) {
 }
 
 // If someone else changes the seasons under a form, `id` keeps what's typed with its own season.
+// Stored drafts have these ids, and this type's name and file, so none of those may change.
 pub data SeasonRow { key id: Int, dates: Season }
 
-// A season goes by its first printed day, which no extension moves. If it's the only one that's
-// printed, it's also taken for the same one after a reprint.
+// What a row is known by.
+type RowIdentity =
+  | only_printed         // An entry's one printed season is the same one even after a reprint.
+  | first_day(MonthDay)  // Any other saved season goes by its first day.
+  | new_entry            // The row that a new entry starts with, which has no saved one beside it.
+  | added(serial: Int)   // A row that an editor added, numbered at random so that no two clash.
+
+fn RowIdentity.id(self) -> Int {
+  match self {
+    :only_printed => -1
+    :first_day(day) => day.position()
+    :new_entry => 0
+    :added(serial) => calendar_size + serial  // That's above any day's position.
+  }
+}
+
 pub fn rows_for(seasons: Seasons, printed: Seasons) -> List<SeasonRow> {
   seasons.list.map(dates => {
-    id = match printed.list.first_where(it => dates.includes(it)) {
-      some(_) if printed.list.size == 1 => -1
-      some(original) => original.first.position()
-      none => dates.first.position()
+    identity: RowIdentity = match printed.list.first_where(it => dates.includes(it)) {
+      some(_) if printed.list.size == 1 => :only_printed
+      some(original) => :first_day(original.first)  // No extension moves the printed one.
+      none => :first_day(dates.first)
     }
 
-    SeasonRow { id, dates }
+    SeasonRow { id: identity.id(), dates }
   })
+}
+
+pub fn add_first_row(edit rows: Draft<List<SeasonRow>>) {
+  rows.add().id.set(RowIdentity.new_entry.id())
 }
 
 // This isn't `seasons_text`, which changes with the reader's language.
@@ -75,8 +94,9 @@ pub fn seasons_part(seasons: Seasons) -> Part {
 pub view SeasonFields(edit rows: Draft<List<SeasonRow>>, kind: Kind) {
   live typed = @rows.value().map(all => all.map(row => row.dates))
 
-  // A new row's id is above any that `rows_for` gives.
-  fn add_row() { @rows.add().id.set(calendar_size + Random.below(1 << 50)) }
+  fn add_row() {
+    @rows.add().id.set(RowIdentity.added(Random.below(1 << 50)).id())
+  }
 
   fn set_all_year() {
     if @rows.is_empty() { add_row() }  // Two editors may each have removed one.

@@ -12,7 +12,7 @@ import ../../src/entries { NewEntry }
 import ../../src/guide { Listing }
 import ./change_watch { ChangedFields, Press, watch_changes }
 import ./entry_fields {
-  DetailsFields, SeasonFields, SeasonRow, details_parts, rows_for, seasons_part,
+  DetailsFields, SeasonFields, SeasonRow, add_first_row, details_parts, rows_for, seasons_part,
 }
 import ./layout { FormLayout }
 import ./wording { SeasonDates, seasons_are }
@@ -26,7 +26,7 @@ view EditorLayout(children: view()) in FormLayout {
 data TypedEntry { details: Details, seasons: List<SeasonRow> }
 
 view NewEntryScreen() at "/new-entry" in EditorLayout {
-  var draft = Draft<TypedEntry>.blank().preset((edit new) => new.seasons.add().id.set(0))
+  var draft = Draft<TypedEntry>.blank().preset((edit new) => add_first_row(edit new.seasons))
 
   fn add(typed: TypedEntry) -> Text {
     seasons = typed.seasons.map(row => row.dates)
