@@ -7,7 +7,7 @@ import ../share/month_day { MonthDay }
 import ../share/seasons { Seasons, growing_never_needs_more, small_days }
 import ./queue
 import ./review { Facts }
-import ./rows { Evidence, SeasonChange, Sighting }
+import ./rows { SeasonChange, Sighting }
 import ./state { State }
 
 // What a press would do, which is what the editor confirms. `changes` is by species id, and
@@ -163,7 +163,6 @@ fn extend_for(edit db: State, tx: Tx, facts: Facts) -> Bool {
   }
 
   seasons = entry.seasons.extended_to(MonthDay(date))
-  db.change_season(tx, species_id, entry, seasons, :extension(Evidence { sighting_id, date }))
-  db.sightings.put(sighting_id, Sighting { ..saved, verdict: :accepted })
+  review.add_days(edit db, tx, facts, saved, entry, seasons, :extension)
   true
 }
