@@ -1,13 +1,12 @@
-// The sightings that are waiting for an editor.
+// The review screen's queue, and its count.
 import server/backend { Staff, User }
-import ../share/month_day { MonthDay }
 import ../share/seasons { Seasons }
-import ../share/sighting { status_of }
 import ./access
 import ./logbook { Line }
 import ./review { Facts }
 import ./small_extensions { Plan }
 import ./state { State }
+import ./waiting { needs_review, waiting_ids }
 
 pub data Case { facts: Facts, line: Line, seasons: Seasons }
 
@@ -16,14 +15,6 @@ pub data Case { facts: Facts, line: Line, seasons: Seasons }
 pub data Queue { cases: List<Case>, total: Int, small_count: Int, small_plan: Plan }
 
 const cases_shown = 30
-
-pub spec fn needs_review(db: State, id: Str) -> Bool {
-  db.sightings.row(id) is some(saved)
-    and db.entries.row(saved.species_id) is some(entry)
-    and not entry.seasons.covers(MonthDay(saved.date))
-    and saved.verdict != :stray
-    and db.hidden_members.row(saved.member_id) is none
-}
 
 export query count(_: Staff, db: State) -> Int { waiting_ids(db).size }
 
@@ -48,22 +39,6 @@ export query next_cases(editor: Staff, db: State) -> Queue {
     }
   })
 
-  small = small_extensions.among(db, ids)
+  small = small_extensions.find_small_sightings(db, ids)
   Queue { cases, total: ids.size, small_count: small.size, small_plan: Plan(db, small) }
-}
-
-// They're in the order that they were logged.
-pub fn waiting_ids(db: State) -> List<Text> {
-  claim every id: Text { result.has(id) == needs_review(db, id) }
-
-  var ids = List<Text>()
-  for row in db.sightings.all() {
-    saved = row.value()
-    if db.is_hidden(saved) { continue }
-    if status_of(saved.date, saved.verdict, db.entry_of(saved).seasons) is :waiting {
-      ids.push(row.key())
-    }
-  }
-
-  ids
 }

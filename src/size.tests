@@ -9,10 +9,10 @@ import ../share/seasons { during }
 import ../share/species { Details }
 import ./guide
 import ./logbook { Scope }
-import ./queue
 import ./records
 import ./rows { Entry, FieldNotes, Sighting }
 import ./state { State }
+import ./waiting
 
 const sighting_count = 3_000
 const request_limits: tasks.Limits = tasks.Limits { memory: 2 << 20 }
@@ -60,5 +60,5 @@ test "the guide and its entries open within the same limit" {
 
 test "the queue is found when the notes are larger than a request's memory" {
   db = wordy_club()
-  expect tasks.isolated(limits: request_limits, () => queue.waiting_ids(db).size) == 1_500
+  expect tasks.isolated(limits: request_limits, () => waiting.waiting_ids(db).size) == 1_500
 }

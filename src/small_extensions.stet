@@ -5,10 +5,10 @@ import calls { Seen }
 import server/backend { Staff, Tx }
 import ../share/month_day { MonthDay }
 import ../share/seasons { Seasons, growing_never_needs_more, small_days }
-import ./queue
 import ./review { Facts }
 import ./rows { SeasonChange, Sighting }
 import ./state { State }
+import ./waiting
 
 // What a press would do, which is what the editor confirms. `changes` is by species id, and
 // `accepted` leaves out the sightings that are covered by the time their turn comes.
@@ -17,8 +17,8 @@ pub data Plan { changes: Map<Text, Change> = Map(), accepted: List<Facts> = [] }
 pub data Change { species: Text, before: Seasons, after: Seasons }
 
 // Those of the waiting sightings whose extension is small, in the same order.
-pub fn among(db: State, waiting_ids: [Text]) -> List<Facts> {
-  proved require every id: Text { waiting_ids.has(id) == queue.needs_review(db, id) }
+pub fn find_small_sightings(db: State, waiting_ids: [Text]) -> List<Facts> {
+  proved require every id: Text { waiting_ids.has(id) == waiting.needs_review(db, id) }
   claim every facts in result { is_small(db, facts) }
   claim every facts: Facts {
     if is_small(db, facts) { result.has(facts) }
@@ -70,8 +70,8 @@ export mutation accept_all(_: Staff, edit db: State, edit tx: Tx, seen: Seen<Pla
   claim is_partway(old db, db, tx)  // The proofs of `State.rules` rest on this.
 
   // It's refused just when the plan isn't the one that the editor confirmed.
-  claim if queue.waiting_ids(old db) returns ids
-      and among(old db, ids) returns found
+  claim if waiting.waiting_ids(old db) returns ids
+      and find_small_sightings(old db, ids) returns found
       and Plan(old db, found) returns current {
     succeeds == (seen.value == current)
   }
@@ -104,7 +104,7 @@ export mutation accept_all(_: Staff, edit db: State, edit tx: Tx, seen: Seen<Pla
     )
   }
 
-  small = among(db, queue.waiting_ids(db))
+  small = find_small_sightings(db, waiting.waiting_ids(db))
   seen.check_unchanged(
     Plan(db, small),
     message: "The small extensions have changed, so none was made. Have another look.",
@@ -125,7 +125,7 @@ export mutation accept_all(_: Staff, edit db: State, edit tx: Tx, seen: Seen<Pla
     if extend_for(edit db, tx, facts) { extensions_made += 1 }
   }
 
-  Outcome { extensions_made, still_waiting: queue.waiting_ids(db).size }
+  Outcome { extensions_made, still_waiting: waiting.waiting_ids(db).size }
 }
 
 // Returns false if the sighting is already covered.

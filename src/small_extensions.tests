@@ -8,6 +8,7 @@ import ./helpers {
   seasons_of, take_back,
 }
 import ./main { play }
+import ./queue
 import ./records
 import ./review
 

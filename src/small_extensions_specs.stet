@@ -3,7 +3,7 @@ part of small_extensions
 
 // The sighting is saved with these facts, and is waiting for review.
 spec fn is_waiting(db: State, facts: Facts) -> Bool {
-  queue.needs_review(db, facts.sighting_id) and facts.still_hold(db)
+  waiting.needs_review(db, facts.sighting_id) and facts.still_hold(db)
 }
 
 // Its card would say 7 days or fewer.
