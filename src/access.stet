@@ -1,8 +1,9 @@
 // Who may see and do what. Queries and mutations get their rows from these functions, and don't
-// test the user themselves. An export that takes `Staff` is only for editors.
+// test the user themselves. An export that takes `Staff` is only for editors, and server/members
+// also compares ranks in any change to an account that's made `as_staff`.
 import calls
 import server/backend { Staff, User }
-import server/members { Member }
+import server/members { Member, Members }
 import server/private_rows { Private }
 import ./roles { Role }
 import ./rows { Entry, FieldNotes, Sighting }
@@ -10,10 +11,29 @@ import ./state { State }
 
 pub fn is_editor(user: User) -> Bool { user.role >= Role.editor.rank() }
 
+pub fn is_admin(user: User) -> Bool { user.role >= Role.admin.rank() }
+
+fn check_allowed(is_allowed: Bool) {
+  if not is_allowed { fail calls.forbidden("You aren't allowed to do that.") }
+}
+
+pub fn check_may_give_roles(staff: Staff) { check_allowed(is_admin(User.of_staff(staff))) }
+
+// Any editor may invite a member.
+pub fn check_may_invite(staff: Staff, role: Role) {
+  if role is not :member { check_may_give_roles(staff) }
+}
+
 // Whether they may disable or enable this account, and so hide or show its sightings.
 pub fn may_manage(staff: Staff, member: Member) -> Bool {
   member.role < staff.role
     or (member.role == staff.role and staff.role >= Role.admin.rank() and member.id != staff.id)
+}
+
+pub fn managed_account(accounts: Members, staff: Staff, id: Str) -> Member {
+  member = accounts.get(id) else fail calls.not_found()
+  check_allowed(may_manage(staff, member))
+  member
 }
 
 // Visitors aren't told anyone's name.

@@ -4,7 +4,6 @@ import server/backend { Password, Session, User }
 import ../share/joining { anyone_may_join }
 import ./access
 import ./account_mail
-import ./roles { Role }
 import ./state { database, State }
 
 pub type UserName = state.UserName
@@ -17,7 +16,7 @@ fn Viewer.new(db: State, user: User) -> Viewer {
   Viewer {
     name: name_of(db, user.id),
     is_editor: access.is_editor(user),
-    is_admin: user.role >= Role.admin.rank(),
+    is_admin: access.is_admin(user),
   }
 }
 

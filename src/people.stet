@@ -71,7 +71,7 @@ export mutation set_role(
   claim if succeeds and lowers { has_no_invitations(db, id) }
   claim if lowers { only_invitees_differ(old db, db, id) } else { identical(db, old db) }
 
-  roles.check_at_least(staff.role, :admin)
+  access.check_may_give_roles(staff)
   is_lowered = tx.members.get(id) is some(member) and role.rank() < member.role
   members.set_role(edit tx, id, role.rank(), members.as_staff(staff), database)
   if is_lowered { delete_invitations_from(staff, edit db, edit tx, id) } else { [] }

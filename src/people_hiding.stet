@@ -7,9 +7,7 @@ export mutation set_hidden(staff: Staff, edit db: State, edit tx: Tx, id: Text, 
   claim if succeeds { (db.hidden_members.row(id) is not none) == is_hidden }
   claim only_hiding_differs(old db, db, id)
 
-  member = tx.members.get(id) else fail calls.not_found()
-  if not access.may_manage(staff, member) { fail calls.forbidden("You aren't allowed to do that.") }
-  if not member.disabled {
+  if not access.managed_account(tx.members, staff, id).disabled {
     fail calls.invalid("That account isn't disabled, so its sightings are always shown.")
   }
 
