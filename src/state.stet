@@ -6,6 +6,7 @@ import server/private_rows { Private }
 import server/saved_state
 import server/store
 import ../share/seasons { Seasons }
+import ./account_rules
 import ./roles { Role }
 import ./rows {
   Cause, Entry, EntryIndexes, FieldNotes, SeasonChange, Sender, SenderIndexes, Sighting,
@@ -137,8 +138,16 @@ pub State is saved_state.Stored {
   // This runs after every change, whichever mutation, job or sign-up made it. If a rule is broken,
   // nothing is saved. Each `proved require` has `stet prove` show that no mutation breaks its rule.
   fn rules(before: State, after: State, edit tx: saved_state.Tx) {
-    State { names, entries, history, sightings: _, field_notes: _, hidden_members, invitations } =
-      after
+    State {
+      names,
+      entries,
+      history,
+      sightings: _,
+      field_notes: _,
+      hidden_members,
+      invitations: _,
+    } = after
+
     is_editor = tx.role >= Role.editor.rank()
 
     only_own_name = names.all_changes(before.names, (member_id, _, _) => member_id == tx.user_id)
@@ -215,17 +224,10 @@ pub State is saved_state.Stored {
       tx.keeps_rule("a hidden sighting gets no verdict, and changes no season", are_left_alone)
     proved require kept_hidden
 
-    // A rule isn't told which accounts have changed, so this looks at each that's hidden.
-    are_disabled = hidden_members.all().keys().all(id => tx.members.get(id)?.disabled == true)
+    are_disabled = account_rules.hidden_ones_are_disabled(after, tx.members)
     tx.guard_rule("only a disabled account's sightings are hidden", are_disabled)
 
-    have_senders = invitations.all()
-      .values()
-      .all(
-        sender => tx.members.get(sender.id) is some(account)
-          and not account.disabled
-          and account.role >= sender.rank
-      )
+    have_senders = account_rules.senders_keep_their_standing(after, tx.members)
     tx.guard_rule("an invitation goes once its sender is disabled or demoted", have_senders)
   }
 
