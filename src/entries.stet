@@ -99,8 +99,9 @@ export mutation reprint(
   seasons.list
 }
 
-// The guide's count can't answer this, since it leaves out hidden sightings.
-export query is_removable(_: Staff, db: State, id: Text) -> Bool { db.sighting_count(id) == 0 }
+export query is_removable(_: Staff, db: State, id: Text) -> Bool {
+  not db.has_shown_or_hidden_sightings(id)
+}
 
 export mutation remove(_: Staff, edit db: State, id: Text, seen: Seen<Details>) {
   claim if succeeds and (old db.entries).row(id) is some(was) {
@@ -111,7 +112,7 @@ export mutation remove(_: Staff, edit db: State, id: Text, seen: Seen<Details>) 
 
   entry = db.entries.get(id) else return
   seen.check_unchanged(entry.details)
-  if db.sighting_count(id) > 0 {
+  if db.has_shown_or_hidden_sightings(id) {
     fail calls.invalid("Members have logged sightings of it, so its entry has to stay.")
   }
 

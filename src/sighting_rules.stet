@@ -65,7 +65,7 @@ pub fn all_have_entries(before: State, after: State) -> Bool {
   new_ones_do =
     sightings.all_new_values(before.sightings, row => row.species_id, id => entries.has(id))
   none_are_left = entries.all_changes(before.entries, (id, _, _) => {
-    entries.has(id) or after.sighting_count(id) == 0
+    entries.has(id) or not after.has_shown_or_hidden_sightings(id)
   })
 
   new_ones_do and none_are_left

@@ -82,9 +82,8 @@ pub fn State.shown_sightings_of(self, species_id: Str) -> List<Sighting> {
     .filter(saved => not @is_hidden(saved))
 }
 
-// This counts hidden sightings too, so it isn't a figure to show.
-pub fn State.sighting_count(self, species_id: Str) -> Int {
-  @sightings.count_by(it => it.species, species_id)
+pub fn State.has_shown_or_hidden_sightings(self, species_id: Str) -> Bool {
+  @sightings.count_by(it => it.species, species_id) > 0
 }
 
 pub fn State.logged_count(self, member_id: Str, day: time.Date) -> Int {
