@@ -8,9 +8,10 @@ import ../../share/month_day { MonthDay }
 import ../../share/seasons { Seasons, usual_days }
 import ../../src/queue { Case }
 import ../../src/review
+import ./author_emails { AuthorEmail }
 import ./extension { Extension }
 import ./kind_icon { KindIcon }
-import ./sightings_table { AuthorEmail, PlaceAndNote }
+import ./sightings_table { PlaceAndNote }
 import ./wording { SeasonDates, days_text, seasons_are, seasons_text }
 import ./year_bar { MonthScale, YearBar }
 

@@ -1,10 +1,9 @@
 // Where editors decide on the sightings that fall outside their seasons.
-import calls
 import icons { Icon }
 import widgets/tabs
-import ../../src/authors
 import ../../src/queue { Queue }
 import ./accept_small { AcceptSmall }
+import ./author_emails { EmailLookup }
 import ./case_card { CaseCard }
 import ./layout { Layout }
 import ./sightings_table { SightingsTable }
@@ -49,9 +48,9 @@ view ReviewScreen(edit pile: Pile = :waiting) at "/review" in Layout {
 }
 
 view Cases(waiting: Queue) {
-  live latest_emails = Server.authors.emails(waiting.cases.map(it => it.line.id))
-  live emails = calls.keep_previous(@latest_emails)
+  var emails = Map<Text, Text>()
 
+  <EmailLookup sighting_ids={waiting.cases.map(it => it.line.id)} emails={edit @emails}/>
   <div class="stack">
     if waiting.total == 0 {
       <div class="empty">
@@ -61,7 +60,7 @@ view Cases(waiting: Queue) {
       </div>
     }
     for case in waiting.cases key case.line.id {
-      <CaseCard case={case} email={@emails.value?.get(case.line.id)}/>
+      <CaseCard case={case} email={@emails.get(case.line.id)}/>
     }
     if waiting.total > waiting.cases.size {
       <p class="muted">

@@ -4,9 +4,9 @@ import icons { Icon }
 import locale
 import extra/data_table { DataTable, Query }
 import ../../share/sighting { Status }
-import ../../src/authors
 import ../../src/logbook { Line, Scope }
 import ../../src/review { Facts }
+import ./author_emails { AuthorEmail, EmailLookup }
 
 fn columns_for(scope: Scope) -> List<data_table.Column> {
   statuses = Status.all.map(it => data_table.FilterOption { value: it.name, label: it.label })
@@ -61,26 +61,12 @@ pub view SightingsTable(scope: Scope, empty: Str) {
   }
 }
 
-// This draws nothing. It's a view so that only an editor's page runs its query.
-view EmailLookup(sighting_ids: List<Text>, edit emails: Map<Text, Text>) {
-  live found = Server.authors.emails(sighting_ids)
-
-  task pass_on {
-    restart on @found
-
-    if @found is some(latest) { @emails = latest }
-  }
-}
-
 table tone(status: Status) -> Literal {
   :in_season => "success"
   :extended  => "warning"
   :waiting   => "hue-1"
   :stray     => ""
 }
-
-// This has a line and a look of its own, so a name can't pass for it.
-pub view AuthorEmail(email: Text?) { <small class="author-email">{email else "…"}</small> }
 
 pub view PlaceAndNote(line: Line) {
   <div class="place-and-note">
