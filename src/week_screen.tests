@@ -11,21 +11,7 @@ import ./guide
 
 with scenarios, test_tabs
 
-// On a phone, the bar of links covers the bottom of the window.
-fn shows_a_species(tab: BrowserTab) -> Bool {
-  name = tab.bounding_boxes(css(".species-card h3"))[0]
-  name.y >= 0.0 and name.y + name.height <= tab.bounding_box(css(".shell > header > nav")).y
-}
-
-test "on a phone, a visitor reads a species' name without scrolling" {
-  set_time_limit(2m)
-  play(() => {
-    editor("eve").send(Server.entries.add_starter_guide())
-    tab = open_tab("/?week_of=2026-05-04")
-    tab.resize(390, 800)
-    expect shows_a_species(tab)
-  })
-}
+// ## The wheel's key
 
 test "the week's wheel has a key" {
   play(() => {
@@ -42,25 +28,6 @@ fn add_every_kind(author: TestClient) {
     season = between("0{i + 2}-01", "10-31")
     _ = author.send(Server.entries.add(NewEntry { details, seasons: [season] }))
   }
-}
-
-test "a species shows on a smaller phone too, for any reader and however long the key is" {
-  set_time_limit(3m)
-  play(() => {
-    eve = editor("eve")
-    add_every_kind(eve)
-    for reader in [anonymous(), eve] {
-      for address in ["/", "/?week_of=2026-01-20", "/?week_of=2026-09-15"] {
-        tab = reader.open_tab(address)
-        for (width, height) in [(390, 800), (390, 664), (360, 740)] {
-          tab.resize(width, height)
-          expect shows_a_species(tab) and not tab.overflows_horizontally(css("html"))
-        }
-
-        tab.close()
-      }
-    }
-  })
 }
 
 // A ring and its line in the key get their color from the same class.
@@ -80,6 +47,8 @@ test "in every month, the key names just the colors that are on the wheel" {
     }
   })
 }
+
+// ## What's in view without scrolling
 
 // The bar of links is at the top of a wide window, and covers the bottom of a narrow one.
 fn expect_the_week_in_view(tab: BrowserTab, width: Int, height: Int) {
@@ -108,10 +77,30 @@ test "the dates, the buttons and a species are in view on a small phone, upright
     for listing in summer[0..4] { log_and_accept(ann, eve, listing.id, "2026-11-25") }
 
     for reader in [anonymous(), eve] {
-      for address in ["/", "/?week_of=2027-01-04", "/?week_of=2027-05-03"] {
+      for address in ["/", "/?week_of=2026-05-04", "/?week_of=2027-01-04", "/?week_of=2027-05-03"] {
         tab = reader.open_tab(address)
         expect tab.count(css(".news li")) == 4
-        for (width, height) in [(320, 553), (375, 553), (320, 568), (667, 375), (844, 390)] {
+        for (width, height) in [
+          (320, 553), (375, 553), (320, 568), (390, 800), (667, 375), (844, 390),
+        ] {
+          expect_the_week_in_view(tab, width, height)
+        }
+
+        tab.close()
+      }
+    }
+  })
+}
+
+test "they're in view on common phones, for any reader and however long the key is" {
+  set_time_limit(3m)
+  play(() => {
+    eve = editor("eve")
+    add_every_kind(eve)
+    for reader in [anonymous(), eve] {
+      for address in ["/", "/?week_of=2026-01-20", "/?week_of=2026-09-15"] {
+        tab = reader.open_tab(address)
+        for (width, height) in [(390, 800), (390, 664), (360, 740)] {
           expect_the_week_in_view(tab, width, height)
         }
 
