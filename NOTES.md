@@ -18,7 +18,7 @@ Seasons:
 - Every change to an entry's seasons has its own line in the history, with all of them before and after. The history is never rewritten, and says only what happened.
 - An extension or a new season outlasts its sighting. If that is corrected or withdrawn, the history says so.
 - "Accept small extensions" is offered when any sighting in the whole queue needs 7 days or fewer, and counts those. Its confirmation lists each species that would change, with its seasons before and after.
-  - It takes them in the order that they were logged, each from the seasons as those before it left them. One that's covered by then adds nothing, and one that only becomes small through this press stays waiting. It never starts a season, or marks or reopens a stray.
+  - It takes them in the order that they were logged, each from the seasons as those before it left them, so no extension adds more than 7 days. One that's covered by then adds nothing, and one that only becomes small through this press stays waiting. It never starts a season, or marks or reopens a stray.
   - It saves all of its extensions or none, and says how many were made and how many sightings still wait. It's refused just when the species and seasons that it listed, or the sightings that would extend them, have changed.
 - A species that's in season on any day of a week is listed once for that week, and not as "coming soon". It's never shown as in season for a week that falls wholly between its seasons.
 
@@ -61,7 +61,7 @@ The week and the guide:
 - The wheel's key names each kind that's drawn, and the week's shading. To keep the first species in view, a short phone drops the introduction, and a short desktop window shrinks the wheel. In a shorter window of either kind, the introduction goes, and the wheel and its key move below the species.
 
 Members:
-- Two members may have the same name, and a member may log a species more than once in a day.
+- A member may log a species more than once in a day.
 - The daily limit on sightings goes by when they were logged, between two midnights in UTC, whatever their dates. One that's withdrawn doesn't count.
 - Enter in the Species field only picks the highlighted species, or the one whose whole name was typed. It never logs or saves.
 - A half-written sighting or entry stays on the device until it's saved or canceled, or its author signs out or opens the page after their session has ended.
